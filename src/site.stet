@@ -1,0 +1,78 @@
+// What the operators decide, as they write it in site.json.
+import json { Json }
+
+// The name of a server, a group or a package, or a version. Names are compared exactly.
+pub type Name = Text where is_one_word(it), "must be one word, with no spaces"
+
+pub type DayCount = Int where it >= 0, "can't be negative"
+
+pub data Group { name: Name, wait_days: DayCount, servers: List<Name> }
+
+// A version of a package to bring to `servers`, or to every server if that's left out. To revise a
+// patch is to change its version.
+pub data Patch { package: Name, version: Name, servers: Set<Name>? = none }
+
+// Patches move through the groups in the order that they're listed.
+pub data Site { groups: List<Group>, patches: List<Patch> }
+
+pub Site is Json
+
+// A file that can be read, but says something that can't be right.
+pub data Invalid { message: Text }
+
+fn is_one_word(text: Str) -> Bool {
+  not text.is_empty()
+    and not text.char_list().any(char => char.is_space() or char.is_unsafe_to_print())
+}
+
+pub fn Patch.is_for(self, server: Str) -> Bool {
+  if @servers is some(servers) { servers.has(server) } else { true }
+}
+
+pub fn Site.servers(self) -> Set<Text> {
+  var servers = Set<Text>()
+  for group in @groups {
+    for server in group.servers { servers.add(server) }
+  }
+
+  servers
+}
+
+// Unknown fields and names are refused, since a misspelled one would switch a safeguard off.
+pub fn parse(text: Str) -> Site fails Invalid {
+  site = json.decode_strict<Site>(text) catch e { fail Invalid { message: "{e}" } }
+  if site.groups.is_empty() { fail Invalid { message: "there are no groups" } }
+  check_distinct("group", site.groups.map(group => group.name))
+  check_distinct("server", site.groups.flat_map(group => group.servers))
+  check_distinct("package", site.patches.map(patch => patch.package))
+
+  servers = site.servers()
+  for patch in site.patches {
+    if patch.servers is some(names) {
+      check_known("the patch for {patch.package}", "server", names.keys(), servers)
+    }
+  }
+
+  site
+}
+
+fn check_distinct(kind: Str, names: [Name]) {
+  var seen = Set<Text>()
+  for name in names {
+    if seen.has(name) {
+      fail Invalid { message: "the {kind} {name} is listed twice" }
+    }
+
+    seen.add(name)
+  }
+}
+
+fn check_known(owner: Str, kind: Str, names: [Name], known: Set<Text>) {
+  if names.is_empty() {
+    fail Invalid { message: "{owner} has an empty list of {kind}s" }
+  }
+
+  if names.first_where(name => not known.has(name)) is some(unknown) {
+    fail Invalid { message: "{owner} names the unknown {kind} {unknown}" }
+  }
+}

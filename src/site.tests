@@ -1,0 +1,44 @@
+const valid = `
+  {
+    "groups": [
+      {"name": "test", "wait_days": 2, "servers": ["t1"]},
+      {"name": "residents", "wait_days": 3, "servers": ["r1", "r2"]}
+    ],
+    "patches": [
+      {"package": "ssl", "version": "2"},
+      {"package": "db", "version": "5", "servers": ["t1", "r2"]}
+    ]
+  }
+  `
+
+// Returns what's wrong with the valid site once a part of it has been replaced.
+fn problem_with(part: Str, replacement: Str) -> Text {
+  _ = parse(valid.replace(part, replacement)) catch e { return e.message }
+  "nothing"
+}
+
+test "a patch is for the servers that it lists, or else for all" {
+  site = parse(valid)
+  expect site.servers().keys() == ["t1", "r1", "r2"]
+  expect site.patches[0].is_for("r1")
+  expect site.patches[1].is_for("r2") and not site.patches[1].is_for("r1")
+}
+
+test "a site has groups, and lists nothing twice" {
+  expect parse(`{"groups": [], "patches": []}`) fails Invalid { message: "there are no groups" }
+  expect problem_with(`"residents"`, `"test"`) == "the group test is listed twice"
+  expect problem_with(`"r1"`, `"t1"`) == "the server t1 is listed twice"
+  expect problem_with(`"db"`, `"ssl"`) == "the package ssl is listed twice"
+}
+
+test "a patch's servers have to exist" {
+  expect problem_with(`["t1", "r2"]`, `["t1", "r9"]`)
+    == "the patch for db names the unknown server r9"
+  expect problem_with(`["t1", "r2"]`, "[]") == "the patch for db has an empty list of servers"
+}
+
+test "a misspelled field or a bad value is refused" {
+  expect problem_with(`"5", "servers"`, `"5", "server"`).contains("server")
+  expect problem_with(`"wait_days": 2`, `"wait_days": -1`).contains("can't be negative")
+  expect problem_with(`"r1"`, each(`""`, `"r 1"`, `"r\u001b"`)).contains("must be one word")
+}
