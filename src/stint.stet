@@ -1,0 +1,98 @@
+// The clock of a waiting period: the days on which one server reported one version.
+import json { Json }
+import time { Date, DayNumber }
+
+// Consecutive days with a report. Keeping spans, and not days, keeps the memory small.
+data Span { first: Date, last: Date } where first.day_number() <= last.day_number()
+
+// The time for which a server has had a version, from the report that confirmed its installation.
+pub type Stint { pub readonly version: Text, spans: List<Span> }
+  claim @spans.size > 0
+  claim every i in 1..@spans.size {
+    @spans[i - 1].last.day_number() < @spans[i].first.day_number()
+  }
+
+pub Stint is Json
+
+spec fn covers(spans: [Span], day: Int) -> Bool {
+  any span in spans { span.first.day_number() <= day <= span.last.day_number() }
+}
+
+pub spec fn Stint.was_reported(self, day: Int) -> Bool { covers(@spans, day) }
+
+pub fn Stint.new(version: Str, confirmed: Date) -> Stint {
+  claim result.version == version and result.confirmed() == confirmed
+  claim every day: Int { result.was_reported(day) == (day == confirmed.day_number()) }
+
+  Stint { version, spans: [Span { first: confirmed, last: confirmed }] }
+}
+
+pub fn Stint.confirmed(self) -> Date { @spans[0].first }
+
+pub fn Stint.last_report(self) -> Date { @spans[@spans.size - 1].last }
+
+// Notes a report of the same version, unless it's no newer than the last one.
+pub fn Stint.add_report(edit self, date: Date) {
+  claim @version == old @version and @confirmed() == (old self).confirmed()
+  claim every day: Int {
+    @was_reported(day)
+      == ((old self).was_reported(day)
+        or (day == date.day_number() and day > (old self).last_report().day_number()))
+  }
+
+  gap = date.day_number() - @last_report().day_number()
+  if gap == 1 {
+    @spans[@spans.size - 1].last = date
+  } else if gap > 1 {
+    @spans.push(Span { first: date, last: date })
+  }
+}
+
+// Counts the days after `start` on which the version was reported.
+pub fn Stint.days_after(self, start: DayNumber) -> Int {
+  claim result
+    == range_list(start + 1, @last_report().day_number() + 1).count(day => @was_reported(day))
+
+  proof overlaps_count_days(@spans, start, @last_report().day_number())
+  proof last_is_latest(@spans)
+  @spans.sum(span => max(span.last.day_number() - max(span.first.day_number() - 1, start), 0))
+}
+
+spec fn are_in_order(spans: [Span]) -> Bool {
+  every i in 1..spans.size { spans[i - 1].last.day_number() < spans[i].first.day_number() }
+}
+
+// How many of a span's days are after `start`, and no later than `end`.
+spec fn overlap(span: Span, start: Int, end: Int) -> Int {
+  max(min(span.last.day_number(), end) - max(span.first.day_number() - 1, start), 0)
+}
+
+proof fn last_is_latest(spans: [Span]) {
+  require are_in_order(spans), spans.size > 0
+  claim every span in spans {
+    span.last.day_number() <= spans[spans.size - 1].last.day_number()
+  }
+
+  if spans.size > 1 { last_is_latest(spans[..spans.size - 1]) }
+}
+
+proof fn a_day_adds_at_most_one(spans: [Span], start: Int, end: Int) {
+  require are_in_order(spans), start < end
+  claim spans.sum(span => overlap(span, start, end))
+    == spans.sum(span => overlap(span, start, end - 1)) + Int(covers(spans, end))
+
+  if spans.size > 0 { a_day_adds_at_most_one(spans[..spans.size - 1], start, end) }
+  if spans.size > 1 { last_is_latest(spans[..spans.size - 1]) }
+}
+
+proof fn overlaps_count_days(spans: [Span], start: Int, end: Int) {
+  require are_in_order(spans)
+  decreases end - start
+  claim spans.sum(span => overlap(span, start, end))
+    == range_list(start + 1, end + 1).count(day => covers(spans, day))
+
+  if start < end {
+    overlaps_count_days(spans, start, end - 1)
+    a_day_adds_at_most_one(spans, start, end)
+  }
+}
