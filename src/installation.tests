@@ -1,0 +1,37 @@
+fn day(number: Int) -> Date { Date.from_day_number(20_000 + number) }
+
+fn observed(reports: [(Int, Str)]) -> Installation {
+  var installation = Installation(reports[0].1, day(reports[0].0))
+  for (number, version) in reports[1..] { installation.observe(version, day(number)) }
+  installation
+}
+
+test "a change of version starts the wait again, even for a version that ran before" {
+  installation = observed([(1, "a"), (2, "b"), (3, "b"), (4, "a"), (5, "b")])
+  expect installation.current == Stint("b", day(5))
+  expect installation.earlier == ["b", "a"]
+}
+
+test "a corrected report replaces the same day's" {
+  expect observed([(1, "a"), (2, "b"), (2, "a")]).current == Stint("a", day(2))
+}
+
+test "a late report of another version restarts the wait, if it falls inside it" {
+  expect observed([(1, "b"), (3, "b"), (4, "b"), (2, "a")]).current == Stint("b", day(4))
+  expect observed([(3, "b"), (4, "b"), (2, "a")]) == observed([(3, "b"), (4, "b")])
+}
+
+table Seen | version: Str? {
+  silent   | none
+  first    | "a"
+  second   | "b"
+}
+
+test "reading the same reports again changes nothing" (days: List<Seen>) {
+  var reports: List<(Int, Str)> = [(0, "a")]
+  for index, seen in days {
+    if seen.version is some(version) { reports.push((index + 1, version)) }
+  }
+
+  expect observed(reports + reports) == observed(reports)
+}

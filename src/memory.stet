@@ -1,0 +1,43 @@
+// What the command remembers from one morning to the next.
+import json { Json }
+import time { Date }
+import ./installation { Installation }
+
+pub data ServerLog { last_report: Date, packages: Map<Text, Installation> = Map() }
+
+pub type Memory { pub readonly servers: Map<Text, ServerLog> = Map() }
+
+pub Memory is Json { is_saved = true }
+
+pub fn Memory.new() -> Memory { Memory {} }
+
+pub fn Memory.installation(self, server: Str, package: Str) -> read Installation? {
+  (try @servers.get(server)).packages.get(package)
+}
+
+pub fn Memory.has_reported(self, server: Str, today: Date) -> Bool {
+  @servers.get(server) is some(log) and log.last_report == today
+}
+
+pub fn Memory.latest_report(self) -> Date? { @servers.map((_, log) => log.last_report).max() }
+
+pub fn Memory.packages(self) -> Set<Text> {
+  var packages = Set<Text>()
+  for _, log in @servers {
+    for package, _ in log.packages { packages.add(package) }
+  }
+
+  packages
+}
+
+// Notes that the server was up, whatever it reported.
+pub fn Memory.hear_from(edit self, server: Str, date: Date) {
+  edit log = @servers.get_or_insert(server, ServerLog { last_report: date })
+  if date > log.last_report { log.last_report = date }
+}
+
+pub fn Memory.observe(edit self, server: Str, package: Str, version: Str, date: Date) {
+  @hear_from(server, date)
+  edit log = @servers[server]
+  log.packages.get_or_insert_by(package, () => Installation(version, date)).observe(version, date)
+}
