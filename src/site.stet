@@ -2,7 +2,7 @@
 import json { Json }
 
 // The name of a server, a group or a package, or a version. Names are compared exactly.
-pub type Name = Text where is_one_word(it), "must be one word, with no spaces"
+pub type Name = Text where is_name(it), "must be printable, with no spaces around it"
 
 pub type DayCount = Int where it >= 0, "can't be negative"
 
@@ -20,9 +20,10 @@ pub Site is Json
 // A file that can be read, but says something that can't be right.
 pub data Invalid { message: Text }
 
-fn is_one_word(text: Str) -> Bool {
+fn is_name(text: Str) -> Bool {
   not text.is_empty()
-    and not text.char_list().any(char => char.is_space() or char.is_unsafe_to_print())
+    and text == text.trim()
+    and text.char_list().all(char => char >= ' ' and not char.is_unsafe_to_print())
 }
 
 pub fn Patch.is_for(self, server: Str) -> Bool {

@@ -40,5 +40,10 @@ test "a patch's servers have to exist" {
 test "a misspelled field or a bad value is refused" {
   expect problem_with(`"5", "servers"`, `"5", "server"`).contains("server")
   expect problem_with(`"wait_days": 2`, `"wait_days": -1`).contains("can't be negative")
-  expect problem_with(`"r1"`, each(`""`, `"r 1"`, `"r\u001b"`)).contains("must be one word")
+  expect problem_with(`"r1"`, each(`""`, `"r1 "`, `"r\n1"`, `"r\u001b"`))
+    .contains("must be printable")
+}
+
+test "a name may have spaces inside it" {
+  expect problem_with(`"ssl"`, `"Office 2024"`) == "nothing"
 }
