@@ -1,6 +1,6 @@
-const header = "date,server,package,version\n"
+import ./fixtures { march }
 
-fn march(day: Int) -> Date { Date.of(2026, 3, day) else panic("that's a day in March") }
+const header = "date,server,package,version\n"
 
 fn scope() -> Scope {
   Scope { servers: Set.of(["t1", "t2"]), packages: Set.of(["ssl"]), today: march(9) }

@@ -41,6 +41,13 @@ pub fn Site.servers(self) -> Set<Text> {
 
 // Unknown fields and names are refused, since a misspelled one would switch a safeguard off.
 pub fn parse(text: Str) -> Site fails Invalid {
+  // No patch can go past the first group for want of a server there to try it on.
+  claim if succeeds {
+    result.groups.size > 0 and every patch in result.patches {
+      result.groups[0].servers.any(server => patch.is_for(server))
+    }
+  }
+
   site = json.decode_strict<Site>(text) catch e { fail Invalid { message: "{e}" } }
   if site.groups.is_empty() { fail Invalid { message: "there are no groups" } }
   check_distinct("group", site.groups.map(group => group.name))
@@ -51,6 +58,10 @@ pub fn parse(text: Str) -> Site fails Invalid {
   for patch in site.patches {
     if patch.servers is some(names) {
       check_known("the patch for {patch.package}", "server", names.keys(), servers)
+    }
+
+    if not site.groups[0].servers.any(server => patch.is_for(server)) {
+      fail Invalid { message: "the patch for {patch.package} has no server in the first group" }
     }
   }
 

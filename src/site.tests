@@ -47,3 +47,8 @@ test "a misspelled field or a bad value is refused" {
 test "a name may have spaces inside it" {
   expect problem_with(`"ssl"`, `"Office 2024"`) == "nothing"
 }
+
+test "a patch needs a server in the first group" {
+  expect problem_with(`["t1", "r2"]`, `["r2"]`)
+    == "the patch for db has no server in the first group"
+}

@@ -1,0 +1,27 @@
+// A small data center for the tests.
+import time { Date }
+import ./memory { Memory }
+import ./site { Group, Patch, Site }
+
+pub fn march(day: Int) -> Date { Date.of(2026, 3, day) else panic("that's a day in March") }
+
+pub fn ssl(version: Str) -> Patch { Patch { package: "ssl", version } }
+
+// Its one patch takes ssl to version 2.
+pub fn town() -> Site {
+  Site {
+    groups: [
+      Group { name: "test", wait_days: 2, servers: ["t1", "t2"] },
+      Group { name: "internal", wait_days: 1, servers: ["i1"] },
+      Group { name: "residents", wait_days: 1, servers: ["r1", "r2"] },
+    ],
+    patches: [ssl("2")],
+  }
+}
+
+// Has each of the servers, as in "t1 t2", report this version of ssl on these days.
+pub fn report(edit memory: Memory, servers: Str, version: Str, days: [Int]) {
+  for server in servers.words() {
+    for day in days { memory.observe(server, "ssl", version, march(day)) }
+  }
+}

@@ -1,0 +1,57 @@
+// How far a patch has come. It's worked out afresh each morning, so a patch can also fall back.
+import ./memory { Memory }
+import ./site { Group, Patch, Site }
+
+// A server that hasn't finished its waiting period. It has no days until it confirms the patch.
+pub data Straggler { server: Text, clean_days: Int? }
+
+// The first group that hasn't finished with a patch, by its position. Later groups wait for it.
+pub data Wave { group: Size, stragglers: List<Straggler> }
+
+// Returns the days for which the server has run exactly this version, or none if it doesn't have
+// it.
+pub fn clean_days(memory: Memory, server: Str, patch: Patch) -> Int? {
+  stint = (try memory.installation(server, patch.package)).current
+  if stint.version != patch.version { return none }
+  stint.days_after(stint.confirmed().day_number())
+}
+
+pub spec fn has_finished(memory: Memory, group: Group, patch: Patch) -> Bool {
+  every server in group.servers {
+    if patch.is_for(server) {
+      clean_days(memory, server, patch) is some(days) and days >= group.wait_days
+    }
+  }
+}
+
+fn stragglers(memory: Memory, group: Group, patch: Patch) -> List<Straggler> {
+  claim result.is_empty() == has_finished(memory, group, patch)
+
+  var found = List<Straggler>()
+  for server in group.servers {
+    if not patch.is_for(server) { continue }
+    days = clean_days(memory, server, patch)
+    if days is some(count) and count >= group.wait_days { continue }
+    found.push(Straggler { server, clean_days: days })
+  }
+
+  found
+}
+
+// Returns none once every group has finished.
+pub fn current_wave(site: Site, memory: Memory, patch: Patch) -> Wave? {
+  claim if result is some(wave) {
+    wave.group < site.groups.size
+      and not has_finished(memory, site.groups[wave.group], patch)
+      and every index in 0..wave.group { has_finished(memory, site.groups[index], patch) }
+  } else {
+    every group in site.groups { has_finished(memory, group, patch) }
+  }
+
+  for index, group in site.groups {
+    found = stragglers(memory, group, patch)
+    if not found.is_empty() { return Wave { group: index, stragglers: found } }
+  }
+
+  none
+}
