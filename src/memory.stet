@@ -15,6 +15,10 @@ pub fn Memory.installation(self, server: Str, package: Str) -> read Installation
   (try @servers.get(server)).packages.get(package)
 }
 
+pub fn Memory.version(self, server: Str, package: Str) -> Str? {
+  (try @installation(server, package)).current.version
+}
+
 pub fn Memory.has_reported(self, server: Str, today: Date) -> Bool {
   @servers.get(server) is some(log) and log.last_report == today
 }

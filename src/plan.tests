@@ -1,0 +1,52 @@
+import ./fixtures { march, report, ssl, town }
+
+// Returns the servers on the work list, as in "t1 t2".
+fn listed(decisions: [Decision]) -> Text {
+  decisions.filter(each => each.hold is none).map(each => each.job.server).join(" ")
+}
+
+fn hold_on(decisions: [Decision], server: Str) -> Reason? {
+  decision = decisions.first_where(each => each.job.server == server) else panic("it has a job")
+  decision.hold
+}
+
+// On March 3, the test group has finished with version 2 and the others have version 1.
+fn tested() -> Memory {
+  var memory = Memory()
+  report(edit memory, "t1 t2", "2", [1, 2, 3])
+  report(edit memory, "i1 r1 r2", "1", [3])
+  memory
+}
+
+test "a new patch goes to the first group, and the others are held" {
+  var memory = Memory()
+  report(edit memory, "t1 t2 i1 r1 r2", "1", [1])
+  decisions = decide(town(), memory, march(1))
+  expect listed(decisions) == "t1 t2"
+  expect hold_on(decisions, each("i1", "r1", "r2")) == :earlier_group("test")
+}
+
+test "a patch advances by one group when the wait is over" {
+  decisions = decide(town(), tested(), march(3))
+  expect listed(decisions) == "i1"
+  expect hold_on(decisions, "r1") == :earlier_group("internal")
+}
+
+test "a server is listed until it confirms the patch, on each day that it reports" {
+  var memory = tested()
+  expect hold_on(decide(town(), memory, march(4)), "i1") == :no_report
+  report(edit memory, "i1", "1", [5])
+  expect listed(decide(town(), memory, march(5))) == "i1"
+  report(edit memory, "i1", "2", [6])
+  expect listed(decide(town(), memory, march(6))) == ""
+}
+
+test "a server that has never reported is held" {
+  expect hold_on(decide(town(), Memory(), march(1)), "t1") == :no_report
+}
+
+test "a revised patch goes back to the first group" {
+  decisions = decide(Site { ..town(), patches: [ssl("2.1")] }, tested(), march(3))
+  expect listed(decisions) == "t1 t2"
+  expect hold_on(decisions, "i1") == :earlier_group("test")
+}
