@@ -1,0 +1,110 @@
+// The morning's output: the work list, where each patch stands, and the holds.
+import time { Date }
+import unicode
+import ./memory { Memory }
+import ./plan { Decision, Job, Reason }
+import ./site { Patch, Site }
+import ./waves { Straggler }
+
+pub data Briefing { night: Date, work: List<Work>, patches: List<Standing>, holds: List<Hold> }
+
+pub data Work { server: Text, group: Text, package: Text, from: Text?, to: Text? }
+
+pub type Status = advances | waits | complete
+
+// `group` is the first that hasn't finished with the patch, and `stragglers` are its reasons why.
+pub data Standing {
+  package: Text,
+  version: Text,
+  status: Status,
+  group: Text? = none,
+  wait_days: Int? = none,
+  stragglers: List<Straggler> = [],
+}
+
+pub data Hold { server: Text, package: Text, version: Text, reason: Text }
+
+pub fn Briefing.new(site: Site, memory: Memory, decisions: [Decision], today: Date) -> Briefing {
+  var work = List<Work>(), holds = List<Hold>()
+  for decision in decisions {
+    Job { server, group, package, version } = decision.job
+    if decision.hold is some(reason) {
+      holds.push(Hold { server, package, version, reason: explain(reason) })
+    } else {
+      from = memory.version(server, package)
+      work.push(Work { server, group: site.groups[group].name, package, from, to: version })
+    }
+  }
+
+  work.sort_by(each => each.server)
+  patches = site.patches.map(patch => standing(site, memory, patch, work))
+  Briefing { night: today, work, patches, holds }
+}
+
+fn standing(site: Site, memory: Memory, patch: Patch, work: [Work]) -> Standing {
+  complete = Standing { package: patch.package, version: patch.version, status: :complete }
+  wave = waves.current_wave(site, memory, patch) else return complete
+  is_listed = work.any(each => each.package == patch.package)
+  Standing {
+    ..complete,
+    status: if is_listed { :advances } else { :waits },
+    group: site.groups[wave.group].name,
+    wait_days: site.groups[wave.group].wait_days,
+    stragglers: wave.stragglers,
+  }
+}
+
+fn explain(reason: Reason) -> Text {
+  match reason {
+    :earlier_group(group) => "the group {group} hasn't finished with it"
+    :no_report => "no report of this package today"
+  }
+}
+
+pub fn Briefing.text(self) -> Text {
+  section("Work list for the night of {@night}", work_lines(@work))
+    + "\n"
+    + section("Patches", @patches.flat_map(patch => standing_lines(patch)))
+    + "\n"
+    + section("Holds", hold_lines(@holds))
+}
+
+fn section(title: Str, lines: [Text]) -> Text {
+  if lines.is_empty() { return "{title}\n  none\n" }
+  "{title}\n" + lines.map(line => "  {line}\n").join("")
+}
+
+fn work_lines(work: [Work]) -> List<Text> {
+  rows = work.map(each => {
+    change = "{each.from else "unknown"} -> {each.to else "unknown"}"
+    cells: List<Text> = [each.server, each.group, "install", each.package, change]
+    cells
+  })
+
+  unicode.format_table(rows, []).lines().map(line => Text(line))
+}
+
+fn standing_lines(patch: Standing) -> List<Text> {
+  name = "{patch.package} {patch.version}"
+  (some(group), some(wait_days)) = (patch.group, patch.wait_days) else return ["{name} is complete"]
+  var lines: List<Text> = ["{name} {patch.status.name} in the group {group}"]
+  for days, stragglers in patch.stragglers.group_by(each => each.clean_days) {
+    progress = if days is some(count) {
+      "{count} of {wait_days} clean days"
+    } else {
+      "not confirmed"
+    }
+
+    lines.push("  {progress}: {stragglers.map(each => each.server).join(", ")}")
+  }
+
+  lines
+}
+
+// Servers that are held for the same reason share a line.
+fn hold_lines(holds: [Hold]) -> List<Text> {
+  holds.group_by(hold => (hold.package, hold.version, hold.reason)).map((key, alike) => {
+    (package, version, reason) = key
+    "install {package} {version} on {alike.map(hold => hold.server).join(", ")}: {reason}"
+  })
+}

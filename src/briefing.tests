@@ -1,0 +1,48 @@
+import ./fixtures { march, report, town }
+
+fn text_on(site: Site, memory: Memory, day: Int) -> Text {
+  Briefing(site, memory, plan.decide(site, memory, march(day)), march(day)).text()
+}
+
+test "the briefing has the work, each patch's progress and a reason for every hold" {
+  var memory = Memory()
+  report(edit memory, "t1", "2", [1, 2])
+  report(edit memory, "t2 i1 r1 r2", "1", [2])
+  expect text_on(town(), memory, 2) == """
+    Work list for the night of 2026-03-02
+      t2  test  install  ssl  1 -> 2
+
+    Patches
+      ssl 2 advances in the group test
+        1 of 2 clean days: t1
+        not confirmed: t2
+
+    Holds
+      install ssl 2 on i1, r1, r2: the group test hasn't finished with it
+
+    """
+
+  silent = text_on(town(), memory, 3)
+  expect silent.contains("ssl 2 waits in the group test")
+  expect silent.contains("install ssl 2 on t2: no report of this package today")
+}
+
+test "a patch is complete once the last group has waited too" {
+  var memory = Memory()
+  report(edit memory, "t1 t2 i1", "2", [1, 2, 3])
+  report(edit memory, "r1 r2", "2", [3])
+  expect text_on(town(), memory, 3).contains("0 of 1 clean days: r1, r2")
+
+  report(edit memory, "r1 r2", "2", [4])
+  expect text_on(town(), memory, 4) == """
+    Work list for the night of 2026-03-04
+      none
+
+    Patches
+      ssl 2 is complete
+
+    Holds
+      none
+
+    """
+}
