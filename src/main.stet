@@ -1,15 +1,27 @@
-// patchwaves FOLDER
+// patchwaves [--date DATE] [--dry-run] FOLDER
 //
 // The only module that reads files and prints. The rest of the program works on plain values.
 import cli
 import io
+import json
 import system
+import time { Date }
+import zone
+import ./briefing { Briefing }
+import ./memory { Memory }
+import ./plan
+import ./reports
 import ./site { Invalid }
 
-// Checks the site.json in FOLDER.
-data Options { folder: cli.File }
+// Reads site.json and installed.csv in FOLDER, updates the memory in FOLDER/memory, and prints
+// tonight's work list with a reason for every hold.
+data Options {
+  folder: cli.File,
+  date: Date?,    // the day to plan for, in place of today
+  dry_run: Bool,  // show the plan, but remember nothing
+}
 
-Options is cli.Cli { folder as "FOLDER" }
+Options is cli.Cli { folder as "FOLDER", date as "--date DATE" }
 
 // The ways that a run can fail. Each one holds the message for the user.
 type Failure = invalid_input(Text) | read_failed(Text) | write_failed(Text)
@@ -20,16 +32,76 @@ table exit_code(failure: Failure) -> u8 {
   :write_failed(_)  => 3
 }
 
+fn local_date() -> Date {
+  local = zone.local(system.time_zone()) catch e { fail Failure.read_failed("{e}") }
+  local.to_local(Clock.now()).date
+}
+
 fn read_input<T: Owned>(folder: Path, name: Str, parse: fn(Str) -> T fails Invalid) -> T {
   text = io.read_text("{folder}/{name}") catch e { fail Failure.read_failed("{e.unquoted()}") }
   parse(text) catch e { fail Failure.invalid_input("{name}: {e.message}") }
 }
 
-fn run(options: Options) {
-  setup = read_input(options.folder.path(), "site.json", text => site.parse(text))
-  io.write_stdout("servers: {setup.servers().size}, patches: {setup.patches.size}\n") catch e {
+fn note(message: Str) { io.print_error("patchwaves: {message}") }
+
+// Runs take turns, so that each one sees what the one before it saved.
+fn lock_memory(folder: Path) -> io.Lock {
+  {
+    io.make_folders("{folder}/memory")
+    io.lock("{folder}/memory/")
+  } catch e {
+    fail Failure.write_failed("can't lock the memory: {e.unquoted()}")
+  }
+}
+
+fn load_memory(folder: Path) -> Memory {
+  saved = io.read("{folder}/memory/memory.json") catch e {
+    if e.reason is not :missing { fail Failure.read_failed("{e.unquoted()}") }
+    note("there's no memory yet, so this run starts from the reports alone")
+    return Memory()
+  }
+
+  json.decode_saved<Memory>(saved) catch e {
+    fail Failure.invalid_input("memory/memory.json is damaged: {e}")
+  }
+}
+
+fn save_memory(folder: Path, memory: Memory) {
+  io.save("{folder}/memory/memory.json", json.encode(memory)) catch e {
+    fail Failure.write_failed("no work list, since the memory wasn't saved: {e.unquoted()}")
+  }
+}
+
+fn print_briefing(briefing: Briefing) {
+  io.write_stdout(briefing.text()) catch e {
     fail Failure.write_failed("the output is incomplete: {e}")
   }
+}
+
+fn run(options: Options) {
+  folder = options.folder.path()
+  setup = read_input(folder, "site.json", text => site.parse(text))
+  _lock = if options.dry_run { none } else { some(lock_memory(folder)) }
+  today = options.date else local_date()
+  var memory = load_memory(folder)
+  if memory.latest_report() is some(latest) and latest > today {
+    fail Failure.invalid_input("can't plan for {today}: the memory has reports from {latest}")
+  }
+
+  var packages = memory.packages()
+  for patch in setup.patches { packages.add(patch.package) }
+  scope = reports.Scope { servers: setup.servers(), packages, today }
+  warnings = read_input(folder, "installed.csv", text => reports.take_in(text, scope, edit memory))
+  for warning in warnings { note("installed.csv: {warning}") }
+
+  decisions = plan.decide(setup, memory, today)
+  if options.dry_run {
+    note("this is a dry run, so don't work from this list")
+  } else {
+    save_memory(folder, memory)
+  }
+
+  print_briefing(Briefing(setup, memory, decisions, today))
 }
 
 fn main() -> u8 {

@@ -1,5 +1,8 @@
 // These tests run the real main on a simulated machine.
-import server/scenarios { CommandResult, run_command, write_file }
+import server/scenarios {
+  CommandResult, check_all_or_nothing, check_concurrent, move_clock, read_file, remove_file,
+  run_command, write_file,
+}
 
 const site_json = `
   {
@@ -11,22 +14,139 @@ const site_json = `
   }
   `
 
+const memory_file = "dc/memory/memory.json"
+
 fn with_tool(scene: fn()) {
-  scenarios.run(main, autostart: false, files: [("dc/site.json", site_json)], scene)
+  scenarios.run(
+    main,
+    autostart: false,
+    settings: ["TZ=CET-1"],
+    files: [("dc/site.json", site_json)],
+    scene,
+  )
 }
 
-test "a site is read and checked" with scenarios {
-  with_tool(() => {
-    expect run_command("dc") == CommandResult { stdout: "servers: 3, patches: 1\n" }
-    expect run_command("elsewhere") == CommandResult {
-      exit_code: 2,
-      stderr: "patchwaves: elsewhere/site.json: no such file or folder\n",
+// Replaces installed.csv with one day's versions of ssl on t1, r1 and r2. A dash is no report.
+fn write_reports(day: Int, versions: Str) {
+  var text = "date,server,package,version\n"
+  for index, server in ["t1", "r1", "r2"] {
+    version = versions.words().list()[index]
+    if version != "-" {
+      text.add("2026-03-{day.zero_pad(2)},{server},ssl,{version}\n")
     }
+  }
 
-    write_file("dc/site.json", site_json.replace("r2", "r1"))
-    expect run_command("dc") == CommandResult {
-      exit_code: 1,
-      stderr: "patchwaves: site.json: the server r1 is listed twice\n",
+  write_file("dc/installed.csv", text)
+}
+
+// Runs the command on that day's reports, and returns the servers on its work list.
+fn morning(day: Int, versions: Str) -> Text {
+  write_reports(day, versions)
+  result = run_command("dc --date 2026-03-{day.zero_pad(2)}")
+  expect result.exit_code == 0
+  work = result.stdout.lines().filter(line => line.contains(" -> "))
+  work.map(line => line.words().list()[0]).join(" ")
+}
+
+fn refusal(exit_code: Int, message: Str) -> CommandResult {
+  CommandResult { exit_code, stderr: "patchwaves: {message}\n" }
+}
+
+test "the wait is remembered from morning to morning" with scenarios {
+  with_tool(() => {
+    expect morning(1, "1 1 1") == "t1"
+    expect morning(2, "1 1 1") == "t1"  // The installation didn't happen.
+    expect morning(3, "2 1 1") == ""
+    expect morning(4, "2 1 1") == ""
+    expect morning(4, "2 1 1") == ""  // A second run adds no day.
+    expect morning(5, "- 1 1") == ""
+    expect morning(7, "2 1 1") == "r1 r2"
+  })
+}
+
+test "today is the local date" with scenarios {
+  with_tool(() => {
+    write_reports(1, "1 1 1")
+    move_clock((time.parse("2040-03-01T23:30:00Z") else panic("that's a time")) - Clock.now())
+    expect run_command("dc").stdout.starts_with("Work list for the night of 2040-03-02\n")
+  })
+}
+
+test "a dry run prints the same plan, and saves nothing" with scenarios {
+  with_tool(() => {
+    write_reports(1, "1 1 1")
+    dry = run_command("dc --date 2026-03-01 --dry-run")
+    expect dry.stderr.contains("dry run") and read_file(memory_file) is none
+    expect run_command("dc --date 2026-03-01") == CommandResult {
+      stdout: dry.stdout,
+      stderr: "patchwaves: there's no memory yet, so this run starts from the reports alone\n",
     }
+  })
+}
+
+test "a run that's refused prints no list, and leaves the memory as it was" with scenarios {
+  with_tool(() => {
+    _ = morning(2, "1 1 1")
+    saved = read_file(memory_file)
+    expect run_command("dc --date 2026-03-01")
+      == refusal(1, "can't plan for 2026-03-01: the memory has reports from 2026-03-02")
+    expect run_command("dc --date tomorrow").exit_code == 2
+    expect run_command("other") == refusal(2, "other/site.json: no such file or folder")
+
+    write_file("dc/installed.csv", "")
+    expect run_command("dc --date 2026-03-03")
+      == refusal(1, "installed.csv: the column date is missing")
+    remove_file("dc/installed.csv")
+    expect run_command("dc --date 2026-03-03")
+      == refusal(2, "dc/installed.csv: no such file or folder")
+    write_file("dc/site.json", site_json.replace("r2", "r1"))
+    expect run_command("dc") == refusal(1, "site.json: the server r1 is listed twice")
+    expect read_file(memory_file) == saved
+  })
+}
+
+test "a mistyped date in the future doesn't block later runs" with scenarios {
+  with_tool(() => {
+    _ = morning(1, "1 1 1")
+    expect run_command("dc --date 2062-03-01").exit_code == 0
+    expect morning(2, "1 1 1") == "t1"
+  })
+}
+
+test "a damaged memory is reported, and not replaced" with scenarios {
+  with_tool(() => {
+    _ = morning(1, "1 1 1")
+    saved = read_file(memory_file) else panic("the run saved it")
+    damaged = each(saved.first_bytes(40), saved.replace(`"first":"2026`, `"first":"2027`))
+    write_file(memory_file, damaged)
+    result = run_command("dc --date 2026-03-01")
+    expect result.exit_code == 1 and result.stdout == "" and result.stderr.contains("is damaged")
+    expect read_file(memory_file) == damaged
+  })
+}
+
+test "whatever fails, the memory is the old one or the new one" with scenarios {
+  with_tool(() => {
+    _ = morning(1, "1 1 1")
+    write_reports(2, "2 1 1")
+    check_all_or_nothing("dc --date 2026-03-02")
+  })
+}
+
+table Concurrent | arguments: Str {
+  today          | "dc --date 2026-03-02"
+  tomorrow       | "dc --date 2026-03-03"
+  dry_run        | "dc --date 2026-03-02 --dry-run"
+}
+
+test "two runs at once act as if one ran after the other" (first: Concurrent, second: Concurrent)
+    with scenarios {
+  with_tool(() => {
+    _ = morning(1, "1 1 1")
+    write_file(
+      "dc/installed.csv",
+      "date,server,package,version\n2026-03-02,t1,ssl,1\n2026-03-03,t1,ssl,2",
+    )
+    check_concurrent(first.arguments, second.arguments)
   })
 }
