@@ -57,6 +57,7 @@ fn standing(site: Site, memory: Memory, patch: Patch, work: [Work]) -> Standing 
 fn explain(reason: Reason) -> Text {
   match reason {
     :earlier_group(group) => "the group {group} hasn't finished with it"
+    :frozen(freeze) => "frozen for {freeze.name}, through the night of {freeze.last_night}"
     :no_report => "no report of this package today"
   }
 }

@@ -1,7 +1,7 @@
 // A small data center for the tests.
 import time { Date }
 import ./memory { Memory }
-import ./site { Group, Patch, Site }
+import ./site { Freeze, Group, Patch, Site }
 
 pub fn march(day: Int) -> Date { Date.of(2026, 3, day) else panic("that's a day in March") }
 
@@ -17,6 +17,10 @@ pub fn town() -> Site {
     ],
     patches: [ssl("2")],
   }
+}
+
+pub fn election(first: Int, last: Int) -> Freeze {
+  Freeze { name: "the election", first_night: march(first), last_night: march(last) }
 }
 
 // Has each of the servers, as in "t1 t2", report this version of ssl on these days.

@@ -1,14 +1,14 @@
 // Decides what's done tonight, and why the rest is held.
 import time { Date }
 import ./memory { Memory }
-import ./site { Patch, Site }
+import ./site { Freeze, Patch, Site }
 import ./waves
 
 // `group` is the position of the server's group.
 pub data Job { server: Text, group: Size, package: Text, version: Text }
 
 // Where several reasons apply, a job is held for the first of them.
-pub type Reason = earlier_group(Text) | no_report
+pub type Reason = earlier_group(Text) | frozen(Freeze) | no_report
 
 // A job is on the work list unless it has a reason to be held.
 pub data Decision { job: Job, hold: Reason? }
@@ -30,6 +30,8 @@ fn installations(site: Site, memory: Memory, patch: Patch, today: Date) -> List<
       job = Job { server, group: index, package: patch.package, version: patch.version }
       hold: Reason? = if index > wave.group {
         :earlier_group(site.groups[wave.group].name)
+      } else if site.freezes.first_where(each => each.covers(group.name, today)) is some(freeze) {
+        :frozen(freeze)
       } else {
         server_obstacle(memory, job, today)
       }

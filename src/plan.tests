@@ -1,4 +1,4 @@
-import ./fixtures { march, report, ssl, town }
+import ./fixtures { election, march, report, ssl, town }
 
 // Returns the servers on the work list, as in "t1 t2".
 fn listed(decisions: [Decision]) -> Text {
@@ -49,4 +49,18 @@ test "a revised patch goes back to the first group" {
   decisions = decide(Site { ..town(), patches: [ssl("2.1")] }, tested(), march(3))
   expect listed(decisions) == "t1 t2"
   expect hold_on(decisions, "i1") == :earlier_group("test")
+}
+
+test "a freeze includes its first and last nights" {
+  (first, last, is_frozen) =
+    each((1, 2, false), (1, 3, true), (3, 3, true), (3, 9, true), (4, 9, false))
+  freeze = election(first, last)
+  hold = hold_on(decide(Site { ..town(), freezes: [freeze] }, tested(), march(3)), "i1")
+  expect hold == if is_frozen { some(Reason.frozen(freeze)) } else { none }
+}
+
+test "a freeze of some groups lets the others go on" {
+  (group, expected) = each(("residents", "i1"), ("internal", ""))
+  freeze = Freeze { ..election(1, 9), groups: Set.of([group]) }
+  expect listed(decide(Site { ..town(), freezes: [freeze] }, tested(), march(3))) == expected
 }

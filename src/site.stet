@@ -1,5 +1,6 @@
 // What the operators decide, as they write it in site.json.
 import json { Json }
+import time { Date }
 
 // The name of a server, a group or a package, or a version. Names are compared exactly.
 pub type Name = Text where is_name(it), "must be printable, with no spaces around it"
@@ -12,8 +13,13 @@ pub data Group { name: Name, wait_days: DayCount, servers: List<Name> }
 // patch is to change its version.
 pub data Patch { package: Name, version: Name, servers: Set<Name>? = none }
 
+// Stops the work in `groups`, or in every group if that's left out. A night has the date on which
+// it begins.
+pub data Freeze { name: Name, first_night: Date, last_night: Date, groups: Set<Name>? = none }
+  where first_night <= last_night, "last_night is before first_night"
+
 // Patches move through the groups in the order that they're listed.
-pub data Site { groups: List<Group>, patches: List<Patch> }
+pub data Site { groups: List<Group>, patches: List<Patch>, freezes: List<Freeze> = [] }
 
 pub Site is Json
 
@@ -28,6 +34,11 @@ fn is_name(text: Str) -> Bool {
 
 pub fn Patch.is_for(self, server: Str) -> Bool {
   if @servers is some(servers) { servers.has(server) } else { true }
+}
+
+pub fn Freeze.covers(self, group: Str, night: Date) -> Bool {
+  @first_night <= night <= @last_night
+    and if @groups is some(groups) { groups.has(group) } else { true }
 }
 
 pub fn Site.servers(self) -> Set<Text> {
@@ -62,6 +73,13 @@ pub fn parse(text: Str) -> Site fails Invalid {
 
     if not site.groups[0].servers.any(server => patch.is_for(server)) {
       fail Invalid { message: "the patch for {patch.package} has no server in the first group" }
+    }
+  }
+
+  groups = Set<Text>.of(site.groups.map(group => group.name))
+  for freeze in site.freezes {
+    if freeze.groups is some(names) {
+      check_known("the freeze {freeze.name}", "group", names.keys(), groups)
     }
   }
 

@@ -4,6 +4,9 @@ const valid = `
       {"name": "test", "wait_days": 2, "servers": ["t1"]},
       {"name": "residents", "wait_days": 3, "servers": ["r1", "r2"]}
     ],
+    "freezes": [
+      {"name": "election", "first_night": "2026-03-02", "last_night": "2026-03-08", "groups": ["test"]}
+    ],
     "patches": [
       {"package": "ssl", "version": "2"},
       {"package": "db", "version": "5", "servers": ["t1", "r2"]}
@@ -51,4 +54,10 @@ test "a name may have spaces inside it" {
 test "a patch needs a server in the first group" {
   expect problem_with(`["t1", "r2"]`, `["r2"]`)
     == "the patch for db has no server in the first group"
+}
+
+test "a freeze that could never apply is refused" {
+  expect problem_with("03-08", "03-01").contains("last_night is before first_night")
+  expect problem_with(`["test"]`, `["tset"]`) == "the freeze election names the unknown group tset"
+  expect problem_with(`["test"]`, "[]") == "the freeze election has an empty list of groups"
 }
