@@ -59,6 +59,8 @@ fn explain(reason: Reason) -> Text {
     :earlier_group(group) => "the group {group} hasn't finished with it"
     :frozen(freeze) => "frozen for {freeze.name}, through the night of {freeze.last_night}"
     :no_report => "no report of this package today"
+    :partner_silent(partner) => "its backup {partner} hasn't reported today"
+    :partner_listed(partner) => "its backup {partner} has been listed for tonight"
   }
 }
 

@@ -98,6 +98,7 @@ fn run(options: Options) {
   if options.dry_run {
     note("this is a dry run, so don't work from this list")
   } else {
+    plan.remember(edit memory, decisions, today)
     save_memory(folder, memory)
   }
 

@@ -150,3 +150,18 @@ test "two runs at once act as if one ran after the other" (first: Concurrent, se
     check_concurrent(first.arguments, second.arguments)
   })
 }
+
+test "a second run on the same day doesn't list the partner of a server that the first one did"
+    with scenarios {
+  with_tool(() => {
+    write_file(
+      "dc/site.json",
+      site_json.replace(`"patches"`, `"backups": [["r1", "r2"]], "patches"`),
+    )
+    _ = morning(1, "2 1 1")
+    _ = morning(2, "2 1 1")
+    expect morning(3, "2 1 1") == "r1"
+    expect morning(3, "2 2 1") == ""
+    expect morning(4, "2 2 1") == "r2"
+  })
+}

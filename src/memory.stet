@@ -5,7 +5,10 @@ import ./installation { Installation }
 
 pub data ServerLog { last_report: Date, packages: Map<Text, Installation> = Map() }
 
-pub type Memory { pub readonly servers: Map<Text, ServerLog> = Map() }
+pub type Memory {
+  pub readonly servers: Map<Text, ServerLog> = Map(),
+  nights: Map<Date, Set<Text>> = Map(),  // the servers that were on any list for each night
+}
 
 pub Memory is Json { is_saved = true }
 
@@ -44,4 +47,20 @@ pub fn Memory.observe(edit self, server: Str, package: Str, version: Str, date: 
   @hear_from(server, date)
   edit log = @servers[server]
   log.packages.get_or_insert_by(package, () => Installation(version, date)).observe(version, date)
+}
+
+pub fn Memory.listed_on(self, night: Date) -> Set<Text> { @nights.get(night) else Set() }
+
+// Returns the night on which each server was last listed, before this one.
+pub fn Memory.last_nights(self, before: Date) -> Map<Text, Date> {
+  var last = Map<Text, Date>()
+  for night in @nights.keys().filter(each => each < before).sorted() {
+    for server in @nights[night] { last[server] = night }
+  }
+
+  last
+}
+
+pub fn Memory.note_listed(edit self, server: Str, night: Date) {
+  @nights.get_or_insert(night, Set()).add(server)
 }

@@ -1,5 +1,6 @@
 // Decides what's done tonight, and why the rest is held.
 import time { Date }
+import ./backups
 import ./memory { Memory }
 import ./site { Freeze, Patch, Site }
 import ./waves
@@ -8,13 +9,26 @@ import ./waves
 pub data Job { server: Text, group: Size, package: Text, version: Text }
 
 // Where several reasons apply, a job is held for the first of them.
-pub type Reason = earlier_group(Text) | frozen(Freeze) | no_report
+pub type Reason =
+  | earlier_group(Text)
+  | frozen(Freeze)
+  | no_report
+  | partner_silent(Text)
+  | partner_listed(Text)
 
 // A job is on the work list unless it has a reason to be held.
 pub data Decision { job: Job, hold: Reason? }
 
 pub fn decide(site: Site, memory: Memory, today: Date) -> List<Decision> {
-  site.patches.flat_map(patch => installations(site, memory, patch, today))
+  proposed = site.patches.flat_map(patch => installations(site, memory, patch, today))
+  keep_partners_apart(site, memory, proposed, today)
+}
+
+// A list that was printed may be carried out even if a later run prints another.
+pub fn remember(edit memory: Memory, decisions: [Decision], today: Date) {
+  for decision in decisions {
+    if decision.hold is none { memory.note_listed(decision.job.server, today) }
+  }
 }
 
 // Decides on each server that takes the patch and hasn't confirmed it.
@@ -33,7 +47,7 @@ fn installations(site: Site, memory: Memory, patch: Patch, today: Date) -> List<
       } else if site.freezes.first_where(each => each.covers(group.name, today)) is some(freeze) {
         :frozen(freeze)
       } else {
-        server_obstacle(memory, job, today)
+        server_obstacle(site, memory, job, today)
       }
 
       decisions.push(Decision { job, hold })
@@ -43,8 +57,40 @@ fn installations(site: Site, memory: Memory, patch: Patch, today: Date) -> List<
   decisions
 }
 
-fn server_obstacle(memory: Memory, job: Job, today: Date) -> Reason? {
+fn server_obstacle(site: Site, memory: Memory, job: Job, today: Date) -> Reason? {
   installed = memory.installation(job.server, job.package) else return :no_report
   if installed.current.last_report() != today { return :no_report }
-  none
+  partner_obstacle(site, memory, job.server, today)
+}
+
+// A server mustn't go down while the one that backs it up may be down too.
+fn partner_obstacle(site: Site, memory: Memory, server: Str, today: Date) -> Reason? {
+  silent = backups.find_partner(site, server, other => not memory.has_reported(other, today))
+  :partner_silent(try silent)
+}
+
+fn keep_partners_apart(
+  site: Site,
+  memory: Memory,
+  proposed: [Decision],
+  today: Date,
+) -> List<Decision> {
+  listed = backups.choose(site, candidates(memory, proposed, today), memory.listed_on(today))
+  proposed.map(decision => {
+    if decision.hold is none
+        and backups.find_partner(site, decision.job.server, other => listed.has(other))
+          is some(partner) {
+      Decision { job: decision.job, hold: :partner_listed(partner) }
+    } else {
+      decision
+    }
+  })
+}
+
+// The server that has waited longest goes first, so that one whose installation keeps failing
+// doesn't hold its partner up for good.
+fn candidates(memory: Memory, proposed: [Decision], today: Date) -> List<Text> {
+  last_nights = memory.last_nights(today)
+  ready = proposed.filter(decision => decision.hold is none).map(decision => decision.job.server)
+  ready.sorted_by(server => last_nights.get(server)?.day_number() else Int.min_value())
 }

@@ -64,3 +64,39 @@ test "a freeze of some groups lets the others go on" {
   freeze = Freeze { ..election(1, 9), groups: Set.of([group]) }
   expect listed(decide(Site { ..town(), freezes: [freeze] }, tested(), march(3))) == expected
 }
+
+// On March 3, only the residents' servers still have version 1.
+fn nearly_done() -> Memory {
+  var memory = Memory()
+  report(edit memory, "t1 t2 i1", "2", [1, 2, 3])
+  report(edit memory, "r1 r2", "1", [3])
+  memory
+}
+
+fn paired() -> Site { Site { ..town(), backups: [["r1", "r2"]] } }
+
+test "partners take turns, even if an installation keeps failing" {
+  var memory = nearly_done()
+  expect hold_on(decide(paired(), memory, march(3)), "r2") == :partner_listed("r1")
+  for (day, expected) in [(3, "r1"), (3, "r1"), (4, "r2"), (4, "r2"), (5, "r1")] {
+    report(edit memory, "r1 r2", "1", [day])
+    decisions = decide(paired(), memory, march(day))
+    expect listed(decisions) == expected
+    remember(edit memory, decisions, march(day))
+  }
+}
+
+test "partners are kept apart across groups and patches" {
+  var memory = tested()
+  for server in ["t1", "t2"] { memory.observe(server, "db", "4", march(3)) }
+  db = Patch { package: "db", version: "5", servers: Set.of(["t1", "t2"]) }
+  decisions =
+    decide(Site { ..town(), patches: [ssl("2"), db], backups: [["t1", "i1"]] }, memory, march(3))
+  expect listed(decisions) == "i1 t2" and hold_on(decisions, "t1") == :partner_listed("i1")
+}
+
+test "a server waits while its partner is silent" {
+  var memory = nearly_done()
+  report(edit memory, "r2", "1", [4])
+  expect hold_on(decide(paired(), memory, march(4)), "r2") == :partner_silent("r1")
+}

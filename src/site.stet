@@ -18,8 +18,14 @@ pub data Patch { package: Name, version: Name, servers: Set<Name>? = none }
 pub data Freeze { name: Name, first_night: Date, last_night: Date, groups: Set<Name>? = none }
   where first_night <= last_night, "last_night is before first_night"
 
-// Patches move through the groups in the order that they're listed.
-pub data Site { groups: List<Group>, patches: List<Patch>, freezes: List<Freeze> = [] }
+// Patches move through the groups in the order that they're listed. Each of the `backups` is a pair
+// of servers that back each other up, or a larger cluster.
+pub data Site {
+  groups: List<Group>,
+  patches: List<Patch>,
+  freezes: List<Freeze> = [],
+  backups: List<List<Name>> = [],
+}
 
 pub Site is Json
 
@@ -74,6 +80,15 @@ pub fn parse(text: Str) -> Site fails Invalid {
     if not site.groups[0].servers.any(server => patch.is_for(server)) {
       fail Invalid { message: "the patch for {patch.package} has no server in the first group" }
     }
+  }
+
+  for members in site.backups {
+    if members.size < 2 {
+      fail Invalid { message: "a backup needs at least two servers" }
+    }
+
+    check_distinct("backup server", members)
+    check_known("a backup", "server", members, servers)
   }
 
   groups = Set<Text>.of(site.groups.map(group => group.name))

@@ -4,6 +4,7 @@ const valid = `
       {"name": "test", "wait_days": 2, "servers": ["t1"]},
       {"name": "residents", "wait_days": 3, "servers": ["r1", "r2"]}
     ],
+    "backups": [["r2", "r1"]],
     "freezes": [
       {"name": "election", "first_night": "2026-03-02", "last_night": "2026-03-08", "groups": ["test"]}
     ],
@@ -60,4 +61,10 @@ test "a freeze that could never apply is refused" {
   expect problem_with("03-08", "03-01").contains("last_night is before first_night")
   expect problem_with(`["test"]`, `["tset"]`) == "the freeze election names the unknown group tset"
   expect problem_with(`["test"]`, "[]") == "the freeze election has an empty list of groups"
+}
+
+test "a backup that would protect nothing is refused" {
+  expect problem_with(`["r2", "r1"]`, `["r2"]`) == "a backup needs at least two servers"
+  expect problem_with(`["r2", "r1"]`, `["r2", "r2"]`) == "the backup server r2 is listed twice"
+  expect problem_with(`["r2", "r1"]`, `["r2", "R1"]`) == "a backup names the unknown server R1"
 }
