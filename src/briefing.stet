@@ -56,10 +56,13 @@ fn standing(site: Site, memory: Memory, patch: Patch, work: [Work]) -> Standing 
 
 fn explain(reason: Reason) -> Text {
   match reason {
+    :suspected(cause) => "incident {cause.incident} is open on {cause.server}, which was given it"
     :earlier_group(group) => "the group {group} hasn't finished with it"
     :frozen(freeze) => "frozen for {freeze.name}, through the night of {freeze.last_night}"
     :no_report => "no report of this package today"
-    :partner_silent(partner) => "its backup {partner} hasn't reported today"
+    :incident(id) => "incident {id} is open on the server"
+    :partner_unwell(partner, :silent) => "its backup {partner} hasn't reported today"
+    :partner_unwell(partner, :incident(id)) => "its backup {partner} is affected by incident {id}"
     :partner_listed(partner) => "its backup {partner} has been listed for tonight"
   }
 }

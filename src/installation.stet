@@ -3,8 +3,13 @@ import json { Json }
 import time { Date }
 import ./stint { Stint }
 
-// `earlier` has the versions that the server had before, with the latest last.
-pub type Installation { pub readonly current: Stint, pub readonly earlier: List<Text> = [] }
+data Order { version: Text, night: Date }
+
+pub type Installation {
+  pub readonly current: Stint,
+  earlier: List<Text> = [],  // the versions that the server had before, with the latest last
+  sent: Order? = none,       // the last installation that was on a work list
+}
 
 pub Installation is Json
 
@@ -40,4 +45,13 @@ pub fn Installation.observe(edit self, version: Str, date: Date) {
     // A late report shows that the version wasn't there all along.
     @current = Stint(@current.version, last_report)
   }
+}
+
+pub fn Installation.note_sent(edit self, version: Str, night: Date) {
+  @sent = Order { version, night }
+}
+
+// A patch that takes its server down is never confirmed, so it's enough that it was sent.
+pub fn Installation.was_exposed_to(self, version: Str) -> Bool {
+  @current.version == version or @earlier.has(version) or @sent?.version == version
 }

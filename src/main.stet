@@ -8,13 +8,14 @@ import system
 import time { Date }
 import zone
 import ./briefing { Briefing }
+import ./incidents
 import ./memory { Memory }
 import ./plan
 import ./reports
-import ./site { Invalid }
+import ./site { Invalid, Site }
 
-// Reads site.json and installed.csv in FOLDER, updates the memory in FOLDER/memory, and prints
-// tonight's work list with a reason for every hold.
+// Reads site.json, installed.csv and incidents.csv in FOLDER, updates the memory in FOLDER/memory,
+// and prints tonight's work list with a reason for every hold.
 data Options {
   folder: cli.File,
   date: Date?,    // the day to plan for, in place of today
@@ -78,6 +79,19 @@ fn print_briefing(briefing: Briefing) {
   }
 }
 
+fn take_in_reports(folder: Path, setup: Site, today: Date, edit memory: Memory) {
+  troubles = read_input(folder, "incidents.csv", text => incidents.parse(text))
+  var packages = memory.packages()
+  for patch in setup.patches { packages.add(patch.package) }
+  scope = reports.Scope { servers: setup.servers(), packages, today }
+  warnings = read_input(folder, "installed.csv", text => reports.take_in(text, scope, edit memory))
+  for warning in warnings { note("installed.csv: {warning}") }
+
+  troubles.take_in(setup, today, edit memory) catch e {
+    fail Failure.invalid_input("incidents.csv: {e.message}")
+  }
+}
+
 fn run(options: Options) {
   folder = options.folder.path()
   setup = read_input(folder, "site.json", text => site.parse(text))
@@ -88,12 +102,7 @@ fn run(options: Options) {
     fail Failure.invalid_input("can't plan for {today}: the memory has reports from {latest}")
   }
 
-  var packages = memory.packages()
-  for patch in setup.patches { packages.add(patch.package) }
-  scope = reports.Scope { servers: setup.servers(), packages, today }
-  warnings = read_input(folder, "installed.csv", text => reports.take_in(text, scope, edit memory))
-  for warning in warnings { note("installed.csv: {warning}") }
-
+  take_in_reports(folder, setup, today, edit memory)
   decisions = plan.decide(setup, memory, today)
   if options.dry_run {
     note("this is a dry run, so don't work from this list")

@@ -14,6 +14,7 @@ const site_json = `
   }
   `
 
+const incidents_header = "id,server,status,closed\n"
 const memory_file = "dc/memory/memory.json"
 
 fn with_tool(scene: fn()) {
@@ -21,7 +22,7 @@ fn with_tool(scene: fn()) {
     main,
     autostart: false,
     settings: ["TZ=CET-1"],
-    files: [("dc/site.json", site_json)],
+    files: [("dc/site.json", site_json), ("dc/incidents.csv", incidents_header)],
     scene,
   )
 }
@@ -163,5 +164,26 @@ test "a second run on the same day doesn't list the partner of a server that the
     expect morning(3, "2 1 1") == "r1"
     expect morning(3, "2 2 1") == ""
     expect morning(4, "2 2 1") == "r2"
+  })
+}
+
+test "an incident holds the patch, and then the wait starts again" with scenarios {
+  with_tool(() => {
+    _ = morning(1, "2 1 1")
+    _ = morning(2, "2 1 1")
+    write_file("dc/incidents.csv", "{incidents_header}A,t1,open,")
+    expect morning(3, "2 1 1") == ""
+    write_file("dc/incidents.csv", "{incidents_header}A,t1,resolved,2026-03-03")
+    expect morning(4, "2 1 1") == ""
+    expect morning(5, "2 1 1") == "r1 r2"
+  })
+}
+
+test "a missing file of incidents doesn't mean that there were none" with scenarios {
+  with_tool(() => {
+    _ = morning(1, "1 1 1")
+    remove_file("dc/incidents.csv")
+    expect run_command("dc --date 2026-03-01")
+      == refusal(2, "dc/incidents.csv: no such file or folder")
   })
 }

@@ -5,8 +5,11 @@ import ./installation { Installation }
 
 pub data ServerLog { last_report: Date, packages: Map<Text, Installation> = Map() }
 
+pub type Trouble = open | resolved(Date)
+
 pub type Memory {
   pub readonly servers: Map<Text, ServerLog> = Map(),
+  pub readonly incidents: Map<Text, Map<Text, Trouble>> = Map(),  // by server, and then by id
   nights: Map<Date, Set<Text>> = Map(),  // the servers that were on any list for each night
 }
 
@@ -63,4 +66,38 @@ pub fn Memory.last_nights(self, before: Date) -> Map<Text, Date> {
 
 pub fn Memory.note_listed(edit self, server: Str, night: Date) {
   @nights.get_or_insert(night, Set()).add(server)
+}
+
+pub fn Memory.note_sent(edit self, server: Str, package: Str, version: Str, night: Date) {
+  edit installation = @servers[server].packages.get(package)
+    else panic("a patch is only sent to a server that has reported its package")
+  installation.note_sent(version, night)
+}
+
+pub fn Memory.note_incident(edit self, server: Str, id: Str, trouble: Trouble) {
+  @incidents.get_or_insert(server, Map()).put(id, trouble)
+}
+
+pub fn Memory.forget_incident(edit self, server: Str, id: Str) {
+  if edit @incidents.get(server) is some(troubles) { troubles.retain((each, _) => each != id) }
+}
+
+// Returns the id of an incident that's open on the server.
+pub fn Memory.open_incident(self, server: Str) -> Str? {
+  for id, trouble in try @incidents.get(server) {
+    if trouble is :open { return id }
+  }
+
+  none
+}
+
+// Returns `start`, or the day on which the server's last incident was resolved if that's later.
+pub fn Memory.calm_since(self, server: Str, start: Date) -> Date {
+  troubles = @incidents.get(server) else return start
+  var since = start
+  for _, trouble in troubles {
+    if trouble is :resolved(closed) and closed.day_number() > since.day_number() { since = closed }
+  }
+
+  since
 }

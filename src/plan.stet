@@ -3,18 +3,23 @@ import time { Date }
 import ./backups
 import ./memory { Memory }
 import ./site { Freeze, Patch, Site }
-import ./waves
+import ./waves { Suspicion }
 
 // `group` is the position of the server's group.
 pub data Job { server: Text, group: Size, package: Text, version: Text }
 
 // Where several reasons apply, a job is held for the first of them.
 pub type Reason =
+  | suspected(Suspicion)
   | earlier_group(Text)
   | frozen(Freeze)
   | no_report
-  | partner_silent(Text)
+  | incident(Text)
+  | partner_unwell(Text, Ailment)
   | partner_listed(Text)
+
+// Why a server can't be counted on to stand in for its partner.
+pub type Ailment = silent | incident(Text)
 
 // A job is on the work list unless it has a reason to be held.
 pub data Decision { job: Job, hold: Reason? }
@@ -27,13 +32,17 @@ pub fn decide(site: Site, memory: Memory, today: Date) -> List<Decision> {
 // A list that was printed may be carried out even if a later run prints another.
 pub fn remember(edit memory: Memory, decisions: [Decision], today: Date) {
   for decision in decisions {
-    if decision.hold is none { memory.note_listed(decision.job.server, today) }
+    if decision.hold is not none { continue }
+    job = decision.job
+    memory.note_listed(job.server, today)
+    memory.note_sent(job.server, job.package, job.version, today)
   }
 }
 
 // Decides on each server that takes the patch and hasn't confirmed it.
 fn installations(site: Site, memory: Memory, patch: Patch, today: Date) -> List<Decision> {
   wave = waves.current_wave(site, memory, patch) else return []
+  suspicion = waves.suspicion(memory, patch)
   var decisions = List<Decision>()
   for index, group in site.groups {
     for server in group.servers {
@@ -42,7 +51,9 @@ fn installations(site: Site, memory: Memory, patch: Patch, today: Date) -> List<
       }
 
       job = Job { server, group: index, package: patch.package, version: patch.version }
-      hold: Reason? = if index > wave.group {
+      hold: Reason? = if suspicion is some(cause) {
+        :suspected(cause)
+      } else if index > wave.group {
         :earlier_group(site.groups[wave.group].name)
       } else if site.freezes.first_where(each => each.covers(group.name, today)) is some(freeze) {
         :frozen(freeze)
@@ -60,13 +71,20 @@ fn installations(site: Site, memory: Memory, patch: Patch, today: Date) -> List<
 fn server_obstacle(site: Site, memory: Memory, job: Job, today: Date) -> Reason? {
   installed = memory.installation(job.server, job.package) else return :no_report
   if installed.current.last_report() != today { return :no_report }
+  if memory.open_incident(job.server) is some(id) { return :incident(id) }
   partner_obstacle(site, memory, job.server, today)
 }
 
 // A server mustn't go down while the one that backs it up may be down too.
 fn partner_obstacle(site: Site, memory: Memory, server: Str, today: Date) -> Reason? {
-  silent = backups.find_partner(site, server, other => not memory.has_reported(other, today))
-  :partner_silent(try silent)
+  partner =
+    try backups.find_partner(site, server, other => ailment(memory, other, today) is not none)
+  :partner_unwell(partner, ailment(memory, partner, today) else panic("that's why it was found"))
+}
+
+fn ailment(memory: Memory, server: Str, today: Date) -> Ailment? {
+  if not memory.has_reported(server, today) { return :silent }
+  :incident(try memory.open_incident(server))
 }
 
 fn keep_partners_apart(

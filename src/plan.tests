@@ -98,5 +98,36 @@ test "partners are kept apart across groups and patches" {
 test "a server waits while its partner is silent" {
   var memory = nearly_done()
   report(edit memory, "r2", "1", [4])
-  expect hold_on(decide(paired(), memory, march(4)), "r2") == :partner_silent("r1")
+  expect hold_on(decide(paired(), memory, march(4)), "r2") == :partner_unwell("r1", :silent)
+}
+
+test "an open incident on a server that has the patch holds it everywhere" {
+  var memory = nearly_done()
+  server = each("t1", "r1")
+  report(edit memory, "r1", "2", [3])
+  memory.note_incident(server, "A", :open)
+  expect hold_on(decide(town(), memory, march(3)), "r2")
+    == :suspected(Suspicion { incident: "A", server })
+}
+
+test "so does one on a server that was sent the patch and never came back, or was put back by hand" {
+  var memory = nearly_done()
+  if each(true, false) {
+    remember(edit memory, decide(paired(), memory, march(3)), march(3))
+  } else {
+    report(edit memory, "r1", "2", [3])
+    report(edit memory, "r1", "1", [4])
+  }
+
+  report(edit memory, "r2", "1", [4])
+  memory.note_incident("r1", "A", :open)
+  expect hold_on(decide(town(), memory, march(4)), "r2") is :suspected(_)
+}
+
+test "an open incident elsewhere holds just that server and its partner" {
+  var memory = nearly_done()
+  memory.note_incident("r1", "A", :open)
+  decisions = decide(town(), memory, march(3))
+  expect listed(decisions) == "r2" and hold_on(decisions, "r1") == :incident("A")
+  expect hold_on(decide(paired(), memory, march(3)), "r2") == :partner_unwell("r1", :incident("A"))
 }

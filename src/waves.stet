@@ -8,12 +8,16 @@ pub data Straggler { server: Text, clean_days: Int? }
 // The first group that hasn't finished with a patch, by its position. Later groups wait for it.
 pub data Wave { group: Size, stragglers: List<Straggler> }
 
-// Returns the days for which the server has run exactly this version, or none if it doesn't have
-// it.
+// An open incident on a server that was given the patch.
+pub data Suspicion { incident: Text, server: Text }
+
+// Returns the days for which the server has run exactly this version without trouble, or none if it
+// doesn't have it.
 pub fn clean_days(memory: Memory, server: Str, patch: Patch) -> Int? {
   stint = (try memory.installation(server, patch.package)).current
   if stint.version != patch.version { return none }
-  stint.days_after(stint.confirmed().day_number())
+  if memory.open_incident(server) is not none { return 0 }
+  stint.days_after(memory.calm_since(server, stint.confirmed()).day_number())
 }
 
 pub spec fn has_finished(memory: Memory, group: Group, patch: Patch) -> Bool {
@@ -51,6 +55,18 @@ pub fn current_wave(site: Site, memory: Memory, patch: Patch) -> Wave? {
   for index, group in site.groups {
     found = stragglers(memory, group, patch)
     if not found.is_empty() { return Wave { group: index, stragglers: found } }
+  }
+
+  none
+}
+
+pub fn suspicion(memory: Memory, patch: Patch) -> Suspicion? {
+  for server, _ in memory.incidents {
+    installation = memory.installation(server, patch.package) else continue
+    if installation.was_exposed_to(patch.version)
+        and memory.open_incident(server) is some(incident) {
+      return Suspicion { incident, server }
+    }
   }
 
   none

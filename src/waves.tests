@@ -1,4 +1,4 @@
-import ./fixtures { report, ssl, town }
+import ./fixtures { march, report, ssl, town }
 
 fn wave_of(memory: Memory, patch: Patch) -> Wave? { current_wave(town(), memory, patch) }
 
@@ -35,4 +35,16 @@ test "only the servers that take the patch are waited for" {
   report(edit memory, "t1", "2", [1, 2, 3])
   expect wave_of(memory, Patch { ..ssl("2"), servers: Set.of(["t1", "r2"]) })
     == Wave { group: 2, stragglers: [Straggler { server: "r2", clean_days: none }] }
+}
+
+test "the wait starts again after an incident, however late it's reported" {
+  var memory = Memory()
+  report(edit memory, "t1", "2", [2, 3, 4, 5, 7])
+  memory.note_incident("t1", "A", :resolved(march(1)))
+  expect clean_days(memory, "t1", ssl("2")) == 4
+  memory.note_incident("t1", "B", :open)
+  expect clean_days(memory, "t1", ssl("2")) == 0
+  memory.note_incident("t1", "B", :resolved(march(4)))
+  memory.note_incident("t1", "C", :resolved(march(3)))
+  expect clean_days(memory, "t1", ssl("2")) == 2
 }

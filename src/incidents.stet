@@ -1,0 +1,55 @@
+// Reads incidents.csv, which has a row for each incident with its latest status.
+import csv
+import time { Date }
+import ./memory { Memory }
+import ./reports
+import ./site { Invalid, Name, Site }
+
+type Status = open | resolved | unrelated
+
+data Row { id: Name, server: Name, status: Status, closed: Date? }
+
+Row is csv.Csv
+
+pub type Incidents { rows: List<Row> }
+
+pub fn parse(text: Str) -> Incidents fails Invalid {
+  var rows = List<Row>(), seen = Set<(Text, Text)>()
+  reports.each_row<Row>(text, (row, line) => {
+    if seen.has((row.id, row.server)) {
+      fail Invalid { message: "line {line}: {row.id} is listed twice for {row.server}" }
+    }
+
+    seen.add((row.id, row.server))
+    rows.push(row)
+  })
+
+  Incidents { rows }
+}
+
+// A row replaces what was known of that incident on that server. One that has dropped out of the
+// file is remembered as it was, so a cut-off export can't end a hold.
+pub fn Incidents.take_in(self, site: Site, today: Date, edit memory: Memory) fails Invalid {
+  servers = site.servers()
+  for row in @rows {
+    is_known = servers.has(row.server) or memory.servers.has(row.server)
+    if not is_known and row.status is not :unrelated {
+      fail row.problem("the server {row.server} is unknown")
+    }
+
+    match row.status {
+      :open => memory.note_incident(row.server, row.id, :open)
+      :resolved => {
+        closed = row.closed else fail row.problem("it's resolved, so it needs a date in closed")
+        if closed > today {
+          fail row.problem("it's closed on {closed}, which is after {today}")
+        }
+
+        memory.note_incident(row.server, row.id, :resolved(closed))
+      }
+      :unrelated => memory.forget_incident(row.server, row.id)
+    }
+  }
+}
+
+fn Row.problem(self, message: Str) -> Invalid { Invalid { message: "{@id}: {message}" } }
