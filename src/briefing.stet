@@ -10,7 +10,7 @@ pub data Briefing { night: Date, work: List<Work>, patches: List<Standing>, hold
 
 pub data Work { server: Text, group: Text, package: Text, from: Text?, to: Text? }
 
-pub type Status = advances | waits | complete
+pub type Status = advances | waits | complete | withdrawn
 
 // `group` is the first that hasn't finished with the patch, and `stragglers` are its reasons why.
 pub data Standing {
@@ -20,6 +20,7 @@ pub data Standing {
   group: Text? = none,
   wait_days: Int? = none,
   stragglers: List<Straggler> = [],
+  incident: Text? = none,  // what it was withdrawn for
 }
 
 pub data Hold { server: Text, package: Text, version: Text, reason: Text }
@@ -43,6 +44,10 @@ pub fn Briefing.new(site: Site, memory: Memory, decisions: [Decision], today: Da
 
 fn standing(site: Site, memory: Memory, patch: Patch, work: [Work]) -> Standing {
   complete = Standing { package: patch.package, version: patch.version, status: :complete }
+  if memory.withdrawal(patch.package, patch.version) is some(cause) {
+    return Standing { ..complete, status: :withdrawn, incident: cause.incident }
+  }
+
   wave = waves.current_wave(site, memory, patch) else return complete
   is_listed = work.any(each => each.package == patch.package)
   Standing {
@@ -92,6 +97,7 @@ fn work_lines(work: [Work]) -> List<Text> {
 
 fn standing_lines(patch: Standing) -> List<Text> {
   name = "{patch.package} {patch.version}"
+  if patch.incident is some(id) { return ["{name} is withdrawn because of incident {id}"] }
   (some(group), some(wait_days)) = (patch.group, patch.wait_days) else return ["{name} is complete"]
   var lines: List<Text> = ["{name} {patch.status.name} in the group {group}"]
   for days, stragglers in patch.stragglers.group_by(each => each.clean_days) {

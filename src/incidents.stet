@@ -1,13 +1,14 @@
 // Reads incidents.csv, which has a row for each incident with its latest status.
 import csv
 import time { Date }
-import ./memory { Memory }
+import ./memory { Memory, Withdrawal }
 import ./reports
 import ./site { Invalid, Name, Site }
 
-type Status = open | resolved | unrelated
+type Status = open | resolved | unrelated | caused_by_patch
 
-data Row { id: Name, server: Name, status: Status, closed: Date? }
+// `closed` is only read if it was resolved, and the package and version if a patch caused it.
+data Row { id: Name, server: Name, status: Status, closed: Date?, package: Name?, version: Name? }
 
 Row is csv.Csv
 
@@ -25,6 +26,10 @@ pub fn parse(text: Str) -> Incidents fails Invalid {
   })
 
   Incidents { rows }
+}
+
+pub fn Incidents.blamed_packages(self) -> List<Text> {
+  @rows.filter(row => row.status is :caused_by_patch).filter_map(row => row.package)
 }
 
 // A row replaces what was known of that incident on that server. One that has dropped out of the
@@ -48,8 +53,26 @@ pub fn Incidents.take_in(self, site: Site, today: Date, edit memory: Memory) fai
         memory.note_incident(row.server, row.id, :resolved(closed))
       }
       :unrelated => memory.forget_incident(row.server, row.id)
+      :caused_by_patch => {
+        memory.withdraw(row.withdrawal(site, memory))
+        memory.forget_incident(row.server, row.id)
+      }
     }
   }
+}
+
+// A misspelled version would end the hold and withdraw nothing, so it has to be a known one.
+fn Row.withdrawal(self, site: Site, memory: Memory) -> Withdrawal {
+  (some(package), some(version)) = (@package, @version)
+    else fail @problem("a patch caused it, so it needs a package and a version")
+  is_known = site.patches.any(patch => patch.package == package and patch.version == version)
+    or memory.withdrawal(package, version) is not none
+    or (memory.installation(@server, package) is some(found) and found.was_exposed_to(version))
+  if not is_known {
+    fail @problem("{package} {version} is neither a patch nor a version that {@server} has had")
+  }
+
+  Withdrawal { package, version, incident: @id, server: @server }
 }
 
 fn Row.problem(self, message: Str) -> Invalid { Invalid { message: "{@id}: {message}" } }

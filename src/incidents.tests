@@ -1,7 +1,7 @@
-import ./fixtures { march, town }
+import ./fixtures { march, report, town }
 
 fn read_rows(edit memory: Memory, rows: Str) {
-  parse("id,server,status,closed\n{rows}").take_in(town(), march(9), edit memory)
+  parse("id,server,status,closed,package,version\n{rows}").take_in(town(), march(9), edit memory)
 }
 
 fn problem_with(rows: Str) -> Text {
@@ -12,28 +12,51 @@ fn problem_with(rows: Str) -> Text {
 
 test "an incident stays open until a row closes it" {
   var memory = Memory()
-  read_rows(edit memory, "A,t1,open,")
+  read_rows(edit memory, "A,t1,open,,,")
   read_rows(edit memory, "")
   expect memory.open_incident("t1") == "A"
 
-  read_rows(edit memory, each("A,t1,resolved,2026-03-09", "A,t1,unrelated,"))
+  read_rows(edit memory, each("A,t1,resolved,2026-03-09,,", "A,t1,unrelated,,,"))
   expect memory.open_incident("t1") is none
 }
 
 test "an incident may be on several servers, and is closed on each" {
   var memory = Memory()
-  read_rows(edit memory, "A,t1,open,\nA,t2,open,")
+  read_rows(edit memory, "A,t1,open,,,\nA,t2,open,,,")
   expect memory.open_incident("t1") == "A" and memory.open_incident("t2") == "A"
-  read_rows(edit memory, "A,t1,unrelated,")
+  read_rows(edit memory, "A,t1,unrelated,,,")
   expect memory.open_incident("t1") is none and memory.open_incident("t2") == "A"
 }
 
 test "a row that can't be acted on is refused" {
-  expect problem_with("A,t9,open,") == "A: the server t9 is unknown"
-  expect problem_with("A,t9,unrelated,") == "nothing"
-  expect problem_with("A,t1,resolved,") == "A: it's resolved, so it needs a date in closed"
-  expect problem_with("A,t1,resolved,2026-03-10")
+  expect problem_with("A,t9,open,,,") == "A: the server t9 is unknown"
+  expect problem_with("A,t9,unrelated,,,") == "nothing"
+  expect problem_with("A,t1,resolved,,,") == "A: it's resolved, so it needs a date in closed"
+  expect problem_with("A,t1,resolved,2026-03-10,,")
     == "A: it's closed on 2026-03-10, which is after 2026-03-09"
-  expect problem_with("A,t1,open,\nA,t1,unrelated,") == "line 3: A is listed twice for t1"
-  expect problem_with("A,t1,done,").contains("status")
+  expect problem_with("A,t1,open,,,\nA,t1,unrelated,,,") == "line 3: A is listed twice for t1"
+  expect problem_with("A,t1,done,,,").contains("status")
+}
+
+test "a patch that caused an incident is withdrawn for good" {
+  var memory = Memory()
+  read_rows(edit memory, "A,t1,open,,,")
+  read_rows(edit memory, "A,t1,caused_by_patch,,ssl,2")
+  expect memory.open_incident("t1") is none
+
+  read_rows(edit memory, each("", "A,t1,unrelated,,,", "A,t1,caused_by_patch,,ssl,2"))
+  expect memory.withdrawals
+    == [Withdrawal { package: "ssl", version: "2", incident: "A", server: "t1" }]
+}
+
+test "only a known version can be blamed" {
+  expect problem_with("A,t1,caused_by_patch,,ssl,")
+    == "A: a patch caused it, so it needs a package and a version"
+  expect problem_with("A,t1,caused_by_patch,,ssl,1")
+    == "A: ssl 1 is neither a patch nor a version that t1 has had"
+
+  var memory = Memory()
+  report(edit memory, "t1", "1", [1])
+  read_rows(edit memory, "A,t1,caused_by_patch,,ssl,1")
+  expect memory.withdrawal("ssl", "1") is not none
 }

@@ -83,6 +83,7 @@ fn take_in_reports(folder: Path, setup: Site, today: Date, edit memory: Memory) 
   troubles = read_input(folder, "incidents.csv", text => incidents.parse(text))
   var packages = memory.packages()
   for patch in setup.patches { packages.add(patch.package) }
+  packages.extend(troubles.blamed_packages())
   scope = reports.Scope { servers: setup.servers(), packages, today }
   warnings = read_input(folder, "installed.csv", text => reports.take_in(text, scope, edit memory))
   for warning in warnings { note("installed.csv: {warning}") }

@@ -14,7 +14,7 @@ const site_json = `
   }
   `
 
-const incidents_header = "id,server,status,closed\n"
+const incidents_header = "id,server,status,closed,package,version\n"
 const memory_file = "dc/memory/memory.json"
 
 fn with_tool(scene: fn()) {
@@ -171,9 +171,9 @@ test "an incident holds the patch, and then the wait starts again" with scenario
   with_tool(() => {
     _ = morning(1, "2 1 1")
     _ = morning(2, "2 1 1")
-    write_file("dc/incidents.csv", "{incidents_header}A,t1,open,")
+    write_file("dc/incidents.csv", "{incidents_header}A,t1,open,,,")
     expect morning(3, "2 1 1") == ""
-    write_file("dc/incidents.csv", "{incidents_header}A,t1,resolved,2026-03-03")
+    write_file("dc/incidents.csv", "{incidents_header}A,t1,resolved,2026-03-03,,")
     expect morning(4, "2 1 1") == ""
     expect morning(5, "2 1 1") == "r1 r2"
   })
@@ -185,5 +185,21 @@ test "a missing file of incidents doesn't mean that there were none" with scenar
     remove_file("dc/incidents.csv")
     expect run_command("dc --date 2026-03-01")
       == refusal(2, "dc/incidents.csv: no such file or folder")
+  })
+}
+
+test "a withdrawn patch stays withdrawn, and its revision starts with the first group"
+    with scenarios {
+  with_tool(() => {
+    for day in 1..=3 { _ = morning(day, "2 1 1") }
+    write_file("dc/incidents.csv", "{incidents_header}A,t1,caused_by_patch,,ssl,2")
+    expect morning(4, "1 1 1") == ""
+    write_file("dc/incidents.csv", incidents_header)
+    expect morning(5, "1 1 1") == ""
+    expect run_command("dc --date 2026-03-05").stdout
+      .contains("ssl 2 is withdrawn because of incident A")
+
+    write_file("dc/site.json", site_json.replace(`"2"`, `"2.1"`))
+    expect morning(6, "1 1 1") == "t1"
   })
 }

@@ -7,11 +7,19 @@ pub data ServerLog { last_report: Date, packages: Map<Text, Installation> = Map(
 
 pub type Trouble = open | resolved(Date)
 
+// A version that's never to be installed again, and the incident that it caused.
+pub data Withdrawal { package: Text, version: Text, incident: Text, server: Text }
+
 pub type Memory {
   pub readonly servers: Map<Text, ServerLog> = Map(),
   pub readonly incidents: Map<Text, Map<Text, Trouble>> = Map(),  // by server, and then by id
+  pub readonly withdrawals: List<Withdrawal> = [],
   nights: Map<Date, Set<Text>> = Map(),  // the servers that were on any list for each night
 }
+  // Nothing takes a withdrawal back.
+  claim every method {
+    every each in old @withdrawals { @withdrawals.has(each) }
+  }
 
 pub Memory is Json { is_saved = true }
 
@@ -100,4 +108,12 @@ pub fn Memory.calm_since(self, server: Str, start: Date) -> Date {
   }
 
   since
+}
+
+pub fn Memory.withdraw(edit self, take withdrawal: Withdrawal) {
+  @withdrawals.push_unique(withdrawal)
+}
+
+pub fn Memory.withdrawal(self, package: Str, version: Str) -> read Withdrawal? {
+  @withdrawals.first_where(each => each.package == package and each.version == version)
 }

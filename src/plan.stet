@@ -39,8 +39,10 @@ pub fn remember(edit memory: Memory, decisions: [Decision], today: Date) {
   }
 }
 
-// Decides on each server that takes the patch and hasn't confirmed it.
+// Decides on each server that takes the patch and hasn't confirmed it. Nobody needs a patch that
+// has been withdrawn.
 fn installations(site: Site, memory: Memory, patch: Patch, today: Date) -> List<Decision> {
+  if memory.withdrawal(patch.package, patch.version) is not none { return [] }
   wave = waves.current_wave(site, memory, patch) else return []
   suspicion = waves.suspicion(memory, patch)
   var decisions = List<Decision>()
