@@ -2,13 +2,14 @@
 import time { Date }
 import unicode
 import ./memory { Memory }
-import ./plan { Decision, Job, Reason }
+import ./plan { Action, Decision, Job, Reason }
 import ./site { Patch, Site }
 import ./waves { Straggler }
 
 pub data Briefing { night: Date, work: List<Work>, patches: List<Standing>, holds: List<Hold> }
 
-pub data Work { server: Text, group: Text, package: Text, from: Text?, to: Text? }
+// A rollback has no `to` if the server has never reported another version.
+pub data Work { server: Text, group: Text, action: Action, package: Text, from: Text, to: Text? }
 
 pub type Status = advances | waits | complete | withdrawn
 
@@ -23,23 +24,48 @@ pub data Standing {
   incident: Text? = none,  // what it was withdrawn for
 }
 
-pub data Hold { server: Text, package: Text, version: Text, reason: Text }
+pub data Hold { server: Text, action: Action, package: Text, version: Text, reason: Text }
 
 pub fn Briefing.new(site: Site, memory: Memory, decisions: [Decision], today: Date) -> Briefing {
   var work = List<Work>(), holds = List<Hold>()
   for decision in decisions {
-    Job { server, group, package, version } = decision.job
     if decision.hold is some(reason) {
-      holds.push(Hold { server, package, version, reason: explain(reason) })
+      Job { server, action, package, version, .. } = decision.job
+      holds.push(Hold { server, action, package, version, reason: explain(reason) })
     } else {
-      from = memory.version(server, package)
-      work.push(Work { server, group: site.groups[group].name, package, from, to: version })
+      work.push(work_item(site, memory, decision.job))
     }
   }
 
   work.sort_by(each => each.server)
-  patches = site.patches.map(patch => standing(site, memory, patch, work))
+  patches = patches_to_show(site, decisions).map(patch => standing(site, memory, patch, work))
   Briefing { night: today, work, patches, holds }
+}
+
+fn work_item(site: Site, memory: Memory, job: Job) -> Work {
+  Job { server, group, action, package, version } = job
+  item = Work { server, group: site.groups[group].name, action, package, from: version, to: none }
+  match action {
+    :install => {
+      from = memory.version(server, package) else panic("a listed server has reported the package")
+      Work { ..item, from, to: version }
+    }
+    :roll_back => Work { ..item, to: memory.last_good_version(server, package) }
+  }
+}
+
+// A withdrawn version is shown for as long as a server has it, even after the patch was revised.
+fn patches_to_show(site: Site, decisions: [Decision]) -> List<Patch> {
+  var patches = copy site.patches
+  for decision in decisions {
+    Job { action, package, version, .. } = decision.job
+    if action is :roll_back
+        and not patches.any(each => each.package == package and each.version == version) {
+      patches.push(Patch { package, version })
+    }
+  }
+
+  patches
 }
 
 fn standing(site: Site, memory: Memory, patch: Patch, work: [Work]) -> Standing {
@@ -49,7 +75,7 @@ fn standing(site: Site, memory: Memory, patch: Patch, work: [Work]) -> Standing 
   }
 
   wave = waves.current_wave(site, memory, patch) else return complete
-  is_listed = work.any(each => each.package == patch.package)
+  is_listed = work.any(each => each.action is :install and each.package == patch.package)
   Standing {
     ..complete,
     status: if is_listed { :advances } else { :waits },
@@ -72,6 +98,11 @@ fn explain(reason: Reason) -> Text {
   }
 }
 
+table verb(action: Action) -> Str {
+  :install   => "install"
+  :roll_back => "roll back"
+}
+
 pub fn Briefing.text(self) -> Text {
   section("Work list for the night of {@night}", work_lines(@work))
     + "\n"
@@ -87,8 +118,8 @@ fn section(title: Str, lines: [Text]) -> Text {
 
 fn work_lines(work: [Work]) -> List<Text> {
   rows = work.map(each => {
-    change = "{each.from else "unknown"} -> {each.to else "unknown"}"
-    cells: List<Text> = [each.server, each.group, "install", each.package, change]
+    change = "{each.from} -> {each.to else "unknown"}"
+    cells: List<Text> = [each.server, each.group, verb(each.action), each.package, change]
     cells
   })
 
@@ -115,8 +146,10 @@ fn standing_lines(patch: Standing) -> List<Text> {
 
 // Servers that are held for the same reason share a line.
 fn hold_lines(holds: [Hold]) -> List<Text> {
-  holds.group_by(hold => (hold.package, hold.version, hold.reason)).map((key, alike) => {
-    (package, version, reason) = key
-    "install {package} {version} on {alike.map(hold => hold.server).join(", ")}: {reason}"
-  })
+  holds
+    .group_by(hold => (hold.action, hold.package, hold.version, hold.reason))
+    .map((key, alike) => {
+      (action, package, version, reason) = key
+      "{verb(action)} {package} {version} on {alike.map(hold => hold.server).join(", ")}: {reason}"
+    })
 }

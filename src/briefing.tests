@@ -1,4 +1,4 @@
-import ./fixtures { march, report, town }
+import ./fixtures { blame, election, march, report, ssl, town }
 
 fn text_on(site: Site, memory: Memory, day: Int) -> Text {
   Briefing(site, memory, plan.decide(site, memory, march(day)), march(day)).text()
@@ -45,4 +45,33 @@ test "a patch is complete once the last group has waited too" {
       none
 
     """
+}
+
+test "a revision replaces the withdrawn version in the first group, and the others go back" {
+  var memory = Memory()
+  report(edit memory, "t1 t2 i1", "1", [1])
+  report(edit memory, "t1 t2 i1 r1", "2", [2])
+  report(edit memory, "r2", "1", [2])
+  blame(edit memory, "i1")
+  revised = Site { ..town(), patches: [ssl("2.1")] }
+  expect text_on(revised, memory, 2) == """
+    Work list for the night of 2026-03-02
+      i1  internal   roll back  ssl  2 -> 1
+      r1  residents  roll back  ssl  2 -> unknown
+      t1  test       install    ssl  2 -> 2.1
+      t2  test       install    ssl  2 -> 2.1
+
+    Patches
+      ssl 2.1 advances in the group test
+        not confirmed: t1, t2
+      ssl 2 is withdrawn because of incident A
+
+    Holds
+      install ssl 2.1 on i1, r1, r2: the group test hasn't finished with it
+
+    """
+
+  expect text_on(Site { ..revised, freezes: [election(1, 8)] }, memory, 2).contains(
+    "roll back ssl 2 on t1, t2, i1, r1: frozen for the election, through the night of 2026-03-08"
+  )
 }

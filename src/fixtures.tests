@@ -1,6 +1,6 @@
 // A small data center for the tests.
 import time { Date }
-import ./memory { Memory }
+import ./memory { Memory, Withdrawal }
 import ./site { Freeze, Group, Patch, Site }
 
 pub fn march(day: Int) -> Date { Date.of(2026, 3, day) else panic("that's a day in March") }
@@ -28,4 +28,9 @@ pub fn report(edit memory: Memory, servers: Str, version: Str, days: [Int]) {
   for server in servers.words() {
     for day in days { memory.observe(server, "ssl", version, march(day)) }
   }
+}
+
+// Withdraws ssl 2 for incident A on this server.
+pub fn blame(edit memory: Memory, server: Str) {
+  memory.withdraw(Withdrawal { package: "ssl", version: "2", incident: "A", server })
 }

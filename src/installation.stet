@@ -55,3 +55,12 @@ pub fn Installation.note_sent(edit self, version: Str, night: Date) {
 pub fn Installation.was_exposed_to(self, version: Str) -> Bool {
   @current.version == version or @earlier.has(version) or @sent?.version == version
 }
+
+// It's the version last reported, or it was sent and there has been no report since.
+pub fn Installation.may_have(self, version: Str) -> Bool {
+  @current.version == version
+    or (@sent is some(order) and order.version == version and order.night >= @current.last_report())
+}
+
+// Returns the versions that the server has had, with the latest last.
+pub fn Installation.history(self) -> List<Text> { @earlier + [@current.version] }

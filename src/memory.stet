@@ -117,3 +117,13 @@ pub fn Memory.withdraw(edit self, take withdrawal: Withdrawal) {
 pub fn Memory.withdrawal(self, package: Str, version: Str) -> read Withdrawal? {
   @withdrawals.first_where(each => each.package == package and each.version == version)
 }
+
+pub fn Memory.may_have(self, server: Str, withdrawal: Withdrawal) -> Bool {
+  @installation(server, withdrawal.package) is some(found) and found.may_have(withdrawal.version)
+}
+
+// Returns the version to roll back to: the last one that the server had, of those not withdrawn.
+pub fn Memory.last_good_version(self, server: Str, package: Str) -> Text? {
+  history = (try @installation(server, package)).history()
+  history.last_where(version => @withdrawal(package, version) is none)
+}

@@ -1,12 +1,14 @@
 // Decides what's done tonight, and why the rest is held.
 import time { Date }
 import ./backups
-import ./memory { Memory }
+import ./memory { Memory, Withdrawal }
 import ./site { Freeze, Patch, Site }
 import ./waves { Suspicion }
 
-// `group` is the position of the server's group.
-pub data Job { server: Text, group: Size, package: Text, version: Text }
+pub type Action = install | roll_back
+
+// `group` is the position of the server's group. `version` is the one to put on, or to take off.
+pub data Job { server: Text, group: Size, action: Action, package: Text, version: Text }
 
 // Where several reasons apply, a job is held for the first of them.
 pub type Reason =
@@ -25,8 +27,9 @@ pub type Ailment = silent | incident(Text)
 pub data Decision { job: Job, hold: Reason? }
 
 pub fn decide(site: Site, memory: Memory, today: Date) -> List<Decision> {
-  proposed = site.patches.flat_map(patch => installations(site, memory, patch, today))
-  keep_partners_apart(site, memory, proposed, today)
+  proposed = rollbacks(site, memory, today)
+    + site.patches.flat_map(patch => installations(site, memory, patch, today))
+  without_needless_rollbacks(keep_partners_apart(site, memory, proposed, today))
 }
 
 // A list that was printed may be carried out even if a later run prints another.
@@ -35,7 +38,9 @@ pub fn remember(edit memory: Memory, decisions: [Decision], today: Date) {
     if decision.hold is not none { continue }
     job = decision.job
     memory.note_listed(job.server, today)
-    memory.note_sent(job.server, job.package, job.version, today)
+    if job.action is :install {
+      memory.note_sent(job.server, job.package, job.version, today)
+    }
   }
 }
 
@@ -52,7 +57,14 @@ fn installations(site: Site, memory: Memory, patch: Patch, today: Date) -> List<
         continue
       }
 
-      job = Job { server, group: index, package: patch.package, version: patch.version }
+      job = Job {
+        server,
+        group: index,
+        action: :install,
+        package: patch.package,
+        version: patch.version,
+      }
+
       hold: Reason? = if suspicion is some(cause) {
         :suspected(cause)
       } else if index > wave.group {
@@ -77,6 +89,48 @@ fn server_obstacle(site: Site, memory: Memory, job: Job, today: Date) -> Reason?
   partner_obstacle(site, memory, job.server, today)
 }
 
+// Decides on each server that may have a withdrawn version, in whichever group.
+fn rollbacks(site: Site, memory: Memory, today: Date) -> List<Decision> {
+  var decisions = List<Decision>()
+  for withdrawal in memory.withdrawals {
+    Withdrawal { package, version, .. } = withdrawal
+
+    // Several incidents may blame the same version.
+    if memory.withdrawal(package, version) != withdrawal { continue }
+    for index, group in site.groups {
+      for server in group.servers {
+        if not memory.may_have(server, withdrawal) { continue }
+        job = Job { server, group: index, action: :roll_back, package, version }
+        decisions.push(Decision { job, hold: rollback_obstacle(site, memory, job, today) })
+      }
+    }
+  }
+
+  decisions
+}
+
+fn rollback_obstacle(site: Site, memory: Memory, job: Job, today: Date) -> Reason? {
+  group = site.groups[job.group].name
+  freeze = site.freezes.first_where(each => each.covers(group, today) and not each.allows_rollbacks)
+  if freeze is some(found) { return :frozen(found) }
+
+  // If a patch has broken both partners, neither can wait for the other to recover.
+  if ailment(memory, job.server, today) is not none { return none }
+  partner_obstacle(site, memory, job.server, today)
+}
+
+// Installing another version of the package takes the withdrawn one off too.
+fn without_needless_rollbacks(decisions: [Decision]) -> List<Decision> {
+  installed = Set.of(
+    decisions
+      .filter(each => each.job.action is :install and each.hold is none)
+      .map(each => (each.job.server, each.job.package))
+  )
+  decisions.filter(
+    each => each.job.action is :install or not installed.has((each.job.server, each.job.package))
+  )
+}
+
 // A server mustn't go down while the one that backs it up may be down too.
 fn partner_obstacle(site: Site, memory: Memory, server: Str, today: Date) -> Reason? {
   partner =
@@ -86,7 +140,11 @@ fn partner_obstacle(site: Site, memory: Memory, server: Str, today: Date) -> Rea
 
 fn ailment(memory: Memory, server: Str, today: Date) -> Ailment? {
   if not memory.has_reported(server, today) { return :silent }
-  :incident(try memory.open_incident(server))
+  if memory.open_incident(server) is some(id) { return :incident(id) }
+  harm = try memory.withdrawals.first_where(
+    each => each.server == server and memory.may_have(server, each)
+  )
+  :incident(harm.incident)
 }
 
 fn keep_partners_apart(
@@ -107,10 +165,15 @@ fn keep_partners_apart(
   })
 }
 
-// The server that has waited longest goes first, so that one whose installation keeps failing
-// doesn't hold its partner up for good.
+// Rollbacks go first. Then comes the server that has waited longest, so that one whose job keeps
+// failing doesn't hold its partner up for good.
 fn candidates(memory: Memory, proposed: [Decision], today: Date) -> List<Text> {
   last_nights = memory.last_nights(today)
-  ready = proposed.filter(decision => decision.hold is none).map(decision => decision.job.server)
-  ready.sorted_by(server => last_nights.get(server)?.day_number() else Int.min_value())
+  var ready = proposed.filter(decision => decision.hold is none).map(decision => decision.job)
+  ready.sort_by(job => {
+    last_night = last_nights.get(job.server)?.day_number() else Int.min_value()
+    (job.action is :install, last_night)
+  })
+
+  ready.map(job => job.server)
 }

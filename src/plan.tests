@@ -1,4 +1,4 @@
-import ./fixtures { election, march, report, ssl, town }
+import ./fixtures { blame, election, march, report, ssl, town }
 
 // Returns the servers on the work list, as in "t1 t2".
 fn listed(decisions: [Decision]) -> Text {
@@ -130,4 +130,58 @@ test "an open incident elsewhere holds just that server and its partner" {
   decisions = decide(town(), memory, march(3))
   expect listed(decisions) == "r2" and hold_on(decisions, "r1") == :incident("A")
   expect hold_on(decide(paired(), memory, march(3)), "r2") == :partner_unwell("r1", :incident("A"))
+}
+
+test "a withdrawn patch comes off each server that has it, once" {
+  var memory = nearly_done()
+  blame(edit memory, "t1")
+  blame(edit memory, "i1")
+  decisions = decide(town(), memory, march(3))
+  expect listed(decisions) == "t1 t2 i1" and decisions.all(each => each.job.action is :roll_back)
+}
+
+test "it also comes off a server that was sent it, until that server reports otherwise" {
+  var memory = tested()
+  remember(edit memory, decide(town(), memory, march(3)), march(3))
+  blame(edit memory, "i1")
+  report(edit memory, "t1 t2", "1", [4])
+  expect listed(decide(town(), memory, march(4))) == "i1"
+  report(edit memory, "i1", "1", [4])
+  expect listed(decide(town(), memory, march(4))) == ""
+}
+
+test "a rollback waits for every freeze that doesn't allow it" {
+  var memory = tested()
+  blame(edit memory, "t1")
+  lenient = Freeze { ..election(1, 9), allows_rollbacks: true }
+  expect listed(decide(Site { ..town(), freezes: [lenient] }, memory, march(3))) == "t1 t2"
+  both = Site { ..town(), freezes: [lenient, election(3, 4)] }
+  expect hold_on(decide(both, memory, march(3)), "t1") == :frozen(election(3, 4))
+}
+
+test "the broken partner is rolled back first, and if both are broken, one of them is" {
+  site = Site { ..town(), backups: [["t1", "t2"]] }
+  var memory = tested()
+  blame(edit memory, "t2")
+  decisions = decide(site, memory, march(3))
+  expect listed(decisions) == "t2"
+    and hold_on(decisions, "t1") == :partner_unwell("t2", :incident("A"))
+
+  blame(edit memory, "t1")
+  expect listed(decide(site, memory, march(3))) == "t1"
+}
+
+test "a rollback goes before its partner's installation, even out of turn" {
+  var memory = Memory()
+  report(edit memory, "t1", "1", [3])
+  report(edit memory, "t2", "2", [3])
+  memory.note_listed("t2", march(2))
+  blame(edit memory, "i1")
+  site = Site {
+    ..town(),
+    patches: [Patch { ..ssl("3"), servers: Set.of(["t1"]) }],
+    backups: [["t1", "t2"]],
+  }
+
+  expect listed(decide(site, memory, march(3))) == "t2"
 }

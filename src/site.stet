@@ -15,8 +15,13 @@ pub data Patch { package: Name, version: Name, servers: Set<Name>? = none }
 
 // Stops the work in `groups`, or in every group if that's left out. A night has the date on which
 // it begins.
-pub data Freeze { name: Name, first_night: Date, last_night: Date, groups: Set<Name>? = none }
-  where first_night <= last_night, "last_night is before first_night"
+pub data Freeze {
+  name: Name,
+  first_night: Date,
+  last_night: Date,
+  groups: Set<Name>? = none,
+  allows_rollbacks: Bool = false,
+} where first_night <= last_night, "last_night is before first_night"
 
 // Patches move through the groups in the order that they're listed. Each of the `backups` is a pair
 // of servers that back each other up, or a larger cluster.
