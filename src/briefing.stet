@@ -91,6 +91,7 @@ fn explain(reason: Reason) -> Text {
     :earlier_group(group) => "the group {group} hasn't finished with it"
     :frozen(freeze) => "frozen for {freeze.name}, through the night of {freeze.last_night}"
     :no_report => "no report of this package today"
+    :has_newer(version) => "it would replace the newer version {version}"
     :incident(id) => "incident {id} is open on the server"
     :partner_unwell(partner, :silent) => "its backup {partner} hasn't reported today"
     :partner_unwell(partner, :incident(id)) => "its backup {partner} is affected by incident {id}"

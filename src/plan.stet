@@ -3,6 +3,7 @@ import time { Date }
 import ./backups
 import ./memory { Memory, Withdrawal }
 import ./site { Freeze, Patch, Site }
+import ./versions
 import ./waves { Suspicion }
 
 pub type Action = install | roll_back
@@ -16,6 +17,7 @@ pub type Reason =
   | earlier_group(Text)
   | frozen(Freeze)
   | no_report
+  | has_newer(Text)
   | incident(Text)
   | partner_unwell(Text, Ailment)
   | partner_listed(Text)
@@ -72,7 +74,7 @@ fn installations(site: Site, memory: Memory, patch: Patch, today: Date) -> List<
       } else if site.freezes.first_where(each => each.covers(group.name, today)) is some(freeze) {
         :frozen(freeze)
       } else {
-        server_obstacle(site, memory, job, today)
+        server_obstacle(site, memory, patch, server, today)
       }
 
       decisions.push(Decision { job, hold })
@@ -82,11 +84,15 @@ fn installations(site: Site, memory: Memory, patch: Patch, today: Date) -> List<
   decisions
 }
 
-fn server_obstacle(site: Site, memory: Memory, job: Job, today: Date) -> Reason? {
-  installed = memory.installation(job.server, job.package) else return :no_report
-  if installed.current.last_report() != today { return :no_report }
-  if memory.open_incident(job.server) is some(id) { return :incident(id) }
-  partner_obstacle(site, memory, job.server, today)
+fn server_obstacle(site: Site, memory: Memory, patch: Patch, server: Str, today: Date) -> Reason? {
+  installed = memory.installation(server, patch.package)?.current else return :no_report
+  if installed.last_report() != today { return :no_report }
+  if versions.is_newer(installed.version, patch.version) and not patch.allows_downgrade {
+    return :has_newer(installed.version)
+  }
+
+  if memory.open_incident(server) is some(id) { return :incident(id) }
+  partner_obstacle(site, memory, server, today)
 }
 
 // Decides on each server that may have a withdrawn version, in whichever group.

@@ -185,3 +185,11 @@ test "a rollback goes before its partner's installation, even out of turn" {
 
   expect listed(decide(site, memory, march(3))) == "t2"
 }
+
+test "an emergency fix that was installed by hand isn't undone, unless the patch says so" {
+  var memory = tested()
+  report(edit memory, "i1", "10", [3])
+  expect hold_on(decide(town(), memory, march(3)), "i1") == :has_newer("10")
+  downgrade = Patch { ..ssl("2"), allows_downgrade: true }
+  expect listed(decide(Site { ..town(), patches: [downgrade] }, memory, march(3))) == "i1"
+}

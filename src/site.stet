@@ -11,7 +11,12 @@ pub data Group { name: Name, wait_days: DayCount, servers: List<Name> }
 
 // A version of a package to bring to `servers`, or to every server if that's left out. To revise a
 // patch is to change its version.
-pub data Patch { package: Name, version: Name, servers: Set<Name>? = none }
+pub data Patch {
+  package: Name,
+  version: Name,
+  servers: Set<Name>? = none,
+  allows_downgrade: Bool = false,
+}
 
 // Stops the work in `groups`, or in every group if that's left out. A night has the date on which
 // it begins.
