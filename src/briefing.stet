@@ -1,4 +1,5 @@
 // The morning's output: the work list, where each patch stands, and the holds.
+import json { Json }
 import time { Date }
 import unicode
 import ./memory { Memory }
@@ -7,6 +8,8 @@ import ./site { Patch, Site }
 import ./waves { Straggler }
 
 pub data Briefing { night: Date, work: List<Work>, patches: List<Standing>, holds: List<Hold> }
+
+pub Briefing is Json
 
 // A rollback has no `to` if the server has never reported another version.
 pub data Work { server: Text, group: Text, action: Action, package: Text, from: Text, to: Text? }

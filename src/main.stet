@@ -1,4 +1,4 @@
-// patchwaves [--date DATE] [--dry-run] FOLDER
+// patchwaves [--date DATE] [--dry-run] [--json] FOLDER
 //
 // The only module that reads files and prints. The rest of the program works on plain values.
 import cli
@@ -20,6 +20,7 @@ data Options {
   folder: cli.File,
   date: Date?,    // the day to plan for, in place of today
   dry_run: Bool,  // show the plan, but remember nothing
+  json: Bool,     // print JSON, for the program that does the installing
 }
 
 Options is cli.Cli { folder as "FOLDER", date as "--date DATE" }
@@ -73,10 +74,9 @@ fn save_memory(folder: Path, memory: Memory) {
   }
 }
 
-fn print_briefing(briefing: Briefing) {
-  io.write_stdout(briefing.text()) catch e {
-    fail Failure.write_failed("the output is incomplete: {e}")
-  }
+fn print_briefing(briefing: Briefing, as_json: Bool) {
+  text = if as_json { "{json.encode(briefing)}\n" } else { briefing.text() }
+  io.write_stdout(text) catch e { fail Failure.write_failed("the output is incomplete: {e}") }
 }
 
 fn take_in_reports(folder: Path, setup: Site, today: Date, edit memory: Memory) {
@@ -112,7 +112,7 @@ fn run(options: Options) {
     save_memory(folder, memory)
   }
 
-  print_briefing(Briefing(setup, memory, decisions, today))
+  print_briefing(Briefing(setup, memory, decisions, today), options.json)
 }
 
 fn main() -> u8 {

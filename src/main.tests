@@ -203,3 +203,17 @@ test "a withdrawn patch stays withdrawn, and its revision starts with the first 
     expect morning(6, "1 1 1") == "t1"
   })
 }
+
+test "--json prints the same briefing for a program" with scenarios {
+  with_tool(() => {
+    write_reports(1, "1 2 1")
+    expect run_command("dc --date 2026-03-01 --json").stdout
+      == `{"night":"2026-03-01",`
+        + `"work":[{"server":"t1","group":"test","action":"install","package":"ssl","from":"1","to":"2"}],`
+        + `"patches":[{"package":"ssl","version":"2","status":"advances","group":"test",`
+        + `"wait_days":2,"stragglers":[{"server":"t1"}]}],`
+        + `"holds":[{"server":"r2","action":"install","package":"ssl","version":"2",`
+        + `"reason":"the group test hasn't finished with it"}]}`
+        + "\n"
+  })
+}
