@@ -3,6 +3,7 @@ import server/scenarios {
   CommandResult, check_all_or_nothing, check_concurrent, move_clock, read_file, remove_file,
   run_command, write_file,
 }
+import ./model { Event, World }
 
 const site_json = `
   {
@@ -215,5 +216,36 @@ test "--json prints the same briefing for a program" with scenarios {
         + `"holds":[{"server":"r2","action":"install","package":"ssl","version":"2",`
         + `"reason":"the group test hasn't finished with it"}]}`
         + "\n"
+  })
+}
+
+fn live_a_day(edit world: World, event: Event) {
+  world.begin_day(event)
+  write_file("dc/site.json", world.site_json())
+  write_file("dc/installed.csv", world.installed_csv())
+  write_file("dc/incidents.csv", world.incidents_csv())
+  result = run_command("dc --json --date {world.today()}")
+  expect result.exit_code == 0
+  world.follow(result.stdout)
+}
+
+// The quiet days let patches reach the later groups before anything happens to them.
+type QuietDays = Int where 0 <= it <= 8
+
+test "each briefing agrees with a plain model" (quiet_days: QuietDays, events: [Event; 8])
+    with scenarios {
+  set_time_limit(120s)
+  with_tool(() => {
+    var world = World()
+    for _ in 0..quiet_days { live_a_day(edit world, :nothing) }
+    for event in events { live_a_day(edit world, event) }
+  })
+}
+
+test "without trouble, every server has its patches after ten mornings" with scenarios {
+  with_tool(() => {
+    var world = World()
+    for _ in 0..10 { live_a_day(edit world, :nothing) }
+    expect world.is_up_to_date()
   })
 }
