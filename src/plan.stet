@@ -1,6 +1,6 @@
 // Decides what's done tonight, and why the rest is held.
 import time { Date }
-import ./backups
+import ./backups { Backups }
 import ./memory { Memory, Withdrawal }
 import ./site { Freeze, Patch, Site }
 import ./versions
@@ -28,10 +28,13 @@ pub type Ailment = silent | incident(Text)
 // A job is on the work list unless it has a reason to be held.
 pub data Decision { job: Job, hold: Reason? }
 
+// All that the decisions depend on.
+type Morning { site: read Site, memory: read Memory, backups: Backups, today: Date }
+
 pub fn decide(site: Site, memory: Memory, today: Date) -> List<Decision> {
-  proposed = rollbacks(site, memory, today)
-    + site.patches.flat_map(patch => installations(site, memory, patch, today))
-  without_needless_rollbacks(keep_partners_apart(site, memory, proposed, today))
+  morning = Morning { site, memory, backups: Backups(site), today }
+  proposed = morning.rollbacks() + site.patches.flat_map(patch => morning.installations(patch))
+  without_needless_rollbacks(morning.keep_partners_apart(proposed))
 }
 
 // A list that was printed may be carried out even if a later run prints another.
@@ -48,14 +51,14 @@ pub fn remember(edit memory: Memory, decisions: [Decision], today: Date) {
 
 // Decides on each server that takes the patch and hasn't confirmed it. Nobody needs a patch that
 // has been withdrawn.
-fn installations(site: Site, memory: Memory, patch: Patch, today: Date) -> List<Decision> {
-  if memory.withdrawal(patch.package, patch.version) is not none { return [] }
-  wave = waves.current_wave(site, memory, patch) else return []
-  suspicion = waves.suspicion(memory, patch)
+fn Morning.installations(self, patch: Patch) -> List<Decision> {
+  if @memory.withdrawal(patch.package, patch.version) is not none { return [] }
+  wave = waves.current_wave(@site, @memory, patch) else return []
+  suspicion = waves.suspicion(@memory, patch)
   var decisions = List<Decision>()
-  for index, group in site.groups {
+  for index, group in @site.groups {
     for server in group.servers {
-      if not patch.is_for(server) or memory.version(server, patch.package) == patch.version {
+      if not patch.is_for(server) or @memory.version(server, patch.package) == patch.version {
         continue
       }
 
@@ -70,11 +73,9 @@ fn installations(site: Site, memory: Memory, patch: Patch, today: Date) -> List<
       hold: Reason? = if suspicion is some(cause) {
         :suspected(cause)
       } else if index > wave.group {
-        :earlier_group(site.groups[wave.group].name)
-      } else if site.freezes.first_where(each => each.covers(group.name, today)) is some(freeze) {
-        :frozen(freeze)
+        :earlier_group(@site.groups[wave.group].name)
       } else {
-        server_obstacle(site, memory, patch, server, today)
+        @freeze_obstacle(job) else @server_obstacle(patch, server)
       }
 
       decisions.push(Decision { job, hold })
@@ -84,30 +85,22 @@ fn installations(site: Site, memory: Memory, patch: Patch, today: Date) -> List<
   decisions
 }
 
-fn server_obstacle(site: Site, memory: Memory, patch: Patch, server: Str, today: Date) -> Reason? {
-  installed = memory.installation(server, patch.package)?.current else return :no_report
-  if installed.last_report() != today { return :no_report }
-  if versions.is_newer(installed.version, patch.version) and not patch.allows_downgrade {
-    return :has_newer(installed.version)
-  }
-
-  if memory.open_incident(server) is some(id) { return :incident(id) }
-  partner_obstacle(site, memory, server, today)
-}
-
 // Decides on each server that may have a withdrawn version, in whichever group.
-fn rollbacks(site: Site, memory: Memory, today: Date) -> List<Decision> {
+fn Morning.rollbacks(self) -> List<Decision> {
   var decisions = List<Decision>()
-  for withdrawal in memory.withdrawals {
+  for withdrawal in @memory.withdrawals {
     Withdrawal { package, version, .. } = withdrawal
 
     // Several incidents may blame the same version.
-    if memory.withdrawal(package, version) != withdrawal { continue }
-    for index, group in site.groups {
+    if @memory.withdrawal(package, version) != withdrawal { continue }
+    for index, group in @site.groups {
       for server in group.servers {
-        if not memory.may_have(server, withdrawal) { continue }
+        if not @memory.may_have(server, withdrawal) { continue }
         job = Job { server, group: index, action: :roll_back, package, version }
-        decisions.push(Decision { job, hold: rollback_obstacle(site, memory, job, today) })
+        decisions.push(Decision {
+          job,
+          hold: @freeze_obstacle(job) else @rollback_obstacle(server),
+        })
       }
     }
   }
@@ -115,14 +108,73 @@ fn rollbacks(site: Site, memory: Memory, today: Date) -> List<Decision> {
   decisions
 }
 
-fn rollback_obstacle(site: Site, memory: Memory, job: Job, today: Date) -> Reason? {
-  group = site.groups[job.group].name
-  freeze = site.freezes.first_where(each => each.covers(group, today) and not each.allows_rollbacks)
-  if freeze is some(found) { return :frozen(found) }
+fn Morning.freeze_obstacle(self, job: Job) -> Reason? {
+  group = @site.groups[job.group].name
+  freeze = try @site.freezes.first_where(each => {
+    each.covers(group, @today) and not (job.action is :roll_back and each.allows_rollbacks)
+  })
 
-  // If a patch has broken both partners, neither can wait for the other to recover.
-  if ailment(memory, job.server, today) is not none { return none }
-  partner_obstacle(site, memory, job.server, today)
+  :frozen(freeze)
+}
+
+fn Morning.server_obstacle(self, patch: Patch, server: Str) -> Reason? {
+  installed = @memory.installation(server, patch.package)?.current else return :no_report
+  if installed.last_report() != @today { return :no_report }
+  if versions.is_newer(installed.version, patch.version) and not patch.allows_downgrade {
+    return :has_newer(installed.version)
+  }
+
+  if @memory.open_incident(server) is some(id) { return :incident(id) }
+  @partner_obstacle(server)
+}
+
+// If a patch has broken both partners, neither can wait for the other to recover.
+fn Morning.rollback_obstacle(self, server: Str) -> Reason? {
+  if @ailment(server) is none { @partner_obstacle(server) } else { none }
+}
+
+// A server mustn't go down while the one that backs it up may be down too.
+fn Morning.partner_obstacle(self, server: Str) -> Reason? {
+  for partner in @backups.partners_of(server) {
+    if @ailment(partner) is some(ailment) { return :partner_unwell(partner, ailment) }
+  }
+
+  none
+}
+
+fn Morning.ailment(self, server: Str) -> Ailment? {
+  if not @memory.has_reported(server, @today) { return :silent }
+  if @memory.open_incident(server) is some(id) { return :incident(id) }
+  harm = try @memory.withdrawals.first_where(each => {
+    each.server == server and @memory.may_have(server, each)
+  })
+
+  :incident(harm.incident)
+}
+
+fn Morning.keep_partners_apart(self, proposed: [Decision]) -> List<Decision> {
+  listed = @backups.choose(@candidates(proposed), @memory.listed_on(@today))
+  proposed.map(decision => {
+    if decision.hold is none
+        and @backups.partner_among(decision.job.server, listed) is some(partner) {
+      Decision { job: decision.job, hold: :partner_listed(partner) }
+    } else {
+      decision
+    }
+  })
+}
+
+// Rollbacks go first. Then comes the server that has waited longest, so that one whose job keeps
+// failing doesn't hold its partner up for good.
+fn Morning.candidates(self, proposed: [Decision]) -> List<Text> {
+  last_nights = @memory.last_nights(@today)
+  var ready = proposed.filter(decision => decision.hold is none).map(decision => decision.job)
+  ready.sort_by(job => {
+    last_night = last_nights.get(job.server)?.day_number() else Int.min_value()
+    (job.action is :install, last_night)
+  })
+
+  ready.map(job => job.server)
 }
 
 // Installing another version of the package takes the withdrawn one off too.
@@ -135,51 +187,4 @@ fn without_needless_rollbacks(decisions: [Decision]) -> List<Decision> {
   decisions.filter(
     each => each.job.action is :install or not installed.has((each.job.server, each.job.package))
   )
-}
-
-// A server mustn't go down while the one that backs it up may be down too.
-fn partner_obstacle(site: Site, memory: Memory, server: Str, today: Date) -> Reason? {
-  partner =
-    try backups.find_partner(site, server, other => ailment(memory, other, today) is not none)
-  :partner_unwell(partner, ailment(memory, partner, today) else panic("that's why it was found"))
-}
-
-fn ailment(memory: Memory, server: Str, today: Date) -> Ailment? {
-  if not memory.has_reported(server, today) { return :silent }
-  if memory.open_incident(server) is some(id) { return :incident(id) }
-  harm = try memory.withdrawals.first_where(
-    each => each.server == server and memory.may_have(server, each)
-  )
-  :incident(harm.incident)
-}
-
-fn keep_partners_apart(
-  site: Site,
-  memory: Memory,
-  proposed: [Decision],
-  today: Date,
-) -> List<Decision> {
-  listed = backups.choose(site, candidates(memory, proposed, today), memory.listed_on(today))
-  proposed.map(decision => {
-    if decision.hold is none
-        and backups.find_partner(site, decision.job.server, other => listed.has(other))
-          is some(partner) {
-      Decision { job: decision.job, hold: :partner_listed(partner) }
-    } else {
-      decision
-    }
-  })
-}
-
-// Rollbacks go first. Then comes the server that has waited longest, so that one whose job keeps
-// failing doesn't hold its partner up for good.
-fn candidates(memory: Memory, proposed: [Decision], today: Date) -> List<Text> {
-  last_nights = memory.last_nights(today)
-  var ready = proposed.filter(decision => decision.hold is none).map(decision => decision.job)
-  ready.sort_by(job => {
-    last_night = last_nights.get(job.server)?.day_number() else Int.min_value()
-    (job.action is :install, last_night)
-  })
-
-  ready.map(job => job.server)
 }
