@@ -92,6 +92,10 @@ pub fn Memory.forget_incident(edit self, server: Str, id: Str) {
 
 // Returns the id of an incident that's open on the server.
 pub fn Memory.open_incident(self, server: Str) -> Str? {
+  claim (result is not none)
+    == (@incidents.get(server) is some(troubles)
+      and any _, trouble in troubles { trouble is :open })
+
   for id, trouble in try @incidents.get(server) {
     if trouble is :open { return id }
   }
@@ -101,6 +105,13 @@ pub fn Memory.open_incident(self, server: Str) -> Str? {
 
 // Returns `start`, or the day on which the server's last incident was resolved if that's later.
 pub fn Memory.calm_since(self, server: Str, start: Date) -> Date {
+  claim result.day_number() >= start.day_number()
+  claim if @incidents.get(server) is some(known) {
+    every _, trouble in known {
+      if trouble is :resolved(closed) { result.day_number() >= closed.day_number() }
+    }
+  }
+
   troubles = @incidents.get(server) else return start
   var since = start
   for _, trouble in troubles {

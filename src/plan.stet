@@ -2,6 +2,7 @@
 import time { Date }
 import ./backups { Backups }
 import ./memory { Memory, Withdrawal }
+import ./rules
 import ./site { Freeze, Patch, Site }
 import ./versions
 import ./waves { Suspicion }
@@ -32,6 +33,9 @@ pub data Decision { job: Job, hold: Reason? }
 type Morning { site: read Site, memory: read Memory, backups: Backups, today: Date }
 
 pub fn decide(site: Site, memory: Memory, today: Date) -> List<Decision> {
+  // Nothing is listed before its turn, during a freeze, under suspicion or after it was withdrawn.
+  claim rules.are_allowed(site, memory, result, today)
+
   morning = Morning { site, memory, backups: Backups(site), today }
   proposed = morning.rollbacks() + site.patches.flat_map(patch => morning.installations(patch))
   without_needless_rollbacks(morning.keep_partners_apart(proposed))
@@ -52,12 +56,19 @@ pub fn remember(edit memory: Memory, decisions: [Decision], today: Date) {
 // Decides on each server that takes the patch and hasn't confirmed it. Nobody needs a patch that
 // has been withdrawn.
 fn Morning.installations(self, patch: Patch) -> List<Decision> {
+  proved require @site.patches.has(patch)
+  claim rules.are_allowed(@site, @memory, result, @today)
+
   if @memory.withdrawal(patch.package, patch.version) is not none { return [] }
   wave = waves.current_wave(@site, @memory, patch) else return []
   suspicion = waves.suspicion(@memory, patch)
   var decisions = List<Decision>()
   for index, group in @site.groups {
+    invariant rules.are_allowed(@site, @memory, decisions, @today)
+
     for server in group.servers {
+      invariant rules.are_allowed(@site, @memory, decisions, @today)
+
       if not patch.is_for(server) or @memory.version(server, patch.package) == patch.version {
         continue
       }
@@ -78,6 +89,7 @@ fn Morning.installations(self, patch: Patch) -> List<Decision> {
         @freeze_obstacle(job) else @server_obstacle(patch, server)
       }
 
+      prove if hold is none { rules.is_due(@site, @memory, job, patch) }
       decisions.push(Decision { job, hold })
     }
   }
@@ -87,6 +99,8 @@ fn Morning.installations(self, patch: Patch) -> List<Decision> {
 
 // Decides on each server that may have a withdrawn version, in whichever group.
 fn Morning.rollbacks(self) -> List<Decision> {
+  claim rules.are_allowed(@site, @memory, result, @today)
+
   var decisions = List<Decision>()
   for withdrawal in @memory.withdrawals {
     Withdrawal { package, version, .. } = withdrawal
@@ -109,6 +123,8 @@ fn Morning.rollbacks(self) -> List<Decision> {
 }
 
 fn Morning.freeze_obstacle(self, job: Job) -> Reason? {
+  claim (result is not none) == rules.breaks_freeze(@site, job, @today)
+
   group = @site.groups[job.group].name
   freeze = try @site.freezes.first_where(each => {
     each.covers(group, @today) and not (job.action is :roll_back and each.allows_rollbacks)
@@ -118,6 +134,8 @@ fn Morning.freeze_obstacle(self, job: Job) -> Reason? {
 }
 
 fn Morning.server_obstacle(self, patch: Patch, server: Str) -> Reason? {
+  claim if result is none { @memory.installation(server, patch.package) is not none }
+
   installed = @memory.installation(server, patch.package)?.current else return :no_report
   if installed.last_report() != @today { return :no_report }
   if versions.is_newer(installed.version, patch.version) and not patch.allows_downgrade {
@@ -153,6 +171,11 @@ fn Morning.ailment(self, server: Str) -> Ailment? {
 }
 
 fn Morning.keep_partners_apart(self, proposed: [Decision]) -> List<Decision> {
+  claim result.size == proposed.size
+  claim every at, decision in result {
+    decision.job == proposed[at].job and (decision.hold is not none or proposed[at].hold is none)
+  }
+
   listed = @backups.choose(@candidates(proposed), @memory.listed_on(@today))
   proposed.map(decision => {
     if decision.hold is none
@@ -179,6 +202,8 @@ fn Morning.candidates(self, proposed: [Decision]) -> List<Text> {
 
 // Installing another version of the package takes the withdrawn one off too.
 fn without_needless_rollbacks(decisions: [Decision]) -> List<Decision> {
+  claim every decision in result { decisions.has(decision) }
+
   installed = Set.of(
     decisions
       .filter(each => each.job.action is :install and each.hold is none)

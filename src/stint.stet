@@ -1,6 +1,6 @@
 // The clock of a waiting period: the days on which one server reported one version.
 import json { Json }
-import time { Date, DayNumber }
+import time { Date }
 
 // Consecutive days with a report. Keeping spans, and not days, keeps the memory small.
 data Span { first: Date, last: Date } where first.day_number() <= last.day_number()
@@ -19,6 +19,11 @@ spec fn covers(spans: [Span], day: Int) -> Bool {
 }
 
 pub spec fn Stint.was_reported(self, day: Int) -> Bool { covers(@spans, day) }
+
+pub spec fn Stint.reports_after(self, start: Date) -> Int {
+  range_list(start.day_number() + 1, @last_report().day_number() + 1)
+    .count(day => @was_reported(day))
+}
 
 pub fn Stint.new(version: Str, confirmed: Date) -> Stint {
   claim result.version == version and result.confirmed() == confirmed
@@ -49,13 +54,31 @@ pub fn Stint.add_report(edit self, date: Date) {
 }
 
 // Counts the days after `start` on which the version was reported.
-pub fn Stint.days_after(self, start: DayNumber) -> Int {
-  claim result
-    == range_list(start + 1, @last_report().day_number() + 1).count(day => @was_reported(day))
+pub fn Stint.days_after(self, start: Date) -> Int {
+  claim result == @reports_after(start)
 
-  proof overlaps_count_days(@spans, start, @last_report().day_number())
+  // No day counts twice, so a wait never takes less than its length on the calendar.
+  claim 0 <= result <= max(@last_report().day_number() - start.day_number(), 0)
+  claim every earlier: Date {
+    if earlier.day_number() <= start.day_number() { result <= @reports_after(earlier) }
+  } by {
+    later_start_counts_fewer(self, earlier, start)
+  }
+
+  after = start.day_number()
+  proof overlaps_count_days(@spans, after, @last_report().day_number())
   proof last_is_latest(@spans)
-  @spans.sum(span => max(span.last.day_number() - max(span.first.day_number() - 1, start), 0))
+  @spans.sum(span => max(span.last.day_number() - max(span.first.day_number() - 1, after), 0))
+}
+
+proof fn later_start_counts_fewer(stint: Stint, earlier: Date, later: Date) {
+  require earlier.day_number() <= later.day_number()
+  claim stint.reports_after(later) <= stint.reports_after(earlier)
+
+  end = stint.last_report().day_number() + 1
+  if later.day_number() < end {
+    range_list_join(earlier.day_number() + 1, later.day_number() + 1, end)
+  }
 }
 
 spec fn are_in_order(spans: [Span]) -> Bool {

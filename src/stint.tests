@@ -8,7 +8,7 @@ fn reported_on(days: [Int]) -> Stint {
 
 fn days_run(days: [Int]) -> Int {
   stint = reported_on(days)
-  stint.days_after(stint.confirmed().day_number())
+  stint.days_after(stint.confirmed())
 }
 
 test "the wait starts at the report that confirms the installation" {
@@ -31,5 +31,5 @@ test "the count agrees with a plain list of days" (was_reported: List<Bool>, sta
   }
 
   after = Int(start) % 12
-  expect reported_on(days).days_after(day(after).day_number()) == days.count(each => each > after)
+  expect reported_on(days).days_after(day(after)) == days.count(each => each > after)
 }

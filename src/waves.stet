@@ -1,5 +1,6 @@
 // How far a patch has come. It's worked out afresh each morning, so a patch can also fall back.
 import ./memory { Memory }
+import ./rules
 import ./site { Group, Patch, Site }
 
 // A server that hasn't finished its waiting period. It has no days until it confirms the patch.
@@ -14,10 +15,25 @@ pub data Suspicion { incident: Text, server: Text }
 // Returns the days for which the server has run exactly this version without trouble, or none if it
 // doesn't have it.
 pub fn clean_days(memory: Memory, server: Str, patch: Patch) -> Int? {
+  claim (result is not none) == (memory.version(server, patch.package) == patch.version)
+
+  // Each day that's counted had a report, and came after the confirmation and after all trouble.
+  claim if result is some(days) and memory.installation(server, patch.package) is some(found) {
+    days <= found.current.reports_after(found.current.confirmed())
+      and if memory.incidents.get(server) is some(troubles) {
+        every _, trouble in troubles {
+          match trouble {
+            :open => days == 0
+            :resolved(closed) => days <= found.current.reports_after(closed)
+          }
+        }
+      }
+  }
+
   stint = (try memory.installation(server, patch.package)).current
   if stint.version != patch.version { return none }
   if memory.open_incident(server) is not none { return 0 }
-  stint.days_after(memory.calm_since(server, stint.confirmed()).day_number())
+  stint.days_after(memory.calm_since(server, stint.confirmed()))
 }
 
 pub spec fn has_finished(memory: Memory, group: Group, patch: Patch) -> Bool {
@@ -61,6 +77,8 @@ pub fn current_wave(site: Site, memory: Memory, patch: Patch) -> Wave? {
 }
 
 pub fn suspicion(memory: Memory, patch: Patch) -> Suspicion? {
+  claim (result is not none) == rules.is_suspect(memory, patch.package, patch.version)
+
   for server, _ in memory.incidents {
     installation = memory.installation(server, patch.package) else continue
     if installation.was_exposed_to(patch.version)

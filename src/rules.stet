@@ -1,0 +1,58 @@
+// The rules of NOTES.md as terms for the claims on `plan.decide`. Nothing here runs.
+import time { Date }
+import ./memory { Memory }
+import ./plan { Decision, Job }
+import ./site { Patch, Site }
+import ./waves
+
+pub spec fn is_in_its_group(site: Site, job: Job) -> Bool {
+  job.group < site.groups.size
+    and any server in site.groups[job.group].servers { server == job.server }
+}
+
+// Every earlier group has finished with the very version that the job installs.
+pub spec fn is_due(site: Site, memory: Memory, job: Job, patch: Patch) -> Bool {
+  patch.package == job.package
+    and patch.version == job.version
+    and patch.is_for(job.server)
+    and job.group < site.groups.size
+    and every index in 0..job.group { waves.has_finished(memory, site.groups[index], patch) }
+}
+
+pub spec fn is_withdrawn(memory: Memory, package: Str, version: Str) -> Bool {
+  any each in memory.withdrawals { each.package == package and each.version == version }
+}
+
+// An incident is open on a server that has had the version, or was sent it.
+pub spec fn is_suspect(memory: Memory, package: Str, version: Str) -> Bool {
+  any server, troubles in memory.incidents {
+    memory.installation(server, package) is some(found)
+      and found.was_exposed_to(version)
+      and any _, trouble in troubles { trouble is :open }
+  }
+}
+
+pub spec fn breaks_freeze(site: Site, job: Job, night: Date) -> Bool {
+  job.group < site.groups.size and any freeze in site.freezes {
+    freeze.first_night <= night <= freeze.last_night
+      and (freeze.groups is none
+        or (freeze.groups is some(names) and names.has(site.groups[job.group].name)))
+      and (job.action is :install or not freeze.allows_rollbacks)
+  }
+}
+
+// What has to be true of each job on a work list, taken by itself.
+pub spec fn is_allowed(site: Site, memory: Memory, job: Job, night: Date) -> Bool {
+  is_in_its_group(site, job) and not breaks_freeze(site, job, night) and match job.action {
+    :install => not is_withdrawn(memory, job.package, job.version)
+      and not is_suspect(memory, job.package, job.version)
+      and any patch in site.patches { is_due(site, memory, job, patch) }
+    :roll_back => is_withdrawn(memory, job.package, job.version)
+  }
+}
+
+pub spec fn are_allowed(site: Site, memory: Memory, decisions: [Decision], night: Date) -> Bool {
+  every decision in decisions {
+    if decision.hold is none { is_allowed(site, memory, decision.job, night) }
+  }
+}
