@@ -35,6 +35,7 @@ type Morning { site: read Site, memory: read Memory, backups: Backups, today: Da
 pub fn decide(site: Site, memory: Memory, today: Date) -> List<Decision> {
   // Nothing is listed before its turn, during a freeze, under suspicion or after it was withdrawn.
   claim rules.are_allowed(site, memory, result, today)
+  claim rules.keeps_partners_apart(site, result, memory.listed_on(today))
 
   morning = Morning { site, memory, backups: Backups(site), today }
   proposed = morning.rollbacks() + site.patches.flat_map(patch => morning.installations(patch))
@@ -43,6 +44,11 @@ pub fn decide(site: Site, memory: Memory, today: Date) -> List<Decision> {
 
 // A list that was printed may be carried out even if a later run prints another.
 pub fn remember(edit memory: Memory, decisions: [Decision], today: Date) {
+  claim every server in (old memory).listed_on(today) { memory.listed_on(today).has(server) }
+  claim every decision in decisions {
+    decision.hold is not none or memory.listed_on(today).has(decision.job.server)
+  }
+
   for decision in decisions {
     if decision.hold is not none { continue }
     job = decision.job
@@ -171,6 +177,10 @@ fn Morning.ailment(self, server: Str) -> Ailment? {
 }
 
 fn Morning.keep_partners_apart(self, proposed: [Decision]) -> List<Decision> {
+  claim if @backups.covers(@site) {
+    rules.keeps_partners_apart(@site, result, @memory.listed_on(@today))
+  }
+
   claim result.size == proposed.size
   claim every at, decision in result {
     decision.job == proposed[at].job and (decision.hold is not none or proposed[at].hold is none)
@@ -190,6 +200,8 @@ fn Morning.keep_partners_apart(self, proposed: [Decision]) -> List<Decision> {
 // Rollbacks go first. Then comes the server that has waited longest, so that one whose job keeps
 // failing doesn't hold its partner up for good.
 fn Morning.candidates(self, proposed: [Decision]) -> List<Text> {
+  claim every decision in proposed { decision.hold is not none or result.has(decision.job.server) }
+
   last_nights = @memory.last_nights(@today)
   var ready = proposed.filter(decision => decision.hold is none).map(decision => decision.job)
   ready.sort_by(job => {

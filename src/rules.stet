@@ -56,3 +56,20 @@ pub spec fn are_allowed(site: Site, memory: Memory, decisions: [Decision], night
     if decision.hold is none { is_allowed(site, memory, decision.job, night) }
   }
 }
+
+pub spec fn are_partners(site: Site, a: Text, b: Text) -> Bool {
+  a != b and any members in site.backups {
+    (any x in members { x == a }) and (any y in members { y == b })
+  }
+}
+
+// No listed server has a partner on this list, or on an earlier one for the same night.
+pub spec fn keeps_partners_apart(site: Site, decisions: [Decision], earlier: Set<Text>) -> Bool {
+  every one in decisions {
+    if one.hold is none {
+      (every other in decisions {
+        other.hold is not none or not are_partners(site, one.job.server, other.job.server)
+      }) and every server in earlier { not are_partners(site, one.job.server, server) }
+    }
+  }
+}
