@@ -69,6 +69,8 @@ fn load_memory(folder: Path) -> Memory {
 }
 
 fn save_memory(folder: Path, memory: Memory) {
+  claim if succeeds { io.save returned _ }
+
   io.save("{folder}/memory/memory.json", json.encode(memory)) catch e {
     fail Failure.write_failed("no work list, since the memory wasn't saved: {e.unquoted()}")
   }
@@ -94,6 +96,11 @@ fn take_in_reports(folder: Path, setup: Site, today: Date, edit memory: Memory) 
 }
 
 fn run(options: Options) {
+  // A work list is printed only once the memory of it has been saved.
+  claim before print_briefing(_, _) { options.dry_run or save_memory returned _ }
+  claim before save_memory(_, _) { plan.remember returned _ }
+  claim if options.dry_run { io.save never called and io.make_folders never called }
+
   folder = options.folder.path()
   setup = read_input(folder, "site.json", text => site.parse(text))
   _lock = if options.dry_run { none } else { some(lock_memory(folder)) }

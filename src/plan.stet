@@ -36,9 +36,11 @@ pub fn decide(site: Site, memory: Memory, today: Date) -> List<Decision> {
   // Nothing is listed before its turn, during a freeze, under suspicion or after it was withdrawn.
   claim rules.are_allowed(site, memory, result, today)
   claim rules.keeps_partners_apart(site, result, memory.listed_on(today))
+  claim rules.leaves_nobody_out(site, memory, result)
 
   morning = Morning { site, memory, backups: Backups(site), today }
   proposed = morning.rollbacks() + site.patches.flat_map(patch => morning.installations(patch))
+  prove rules.leaves_nobody_out(site, memory, proposed)
   without_needless_rollbacks(morning.keep_partners_apart(proposed))
 }
 
@@ -64,6 +66,7 @@ pub fn remember(edit memory: Memory, decisions: [Decision], today: Date) {
 fn Morning.installations(self, patch: Patch) -> List<Decision> {
   proved require @site.patches.has(patch)
   claim rules.are_allowed(@site, @memory, result, @today)
+  claim every group in @site.groups { rules.accounts_for(@memory, result, group.servers, patch) }
 
   if @memory.withdrawal(patch.package, patch.version) is not none { return [] }
   wave = waves.current_wave(@site, @memory, patch) else return []
@@ -71,9 +74,17 @@ fn Morning.installations(self, patch: Patch) -> List<Decision> {
   var decisions = List<Decision>()
   for index, group in @site.groups {
     invariant rules.are_allowed(@site, @memory, decisions, @today)
+    invariant every done in @site.groups[..index] {
+      rules.accounts_for(@memory, decisions, done.servers, patch)
+    }
 
-    for server in group.servers {
+    for at, server in group.servers {
       invariant rules.are_allowed(@site, @memory, decisions, @today)
+      invariant every done in @site.groups[..index] {
+        rules.accounts_for(@memory, decisions, done.servers, patch)
+      }
+
+      invariant rules.accounts_for(@memory, decisions, group.servers[..at], patch)
 
       if not patch.is_for(server) or @memory.version(server, patch.package) == patch.version {
         continue
@@ -215,6 +226,7 @@ fn Morning.candidates(self, proposed: [Decision]) -> List<Text> {
 // Installing another version of the package takes the withdrawn one off too.
 fn without_needless_rollbacks(decisions: [Decision]) -> List<Decision> {
   claim every decision in result { decisions.has(decision) }
+  claim every decision in decisions { decision.job.action is :roll_back or result.has(decision) }
 
   installed = Set.of(
     decisions

@@ -2,7 +2,7 @@
 import time { Date }
 import ./memory { Memory }
 import ./plan { Decision, Job }
-import ./site { Patch, Site }
+import ./site { Name, Patch, Site }
 import ./waves
 
 pub spec fn is_in_its_group(site: Site, job: Job) -> Bool {
@@ -71,5 +71,38 @@ pub spec fn keeps_partners_apart(site: Site, decisions: [Decision], earlier: Set
         other.hold is not none or not are_partners(site, one.job.server, other.job.server)
       }) and every server in earlier { not are_partners(site, one.job.server, server) }
     }
+  }
+}
+
+pub spec fn needs(memory: Memory, server: Str, patch: Patch) -> Bool {
+  patch.is_for(server)
+    and memory.version(server, patch.package) != patch.version
+    and not is_withdrawn(memory, patch.package, patch.version)
+}
+
+pub spec fn installs(job: Job, server: Str, patch: Patch) -> Bool {
+  job.action is :install
+    and job.server == server
+    and job.package == patch.package
+    and job.version == patch.version
+}
+
+// Each of the servers that needs the patch is either listed for it or held.
+pub spec fn accounts_for(
+  memory: Memory,
+  decisions: [Decision],
+  servers: [Name],
+  patch: Patch,
+) -> Bool {
+  every server in servers {
+    if needs(memory, server, patch) {
+      any decision in decisions { installs(decision.job, server, patch) }
+    }
+  }
+}
+
+pub spec fn leaves_nobody_out(site: Site, memory: Memory, decisions: [Decision]) -> Bool {
+  every patch in site.patches {
+    every group in site.groups { accounts_for(memory, decisions, group.servers, patch) }
   }
 }
