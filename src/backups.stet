@@ -19,11 +19,7 @@ pub fn Backups.new(site: Site) -> Backups {
   claim result.covers(site)
 
   var backups = Backups { partners: Map() }
-  for at, members in site.backups {
-    invariant every done in site.backups[..at] { backups.links_all(done, done) }
-
-    backups.add_cluster(members)
-  }
+  for members in site.backups { backups.add_cluster(members) }
 
   backups
 }
@@ -40,18 +36,13 @@ fn Backups.add_cluster(edit self, members: [Name]) {
     if (old self).links(a, b) { @links(a, b) }
   }
 
-  for at, server in members {
-    invariant @links_all(members[..at], members)
+  for server in members {
     invariant every a: Text, b: Text {
       if (old self).links(a, b) { @links(a, b) }
     }
 
     for done, other in members {
-      invariant @links_all(members[..at], members)
       invariant every b in members[..done] { b == server or @links(server, b) }
-      invariant every a: Text, b: Text {
-        if (old self).links(a, b) { @links(a, b) }
-      }
 
       if other != server { @link(server, other) }
     }

@@ -73,11 +73,6 @@ fn Morning.installations(self, patch: Patch) -> List<Decision> {
   suspicion = waves.suspicion(@memory, patch)
   var decisions = List<Decision>()
   for index, group in @site.groups {
-    invariant rules.are_allowed(@site, @memory, decisions, @today)
-    invariant every done in @site.groups[..index] {
-      rules.accounts_for(@memory, decisions, done.servers, patch)
-    }
-
     for at, server in group.servers {
       invariant rules.are_allowed(@site, @memory, decisions, @today)
       invariant every done in @site.groups[..index] {

@@ -61,24 +61,12 @@ pub fn Stint.days_after(self, start: Date) -> Int {
   claim 0 <= result <= max(@last_report().day_number() - start.day_number(), 0)
   claim every earlier: Date {
     if earlier.day_number() <= start.day_number() { result <= @reports_after(earlier) }
-  } by {
-    later_start_counts_fewer(self, earlier, start)
   }
 
   after = start.day_number()
   proof overlaps_count_days(@spans, after, @last_report().day_number())
   proof last_is_latest(@spans)
   @spans.sum(span => max(span.last.day_number() - max(span.first.day_number() - 1, after), 0))
-}
-
-proof fn later_start_counts_fewer(stint: Stint, earlier: Date, later: Date) {
-  require earlier.day_number() <= later.day_number()
-  claim stint.reports_after(later) <= stint.reports_after(earlier)
-
-  end = stint.last_report().day_number() + 1
-  if later.day_number() < end {
-    range_list_join(earlier.day_number() + 1, later.day_number() + 1, end)
-  }
 }
 
 spec fn are_in_order(spans: [Span]) -> Bool {
