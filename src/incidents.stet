@@ -7,7 +7,7 @@ import ./site { Invalid, Name, Site }
 
 type Status = open | resolved | unrelated | caused_by_patch
 
-// `closed` is only read if it was resolved, and the package and version if a patch caused it.
+// `closed` is only used if it was resolved, and the package and version if a patch caused it.
 data Row { id: Name, server: Name, status: Status, closed: Date?, package: Name?, version: Name? }
 
 Row is csv.Csv
@@ -67,9 +67,11 @@ fn Row.withdrawal(self, site: Site, memory: Memory) -> Withdrawal {
     else fail @problem("a patch caused it, so it needs a package and a version")
   is_known = site.patches.any(patch => patch.package == package and patch.version == version)
     or memory.withdrawal(package, version) is not none
-    or (memory.installation(@server, package) is some(found) and found.was_exposed_to(version))
+    or memory.servers.any(
+      (_, log) => log.packages.get(package) is some(found) and found.was_exposed_to(version)
+    )
   if not is_known {
-    fail @problem("{package} {version} is neither a patch nor a version that {@server} has had")
+    fail @problem("{package} {version} is neither a patch nor a version that any server has had")
   }
 
   Withdrawal { package, version, incident: @id, server: @server }

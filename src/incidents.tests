@@ -53,10 +53,10 @@ test "only a known version can be blamed" {
   expect problem_with("A,t1,caused_by_patch,,ssl,")
     == "A: a patch caused it, so it needs a package and a version"
   expect problem_with("A,t1,caused_by_patch,,ssl,1")
-    == "A: ssl 1 is neither a patch nor a version that t1 has had"
+    == "A: ssl 1 is neither a patch nor a version that any server has had"
 
   var memory = Memory()
-  report(edit memory, "t1", "1", [1])
+  report(edit memory, each("t1", "i1"), "1", [1])
   read_rows(edit memory, "A,t1,caused_by_patch,,ssl,1")
   expect memory.withdrawal("ssl", "1") is not none
 }
