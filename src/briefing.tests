@@ -1,4 +1,5 @@
 import ./fixtures { blame, election, march, report, ssl, town }
+import ./memory { Withdrawal }
 
 fn text_on(site: Site, memory: Memory, day: Int) -> Text {
   Briefing(site, memory, plan.decide(site, memory, march(day)), march(day)).text()
@@ -74,4 +75,12 @@ test "a revision replaces the withdrawn version in the first group, and the othe
   expect text_on(Site { ..revised, freezes: [election(1, 8)] }, memory, 2).contains(
     "roll back ssl 2 on t1, t2, i1, r1: frozen for the election, through the night of 2026-03-08"
   )
+}
+
+test "a rollback skips an earlier version that was withdrawn too" {
+  var memory = Memory()
+  for day in 0..=3 { report(edit memory, "t1", "{day}", [day + 1]) }
+  blame(edit memory, "t1")
+  memory.withdraw(Withdrawal { package: "ssl", version: "3", incident: "B", server: "t1" })
+  expect text_on(town(), memory, 4).contains("t1  test  roll back  ssl  3 -> 1\n")
 }
