@@ -135,9 +135,11 @@ fn standing_lines(patch: Standing) -> List<Text> {
   if patch.incident is some(id) { return ["{name} is withdrawn because of incident {id}"] }
   (some(group), some(wait_days)) = (patch.group, patch.wait_days) else return ["{name} is complete"]
   var lines: List<Text> = ["{name} {patch.status.name} in the group {group}"]
-  for days, stragglers in patch.stragglers.group_by(each => each.clean_days) {
+  for key, stragglers in patch.stragglers.group_by(each => (each.clean_days, each.incident)) {
+    (days, incident) = key
+    cause = if incident is some(id) { " since incident {id}" } else { "" }
     progress = if days is some(count) {
-      "{count} of {wait_days} clean days"
+      "{count} of {wait_days} clean days{cause}"
     } else {
       "not confirmed"
     }

@@ -1,5 +1,5 @@
 import ./fixtures { blame, election, march, report, ssl, town }
-import ./memory { Withdrawal }
+import ./memory { Trouble, Withdrawal }
 
 fn text_on(site: Site, memory: Memory, day: Int) -> Text {
   Briefing(site, memory, plan.decide(site, memory, march(day)), march(day)).text()
@@ -83,4 +83,14 @@ test "a rollback skips an earlier version that was withdrawn too" {
   blame(edit memory, "t1")
   memory.withdraw(Withdrawal { package: "ssl", version: "3", incident: "B", server: "t1" })
   expect text_on(town(), memory, 4).contains("t1  test  roll back  ssl  3 -> 1\n")
+}
+
+test "a server's progress names the incident that set it back" {
+  var memory = Memory()
+  report(edit memory, "t1 t2", "2", [2, 3])
+  memory.note_incident("t1", "A", :resolved(march(1)))
+  memory.note_incident("t2", "B", :resolved(march(1)))
+  memory.note_incident("t2", "C", each(Trouble.open, Trouble.resolved(march(3))))
+  expect text_on(town(), memory, 3)
+    .contains("    1 of 2 clean days: t1\n    0 of 2 clean days since incident C: t2\n")
 }

@@ -121,6 +121,19 @@ pub fn Memory.calm_since(self, server: Str, start: Date) -> Date {
   since
 }
 
+// Returns the id of the incident that has stopped the server's wait for this package, or that last
+// started it again.
+pub fn Memory.setback(self, server: Str, package: Str) -> Text? {
+  if @open_incident(server) is some(id) { return id }
+  confirmed = (try @installation(server, package)).current.confirmed()
+  since = @calm_since(server, confirmed)
+  for id, trouble in try @incidents.get(server) {
+    if trouble == :resolved(since) and since > confirmed { return id }
+  }
+
+  none
+}
+
 pub fn Memory.withdraw(edit self, take withdrawal: Withdrawal) {
   @withdrawals.push_unique(withdrawal)
 }

@@ -4,7 +4,8 @@ import ./rules
 import ./site { Group, Patch, Site }
 
 // A server that hasn't finished its waiting period. It has no days until it confirms the patch.
-pub data Straggler { server: Text, clean_days: Int? }
+// `incident` is one that has cost it days.
+pub data Straggler { server: Text, clean_days: Int?, incident: Text? = none }
 
 // The first group that hasn't finished with a patch, by its position. Later groups wait for it.
 pub data Wave { group: Size, stragglers: List<Straggler> }
@@ -52,7 +53,8 @@ fn stragglers(memory: Memory, group: Group, patch: Patch) -> List<Straggler> {
     if not patch.is_for(server) { continue }
     days = clean_days(memory, server, patch)
     if days is some(count) and count >= group.wait_days { continue }
-    found.push(Straggler { server, clean_days: days })
+    incident = if days is none { none } else { memory.setback(server, patch.package) }
+    found.push(Straggler { server, clean_days: days, incident })
   }
 
   found
