@@ -15,3 +15,25 @@ SPEC.md leaves these open. Each has the answer that the program gives today.
 5. Nothing is installed during a freeze.
 6. A withdrawn patch is never installed again.
 7. Every server that still needs a patch is either on the work list or held with a reason.
+
+## Other rules
+- A night has the date on which it begins. To protect the small hours of Monday, begin the freeze on Sunday.
+- Clean days go on counting during a freeze.
+- A later group with no server for a patch is passed over. A patch is complete when the last group has finished its wait.
+- A patch can fall back. If a server in an earlier group is added, changes its version or has an incident, the later groups wait for it again.
+- A version that was installed by hand counts from its first report too, but never excuses an earlier group.
+- A job stays on the list, night after night, until a report shows that it was done. A server may have several jobs in one night.
+- Of two partners, one with a rollback goes first, then the one that was listed longest ago, and then the first in site.json's order of patches and servers.
+- A server that was on any of a night's lists keeps its partners off that night's later lists, even if its own job has since been dropped.
+- A partner that a withdrawn patch broke counts as having an incident until it reports another version.
+- A rollback needs no report from today. It waits for a silent or broken partner only if its own server is well.
+- A rollback goes to the last version that the server reported and that isn't withdrawn, or to "unknown" if there's none. It's left out if the revised patch is installed there that night.
+- A server that was sent a version and hasn't reported since is rolled back as if it had it.
+- An incident that a patch caused costs the server's other patches no days.
+- An incident that drops out of incidents.csv keeps its last status. Changing its row doesn't undo a withdrawal.
+- An incident is refused, and no list is printed, if it names an unknown server (unless it's `unrelated`), blames an unknown version or is closed in the future.
+- In installed.csv, rows for unknown servers or future dates are skipped with a warning. Two versions of a package on one server and day are refused.
+- Only packages that have been a patch, or were blamed for an incident, are remembered.
+- A report that arrives after a newer one adds no day. If it shows another version during the wait, the wait starts again from the newest report.
+- A run for a date before the memory's newest report is refused.
+- Names are compared exactly, including their case. Versions are ordered by Debian's rules, only to prevent a downgrade.
