@@ -21,6 +21,10 @@ test "a late report of another version restarts the wait, if it falls inside it"
   expect observed([(3, "b"), (4, "b"), (2, "a")]) == observed([(3, "b"), (4, "b")])
 }
 
+test "the day of confirmation is inside the wait" {
+  expect observed([(3, "b"), (4, "b"), (5, "b"), (3, "a")]).current == Stint("b", day(5))
+}
+
 table Seen | version: Str? {
   silent   | none
   first    | "a"

@@ -205,6 +205,33 @@ test "a withdrawn patch stays withdrawn, and its revision starts with the first 
   })
 }
 
+const without_patches = site_json.replace(`{"package": "ssl", "version": "2"}`, "")
+
+test "a rollback is seen through after its patch and its incident have left the files"
+    with scenarios {
+  with_tool(() => {
+    _ = morning(1, "1 1 1")
+    write_file("dc/incidents.csv", "{incidents_header}A,t1,caused_by_patch,,ssl,2")
+    expect morning(2, "2 1 1") == "t1"
+    write_file("dc/site.json", without_patches)
+    write_file("dc/incidents.csv", incidents_header)
+    expect morning(3, "2 1 1") == "t1"
+    expect morning(4, "1 1 1") == ""
+  })
+}
+
+test "a package that was never a patch is remembered once it's blamed, and not before"
+    with scenarios {
+  with_tool(() => {
+    write_file("dc/site.json", without_patches)
+    write_file("dc/incidents.csv", "{incidents_header}A,t1,unrelated,,ssl,2")
+    expect morning(1, "2 1 2") == ""
+    expect read_file(memory_file)?.contains("ssl") == false
+    write_file("dc/incidents.csv", "{incidents_header}B,t1,caused_by_patch,,ssl,2")
+    expect morning(2, "2 1 2") == "r2 t1"
+  })
+}
+
 test "--json prints the same briefing for a program" with scenarios {
   with_tool(() => {
     write_reports(1, "1 2 1")

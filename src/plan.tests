@@ -193,3 +193,23 @@ test "an emergency fix that was installed by hand isn't undone, unless the patch
   downgrade = Patch { ..ssl("2"), allows_downgrade: true }
   expect listed(decide(Site { ..town(), patches: [downgrade] }, memory, march(3))) == "i1"
 }
+
+test "a server waits for every other member of its cluster" {
+  cluster = Site { ..town(), backups: [["r1", "r2", "i1"]] }
+  var memory = nearly_done()
+  report(edit memory, "r1 r2", "1", [4])
+  expect hold_on(decide(cluster, memory, march(4)), "r1") == :partner_unwell("i1", :silent)
+
+  report(edit memory, "i1", "2", [4])
+  expect listed(decide(cluster, memory, march(4))) == "r1"
+
+  memory.observe("i1", "db", "5", march(4))
+  memory.withdraw(Withdrawal { package: "db", version: "5", incident: "A", server: "i1" })
+  expect hold_on(decide(cluster, memory, march(4)), "r1") == :partner_unwell("i1", :incident("A"))
+}
+
+test "a report of another package doesn't stand in for today's report of this one" {
+  var memory = tested()
+  memory.observe("i1", "db", "4", march(4))
+  expect hold_on(decide(town(), memory, march(4)), "i1") == :no_report
+}

@@ -32,6 +32,11 @@ test "a row for another package only shows that the server is up" {
   expect memory.packages().keys() == ["ssl"] and memory.latest_report() == march(9)
 }
 
+test "an old row after today's doesn't make a server silent" {
+  memory = remembered("{header}2026-03-09,t1,editor,1\n2026-03-08,t1,{each("ssl", "editor")},1")
+  expect memory.has_reported("t1", march(9))
+}
+
 test "unknown servers and future dates are skipped with a warning" {
   var memory = Memory()
   expect take_in("{header}2026-03-09,x,ssl,1\n2062-03-09,t1,ssl,2", scope(), edit memory) == [
