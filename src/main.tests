@@ -220,6 +220,17 @@ test "a rollback is seen through after its patch and its incident have left the 
   })
 }
 
+test "a withdrawn version is rolled back even if no server had reported its package before"
+    with scenarios {
+  with_tool(() => {
+    write_file("dc/incidents.csv", "{incidents_header}A,t1,caused_by_patch,,ssl,2")
+    expect morning(1, "- - -") == ""
+    write_file("dc/site.json", without_patches)
+    write_file("dc/incidents.csv", incidents_header)
+    expect morning(2, "2 1 1") == "t1"
+  })
+}
+
 test "a package that was never a patch is remembered once it's blamed, and not before"
     with scenarios {
   with_tool(() => {

@@ -39,8 +39,9 @@ pub fn Memory.has_reported(self, server: Str, today: Date) -> Bool {
 
 pub fn Memory.latest_report(self) -> Date? { @servers.map((_, log) => log.last_report).max() }
 
+// Returns the packages to go on following, even once they've left site.json and incidents.csv.
 pub fn Memory.packages(self) -> Set<Text> {
-  var packages = Set<Text>()
+  var packages = Set.of(@withdrawals.map(each => each.package))
   for _, log in @servers {
     for package, _ in log.packages { packages.add(package) }
   }
