@@ -34,6 +34,6 @@ SPEC.md leaves these open. Each has the answer that the program gives today.
 - An incident is refused, and no list is printed, if it names an unknown server (unless it's `unrelated`), blames an unknown version or is closed in the future.
 - In installed.csv, rows for unknown servers or future dates are skipped with a warning. Two versions of a package on one server and day are refused.
 - Only packages that have been a patch, or were blamed for an incident, are remembered.
-- A report that arrives after a newer one adds no day. If it shows another version during the wait, the wait starts again from the newest report.
+- A report that arrives after a newer one adds no day. If it shows another version during the wait, the wait starts again from the newest report. Either way, the server counts as having had that version on that date.
 - A run for a date before the memory's newest report is refused.
 - Names are compared exactly, including their case. Versions are ordered by Debian's rules, only to prevent a downgrade.

@@ -85,6 +85,14 @@ test "a rollback skips an earlier version that was withdrawn too" {
   expect text_on(town(), memory, 4).contains("t1  test  roll back  ssl  3 -> 1\n")
 }
 
+test "a rollback goes to the version that the server had last, whenever its report came" {
+  var memory = Memory()
+  report(edit memory, "t1", "2", [4])
+  for day in each([1, 2, 3], [3, 2, 1], [2, 3, 1]) { report(edit memory, "t1", "1.{day}", [day]) }
+  blame(edit memory, "t1")
+  expect text_on(town(), memory, 4).contains("t1  test  roll back  ssl  2 -> 1.3\n")
+}
+
 test "a server's progress names the incident that set it back" {
   var memory = Memory()
   report(edit memory, "t1 t2", "2", [2, 3])

@@ -3,15 +3,29 @@ import json { Json }
 import time { Date }
 import ./stint { Stint }
 
-data Order { version: Text, night: Date }
-
 pub type Installation {
   pub readonly current: Stint,
-  earlier: List<Text> = [],  // the versions that the server had before, with the latest last
-  sent: Order? = none,       // the last installation that was on a work list
+  earlier: Map<Text, Date> = Map(),  // the last report of each version that it had before
+  sent: Map<Text, Date> = Map(),     // the last night of each listed version, until it's confirmed
 }
 
-pub Installation is Json
+pub Installation is Json {
+  version = 2
+
+  // All that's known of an undated version is that it was gone once the current one was confirmed.
+  fn upgrade(take old: InstallationV1) -> Installation {
+    earlier = Map.of(old.earlier, version => (version, old.current.confirmed()))
+    var sent = Map<Text, Date>()
+    if old.sent is some(order) { sent[order.version] = order.night }
+    Installation { current: old.current, earlier, sent }
+  }
+}
+
+// The layout that was first saved, which kept only the last order.
+data InstallationV1 { current: Stint, earlier: List<Text> = [], sent: Order? = none }
+data Order { version: Text, night: Date }
+
+pub InstallationV1 is Json
 
 pub fn Installation.new(version: Str, date: Date) -> Installation {
   Installation { current: Stint(version, date) }
@@ -39,28 +53,38 @@ pub fn Installation.observe(edit self, version: Str, date: Date) {
     @current.add_report(date)
   } else if date.day_number() >= last_report.day_number() {
     replaced = replace(edit @current, Stint(version, date))
-    @earlier.retain(each => each != replaced.version)
-    @earlier.push(replaced.version)
-  } else if date >= @current.confirmed() {
+    @note_earlier(replaced.version, last_report)
+  } else {
+    @note_earlier(version, date)
+
     // A late report shows that the version wasn't there all along.
-    @current = Stint(@current.version, last_report)
+    if date >= @current.confirmed() { @current = Stint(@current.version, last_report) }
   }
+
+  @sent.retain((each, night) => each != version or night >= date)
 }
 
-pub fn Installation.note_sent(edit self, version: Str, night: Date) {
-  @sent = Order { version, night }
+// The entry goes last, so that a corrected report outranks the one that it replaced.
+fn Installation.note_earlier(edit self, version: Str, date: Date) {
+  if @earlier.get(version) is some(known) and known > date { return }
+  @earlier.retain((each, _) => each != version)
+  @earlier[version] = date
 }
+
+pub fn Installation.note_sent(edit self, version: Str, night: Date) { @sent[version] = night }
 
 // A patch that takes its server down is never confirmed, so it's enough that it was sent.
 pub fn Installation.was_exposed_to(self, version: Str) -> Bool {
-  @current.version == version or @earlier.has(version) or @sent?.version == version
+  @current.version == version or @earlier.has(version) or @sent.has(version)
 }
 
 // It's the version last reported, or it was sent and there has been no report since.
 pub fn Installation.may_have(self, version: Str) -> Bool {
   @current.version == version
-    or (@sent is some(order) and order.version == version and order.night >= @current.last_report())
+    or (@sent.get(version) is some(night) and night >= @current.last_report())
 }
 
 // Returns the versions that the server has had, with the latest last.
-pub fn Installation.history(self) -> List<Text> { @earlier + [@current.version] }
+pub fn Installation.history(self) -> List<Text> {
+  @earlier.keys().sorted_by(version => @earlier[version]) + [@current.version]
+}

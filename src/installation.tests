@@ -9,20 +9,29 @@ fn observed(reports: [(Int, Str)]) -> Installation {
 test "a change of version starts the wait again, even for a version that ran before" {
   installation = observed([(1, "a"), (2, "b"), (3, "b"), (4, "a"), (5, "b")])
   expect installation.current == Stint("b", day(5))
-  expect installation.earlier == ["b", "a"]
+  expect installation.earlier == Map.of_pairs([("b", day(3)), ("a", day(4))])
+  expect installation.history() == ["b", "a", "b"]
 }
 
 test "a corrected report replaces the same day's" {
   expect observed([(1, "a"), (2, "b"), (2, "a")]).current == Stint("a", day(2))
+  expect observed([(1, "a"), (2, "b"), (2, "a"), (3, "c")]).history() == ["b", "a", "c"]
 }
 
 test "a late report of another version restarts the wait, if it falls inside it" {
   expect observed([(1, "b"), (3, "b"), (4, "b"), (2, "a")]).current == Stint("b", day(4))
-  expect observed([(3, "b"), (4, "b"), (2, "a")]) == observed([(3, "b"), (4, "b")])
+  expect observed([(3, "b"), (4, "b"), (2, "a")]).current == observed([(3, "b"), (4, "b")]).current
 }
 
 test "the day of confirmation is inside the wait" {
   expect observed([(3, "b"), (4, "b"), (5, "b"), (3, "a")]).current == Stint("b", day(5))
+}
+
+test "an order is dropped once a later report confirms it" {
+  var installation = observed([(1, "a")])
+  installation.note_sent("b", day(1))
+  installation.observe("b", day(2))
+  expect installation == observed([(1, "a"), (2, "b")])
 }
 
 table Seen | version: Str? {

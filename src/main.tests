@@ -127,6 +127,30 @@ test "a damaged memory is reported, and not replaced" with scenarios {
   })
 }
 
+// t1 has finished its wait. r1 has had the versions 0, 0.5 and 1, and has just been sent 2.
+const first_layout = `{"servers":{`
+  + `"r1":{"last_report":"2026-03-03","packages":{"ssl":{`
+  + `"current":{"version":"1","spans":[{"first":"2026-03-03","last":"2026-03-03"}]},`
+  + `"earlier":["0","0.5"],"sent":{"version":"2","night":"2026-03-03"}}}},`
+  + `"t1":{"last_report":"2026-03-03","packages":{"ssl":{`
+  + `"current":{"version":"2","spans":[{"first":"2026-03-01","last":"2026-03-03"}]},`
+  + `"earlier":[]}}}},`
+  + `"incidents":{"r2":{"A":{"resolved":"2026-03-01"}}},`
+  + `"withdrawals":[],"nights":{"2026-03-03":["r1"]}}`
+
+test "a memory in the first layout keeps its days, its versions and its order" with scenarios {
+  with_tool(() => {
+    write_file(memory_file, first_layout)
+    expect morning(4, "- - 1") == "r2"
+    write_file(
+      "dc/incidents.csv",
+      "{incidents_header}B,r1,caused_by_patch,,ssl,2\nC,r1,caused_by_patch,,ssl,1",
+    )
+    expect run_command("dc --date 2026-03-04").stdout
+      .contains("r1  residents  roll back  ssl  2 -> 0.5\n")
+  })
+}
+
 test "whatever fails, the memory is the old one or the new one" with scenarios {
   with_tool(() => {
     _ = morning(1, "1 1 1")
@@ -202,6 +226,16 @@ test "a withdrawn patch stays withdrawn, and its revision starts with the first 
 
     write_file("dc/site.json", site_json.replace(`"2"`, `"2.1"`))
     expect morning(6, "1 1 1") == "t1"
+  })
+}
+
+test "a server that was sent a patch and then its revision may have either" with scenarios {
+  with_tool(() => {
+    expect morning(1, "1 1 1") == "t1"
+    write_file("dc/site.json", site_json.replace(`"2"`, `"2.1"`))
+    expect morning(1, "1 1 1") == "t1"
+    write_file("dc/incidents.csv", "{incidents_header}A,t1,caused_by_patch,,ssl,{each("2", "2.1")}")
+    expect morning(2, "- 1 1") == "t1"
   })
 }
 

@@ -124,6 +124,13 @@ test "so does one on a server that was sent the patch and never came back, or wa
   expect hold_on(decide(town(), memory, march(4)), "r2") is :suspected(_)
 }
 
+test "so does one on a server whose report of the patch came late" {
+  var memory = nearly_done()
+  report(edit memory, "r1", "2", [2])
+  memory.note_incident("r1", "A", :open)
+  expect hold_on(decide(town(), memory, march(3)), "r2") is :suspected(_)
+}
+
 test "an open incident elsewhere holds just that server and its partner" {
   var memory = nearly_done()
   memory.note_incident("r1", "A", :open)
