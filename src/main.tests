@@ -3,7 +3,8 @@ import server/scenarios {
   CommandResult, check_all_or_nothing, check_concurrent, move_clock, read_file, remove_file,
   run_command, write_file,
 }
-import ./model { Event, World }
+import ./model
+import ./world { Event, World }
 
 const site_json = `
   {
@@ -298,7 +299,7 @@ fn live_a_day(edit world: World, event: Event) {
   write_file("dc/incidents.csv", world.incidents_csv())
   result = run_command("dc --json --date {world.today()}")
   expect result.exit_code == 0
-  world.follow(result.stdout)
+  model.follow(edit world, result.stdout)
 }
 
 // The quiet days let patches reach the later groups before anything happens to them.
@@ -318,6 +319,6 @@ test "without trouble, every server has its patches after ten mornings" with sce
   with_tool(() => {
     var world = World()
     for _ in 0..10 { live_a_day(edit world, :nothing) }
-    expect world.is_up_to_date()
+    expect model.tasks(world).is_empty()
   })
 }

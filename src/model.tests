@@ -1,253 +1,241 @@
-// A pretend data center that carries out the work lists, with mishaps. It keeps every fact in plain
-// lists and judges each briefing by the README's rules, without calling any of the program's logic.
+// Judges a briefing by the rules in README.md and NOTES.md, from the plain facts of a pretend data
+// center, without calling any of the program's logic.
 import json
-import ./briefing { Briefing }
+import ./briefing { Briefing, Standing, Work }
+import ./waves { Straggler }
+import ./world { Fact, Package, Server, Task, World, group_names, wait_days }
 
-pub table Server | group: Int {
-  t1             | 0
-  t2             | 0
-  i1             | 1
-  r1             | 2
-  r2             | 2
+fn reports_of(world: World, server: Server, package: Package) -> List<Fact> {
+  world.reports.filter(each => each.server == server and each.package == package)
 }
 
-pub type Package = ssl | db
+// Returns the reports of the version that's installed now, beginning with its confirmation.
+fn stint(world: World, server: Server, package: Package) -> List<Fact> {
+  var kept = List<Fact>()
+  for report in reports_of(world, server, package) {
+    if kept.last()?.version != report.version { kept.clear() }
+    kept.push(report)
+  }
 
-const wait_days = [2, 1, 1]
-const partners: List<(Server, Server)> = [(:t2, :i1), (:r1, :r2)]
-
-fn takes(server: Server, package: Package) -> Bool { package == :ssl or server is :t1 | :r1 | :r2 }
-
-fn back_each_other_up(a: Server, b: Server) -> Bool { partners.has((a, b)) or partners.has((b, a)) }
-
-// Something that happens on one day, beside the usual reports.
-pub type Event =
-  | nothing
-  | silence(Server)
-  | failed_job(Server)
-  | incident(Server)
-  | resolution
-  | blame(Server, Package)
-  | revision(Package)
-  | freeze(allows_rollbacks: Bool)
-
-data Fact { day: Int, server: Server, package: Package, version: Int }
-data Incident { server: Server, closed: Int? }
-
-// A job, by whether it installs or rolls back the version.
-data Task { server: Server, package: Package, version: Int, installs: Bool }
-
-pub type World {
-  day: Int = 0,
-  targets: [Int; 2] = [2, 2],
-  running: [[Int; 2]; 5] = [[1; 2]; 5],
-  freeze_allows_rollbacks: Bool? = none,  // none unless tonight is frozen
-  failing: Server? = none,
-  reports: List<Fact> = [],
-  sent: List<Fact> = [],
-  blamed: List<Fact> = [],
-  incidents: List<Incident> = [],
+  kept
 }
 
-pub fn World.new() -> World { World {} }
+fn open_incidents(world: World, server: Server) -> List<Text> {
+  world.incidents.filter(each => each.server == server and each.closed is none).map(each => each.id)
+}
 
-pub fn World.begin_day(edit self, event: Event) {
-  (@day, @freeze_allows_rollbacks, @failing) = (@day + 1, none, none)
-  for server in Server.all {
-    if event == :silence(server) { continue }
-    for package in Package.all {
-      version = @running[Int(server)][Int(package)]
-      @reports.push(Fact { day: @day, server, package, version })
+// Returns the first incident that was put down to this version.
+fn blame_for(world: World, package: Package, version: Int) -> Text? {
+  blame = try world.blamed.first_where(each => each.package == package and each.version == version)
+  "b{blame.day}"
+}
+
+// Returns the days on which a list had the server install this version.
+fn orders(world: World, server: Server, package: Package, version: Int) -> List<Int> {
+  order = Task { server, package, version, installs: true }
+  world.listed.filter(each => each.1 == order).map(each => each.0)
+}
+
+fn was_given(world: World, server: Server, package: Package, version: Int) -> Bool {
+  reports_of(world, server, package).any(each => each.version == version)
+    or not orders(world, server, package, version).is_empty()
+}
+
+fn may_have(world: World, server: Server, package: Package, version: Int) -> Bool {
+  latest = stint(world, server, package).last() else return false
+  latest.version == version or orders(world, server, package, version).any(day => day >= latest.day)
+}
+
+fn progress(world: World, server: Server, package: Package) -> Straggler {
+  reports = stint(world, server, package)
+  if reports.last()?.version != world.targets[Int(package)] {
+    return Straggler { server: server.name, clean_days: none }
+  }
+
+  if open_incidents(world, server).first() is some(id) {
+    return Straggler { server: server.name, clean_days: 0, incident: id }
+  }
+
+  var start = reports[0].day, incident: Text? = none
+  for each in world.incidents {
+    if each.server == server and each.closed is some(day) and day > start {
+      (start, incident) = (day, each.id)
     }
   }
 
-  match event {
-    :nothing | :silence(_) => {}
-    :failed_job(server) => @failing = server
-    :incident(server) => @incidents.push(Incident { server, closed: none })
-    :resolution => for edit each in @incidents { each.closed = each.closed else @day }
-    :blame(server, package) => {
-      @blamed.push(Fact { day: @day, server, package, version: @targets[Int(package)] })
-    }
-    :revision(package) => @targets[Int(package)] += 1
-    :freeze(allows_rollbacks) => @freeze_allows_rollbacks = allows_rollbacks
-  }
+  Straggler { server: server.name, clean_days: reports.count(each => each.day > start), incident }
 }
 
-fn date(day: Int) -> Text { "2026-03-{day.zero_pad(2)}" }
-
-pub fn World.today(self) -> Text { date(@day) }
-
-pub fn World.site_json(self) -> Text {
-  freeze = if @freeze_allows_rollbacks is some(allows) {
-    """
-      \{"name": "vote", "first_night": "{@today()}", "last_night": "{@today()}",
-      "allows_rollbacks": {allows}}
-      """
-  } else {
-    ""
-  }
-
-  """
-    \{"groups": [\{"name": "test", "wait_days": {wait_days[0]}, "servers": ["t1", "t2"]},
-    \{"name": "internal", "wait_days": {wait_days[1]}, "servers": ["i1"]},
-    \{"name": "residents", "wait_days": {wait_days[2]}, "servers": ["r1", "r2"]}],
-    "backups": [["t2", "i1"], ["r1", "r2"]], "freezes": [{freeze}],
-    "patches": [\{"package": "ssl", "version": "{@targets[0]}"},
-    \{"package": "db", "version": "{@targets[1]}", "servers": ["t1", "r1", "r2"]}]}
-    """
+fn stragglers(world: World, group: Int, package: Package) -> List<Straggler> {
+  Server.all
+    .filter(server => server.group == group and world.takes(server, package))
+    .map(server => progress(world, server, package))
+    .filter(each => (each.clean_days else -1) < wait_days[group])
 }
 
-// Has just today's reports, so that the program has to remember the rest.
-pub fn World.installed_csv(self) -> Text {
-  rows = @reports
-    .filter(each => each.day == @day)
-    .map(each => "{@today()},{each.server.name},{each.package.name},{each.version}\n")
-  "date,server,package,version\n" + rows.join("")
+fn first_unfinished_group(world: World, package: Package) -> Int? {
+  [0, 1, 2].first_where(group => not stragglers(world, group, package).is_empty())
 }
 
-pub fn World.incidents_csv(self) -> Text {
-  var text = "id,server,status,closed,package,version\n"
-  for id, each in @incidents {
-    status = if each.closed is some(day) { "resolved,{date(day)}" } else { "open," }
-    text.add("{id},{each.server.name},{status},,\n")
-  }
-
-  for each in @blamed.filter(fact => fact.day == @day) {
-    text.add("b{@day},{each.server.name},caused_by_patch,,{each.package.name},{each.version}\n")
-  }
-
-  text
-}
-
-fn facts_on(facts: [Fact], server: Server, package: Package) -> List<Fact> {
-  facts.filter(each => each.server == server and each.package == package)
-}
-
-fn World.is_silent(self, server: Server) -> Bool {
-  not @reports.any(each => each.server == server and each.day == @day)
-}
-
-fn World.has_open_incident(self, server: Server) -> Bool {
-  @incidents.has(Incident { server, closed: none })
-}
-
-fn World.is_withdrawn(self, package: Package, version: Int) -> Bool {
-  @blamed.any(each => each.package == package and each.version == version)
-}
-
-fn World.may_have(self, server: Server, package: Package, version: Int) -> Bool {
-  latest = facts_on(@reports, server, package).last() else return false
-  latest.version == version
-    or facts_on(@sent, server, package)
-      .any(each => each.version == version and each.day >= latest.day)
-}
-
-fn World.is_unwell(self, server: Server) -> Bool {
-  @is_silent(server)
-    or @has_open_incident(server)
-    or @blamed.any(each => each.server == server and @may_have(server, each.package, each.version))
-}
-
-fn World.has_waited(self, server: Server, package: Package) -> Bool {
-  var days = List<Int>()
-  for report in facts_on(@reports, server, package) {
-    if report.version == @targets[Int(package)] { days.push(report.day) } else { days.clear() }
-  }
-
-  troubles = @incidents.filter(each => each.server == server)
-  clean = days.count(day => day > days[0] and troubles.all(each => day > (each.closed else @day)))
-  clean >= wait_days[server.group]
-}
-
-fn World.tasks(self) -> List<Task> {
-  var tasks = List<Task>()
-  for server in Server.all {
-    for package in Package.all {
-      for version in 1..=@targets[Int(package)] {
-        if @is_withdrawn(package, version) {
-          if @may_have(server, package, version) {
-            tasks.push(Task { server, package, version, installs: false })
-          }
-        } else if version == @targets[Int(package)]
-            and takes(server, package)
-            and facts_on(@reports, server, package).last()?.version != version {
-          tasks.push(Task { server, package, version, installs: true })
-        }
+// Returns all that needs doing, in the order that settles a tie between partners.
+pub fn tasks(world: World) -> List<Task> {
+  var found = List<Task>()
+  for blame in world.blamed {
+    Fact { package, version, .. } = blame
+    for server in Server.all {
+      if may_have(world, server, package, version) {
+        found.push_unique(Task { server, package, version, installs: false })
       }
     }
   }
 
-  tasks
+  for package in Package.all {
+    version = world.targets[Int(package)]
+    if blame_for(world, package, version) is not none { continue }
+    for server in Server.all {
+      if world.takes(server, package) and stint(world, server, package).last()?.version != version {
+        found.push(Task { server, package, version, installs: true })
+      }
+    }
+  }
+
+  found
 }
 
-// Says whether the task may be done tonight, if no partner of its server is listed.
-fn World.allows(self, task: Task) -> Bool {
+fn ailments(world: World, server: Server) -> List<Text> {
+  if not world.reports.any(each => each.server == server and each.day == world.day) {
+    return ["hasn't reported today"]
+  }
+
+  harms = world.blamed
+    .filter(each => each.server == server and may_have(world, server, each.package, each.version))
+    .map(each => "b{each.day}")
+  (open_incidents(world, server) + harms).map(id => "is affected by incident {id}")
+}
+
+fn freezes(world: World, task: Task) -> List<Text> {
+  allows_rollbacks = world.freeze_allows_rollbacks else return []
+  if allows_rollbacks and not task.installs { return [] }
+  ["frozen for vote, through the night of {world.today()}"]
+}
+
+// Returns the true reasons of the first kind that applies, apart from a partner that's listed. The
+// briefing may give any of them.
+fn obstacles(world: World, task: Task) -> List<Text> {
   Task { server, package, version, installs } = task
-  has_cover = not Server.all.any(other => back_each_other_up(server, other) and @is_unwell(other))
+  frozen = freezes(world, task)
+  uncovered = world.partners_of(server)
+    .flat_map(other => ailments(world, other).map(each => "its backup {other.name} {each}"))
   if not installs {
-    return @freeze_allows_rollbacks != false and (has_cover or @is_unwell(server))
+    return if frozen.is_empty() and ailments(world, server).is_empty() { uncovered } else { frozen }
   }
 
-  is_suspect = (@reports + @sent).any(each => {
-    each.package == package and each.version == version and @has_open_incident(each.server)
-  })
-
-  is_due = Server.all.all(other => {
-    other.group >= server.group or not takes(other, package) or @has_waited(other, package)
-  })
-
-  is_due
-    and has_cover
-    and not is_suspect
-    and @freeze_allows_rollbacks is none
-    and not @is_silent(server)
-    and not @has_open_incident(server)
-}
-
-fn task_of(server: Str, package: Str, version: Str?, installs: Bool) -> Task {
-  Task {
-    server: Server.from_name(server) else panic("an unknown server"),
-    package: Package.from_name(package) else panic("an unknown package"),
-    version: version?.to_int() else panic("an unknown version"),
-    installs,
-  }
-}
-
-// Checks the briefing, and then does the night's work.
-pub fn World.follow(edit self, output: Str) {
-  briefing = json.decode<Briefing>(output) catch e { panic("{e}") }
-  held = briefing.holds.map(
-    each => task_of(each.server, each.package, each.version, each.action is :install)
-  )
-  listed = briefing.work.map(each => {
-    installs = each.action is :install
-    task_of(each.server, each.package, if installs { each.to } else { some(each.from) }, installs)
-  })
-
-  var accounted_for = 0
-  for task in @tasks() {
-    is_replaced = not task.installs
-      and listed.any(
-        each => each.installs and each.server == task.server and each.package == task.package
-      )
-    if is_replaced { continue }
-    has_partner_listed = listed.any(each => back_each_other_up(each.server, task.server))
-    expect listed.has(task) == (@allows(task) and not has_partner_listed)
-    expect held.has(task) != listed.has(task)
-    accounted_for += 1
+  suspicions = Server.all
+    .filter(other => was_given(world, other, package, version))
+    .flat_map(
+      other => open_incidents(world, other)
+        .map(id => "incident {id} is open on {other.name}, which was given it")
+    )
+  if not suspicions.is_empty() { return suspicions }
+  if first_unfinished_group(world, package) is some(group) and group < server.group {
+    return ["the group {group_names[group]} hasn't finished with it"]
   }
 
-  expect listed.size + held.size == accounted_for
-  for task in listed { @carry_out(task) }
+  if not frozen.is_empty() { return frozen }
+  if stint(world, server, package).last()?.day != world.day {
+    return ["no report of this package today"]
+  }
+
+  incidents = open_incidents(world, server).map(id => "incident {id} is open on the server")
+  if incidents.is_empty() { uncovered } else { incidents }
 }
 
-fn World.carry_out(edit self, task: Task) {
+fn last_listed(world: World, server: Server) -> Int {
+  world.listed.last_where(each => each.1.server == server and each.0 < world.day)?.0 else 0
+}
+
+// Returns the tasks that get their turn tonight.
+fn chosen(world: World) -> List<Task> {
+  ready = tasks(world).filter(task => obstacles(world, task).is_empty())
+  var taken = List<Task>()
+  for task in ready.sorted_by(each => (each.installs, last_listed(world, each.server))) {
+    if not taken.any(each => world.partners_of(task.server).has(each.server)) { taken.push(task) }
+  }
+
+  taken
+}
+
+fn work_for(world: World, task: Task) -> Work {
   Task { server, package, version, installs } = task
-  if installs { @sent.push(Fact { day: @day, server, package, version }) }
-  if @failing != server {
-    @running[Int(server)][Int(package)] = if installs { version } else { 1 }
+  reports = reports_of(world, server, package)
+  good = reports.last_where(each => blame_for(world, package, each.version) is none)
+  Work {
+    server: server.name,
+    group: group_names[server.group],
+    action: if installs { :install } else { :roll_back },
+    package: package.name,
+    from: "{if installs { reports[reports.size - 1].version } else { version }}",
+    to: if installs { some("{version}") } else { good.map(each => "{each.version}") },
   }
 }
 
-pub fn World.is_up_to_date(self) -> Bool { @tasks().is_empty() }
+fn standing(world: World, package: Package, version: Int, work: [Task]) -> Standing {
+  complete = Standing { package: package.name, version: "{version}", status: :complete }
+  if blame_for(world, package, version) is some(id) {
+    return Standing { ..complete, status: :withdrawn, incident: id }
+  }
+
+  group = first_unfinished_group(world, package) else return complete
+  advances = work.any(task => task.installs and task.package == package)
+  Standing {
+    ..complete,
+    status: if advances { :advances } else { :waits },
+    group: group_names[group],
+    wait_days: wait_days[group],
+    stragglers: stragglers(world, group, package),
+  }
+}
+
+fn check_hold(world: World, task: Task, work: [Task], briefing: Briefing) {
+  var reasons = obstacles(world, task)
+  if reasons.is_empty() {
+    reasons = world.partners_of(task.server)
+      .filter(other => work.any(each => each.server == other))
+      .map(other => "its backup {other.name} has been listed for tonight")
+  }
+
+  holds = briefing.holds.filter(hold => {
+    (hold.server, hold.package, hold.version, hold.action is :install)
+      == (Text(task.server.name), Text(task.package.name), "{task.version}", task.installs)
+  })
+
+  expect holds.size == 1 and reasons.has(holds[0].reason)
+}
+
+// Checks every part of the briefing, and then does the night's work.
+pub fn follow(edit world: World, output: Str) {
+  briefing = json.decode<Briefing>(output) catch e { panic("{e}") }
+  expect "{briefing.night}" == world.today()
+
+  turns = chosen(world)
+  needed = tasks(world).filter(task => {
+    task.installs or not turns.any(each => {
+      each.installs and each.server == task.server and each.package == task.package
+    })
+  })
+
+  work = needed.filter(task => turns.has(task))
+  expect briefing.work == work.map(task => work_for(world, task)).sorted_by(each => each.server)
+
+  held = needed.filter(task => not turns.has(task))
+  expect briefing.holds.size == held.size
+  for task in held { check_hold(world, task, work, briefing) }
+
+  var shown = Package.all.map(package => (package, world.targets[Int(package)]))
+  for task in needed { shown.push_unique((task.package, task.version)) }
+  expect briefing.patches == shown.map(each => standing(world, each.0, each.1, work))
+
+  for task in work {
+    world.carry_out(task, work_for(world, task).to?.to_int() else 1)
+  }
+}
