@@ -4,7 +4,7 @@ import server/scenarios {
   run_command, write_file,
 }
 import ./model
-import ./world { Event, World }
+import ./world { Event, Layout, World }
 
 const site_json = `
   {
@@ -305,20 +305,42 @@ fn live_a_day(edit world: World, event: Event) {
 // The quiet days let patches reach the later groups before anything happens to them.
 type QuietDays = Int where 0 <= it <= 8
 
-test "each briefing agrees with a plain model" (quiet_days: QuietDays, events: [Event; 8])
-    with scenarios {
+test "each briefing agrees with a plain model" (
+  layout: Layout,
+  quiet_days: QuietDays,
+  events: [Event; 8],
+) with scenarios {
   set_time_limit(120s)
   with_tool(() => {
-    var world = World()
+    var world = World(layout)
     for _ in 0..quiet_days { live_a_day(edit world, :nothing) }
     for event in events { live_a_day(edit world, event) }
   })
 }
 
 test "without trouble, every server has its patches after ten mornings" with scenarios {
+  layout = Layout {
+    groups: [:testing, :testing, :internal_use, :residents, :residents],
+    wait_days: [2, 1, 1],
+    clusters: [[false, true, true, false, false], [false, false, false, true, true]],
+    takes_db: [true, false, false, true, true],
+  }
+
   with_tool(() => {
-    var world = World()
+    var world = World(layout)
     for _ in 0..10 { live_a_day(edit world, :nothing) }
     expect model.tasks(world).is_empty()
+  })
+}
+
+// Each of the ten jobs may need a night of its own, and two groups may wait for two days per patch.
+test "without trouble, a rollout ends at any site" (layout: Layout) with scenarios {
+  set_time_limit(120s)
+  with_tool(() => {
+    var world = World(layout)
+    while world.day == 0 or not model.tasks(world).is_empty() {
+      expect world.day < 19
+      live_a_day(edit world, :nothing)
+    }
   })
 }

@@ -3,7 +3,7 @@
 import json
 import ./briefing { Briefing, Standing, Work }
 import ./waves { Straggler }
-import ./world { Fact, Package, Server, Task, World, group_names, wait_days }
+import ./world { Fact, Group, Package, Server, Task, World, date }
 
 fn reports_of(world: World, server: Server, package: Package) -> List<Fact> {
   world.reports.filter(each => each.server == server and each.package == package)
@@ -66,15 +66,15 @@ fn progress(world: World, server: Server, package: Package) -> Straggler {
   Straggler { server: server.name, clean_days: reports.count(each => each.day > start), incident }
 }
 
-fn stragglers(world: World, group: Int, package: Package) -> List<Straggler> {
-  Server.all
-    .filter(server => server.group == group and world.takes(server, package))
+fn stragglers(world: World, group: Group, package: Package) -> List<Straggler> {
+  world.members(group)
+    .filter(server => world.takes(server, package))
     .map(server => progress(world, server, package))
-    .filter(each => (each.clean_days else -1) < wait_days[group])
+    .filter(each => (each.clean_days else -1) < world.layout.wait_days[Int(group)])
 }
 
-fn first_unfinished_group(world: World, package: Package) -> Int? {
-  [0, 1, 2].first_where(group => not stragglers(world, group, package).is_empty())
+fn first_unfinished_group(world: World, package: Package) -> Group? {
+  Group.all.first_where(group => not stragglers(world, group, package).is_empty())
 }
 
 // Returns all that needs doing, in the order that settles a tie between partners.
@@ -82,7 +82,7 @@ pub fn tasks(world: World) -> List<Task> {
   var found = List<Task>()
   for blame in world.blamed {
     Fact { package, version, .. } = blame
-    for server in Server.all {
+    for server in world.servers() {
       if may_have(world, server, package, version) {
         found.push_unique(Task { server, package, version, installs: false })
       }
@@ -92,7 +92,7 @@ pub fn tasks(world: World) -> List<Task> {
   for package in Package.all {
     version = world.targets[Int(package)]
     if blame_for(world, package, version) is not none { continue }
-    for server in Server.all {
+    for server in world.servers() {
       if world.takes(server, package) and stint(world, server, package).last()?.version != version {
         found.push(Task { server, package, version, installs: true })
       }
@@ -114,9 +114,11 @@ fn ailments(world: World, server: Server) -> List<Text> {
 }
 
 fn freezes(world: World, task: Task) -> List<Text> {
-  allows_rollbacks = world.freeze_allows_rollbacks else return []
-  if allows_rollbacks and not task.installs { return [] }
-  ["frozen for vote, through the night of {world.today()}"]
+  world.freezes
+    .filter(each => each.first <= world.day <= each.last)
+    .filter(each => each.only is none or each.only == world.group_of(task.server))
+    .filter(each => task.installs or not each.allows_rollbacks)
+    .map(each => "frozen for vote, through the night of {date(each.last)}")
 }
 
 // Returns the true reasons of the first kind that applies, apart from a partner that's listed. The
@@ -137,8 +139,9 @@ fn obstacles(world: World, task: Task) -> List<Text> {
         .map(id => "incident {id} is open on {other.name}, which was given it")
     )
   if not suspicions.is_empty() { return suspicions }
-  if first_unfinished_group(world, package) is some(group) and group < server.group {
-    return ["the group {group_names[group]} hasn't finished with it"]
+  if first_unfinished_group(world, package) is some(group)
+      and Int(group) < Int(world.group_of(server)) {
+    return ["the group {group.name} hasn't finished with it"]
   }
 
   if not frozen.is_empty() { return frozen }
@@ -171,7 +174,7 @@ fn work_for(world: World, task: Task) -> Work {
   good = reports.last_where(each => blame_for(world, package, each.version) is none)
   Work {
     server: server.name,
-    group: group_names[server.group],
+    group: world.group_of(server).name,
     action: if installs { :install } else { :roll_back },
     package: package.name,
     from: "{if installs { reports[reports.size - 1].version } else { version }}",
@@ -190,8 +193,8 @@ fn standing(world: World, package: Package, version: Int, work: [Task]) -> Stand
   Standing {
     ..complete,
     status: if advances { :advances } else { :waits },
-    group: group_names[group],
-    wait_days: wait_days[group],
+    group: group.name,
+    wait_days: world.layout.wait_days[Int(group)],
     stragglers: stragglers(world, group, package),
   }
 }

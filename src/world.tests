@@ -1,19 +1,21 @@
 // A pretend data center, with mishaps. It writes the command's files, carries out its work lists,
 // and keeps every fact in plain lists for the model to judge by.
 
-pub table Server | group: Int {
-  t1             | 0
-  t2             | 0
-  i1             | 1
-  r1             | 2
-  r2             | 2
-}
+import json
 
+pub type Server = e | d | c | b | a  // Their order in site.json isn't that of the work list.
+pub type Group = testing | internal_use | residents
 pub type Package = ssl | db
 
-pub const group_names: List<Text> = ["test", "internal", "residents"]
-pub const wait_days = [2, 1, 1]
-const partners: List<(Server, Server)> = [(:t2, :i1), (:r1, :r2)]
+type WaitDays = Int where 0 <= it <= 2
+
+// The site. Each array of five has an entry for each server.
+pub data Layout {
+  groups: [Group; 5],
+  wait_days: [WaitDays; 3],
+  clusters: [[Bool; 5]; 2],  // which servers back each other up, if there are at least two
+  takes_db: [Bool; 5],
+}
 
 // Something that happens on one day, beside the usual reports.
 pub type Event =
@@ -24,19 +26,22 @@ pub type Event =
   | resolution
   | blame(Server, Package)
   | revision(Package)
-  | freeze(allows_rollbacks: Bool)
+  | freeze(only: Group?, allows_rollbacks: Bool)  // for tomorrow's night and the next
+  | transfer(Server, Group)
 
 pub data Fact { day: Int, server: Server, package: Package, version: Int }
 pub data Incident { id: Text, server: Server, closed: Int? }
+pub data Freeze { first: Int, last: Int, only: Group?, allows_rollbacks: Bool }
 
 // A job, by whether it installs or rolls back the version.
 pub data Task { server: Server, package: Package, version: Int, installs: Bool }
 
 pub data World {
+  layout: Layout,
   day: Int = 0,
   targets: [Int; 2] = [2, 2],
   running: [[Int; 2]; 5] = [[1; 2]; 5],
-  freeze_allows_rollbacks: Bool? = none,  // none unless tonight is frozen
+  freezes: List<Freeze> = [],
   failing: Server? = none,
   reports: List<Fact> = [],
   listed: List<(Int, Task)> = [],  // with the day of the list
@@ -44,18 +49,36 @@ pub data World {
   incidents: List<Incident> = [],
 }
 
+pub fn World.new(layout: Layout) -> World { World { layout } }
+
+// A site is refused unless each patch has a server in the first group, so e is that server.
+pub fn World.group_of(self, server: Server) -> Group {
+  if server is :e { :testing } else { @layout.groups[Int(server)] }
+}
+
 pub fn World.takes(self, server: Server, package: Package) -> Bool {
-  package == :ssl or server is :t1 | :r1 | :r2
+  package is :ssl or server is :e or @layout.takes_db[Int(server)]
+}
+
+pub fn World.members(self, group: Group) -> List<Server> {
+  Server.all.filter(server => @group_of(server) == group)
+}
+
+// Returns the servers in the order of site.json.
+pub fn World.servers(self) -> List<Server> { Group.all.flat_map(group => @members(group)) }
+
+fn World.clusters(self) -> List<List<Server>> {
+  @layout.clusters
+    .map(is_member => Server.all.filter(server => is_member[Int(server)]))
+    .filter(members => members.size >= 2)
 }
 
 pub fn World.partners_of(self, server: Server) -> List<Server> {
-  Server.all.filter(other => partners.has((server, other)) or partners.has((other, server)))
+  @clusters().filter(members => members.has(server)).join([]).filter(other => other != server)
 }
 
-pub fn World.new() -> World { World {} }
-
 pub fn World.begin_day(edit self, event: Event) {
-  (@day, @freeze_allows_rollbacks, @failing) = (@day + 1, none, none)
+  (@day, @failing) = (@day + 1, none)
   for server in Server.all {
     if event == :silence(server) { continue }
     for package in Package.all {
@@ -73,7 +96,10 @@ pub fn World.begin_day(edit self, event: Event) {
       @blamed.push(Fact { day: @day, server, package, version: @targets[Int(package)] })
     }
     :revision(package) => @targets[Int(package)] += 1
-    :freeze(allows_rollbacks) => @freeze_allows_rollbacks = allows_rollbacks
+    :freeze(only, allows_rollbacks) => {
+      @freezes.push(Freeze { first: @day + 1, last: @day + 2, only, allows_rollbacks })
+    }
+    :transfer(server, group) => @layout.groups[Int(server)] = group
   }
 }
 
@@ -81,23 +107,27 @@ pub fn date(day: Int) -> Text { "2026-03-{day.zero_pad(2)}" }
 
 pub fn World.today(self) -> Text { date(@day) }
 
-pub fn World.site_json(self) -> Text {
-  freeze = if @freeze_allows_rollbacks is some(allows) {
-    """
-      \{"name": "vote", "first_night": "{@today()}", "last_night": "{@today()}",
-      "allows_rollbacks": {allows}}
-      """
-  } else {
-    ""
-  }
+fn names(servers: [Server]) -> Text { json.encode(servers.map(server => Text(server.name))) }
 
+pub fn World.site_json(self) -> Text {
+  groups = Group.all.map(group => """
+    \{"name": "{group.name}", "wait_days": {@layout.wait_days[Int(group)]},
+    "servers": {names(@members(group))}}
+    """)
+  freezes = @freezes.map(freeze => {
+    only = if freeze.only is some(group) { `, "groups": ["` + group.name + `"]` } else { "" }
+    """
+      \{"name": "vote", "first_night": "{date(freeze.first)}", "last_night": "{date(freeze.last)}",
+      "allows_rollbacks": {freeze.allows_rollbacks}{only}}
+      """
+  })
+
+  db_servers = Server.all.filter(server => @takes(server, :db))
   """
-    \{"groups": [\{"name": "test", "wait_days": {wait_days[0]}, "servers": ["t1", "t2"]},
-    \{"name": "internal", "wait_days": {wait_days[1]}, "servers": ["i1"]},
-    \{"name": "residents", "wait_days": {wait_days[2]}, "servers": ["r1", "r2"]}],
-    "backups": [["t2", "i1"], ["r1", "r2"]], "freezes": [{freeze}],
+    \{"groups": [{groups.join(", ")}], "freezes": [{freezes.join(", ")}],
+    "backups": [{@clusters().map(members => names(members)).join(", ")}],
     "patches": [\{"package": "ssl", "version": "{@targets[0]}"},
-    \{"package": "db", "version": "{@targets[1]}", "servers": ["t1", "r1", "r2"]}]}
+    \{"package": "db", "version": "{@targets[1]}", "servers": {names(db_servers)}}]}
     """
 }
 
