@@ -4,7 +4,7 @@ import server/scenarios {
   run_command, write_file,
 }
 import ./model
-import ./world { Event, Layout, World }
+import ./world { Layout, Run, World }
 
 const site_json = `
   {
@@ -292,8 +292,8 @@ test "--json prints the same briefing for a program" with scenarios {
   })
 }
 
-fn live_a_day(edit world: World, event: Event) {
-  world.begin_day(event)
+fn live_through(edit world: World, run: Run) {
+  world.prepare(run)
   write_file("dc/site.json", world.site_json())
   write_file("dc/installed.csv", world.installed_csv())
   write_file("dc/incidents.csv", world.incidents_csv())
@@ -308,13 +308,13 @@ type QuietDays = Int where 0 <= it <= 8
 test "each briefing agrees with a plain model" (
   layout: Layout,
   quiet_days: QuietDays,
-  events: [Event; 8],
+  runs: [Run; 10],
 ) with scenarios {
   set_time_limit(120s)
   with_tool(() => {
     var world = World(layout)
-    for _ in 0..quiet_days { live_a_day(edit world, :nothing) }
-    for event in events { live_a_day(edit world, event) }
+    for _ in 0..quiet_days { live_through(edit world, Run {}) }
+    for run in runs { live_through(edit world, run) }
   })
 }
 
@@ -328,7 +328,7 @@ test "without trouble, every server has its patches after ten mornings" with sce
 
   with_tool(() => {
     var world = World(layout)
-    for _ in 0..10 { live_a_day(edit world, :nothing) }
+    for _ in 0..10 { live_through(edit world, Run {}) }
     expect model.tasks(world).is_empty()
   })
 }
@@ -338,9 +338,7 @@ test "without trouble, a rollout ends at any site" (layout: Layout) with scenari
   set_time_limit(120s)
   with_tool(() => {
     var world = World(layout)
-    while world.day == 0 or not model.tasks(world).is_empty() {
-      expect world.day < 19
-      live_a_day(edit world, :nothing)
-    }
+    for _ in 0..19 { live_through(edit world, Run {}) }
+    expect model.tasks(world).is_empty()
   })
 }

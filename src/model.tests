@@ -3,18 +3,22 @@
 import json
 import ./briefing { Briefing, Standing, Work }
 import ./waves { Straggler }
-import ./world { Fact, Group, Package, Server, Task, World, date }
+import ./world { Blame, Fact, Group, Package, Server, Task, World, date }
 
 fn reports_of(world: World, server: Server, package: Package) -> List<Fact> {
   world.reports.filter(each => each.server == server and each.package == package)
 }
 
-// Returns the reports of the version that's installed now, beginning with its confirmation.
+// Returns the reports that count for the version that's installed now, from its confirmation on.
 fn stint(world: World, server: Server, package: Package) -> List<Fact> {
   var kept = List<Fact>()
   for report in reports_of(world, server, package) {
-    if kept.last()?.version != report.version { kept.clear() }
-    kept.push(report)
+    newest = kept.last() else report
+    if kept.is_empty() or (report.version == newest.version and report.day > newest.day) {
+      kept.push(report)
+    } else if report.version != newest.version and report.day >= kept[0].day {
+      kept = [if report.day >= newest.day { report } else { newest }]
+    }
   }
 
   kept
@@ -26,8 +30,7 @@ fn open_incidents(world: World, server: Server) -> List<Text> {
 
 // Returns the first incident that was put down to this version.
 fn blame_for(world: World, package: Package, version: Int) -> Text? {
-  blame = try world.blamed.first_where(each => each.package == package and each.version == version)
-  "b{blame.day}"
+  world.blamed.first_where(each => each.package == package and each.version == version)?.id
 }
 
 // Returns the days on which a list had the server install this version.
@@ -81,7 +84,7 @@ fn first_unfinished_group(world: World, package: Package) -> Group? {
 pub fn tasks(world: World) -> List<Task> {
   var found = List<Task>()
   for blame in world.blamed {
-    Fact { package, version, .. } = blame
+    Blame { package, version, .. } = blame
     for server in world.servers() {
       if may_have(world, server, package, version) {
         found.push_unique(Task { server, package, version, installs: false })
@@ -90,7 +93,7 @@ pub fn tasks(world: World) -> List<Task> {
   }
 
   for package in Package.all {
-    version = world.targets[Int(package)]
+    version = world.targets[Int(package)] else continue
     if blame_for(world, package, version) is not none { continue }
     for server in world.servers() {
       if world.takes(server, package) and stint(world, server, package).last()?.version != version {
@@ -103,13 +106,11 @@ pub fn tasks(world: World) -> List<Task> {
 }
 
 fn ailments(world: World, server: Server) -> List<Text> {
-  if not world.reports.any(each => each.server == server and each.day == world.day) {
-    return ["hasn't reported today"]
-  }
+  if not world.heard.has((world.day, server)) { return ["hasn't reported today"] }
 
   harms = world.blamed
     .filter(each => each.server == server and may_have(world, server, each.package, each.version))
-    .map(each => "b{each.day}")
+    .map(each => each.id)
   (open_incidents(world, server) + harms).map(id => "is affected by incident {id}")
 }
 
@@ -145,8 +146,10 @@ fn obstacles(world: World, task: Task) -> List<Text> {
   }
 
   if not frozen.is_empty() { return frozen }
-  if stint(world, server, package).last()?.day != world.day {
-    return ["no report of this package today"]
+  latest = stint(world, server, package).last_where(each => each.day == world.day)
+    else return ["no report of this package today"]
+  if latest.version > version and not world.layout.allows_downgrade {
+    return ["it would replace the newer version {latest.version}"]
   }
 
   incidents = open_incidents(world, server).map(id => "incident {id} is open on the server")
@@ -157,12 +160,18 @@ fn last_listed(world: World, server: Server) -> Int {
   world.listed.last_where(each => each.1.server == server and each.0 < world.day)?.0 else 0
 }
 
+// Returns the partners that are on this list, or were on an earlier one for tonight.
+fn listed_partners(world: World, server: Server, work: [Task]) -> List<Server> {
+  tonight = world.listed.filter(each => each.0 == world.day).map(each => each.1) + work
+  world.partners_of(server).filter(other => tonight.any(each => each.server == other))
+}
+
 // Returns the tasks that get their turn tonight.
 fn chosen(world: World) -> List<Task> {
   ready = tasks(world).filter(task => obstacles(world, task).is_empty())
   var taken = List<Task>()
   for task in ready.sorted_by(each => (each.installs, last_listed(world, each.server))) {
-    if not taken.any(each => world.partners_of(task.server).has(each.server)) { taken.push(task) }
+    if listed_partners(world, task.server, taken).is_empty() { taken.push(task) }
   }
 
   taken
@@ -170,7 +179,7 @@ fn chosen(world: World) -> List<Task> {
 
 fn work_for(world: World, task: Task) -> Work {
   Task { server, package, version, installs } = task
-  reports = reports_of(world, server, package)
+  reports = reports_of(world, server, package).sorted_by(each => each.day)
   good = reports.last_where(each => blame_for(world, package, each.version) is none)
   Work {
     server: server.name,
@@ -202,8 +211,7 @@ fn standing(world: World, package: Package, version: Int, work: [Task]) -> Stand
 fn check_hold(world: World, task: Task, work: [Task], briefing: Briefing) {
   var reasons = obstacles(world, task)
   if reasons.is_empty() {
-    reasons = world.partners_of(task.server)
-      .filter(other => work.any(each => each.server == other))
+    reasons = listed_partners(world, task.server, work)
       .map(other => "its backup {other.name} has been listed for tonight")
   }
 
@@ -234,7 +242,7 @@ pub fn follow(edit world: World, output: Str) {
   expect briefing.holds.size == held.size
   for task in held { check_hold(world, task, work, briefing) }
 
-  var shown = Package.all.map(package => (package, world.targets[Int(package)]))
+  var shown = Package.all.filter_map(package => (package, try world.targets[Int(package)]))
   for task in needed { shown.push_unique((task.package, task.version)) }
   expect briefing.patches == shown.map(each => standing(world, each.0, each.1, work))
 

@@ -2,35 +2,59 @@
 // and keeps every fact in plain lists for the model to judge by.
 
 import json
+import time { Date }
 
 pub type Server = e | d | c | b | a  // Their order in site.json isn't that of the work list.
 pub type Group = testing | internal_use | residents
 pub type Package = ssl | db
 
-type WaitDays = Int where 0 <= it <= 2
+type FewDays = Int where 0 <= it <= 2
+type Version = Int where 1 <= it <= 4
 
-// The site. Each array of five has an entry for each server.
+// What installed.csv and incidents.csv hold.
+pub type Export = only_news | everything | newest_first
+
+// The site and its habits. Each array of five has an entry for each server.
 pub data Layout {
   groups: [Group; 5],
-  wait_days: [WaitDays; 3],
+  wait_days: [FewDays; 3],
   clusters: [[Bool; 5]; 2],  // which servers back each other up, if there are at least two
   takes_db: [Bool; 5],
+  allows_downgrade: Bool = false,
+  export: Export = :only_news,
 }
 
-// Something that happens on one day, beside the usual reports.
+// Something that happens before a run of the command, beside the usual reports.
 pub type Event =
   | nothing
   | silence(Server)
+  | missing_row(Server, Package)
+  | late_row(Server, Package, Version, days_ago: FewDays)  // which may correct an earlier one
+  | by_hand(Server, Package, Version)
   | failed_job(Server)
   | incident(Server)
-  | resolution
-  | blame(Server, Package)
-  | revision(Package)
+  | resolution(days_ago: FewDays)
+  | dismissal
+  | blame_patch(Server, Package)
+  | blame_installed(Server, Package)
+  | revision(Package, Version)
+  | removal(Package)
   | freeze(only: Group?, allows_rollbacks: Bool)  // for tomorrow's night and the next
   | transfer(Server, Group)
 
+// When the command is run, after the last time.
+pub table Timing | days: Int | has_reports: Bool {
+  next_day       | 1         | true
+  after_a_gap    | 2         | true
+  again          | 0         | false
+  later_that_day | 0         | true
+}
+
+pub data Run { timing: Timing = :next_day, events: [Event; 2] = [:nothing, :nothing] }
+
 pub data Fact { day: Int, server: Server, package: Package, version: Int }
 pub data Incident { id: Text, server: Server, closed: Int? }
+pub data Blame { id: Text, server: Server, package: Package, version: Int }
 pub data Freeze { first: Int, last: Int, only: Group?, allows_rollbacks: Bool }
 
 // A job, by whether it installs or rolls back the version.
@@ -38,15 +62,23 @@ pub data Task { server: Server, package: Package, version: Int, installs: Bool }
 
 pub data World {
   layout: Layout,
-  day: Int = 0,
-  targets: [Int; 2] = [2, 2],
+  day: Int = 3,  // which leaves room for the days before the first run
+  targets: [Int?; 2] = [2, 2],
   running: [[Int; 2]; 5] = [[1; 2]; 5],
   freezes: List<Freeze> = [],
   failing: Server? = none,
-  reports: List<Fact> = [],
-  listed: List<(Int, Task)> = [],  // with the day of the list
-  blamed: List<Fact> = [],
   incidents: List<Incident> = [],
+  blamed: List<Blame> = [],
+  last_id: Int = 0,
+
+  // The files' rows for this run. Those of incidents.csv each come with their id.
+  rows: List<Fact> = [],
+  incident_rows: List<(Text, Text)> = [],
+
+  // What has passed between the data center and the command, in order.
+  heard: List<(Int, Server)> = [],
+  reports: List<Fact> = [],        // of the packages that it follows
+  listed: List<(Int, Task)> = [],  // with the day of the list
 }
 
 pub fn World.new(layout: Layout) -> World { World { layout } }
@@ -77,33 +109,103 @@ pub fn World.partners_of(self, server: Server) -> List<Server> {
   @clusters().filter(members => members.has(server)).join([]).filter(other => other != server)
 }
 
-pub fn World.begin_day(edit self, event: Event) {
-  (@day, @failing) = (@day + 1, none)
+pub fn World.prepare(edit self, run: Run) {
+  (@day, @failing) = (@day + run.timing.days, none)
+  if @layout.export is :only_news { (@rows, @incident_rows) = ([], []) }
   for server in Server.all {
-    if event == :silence(server) { continue }
     for package in Package.all {
-      version = @running[Int(server)][Int(package)]
-      @reports.push(Fact { day: @day, server, package, version })
+      is_missing = run.events.has(:silence(server)) or run.events.has(:missing_row(server, package))
+      if run.timing.has_reports and not is_missing {
+        @put_row(Fact { day: @day, server, package, version: @running[Int(server)][Int(package)] })
+      }
     }
   }
 
+  for event in run.events { @change_servers(event) }
+  for event in run.events { @change_incidents(event) }
+  for row in @rows.sorted_by(each => each.day) {
+    @heard.push_unique((row.day, row.server))
+    if @is_followed(row.package) { @reports.push(row) }
+  }
+}
+
+fn World.is_followed(self, package: Package) -> Bool {
+  @targets[Int(package)] is not none
+    or @blamed.any(each => each.package == package)
+    or @reports.any(each => each.package == package)
+}
+
+// A file is refused if it has two versions for one day, so a new row replaces the old one.
+fn World.put_row(edit self, row: Fact) {
+  @rows.retain(each => Fact { ..each, version: row.version } != row)
+  @rows.push(row)
+}
+
+fn World.change_servers(edit self, event: Event) {
   match event {
-    :nothing | :silence(_) => {}
-    :failed_job(server) => @failing = server
-    :incident(server) => @incidents.push(Incident { id: "{@day}", server, closed: none })
-    :resolution => for edit each in @incidents { each.closed = each.closed else @day }
-    :blame(server, package) => {
-      @blamed.push(Fact { day: @day, server, package, version: @targets[Int(package)] })
+    :late_row(server, package, version, days_ago) => {
+      @put_row(Fact { day: @day - days_ago, server, package, version })
     }
-    :revision(package) => @targets[Int(package)] += 1
+    :by_hand(server, package, version) => @running[Int(server)][Int(package)] = version
+    :failed_job(server) => @failing = server
+    :revision(package, version) => @targets[Int(package)] = version
+    :removal(package) => @targets[Int(package)] = none
     :freeze(only, allows_rollbacks) => {
       @freezes.push(Freeze { first: @day + 1, last: @day + 2, only, allows_rollbacks })
     }
     :transfer(server, group) => @layout.groups[Int(server)] = group
+    else => {}
   }
 }
 
-pub fn date(day: Int) -> Text { "2026-03-{day.zero_pad(2)}" }
+// Only a version that's known may be blamed, so this goes by the site and the rows as they end up.
+fn World.change_incidents(edit self, event: Event) {
+  oldest_open = @incidents.find_where(each => each.closed is none)
+  match event {
+    :incident(server) => {
+      id = @new_id()
+      @incidents.push(Incident { id, server, closed: none })
+      @put_incident_row(id, server, "open,,,")
+    }
+    :resolution(days_ago) => if oldest_open is some(at) {
+      @incidents[at].closed = @day - days_ago
+      Incident { id, server, .. } = @incidents[at]
+      @put_incident_row(id, server, "resolved,{date(@day - days_ago)},,")
+    }
+    :dismissal => if oldest_open is some(at) {
+      Incident { id, server, .. } = @incidents.remove(at)
+      @put_incident_row(id, server, "unrelated,,,")
+    }
+    :blame_patch(server, package) => if @targets[Int(package)] is some(version) {
+      @blame(server, package, version)
+    }
+    :blame_installed(server, package) => {
+      row = @rows.last_where(each => each.server == server and each.package == package) else return
+      @blame(server, package, row.version)
+    }
+    else => {}
+  }
+}
+
+// Puts the server's open incident, or else a new one, down to this version.
+fn World.blame(edit self, server: Server, package: Package, version: Int) {
+  open = @incidents.find_where(each => each.server == server and each.closed is none)
+  id = if open is some(at) { @incidents.remove(at).id } else { @new_id() }
+  @blamed.push(Blame { id, server, package, version })
+  @put_incident_row(id, server, "caused_by_patch,,{package.name},{version}")
+}
+
+fn World.new_id(edit self) -> Text {
+  @last_id += 1
+  "INC-{@last_id}"
+}
+
+fn World.put_incident_row(edit self, id: Text, server: Server, rest: Str) {
+  @incident_rows.retain(each => each.0 != id)
+  @incident_rows.push((id, "{id},{server.name},{rest}\n"))
+}
+
+pub fn date(day: Int) -> Text { "{Date.from_day_number(20_800 + day)}" }
 
 pub fn World.today(self) -> Text { date(@day) }
 
@@ -122,35 +224,32 @@ pub fn World.site_json(self) -> Text {
       """
   })
 
-  db_servers = Server.all.filter(server => @takes(server, :db))
+  db_servers = names(Server.all.filter(server => @takes(server, :db)))
+  patches = Package.all.filter_map(package => {
+    version = try @targets[Int(package)]
+    servers = if package is :db { `, "servers": ` + db_servers } else { "" }
+    """
+      \{"package": "{package.name}", "version": "{version}",
+      "allows_downgrade": {@layout.allows_downgrade}{servers}}
+      """
+  })
+
   """
     \{"groups": [{groups.join(", ")}], "freezes": [{freezes.join(", ")}],
     "backups": [{@clusters().map(members => names(members)).join(", ")}],
-    "patches": [\{"package": "ssl", "version": "{@targets[0]}"},
-    \{"package": "db", "version": "{@targets[1]}", "servers": {names(db_servers)}}]}
+    "patches": [{patches.join(", ")}]}
     """
 }
 
-// Has just today's reports, so that the program has to remember the rest.
 pub fn World.installed_csv(self) -> Text {
-  rows = @reports
-    .filter(each => each.day == @day)
-    .map(each => "{@today()},{each.server.name},{each.package.name},{each.version}\n")
-  "date,server,package,version\n" + rows.join("")
+  var lines =
+    @rows.map(each => "{date(each.day)},{each.server.name},{each.package.name},{each.version}\n")
+  if @layout.export is :newest_first { lines.reverse() }
+  "date,server,package,version\n" + lines.join("")
 }
 
 pub fn World.incidents_csv(self) -> Text {
-  var text = "id,server,status,closed,package,version\n"
-  for each in @incidents {
-    status = if each.closed is some(day) { "resolved,{date(day)}" } else { "open," }
-    text.add("{each.id},{each.server.name},{status},,\n")
-  }
-
-  for each in @blamed.filter(fact => fact.day == @day) {
-    text.add("b{@day},{each.server.name},caused_by_patch,,{each.package.name},{each.version}\n")
-  }
-
-  text
+  "id,server,status,closed,package,version\n" + @incident_rows.map(each => each.1).join("")
 }
 
 // Does a job of tonight's list, which leaves the server with the version `outcome`.
