@@ -5,8 +5,12 @@ import ./stint { Stint }
 
 pub type Installation {
   pub readonly current: Stint,
-  earlier: Map<Text, Date> = Map(),  // the last report of each version that it had before
-  sent: Map<Text, Date> = Map(),     // the last night of each listed version, until it's confirmed
+
+  // The last report of each version that the server had before.
+  pub readonly earlier: Map<Text, Date> = Map(),
+
+  // The last night on which each version was sent, until a later report confirms it.
+  pub readonly sent: Map<Text, Date> = Map(),
 }
 
 pub Installation is Json {

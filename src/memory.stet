@@ -107,6 +107,9 @@ pub fn Memory.open_incident(self, server: Str) -> Str? {
 // Returns `start`, or the day on which the server's last incident was resolved if that's later.
 pub fn Memory.calm_since(self, server: Str, start: Date) -> Date {
   claim result.day_number() >= start.day_number()
+  claim result == start
+    or (@incidents.get(server) is some(known)
+      and any _, trouble in known { trouble == :resolved(result) })
   claim if @incidents.get(server) is some(known) {
     every _, trouble in known {
       if trouble is :resolved(closed) { result.day_number() >= closed.day_number() }

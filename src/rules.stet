@@ -1,9 +1,51 @@
-// The rules of NOTES.md as terms for the claims on `plan.decide`. Nothing here runs.
+// The rules of NOTES.md as terms for the claims on `plan.decide`. Nothing here runs. The terms read
+// fields, and don't call the helpers that the code uses, so that a slip in one can't change a rule.
 import time { Date }
+import ./installation { Installation }
 import ./memory { Memory }
 import ./plan { Decision, Job }
-import ./site { Name, Patch, Site }
-import ./waves
+import ./site { Group, Name, Patch, Site }
+
+pub spec fn takes(server: Str, patch: Patch) -> Bool {
+  patch.servers is none or (patch.servers is some(names) and names.has(server))
+}
+
+pub spec fn known(memory: Memory, server: Str, package: Str) -> Installation? {
+  log = memory.servers.get(server) else return none
+  log.packages.get(package)
+}
+
+pub spec fn runs(memory: Memory, server: Str, package: Str, version: Str) -> Bool {
+  known(memory, server, package) is some(found) and found.current.version == version
+}
+
+// The server has had the version, or was sent it.
+pub spec fn was_given(memory: Memory, server: Str, package: Str, version: Str) -> Bool {
+  known(memory, server, package) is some(found)
+    and (found.current.version == version or found.earlier.has(version) or found.sent.has(version))
+}
+
+// The server has this very version, and has reported it on that many days after its confirmation
+// and after all trouble.
+pub spec fn has_waited(memory: Memory, server: Str, patch: Patch, days: Int) -> Bool {
+  known(memory, server, patch.package) is some(found)
+    and found.current.version == patch.version
+    and days <= found.current.reports_after(found.current.confirmed())
+    and if memory.incidents.get(server) is some(troubles) {
+      every _, trouble in troubles {
+        match trouble {
+          :open => days <= 0
+          :resolved(closed) => days <= found.current.reports_after(closed)
+        }
+      }
+    }
+}
+
+pub spec fn has_finished(memory: Memory, group: Group, patch: Patch) -> Bool {
+  every server in group.servers {
+    if takes(server, patch) { has_waited(memory, server, patch, group.wait_days) }
+  }
+}
 
 pub spec fn is_in_its_group(site: Site, job: Job) -> Bool {
   job.group < site.groups.size
@@ -14,21 +56,18 @@ pub spec fn is_in_its_group(site: Site, job: Job) -> Bool {
 pub spec fn is_due(site: Site, memory: Memory, job: Job, patch: Patch) -> Bool {
   patch.package == job.package
     and patch.version == job.version
-    and patch.is_for(job.server)
+    and takes(job.server, patch)
     and job.group < site.groups.size
-    and every index in 0..job.group { waves.has_finished(memory, site.groups[index], patch) }
+    and every index in 0..job.group { has_finished(memory, site.groups[index], patch) }
 }
 
 pub spec fn is_withdrawn(memory: Memory, package: Str, version: Str) -> Bool {
   any each in memory.withdrawals { each.package == package and each.version == version }
 }
 
-// An incident is open on a server that has had the version, or was sent it.
 pub spec fn is_suspect(memory: Memory, package: Str, version: Str) -> Bool {
   any server, troubles in memory.incidents {
-    memory.installation(server, package) is some(found)
-      and found.was_exposed_to(version)
-      and any _, trouble in troubles { trouble is :open }
+    was_given(memory, server, package, version) and any _, trouble in troubles { trouble is :open }
   }
 }
 
@@ -75,8 +114,8 @@ pub spec fn keeps_partners_apart(site: Site, decisions: [Decision], earlier: Set
 }
 
 pub spec fn needs(memory: Memory, server: Str, patch: Patch) -> Bool {
-  patch.is_for(server)
-    and memory.version(server, patch.package) != patch.version
+  takes(server, patch)
+    and not runs(memory, server, patch.package, patch.version)
     and not is_withdrawn(memory, patch.package, patch.version)
 }
 

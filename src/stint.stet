@@ -32,9 +32,25 @@ pub fn Stint.new(version: Str, confirmed: Date) -> Stint {
   Stint { version, spans: [Span { first: confirmed, last: confirmed }] }
 }
 
-pub fn Stint.confirmed(self) -> Date { @spans[0].first }
+pub fn Stint.confirmed(self) -> Date {
+  claim @was_reported(result.day_number())
+  claim every day: Int {
+    if @was_reported(day) { day >= result.day_number() }
+  }
 
-pub fn Stint.last_report(self) -> Date { @spans[@spans.size - 1].last }
+  proof first_is_earliest(@spans)
+  @spans[0].first
+}
+
+pub fn Stint.last_report(self) -> Date {
+  claim @was_reported(result.day_number())
+  claim every day: Int {
+    if @was_reported(day) { day <= result.day_number() }
+  }
+
+  proof last_is_latest(@spans)
+  @spans[@spans.size - 1].last
+}
 
 // Notes a report of the same version, unless it's no newer than the last one.
 pub fn Stint.add_report(edit self, date: Date) {
@@ -76,6 +92,13 @@ spec fn are_in_order(spans: [Span]) -> Bool {
 // How many of a span's days are after `start`, and no later than `end`.
 spec fn overlap(span: Span, start: Int, end: Int) -> Int {
   max(min(span.last.day_number(), end) - max(span.first.day_number() - 1, start), 0)
+}
+
+proof fn first_is_earliest(spans: [Span]) {
+  require are_in_order(spans), spans.size > 0
+  claim every span in spans { span.first.day_number() >= spans[0].first.day_number() }
+
+  if spans.size > 1 { first_is_earliest(spans[..spans.size - 1]) }
 }
 
 proof fn last_is_latest(spans: [Span]) {

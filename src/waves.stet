@@ -16,19 +16,9 @@ pub data Suspicion { incident: Text, server: Text }
 // Returns the days for which the server has run exactly this version without trouble, or none if it
 // doesn't have it.
 pub fn clean_days(memory: Memory, server: Str, patch: Patch) -> Int? {
-  claim (result is not none) == (memory.version(server, patch.package) == patch.version)
-
-  // Each day that's counted had a report, and came after the confirmation and after all trouble.
-  claim if result is some(days) and memory.installation(server, patch.package) is some(found) {
-    days <= found.current.reports_after(found.current.confirmed())
-      and if memory.incidents.get(server) is some(troubles) {
-        every _, trouble in troubles {
-          match trouble {
-            :open => days == 0
-            :resolved(closed) => days <= found.current.reports_after(closed)
-          }
-        }
-      }
+  claim (result is not none) == rules.runs(memory, server, patch.package, patch.version)
+  claim every wait: Int {
+    rules.has_waited(memory, server, patch, wait) == (result is some(days) and days >= wait)
   }
 
   stint = (try memory.installation(server, patch.package)).current
@@ -37,16 +27,8 @@ pub fn clean_days(memory: Memory, server: Str, patch: Patch) -> Int? {
   stint.days_after(memory.calm_since(server, stint.confirmed()))
 }
 
-pub spec fn has_finished(memory: Memory, group: Group, patch: Patch) -> Bool {
-  every server in group.servers {
-    if patch.is_for(server) {
-      clean_days(memory, server, patch) is some(days) and days >= group.wait_days
-    }
-  }
-}
-
 fn stragglers(memory: Memory, group: Group, patch: Patch) -> List<Straggler> {
-  claim result.is_empty() == has_finished(memory, group, patch)
+  claim result.is_empty() == rules.has_finished(memory, group, patch)
 
   var found = List<Straggler>()
   for server in group.servers {
@@ -64,10 +46,10 @@ fn stragglers(memory: Memory, group: Group, patch: Patch) -> List<Straggler> {
 pub fn current_wave(site: Site, memory: Memory, patch: Patch) -> Wave? {
   claim if result is some(wave) {
     wave.group < site.groups.size
-      and not has_finished(memory, site.groups[wave.group], patch)
-      and every index in 0..wave.group { has_finished(memory, site.groups[index], patch) }
+      and not rules.has_finished(memory, site.groups[wave.group], patch)
+      and every index in 0..wave.group { rules.has_finished(memory, site.groups[index], patch) }
   } else {
-    every group in site.groups { has_finished(memory, group, patch) }
+    every group in site.groups { rules.has_finished(memory, group, patch) }
   }
 
   for index, group in site.groups {
