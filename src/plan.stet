@@ -31,6 +31,7 @@ pub data Decision { job: Job, hold: Reason? }
 
 // All that the decisions depend on.
 type Morning { site: read Site, memory: read Memory, backups: Backups, today: Date }
+  claim @backups.covers(@site)
 
 pub fn decide(site: Site, memory: Memory, today: Date) -> List<Decision> {
   // Nothing is listed before its turn, during a freeze, under suspicion or after it was withdrawn.
@@ -146,7 +147,10 @@ fn Morning.freeze_obstacle(self, job: Job) -> Reason? {
 }
 
 fn Morning.server_obstacle(self, patch: Patch, server: Str) -> Reason? {
-  claim if result is none { @memory.installation(server, patch.package) is not none }
+  claim if result is none {
+    rules.is_ready(@memory, server, patch, @today)
+      and rules.has_cover(@site, @memory, server, @today)
+  }
 
   installed = @memory.installation(server, patch.package)?.current else return :no_report
   if installed.last_report() != @today { return :no_report }
@@ -165,6 +169,8 @@ fn Morning.rollback_obstacle(self, server: Str) -> Reason? {
 
 // A server mustn't go down while the one that backs it up may be down too.
 fn Morning.partner_obstacle(self, server: Str) -> Reason? {
+  claim if result is none { rules.has_cover(@site, @memory, server, @today) }
+
   for partner in @backups.partners_of(server) {
     if @ailment(partner) is some(ailment) { return :partner_unwell(partner, ailment) }
   }
@@ -173,6 +179,8 @@ fn Morning.partner_obstacle(self, server: Str) -> Reason? {
 }
 
 fn Morning.ailment(self, server: Str) -> Ailment? {
+  claim (result is not none) == rules.is_unwell(@memory, server, @today)
+
   if not @memory.has_reported(server, @today) { return :silent }
   if @memory.open_incident(server) is some(id) { return :incident(id) }
   harm = try @memory.withdrawals.first_where(each => {
@@ -183,10 +191,7 @@ fn Morning.ailment(self, server: Str) -> Ailment? {
 }
 
 fn Morning.keep_partners_apart(self, proposed: [Decision]) -> List<Decision> {
-  claim if @backups.covers(@site) {
-    rules.keeps_partners_apart(@site, result, @memory.listed_on(@today))
-  }
-
+  claim rules.keeps_partners_apart(@site, result, @memory.listed_on(@today))
   claim result.size == proposed.size
   claim every at, decision in result {
     decision.job == proposed[at].job and (decision.hold is not none or proposed[at].hold is none)

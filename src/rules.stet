@@ -2,9 +2,10 @@
 // fields, and don't call the helpers that the code uses, so that a slip in one can't change a rule.
 import time { Date }
 import ./installation { Installation }
-import ./memory { Memory }
+import ./memory { Memory, Withdrawal }
 import ./plan { Decision, Job }
 import ./site { Group, Name, Patch, Site }
+import ./versions
 
 pub spec fn takes(server: Str, patch: Patch) -> Bool {
   patch.servers is none or (patch.servers is some(names) and names.has(server))
@@ -80,13 +81,60 @@ pub spec fn breaks_freeze(site: Site, job: Job, night: Date) -> Bool {
   }
 }
 
+// It's the version last reported, or it was sent and there has been no report since.
+pub spec fn may_have(memory: Memory, server: Str, package: Str, version: Str) -> Bool {
+  known(memory, server, package) is some(found)
+    and (found.current.version == version
+      or (found.sent.get(version) is some(night) and night >= found.current.last_report()))
+}
+
+pub spec fn is_silent(memory: Memory, server: Str, day: Date) -> Bool {
+  not (memory.servers.get(server) is some(log) and log.last_report == day)
+}
+
+pub spec fn has_open_incident(memory: Memory, server: Str) -> Bool {
+  memory.incidents.get(server) is some(troubles) and any _, trouble in troubles { trouble is :open }
+}
+
+// A withdrawn version caused an incident on the server, and may still be there.
+pub spec fn is_harmed(memory: Memory, server: Str, by: Withdrawal) -> Bool {
+  by.server == server and may_have(memory, server, by.package, by.version)
+}
+
+pub spec fn is_unwell(memory: Memory, server: Str, day: Date) -> Bool {
+  is_silent(memory, server, day)
+    or has_open_incident(memory, server)
+    or any each in memory.withdrawals { is_harmed(memory, server, each) }
+}
+
+// Every server that backs this one up can stand in for it.
+pub spec fn has_cover(site: Site, memory: Memory, server: Str, day: Date) -> Bool {
+  every other: Text {
+    if are_partners(site, server, other) { not is_unwell(memory, other, day) }
+  }
+}
+
+// The server has reported this very package today, in a version that the patch may replace, and
+// has no open incident.
+pub spec fn is_ready(memory: Memory, server: Str, patch: Patch, day: Date) -> Bool {
+  known(memory, server, patch.package) is some(found)
+    and found.current.last_report() == day
+    and (patch.allows_downgrade or not versions.is_newer(found.current.version, patch.version))
+    and not has_open_incident(memory, server)
+}
+
 // What has to be true of each job on a work list, taken by itself.
 pub spec fn is_allowed(site: Site, memory: Memory, job: Job, night: Date) -> Bool {
   is_in_its_group(site, job) and not breaks_freeze(site, job, night) and match job.action {
     :install => not is_withdrawn(memory, job.package, job.version)
       and not is_suspect(memory, job.package, job.version)
-      and any patch in site.patches { is_due(site, memory, job, patch) }
+      and has_cover(site, memory, job.server, night)
+      and any patch in site.patches {
+        is_due(site, memory, job, patch) and is_ready(memory, job.server, patch, night)
+      }
     :roll_back => is_withdrawn(memory, job.package, job.version)
+      and may_have(memory, job.server, job.package, job.version)
+      and (has_cover(site, memory, job.server, night) or is_unwell(memory, job.server, night))
   }
 }
 
@@ -96,7 +144,7 @@ pub spec fn are_allowed(site: Site, memory: Memory, decisions: [Decision], night
   }
 }
 
-pub spec fn are_partners(site: Site, a: Text, b: Text) -> Bool {
+pub spec fn are_partners(site: Site, a: Str, b: Str) -> Bool {
   a != b and any members in site.backups {
     (any x in members { x == a }) and (any y in members { y == b })
   }
