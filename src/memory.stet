@@ -146,6 +146,25 @@ pub fn Memory.withdrawal(self, package: Str, version: Str) -> read Withdrawal? {
   @withdrawals.first_where(each => each.package == package and each.version == version)
 }
 
+// Returns the first withdrawal of each version, since several incidents may blame the same one.
+pub fn Memory.withdrawn_versions(self) -> List<Withdrawal> {
+  claim every first in result { @withdrawals.has(first) }
+  claim every each in @withdrawals {
+    any first in result {
+      first.package == each.package and first.version == each.version
+    }
+  }
+
+  var firsts = List<Withdrawal>()
+  for each in @withdrawals {
+    if not firsts.any(first => first.package == each.package and first.version == each.version) {
+      firsts.push(each)
+    }
+  }
+
+  firsts
+}
+
 pub fn Memory.may_have(self, server: Str, withdrawal: Withdrawal) -> Bool {
   @installation(server, withdrawal.package) is some(found) and found.may_have(withdrawal.version)
 }

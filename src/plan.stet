@@ -38,10 +38,12 @@ pub fn decide(site: Site, memory: Memory, today: Date) -> List<Decision> {
   claim rules.are_allowed(site, memory, result, today)
   claim rules.keeps_partners_apart(site, result, memory.listed_on(today))
   claim rules.leaves_nobody_out(site, memory, result)
+  claim rules.recalls_everywhere(site, memory, result)
 
   morning = Morning { site, memory, backups: Backups(site), today }
   proposed = morning.rollbacks() + site.patches.flat_map(patch => morning.installations(patch))
   prove rules.leaves_nobody_out(site, memory, proposed)
+  prove rules.recalls_everywhere(site, memory, proposed)
   without_needless_rollbacks(morning.keep_partners_apart(proposed))
 }
 
@@ -110,25 +112,41 @@ fn Morning.installations(self, patch: Patch) -> List<Decision> {
   decisions
 }
 
-// Decides on each server that may have a withdrawn version, in whichever group.
 fn Morning.rollbacks(self) -> List<Decision> {
   claim rules.are_allowed(@site, @memory, result, @today)
+  claim rules.recalls_everywhere(@site, @memory, result)
+  claim every decision in result { decision.job.action is :roll_back }
 
+  withdrawn = @memory.withdrawn_versions()
+  decisions = withdrawn.flat_map(withdrawal => @rollbacks_of(withdrawal))
+  prove every withdrawal in withdrawn {
+    every group in @site.groups { rules.recalls(@memory, decisions, group.servers, withdrawal) }
+  }
+
+  decisions
+}
+
+// Decides on each server that may have a withdrawn version, in whichever group.
+fn Morning.rollbacks_of(self, withdrawal: Withdrawal) -> List<Decision> {
+  proved require @memory.withdrawals.has(withdrawal)
+  claim rules.are_allowed(@site, @memory, result, @today)
+  claim every group in @site.groups { rules.recalls(@memory, result, group.servers, withdrawal) }
+  claim every decision in result { decision.job.action is :roll_back }
+
+  Withdrawal { package, version, .. } = withdrawal
   var decisions = List<Decision>()
-  for withdrawal in @memory.withdrawals {
-    Withdrawal { package, version, .. } = withdrawal
-
-    // Several incidents may blame the same version.
-    if @memory.withdrawal(package, version) != withdrawal { continue }
-    for index, group in @site.groups {
-      for server in group.servers {
-        if not @memory.may_have(server, withdrawal) { continue }
-        job = Job { server, group: index, action: :roll_back, package, version }
-        decisions.push(Decision {
-          job,
-          hold: @freeze_obstacle(job) else @rollback_obstacle(server),
-        })
+  for index, group in @site.groups {
+    for at, server in group.servers {
+      invariant rules.are_allowed(@site, @memory, decisions, @today)
+      invariant every done in @site.groups[..index] {
+        rules.recalls(@memory, decisions, done.servers, withdrawal)
       }
+
+      invariant rules.recalls(@memory, decisions, group.servers[..at], withdrawal)
+
+      if not @memory.may_have(server, withdrawal) { continue }
+      job = Job { server, group: index, action: :roll_back, package, version }
+      decisions.push(Decision { job, hold: @freeze_obstacle(job) else @rollback_obstacle(server) })
     }
   }
 
@@ -226,7 +244,12 @@ fn Morning.candidates(self, proposed: [Decision]) -> List<Text> {
 // Installing another version of the package takes the withdrawn one off too.
 fn without_needless_rollbacks(decisions: [Decision]) -> List<Decision> {
   claim every decision in result { decisions.has(decision) }
-  claim every decision in decisions { decision.job.action is :roll_back or result.has(decision) }
+  claim every decision in decisions {
+    result.has(decision)
+      or (decision.job.action is :roll_back and any other in result {
+        rules.replaces(other, decision.job.server, decision.job.package)
+      })
+  }
 
   installed = Set.of(
     decisions

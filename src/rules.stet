@@ -193,3 +193,41 @@ pub spec fn leaves_nobody_out(site: Site, memory: Memory, decisions: [Decision])
     every group in site.groups { accounts_for(memory, decisions, group.servers, patch) }
   }
 }
+
+pub spec fn rolls_back(job: Job, server: Str, withdrawal: Withdrawal) -> Bool {
+  job.action is :roll_back
+    and job.server == server
+    and job.package == withdrawal.package
+    and job.version == withdrawal.version
+}
+
+// Installing another version of the package takes a withdrawn one off too.
+pub spec fn replaces(decision: Decision, server: Str, package: Str) -> Bool {
+  decision.hold is none
+    and decision.job.action is :install
+    and decision.job.server == server
+    and decision.job.package == package
+}
+
+// Each of the servers that may have the withdrawn version is listed to be rid of it, or is held.
+pub spec fn recalls(
+  memory: Memory,
+  decisions: [Decision],
+  servers: [Name],
+  withdrawal: Withdrawal,
+) -> Bool {
+  every server in servers {
+    if may_have(memory, server, withdrawal.package, withdrawal.version) {
+      any decision in decisions {
+        rolls_back(decision.job, server, withdrawal)
+          or replaces(decision, server, withdrawal.package)
+      }
+    }
+  }
+}
+
+pub spec fn recalls_everywhere(site: Site, memory: Memory, decisions: [Decision]) -> Bool {
+  every withdrawal in memory.withdrawals {
+    every group in site.groups { recalls(memory, decisions, group.servers, withdrawal) }
+  }
+}
