@@ -9,14 +9,12 @@ pub spec fn Backups.links(self, a: Text, b: Text) -> Bool {
   @partners.get(a) is some(others) and others.has(b)
 }
 
-pub spec fn Backups.covers(self, site: Site) -> Bool {
-  every a: Text, b: Text {
-    if rules.are_partners(site, a, b) { @links(a, b) }
-  }
+pub spec fn Backups.matches(self, site: Site) -> Bool {
+  every a: Text, b: Text { @links(a, b) == rules.are_partners(site, a, b) }
 }
 
 pub fn Backups.new(site: Site) -> Backups {
-  claim result.covers(site)
+  claim result.matches(site)
 
   var backups = Backups { partners: Map() }
   for members in site.backups { backups.add_cluster(members) }
@@ -24,25 +22,23 @@ pub fn Backups.new(site: Site) -> Backups {
   backups
 }
 
-spec fn Backups.links_all(self, servers: [Name], others: [Name]) -> Bool {
-  every a in servers {
-    every b in others { a == b or @links(a, b) }
-  }
+spec fn is_pair_from(a: Text, b: Text, firsts: [Name], seconds: [Name]) -> Bool {
+  a != b and (any x in firsts { x == a }) and (any y in seconds { y == b })
 }
 
 fn Backups.add_cluster(edit self, members: [Name]) {
-  claim @links_all(members, members)
   claim every a: Text, b: Text {
-    if (old self).links(a, b) { @links(a, b) }
+    @links(a, b) == ((old self).links(a, b) or is_pair_from(a, b, members, members))
   }
 
-  for server in members {
-    invariant every a: Text, b: Text {
-      if (old self).links(a, b) { @links(a, b) }
-    }
-
+  for at, server in members {
     for done, other in members {
-      invariant every b in members[..done] { b == server or @links(server, b) }
+      invariant every a: Text, b: Text {
+        @links(a, b)
+          == ((old self).links(a, b)
+            or is_pair_from(a, b, members[..at], members)
+            or is_pair_from(a, b, [server], members[..done]))
+      }
 
       if other != server { @link(server, other) }
     }
@@ -61,6 +57,7 @@ pub fn Backups.partners_of(self, server: Str) -> [Text] { @partners.get(server) 
 
 pub fn Backups.partner_among(self, server: Text, listed: Set<Text>) -> Text? {
   claim (result is not none) == any other in listed { @links(server, other) }
+  claim if result is some(other) { listed.has(other) and @links(server, other) }
 
   @partners_of(server).first_where(other => listed.has(other))
 }
@@ -70,6 +67,14 @@ pub fn Backups.choose(self, candidates: [Text], take listed: Set<Text>) -> Set<T
   claim every server in old listed { result.has(server) }
   claim every server in candidates {
     result.has(server) or any other in result { @links(server, other) }
+  }
+
+  // Each server that's added is a candidate, and has no partner in the result.
+  claim if every a: Text, b: Text { @links(a, b) == @links(b, a) and not @links(a, a) } {
+    every server in result {
+      (old listed).has(server)
+        or (candidates.has(server) and every other in result { not @links(server, other) })
+    }
   }
 
   for server in candidates {

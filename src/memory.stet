@@ -2,6 +2,7 @@
 import json { Json }
 import time { Date }
 import ./installation { Installation }
+import ./rules
 
 pub data ServerLog { last_report: Date, packages: Map<Text, Installation> = Map() }
 
@@ -93,9 +94,8 @@ pub fn Memory.forget_incident(edit self, server: Str, id: Str) {
 
 // Returns the id of an incident that's open on the server.
 pub fn Memory.open_incident(self, server: Str) -> Str? {
-  claim (result is not none)
-    == (@incidents.get(server) is some(troubles)
-      and any _, trouble in troubles { trouble is :open })
+  claim (result is not none) == rules.has_open_incident(self, server)
+  claim if result is some(id) { rules.is_open(self, server, id) }
 
   for id, trouble in try @incidents.get(server) {
     if trouble is :open { return id }

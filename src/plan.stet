@@ -31,7 +31,7 @@ pub data Decision { job: Job, hold: Reason? }
 
 // All that the decisions depend on.
 type Morning { site: read Site, memory: read Memory, backups: Backups, today: Date }
-  claim @backups.covers(@site)
+  claim @backups.matches(@site)
 
 pub fn decide(site: Site, memory: Memory, today: Date) -> List<Decision> {
   // Nothing is listed before its turn, during a freeze, under suspicion or after it was withdrawn.
@@ -39,12 +39,16 @@ pub fn decide(site: Site, memory: Memory, today: Date) -> List<Decision> {
   claim rules.keeps_partners_apart(site, result, memory.listed_on(today))
   claim rules.leaves_nobody_out(site, memory, result)
   claim rules.recalls_everywhere(site, memory, result)
+  claim rules.are_explained(site, memory, result, memory.listed_on(today), today)
 
   morning = Morning { site, memory, backups: Backups(site), today }
   proposed = morning.rollbacks() + site.patches.flat_map(patch => morning.installations(patch))
   prove rules.leaves_nobody_out(site, memory, proposed)
   prove rules.recalls_everywhere(site, memory, proposed)
-  without_needless_rollbacks(morning.keep_partners_apart(proposed))
+  prove rules.are_founded(site, memory, proposed, today)
+  decisions = morning.keep_partners_apart(proposed)
+  prove rules.are_explained(site, memory, decisions, memory.listed_on(today), today)
+  without_needless_rollbacks(decisions)
 }
 
 // A list that was printed may be carried out even if a later run prints another.
@@ -67,8 +71,9 @@ pub fn remember(edit memory: Memory, decisions: [Decision], today: Date) {
 // Decides on each server that takes the patch and hasn't confirmed it. Nobody needs a patch that
 // has been withdrawn.
 fn Morning.installations(self, patch: Patch) -> List<Decision> {
-  proved require @site.patches.has(patch)
+  proved require any each in @site.patches { identical(each, patch) }
   claim rules.are_allowed(@site, @memory, result, @today)
+  claim rules.are_founded(@site, @memory, result, @today)
   claim every group in @site.groups { rules.accounts_for(@memory, result, group.servers, patch) }
 
   if @memory.withdrawal(patch.package, patch.version) is not none { return [] }
@@ -78,6 +83,7 @@ fn Morning.installations(self, patch: Patch) -> List<Decision> {
   for index, group in @site.groups {
     for at, server in group.servers {
       invariant rules.are_allowed(@site, @memory, decisions, @today)
+      invariant rules.are_founded(@site, @memory, decisions, @today)
       invariant every done in @site.groups[..index] {
         rules.accounts_for(@memory, decisions, done.servers, patch)
       }
@@ -101,10 +107,16 @@ fn Morning.installations(self, patch: Patch) -> List<Decision> {
       } else if index > wave.group {
         :earlier_group(@site.groups[wave.group].name)
       } else {
-        @freeze_obstacle(job) else @server_obstacle(patch, server)
+        @freeze_obstacle(job) else @server_obstacle(job, patch)
       }
 
       prove if hold is none { rules.is_due(@site, @memory, job, patch) }
+      prove if hold is some(reason) {
+        rules.stops_installation(@site, @memory, job, patch, reason, @today)
+      }
+
+      prove rules.is_founded(@site, @memory, job, hold, @today)
+      prove if hold is none { rules.is_allowed(@site, @memory, job, @today) }
       decisions.push(Decision { job, hold })
     }
   }
@@ -114,6 +126,7 @@ fn Morning.installations(self, patch: Patch) -> List<Decision> {
 
 fn Morning.rollbacks(self) -> List<Decision> {
   claim rules.are_allowed(@site, @memory, result, @today)
+  claim rules.are_founded(@site, @memory, result, @today)
   claim rules.recalls_everywhere(@site, @memory, result)
   claim every decision in result { decision.job.action is :roll_back }
 
@@ -130,6 +143,7 @@ fn Morning.rollbacks(self) -> List<Decision> {
 fn Morning.rollbacks_of(self, withdrawal: Withdrawal) -> List<Decision> {
   proved require @memory.withdrawals.has(withdrawal)
   claim rules.are_allowed(@site, @memory, result, @today)
+  claim rules.are_founded(@site, @memory, result, @today)
   claim every group in @site.groups { rules.recalls(@memory, result, group.servers, withdrawal) }
   claim every decision in result { decision.job.action is :roll_back }
 
@@ -138,6 +152,7 @@ fn Morning.rollbacks_of(self, withdrawal: Withdrawal) -> List<Decision> {
   for index, group in @site.groups {
     for at, server in group.servers {
       invariant rules.are_allowed(@site, @memory, decisions, @today)
+      invariant rules.are_founded(@site, @memory, decisions, @today)
       invariant every done in @site.groups[..index] {
         rules.recalls(@memory, decisions, done.servers, withdrawal)
       }
@@ -155,6 +170,9 @@ fn Morning.rollbacks_of(self, withdrawal: Withdrawal) -> List<Decision> {
 
 fn Morning.freeze_obstacle(self, job: Job) -> Reason? {
   claim (result is not none) == rules.breaks_freeze(@site, job, @today)
+  claim if result is some(reason) {
+    reason is :frozen(cause) and @site.freezes.has(cause) and rules.stops(@site, cause, job, @today)
+  }
 
   group = @site.groups[job.group].name
   freeze = try @site.freezes.first_where(each => {
@@ -164,12 +182,15 @@ fn Morning.freeze_obstacle(self, job: Job) -> Reason? {
   :frozen(freeze)
 }
 
-fn Morning.server_obstacle(self, patch: Patch, server: Str) -> Reason? {
-  claim if result is none {
-    rules.is_ready(@memory, server, patch, @today)
-      and rules.has_cover(@site, @memory, server, @today)
+fn Morning.server_obstacle(self, job: Job, patch: Patch) -> Reason? {
+  claim if result is some(reason) {
+    rules.stops_installation(@site, @memory, job, patch, reason, @today)
+  } else {
+    rules.is_ready(@memory, job.server, patch, @today)
+      and rules.has_cover(@site, @memory, job.server, @today)
   }
 
+  server = job.server
   installed = @memory.installation(server, patch.package)?.current else return :no_report
   if installed.last_report() != @today { return :no_report }
   if versions.is_newer(installed.version, patch.version) and not patch.allows_downgrade {
@@ -187,7 +208,13 @@ fn Morning.rollback_obstacle(self, server: Str) -> Reason? {
 
 // A server mustn't go down while the one that backs it up may be down too.
 fn Morning.partner_obstacle(self, server: Str) -> Reason? {
-  claim if result is none { rules.has_cover(@site, @memory, server, @today) }
+  claim if result is some(reason) {
+    reason is :partner_unwell(partner, ailment)
+      and rules.are_partners(@site, server, partner)
+      and rules.suffers(@memory, partner, ailment, @today)
+  } else {
+    rules.has_cover(@site, @memory, server, @today)
+  }
 
   for partner in @backups.partners_of(server) {
     if @ailment(partner) is some(ailment) { return :partner_unwell(partner, ailment) }
@@ -198,6 +225,7 @@ fn Morning.partner_obstacle(self, server: Str) -> Reason? {
 
 fn Morning.ailment(self, server: Str) -> Ailment? {
   claim (result is not none) == rules.is_unwell(@memory, server, @today)
+  claim if result is some(ailment) { rules.suffers(@memory, server, ailment, @today) }
 
   if not @memory.has_reported(server, @today) { return :silent }
   if @memory.open_incident(server) is some(id) { return :incident(id) }
@@ -212,7 +240,10 @@ fn Morning.keep_partners_apart(self, proposed: [Decision]) -> List<Decision> {
   claim rules.keeps_partners_apart(@site, result, @memory.listed_on(@today))
   claim result.size == proposed.size
   claim every at, decision in result {
-    decision.job == proposed[at].job and (decision.hold is not none or proposed[at].hold is none)
+    decision.job == proposed[at].job
+      and (identical(decision.hold, proposed[at].hold)
+        or (proposed[at].hold is none
+          and rules.waits_its_turn(@site, decision, result, @memory.listed_on(@today))))
   }
 
   listed = @backups.choose(@candidates(proposed), @memory.listed_on(@today))
@@ -230,6 +261,9 @@ fn Morning.keep_partners_apart(self, proposed: [Decision]) -> List<Decision> {
 // failing doesn't hold its partner up for good.
 fn Morning.candidates(self, proposed: [Decision]) -> List<Text> {
   claim every decision in proposed { decision.hold is not none or result.has(decision.job.server) }
+  claim every server in result {
+    any decision in proposed { decision.hold is none and decision.job.server == server }
+  }
 
   last_nights = @memory.last_nights(@today)
   var ready = proposed.filter(decision => decision.hold is none).map(decision => decision.job)
@@ -243,9 +277,12 @@ fn Morning.candidates(self, proposed: [Decision]) -> List<Text> {
 
 // Installing another version of the package takes the withdrawn one off too.
 fn without_needless_rollbacks(decisions: [Decision]) -> List<Decision> {
-  claim every decision in result { decisions.has(decision) }
+  claim every decision in result {
+    any each in decisions { identical(each, decision) }
+  }
+
   claim every decision in decisions {
-    result.has(decision)
+    (any each in result { identical(each, decision) })
       or (decision.job.action is :roll_back and any other in result {
         rules.replaces(other, decision.job.server, decision.job.package)
       })

@@ -3,8 +3,8 @@
 import time { Date }
 import ./installation { Installation }
 import ./memory { Memory, Withdrawal }
-import ./plan { Decision, Job }
-import ./site { Group, Name, Patch, Site }
+import ./plan { Ailment, Decision, Job, Reason }
+import ./site { Freeze, Group, Name, Patch, Site }
 import ./versions
 
 pub spec fn takes(server: Str, patch: Patch) -> Bool {
@@ -72,13 +72,16 @@ pub spec fn is_suspect(memory: Memory, package: Str, version: Str) -> Bool {
   }
 }
 
+pub spec fn stops(site: Site, freeze: Freeze, job: Job, night: Date) -> Bool {
+  job.group < site.groups.size
+    and freeze.first_night <= night <= freeze.last_night
+    and (freeze.groups is none
+      or (freeze.groups is some(names) and names.has(site.groups[job.group].name)))
+    and (job.action is :install or not freeze.allows_rollbacks)
+}
+
 pub spec fn breaks_freeze(site: Site, job: Job, night: Date) -> Bool {
-  job.group < site.groups.size and any freeze in site.freezes {
-    freeze.first_night <= night <= freeze.last_night
-      and (freeze.groups is none
-        or (freeze.groups is some(names) and names.has(site.groups[job.group].name)))
-      and (job.action is :install or not freeze.allows_rollbacks)
-  }
+  any freeze in site.freezes { stops(site, freeze, job, night) }
 }
 
 // It's the version last reported, or it was sent and there has been no report since.
@@ -229,5 +232,109 @@ pub spec fn recalls(
 pub spec fn recalls_everywhere(site: Site, memory: Memory, decisions: [Decision]) -> Bool {
   every withdrawal in memory.withdrawals {
     every group in site.groups { recalls(memory, decisions, group.servers, withdrawal) }
+  }
+}
+
+pub spec fn is_open(memory: Memory, server: Str, incident: Str) -> Bool {
+  memory.incidents.get(server) is some(troubles) and troubles.get(incident) is some(:open)
+}
+
+pub spec fn suffers(memory: Memory, server: Str, ailment: Ailment, day: Date) -> Bool {
+  match ailment {
+    :silent => is_silent(memory, server, day)
+    :incident(id) => is_open(memory, server, id)
+      or any each in memory.withdrawals { each.incident == id and is_harmed(memory, server, each) }
+  }
+}
+
+// What the reason says is true, and the rules let it stop an installation of this patch.
+pub spec fn stops_installation(
+  site: Site,
+  memory: Memory,
+  job: Job,
+  patch: Patch,
+  reason: Reason,
+  night: Date,
+) -> Bool {
+  opaque
+  found = known(memory, job.server, patch.package)
+  match reason {
+    :suspected(cause) => is_open(memory, cause.server, cause.incident)
+      and was_given(memory, cause.server, patch.package, patch.version)
+    :earlier_group(name) => any index, group in site.groups {
+      index < job.group and group.name == name and not has_finished(memory, group, patch)
+    }
+    :frozen(freeze) => site.freezes.has(freeze) and stops(site, freeze, job, night)
+    :no_report => found?.current.last_report() != night
+    :has_newer(version) => runs(memory, job.server, patch.package, version)
+      and versions.is_newer(version, patch.version)
+      and not patch.allows_downgrade
+    :incident(id) => is_open(memory, job.server, id)
+    :partner_unwell(partner, ailment) =>
+      are_partners(site, job.server, partner) and suffers(memory, partner, ailment, night)
+    :partner_listed(_) => false  // This depends on the whole list. See `waits_its_turn`.
+  }
+}
+
+pub spec fn stops_rollback(
+  site: Site,
+  memory: Memory,
+  job: Job,
+  reason: Reason,
+  night: Date,
+) -> Bool {
+  match reason {
+    :frozen(freeze) => site.freezes.has(freeze) and stops(site, freeze, job, night)
+    :partner_unwell(partner, ailment) => are_partners(site, job.server, partner)
+      and suffers(memory, partner, ailment, night)
+      and not is_unwell(memory, job.server, night)
+    else => false
+  }
+}
+
+// The job needs doing, and any reason for holding it is true.
+pub spec fn is_founded(site: Site, memory: Memory, job: Job, hold: Reason?, night: Date) -> Bool {
+  opaque
+  is_in_its_group(site, job) and match job.action {
+    :install => any patch in site.patches {
+      installs(job, job.server, patch)
+        and needs(memory, job.server, patch)
+        and if hold is some(reason) { stops_installation(site, memory, job, patch, reason, night) }
+    }
+    :roll_back => is_withdrawn(memory, job.package, job.version)
+      and may_have(memory, job.server, job.package, job.version)
+      and if hold is some(reason) { stops_rollback(site, memory, job, reason, night) }
+  }
+}
+
+pub spec fn are_founded(site: Site, memory: Memory, decisions: [Decision], night: Date) -> Bool {
+  every decision in decisions { is_founded(site, memory, decision.job, decision.hold, night) }
+}
+
+// The job is held for a partner that's on this list, or was on an earlier one for the same night.
+pub spec fn waits_its_turn(
+  site: Site,
+  decision: Decision,
+  decisions: [Decision],
+  earlier: Set<Text>,
+) -> Bool {
+  decision.hold is some(:partner_listed(partner))
+    and are_partners(site, decision.job.server, partner)
+    and (earlier.has(partner)
+      or any other in decisions { other.hold is none and other.job.server == partner })
+}
+
+// Nothing is held without cause, so a patch does advance once it may.
+pub spec fn are_explained(
+  site: Site,
+  memory: Memory,
+  decisions: [Decision],
+  earlier: Set<Text>,
+  night: Date,
+) -> Bool {
+  every decision in decisions {
+    is_founded(site, memory, decision.job, decision.hold, night)
+      or (is_founded(site, memory, decision.job, none, night)
+        and waits_its_turn(site, decision, decisions, earlier))
   }
 }

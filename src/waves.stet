@@ -62,6 +62,10 @@ pub fn current_wave(site: Site, memory: Memory, patch: Patch) -> Wave? {
 
 pub fn suspicion(memory: Memory, patch: Patch) -> Suspicion? {
   claim (result is not none) == rules.is_suspect(memory, patch.package, patch.version)
+  claim if result is some(cause) {
+    rules.is_open(memory, cause.server, cause.incident)
+      and rules.was_given(memory, cause.server, patch.package, patch.version)
+  }
 
   for server, _ in memory.incidents {
     installation = memory.installation(server, patch.package) else continue
