@@ -4,6 +4,7 @@ import time { Date }
 import unicode
 import ./memory { Memory }
 import ./plan { Action, Decision, Job, Reason }
+import ./rules
 import ./site { Patch, Site }
 import ./waves { Straggler }
 
@@ -29,9 +30,61 @@ pub data Standing {
 
 pub data Hold { server: Text, action: Action, package: Text, version: Text, reason: Text }
 
+spec fn Work.shows(self, site: Site, memory: Memory, job: Job) -> Bool {
+  @server == job.server
+    and @action == job.action
+    and @package == job.package
+    and site.groups.get(job.group)?.name == @group
+    and match job.action {
+      :install => @to == job.version and rules.runs(memory, job.server, job.package, @from)
+      :roll_back => @from == job.version and rules.is_fallback(memory, job.server, job.package, @to)
+    }
+}
+
+spec fn Hold.shows(self, decision: Decision) -> Bool {
+  @server == decision.job.server
+    and @action == decision.job.action
+    and @package == decision.job.package
+    and @version == decision.job.version
+    and decision.hold is some(reason)
+    and @reason == explain(reason)
+}
+
+spec fn lists(work: [Work], site: Site, memory: Memory, decisions: [Decision]) -> Bool {
+  work.size == decisions.count(decision => decision.hold is none)
+    and (every item in work {
+      any decision in decisions {
+        decision.hold is none and item.shows(site, memory, decision.job)
+      }
+    })
+    and every decision in decisions {
+      decision.hold is not none or any item in work { item.shows(site, memory, decision.job) }
+    }
+}
+
+spec fn explains(holds: [Hold], decisions: [Decision]) -> Bool {
+  holds.size == decisions.count(decision => decision.hold is not none)
+    and (every hold in holds {
+      any decision in decisions { hold.shows(decision) }
+    })
+    and every decision in decisions {
+      decision.hold is none or any hold in holds { hold.shows(decision) }
+    }
+}
+
+// The work and the holds are exactly these decisions, with nothing added, dropped or changed.
+pub spec fn Briefing.shows(self, site: Site, memory: Memory, decisions: [Decision]) -> Bool {
+  lists(@work, site, memory, decisions) and explains(@holds, decisions)
+}
+
 pub fn Briefing.new(site: Site, memory: Memory, decisions: [Decision], today: Date) -> Briefing {
+  claim result.night == today and result.shows(site, memory, decisions)
+
   var work = List<Work>(), holds = List<Hold>()
-  for decision in decisions {
+  for at, decision in decisions {
+    invariant lists(work, site, memory, decisions[..at])
+    invariant explains(holds, decisions[..at])
+
     if decision.hold is some(reason) {
       Job { server, action, package, version, .. } = decision.job
       holds.push(Hold { server, action, package, version, reason: explain(reason) })
@@ -46,6 +99,8 @@ pub fn Briefing.new(site: Site, memory: Memory, decisions: [Decision], today: Da
 }
 
 fn work_item(site: Site, memory: Memory, job: Job) -> Work {
+  claim result.shows(site, memory, job)
+
   Job { server, group, action, package, version } = job
   item = Work { server, group: site.groups[group].name, action, package, from: version, to: none }
   match action {
@@ -72,6 +127,11 @@ fn patches_to_show(site: Site, decisions: [Decision]) -> List<Patch> {
 }
 
 fn standing(site: Site, memory: Memory, patch: Patch, work: [Work]) -> Standing {
+  claim (result.status is :withdrawn) == rules.is_withdrawn(memory, patch.package, patch.version)
+  claim if result.status is :complete {
+    every group in site.groups { rules.has_finished(memory, group, patch) }
+  }
+
   complete = Standing { package: patch.package, version: patch.version, status: :complete }
   if memory.withdrawal(patch.package, patch.version) is some(cause) {
     return Standing { ..complete, status: :withdrawn, incident: cause.incident }

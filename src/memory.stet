@@ -171,7 +171,7 @@ pub fn Memory.may_have(self, server: Str, withdrawal: Withdrawal) -> Bool {
 
 // Returns the version to roll back to: the last one that the server had, of those not withdrawn.
 pub fn Memory.last_good_version(self, server: Str, package: Str) -> Text? {
-  claim if result is some(target) { @withdrawal(package, target) is none }
+  claim rules.is_fallback(self, server, package, result)
 
   history = (try @installation(server, package)).history()
   history.last_where(version => @withdrawal(package, version) is none)

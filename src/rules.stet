@@ -338,3 +338,20 @@ pub spec fn are_explained(
         and waits_its_turn(site, decision, decisions, earlier))
   }
 }
+
+// The last version that the server reported, of those that aren't withdrawn. It's none only if they
+// all are.
+pub spec fn is_fallback(memory: Memory, server: Str, package: Str, target: Text?) -> Bool {
+  found = known(memory, server, package) else return target is none
+  if not is_withdrawn(memory, package, found.current.version) {
+    return target == found.current.version
+  }
+
+  version = target
+    else return every each, _ in found.earlier { is_withdrawn(memory, package, each) }
+  not is_withdrawn(memory, package, version)
+    and found.earlier.get(version) is some(day)
+    and every other, other_day in found.earlier {
+      is_withdrawn(memory, package, other) or other_day <= day
+    }
+}
