@@ -12,6 +12,7 @@ import ./incidents
 import ./memory { Memory }
 import ./plan
 import ./reports
+import ./rules
 import ./site { Invalid, Site }
 
 // Reads site.json, installed.csv and incidents.csv in FOLDER, updates the memory in FOLDER/memory,
@@ -69,7 +70,9 @@ fn load_memory(folder: Path) -> Memory {
 }
 
 fn save_memory(folder: Path, memory: Memory) {
-  claim if succeeds { io.save returned _ }
+  claim if succeeds {
+    any io.save(_, saved, _) returned _ { saved == json.encode(memory).bytes }
+  }
 
   io.save("{folder}/memory/memory.json", json.encode(memory)) catch e {
     fail Failure.write_failed("no work list, since the memory wasn't saved: {e.unquoted()}")
@@ -77,6 +80,16 @@ fn save_memory(folder: Path, memory: Memory) {
 }
 
 fn print_briefing(briefing: Briefing, as_json: Bool) {
+  claim before io.write_stdout(output) {
+    if as_json {
+      output.strip_suffix("\n") is some(line) and json.spells(line, briefing)
+    } else {
+      output == briefing.text().bytes
+    }
+  }
+
+  claim if succeeds { io.write_stdout returned _ }
+
   text = if as_json { "{json.encode(briefing)}\n" } else { briefing.text() }
   io.write_stdout(text) catch e { fail Failure.write_failed("the output is incomplete: {e}") }
 }
@@ -98,7 +111,22 @@ fn take_in_reports(folder: Path, setup: Site, today: Date, edit memory: Memory) 
 fn run(options: Options) {
   // A work list is printed only once the memory of it has been saved.
   claim before print_briefing(_, _) { options.dry_run or save_memory returned _ }
-  claim before save_memory(_, _) { plan.remember returned _ }
+  claim if succeeds { print_briefing returned _ }
+  claim never uses Stdout except [print_briefing]
+
+  // It decides once, and what it prints and what it saves are those decisions, for that same night.
+  claim plan.decide.calls.size <= 1
+  claim before plan.decide(_, _, night) { options.date is none or options.date == night }
+  claim before print_briefing(briefing, _) {
+    last plan.decide(planned, facts, night) returned decisions
+      and briefing.night == night
+      and briefing.shows(planned, facts, decisions)
+  }
+
+  claim before save_memory(_, saved) {
+    last plan.decide(_, _, night) returned decisions and rules.records(saved, decisions, night)
+  }
+
   claim if options.dry_run { io.save never called and io.make_folders never called }
 
   folder = options.folder.path()
@@ -112,6 +140,7 @@ fn run(options: Options) {
 
   take_in_reports(folder, setup, today, edit memory)
   decisions = plan.decide(setup, memory, today)
+  briefing = Briefing(setup, memory, decisions, today)
   if options.dry_run {
     note("this is a dry run, so don't work from this list")
   } else {
@@ -119,7 +148,7 @@ fn run(options: Options) {
     save_memory(folder, memory)
   }
 
-  print_briefing(Briefing(setup, memory, decisions, today), options.json)
+  print_briefing(briefing, options.json)
 }
 
 fn main() -> u8 {

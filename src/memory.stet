@@ -15,7 +15,7 @@ pub type Memory {
   pub readonly servers: Map<Text, ServerLog> = Map(),
   pub readonly incidents: Map<Text, Map<Text, Trouble>> = Map(),  // by server, and then by id
   pub readonly withdrawals: List<Withdrawal> = [],
-  nights: Map<Date, Set<Text>> = Map(),  // the servers that were on any list for each night
+  pub readonly nights: Map<Date, Set<Text>> = Map(),  // the servers on any list for each night
 }
   // Nothing takes a withdrawal back.
   claim every method {
@@ -62,7 +62,11 @@ pub fn Memory.observe(edit self, server: Str, package: Str, version: Str, date: 
   log.packages.get_or_insert_by(package, () => Installation(version, date)).observe(version, date)
 }
 
-pub fn Memory.listed_on(self, night: Date) -> Set<Text> { @nights.get(night) else Set() }
+pub fn Memory.listed_on(self, night: Date) -> Set<Text> {
+  claim every server: Text { result.has(server) == rules.was_listed(self, server, night) }
+
+  @nights.get(night) else Set()
+}
 
 // Returns the night on which each server was last listed, before this one.
 pub fn Memory.last_nights(self, before: Date) -> Map<Text, Date> {

@@ -54,11 +54,11 @@ pub fn decide(site: Site, memory: Memory, today: Date) -> List<Decision> {
 // A list that was printed may be carried out even if a later run prints another.
 pub fn remember(edit memory: Memory, decisions: [Decision], today: Date) {
   claim every server in (old memory).listed_on(today) { memory.listed_on(today).has(server) }
-  claim every decision in decisions {
-    decision.hold is not none or memory.listed_on(today).has(decision.job.server)
-  }
+  claim rules.records(memory, decisions, today)
 
-  for decision in decisions {
+  for at, decision in decisions {
+    invariant rules.records(memory, decisions[..at], today)
+
     if decision.hold is not none { continue }
     job = decision.job
     memory.note_listed(job.server, today)

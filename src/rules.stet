@@ -355,3 +355,23 @@ pub spec fn is_fallback(memory: Memory, server: Str, package: Str, target: Text?
       is_withdrawn(memory, package, other) or other_day <= day
     }
 }
+
+pub spec fn was_listed(memory: Memory, server: Str, night: Date) -> Bool {
+  memory.nights.get(night) is some(servers) and servers.has(server)
+}
+
+pub spec fn was_sent(memory: Memory, server: Str, package: Str, version: Str, night: Date) -> Bool {
+  known(memory, server, package) is some(found) and found.sent.get(version) == night
+}
+
+// The memory has each listed server down for this night, along with any version that it was sent.
+pub spec fn records(memory: Memory, decisions: [Decision], night: Date) -> Bool {
+  every decision in decisions {
+    job = decision.job
+    if decision.hold is none {
+      was_listed(memory, job.server, night)
+        and (job.action is :roll_back
+          or was_sent(memory, job.server, job.package, job.version, night))
+    }
+  }
+}
