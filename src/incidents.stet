@@ -2,6 +2,7 @@
 import csv
 import time { Date }
 import ./memory { Memory, Withdrawal }
+import ./memory_rules
 import ./reports
 import ./site { Invalid, Name, Site }
 
@@ -35,6 +36,8 @@ pub fn Incidents.blamed_packages(self) -> List<Text> {
 // A row replaces what was known of that incident on that server. One that has dropped out of the
 // file is remembered as it was, so a cut-off export can't end a hold.
 pub fn Incidents.take_in(self, site: Site, today: Date, edit memory: Memory) fails Invalid {
+  claim memory_rules.keeps(old memory, memory)
+
   servers = site.servers()
   for row in @rows {
     is_known = servers.has(row.server) or memory.servers.has(row.server)

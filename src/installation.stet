@@ -52,6 +52,11 @@ pub fn Installation.observe(edit self, version: Str, date: Date) {
         == if version == (old @current).version { (old @current).confirmed() } else { date }
   }
 
+  // The server counts as having had the version, however late the report is.
+  claim every other: Text {
+    @was_exposed_to(other) == (other == version or (old self).was_exposed_to(other))
+  }
+
   last_report = @current.last_report()
   if version == @current.version {
     @current.add_report(date)
@@ -65,11 +70,26 @@ pub fn Installation.observe(edit self, version: Str, date: Date) {
     if date >= @current.confirmed() { @current = Stint(@current.version, last_report) }
   }
 
+  @confirm_order(version, date)
+}
+
+// An order is only kept until the version has been reported after its night.
+fn Installation.confirm_order(edit self, version: Str, date: Date) {
+  claim every other: Text {
+    @sent.get(other) == (old @sent).get(other)
+      or (other == version and not @sent.has(other) and (old @sent)[other] < date)
+  }
+
   @sent.retain((each, night) => each != version or night >= date)
 }
 
 // The entry goes last, so that a corrected report outranks the one that it replaced.
 fn Installation.note_earlier(edit self, version: Str, date: Date) {
+  claim @earlier.get(version) == max((old @earlier).get(version) else date, date)
+  claim every other: Text {
+    other == version or @earlier.get(other) == (old @earlier).get(other)
+  }
+
   if @earlier.get(version) is some(known) and known > date { return }
   @earlier.retain((each, _) => each != version)
   @earlier[version] = date

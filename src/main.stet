@@ -10,6 +10,7 @@ import zone
 import ./briefing { Briefing }
 import ./incidents
 import ./memory { Memory }
+import ./memory_rules
 import ./plan
 import ./reports
 import ./rules
@@ -95,6 +96,8 @@ fn print_briefing(briefing: Briefing, as_json: Bool) {
 }
 
 fn take_in_reports(folder: Path, setup: Site, today: Date, edit memory: Memory) {
+  claim memory_rules.keeps(old memory, memory)
+
   troubles = read_input(folder, "incidents.csv", text => incidents.parse(text))
   var packages = memory.packages()
   for patch in setup.patches { packages.add(patch.package) }
@@ -127,6 +130,16 @@ fn run(options: Options) {
     last plan.decide(_, _, night) returned decisions and rules.records(saved, decisions, night)
   }
 
+  // What earlier runs have saved counts in the decisions, and is passed on to later runs.
+  claim before plan.decide(_, facts, _) {
+    last load_memory returned loaded and memory_rules.keeps(loaded, facts)
+  }
+
+  claim before save_memory(_, saved) {
+    last load_memory returned loaded and memory_rules.keeps(loaded, saved)
+  }
+
+  claim never uses io.save except [save_memory]
   claim if options.dry_run { io.save never called and io.make_folders never called }
 
   folder = options.folder.path()

@@ -2,6 +2,7 @@
 import json { Json }
 import time { Date }
 import ./installation { Installation }
+import ./memory_rules
 import ./rules
 
 pub data ServerLog { last_report: Date, packages: Map<Text, Installation> = Map() }
@@ -17,10 +18,8 @@ pub type Memory {
   pub readonly withdrawals: List<Withdrawal> = [],
   pub readonly nights: Map<Date, Set<Text>> = Map(),  // the servers on any list for each night
 }
-  // Nothing takes a withdrawal back.
-  claim every method {
-    every each in old @withdrawals { @withdrawals.has(each) }
-  }
+  // No withdrawal, no night's list and no version that a server was given is ever forgotten.
+  claim every method { memory_rules.keeps(old self, self) }
 
 pub Memory is Json { is_saved = true }
 

@@ -2,6 +2,7 @@
 import time { Date }
 import ./backups { Backups }
 import ./memory { Memory, Withdrawal }
+import ./memory_rules
 import ./rules
 import ./site { Freeze, Patch, Site }
 import ./versions
@@ -53,7 +54,7 @@ pub fn decide(site: Site, memory: Memory, today: Date) -> List<Decision> {
 
 // A list that was printed may be carried out even if a later run prints another.
 pub fn remember(edit memory: Memory, decisions: [Decision], today: Date) {
-  claim every server in (old memory).listed_on(today) { memory.listed_on(today).has(server) }
+  claim memory_rules.keeps(old memory, memory)
   claim rules.records(memory, decisions, today)
 
   for at, decision in decisions {

@@ -2,6 +2,7 @@
 import csv
 import time { Date }
 import ./memory { Memory }
+import ./memory_rules
 import ./site { Invalid, Name }
 
 data Row { date: Date, server: Text, package: Text, version: Text }
@@ -37,6 +38,8 @@ pub fn each_row<T: csv.Csv + Owned>(text: Str, handle: fn(T, Int) fails Invalid)
 
 // Adds the reports to the memory, oldest first, and returns warnings about those that it skipped.
 pub fn take_in(text: Str, scope: Scope, edit memory: Memory) -> List<Text> fails Invalid {
+  claim memory_rules.keeps(old memory, memory)
+
   var versions = Map<(Date, Text, Text), Name>(), warnings = Set<Text>()
   each_row<Row>(text, (row, line) => {
     if not scope.servers.has(row.server) {
