@@ -1,6 +1,7 @@
 // What's known of one package on one server.
 import json { Json }
 import time { Date }
+import ./memory_rules
 import ./stint { Stint }
 
 pub type Installation {
@@ -52,6 +53,16 @@ pub fn Installation.observe(edit self, version: Str, date: Date) {
         == if version == (old @current).version { (old @current).confirmed() } else { date }
   }
 
+  // No wait runs across a day on which another version was reported. Only another report for the
+  // same day can undo that.
+  claim memory_rules.agrees(@current, version, date.day_number())
+  claim every other: Text, day: Int {
+    if memory_rules.agrees(old @current, other, day)
+        and (other == version or day != date.day_number()) {
+      memory_rules.agrees(@current, other, day)
+    }
+  }
+
   // The server counts as having had the version, however late the report is.
   claim every other: Text {
     @was_exposed_to(other) == (other == version or (old self).was_exposed_to(other))
@@ -67,7 +78,9 @@ pub fn Installation.observe(edit self, version: Str, date: Date) {
     @note_earlier(version, date)
 
     // A late report shows that the version wasn't there all along.
-    if date >= @current.confirmed() { @current = Stint(@current.version, last_report) }
+    if date.day_number() >= @current.confirmed().day_number() {
+      @current = Stint(@current.version, last_report)
+    }
   }
 
   @confirm_order(version, date)

@@ -3,6 +3,7 @@ import json { Json }
 import time { Date }
 import ./installation { Installation }
 import ./memory_rules
+import ./reports { Report }
 import ./rules
 
 pub data ServerLog { last_report: Date, packages: Map<Text, Installation> = Map() }
@@ -51,14 +52,71 @@ pub fn Memory.packages(self) -> Set<Text> {
 
 // Notes that the server was up, whatever it reported.
 pub fn Memory.hear_from(edit self, server: Str, date: Date) {
+  claim every other: Text, day: Int {
+    memory_rules.was_heard(self, other, day)
+      == (memory_rules.was_heard(old self, other, day)
+        or (other == server and day <= date.day_number()))
+  }
+
+  claim every other: Text, package: Text {
+    identical(rules.known(self, other, package), rules.known(old self, other, package))
+  }
+
   edit log = @servers.get_or_insert(server, ServerLog { last_report: date })
-  if date > log.last_report { log.last_report = date }
+  if date.day_number() > log.last_report.day_number() { log.last_report = date }
 }
 
 pub fn Memory.observe(edit self, server: Str, package: Str, version: Str, date: Date) {
+  // Only this day is credited, and only to this server, package and version.
+  claim every other: Report {
+    if memory_rules.credits(self, other) and not memory_rules.credits(old self, other) {
+      other == Report { date, server, package, version }
+    }
+  }
+
+  // The report is heeded, and outranks only a report of another version for the same day.
+  claim memory_rules.heeds(self, Report { date, server, package, version })
+  claim every other: Report {
+    if memory_rules.heeds(old self, other) and not memory_rules.heeds(self, other) {
+      other.version != version and other == Report { date, server, package, version: other.version }
+    }
+  }
+
+  claim every other: Text, day: Int {
+    memory_rules.was_heard(self, other, day)
+      == (memory_rules.was_heard(old self, other, day)
+        or (other == server and day <= date.day_number()))
+  }
+
   @hear_from(server, date)
   edit log = @servers[server]
   log.packages.get_or_insert_by(package, () => Installation(version, date)).observe(version, date)
+
+  prove every other: Text, other_package: Text {
+    (other == server and other_package == package)
+      or identical(
+        rules.known(self, other, other_package),
+        rules.known(old self, other, other_package),
+      )
+  }
+
+  prove every other: Text {
+    if rules.was_given(old self, server, package, other) {
+      rules.was_given(self, server, package, other)
+    }
+  }
+
+  prove every other: Report {
+    if other.server == server
+        and other.package == package
+        and memory_rules.heeds(old self, other)
+        and (other.version == version or other.date != date) {
+      memory_rules.heeds(self, other)
+    }
+  } by {
+    time.epoch_day_round_trip(other.date)
+    time.epoch_day_round_trip(date)
+  }
 }
 
 pub fn Memory.listed_on(self, night: Date) -> Set<Text> {

@@ -5,9 +5,9 @@ import ./memory { Memory }
 import ./memory_rules
 import ./site { Invalid, Name }
 
-data Row { date: Date, server: Text, package: Text, version: Text }
+pub data Report { date: Date, server: Text, package: Text, version: Text }
 
-Row is csv.Csv
+Report is csv.Csv
 
 // The servers and packages to remember. An inventory has many others, and their rows are skipped.
 pub data Scope { servers: Set<Text>, packages: Set<Text>, today: Date }
@@ -41,7 +41,7 @@ pub fn take_in(text: Str, scope: Scope, edit memory: Memory) -> List<Text> fails
   claim memory_rules.keeps(old memory, memory)
 
   var versions = Map<(Date, Text, Text), Name>(), warnings = Set<Text>()
-  each_row<Row>(text, (row, line) => {
+  each_row<Report>(text, (row, line) => {
     if not scope.servers.has(row.server) {
       warnings.add("skipped the rows of {row.server}, which isn't in any group")
     } else if row.date > scope.today {
@@ -60,7 +60,7 @@ pub fn take_in(text: Str, scope: Scope, edit memory: Memory) -> List<Text> fails
   warnings.keys()
 }
 
-fn add_version(edit versions: Map<(Date, Text, Text), Name>, row: Row, line: Int) {
+fn add_version(edit versions: Map<(Date, Text, Text), Name>, row: Report, line: Int) {
   version = Name.of(row.version)
     else fail Invalid { message: "line {line}: the version is blank or has a control character" }
   if versions.get_or_insert((row.date, row.server, row.package), version) != version {
