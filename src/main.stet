@@ -103,9 +103,10 @@ fn take_in_reports(folder: Path, setup: Site, today: Date, edit memory: Memory) 
   for patch in setup.patches { packages.add(patch.package) }
   packages.extend(troubles.blamed_packages())
   scope = reports.Scope { servers: setup.servers(), packages, today }
-  warnings = read_input(folder, "installed.csv", text => reports.take_in(text, scope, edit memory))
-  for warning in warnings { note("installed.csv: {warning}") }
+  installed = read_input(folder, "installed.csv", text => reports.parse(text, scope))
+  for warning in installed.warnings { note("installed.csv: {warning}") }
 
+  installed.take_in(edit memory)
   troubles.take_in(setup, today, edit memory) catch e {
     fail Failure.invalid_input("incidents.csv: {e.message}")
   }

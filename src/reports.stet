@@ -36,28 +36,65 @@ pub fn each_row<T: csv.Csv + Owned>(text: Str, handle: fn(T, Int) fails Invalid)
   }
 }
 
-// Adds the reports to the memory, oldest first, and returns warnings about those that it skipped.
-pub fn take_in(text: Str, scope: Scope, edit memory: Memory) -> List<Text> fails Invalid {
-  claim memory_rules.keeps(old memory, memory)
+// The row is from a known server, and isn't dated in the future.
+spec fn Scope.admits(self, row: Report) -> Bool { @servers.has(row.server) and row.date <= @today }
 
-  var versions = Map<(Date, Text, Text), Name>(), warnings = Set<Text>()
-  each_row<Report>(text, (row, line) => {
-    if not scope.servers.has(row.server) {
-      warnings.add("skipped the rows of {row.server}, which isn't in any group")
-    } else if row.date > scope.today {
-      warnings.add("skipped the rows dated after {scope.today}")
-    } else {
-      memory.hear_from(row.server, row.date)
-      if scope.packages.has(row.package) { add_version(edit versions, row, line) }
+spec fn Scope.follows(self, row: Report) -> Bool { @admits(row) and @packages.has(row.package) }
+
+// What the file says, within a scope. It may be huge, so only the proofs keep all of its rows.
+pub type Reports {
+  pub readonly scope: Scope,
+  rows: ProofOnly<List<Report>> = proof_only([]),
+  newest: Map<Text, Date> = Map(),                  // by server
+  versions: Map<(Date, Text, Text), Name> = Map(),  // by date, server and package
+  pub readonly warnings: Set<Text> = Set(),         // about the rows that were skipped
+}
+  claim every server, date in @newest {
+    any row in @rows {
+      @scope.admits(row) and row.server == server and row.date == date
     }
-  })
-
-  for key in versions.keys().sorted_by(each => each.0) {
-    (date, server, package) = key
-    memory.observe(server, package, versions[key], date)
   }
 
-  warnings.keys()
+  claim every key, version in @versions {
+    row = Report { date: key.0, server: key.1, package: key.2, version }
+    @rows.has(row) and @scope.follows(row)
+  }
+
+  claim every row in @rows {
+    if @scope.admits(row) {
+      @newest.get(row.server) is some(date) and date.day_number() >= row.date.day_number()
+    }
+  }
+
+  claim every row in @rows {
+    if @scope.follows(row) {
+      @versions.get((row.date, row.server, row.package)) == row.version
+    }
+  }
+
+pub fn parse(text: Str, scope: Scope) -> Reports fails Invalid {
+  claim if succeeds { identical(result.scope, scope) }
+
+  var reports = Reports { scope }
+  each_row<Report>(text, (row, line) => reports.add(row, line))
+
+  reports
+}
+
+fn Reports.add(edit self, row: Report, line: Int) fails Invalid {
+  claim if succeeds { @rows == old @rows + [row] }
+
+  if not @scope.servers.has(row.server) {
+    @warnings.add("skipped the rows of {row.server}, which isn't in any group")
+  } else if row.date > @scope.today {
+    @warnings.add("skipped the rows dated after {@scope.today}")
+  } else {
+    if @scope.packages.has(row.package) { add_version(edit @versions, row, line) }
+    edit newest = @newest.get_or_insert(row.server, row.date)
+    if row.date.day_number() > newest.day_number() { newest = row.date }
+  }
+
+  @rows = proof_only(@rows + [row])
 }
 
 fn add_version(edit versions: Map<(Date, Text, Text), Name>, row: Report, line: Int) {
@@ -67,5 +104,63 @@ fn add_version(edit versions: Map<(Date, Text, Text), Name>, row: Report, line: 
     fail Invalid {
       message: "line {line}: {row.server} reports two versions of {row.package} on {row.date}",
     }
+  }
+}
+
+// Adds the reports to the memory, oldest first.
+pub fn Reports.take_in(self, edit memory: Memory) {
+  claim memory_rules.keeps(old memory, memory)
+  claim identical(memory.incidents, old memory.incidents)
+
+  // A day is credited only to the server, package and version of a row with that date.
+  claim every report: Report {
+    if memory_rules.credits(memory, report) and not memory_rules.credits(old memory, report) {
+      @rows.has(report) and @scope.follows(report)
+    }
+  }
+
+  // No row is passed over, in whatever order they come.
+  claim every row in @rows {
+    if @scope.follows(row) { memory_rules.heeds(memory, row) }
+  }
+
+  claim every server: Text, day: Int {
+    memory_rules.was_heard(memory, server, day)
+      == (memory_rules.was_heard(old memory, server, day) or any row in @rows {
+        @scope.admits(row) and row.server == server and row.date.day_number() >= day
+      })
+  }
+
+  for server, date in @newest {
+    invariant every other: Text, day: Int {
+      memory_rules.was_heard(memory, other, day)
+        == (memory_rules.was_heard(old memory, other, day)
+          or (not _rest.has(other)
+            and @newest.get(other) is some(last)
+            and last.day_number() >= day))
+    }
+
+    memory.hear_from(server, date)
+  }
+
+  spec heard = memory
+  keys = @versions.keys().sorted_by(each => each.0)
+  for at, key in keys {
+    invariant every done in keys[..at] {
+      memory_rules.heeds(memory, Report {
+        date: done.0,
+        server: done.1,
+        package: done.2,
+        version: @versions[done],
+      })
+    }
+
+    invariant every other: Text, day: Int {
+      memory_rules.was_heard(memory, other, day) == memory_rules.was_heard(heard, other, day)
+    }
+
+    (date, server, package) = key
+    prove memory_rules.was_heard(heard, server, date.day_number())
+    memory.observe(server, package, @versions[key], date)
   }
 }

@@ -8,7 +8,7 @@ fn scope() -> Scope {
 
 fn remembered(text: Str) -> Memory {
   var memory = Memory()
-  _ = take_in(text, scope(), edit memory)
+  parse(text, scope()).take_in(edit memory)
   memory
 }
 
@@ -38,12 +38,12 @@ test "an old row after today's doesn't make a server silent" {
 }
 
 test "unknown servers and future dates are skipped with a warning" {
-  var memory = Memory()
-  expect take_in("{header}2026-03-09,x,ssl,1\n2062-03-09,t1,ssl,2", scope(), edit memory) == [
+  text = "{header}2026-03-09,x,ssl,1\n2062-03-09,t1,ssl,2"
+  expect parse(text, scope()).warnings.keys() == [
     "skipped the rows of x, which isn't in any group",
     "skipped the rows dated after 2026-03-09",
   ]
-  expect memory == Memory()
+  expect remembered(text) == Memory()
 }
 
 test "a German spreadsheet's export is read" {
