@@ -14,10 +14,52 @@ data Row { id: Name, server: Name, status: Status, closed: Date?, package: Name?
 Row is csv.Csv
 
 pub type Incidents { rows: List<Row> }
+  claim every i, row in @rows {
+    every other in @rows[..i] { other.id != row.id or other.server != row.server }
+  }
+
+spec fn Row.blames(self, withdrawal: Withdrawal) -> Bool {
+  @status is :caused_by_patch
+    and @id == withdrawal.incident
+    and @server == withdrawal.server
+    and @package == withdrawal.package
+    and @version == withdrawal.version
+}
+
+spec fn Row.is_in(self, memory: Memory) -> Bool {
+  trouble = memory_rules.trouble(memory, @server, @id)
+  match @status {
+    :open => trouble is some(:open)
+    :resolved => trouble is some(:resolved(closed)) and @closed == closed
+    :unrelated => trouble is none
+    :caused_by_patch => trouble is none and any each in memory.withdrawals { @blames(each) }
+  }
+}
+
+// Each row is in the later memory, and no other incident has changed or version been withdrawn.
+spec fn account_for(rows: [Row], earlier: Memory, later: Memory) -> Bool {
+  (every row in rows { row.is_in(later) })
+    and (every server: Text, id: Text {
+      memory_rules.trouble(later, server, id) == memory_rules.trouble(earlier, server, id)
+        or any row in rows { row.server == server and row.id == id }
+    })
+    and every each in later.withdrawals {
+      earlier.withdrawals.has(each) or any row in rows { row.blames(each) }
+    }
+}
+
+pub spec fn Incidents.account_for(self, earlier: Memory, later: Memory) -> Bool {
+  account_for(@rows, earlier, later)
+}
 
 pub fn parse(text: Str) -> Incidents fails Invalid {
   var rows = List<Row>(), seen = Set<(Text, Text)>()
   reports.each_row<Row>(text, (row, line) => {
+    invariant every each in rows { seen.has((each.id, each.server)) }
+    invariant every i, each in rows {
+      every other in rows[..i] { other.id != each.id or other.server != each.server }
+    }
+
     if seen.has((row.id, row.server)) {
       fail Invalid { message: "line {line}: {row.id} is listed twice for {row.server}" }
     }
@@ -30,6 +72,11 @@ pub fn parse(text: Str) -> Incidents fails Invalid {
 }
 
 pub fn Incidents.blamed_packages(self) -> List<Text> {
+  claim every package: Text {
+    result.has(package)
+      == any row in @rows { row.status is :caused_by_patch and row.package == package }
+  }
+
   @rows.filter(row => row.status is :caused_by_patch).filter_map(row => row.package)
 }
 
@@ -37,9 +84,13 @@ pub fn Incidents.blamed_packages(self) -> List<Text> {
 // file is remembered as it was, so a cut-off export can't end a hold.
 pub fn Incidents.take_in(self, site: Site, today: Date, edit memory: Memory) fails Invalid {
   claim memory_rules.keeps(old memory, memory)
+  claim identical(memory.servers, old memory.servers)
+  claim if succeeds { @account_for(old memory, memory) }
 
   servers = site.servers()
-  for row in @rows {
+  for at, row in @rows {
+    invariant account_for(@rows[..at], old memory, memory)
+
     is_known = servers.has(row.server) or memory.servers.has(row.server)
     if not is_known and row.status is not :unrelated {
       fail row.problem("the server {row.server} is unknown")

@@ -146,10 +146,28 @@ pub fn Memory.note_sent(edit self, server: Str, package: Str, version: Str, nigh
 }
 
 pub fn Memory.note_incident(edit self, server: Str, id: Str, trouble: Trouble) {
+  claim every other: Text, other_id: Text {
+    memory_rules.trouble(self, other, other_id)
+      == if other == server and other_id == id {
+        some(trouble)
+      } else {
+        memory_rules.trouble(old self, other, other_id)
+      }
+  }
+
   @incidents.get_or_insert(server, Map()).put(id, trouble)
 }
 
 pub fn Memory.forget_incident(edit self, server: Str, id: Str) {
+  claim every other: Text, other_id: Text {
+    memory_rules.trouble(self, other, other_id)
+      == if other == server and other_id == id {
+        none
+      } else {
+        memory_rules.trouble(old self, other, other_id)
+      }
+  }
+
   if edit @incidents.get(server) is some(troubles) { troubles.retain((each, _) => each != id) }
 }
 

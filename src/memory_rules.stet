@@ -1,7 +1,7 @@
 // Terms for the claims on what gets into the memory, and on what has to stay there. Nothing here
 // runs, and days are counted by their numbers.
 import time { Date }
-import ./memory { Memory }
+import ./memory { Memory, Trouble }
 import ./reports { Report }
 import ./rules
 import ./stint { Stint }
@@ -42,4 +42,9 @@ pub spec fn heeds(memory: Memory, report: Report) -> Bool {
 pub spec fn agrees(stint: Stint, version: Str, day: Int) -> Bool {
   stint.confirmed().day_number() > day
     or (stint.version == version and stint.last_report().day_number() >= day)
+}
+
+pub spec fn trouble(memory: Memory, server: Str, incident: Str) -> Trouble? {
+  troubles = memory.incidents.get(server) else return none
+  troubles.get(incident)
 }
