@@ -8,7 +8,7 @@ import system
 import time { Date }
 import zone
 import ./briefing { Briefing }
-import ./incidents
+import ./incidents { Incidents }
 import ./memory { Memory }
 import ./memory_rules
 import ./plan
@@ -95,14 +95,21 @@ fn print_briefing(briefing: Briefing, as_json: Bool) {
   io.write_stdout(text) catch e { fail Failure.write_failed("the output is incomplete: {e}") }
 }
 
+fn scope_of(setup: Site, memory: Memory, troubles: Incidents, today: Date) -> reports.Scope {
+  claim memory_rules.is_wide_enough(result, setup, memory) and result.today == today
+  claim every package in troubles.blamed_packages() { result.packages.has(package) }
+
+  var packages = memory.packages()
+  for patch in setup.patches { packages.add(patch.package) }
+  packages.extend(troubles.blamed_packages())
+  reports.Scope { servers: setup.servers(), packages, today }
+}
+
 fn take_in_reports(folder: Path, setup: Site, today: Date, edit memory: Memory) {
   claim memory_rules.keeps(old memory, memory)
 
   troubles = read_input(folder, "incidents.csv", text => incidents.parse(text))
-  var packages = memory.packages()
-  for patch in setup.patches { packages.add(patch.package) }
-  packages.extend(troubles.blamed_packages())
-  scope = reports.Scope { servers: setup.servers(), packages, today }
+  scope = scope_of(setup, memory, troubles, today)
   installed = read_input(folder, "installed.csv", text => reports.parse(text, scope))
   for warning in installed.warnings { note("installed.csv: {warning}") }
 
@@ -138,6 +145,26 @@ fn run(options: Options) {
 
   claim before save_memory(_, saved) {
     last load_memory returned loaded and memory_rules.keeps(loaded, saved)
+  }
+
+  // It decides by site.json and by what the day's reports have made of the memory, and saves that.
+  claim before plan.decide(planned, _, _) {
+    last site.parse returned parsed and identical(parsed, planned)
+  }
+
+  claim before plan.decide(planned, facts, night) {
+    last load_memory returned loaded
+      and last reports.parse returned installed
+      and installed.account_for(loaded, facts)
+      and installed.scope.today == night
+      and memory_rules.is_wide_enough(installed.scope, planned, loaded)
+      and (every each in facts.withdrawals { installed.scope.packages.has(each.package) })
+      and last incidents.parse returned troubles
+      and troubles.account_for(loaded, facts)
+  }
+
+  claim before save_memory(_, saved) {
+    last plan.decide(_, facts, _) returned _ and memory_rules.have_same_facts(facts, saved)
   }
 
   claim never uses io.save except [save_memory]

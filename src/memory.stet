@@ -42,6 +42,11 @@ pub fn Memory.latest_report(self) -> Date? { @servers.map((_, log) => log.last_r
 
 // Returns the packages to go on following, even once they've left site.json and incidents.csv.
 pub fn Memory.packages(self) -> Set<Text> {
+  claim every each in @withdrawals { result.has(each.package) }
+  claim every _, log in @servers {
+    every package, _ in log.packages { result.has(package) }
+  }
+
   var packages = Set.of(@withdrawals.map(each => each.package))
   for _, log in @servers {
     for package, _ in log.packages { packages.add(package) }

@@ -2,8 +2,9 @@
 // runs, and days are counted by their numbers.
 import time { Date }
 import ./memory { Memory, Trouble }
-import ./reports { Report }
+import ./reports { Report, Scope }
 import ./rules
+import ./site { Site }
 import ./stint { Stint }
 
 // Nothing is forgotten that keeps a withdrawn patch off, a suspected one held or partners apart.
@@ -47,4 +48,24 @@ pub spec fn agrees(stint: Stint, version: Str, day: Int) -> Bool {
 pub spec fn trouble(memory: Memory, server: Str, incident: Str) -> Trouble? {
   troubles = memory.incidents.get(server) else return none
   troubles.get(incident)
+}
+
+// The scope has the site's servers, and each package that's a patch, has a withdrawn version or is
+// being followed already.
+pub spec fn is_wide_enough(scope: Scope, site: Site, memory: Memory) -> Bool {
+  (every group in site.groups {
+    every server in group.servers { scope.servers.has(server) }
+  })
+    and (every patch in site.patches { scope.packages.has(patch.package) })
+    and (every each in memory.withdrawals { scope.packages.has(each.package) })
+    and every _, log in memory.servers {
+      every package, _ in log.packages { scope.packages.has(package) }
+    }
+}
+
+// They have the same versions, clean days and incidents.
+pub spec fn have_same_facts(one: Memory, other: Memory) -> Bool {
+  identical(one.incidents, other.incidents) and every server: Text, package: Text {
+    rules.known(one, server, package)?.current == rules.known(other, server, package)?.current
+  }
 }

@@ -54,7 +54,7 @@ pub fn decide(site: Site, memory: Memory, today: Date) -> List<Decision> {
 
 // A list that was printed may be carried out even if a later run prints another.
 pub fn remember(edit memory: Memory, decisions: [Decision], today: Date) {
-  claim memory_rules.keeps(old memory, memory)
+  claim memory_rules.keeps(old memory, memory) and memory_rules.have_same_facts(old memory, memory)
   claim rules.records(memory, decisions, today)
 
   for at, decision in decisions {

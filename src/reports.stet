@@ -3,6 +3,7 @@ import csv
 import time { Date }
 import ./memory { Memory }
 import ./memory_rules
+import ./rules
 import ./site { Invalid, Name }
 
 pub data Report { date: Date, server: Text, package: Text, version: Text }
@@ -107,31 +108,38 @@ fn add_version(edit versions: Map<(Date, Text, Text), Name>, row: Report, line: 
   }
 }
 
-// Adds the reports to the memory, oldest first.
-pub fn Reports.take_in(self, edit memory: Memory) {
-  claim memory_rules.keeps(old memory, memory)
-  claim identical(memory.incidents, old memory.incidents)
-
-  // A day is credited only to the server, package and version of a row with that date.
-  claim every report: Report {
-    if memory_rules.credits(memory, report) and not memory_rules.credits(old memory, report) {
+// A day is credited only to the server, package and version of a row with that date, and no row is
+// passed over, in whatever order they come.
+pub spec fn Reports.account_for(self, earlier: Memory, later: Memory) -> Bool {
+  (every report: Report {
+    if memory_rules.credits(later, report) and not memory_rules.credits(earlier, report) {
       @rows.has(report) and @scope.follows(report)
     }
-  }
+  })
+    and (every row in @rows {
+      if @scope.follows(row) { memory_rules.heeds(later, row) }
+    })
+    and every server: Text, day: Int {
+      memory_rules.was_heard(later, server, day)
+        == (memory_rules.was_heard(earlier, server, day) or any row in @rows {
+          @scope.admits(row) and row.server == server and row.date.day_number() >= day
+        })
+    }
+}
 
-  // No row is passed over, in whatever order they come.
-  claim every row in @rows {
-    if @scope.follows(row) { memory_rules.heeds(memory, row) }
-  }
-
-  claim every server: Text, day: Int {
-    memory_rules.was_heard(memory, server, day)
-      == (memory_rules.was_heard(old memory, server, day) or any row in @rows {
-        @scope.admits(row) and row.server == server and row.date.day_number() >= day
-      })
-  }
+// Adds the reports to the memory, oldest first.
+pub fn Reports.take_in(self, edit memory: Memory) {
+  claim @account_for(old memory, memory)
+  claim memory_rules.keeps(old memory, memory)
+  claim identical(memory.incidents, old memory.incidents)
+  claim identical(memory.withdrawals, old memory.withdrawals)
 
   for server, date in @newest {
+    invariant memory_rules.keeps(old memory, memory)
+    invariant every other: Text, package: Text {
+      identical(rules.known(memory, other, package), rules.known(old memory, other, package))
+    }
+
     invariant every other: Text, day: Int {
       memory_rules.was_heard(memory, other, day)
         == (memory_rules.was_heard(old memory, other, day)
@@ -146,6 +154,13 @@ pub fn Reports.take_in(self, edit memory: Memory) {
   spec heard = memory
   keys = @versions.keys().sorted_by(each => each.0)
   for at, key in keys {
+    invariant memory_rules.keeps(old memory, memory)
+    invariant every report: Report {
+      if memory_rules.credits(memory, report) and not memory_rules.credits(old memory, report) {
+        @rows.has(report) and @scope.follows(report)
+      }
+    }
+
     invariant every done in keys[..at] {
       memory_rules.heeds(memory, Report {
         date: done.0,

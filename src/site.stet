@@ -58,6 +58,10 @@ pub fn Freeze.covers(self, group: Str, night: Date) -> Bool {
 }
 
 pub fn Site.servers(self) -> Set<Text> {
+  claim every group in @groups {
+    every server in group.servers { result.has(server) }
+  }
+
   var servers = Set<Text>()
   for group in @groups {
     for server in group.servers { servers.add(server) }
