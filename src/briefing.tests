@@ -102,3 +102,41 @@ test "a server's progress names the incident that set it back" {
   expect text_on(town(), memory, 3)
     .contains("    1 of 2 clean days: t1\n    0 of 2 clean days since incident C: t2\n")
 }
+
+// With so few names, holds often differ in just one part.
+type Word = x | y
+data Sample { server: Word, action: Action, package: Word, version: Word, detail: Word }
+
+// Returns the lines under a heading, without their indent.
+fn lines_under(heading: Str, text: Str) -> List<Text> {
+  part = text.split_text("\n\n").first_where(each => each.starts_with(heading))
+    else panic("no such part")
+  part.lines()[1..].map(line => Text(line.trim())).filter(line => line != "none")
+}
+
+test "the text has each job and each hold once, with its own reason" (samples: List<Sample>) {
+  var work = List<Work>(), holds = List<Hold>(), jobs = List<Text>(), held = List<Text>()
+  for each in samples {
+    (server, package, version, detail) =
+      (each.server.name, each.package.name, each.version.name, each.detail.name)
+    action = each.action
+    work.push(Work { server, group: "g", action, package, from: version, to: detail })
+    holds.push(Hold { server, action, package, version, reason: detail })
+
+    words = action.name.replace("_", " ")
+    jobs.push("{server} g {words} {package} {version} -> {detail}")
+    held.push("{words} {package} {version} on {server}: {detail}")
+  }
+
+  text = Briefing { night: march(1), work, patches: [], holds }.text()
+  expect lines_under("Work list", text).map(line => line.words().list().join(" ")) == jobs
+
+  var shown = List<Text>()
+  for line in lines_under("Holds", text) {
+    (job, some(rest)) = line.cut_text(" on ") else panic("a hold names its servers")
+    (servers, some(reason)) = rest.cut_text(": ") else panic("a hold has a reason")
+    for server in servers.split_text(", ") { shown.push("{job} on {server}: {reason}") }
+  }
+
+  expect shown.sorted() == held.sorted()
+}
