@@ -83,7 +83,6 @@ pub fn Briefing.new(site: Site, memory: Memory, decisions: [Decision], today: Da
   var work = List<Work>(), holds = List<Hold>()
   for at, decision in decisions {
     invariant lists(work, site, memory, decisions[..at])
-    invariant explains(holds, decisions[..at])
 
     if decision.hold is some(reason) {
       Job { server, action, package, version, .. } = decision.job

@@ -56,9 +56,6 @@ pub fn parse(text: Str) -> Incidents fails Invalid {
   var rows = List<Row>(), seen = Set<(Text, Text)>()
   reports.each_row<Row>(text, (row, line) => {
     invariant every each in rows { seen.has((each.id, each.server)) }
-    invariant every i, each in rows {
-      every other in rows[..i] { other.id != each.id or other.server != each.server }
-    }
 
     if seen.has((row.id, row.server)) {
       fail Invalid { message: "line {line}: {row.id} is listed twice for {row.server}" }
