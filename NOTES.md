@@ -23,7 +23,7 @@ SPEC.md leaves these open. Each has the answer that the program gives today.
 - A patch can fall back. If a server in an earlier group is added, changes its version or has an incident, the later groups wait for it again.
 - A version that was installed by hand counts from its first report too, but never excuses an earlier group.
 - A job stays on the list, night after night, until a report shows that it was done. A server may have several jobs in one night.
-- Of two partners, one with a rollback goes first, then the one that was listed longest ago, and then the first in site.json's order of patches and servers.
+- Of two partners, one with a rollback goes first, then the one that was listed longest ago, and then the first in site.json's order of patches and servers. Rollbacks of different versions go in the order that those were withdrawn.
 - A server that was on any of a night's lists keeps its partners off that night's later lists, even if its own job has since been dropped.
 - A partner that a withdrawn patch broke counts as having an incident until it reports another version.
 - A rollback needs no report from today. It waits for a silent or broken partner only if its own server is well.

@@ -61,19 +61,40 @@ The report that first shows the new version is day 0, and each later day with a 
 A server gets a patch only if it has reported that package today, its partners have reported today, and none of them has an open incident. Partners take turns. [NOTES.md](NOTES.md) has the finer rules.
 
 ## What's proved, and what's tested
+The proofs begin at the parsed site, rows and memory, and end at the briefing and the memory that are handed over to be written. They cover the runs that get that far. Their terms are in src/rules.stet and src/memory_rules.stet.
+
 Proved of the night's decisions, for any site and any memory:
 - An installation is listed only if, in every earlier group, each server that takes the patch has that very version and enough clean days with it. So a revised patch starts again.
-- Clean days are counted only from days on which the memory has a report of that version, after its confirmation and after the server's last resolved incident. No day counts twice, and a server with an open incident has none.
+- The clean days are exactly those on which the memory has a report of that version, after its confirmation and after the server's last resolved incident. No day counts twice, and a server with an open incident has none.
+- A server gets a patch only if it has reported that package today and has no open incident, and none of its partners is silent or broken. It's downgraded only if the patch allows that.
 - No listed server has a partner on the list, or among the servers remembered from that day's earlier runs.
 - Nothing is listed in a frozen group, apart from rollbacks that the freeze allows.
-- A withdrawn version is neither installed nor rolled back to, and a withdrawal is never forgotten.
-- No patch is installed while an incident is open on a server that was given it. Remembering who was given it is only tested.
-- Every server that needs a patch is either listed or held with a reason. That it's the right reason is only tested.
+- No patch is installed while an incident is open on a server that was given it.
+- A withdrawn version is never installed. Each server that may have it is listed for a rollback, held, or given another version that night. A rollback goes to the last reported version that isn't withdrawn.
+- Every server that needs a patch is either listed or held, and there's no job that isn't needed.
+- The reason for each hold is true, so a job is listed as soon as none applies.
 
-It's also proved that a list is printed only after the memory has been saved, except in a dry run, which saves nothing.
+Proved of the memory:
+- A day is credited only to the server, package and version of a row with that date, and never from a future row.
+- Each row for a known server and a package that's followed takes effect, however late it is, unless it's dated in the future: the server counts as having had that version, and no other version's wait reaches back to that day. Every patch and every withdrawn package is followed.
+- A server's newest report is the newest of its rows, in whatever order they come.
+- Each row of incidents.csv is remembered as its status says. No other incident changes, and nothing else is withdrawn.
+- A withdrawal, a night's list and a version that a server had or was sent are never forgotten.
+
+Proved of a run:
+- It decides once, by the site and by the saved memory with the two files taken in.
+- The work and the holds that it prints are exactly those decisions, for that night. With `--json`, that's proved of the printed text too.
+- It prints only after it has saved a memory that has each listed server and each version sent. A dry run saves nothing.
 
 Only tested:
-- Reading the files into the site and the memory, and turning the decisions into text or JSON.
-- That a patch does advance once it may, which servers are rolled back, the care for a silent or broken partner, and the order of versions. Generated weeks with mishaps are checked against a plain model of the first three.
-- That the memory survives a crash, a power loss, a failing disk and two runs at once.
+- Parsing the three files, refusing the wrong ones, and finding today's date.
+- That the saved memory reads back the same, also from its first layout, and survives a crash, a power loss, a failing disk and two runs at once.
+- That no day is lost which should count, and that a server which was sent a version may have it until it next reports. The proofs rule out counting too many days, but not too few.
+- Which partner goes first, which of several true reasons is given, and that a rollout comes to an end.
+- Which of two versions is newer. The proofs about downgrades take that as given.
+- The wording of the reasons, the section on patches, and the layout of the text.
 - Speed: a morning with 5,000 servers and 40 patches takes about a second.
+
+Whole briefings are also compared with a plain model, on generated sites and weeks. Those have clusters, repeated runs, late, missing and corrected rows, growing files, changes by hand, freezes and incidents.
+
+Checked on every run: that names are printable, no wait is negative, no freeze ends before it begins, and the days in the saved memory are in order.

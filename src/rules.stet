@@ -1,5 +1,7 @@
 // The rules of NOTES.md as terms for the claims on `plan.decide`. Nothing here runs. The terms read
 // fields, and don't call the helpers that the code uses, so that a slip in one can't change a rule.
+// The exceptions are a Stint's first and last days, which have claims of their own, and the order
+// of versions, which is only tested.
 import time { Date }
 import ./installation { Installation }
 import ./memory { Memory, Withdrawal }
