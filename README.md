@@ -70,14 +70,14 @@ Proved of the night's decisions, for any site and any memory:
 - No listed server has a partner on the list, or among the servers remembered from that day's earlier runs.
 - Nothing is listed in a frozen group, apart from rollbacks that the freeze allows.
 - No patch is installed while an incident is open on a server that was given it.
-- A withdrawn version is never installed. Each server that may have it is listed for a rollback, held, or given another version that night. A rollback goes to the last reported version that isn't withdrawn.
+- A withdrawn version is never installed. Each of the site's servers that may have it is listed for a rollback, held, or given another version that night. A rollback goes to the last reported version that isn't withdrawn.
 - Every server that needs a patch is either listed or held, and there's no job that isn't needed.
 - The reason for each hold is true, so a job is listed as soon as none applies.
 
 Proved of the memory:
 - A day is credited only to the server, package and version of a row with that date, and never from a future row.
 - Each row for a known server and a package that's followed takes effect, however late it is, unless it's dated in the future: the server counts as having had that version, and no other version's wait reaches back to that day. Every patch and every withdrawn package is followed.
-- A server's newest report is the newest of its rows, in whatever order they come.
+- A server counts as last heard on the newest day that it has had a row for, in whatever order they come, and leaving out future ones.
 - Each row of incidents.csv is remembered as its status says. No other incident changes, and nothing else is withdrawn.
 - A withdrawal, a night's list and a version that a server had or was sent are never forgotten.
 

@@ -122,6 +122,7 @@ fn take_in_reports(folder: Path, setup: Site, today: Date, edit memory: Memory) 
 fn run(options: Options) {
   // A work list is printed only once the memory of it has been saved.
   claim before print_briefing(_, _) { options.dry_run or save_memory returned _ }
+  claim before print_briefing(_, as_json) { as_json == options.json }
   claim if succeeds { print_briefing returned _ }
   claim never uses Stdout except [print_briefing]
 
@@ -164,7 +165,9 @@ fn run(options: Options) {
   }
 
   claim before save_memory(_, saved) {
-    last plan.decide(_, facts, _) returned _ and memory_rules.have_same_facts(facts, saved)
+    last plan.decide(_, facts, _) returned _
+      and memory_rules.have_same_facts(facts, saved)
+      and memory_rules.keeps(facts, saved)
   }
 
   claim never uses io.save except [save_memory]

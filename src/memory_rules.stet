@@ -63,9 +63,14 @@ pub spec fn is_wide_enough(scope: Scope, site: Site, memory: Memory) -> Bool {
     }
 }
 
-// They have the same versions, clean days and incidents.
+// They have the same reports, incidents and withdrawals.
 pub spec fn have_same_facts(one: Memory, other: Memory) -> Bool {
-  identical(one.incidents, other.incidents) and every server: Text, package: Text {
-    rules.known(one, server, package)?.current == rules.known(other, server, package)?.current
-  }
+  identical(one.incidents, other.incidents)
+    and identical(one.withdrawals, other.withdrawals)
+    and (every server: Text, day: Int {
+      was_heard(one, server, day) == was_heard(other, server, day)
+    })
+    and every server: Text, package: Text {
+      rules.known(one, server, package)?.current == rules.known(other, server, package)?.current
+    }
 }

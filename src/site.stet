@@ -1,6 +1,7 @@
 // What the operators decide, as they write it in site.json.
 import json { Json }
 import time { Date }
+import ./rules
 
 // The name of a server, a group or a package, or a version. Names are compared exactly.
 pub type Name = Text where is_name(it), "must be printable, with no spaces around it"
@@ -75,7 +76,7 @@ pub fn parse(text: Str) -> Site fails Invalid {
   // No patch can go past the first group for want of a server there to try it on.
   claim if succeeds {
     result.groups.size > 0 and every patch in result.patches {
-      result.groups[0].servers.any(server => patch.is_for(server))
+      any server in result.groups[0].servers { rules.takes(server, patch) }
     }
   }
 
