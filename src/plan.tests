@@ -178,6 +178,15 @@ test "the broken partner is rolled back first, and if both are broken, one of th
   expect listed(decide(site, memory, march(3))) == "t1"
 }
 
+test "the broken partner is rolled back first, even if the other's report is missing" {
+  var memory = tested()
+  blame(edit memory, "t2")
+  report(edit memory, each("t2", ""), "2", [4])
+  decisions = decide(Site { ..town(), backups: [["t1", "t2"]] }, memory, march(4))
+  expect listed(decisions) == "t2"
+    and hold_on(decisions, "t1") == :partner_unwell("t2", :incident("A"))
+}
+
 test "a rollback goes before its partner's installation, even out of turn" {
   var memory = Memory()
   report(edit memory, "t1", "1", [3])
