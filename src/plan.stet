@@ -38,6 +38,7 @@ pub fn decide(site: Site, memory: Memory, today: Date) -> List<Decision> {
   // Nothing is listed before its turn, during a freeze, under suspicion or after it was withdrawn.
   claim rules.are_allowed(site, memory, result, today)
   claim rules.keeps_partners_apart(site, result, memory.listed_on(today))
+  claim rules.spares_stand_ins(site, memory, result)
   claim rules.leaves_nobody_out(site, memory, result)
   claim rules.recalls_everywhere(site, memory, result)
   claim rules.are_explained(site, memory, result, memory.listed_on(today), today)

@@ -106,10 +106,14 @@ pub spec fn is_harmed(memory: Memory, server: Str, by: Withdrawal) -> Bool {
   by.server == server and may_have(memory, server, by.package, by.version)
 }
 
-pub spec fn is_unwell(memory: Memory, server: Str, day: Date) -> Bool {
-  is_silent(memory, server, day)
-    or has_open_incident(memory, server)
+// Someone has reported trouble on the server. A missing report doesn't show that.
+pub spec fn is_broken(memory: Memory, server: Str) -> Bool {
+  has_open_incident(memory, server)
     or any each in memory.withdrawals { is_harmed(memory, server, each) }
+}
+
+pub spec fn is_unwell(memory: Memory, server: Str, day: Date) -> Bool {
+  is_silent(memory, server, day) or is_broken(memory, server)
 }
 
 // Every server that backs this one up can stand in for it.
@@ -162,6 +166,17 @@ pub spec fn keeps_partners_apart(site: Site, decisions: [Decision], earlier: Set
       (every other in decisions {
         other.hold is not none or not are_partners(site, one.job.server, other.job.server)
       }) and every server in earlier { not are_partners(site, one.job.server, server) }
+    }
+  }
+}
+
+// A server that may be all that keeps a service up is left alone, whatever job it has.
+pub spec fn spares_stand_ins(site: Site, memory: Memory, decisions: [Decision]) -> Bool {
+  every decision in decisions {
+    if decision.hold is none and not is_broken(memory, decision.job.server) {
+      every other: Text {
+        if are_partners(site, decision.job.server, other) { not is_broken(memory, other) }
+      }
     }
   }
 }
