@@ -26,7 +26,7 @@ SPEC.md leaves these open. Each has the answer that the program gives today.
 - Of two partners, one with a rollback goes first, then the one that was listed longest ago, and then the first in site.json's order of patches and servers. Rollbacks of different versions go in the order that those were withdrawn.
 - A server that was on any of a night's lists keeps its partners off that night's later lists, even if its own job has since been dropped.
 - A partner that a withdrawn patch broke counts as having an incident until it reports another version.
-- A rollback needs no report from today. It waits for a silent or broken partner only if its own server is well.
+- A rollback needs no report from today. It waits for a partner that's worse off than its own server, where having an incident is worse than being silent.
 - A rollback goes to the last version that the server reported and that isn't withdrawn, or to "unknown" if there's none. It's left out if the revised patch is installed there that night.
 - A server that was sent a version and hasn't reported since is rolled back as if it had it.
 - An incident that a patch caused costs the server's other patches no days.

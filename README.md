@@ -67,6 +67,7 @@ Proved of the night's decisions, for any site and any memory:
 - An installation is listed only if, in every earlier group, each server that takes the patch has that very version and enough clean days with it. So a revised patch starts again.
 - The clean days are exactly those on which the memory has a report of that version, after its confirmation and after the server's last resolved incident. No day counts twice, and a server with an open incident has none.
 - A server gets a patch only if it has reported that package today and has no open incident, and none of its partners is silent or broken. It's downgraded only if the patch allows that.
+- No server is listed while a partner is broken, unless it's broken too. A server is broken if it has an open incident, or may still have the version that caused one there.
 - No listed server has a partner on the list, or among the servers remembered from that day's earlier runs.
 - Nothing is listed in a frozen group, apart from rollbacks that the freeze allows.
 - No patch is installed while an incident is open on a server that was given it.

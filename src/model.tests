@@ -105,9 +105,13 @@ pub fn tasks(world: World) -> List<Task> {
   found
 }
 
-fn ailments(world: World, server: Server) -> List<Text> {
-  if not world.heard.has((world.day, server)) { return ["hasn't reported today"] }
+fn is_silent(world: World, server: Server) -> Bool { not world.heard.has((world.day, server)) }
 
+fn ailments(world: World, server: Server) -> List<Text> {
+  if is_silent(world, server) { ["hasn't reported today"] } else { breakages(world, server) }
+}
+
+fn breakages(world: World, server: Server) -> List<Text> {
   harms = world.blamed
     .filter(each => each.server == server and may_have(world, server, each.package, each.version))
     .map(each => each.id)
@@ -130,7 +134,10 @@ fn obstacles(world: World, task: Task) -> List<Text> {
   uncovered = world.partners_of(server)
     .flat_map(other => ailments(world, other).map(each => "its backup {other.name} {each}"))
   if not installs {
-    return if frozen.is_empty() and ailments(world, server).is_empty() { uncovered } else { frozen }
+    if not frozen.is_empty() or not breakages(world, server).is_empty() { return frozen }
+    if not is_silent(world, server) { return uncovered }
+    return world.partners_of(server)
+      .flat_map(other => breakages(world, other).map(each => "its backup {other.name} {each}"))
   }
 
   suspicions = Server.all

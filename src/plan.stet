@@ -203,9 +203,22 @@ fn Morning.server_obstacle(self, job: Job, patch: Patch) -> Reason? {
   @partner_obstacle(server)
 }
 
-// If a patch has broken both partners, neither can wait for the other to recover.
+// If a patch has broken or silenced both partners, neither can wait for the other to recover. But a
+// silent server may well be running, so it does wait for a partner that's known to be broken.
 fn Morning.rollback_obstacle(self, server: Str) -> Reason? {
-  if @ailment(server) is none { @partner_obstacle(server) } else { none }
+  claim if result is some(reason) {
+    rules.waits_for_partner(@site, @memory, server, reason, @today)
+  } else {
+    rules.may_roll_back(@site, @memory, server, @today)
+  }
+
+  if @breakage(server) is not none { return none }
+  if @memory.has_reported(server, @today) { return @partner_obstacle(server) }
+  for partner in @backups.partners_of(server) {
+    if @breakage(partner) is some(id) { return :partner_unwell(partner, :incident(id)) }
+  }
+
+  none
 }
 
 // A server mustn't go down while the one that backs it up may be down too.
@@ -230,12 +243,20 @@ fn Morning.ailment(self, server: Str) -> Ailment? {
   claim if result is some(ailment) { rules.suffers(@memory, server, ailment, @today) }
 
   if not @memory.has_reported(server, @today) { return :silent }
-  if @memory.open_incident(server) is some(id) { return :incident(id) }
+  :incident(try @breakage(server))
+}
+
+// Returns the id of an incident that's open on the server, or whose cause may still be there.
+fn Morning.breakage(self, server: Str) -> Text? {
+  claim (result is not none) == rules.is_broken(@memory, server)
+  claim if result is some(id) { rules.is_broken_by(@memory, server, id) }
+
+  if @memory.open_incident(server) is some(id) { return id }
   harm = try @memory.withdrawals.first_where(each => {
     each.server == server and @memory.may_have(server, each)
   })
 
-  :incident(harm.incident)
+  harm.incident
 }
 
 fn Morning.keep_partners_apart(self, proposed: [Decision]) -> List<Decision> {

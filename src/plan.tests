@@ -187,6 +187,19 @@ test "the broken partner is rolled back first, even if the other's report is mis
     and hold_on(decisions, "t1") == :partner_unwell("t2", :incident("A"))
 }
 
+test "a silent server's rollback waits for an incident on its partner, until it has one too" {
+  site = Site { ..town(), backups: [["t1", "i1"]] }
+  var memory = tested()
+  blame(edit memory, "t2")
+  expect listed(decide(site, memory, march(4))) == "t1 t2"
+
+  memory.note_incident("i1", "B", :open)
+  expect hold_on(decide(site, memory, march(4)), "t1") == :partner_unwell("i1", :incident("B"))
+
+  memory.note_incident("t1", "C", :open)
+  expect listed(decide(site, memory, march(4))) == "t1 t2"
+}
+
 test "a rollback goes before its partner's installation, even out of turn" {
   var memory = Memory()
   report(edit memory, "t1", "1", [3])

@@ -123,6 +123,15 @@ pub spec fn has_cover(site: Site, memory: Memory, server: Str, day: Date) -> Boo
   }
 }
 
+// No partner is worse off than the server, where broken is worse than silent.
+pub spec fn may_roll_back(site: Site, memory: Memory, server: Str, day: Date) -> Bool {
+  is_broken(memory, server)
+    or has_cover(site, memory, server, day)
+    or (is_silent(memory, server, day) and every other: Text {
+      if are_partners(site, server, other) { not is_broken(memory, other) }
+    })
+}
+
 // The server has reported this very package today, in a version that the patch may replace, and
 // has no open incident.
 pub spec fn is_ready(memory: Memory, server: Str, patch: Patch, day: Date) -> Bool {
@@ -143,7 +152,7 @@ pub spec fn is_allowed(site: Site, memory: Memory, job: Job, night: Date) -> Boo
       }
     :roll_back => is_withdrawn(memory, job.package, job.version)
       and may_have(memory, job.server, job.package, job.version)
-      and (has_cover(site, memory, job.server, night) or is_unwell(memory, job.server, night))
+      and may_roll_back(site, memory, job.server, night)
   }
 }
 
@@ -256,11 +265,16 @@ pub spec fn is_open(memory: Memory, server: Str, incident: Str) -> Bool {
   memory.incidents.get(server) is some(troubles) and troubles.get(incident) is some(:open)
 }
 
+pub spec fn is_broken_by(memory: Memory, server: Str, incident: Str) -> Bool {
+  is_open(memory, server, incident) or any each in memory.withdrawals {
+    each.incident == incident and is_harmed(memory, server, each)
+  }
+}
+
 pub spec fn suffers(memory: Memory, server: Str, ailment: Ailment, day: Date) -> Bool {
   match ailment {
     :silent => is_silent(memory, server, day)
-    :incident(id) => is_open(memory, server, id)
-      or any each in memory.withdrawals { each.incident == id and is_harmed(memory, server, each) }
+    :incident(id) => is_broken_by(memory, server, id)
   }
 }
 
@@ -293,6 +307,21 @@ pub spec fn stops_installation(
   }
 }
 
+// The reason names a partner that's worse off than the server.
+pub spec fn waits_for_partner(
+  site: Site,
+  memory: Memory,
+  server: Str,
+  reason: Reason,
+  night: Date,
+) -> Bool {
+  reason is :partner_unwell(partner, ailment)
+    and are_partners(site, server, partner)
+    and suffers(memory, partner, ailment, night)
+    and not is_broken(memory, server)
+    and (ailment is :incident(_) or not is_silent(memory, server, night))
+}
+
 pub spec fn stops_rollback(
   site: Site,
   memory: Memory,
@@ -302,10 +331,7 @@ pub spec fn stops_rollback(
 ) -> Bool {
   match reason {
     :frozen(freeze) => site.freezes.has(freeze) and stops(site, freeze, job, night)
-    :partner_unwell(partner, ailment) => are_partners(site, job.server, partner)
-      and suffers(memory, partner, ailment, night)
-      and not is_unwell(memory, job.server, night)
-    else => false
+    else => waits_for_partner(site, memory, job.server, reason, night)
   }
 }
 
