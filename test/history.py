@@ -1,5 +1,5 @@
 #!/usr/bin/env python3
-"""Checks that old incidents don't slow a morning down, with the built program, $PROGRAM."""
+"""Checks that no kind of history multiplies a morning's work, with the built program, $PROGRAM."""
 import json
 import os
 import resource
@@ -10,7 +10,7 @@ servers = [f"server-{number:04}" for number in range(2000)]
 packages = [f"package-{number}" for number in range(20)]
 
 
-def morning(cluster_size, reports=(), incidents=()):
+def morning(cluster_size, reports=(), incidents=(), freezes=()):
     """Returns the briefing and its seconds of CPU, on a day when every server needs every patch."""
     folder = tempfile.mkdtemp(dir=".")
     with open(f"{folder}/site.json", "w") as file:
@@ -18,6 +18,7 @@ def morning(cluster_size, reports=(), incidents=()):
             "groups": [{"name": "all", "wait_days": 1, "servers": servers}],
             "backups": [servers[at:at + cluster_size] for at in range(0, 2000, cluster_size)],
             "patches": [{"package": package, "version": "2"} for package in packages],
+            "freezes": freezes,
         }, file)
     with open(f"{folder}/installed.csv", "w") as file:
         file.write("date,server,package,version\n")
@@ -32,13 +33,46 @@ def morning(cluster_size, reports=(), incidents=()):
     return output, resource.getrusage(resource.RUSAGE_CHILDREN).ru_utime - before
 
 
-# A bad patch once broke every server, and they've all been rolled back since.
-expected, plain = morning(50)
-output, seconds = morning(
-    50,
-    reports=[f"2026-02-01,{servers[0]},package-0,bad\n"],
-    incidents=[f"A,{server},caused_by_patch,,package-0,bad\n" for server in servers],
-)
-print(f"{plain:.1f} s, and {seconds:.1f} s with the incident")
-assert output == expected
-assert seconds < 3 * plain + 1
+def blames(server, version):
+    return f"{version},{server},caused_by_patch,,package-0,{version}\n"
+
+
+def had(server, version, day=1):
+    return f"2026-02-{day:02},{server},package-0,{version}\n"
+
+
+# All of these are over and done with, so each may cost the time to read it, but no more.
+histories = {
+    "one version blamed on every server": {
+        "reports": [had(servers[0], "bad")],
+        "incidents": [blames(server, "bad") for server in servers],
+    },
+    "many versions blamed": {
+        "reports": [had(server, f"bad-{server}") for server in servers[:500]],
+        "incidents": [blames(server, f"bad-{server}") for server in servers[:500]],
+    },
+    "resolved incidents": {
+        "incidents": [f"{n},{s},resolved,2026-02-01,,\n" for s in servers for n in range(20)],
+    },
+    "unrelated incidents": {
+        "incidents": [f"{n},{s},unrelated,,,\n" for s in servers for n in range(20)],
+    },
+    "earlier versions": {
+        "reports": [had(server, f"0.{day}", day) for server in servers for day in range(1, 21)],
+    },
+    "past freezes": {
+        "freezes": [{"name": "old", "first_night": "2026-02-01", "last_night": "2026-02-07"}] * 100,
+    },
+}
+
+too_slow = []
+for cluster_size in [2, 50]:
+    expected, plain = morning(cluster_size)
+    for name, history in histories.items():
+        output, seconds = morning(cluster_size, **history)
+        print(f"clusters of {cluster_size}, {name}: {seconds:.1f} s, against {plain:.1f} s")
+        assert output == expected, name
+        if seconds > 3 * plain + 1:
+            too_slow.append((cluster_size, name))
+
+assert not too_slow, too_slow
