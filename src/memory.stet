@@ -253,6 +253,24 @@ pub fn Memory.may_have(self, server: Str, withdrawal: Withdrawal) -> Bool {
   @installation(server, withdrawal.package) is some(found) and found.may_have(withdrawal.version)
 }
 
+// Returns an incident for each server on which one is open, or may still have its cause.
+pub fn Memory.broken_servers(self) -> Map<Text, Text> {
+  claim rules.are_the_broken(self, result)
+
+  var broken = Map<Text, Text>()
+  for server, _ in @incidents {
+    if @open_incident(server) is some(id) { broken[server] = id }
+  }
+
+  for each in @withdrawals {
+    if not broken.has(each.server) and @may_have(each.server, each) {
+      broken[each.server] = each.incident
+    }
+  }
+
+  broken
+}
+
 // Returns the version to roll back to: the last one that the server had, of those not withdrawn.
 pub fn Memory.last_good_version(self, server: Str, package: Str) -> Text? {
   claim rules.is_fallback(self, server, package, result)

@@ -31,8 +31,15 @@ pub type Ailment = silent | incident(Text)
 pub data Decision { job: Job, hold: Reason? }
 
 // All that the decisions depend on.
-type Morning { site: read Site, memory: read Memory, backups: Backups, today: Date }
+type Morning {
+  site: read Site,
+  memory: read Memory,
+  backups: Backups,
+  broken: Map<Text, Text>,  // an incident for each broken server
+  today: Date,
+}
   claim @backups.matches(@site)
+  claim rules.are_the_broken(@memory, @broken)
 
 pub fn decide(site: Site, memory: Memory, today: Date) -> List<Decision> {
   // Nothing is listed before its turn, during a freeze, under suspicion or after it was withdrawn.
@@ -43,7 +50,7 @@ pub fn decide(site: Site, memory: Memory, today: Date) -> List<Decision> {
   claim rules.recalls_everywhere(site, memory, result)
   claim rules.are_explained(site, memory, result, memory.listed_on(today), today)
 
-  morning = Morning { site, memory, backups: Backups(site), today }
+  morning = Morning { site, memory, backups: Backups(site), broken: memory.broken_servers(), today }
   proposed = morning.rollbacks() + site.patches.flat_map(patch => morning.installations(patch))
   prove rules.leaves_nobody_out(site, memory, proposed)
   prove rules.recalls_everywhere(site, memory, proposed)
@@ -212,10 +219,10 @@ fn Morning.rollback_obstacle(self, server: Str) -> Reason? {
     rules.may_roll_back(@site, @memory, server, @today)
   }
 
-  if @breakage(server) is not none { return none }
+  if @broken.has(server) { return none }
   if @memory.has_reported(server, @today) { return @partner_obstacle(server) }
   for partner in @backups.partners_of(server) {
-    if @breakage(partner) is some(id) { return :partner_unwell(partner, :incident(id)) }
+    if @broken.get(partner) is some(id) { return :partner_unwell(partner, :incident(id)) }
   }
 
   none
@@ -243,20 +250,7 @@ fn Morning.ailment(self, server: Str) -> Ailment? {
   claim if result is some(ailment) { rules.suffers(@memory, server, ailment, @today) }
 
   if not @memory.has_reported(server, @today) { return :silent }
-  :incident(try @breakage(server))
-}
-
-// Returns the id of an incident that's open on the server, or whose cause may still be there.
-fn Morning.breakage(self, server: Str) -> Text? {
-  claim (result is not none) == rules.is_broken(@memory, server)
-  claim if result is some(id) { rules.is_broken_by(@memory, server, id) }
-
-  if @memory.open_incident(server) is some(id) { return id }
-  harm = try @memory.withdrawals.first_where(each => {
-    each.server == server and @memory.may_have(server, each)
-  })
-
-  harm.incident
+  :incident(try @broken.get(server))
 }
 
 fn Morning.keep_partners_apart(self, proposed: [Decision]) -> List<Decision> {

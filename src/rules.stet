@@ -271,6 +271,17 @@ pub spec fn is_broken_by(memory: Memory, server: Str, incident: Str) -> Bool {
   }
 }
 
+// It has just the servers that are broken, each with an incident that makes it so.
+pub spec fn are_the_broken(memory: Memory, incidents: Map<Text, Text>) -> Bool {
+  every server: Text {
+    if incidents.get(server) is some(id) {
+      is_broken_by(memory, server, id)
+    } else {
+      not is_broken(memory, server)
+    }
+  }
+}
+
 pub spec fn suffers(memory: Memory, server: Str, ailment: Ailment, day: Date) -> Bool {
   match ailment {
     :silent => is_silent(memory, server, day)
