@@ -128,6 +128,16 @@ test "a damaged memory is reported, and not replaced" with scenarios {
   })
 }
 
+test "a withdrawn version in the memory needn't be one that site.json could name" with scenarios {
+  with_tool(() => {
+    write_file("dc/incidents.csv", "{incidents_header}A,t1,caused_by_patch,,ssl,2")
+    _ = morning(1, "2 1 1")
+    saved = read_file(memory_file) else panic("the run saved it")
+    write_file(memory_file, saved.replace(`"2"`, `"2 "`))
+    expect morning(2, "- 1 1") == "t1"
+  })
+}
+
 // t1 has finished its wait. r1 has had the versions 0, 0.5 and 1, and has just been sent 2.
 const first_layout = `{"servers":{`
   + `"r1":{"last_report":"2026-03-03","packages":{"ssl":{`
