@@ -101,7 +101,8 @@ fn work_item(site: Site, memory: Memory, job: Job) -> Work {
   claim result.shows(site, memory, job)
 
   Job { server, group, action, package, version } = job
-  item = Work { server, group: site.groups[group].name, action, package, from: version, to: none }
+  name = site.groups.get(group)?.name else panic("a job is in one of the site's groups")
+  item = Work { server, group: name, action, package, from: version, to: none }
   match action {
     :install => {
       from = memory.version(server, package) else panic("a listed server has reported the package")

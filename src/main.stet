@@ -1,6 +1,8 @@
 // patchwaves [--date DATE] [--dry-run] [--json] FOLDER
 //
 // The only module that reads files and prints. The rest of the program works on plain values.
+must only panic explicitly
+
 import cli
 import io
 import json

@@ -145,7 +145,8 @@ pub fn Memory.note_listed(edit self, server: Str, night: Date) {
 }
 
 pub fn Memory.note_sent(edit self, server: Str, package: Str, version: Str, night: Date) {
-  edit installation = @servers[server].packages.get(package)
+  edit log = @servers.get(server) else panic("a patch is only sent to a server that has reported")
+  edit installation = log.packages.get(package)
     else panic("a patch is only sent to a server that has reported its package")
   installation.note_sent(version, night)
 }

@@ -178,6 +178,7 @@ fn Morning.rollbacks_of(self, withdrawal: Withdrawal) -> List<Decision> {
 }
 
 fn Morning.freeze_obstacle(self, job: Job) -> Reason? {
+  require job.group < @site.groups.size
   claim (result is not none) == rules.breaks_freeze(@site, job, @today)
   claim if result is some(reason) {
     reason is :frozen(cause) and @site.freezes.has(cause) and rules.stops(@site, cause, job, @today)

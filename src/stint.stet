@@ -82,7 +82,17 @@ pub fn Stint.days_after(self, start: Date) -> Int {
   after = start.day_number()
   proof overlaps_count_days(@spans, after, @last_report().day_number())
   proof last_is_latest(@spans)
-  @spans.sum(span => max(span.last.day_number() - max(span.first.day_number() - 1, after), 0))
+  var days = 0
+  for at, span in @spans {
+    invariant days == @spans[..at].sum(each => overlap(each, after, @last_report().day_number()))
+    invariant 0
+      <= days
+      <= if at == 0 { 0 } else { max(@spans[at - 1].last.day_number() - after, 0) }
+
+    days += max(span.last.day_number() - max(span.first.day_number() - 1, after), 0)
+  }
+
+  days
 }
 
 spec fn are_in_order(spans: [Span]) -> Bool {

@@ -42,6 +42,9 @@ fn compare_part(a: [u8], b: [u8]) -> Int {
 // Reads some text and the number after it, as a key to order by. A number may be of any length, so
 // it's ordered by its count of digits, and then by the digits.
 fn next_piece(part: [u8], edit at: Int) -> (List<Int>, Int, List<u8>) {
+  require 0 <= at <= part.size
+  claim 0 <= at <= part.size
+
   text_end = at + (part[at..].find_in(digits) else part.size - at)
   ranks = part[at..text_end].map(byte => rank(byte)) + [end_rank]
   number_start = part.skip(text_end, "0")
