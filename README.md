@@ -87,6 +87,8 @@ Proved of a run:
 - The work and the holds that it prints are exactly those decisions, for that night. With `--json`, that's proved of the printed text too.
 - It prints only after it has saved a memory that has each listed server and each version sent. A dry run saves nothing.
 
+Proved of the program's own code: no index, sum or conversion in it can crash the command, whatever is in the files.
+
 Only tested:
 - Parsing the three files, refusing the wrong ones, and finding today's date.
 - That the saved memory reads back the same, also from its first layout, and survives a crash, a power loss, a failing disk and two runs at once.
@@ -98,4 +100,4 @@ Only tested:
 
 Whole briefings are also compared with a plain model, on generated sites and weeks. Those have clusters, repeated runs, late, missing and corrected rows, growing files, changes by hand, freezes and incidents.
 
-Checked on every run: that names are printable, no wait is negative, no freeze ends before it begins, and the days in the saved memory are in order.
+Checked on every run: that the names in site.json and incidents.csv and the versions of followed packages are printable, no wait is negative, no freeze ends before it begins, the days in the saved memory are in order, and a listed server is in a group and has reported the package that it's sent.

@@ -2,7 +2,7 @@
 import json { Json }
 import time { Date }
 import unicode
-import ./memory { Memory }
+import ./memory { Memory, Withdrawal }
 import ./plan { Action, Decision, Job, Reason }
 import ./rules
 import ./site { Patch, Site }
@@ -93,7 +93,8 @@ pub fn Briefing.new(site: Site, memory: Memory, decisions: [Decision], today: Da
   }
 
   work.sort_by(each => each.server)
-  patches = patches_to_show(site, decisions).map(patch => standing(site, memory, patch, work))
+  patches = site.patches.map(patch => standing(site, memory, patch, work))
+    + former_patches(site, memory, decisions)
   Briefing { night: today, work, patches, holds }
 }
 
@@ -112,18 +113,30 @@ fn work_item(site: Site, memory: Memory, job: Job) -> Work {
   }
 }
 
-// A withdrawn version is shown for as long as a server has it, even after the patch was revised.
-fn patches_to_show(site: Site, decisions: [Decision]) -> List<Patch> {
-  var patches = copy site.patches
-  for decision in decisions {
-    Job { action, package, version, .. } = decision.job
-    if action is :roll_back
-        and not patches.any(each => each.package == package and each.version == version) {
-      patches.push(Patch { package, version })
-    }
-  }
+// A withdrawn version is shown for as long as it has a rollback, even after the patch was revised.
+fn former_patches(site: Site, memory: Memory, decisions: [Decision]) -> List<Standing> {
+  recalled = Set.of(
+    decisions
+      .filter(each => each.job.action is :roll_back)
+      .map(each => (each.job.package, each.job.version))
+  )
+  memory.withdrawn_versions()
+    .filter(each => recalled.has((each.package, each.version)))
+    .filter(
+      each => not site.patches.any(
+        patch => patch.package == each.package and patch.version == each.version
+      )
+    )
+    .map(each => withdrawn(each))
+}
 
-  patches
+fn withdrawn(cause: Withdrawal) -> Standing {
+  Standing {
+    package: cause.package,
+    version: cause.version,
+    status: :withdrawn,
+    incident: cause.incident,
+  }
 }
 
 fn standing(site: Site, memory: Memory, patch: Patch, work: [Work]) -> Standing {
@@ -132,11 +145,8 @@ fn standing(site: Site, memory: Memory, patch: Patch, work: [Work]) -> Standing 
     every group in site.groups { rules.has_finished(memory, group, patch) }
   }
 
+  if memory.withdrawal(patch.package, patch.version) is some(cause) { return withdrawn(cause) }
   complete = Standing { package: patch.package, version: patch.version, status: :complete }
-  if memory.withdrawal(patch.package, patch.version) is some(cause) {
-    return Standing { ..complete, status: :withdrawn, incident: cause.incident }
-  }
-
   wave = waves.current_wave(site, memory, patch) else return complete
   is_listed = work.any(each => each.action is :install and each.package == patch.package)
   Standing {
