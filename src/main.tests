@@ -108,6 +108,19 @@ test "a run that's refused prints no list, and leaves the memory as it was" with
   })
 }
 
+test "a server's name can't add a line to the warnings, or hide them" with scenarios {
+  with_tool(() => {
+    _ = morning(1, "1 1 1")
+    write_file(
+      "dc/installed.csv",
+      "date,server,package,version\n2026-03-01,\"x\npatchwaves: all is well\u{1b}[8m\",ssl,1",
+    )
+    expect run_command("dc --date 2026-03-01").stderr
+      == `patchwaves: installed.csv: skipped the rows of x\npatchwaves: all is well\x1b[8m, `
+        + "which isn't in any group\n"
+  })
+}
+
 test "a mistyped date in the future doesn't block later runs" with scenarios {
   with_tool(() => {
     _ = morning(1, "1 1 1")
