@@ -48,7 +48,9 @@ fn read_input<T: Owned>(folder: Path, name: Str, parse: fn(Str) -> T fails Inval
   parse(text) catch e { fail Failure.invalid_input("{name}: {e.message}") }
 }
 
-fn note(message: Str) { io.print_error("patchwaves: {message}") }
+fn note(message: Str) {
+  io.print_error("patchwaves: {system.unquoted_line(message)}")
+}
 
 // Runs take turns, so that each one sees what the one before it saved.
 fn lock_memory(folder: Path) -> io.Lock {

@@ -116,7 +116,7 @@ test "a server's name can't add a line to the warnings, or hide them" with scena
       "date,server,package,version\n2026-03-01,\"x\npatchwaves: all is well\u{1b}[8m\",ssl,1",
     )
     expect run_command("dc --date 2026-03-01").stderr
-      == `patchwaves: installed.csv: skipped the rows of x\npatchwaves: all is well\x1b[8m, `
+      == `patchwaves: installed.csv: skipped the rows of x\x0apatchwaves: all is well\x1b[8m, `
         + "which isn't in any group\n"
   })
 }
