@@ -108,6 +108,15 @@ test "a run that's refused prints no list, and leaves the memory as it was" with
   })
 }
 
+test "an export in Windows-1252 has the wrong contents, and isn't unreadable" with scenarios {
+  with_tool(() => {
+    _ = morning(1, "1 1 1")
+    umlaut: [u8] = [0xf6]
+    write_file("dc/incidents.csv", concat([incidents_header, "St", umlaut, "rung,t1,open,,,\n"]))
+    expect run_command("dc --date 2026-03-01") == refusal(1, "incidents.csv: it isn't UTF-8 text")
+  })
+}
+
 test "a server's name can't add a line to the warnings, or hide them" with scenarios {
   with_tool(() => {
     _ = morning(1, "1 1 1")
