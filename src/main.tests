@@ -117,6 +117,28 @@ test "an export in Windows-1252 has the wrong contents, and isn't unreadable" wi
   })
 }
 
+table Input | file: Str {
+  site      | "site.json"
+  installed | "installed.csv"
+  incidents | "incidents.csv"
+  memory    | "memory/memory.json"
+}
+
+test "a file of any bytes is accepted, or refused with 1 and by its name" (
+  input: Input,
+  contents: List<u8>,
+) with scenarios {
+  with_tool(() => {
+    _ = morning(1, "1 1 1")
+    write_file("dc/{input.file}", contents)
+    result = run_command("dc --date 2026-03-01")
+    if result.exit_code != 0 {
+      expect result.exit_code == 1 and result.stdout == ""
+      expect result.stderr.starts_with("patchwaves: {input.file}")
+    }
+  })
+}
+
 test "a server's name can't add a line to the warnings, or hide them" with scenarios {
   with_tool(() => {
     _ = morning(1, "1 1 1")
