@@ -44,7 +44,8 @@ fn local_date() -> Date {
 }
 
 fn read_input<T: Owned>(folder: Path, name: Str, parse: fn(Str) -> T fails Invalid) -> T {
-  text = io.read_text("{folder}/{name}") catch e { fail Failure.read_failed("{e.unquoted()}") }
+  contents = io.read("{folder}/{name}") catch e { fail Failure.read_failed("{e.unquoted()}") }
+  text = contents.utf8() else fail Failure.invalid_input("{name}: it isn't UTF-8 text")
   parse(text) catch e { fail Failure.invalid_input("{name}: {e.message}") }
 }
 
