@@ -78,6 +78,7 @@ Proved of the night's decisions, for any site and any memory:
 Proved of the memory:
 - A day is credited only to the server, package and version of a row with that date, and never from a future row.
 - Each row for a known server and a package that's followed takes effect, however late it is, unless it's dated in the future: the server counts as having had that version, and no other version's wait reaches back to that day. Every patch and every withdrawn package is followed.
+- The last day on which a server had a version, which a rollback goes by, is that of its newest such row. Which of two versions was last on the same day is only tested.
 - A server counts as last heard on the newest day that it has had a row for, in whatever order they come, and leaving out future ones.
 - Each row of incidents.csv is remembered as its status says. No other incident changes, and nothing else is withdrawn.
 - A withdrawal, a night's list and a version that a server had or was sent are never forgotten.

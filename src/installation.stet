@@ -68,6 +68,13 @@ pub fn Installation.observe(edit self, version: Str, date: Date) {
     @was_exposed_to(other) == (other == version or (old self).was_exposed_to(other))
   }
 
+  // Each version keeps the date of its own last report, which is what a rollback goes by.
+  claim every other: Text, day: Int {
+    memory_rules.had_since(self, other, day)
+      == (memory_rules.had_since(old self, other, day)
+        or (other == version and day <= date.day_number()))
+  }
+
   last_report = @current.last_report()
   if version == @current.version {
     @current.add_report(date)

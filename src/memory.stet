@@ -79,6 +79,12 @@ pub fn Memory.observe(edit self, server: Str, package: Str, version: Str, date: 
     }
   }
 
+  claim every other: Report {
+    memory_rules.has_seen(self, other)
+      == (memory_rules.has_seen(old self, other)
+        or memory_rules.implies(Report { date, server, package, version }, other))
+  }
+
   // The report is heeded, and outranks only a report of another version for the same day.
   claim memory_rules.heeds(self, Report { date, server, package, version })
   claim every other: Report {

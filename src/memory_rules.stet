@@ -1,6 +1,7 @@
 // Terms for the claims on what gets into the memory, and on what has to stay there. Nothing here
 // runs, and days are counted by their numbers.
 import time { Date }
+import ./installation { Installation }
 import ./memory { Memory, Trouble }
 import ./reports { Report, Scope }
 import ./rules
@@ -45,6 +46,24 @@ pub spec fn agrees(stint: Stint, version: Str, day: Int) -> Bool {
     or (stint.version == version and stint.last_report().day_number() >= day)
 }
 
+// The last report of the version is from this day or a later one.
+pub spec fn had_since(found: Installation, version: Str, day: Int) -> Bool {
+  (found.current.version == version and found.current.last_report().day_number() >= day)
+    or (found.earlier.get(version) is some(last) and last.day_number() >= day)
+}
+
+// The server has reported that version on the report's date, or later.
+pub spec fn has_seen(memory: Memory, report: Report) -> Bool {
+  rules.known(memory, report.server, report.package) is some(found)
+    and had_since(found, report.version, report.date.day_number())
+}
+
+// It's a report of the same server, package and version, and isn't older.
+pub spec fn implies(newer: Report, report: Report) -> Bool {
+  newer == Report { ..report, date: newer.date }
+    and newer.date.day_number() >= report.date.day_number()
+}
+
 pub spec fn trouble(memory: Memory, server: Str, incident: Str) -> Trouble? {
   troubles = memory.incidents.get(server) else return none
   troubles.get(incident)
@@ -72,5 +91,9 @@ pub spec fn have_same_facts(one: Memory, other: Memory) -> Bool {
     })
     and every server: Text, package: Text {
       rules.known(one, server, package)?.current == rules.known(other, server, package)?.current
+        and identical(
+          rules.known(one, server, package)?.earlier,
+          rules.known(other, server, package)?.earlier,
+        )
     }
 }

@@ -109,7 +109,7 @@ fn add_version(edit versions: Map<(Date, Text, Text), Name>, row: Report, line: 
 }
 
 // A day is credited only to the server, package and version of a row with that date, and no row is
-// passed over, in whatever order they come.
+// passed over, in whatever order they come. Each version's last date is that of its newest row.
 pub spec fn Reports.account_for(self, earlier: Memory, later: Memory) -> Bool {
   (every report: Report {
     if memory_rules.credits(later, report) and not memory_rules.credits(earlier, report) {
@@ -119,12 +119,21 @@ pub spec fn Reports.account_for(self, earlier: Memory, later: Memory) -> Bool {
     and (every row in @rows {
       if @scope.follows(row) { memory_rules.heeds(later, row) }
     })
+    and (every report: Report {
+      memory_rules.has_seen(later, report)
+        == (memory_rules.has_seen(earlier, report)
+          or any row in @rows { @scope.follows(row) and memory_rules.implies(row, report) })
+    })
     and every server: Text, day: Int {
       memory_rules.was_heard(later, server, day)
         == (memory_rules.was_heard(earlier, server, day) or any row in @rows {
           @scope.admits(row) and row.server == server and row.date.day_number() >= day
         })
     }
+}
+
+spec fn Reports.report_at(self, key: (Date, Text, Text)) -> Report {
+  Report { date: key.0, server: key.1, package: key.2, version: @versions[key] }
 }
 
 // Adds the reports to the memory, oldest first.
@@ -161,14 +170,13 @@ pub fn Reports.take_in(self, edit memory: Memory) {
       }
     }
 
-    invariant every done in keys[..at] {
-      memory_rules.heeds(memory, Report {
-        date: done.0,
-        server: done.1,
-        package: done.2,
-        version: @versions[done],
-      })
+    invariant every report: Report {
+      memory_rules.has_seen(memory, report)
+        == (memory_rules.has_seen(old memory, report)
+          or any done in keys[..at] { memory_rules.implies(@report_at(done), report) })
     }
+
+    invariant every done in keys[..at] { memory_rules.heeds(memory, @report_at(done)) }
 
     invariant every other: Text, day: Int {
       memory_rules.was_heard(memory, other, day) == memory_rules.was_heard(heard, other, day)
