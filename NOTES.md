@@ -5,7 +5,13 @@ SPEC.md leaves these open. Each has the answer that the program gives today.
 
 - **May a withdrawn patch be rolled back during a freeze?** Only if that freeze says `allows_rollbacks`. Otherwise the rollback is listed as held, for a person to decide.
 - **Does every incident withdraw a patch?** No, only one that a person has put down to the patch. An open incident holds the patch, and a resolved one starts the server's waiting period again.
-- **Does a server that falls silent after its waiting period hold the patch?** No. The days that it reported stay counted. If it's down, that takes an incident report.
+- **Does a server that falls silent after its waiting period hold the patch?** No. The days that it reported stay counted. If it's down, that takes an incident report. So a test server that was last heard weeks ago still vouches for the patch. The alternative is to ask for a report from today.
+- **May a silent server be rolled back while its partner has an incident?** No, since it may be the only one running. If it's down too, an incident report frees its rollback.
+- **Does a second report for the same day mean that the first was wrong?** No, the server counts as having had both versions. So a rollback may go to a version that was mistyped, or cut short by a broken export, even after the row was corrected. The alternative is to forget the first, which loses the right target if the server really was changed that day.
+- **What ends a rollback if the package was uninstalled?** Only a row with another version, such as `removed`. Until then the job is listed every night, and keeps the server's partners waiting. The alternative is to take a report that lacks the package as its removal, which a partial export would trigger too.
+- **Is the date in `closed` believed, even if the incident was still open on later mornings?** Yes. So a date that's mistyped as too early ends the wait at once. The alternative is to count from the last morning on which it was seen open.
+- **Does a day count if its report arrives after a newer one?** No, so a backlog that's sent late delays the patch. The alternative is to fill the day in.
+- **Should a run go on if memory.json is missing?** It does, with a warning, as on the first morning. If the file was lost and incidents.csv holds only what's new, a withdrawn patch is listed again. The alternative is to require an option for the first run.
 
 ## Rules that must always hold
 1. A patch never reaches a group before every server that takes it in the earlier groups has run it cleanly for its group's waiting period.
@@ -35,5 +41,6 @@ SPEC.md leaves these open. Each has the answer that the program gives today.
 - In installed.csv, rows for unknown servers or future dates are skipped with a warning. Two versions of a package on one server and day are refused.
 - Only packages that have been a patch, or were blamed for an incident, are remembered.
 - A report that arrives after a newer one adds no day. If it shows another version during the wait, the wait starts again from the newest report. Either way, the server counts as having had that version on that date.
+- The three files may not be links that lead out of the folder. The folder itself and memory/ may be links.
 - A run for a date before the memory's newest report is refused.
 - Names are compared exactly, including their case. Versions are ordered by Debian's rules, only to prevent a downgrade.

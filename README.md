@@ -31,7 +31,7 @@ The command is `patchwaves [--date DATE] [--dry-run] [--json] FOLDER`. Without `
 It exits with 0 once it has printed a briefing, even one with holds. It exits with 1 if a file's contents are wrong, 2 if a file can't be read or an option is wrong, and 3 if the memory or the output can't be written. Warnings go to standard error.
 
 ## The folder
-[example/](example) has the three files that you supply, all in UTF-8. The CSV files may use commas or semicolons, and may have more columns. They may hold just what's new, or keep growing.
+[example/](example) has the three files that you supply, all in UTF-8. The CSV files may use commas or semicolons, and may have more columns. They may hold just what's new, or keep growing. Each run reads them whole, so cut a large one back now and then: four weeks of 5,000 servers and 40 packages take about 6 seconds and 1.5 GB.
 
 **site.json** has your decisions:
 
@@ -88,7 +88,7 @@ Proved of a run:
 - The work and the holds that it prints are exactly those decisions, for that night. With `--json`, that's proved of the printed text too.
 - It prints only after it has saved a memory that has each listed server and each version sent. A dry run saves nothing.
 
-Proved of the program's own code: no index, sum or conversion in it can crash the command, whatever is in the files.
+Proved of the program's own code: no index, sum or conversion in it can crash the command, whatever is in the files. It does stop if one of the checks in the last paragraph fails.
 
 Only tested:
 - Parsing the three files, refusing the wrong ones, and finding today's date.
@@ -97,7 +97,7 @@ Only tested:
 - Which partner goes first, which of several true reasons is given, and that a rollout comes to an end.
 - Which of two versions is newer. The proofs about downgrades take that as given.
 - The wording of the reasons, the section on patches, and the layout of the text.
-- Speed: a morning with 5,000 servers and 40 patches takes about a second.
+- Speed: a morning with 5,000 servers and 40 patches takes about a second. Past incidents, versions and freezes don't multiply that time.
 
 Whole briefings are also compared with a plain model, on generated sites and weeks. Those have clusters, repeated runs, late, missing and corrected rows, growing files, changes by hand, freezes and incidents.
 
