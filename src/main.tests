@@ -172,6 +172,19 @@ test "a damaged memory is reported, and not replaced" with scenarios {
   })
 }
 
+test "a lost memory doesn't bring a withdrawn patch back" with scenarios {
+  with_tool(() => {
+    write_file("dc/incidents.csv", "{incidents_header}A,t1,caused_by_patch,,ssl,2")
+    expect morning(4, "1 1 1") == ""
+    remove_file(memory_file)
+    write_file("dc/incidents.csv", incidents_header)
+    write_reports(5, "1 1 1")
+    result = run_command("dc --date 2026-03-05")
+    expect result.exit_code == 2 and result.stdout == "" and read_file(memory_file) is none
+    expect result.stderr.contains("backup") and result.stderr.contains("--first-run")
+  })
+}
+
 test "a withdrawn version in the memory needn't be one that site.json could name" with scenarios {
   with_tool(() => {
     write_file("dc/incidents.csv", "{incidents_header}A,t1,caused_by_patch,,ssl,2")
