@@ -22,9 +22,10 @@ import ./site { Invalid, Site }
 // and prints tonight's work list with a reason for every hold.
 data Options {
   folder: cli.File,
-  date: Date?,    // the day to plan for, in place of today
-  dry_run: Bool,  // show the plan, but remember nothing
-  json: Bool,     // print JSON, for the program that does the installing
+  date: Date?,      // the day to plan for, in place of today
+  dry_run: Bool,    // show the plan, but remember nothing
+  first_run: Bool,  // start a memory, on the very first morning only
+  json: Bool,       // print JSON, for the program that does the installing
 }
 
 Options is cli.Cli { folder as "FOLDER", date as "--date DATE" }
@@ -63,9 +64,16 @@ fn lock_memory(folder: Path) -> io.Lock {
   }
 }
 
-fn load_memory(folder: Path) -> Memory {
-  saved = io.read("{folder}/memory/memory.json") catch e {
+// Returns none only if the file is missing.
+fn read_memory(folder: Path) -> List<u8>? {
+  io.read("{folder}/memory/memory.json") catch e {
     if e.reason is not :missing { fail Failure.read_failed("{e.unquoted()}") }
+    return none
+  }
+}
+
+fn load_memory(folder: Path) -> Memory {
+  saved = read_memory(folder) else {
     note("there's no memory yet, so this run starts from the reports alone")
     return Memory()
   }
@@ -142,6 +150,15 @@ fn run(options: Options) {
 
   claim before save_memory(_, saved) {
     last plan.decide(_, _, night) returned decisions and rules.records(saved, decisions, night)
+  }
+
+  // Only a first run starts a memory from nothing, and it does so only where none was found.
+  claim before save_memory(_, _) {
+    if options.first_run {
+      last read_memory returned none
+    } else {
+      last read_memory returned some(_)
+    }
   }
 
   // What earlier runs have saved counts in the decisions, and is passed on to later runs.
