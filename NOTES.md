@@ -11,7 +11,6 @@ SPEC.md leaves these open. Each has the answer that the program gives today.
 - **What ends a rollback if the package was uninstalled?** Only a row with another version, such as `removed`. Until then the job is listed every night, and keeps the server's partners waiting. The alternative is to take a report that lacks the package as its removal, which a partial export would trigger too.
 - **Is the date in `closed` believed, even if the incident was still open on later mornings?** Yes. So a date that's mistyped as too early ends the wait at once. The alternative is to count from the last morning on which it was seen open.
 - **Does a day count if its report arrives after a newer one?** No, so a backlog that's sent late delays the patch. The alternative is to fill the day in.
-- **Should a run go on if memory.json is missing?** It does, with a warning, as on the first morning. If the file was lost and incidents.csv holds only what's new, a withdrawn patch is listed again. The alternative is to require an option for the first run.
 
 ## Rules that must always hold
 1. A patch never reaches a group before every server that takes it in the earlier groups has run it cleanly for its group's waiting period.
@@ -21,6 +20,7 @@ SPEC.md leaves these open. Each has the answer that the program gives today.
 5. Nothing is installed during a freeze.
 6. A withdrawn patch is never installed again.
 7. Every server that still needs a patch is either on the work list or held with a reason.
+8. No memory is saved from nothing without `--first-run`.
 
 ## Other rules
 - A night has the date on which it begins. To protect the small hours of Monday, begin the freeze on Sunday.

@@ -26,9 +26,11 @@ Holds
   install postgresql 15.8 on register: frozen for election week, through the night of 2026-09-13
 ```
 
-The command is `patchwaves [--date DATE] [--dry-run] [--json] FOLDER`. Without `--date`, it plans for today in the machine's time zone. `--dry-run` remembers nothing, so don't work from its list. `--json` prints the same briefing as one object, with `night`, `work`, `patches` and `holds`.
+The command is `patchwaves [--date DATE] [--dry-run] [--first-run] [--json] FOLDER`. Without `--date`, it plans for today in the machine's time zone. `--dry-run` remembers nothing, so don't work from its list. `--json` prints the same briefing as one object, with `night`, `work`, `patches` and `holds`.
 
-It exits with 0 once it has printed a briefing, even one with holds. It exits with 1 if a file's contents are wrong, 2 if a file can't be read or an option is wrong, and 3 if the memory or the output can't be written. Warnings go to standard error.
+Use `--first-run` on the very first morning, to start the memory. Without it, a run that finds no memory/memory.json is refused, unless it's a dry run: restore the backup. With it, any run that does find that file is refused, so it can't be left in the daily job. A first run that's refused for its input can be repeated.
+
+It exits with 0 once it has printed a briefing, even one with holds. It exits with 1 if a file's contents are wrong, 2 if a file can't be read, the memory is missing or an option is wrong, and 3 if the memory or the output can't be written. Warnings go to standard error.
 
 ## The folder
 [example/](example) has the three files that you supply, all in UTF-8. The CSV files may use commas or semicolons, and may have more columns. They may hold just what's new, or keep growing. Each run reads them whole, so cut a large one back now and then: four weeks of 5,000 servers and 40 packages take about 6 seconds and 1.5 GB.
@@ -87,11 +89,12 @@ Proved of a run:
 - It decides once, by the site and by the saved memory with the two files taken in.
 - The work and the holds that it prints are exactly those decisions, for that night. With `--json`, that's proved of the printed text too.
 - It prints only after it has saved a memory that has each listed server and each version sent. A dry run saves nothing.
+- Without `--first-run`, it saves a memory only if it has read one. With it, it saves one only if it found none.
 
 Proved of the program's own code: no index, sum or conversion in it can crash the command, whatever is in the files. It does stop if one of the checks in the last paragraph fails.
 
 Only tested:
-- Parsing the three files, refusing the wrong ones, and finding today's date.
+- Parsing the three files, refusing the wrong ones, the exit codes, and finding today's date.
 - That the saved memory reads back the same, also from its first layout, and survives a crash, a power loss, a failing disk and two runs at once.
 - That no day is lost which should count, and that a server which was sent a version may have it until it next reports. The proofs rule out counting too many days, but not too few.
 - Which partner goes first, which of several true reasons is given, and that a rollout comes to an end.

@@ -1,4 +1,4 @@
-// patchwaves [--date DATE] [--dry-run] [--json] FOLDER
+// patchwaves [--date DATE] [--dry-run] [--first-run] [--json] FOLDER
 //
 // The only module that reads files and prints. The rest of the program works on plain values.
 must only panic explicitly
@@ -31,13 +31,17 @@ data Options {
 Options is cli.Cli { folder as "FOLDER", date as "--date DATE" }
 
 // The ways that a run can fail. Each one holds the message for the user.
-type Failure = invalid_input(Text) | read_failed(Text) | write_failed(Text)
+type Failure = invalid_input(Text) | read_failed(Text) | wrong_option(Text) | write_failed(Text)
 
 table exit_code(failure: Failure) -> u8 {
   :invalid_input(_) => 1
   :read_failed(_)   => 2
+  :wrong_option(_)  => 2
   :write_failed(_)  => 3
 }
+
+const no_memory = "there's no memory/memory.json: restore the backup, "
+  + "or use --first-run if this really is the first morning"
 
 fn local_date() -> Date {
   local = zone.local(system.time_zone()) catch e { fail Failure.read_failed("{e}") }
@@ -55,11 +59,12 @@ fn note(message: Str) {
 }
 
 // Runs take turns, so that each one sees what the one before it saved.
-fn lock_memory(folder: Path) -> io.Lock {
+fn lock_memory(folder: Path, is_first_run: Bool) -> io.Lock {
   {
-    io.make_folders("{folder}/memory")
+    if is_first_run { io.make_folders("{folder}/memory") }
     io.lock("{folder}/memory/")
   } catch e {
+    if e.reason is :missing and not is_first_run { fail Failure.read_failed(no_memory) }
     fail Failure.write_failed("can't lock the memory: {e.unquoted()}")
   }
 }
@@ -72,10 +77,15 @@ fn read_memory(folder: Path) -> List<u8>? {
   }
 }
 
-fn load_memory(folder: Path) -> Memory {
+fn load_memory(folder: Path, options: Options) -> Memory {
   saved = read_memory(folder) else {
+    if not options.first_run and not options.dry_run { fail Failure.read_failed(no_memory) }
     note("there's no memory yet, so this run starts from the reports alone")
     return Memory()
+  }
+
+  if options.first_run {
+    fail Failure.wrong_option("memory/memory.json exists already, so leave out --first-run")
   }
 
   json.decode_saved<Memory>(saved) catch e {
@@ -197,9 +207,9 @@ fn run(options: Options) {
 
   folder = options.folder.path()
   setup = read_input(folder, "site.json", text => site.parse(text))
-  _lock = if options.dry_run { none } else { some(lock_memory(folder)) }
+  _lock = if options.dry_run { none } else { some(lock_memory(folder, options.first_run)) }
   today = options.date else local_date()
-  var memory = load_memory(folder)
+  var memory = load_memory(folder, options)
   if memory.latest_report() is some(latest) and latest > today {
     fail Failure.invalid_input("can't plan for {today}: the memory has reports from {latest}")
   }
@@ -221,7 +231,7 @@ fn main() -> u8 {
   options = cli.read<Options>("patchwaves") catch e { return cli.report(e) }
   run(options) catch failure {
     message = match failure {
-      :invalid_input(text) | :read_failed(text) | :write_failed(text) => text
+      :invalid_input(text) | :read_failed(text) | :wrong_option(text) | :write_failed(text) => text
     }
 
     return io.report(exit_code(failure), "patchwaves: {system.unquoted_line(message)}")

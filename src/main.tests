@@ -42,10 +42,15 @@ fn write_reports(day: Int, versions: Str) {
   write_file("dc/installed.csv", text)
 }
 
+// Returns the command line for a date, with --first-run if there's no memory yet.
+fn command_for(date: Str) -> Text {
+  if read_file(memory_file) is none { "dc --date {date} --first-run" } else { "dc --date {date}" }
+}
+
 // Runs the command on that day's reports, and returns the servers on its work list.
 fn morning(day: Int, versions: Str) -> Text {
   write_reports(day, versions)
-  result = run_command("dc --date 2026-03-{day.zero_pad(2)}")
+  result = run_command(command_for("2026-03-{day.zero_pad(2)}"))
   expect result.exit_code == 0
   work = result.stdout.lines().filter(line => line.contains(" -> "))
   work.map(line => line.words().list()[0]).join(" ")
@@ -71,7 +76,8 @@ test "today is the local date" with scenarios {
   with_tool(() => {
     write_reports(1, "1 1 1")
     move_clock((time.parse("2040-03-01T23:30:00Z") else panic("that's a time")) - Clock.now())
-    expect run_command("dc").stdout.starts_with("Work list for the night of 2040-03-02\n")
+    expect run_command("dc --first-run").stdout
+      .starts_with("Work list for the night of 2040-03-02\n")
   })
 }
 
@@ -80,7 +86,7 @@ test "a dry run prints the same plan, and saves nothing" with scenarios {
     write_reports(1, "1 1 1")
     dry = run_command("dc --date 2026-03-01 --dry-run")
     expect dry.stderr.contains("dry run") and read_file(memory_file) is none
-    expect run_command("dc --date 2026-03-01") == CommandResult {
+    expect run_command("dc --date 2026-03-01 --first-run") == CommandResult {
       stdout: dry.stdout,
       stderr: "patchwaves: there's no memory yet, so this run starts from the reports alone\n",
     }
@@ -185,6 +191,38 @@ test "a lost memory doesn't bring a withdrawn patch back" with scenarios {
   })
 }
 
+test "without a memory, only a first run or a dry run gets a briefing" with scenarios {
+  with_tool(() => {
+    write_reports(5, "1 1 1")
+    expect run_command("dc --date 2026-03-05") == refusal(2, no_memory)
+    dry = run_command("dc --date 2026-03-05 --dry-run{each("", " --first-run")}")
+    expect dry.exit_code == 0 and dry.stderr.contains("no memory") and dry.stdout.contains("1 -> 2")
+    expect read_file(memory_file) is none
+  })
+}
+
+test "--first-run is refused if there's a memory, even a damaged one" with scenarios {
+  with_tool(() => {
+    _ = morning(1, "1 1 1")
+    if each(false, true) { write_file(memory_file, "") }
+    saved = read_file(memory_file)
+    write_reports(2, "2 1 1")
+    expect run_command("dc --date 2026-03-02 --first-run{each("", " --dry-run")}")
+      == refusal(2, "memory/memory.json exists already, so leave out --first-run")
+    expect read_file(memory_file) == saved
+  })
+}
+
+test "a first run that's refused for its input can be repeated" with scenarios {
+  with_tool(() => {
+    write_file("dc/installed.csv", "")
+    expect run_command("dc --date 2026-03-01 --first-run").exit_code == 1
+    write_reports(1, "1 1 1")
+    expect run_command("dc --date 2026-03-01") == refusal(2, no_memory)
+    expect run_command("dc --date 2026-03-01 --first-run").exit_code == 0
+  })
+}
+
 test "a withdrawn version in the memory needn't be one that site.json could name" with scenarios {
   with_tool(() => {
     write_file("dc/incidents.csv", "{incidents_header}A,t1,caused_by_patch,,ssl,2")
@@ -242,6 +280,19 @@ test "two runs at once act as if one ran after the other" (first: Concurrent, se
       "date,server,package,version\n2026-03-02,t1,ssl,1\n2026-03-03,t1,ssl,2",
     )
     check_concurrent(first.arguments, second.arguments)
+  })
+}
+
+test "a first run and another at once act as if one ran after the other" with scenarios {
+  with_tool(() => {
+    write_reports(1, "1 1 1")
+    first_run = "dc --date 2026-03-01 --first-run"
+    other = "dc --date 2026-03-02{each("", " --first-run")}"
+    if each(true, false) {
+      check_concurrent(first_run, other)
+    } else {
+      check_concurrent(other, first_run)
+    }
   })
 }
 
@@ -348,7 +399,7 @@ test "a package that was never a patch is remembered once it's blamed, and not b
 test "--json prints the same briefing for a program" with scenarios {
   with_tool(() => {
     write_reports(1, "1 2 1")
-    expect run_command("dc --date 2026-03-01 --json").stdout
+    expect run_command("dc --date 2026-03-01 --json --first-run").stdout
       == `{"night":"2026-03-01",`
         + `"work":[{"server":"t1","group":"test","action":"install","package":"ssl","from":"1","to":"2"}],`
         + `"patches":[{"package":"ssl","version":"2","status":"advances","group":"test",`
@@ -364,7 +415,7 @@ fn live_through(edit world: World, run: Run) {
   write_file("dc/site.json", world.site_json())
   write_file("dc/installed.csv", world.installed_csv())
   write_file("dc/incidents.csv", world.incidents_csv())
-  result = run_command("dc --json --date {world.today()}")
+  result = run_command("{command_for(world.today())} --json")
   expect result.exit_code == 0
   model.follow(edit world, result.stdout)
 }

@@ -10,7 +10,14 @@ cp "$here/../example/site.json" "$here/../example/installed.csv" "$here/../examp
 diff "$here/example.out" out
 test ! -e center/memory
 
-"$PROGRAM" center --date 2026-09-07 > out
+# A run that finds no memory leaves no folder in the way of the backup.
+code=0
+"$PROGRAM" center --date 2026-09-07 > out || code=$?
+test "$code" = 2
+test ! -s out
+test ! -e center/memory
+
+"$PROGRAM" center --date 2026-09-07 --first-run > out
 diff "$here/example.out" out
 
 # With the reports gone, the memory alone gives the same briefing.

@@ -29,7 +29,8 @@ def morning(cluster_size, reports=(), incidents=(), freezes=()):
         file.writelines(incidents)
 
     before = resource.getrusage(resource.RUSAGE_CHILDREN).ru_utime
-    output = subprocess.check_output([os.environ["PROGRAM"], folder, "--date", "2026-03-01"])
+    command = [os.environ["PROGRAM"], folder, "--first-run", "--date", "2026-03-01"]
+    output = subprocess.check_output(command)
     return output, resource.getrusage(resource.RUSAGE_CHILDREN).ru_utime - before
 
 

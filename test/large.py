@@ -31,7 +31,8 @@ for day, expected in enumerate([50, 50, 0, 450, 450, 0, 2000, 2000, 0, 0], start
         file.writelines(f"{date},{s},{p},{version}\n" for (s, p), version in versions.items())
 
     start = time.monotonic()
-    output = subprocess.check_output([os.environ["PROGRAM"], "center", "--json", "--date", date])
+    command = [os.environ["PROGRAM"], "center", "--json", "--date", date]
+    output = subprocess.check_output(command + (["--first-run"] if day == 1 else []))
     print(f"{date}: {time.monotonic() - start:.1f} s")
 
     briefing = json.loads(output)
