@@ -323,6 +323,21 @@ test "an incident holds the patch, and then the wait starts again" with scenario
   })
 }
 
+test "a closing date that's mistyped as too early doesn't end the wait" with scenarios {
+  with_tool(() => {
+    _ = morning(3, "2 1 1")
+    _ = morning(4, "2 1 1")
+    write_file("dc/incidents.csv", "{incidents_header}A,t1,open,,,")
+    expect morning(5, "2 1 1") == ""
+    write_file("dc/incidents.csv", "{incidents_header}A,t1,resolved,2025-03-06,,")
+    expect morning(6, "2 1 1") == ""
+    if each(false, true) { write_file("dc/incidents.csv", incidents_header) }
+    expect run_command("dc --date 2026-03-06").stdout
+      .contains("1 of 2 clean days since incident A: t1\n")
+    expect morning(7, "2 1 1") == "r1 r2"
+  })
+}
+
 test "a missing file of incidents doesn't mean that there were none" with scenarios {
   with_tool(() => {
     _ = morning(1, "1 1 1")
