@@ -1,7 +1,8 @@
-import ./fixtures { march, report, town }
+import ./fixtures { march, report, ssl, town }
+import ./waves
 
-fn read_rows(edit memory: Memory, rows: Str) {
-  parse("id,server,status,closed,package,version\n{rows}").take_in(town(), march(9), edit memory)
+fn read_rows(edit memory: Memory, rows: Str, day: Int = 9) {
+  parse("id,server,status,closed,package,version\n{rows}").take_in(town(), march(day), edit memory)
 }
 
 fn problem_with(rows: Str) -> Text {
@@ -59,4 +60,39 @@ test "only a known version can be blamed" {
   report(edit memory, each("t1", "i1"), "1", [1])
   read_rows(edit memory, "A,t1,caused_by_patch,,ssl,1")
   expect memory.withdrawal("ssl", "1") is not none
+}
+
+type Day = Int where 1 <= it <= 9
+
+// What one run's file says of an incident.
+type Entry = dropped | open | resolved(closed: Day) | unrelated | caused_by_patch
+
+// The runs' dates come in any order, as they may while no newer report has arrived.
+test "a day is clean just if it's after the closing date and every morning that had the incident open" (
+  runs: List<(Day, Entry)>,
+) {
+  var memory = Memory(), is_open = false, closed: List<Int> = [], mornings: List<Int> = []
+  report(edit memory, "t1", "2", List.filled_by(12, at => at + 1))
+  for (day, entry) in runs {
+    match entry {
+      :dropped => read_rows(edit memory, "", day)
+      :open => {
+        read_rows(edit memory, "A,t1,open,,,", day)
+        is_open = true
+      }
+      :resolved(date) => {
+        read_rows(edit memory, "A,t1,resolved,{march(min(date, day))},,", day)
+        (is_open, closed) = (false, [min(date, day)])
+      }
+      :unrelated | :caused_by_patch => {
+        status = if entry is :unrelated { "unrelated" } else { "caused_by_patch" }
+        read_rows(edit memory, "A,t1,{status},,ssl,2", day)
+        (is_open, closed, mornings) = (false, [], [])
+      }
+    }
+
+    if is_open { mornings.push(day) }
+    start = (closed + mornings).max() else 1
+    expect waves.clean_days(memory, "t1", ssl("2")) == if is_open { 0 } else { 12 - start }
+  }
 }

@@ -61,8 +61,10 @@ fn progress(world: World, server: Server, package: Package) -> Straggler {
 
   var start = reports[0].day, incident: Text? = none
   for each in world.incidents {
-    if each.server == server and each.closed is some(day) and day > start {
-      (start, incident) = (day, each.id)
+    if each.server != server { continue }
+    mornings = world.open_mornings.filter(open => open.1 == each.id).map(open => open.0)
+    for day in mornings + [each.closed else panic("none is open on this server")] {
+      if day > start { (start, incident) = (day, each.id) }
     }
   }
 

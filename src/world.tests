@@ -34,6 +34,8 @@ pub type Event =
   | failed_job(Server)
   | incident(Server)
   | resolution(days_ago: FewDays)
+  | misdated_resolution(days_ago: u8)
+  | amendment(Amendment)
   | dismissal
   | blame_patch(Server, Package)
   | blame_installed(Server, Package)
@@ -41,6 +43,9 @@ pub type Event =
   | removal(Package)
   | freeze(only: Group?, allows_rollbacks: Bool)  // for tomorrow's night and the next
   | transfer(Server, Group)
+
+// A change to the row of the newest incident, whatever its status.
+pub type Amendment = reopened | closed(days_ago: FewDays) | unrelated
 
 // When the command is run, after the last time.
 pub table Timing | days: Int | has_reports: Bool {
@@ -77,8 +82,9 @@ pub data World {
 
   // What has passed between the data center and the command, in order.
   heard: List<(Int, Server)> = [],
-  reports: List<Fact> = [],        // of the packages that it follows
-  listed: List<(Int, Task)> = [],  // with the day of the list
+  open_mornings: List<(Int, Text)> = [],  // with the incident's id
+  reports: List<Fact> = [],               // of the packages that it follows
+  listed: List<(Int, Task)> = [],         // with the day of the list
 }
 
 pub fn World.new(layout: Layout) -> World { World { layout } }
@@ -123,6 +129,10 @@ pub fn World.prepare(edit self, run: Run) {
 
   for event in run.events { @change_servers(event) }
   for event in run.events { @change_incidents(event) }
+  for each in @incidents {
+    if each.closed is none { @open_mornings.push((@day, each.id)) }
+  }
+
   for row in @rows.sorted_by(each => each.day) {
     @heard.push_unique((row.day, row.server))
     if @is_followed(row.package) { @reports.push(row) }
@@ -167,14 +177,18 @@ fn World.change_incidents(edit self, event: Event) {
       @incidents.push(Incident { id, server, closed: none })
       @put_incident_row(id, server, "open,,,")
     }
-    :resolution(days_ago) => if oldest_open is some(at) {
-      @incidents[at].closed = @day - days_ago
-      Incident { id, server, .. } = @incidents[at]
-      @put_incident_row(id, server, "resolved,{date(@day - days_ago)},,")
+    :resolution(days_ago) => if oldest_open is some(at) { @amend(at, @day - days_ago) }
+    :misdated_resolution(days_ago) => if oldest_open is some(at) {
+      @amend(at, @day - Int(days_ago))
     }
-    :dismissal => if oldest_open is some(at) {
-      Incident { id, server, .. } = @incidents.remove(at)
-      @put_incident_row(id, server, "unrelated,,,")
+    :dismissal => if oldest_open is some(at) { @dismiss(at) }
+    :amendment(change) => if not @incidents.is_empty() {
+      newest = @incidents.size - 1
+      match change {
+        :reopened => @amend(newest, none)
+        :closed(days_ago) => @amend(newest, @day - days_ago)
+        :unrelated => @dismiss(newest)
+      }
     }
     :blame_patch(server, package) => if @targets[Int(package)] is some(version) {
       @blame(server, package, version)
@@ -185,6 +199,21 @@ fn World.change_incidents(edit self, event: Event) {
     }
     else => {}
   }
+}
+
+fn World.amend(edit self, at: Int, closed: Int?) {
+  @incidents[at].closed = closed
+  Incident { id, server, .. } = @incidents[at]
+  @put_incident_row(
+    id,
+    server,
+    if closed is some(day) { "resolved,{date(day)},," } else { "open,,," },
+  )
+}
+
+fn World.dismiss(edit self, at: Int) {
+  Incident { id, server, .. } = @incidents.remove(at)
+  @put_incident_row(id, server, "unrelated,,,")
 }
 
 // Puts the server's open incident, or else a new one, down to this version.
