@@ -9,8 +9,8 @@ SPEC.md leaves these open. Each has the answer that the program gives today.
 - **May a silent server be rolled back while its partner has an incident?** No, since it may be the only one running. If it's down too, an incident report frees its rollback.
 - **Does a second report for the same day mean that the first was wrong?** No, the server counts as having had both versions. So a rollback may go to a version that was mistyped, or cut short by a broken export, even after the row was corrected. The alternative is to forget the first, which loses the right target if the server really was changed that day.
 - **What ends a rollback if the package was uninstalled?** Only a row with another version, such as `removed`. Until then the job is listed every night, and keeps the server's partners waiting. The alternative is to take a report that lacks the package as its removal, which a partial export would trigger too.
-- **Is the date in `closed` believed, even if the incident was still open on later mornings?** Yes. So a date that's mistyped as too early ends the wait at once. The alternative is to count from the last morning on which it was seen open.
 - **Does a day count if its report arrives after a newer one?** No, so a backlog that's sent late delays the patch. The alternative is to fill the day in.
+- **Does an open morning count if its run had a `--date` that was mistyped as too late?** Yes, like any other. Once that incident is resolved, its server earns no clean day until that date. To undo it, restore the memory, or mark the incident `unrelated` and report it again under a new id, in the same file. The alternative is to ignore a morning until its date has come.
 
 ## Rules that must always hold
 1. A patch never reaches a group before every server that takes it in the earlier groups has run it cleanly for its group's waiting period.
@@ -21,6 +21,7 @@ SPEC.md leaves these open. Each has the answer that the program gives today.
 6. A withdrawn patch is never installed again.
 7. Every server that still needs a patch is either on the work list or held with a reason.
 8. No memory is saved from nothing without `--first-run`.
+9. Resolving an incident never makes a clean day of a morning on which a run had it open.
 
 ## Other rules
 - A night has the date on which it begins. To protect the small hours of Monday, begin the freeze on Sunday.
@@ -36,6 +37,8 @@ SPEC.md leaves these open. Each has the answer that the program gives today.
 - A rollback goes to the last version that the server reported and that isn't withdrawn, or to "unknown" if there's none. It's left out if the revised patch is installed there that night.
 - A server that was sent a version and hasn't reported since is rolled back as if it had it.
 - An incident that a patch caused costs the server's other patches no days.
+- An incident that's `unrelated` or `caused_by_patch` has its open mornings forgotten.
+- An incident that's open in a memory from before open mornings were kept counts as open on the day of that memory's newest report.
 - An incident that drops out of incidents.csv keeps its last status. Changing its row doesn't undo a withdrawal.
 - An incident is refused, and no list is printed, if it names an unknown server (unless it's `unrelated`), blames an unknown version or is closed in the future.
 - In installed.csv, rows for unknown servers or future dates are skipped with a warning. Two versions of a package on one server and day are refused.

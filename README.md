@@ -51,9 +51,11 @@ It exits with 0 once it has printed a briefing, even one with holds. It exits wi
 | Status | What it does |
 |-|-|
 | `open` | Holds that server, its partners, and every patch that the server has had or was sent |
-| `resolved`, with a date in `closed` | Ends the hold. The server's waiting periods start again from that date. |
+| `resolved`, with a date in `closed` | Ends the hold. The server's waiting periods start again from that date, or from the last morning on which a run had the incident open there, whichever is later. |
 | `unrelated` | Ends the hold, and costs no days |
 | `caused_by_patch`, with `package` and `version` | Withdraws that version for good, and lists a rollback for each server that may have it |
+
+A morning counts as open even if the incident was only remembered, but not in a dry run. A corrected `closed` is followed, though never to before that morning. If no run ever had the incident open, `closed` is believed, so a date that's mistyped as too early can still end that wait.
 
 The command writes only in **memory/**. Back that folder up, since it has the clean days and the withdrawals.
 
@@ -67,7 +69,7 @@ The proofs begin at the parsed site, rows and memory, and end at the briefing an
 
 Proved of the night's decisions, for any site and any memory:
 - An installation is listed only if, in every earlier group, each server that takes the patch has that very version and enough clean days with it. So a revised patch starts again.
-- The clean days are exactly those on which the memory has a report of that version, after its confirmation and after the server's last resolved incident. No day counts twice, and a server with an open incident has none.
+- The clean days are exactly those on which the memory has a report of that version, after its confirmation and after both the closing date and the last open morning of each of the server's resolved incidents. No day counts twice, and a server with an open incident has none.
 - A server gets a patch only if it has reported that package today and has no open incident, and none of its partners is silent or broken. It's downgraded only if the patch allows that.
 - No server is listed while a partner is broken, unless it's broken too. A server is broken if it has an open incident, or may still have the version that caused one there.
 - No listed server has a partner on the list, or among the servers remembered from that day's earlier runs.
@@ -83,6 +85,7 @@ Proved of the memory:
 - The last day on which a server had a version, which a rollback goes by, is that of its newest such row. Which of two versions was last on the same day is only tested.
 - A server counts as last heard on the newest day that it has had a row for, in whatever order they come, and leaving out future ones.
 - Each row of incidents.csv is remembered as its status says. No other incident changes, and nothing else is withdrawn.
+- Each run notes its date for every incident that's open, with or without a row. That last open morning never goes back, and is kept until the incident is `unrelated` or `caused_by_patch`.
 - A withdrawal, a night's list and a version that a server had or was sent are never forgotten.
 
 Proved of a run:
@@ -95,7 +98,7 @@ Proved of the program's own code: no index, sum or conversion in it can crash th
 
 Only tested:
 - Parsing the three files, refusing the wrong ones, the exit codes, and finding today's date.
-- That the saved memory reads back the same, also from its first layout, and survives a crash, a power loss, a failing disk and two runs at once.
+- That the saved memory reads back the same, also from its earlier layouts, and survives a crash, a power loss, a failing disk and two runs at once.
 - That no day is lost which should count, and that a server which was sent a version may have it until it next reports. The proofs rule out counting too many days, but not too few.
 - Which partner goes first, which of several true reasons is given, and that a rollout comes to an end.
 - Which of two versions is newer. The proofs about downgrades take that as given.

@@ -83,10 +83,16 @@ pub fn Incidents.take_in(self, site: Site, today: Date, edit memory: Memory) fai
   claim memory_rules.keeps(old memory, memory)
   claim identical(memory.servers, old memory.servers)
   claim if succeeds { @account_for(old memory, memory) }
+  claim if succeeds { memory_rules.tracks_open_mornings(old memory, memory, today) }
 
   servers = site.servers()
   for at, row in @rows {
     invariant account_for(@rows[..at], old memory, memory)
+    invariant every server: Text, id: Text {
+      memory_rules.trouble(memory, server, id) is none
+        or memory_rules.last_open(memory, server, id)
+          == memory_rules.last_open(old memory, server, id)
+    }
 
     is_known = servers.has(row.server) or memory.servers.has(row.server)
     if not is_known and row.status is not :unrelated {
@@ -110,6 +116,8 @@ pub fn Incidents.take_in(self, site: Site, today: Date, edit memory: Memory) fai
       }
     }
   }
+
+  memory.note_open_morning(today)
 }
 
 // A misspelled version would end the hold and withdraw nothing, so it has to be a known one.

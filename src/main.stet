@@ -196,6 +196,10 @@ fn run(options: Options) {
       and troubles.account_for(loaded, facts)
   }
 
+  claim before plan.decide(_, facts, night) {
+    last load_memory returned loaded and memory_rules.tracks_open_mornings(loaded, facts, night)
+  }
+
   claim before save_memory(_, saved) {
     last plan.decide(_, facts, _) returned _
       and memory_rules.have_same_facts(facts, saved)

@@ -257,6 +257,33 @@ test "a memory in the first layout keeps its days, its versions and its order" w
   })
 }
 
+// t1 was last heard on March 3 and has an open incident. The newest report is r1's, from March 4.
+const second_layout = `{"servers":{`
+  + `"t1":{"last_report":"2026-03-03","packages":{"ssl":{"stet_version":2,`
+  + `"current":{"version":"2","spans":[{"first":"2026-03-01","last":"2026-03-03"}]},`
+  + `"earlier":{"1":"2026-02-28"},"sent":{}}}},`
+  + `"r1":{"last_report":"2026-03-04","packages":{}}},`
+  + `"incidents":{"t1":{"A":"open"}},`
+  + `"withdrawals":[{"package":"ssl","version":"0","incident":"Z","server":"t1"}],`
+  + `"nights":{"2026-02-28":["t1"]}}`
+
+test "an incident that's open in the second layout was open on the day of the newest report"
+    with scenarios {
+  with_tool(() => {
+    write_file(memory_file, second_layout)
+    write_file("dc/incidents.csv", "{incidents_header}A,t1,resolved,2026-03-01,,")
+    write_file(
+      "dc/installed.csv",
+      "date,server,package,version\n2026-03-04,t1,ssl,2\n2026-03-05,t1,ssl,2",
+    )
+    expect run_command("dc --date 2026-03-05").stdout
+      .contains("1 of 2 clean days since incident A: t1\n")
+
+    saved = read_file(memory_file) else panic("the run saved it")
+    expect saved.ends_with(second_layout.cut_text(`"withdrawals"`).1 else panic("it has some"))
+  })
+}
+
 test "whatever fails, the memory is the old one or the new one" with scenarios {
   with_tool(() => {
     _ = morning(1, "1 1 1")
@@ -335,6 +362,38 @@ test "a closing date that's mistyped as too early doesn't end the wait" with sce
     expect run_command("dc --date 2026-03-06").stdout
       .contains("1 of 2 clean days since incident A: t1\n")
     expect morning(7, "2 1 1") == "r1 r2"
+  })
+}
+
+test "a morning on which an incident was only remembered counts, unless it was a dry run"
+    with scenarios {
+  with_tool(() => {
+    write_file("dc/incidents.csv", "{incidents_header}A,t1,open,,,")
+    _ = morning(3, "2 1 1")
+    write_file("dc/incidents.csv", incidents_header)
+    _ = morning(4, "2 1 1")
+    expect run_command("dc --date 2026-03-05 --dry-run").exit_code == 0
+    write_file("dc/incidents.csv", "{incidents_header}A,t1,resolved,2026-03-03,,")
+    expect morning(5, "2 1 1") == ""
+    expect morning(6, "2 1 1") == "r1 r2"
+  })
+}
+
+test "an open morning with a mistyped date in the future lasts until the incident is dismissed"
+    with scenarios {
+  with_tool(() => {
+    write_file("dc/incidents.csv", "{incidents_header}A,t1,open,,,")
+    _ = morning(1, "2 1 1")
+    expect run_command("dc --date 2062-03-01").exit_code == 0
+    write_file("dc/incidents.csv", "{incidents_header}A,t1,resolved,2026-03-02,,")
+    for day in 2..=4 { expect morning(day, "2 1 1") == "" }
+
+    write_file(
+      "dc/incidents.csv",
+      "{incidents_header}A,t1,unrelated,,,\nB,t1,resolved,2026-03-03,,",
+    )
+    expect morning(4, "2 1 1") == ""
+    expect morning(5, "2 1 1") == "r1 r2"
   })
 }
 

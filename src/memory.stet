@@ -10,19 +10,62 @@ pub data ServerLog { last_report: Date, packages: Map<Text, Installation> = Map(
 
 pub type Trouble = open | resolved(Date)
 
+// One incident on one server. `last_open` is the latest morning on which a run had it open.
+pub data IncidentLog { trouble: Trouble, last_open: Date? = none }
+
+fn IncidentLog.after_morning(self, today: Date) -> IncidentLog {
+  if @trouble is not :open { return self }
+  IncidentLog { ..self, last_open: max(@last_open else today, today) }
+}
+
+// Returns the day from which the wait starts again, or none while the incident is open.
+fn IncidentLog.ended(self) -> Date? {
+  :resolved(closed) = @trouble else return none
+  if @last_open is some(morning) and morning.day_number() > closed.day_number() { return morning }
+  closed
+}
+
 // A version that's never to be installed again, and the incident that it caused.
 pub data Withdrawal { package: Text, version: Text, incident: Text, server: Text }
 
 pub type Memory {
   pub readonly servers: Map<Text, ServerLog> = Map(),
-  pub readonly incidents: Map<Text, Map<Text, Trouble>> = Map(),  // by server, and then by id
+  pub readonly incidents: Map<Text, Map<Text, IncidentLog>> = Map(),  // by server, and then by id
   pub readonly withdrawals: List<Withdrawal> = [],
   pub readonly nights: Map<Date, Set<Text>> = Map(),  // the servers on any list for each night
 }
   // No withdrawal, no night's list and no version that a server was given is ever forgotten.
   claim every method { memory_rules.keeps(old self, self) }
 
-pub Memory is Json { is_saved = true }
+pub Memory is Json {
+  is_saved = true
+  version = 2
+
+  // An open incident was open on the day of the newest report, if not later.
+  fn upgrade(take old: MemoryV1) -> Memory {
+    morning = old.servers.map((_, log) => log.last_report).max()
+    var incidents = Map<Text, Map<Text, IncidentLog>>()
+    for server, troubles in old.incidents {
+      edit logs = incidents.get_or_insert(server, Map())
+      for id, trouble in troubles {
+        last_open = if trouble is :open { morning } else { none }
+        logs[id] = IncidentLog { trouble, last_open }
+      }
+    }
+
+    Memory { servers: old.servers, incidents, withdrawals: old.withdrawals, nights: old.nights }
+  }
+}
+
+// The layout that didn't keep the mornings on which an incident was open.
+data MemoryV1 {
+  servers: Map<Text, ServerLog> = Map(),
+  incidents: Map<Text, Map<Text, Trouble>> = Map(),
+  withdrawals: List<Withdrawal> = [],
+  nights: Map<Date, Set<Text>> = Map(),
+}
+
+pub MemoryV1 is Json
 
 pub fn Memory.new() -> Memory { Memory {} }
 
@@ -167,7 +210,33 @@ pub fn Memory.note_incident(edit self, server: Str, id: Str, trouble: Trouble) {
       }
   }
 
-  @incidents.get_or_insert(server, Map()).put(id, trouble)
+  claim every other: Text, other_id: Text {
+    memory_rules.last_open(self, other, other_id)
+      == memory_rules.last_open(old self, other, other_id)
+  }
+
+  edit logs = @incidents.get_or_insert(server, Map())
+  logs.get_or_insert(id, IncidentLog { trouble }).trouble = trouble
+}
+
+// Notes this morning for each incident that's open. A run for an earlier date takes no morning
+// back.
+pub fn Memory.note_open_morning(edit self, today: Date) {
+  claim every server: Text, id: Text {
+    memory_rules.trouble(self, server, id) == memory_rules.trouble(old self, server, id)
+  }
+
+  claim memory_rules.tracks_open_mornings(old self, self, today)
+
+  for _, edit logs in @incidents { note_morning(edit logs, today) }
+}
+
+fn note_morning(edit logs: Map<Text, IncidentLog>, today: Date) {
+  claim every id: Text {
+    logs.get(id) == (old logs).get(id).map(log => log.after_morning(today))
+  }
+
+  for _, edit log in logs { log = log.after_morning(today) }
 }
 
 pub fn Memory.forget_incident(edit self, server: Str, id: Str) {
@@ -180,7 +249,13 @@ pub fn Memory.forget_incident(edit self, server: Str, id: Str) {
       }
   }
 
-  if edit @incidents.get(server) is some(troubles) { troubles.retain((each, _) => each != id) }
+  claim every other: Text, other_id: Text {
+    (other == server and other_id == id)
+      or memory_rules.last_open(self, other, other_id)
+        == memory_rules.last_open(old self, other, other_id)
+  }
+
+  if edit @incidents.get(server) is some(logs) { logs.retain((each, _) => each != id) }
 }
 
 // Returns the id of an incident that's open on the server.
@@ -188,29 +263,34 @@ pub fn Memory.open_incident(self, server: Str) -> Str? {
   claim (result is not none) == rules.has_open_incident(self, server)
   claim if result is some(id) { rules.is_open(self, server, id) }
 
-  for id, trouble in try @incidents.get(server) {
-    if trouble is :open { return id }
+  for id, log in try @incidents.get(server) {
+    if log.trouble is :open { return id }
   }
 
   none
 }
 
-// Returns `start`, or the day on which the server's last incident was resolved if that's later.
+// Returns `start`, or the day on which the server's last resolved incident ended if that's later.
 pub fn Memory.calm_since(self, server: Str, start: Date) -> Date {
   claim result.day_number() >= start.day_number()
   claim result == start
-    or (@incidents.get(server) is some(known)
-      and any _, trouble in known { trouble == :resolved(result) })
+    or (@incidents.get(server) is some(known) and any _, log in known {
+      log.trouble is :resolved(closed) and (closed == result or log.last_open == result)
+    })
+
   claim if @incidents.get(server) is some(known) {
-    every _, trouble in known {
-      if trouble is :resolved(closed) { result.day_number() >= closed.day_number() }
+    every _, log in known {
+      if log.trouble is :resolved(closed) {
+        result.day_number() >= closed.day_number()
+          and if log.last_open is some(morning) { result.day_number() >= morning.day_number() }
+      }
     }
   }
 
-  troubles = @incidents.get(server) else return start
+  logs = @incidents.get(server) else return start
   var since = start
-  for _, trouble in troubles {
-    if trouble is :resolved(closed) and closed.day_number() > since.day_number() { since = closed }
+  for _, log in logs {
+    if log.ended() is some(day) and day.day_number() > since.day_number() { since = day }
   }
 
   since
@@ -222,8 +302,8 @@ pub fn Memory.setback(self, server: Str, package: Str) -> Text? {
   if @open_incident(server) is some(id) { return id }
   confirmed = (try @installation(server, package)).current.confirmed()
   since = @calm_since(server, confirmed)
-  for id, trouble in try @incidents.get(server) {
-    if trouble == :resolved(since) and since > confirmed { return id }
+  for id, log in try @incidents.get(server) {
+    if log.ended() == since and since > confirmed { return id }
   }
 
   none

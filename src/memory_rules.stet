@@ -65,8 +65,28 @@ pub spec fn implies(newer: Report, report: Report) -> Bool {
 }
 
 pub spec fn trouble(memory: Memory, server: Str, incident: Str) -> Trouble? {
-  troubles = memory.incidents.get(server) else return none
-  troubles.get(incident)
+  logs = memory.incidents.get(server) else return none
+  logs.get(incident)?.trouble
+}
+
+pub spec fn last_open(memory: Memory, server: Str, incident: Str) -> Date? {
+  logs = memory.incidents.get(server) else return none
+  log = logs.get(incident) else return none
+  log.last_open
+}
+
+// Today is a morning of each incident that's open, whether or not it has a row. An incident's last
+// morning never goes back, and is kept for as long as the incident is.
+pub spec fn tracks_open_mornings(earlier: Memory, later: Memory, today: Date) -> Bool {
+  every server: Text, id: Text {
+    known = last_open(earlier, server, id)
+    match trouble(later, server, id) {
+      some(:open) => last_open(later, server, id)
+        == if known is some(morning) and morning > today { morning } else { today }
+      some(:resolved(_)) => last_open(later, server, id) == known
+      none => true
+    }
+  }
 }
 
 // The scope has the site's servers, and each package that's a patch, has a withdrawn version or is

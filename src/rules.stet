@@ -34,11 +34,12 @@ pub spec fn has_waited(memory: Memory, server: Str, patch: Patch, days: Int) -> 
   known(memory, server, patch.package) is some(found)
     and found.current.version == patch.version
     and days <= found.current.reports_after(found.current.confirmed())
-    and if memory.incidents.get(server) is some(troubles) {
-      every _, trouble in troubles {
-        match trouble {
+    and if memory.incidents.get(server) is some(logs) {
+      every _, log in logs {
+        match log.trouble {
           :open => days <= 0
           :resolved(closed) => days <= found.current.reports_after(closed)
+            and if log.last_open is some(morning) { days <= found.current.reports_after(morning) }
         }
       }
     }
@@ -69,8 +70,8 @@ pub spec fn is_withdrawn(memory: Memory, package: Str, version: Str) -> Bool {
 }
 
 pub spec fn is_suspect(memory: Memory, package: Str, version: Str) -> Bool {
-  any server, troubles in memory.incidents {
-    was_given(memory, server, package, version) and any _, trouble in troubles { trouble is :open }
+  any server, logs in memory.incidents {
+    was_given(memory, server, package, version) and any _, log in logs { log.trouble is :open }
   }
 }
 
@@ -98,7 +99,7 @@ pub spec fn is_silent(memory: Memory, server: Str, day: Date) -> Bool {
 }
 
 pub spec fn has_open_incident(memory: Memory, server: Str) -> Bool {
-  memory.incidents.get(server) is some(troubles) and any _, trouble in troubles { trouble is :open }
+  memory.incidents.get(server) is some(logs) and any _, log in logs { log.trouble is :open }
 }
 
 // A withdrawn version caused an incident on the server, and may still be there.
@@ -262,7 +263,7 @@ pub spec fn recalls_everywhere(site: Site, memory: Memory, decisions: [Decision]
 }
 
 pub spec fn is_open(memory: Memory, server: Str, incident: Str) -> Bool {
-  memory.incidents.get(server) is some(troubles) and troubles.get(incident) is some(:open)
+  memory.incidents.get(server) is some(logs) and logs.get(incident)?.trouble is some(:open)
 }
 
 pub spec fn is_broken_by(memory: Memory, server: Str, incident: Str) -> Bool {
