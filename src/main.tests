@@ -432,6 +432,19 @@ test "a server that was sent a patch and then its revision may have either" with
   })
 }
 
+test "a rollback doesn't go to a version from a row that was corrected" with scenarios {
+  with_tool(() => {
+    _ = morning(3, "1.4 1 1")
+    _ = morning(4, "1. 1 1")
+    write_file("dc/incidents.csv", "{incidents_header}A,t1,caused_by_patch,,ssl,2")
+    write_file(
+      "dc/installed.csv",
+      "date,server,package,version\n2026-03-05,t1,ssl,2\n2026-03-04,t1,ssl,2",
+    )
+    expect run_command("dc --date 2026-03-05").stdout.contains("roll back  ssl  2 -> 1.4\n")
+  })
+}
+
 const without_patches = site_json.replace(`{"package": "ssl", "version": "2"}`, "")
 
 test "a rollback is seen through after its patch and its incident have left the files"
