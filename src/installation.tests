@@ -48,3 +48,29 @@ test "reading the same reports again changes nothing" (days: List<Seen>) {
 
   expect observed(reports + reports) == observed(reports)
 }
+
+type FewDays = Int where 0 <= it <= 4
+type Version = a | b | c | d
+
+// Returns each version once, in the order in which a rollback would try them.
+fn preference(versions: [Text]) -> List<Text> {
+  var found = List<Text>()
+  for version in versions.reversed() { found.push_unique(version) }
+  found
+}
+
+test "a rollback goes by every row that wasn't replaced while it was the newest, and by no other" (
+  later: List<(FewDays, Version)>,
+) {
+  var reports: List<(Int, Str)> = [(1, "a")], standing = reports
+  for (number, version) in later {
+    if standing.all(row => row.0 <= number) { standing.retain(row => row.0 != number) }
+    standing.push((number, version.name))
+    reports.push((number, version.name))
+
+    installation = observed(reports)
+    expect preference(installation.history())
+      == preference(standing.sorted_by(row => row.0).map(row => Text(row.1)))
+    expect reports.all(row => installation.was_exposed_to(row.1))
+  }
+}

@@ -24,6 +24,17 @@ fn stint(world: World, server: Server, package: Package) -> List<Fact> {
   kept
 }
 
+// Returns the reports by their dates, without those that were replaced while they were the newest.
+fn standing_reports(world: World, server: Server, package: Package) -> List<Fact> {
+  var kept = List<Fact>()
+  for report in reports_of(world, server, package) {
+    if kept.all(each => each.day <= report.day) { kept.retain(each => each.day != report.day) }
+    kept.push(report)
+  }
+
+  kept.sorted_by(each => each.day)
+}
+
 fn open_incidents(world: World, server: Server) -> List<Text> {
   world.incidents.filter(each => each.server == server and each.closed is none).map(each => each.id)
 }
@@ -188,7 +199,7 @@ fn chosen(world: World) -> List<Task> {
 
 fn work_for(world: World, task: Task) -> Work {
   Task { server, package, version, installs } = task
-  reports = reports_of(world, server, package).sorted_by(each => each.day)
+  reports = standing_reports(world, server, package)
   good = reports.last_where(each => blame_for(world, package, each.version) is none)
   Work {
     server: server.name,
