@@ -7,10 +7,10 @@ SPEC.md leaves these open. Each has the answer that the program gives today.
 - **Does every incident withdraw a patch?** No, only one that a person has put down to the patch. An open incident holds the patch, and a resolved one starts the server's waiting period again.
 - **Does a server that falls silent after its waiting period hold the patch?** No. The days that it reported stay counted. If it's down, that takes an incident report. So a test server that was last heard weeks ago still vouches for the patch. The alternative is to ask for a report from today.
 - **May a silent server be rolled back while its partner has an incident?** No, since it may be the only one running. If it's down too, an incident report frees its rollback.
-- **Does a second report for the same day mean that the first was wrong?** No, the server counts as having had both versions. So a rollback may go to a version that was mistyped, or cut short by a broken export, even after the row was corrected. The alternative is to forget the first, which loses the right target if the server really was changed that day.
 - **What ends a rollback if the package was uninstalled?** Only a row with another version, such as `removed`. Until then the job is listed every night, and keeps the server's partners waiting. The alternative is to take a report that lacks the package as its removal, which a partial export would trigger too.
 - **Does a day count if its report arrives after a newer one?** No, so a backlog that's sent late delays the patch. The alternative is to fill the day in.
 - **Does an open morning count if its run had a `--date` that was mistyped as too late?** Yes, like any other. Once that incident is resolved, its server earns no clean day until that date. To undo it, restore the memory, or mark the incident `unrelated` and report it again under a new id, in the same file. The alternative is to ignore a morning until its date has come.
+- **Does a row still count that was replaced before the memory began to note that?** Yes. Such a memory has only the version's last date, and doesn't show whether it had other days. So a rollback may still go to that version. The alternative is to drop it, which loses the right target if the server really was changed that day.
 
 ## Rules that must always hold
 1. A patch never reaches a group before every server that takes it in the earlier groups has run it cleanly for its group's waiting period.
@@ -22,6 +22,7 @@ SPEC.md leaves these open. Each has the answer that the program gives today.
 7. Every server that still needs a patch is either on the work list or held with a reason.
 8. No memory is saved from nothing without `--first-run`.
 9. Resolving an incident never makes a clean day of a morning on which a run had it open.
+10. A rollback never goes to a version that the server had only in a replaced row.
 
 ## Other rules
 - A night has the date on which it begins. To protect the small hours of Monday, begin the freeze on Sunday.
@@ -34,7 +35,8 @@ SPEC.md leaves these open. Each has the answer that the program gives today.
 - A server that was on any of a night's lists keeps its partners off that night's later lists, even if its own job has since been dropped.
 - A partner that a withdrawn patch broke counts as having an incident until it reports another version.
 - A rollback needs no report from today. It waits for a partner that's worse off than its own server, where having an incident is worse than being silent.
-- A rollback goes to the last version that the server reported and that isn't withdrawn, or to "unknown" if there's none. It's left out if the revised patch is installed there that night.
+- A rollback goes to the last version that the server reported and that isn't withdrawn, leaving out replaced rows, or to "unknown" if there's none. It's left out if the revised patch is installed there that night.
+- A replaced row that's sent again counts as a new one.
 - A server that was sent a version and hasn't reported since is rolled back as if it had it.
 - An incident that a patch caused costs the server's other patches no days.
 - An incident that's `unrelated` or `caused_by_patch` has its open mornings forgotten.

@@ -46,6 +46,8 @@ It exits with 0 once it has printed a briefing, even one with holds. It exits wi
 
 **installed.csv** has the columns `date,server,package,version`, with a row each morning for each package on each server.
 
+If a later run has another version for the date of a server's newest report of a package, that row is *replaced*, whether it was wrong or the server was changed that day. It no longer counts for a rollback's target, though the version's rows from other days do. For everything else the server still counts as having had that version, and the wait starts again. Correcting an older row doesn't have this effect, so a rollback may still go to the version that it had.
+
 **incidents.csv** has `id,server,status,closed,package,version`, with a row for each incident and server. If there are none, it has just the header.
 
 | Status | What it does |
@@ -75,14 +77,14 @@ Proved of the night's decisions, for any site and any memory:
 - No listed server has a partner on the list, or among the servers remembered from that day's earlier runs.
 - Nothing is listed in a frozen group, apart from rollbacks that the freeze allows.
 - No patch is installed while an incident is open on a server that was given it.
-- A withdrawn version is never installed. Each of the site's servers that may have it is listed for a rollback, held, or given another version that night. A rollback goes to the last reported version that isn't withdrawn.
+- A withdrawn version is never installed. Each of the site's servers that may have it is listed for a rollback, held, or given another version that night. A rollback goes to the last reported version that isn't withdrawn, by the dates below.
 - Every server that needs a patch is either listed or held, and there's no job that isn't needed.
 - The reason for each hold is true, so a job is listed as soon as none applies.
 
 Proved of the memory:
 - A day is credited only to the server, package and version of a row with that date, and never from a future row.
 - Each row for a known server and a package that's followed takes effect, however late it is, unless it's dated in the future: the server counts as having had that version, and no other version's wait reaches back to that day. Every patch and every withdrawn package is followed.
-- The last day on which a server had a version, which a rollback goes by, is that of its newest such row. Which of two versions was last on the same day is only tested.
+- The last day on which a server had a version, which a rollback goes by, is that of its newest such row that wasn't replaced. A version with only replaced rows has no such day, and is never a target. This starts from the dates in the saved memory, which may be from a build that kept replaced rows. Which of two versions was last on the same day is only tested.
 - A server counts as last heard on the newest day that it has had a row for, in whatever order they come, and leaving out future ones.
 - Each row of incidents.csv is remembered as its status says. No other incident changes, and nothing else is withdrawn.
 - Each run notes its date for every incident that's open, with or without a row. That last open morning never goes back, and is kept until the incident is `unrelated` or `caused_by_patch`.
@@ -105,6 +107,6 @@ Only tested:
 - The wording of the reasons, the section on patches, and the layout of the text.
 - Speed: a morning with 5,000 servers and 40 patches takes about a second. Past incidents, versions and freezes don't multiply that time.
 
-Whole briefings are also compared with a plain model, on generated sites and weeks. Those have clusters, repeated runs, late, missing and corrected rows, growing files, changes by hand, freezes and incidents.
+Whole briefings are also compared with a plain model, on generated sites and weeks. Those have clusters, repeated runs, late, missing and corrected rows, growing files, changes by hand, freezes, and incidents that are misdated, corrected or reopened.
 
 Checked on every run: that the names in site.json and incidents.csv and the versions of followed packages are printable, no wait is negative, no freeze ends before it begins, the days in the saved memory are in order, and a listed server is in a group and has reported the package that it's sent.

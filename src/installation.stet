@@ -7,11 +7,14 @@ import ./stint { Stint }
 pub type Installation {
   pub readonly current: Stint,
 
-  // The last report of each version that the server had before.
+  // Each version's last report outside the current stint, leaving out the rows that were replaced.
   pub readonly earlier: Map<Text, Date> = Map(),
 
   // The last night on which each version was sent, until a later report confirms it.
   pub readonly sent: Map<Text, Date> = Map(),
+
+  // The versions of the rows that were replaced while they were the newest.
+  pub readonly replaced: List<Text> = [],
 }
 
 pub Installation is Json {
@@ -68,29 +71,62 @@ pub fn Installation.observe(edit self, version: Str, date: Date) {
     @was_exposed_to(other) == (other == version or (old self).was_exposed_to(other))
   }
 
-  // Each version keeps the date of its own last report, which is what a rollback goes by.
+  // A rollback goes by each version's last row. A row for the newest day takes the place of the one
+  // that was there, and every other row counts for good.
   claim every other: Text, day: Int {
     memory_rules.had_since(self, other, day)
-      == (memory_rules.had_since(old self, other, day)
-        or (other == version and day <= date.day_number()))
+      == (memory_rules.settled_since(old self, other, day)
+        or (other == version and day <= date.day_number())
+        or (memory_rules.had_since(old self, other, day)
+          and date.day_number() != (old @current).last_report().day_number()))
   }
 
-  last_report = @current.last_report()
-  if version == @current.version {
-    @current.add_report(date)
-  } else if date.day_number() >= last_report.day_number() {
-    replaced = replace(edit @current, Stint(version, date))
-    @note_earlier(replaced.version, last_report)
-  } else {
-    @note_earlier(version, date)
+  claim every other: Text, day: Int {
+    memory_rules.settled_since(self, other, day)
+      == (memory_rules.settled_since(old self, other, day)
+        or (other == version
+          and day <= date.day_number() < (old @current).last_report().day_number())
+        or (memory_rules.had_since(old self, other, day)
+          and date.day_number() > (old @current).last_report().day_number()))
+  }
 
-    // A late report shows that the version wasn't there all along.
-    if date.day_number() >= @current.confirmed().day_number() {
-      @current = Stint(@current.version, last_report)
-    }
+  claim @current.last_report().day_number()
+    == max((old @current).last_report().day_number(), date.day_number())
+
+  last_report = @current.last_report()
+  if date.day_number() < last_report.day_number() {
+    @note_late(version, date)
+  } else if version == @current.version {
+    @current.add_report(date)
+  } else if date.day_number() == last_report.day_number() {
+    @replaced.push_unique(@current.version)
+    @restart(version)
+  } else {
+    ended = replace(edit @current, Stint(version, date))
+    @note_earlier(ended.version, last_report)
   }
 
   @confirm_order(version, date)
+}
+
+// A late report adds no day to the wait, but a rollback may have to go by it.
+fn Installation.note_late(edit self, version: Str, date: Date) {
+  if version == @current.version {
+    if @current.previous_report() is some(known) and known.day_number() >= date.day_number() {
+      return
+    }
+  } else if date.day_number() >= @current.confirmed().day_number() {
+    // The current version wasn't there all along.
+    @restart(@current.version)
+  }
+
+  @note_earlier(version, date)
+}
+
+// Starts the wait again from the newest report's day, which is now of this version.
+fn Installation.restart(edit self, version: Str) {
+  if @current.previous_report() is some(date) { @note_earlier(@current.version, date) }
+  @current = Stint(version, @current.last_report())
 }
 
 // An order is only kept until the version has been reported after its night.
@@ -103,7 +139,7 @@ fn Installation.confirm_order(edit self, version: Str, date: Date) {
   @sent.retain((each, night) => each != version or night >= date)
 }
 
-// The entry goes last, so that a corrected report outranks the one that it replaced.
+// The entry goes last, so that a corrected older report outranks the one that it corrects.
 fn Installation.note_earlier(edit self, version: Str, date: Date) {
   claim @earlier.get(version) == max((old @earlier).get(version) else date, date)
   claim every other: Text {
@@ -119,7 +155,10 @@ pub fn Installation.note_sent(edit self, version: Str, night: Date) { @sent[vers
 
 // A patch that takes its server down is never confirmed, so it's enough that it was sent.
 pub fn Installation.was_exposed_to(self, version: Str) -> Bool {
-  @current.version == version or @earlier.has(version) or @sent.has(version)
+  @current.version == version
+    or @earlier.has(version)
+    or @sent.has(version)
+    or @replaced.has(version)
 }
 
 // It's the version last reported, or it was sent and there has been no report since.
@@ -128,7 +167,7 @@ pub fn Installation.may_have(self, version: Str) -> Bool {
     or (@sent.get(version) is some(night) and night >= @current.last_report())
 }
 
-// Returns the versions that the server has had, with the latest last.
+// Returns the versions that a rollback may go to, with the latest last.
 pub fn Installation.history(self) -> List<Text> {
   @earlier.keys().sorted_by(version => @earlier[version]) + [@current.version]
 }

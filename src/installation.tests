@@ -15,7 +15,18 @@ test "a change of version starts the wait again, even for a version that ran bef
 
 test "a corrected report replaces the same day's" {
   expect observed([(1, "a"), (2, "b"), (2, "a")]).current == Stint("a", day(2))
-  expect observed([(1, "a"), (2, "b"), (2, "a"), (3, "c")]).history() == ["b", "a", "c"]
+  expect observed([(1, "a"), (2, "b"), (2, "a"), (3, "c")]).history() == ["a", "c"]
+}
+
+test "a replaced version still counts by its other days, even one that came late or lost its wait" {
+  expect observed([(1, "a"), (2, "b"), (4, "b"), (4, "c")]).history() == ["a", "b", "c"]
+  expect observed([(1, "b"), (2, "a"), (4, "b"), (4, "c")]).history() == ["b", "a", "c"]
+  expect observed([(1, "a"), (4, "b"), (2, "b"), (4, "c")]).history() == ["a", "b", "c"]
+  expect observed([(1, "b"), (3, "b"), (4, "b"), (2, "a"), (4, "c")]).history() == ["a", "b", "c"]
+}
+
+test "an older row still counts after it's corrected" {
+  expect observed([(1, "a"), (2, "b"), (3, "c"), (2, "c")]).history().has("b")
 }
 
 test "a late report of another version restarts the wait, if it falls inside it" {

@@ -445,6 +445,34 @@ test "a rollback doesn't go to a version from a row that was corrected" with sce
   })
 }
 
+test "a version from a replaced row is no target, but is still suspected and may be blamed"
+    with scenarios {
+  with_tool(() => {
+    _ = morning(1, "1 2 1")
+    _ = morning(1, "1 3 1")
+    write_file("dc/incidents.csv", "{incidents_header}A,r1,open,,,")
+    expect run_command("dc --date 2026-03-01").stdout
+      .contains("install ssl 2 on t1, r1, r2: incident A is open on r1, which was given it\n")
+
+    write_file("dc/incidents.csv", "{incidents_header}A,r1,caused_by_patch,,ssl,3")
+    expect run_command("dc --date 2026-03-01").stdout.contains("roll back  ssl  3 -> unknown\n")
+
+    _ = morning(1, "1 4 1")
+    write_file("dc/incidents.csv", "{incidents_header}B,r1,caused_by_patch,,ssl,4")
+    expect morning(1, "1 5 1") == "t1"
+  })
+}
+
+test "a row that's replaced in an older layout's memory leaves its version's other days"
+    with scenarios {
+  with_tool(() => {
+    write_file(memory_file, each(first_layout, second_layout))
+    write_file("dc/incidents.csv", "{incidents_header}B,t1,caused_by_patch,,ssl,3")
+    write_reports(3, "3 - -")
+    expect run_command("dc --date 2026-03-04").stdout.contains("roll back  ssl  3 -> 2\n")
+  })
+}
+
 const without_patches = site_json.replace(`{"package": "ssl", "version": "2"}`, "")
 
 test "a rollback is seen through after its patch and its incident have left the files"

@@ -123,9 +123,7 @@ pub fn Memory.observe(edit self, server: Str, package: Str, version: Str, date: 
   }
 
   claim every other: Report {
-    memory_rules.has_seen(self, other)
-      == (memory_rules.has_seen(old self, other)
-        or memory_rules.implies(Report { date, server, package, version }, other))
+    memory_rules.dates_versions([Report { date, server, package, version }], old self, self, other)
   }
 
   // The report is heeded, and outranks only a report of another version for the same day.
@@ -358,7 +356,7 @@ pub fn Memory.broken_servers(self) -> Map<Text, Text> {
   broken
 }
 
-// Returns the version to roll back to: the last one that the server had, of those not withdrawn.
+// Returns the version to roll back to: the last one in the server's history that isn't withdrawn.
 pub fn Memory.last_good_version(self, server: Str, package: Str) -> Text? {
   claim rules.is_fallback(self, server, package, result)
 

@@ -109,7 +109,8 @@ fn add_version(edit versions: Map<(Date, Text, Text), Name>, row: Report, line: 
 }
 
 // A day is credited only to the server, package and version of a row with that date, and no row is
-// passed over, in whatever order they come. Each version's last date is that of its newest row.
+// passed over, in whatever order they come. A version's last date is that of its newest row that
+// wasn't replaced.
 pub spec fn Reports.account_for(self, earlier: Memory, later: Memory) -> Bool {
   (every report: Report {
     if memory_rules.credits(later, report) and not memory_rules.credits(earlier, report) {
@@ -120,9 +121,7 @@ pub spec fn Reports.account_for(self, earlier: Memory, later: Memory) -> Bool {
       if @scope.follows(row) { memory_rules.heeds(later, row) }
     })
     and (every report: Report {
-      memory_rules.has_seen(later, report)
-        == (memory_rules.has_seen(earlier, report)
-          or any row in @rows { @scope.follows(row) and memory_rules.implies(row, report) })
+      memory_rules.dates_versions(@rows.filter(row => @scope.follows(row)), earlier, later, report)
     })
     and every server: Text, day: Int {
       memory_rules.was_heard(later, server, day)
@@ -162,7 +161,9 @@ pub fn Reports.take_in(self, edit memory: Memory) {
 
   spec heard = memory
   keys = @versions.keys().sorted_by(each => each.0)
+  spec var taken: [Report] = []
   for at, key in keys {
+    invariant taken == keys[..at].map(done => @report_at(done))
     invariant memory_rules.keeps(old memory, memory)
     invariant every report: Report {
       if memory_rules.credits(memory, report) and not memory_rules.credits(old memory, report) {
@@ -171,9 +172,7 @@ pub fn Reports.take_in(self, edit memory: Memory) {
     }
 
     invariant every report: Report {
-      memory_rules.has_seen(memory, report)
-        == (memory_rules.has_seen(old memory, report)
-          or any done in keys[..at] { memory_rules.implies(@report_at(done), report) })
+      memory_rules.dates_versions(taken, old memory, memory, report)
     }
 
     invariant every done in keys[..at] { memory_rules.heeds(memory, @report_at(done)) }
@@ -184,6 +183,33 @@ pub fn Reports.take_in(self, edit memory: Memory) {
 
     (date, server, package) = key
     prove memory_rules.was_heard(heard, server, date.day_number())
+    spec before = memory
     memory.observe(server, package, @versions[key], date)
+    prove every report: Report {
+      memory_rules.dates_versions(taken + [@report_at(key)], old memory, memory, report)
+    } by {
+      memory_rules.one_more_row(taken, @report_at(key), old memory, before, memory, report)
+    }
+
+    spec taken = taken + [@report_at(key)]
+  }
+
+  spec followed = @rows.filter(row => @scope.follows(row))
+  prove every key in keys { followed.has(@report_at(key)) } by {
+    prove @versions.has(key)
+    prove @rows.has(@report_at(key)) and @scope.follows(@report_at(key))
+  }
+
+  prove every row in taken { followed.has(row) }
+  prove every key in keys { taken.has(@report_at(key)) }
+  prove every row in followed { taken.has(row) } by {
+    spec key = (row.date, row.server, row.package)
+    prove keys.has(key) and @report_at(key) == row
+  }
+
+  prove every report: Report {
+    memory_rules.dates_versions(followed, old memory, memory, report)
+  } by {
+    memory_rules.same_rows(taken, followed, old memory, memory, report)
   }
 }

@@ -25,7 +25,10 @@ pub spec fn runs(memory: Memory, server: Str, package: Str, version: Str) -> Boo
 // The server has had the version, or was sent it.
 pub spec fn was_given(memory: Memory, server: Str, package: Str, version: Str) -> Bool {
   known(memory, server, package) is some(found)
-    and (found.current.version == version or found.earlier.has(version) or found.sent.has(version))
+    and (found.current.version == version
+      or found.earlier.has(version)
+      or found.sent.has(version)
+      or found.replaced.has(version))
 }
 
 // The server has this very version, and has reported it on that many days after its confirmation
@@ -394,8 +397,8 @@ pub spec fn are_explained(
   }
 }
 
-// The last version that the server reported, of those that aren't withdrawn. It's none only if they
-// all are.
+// The last version that the server reported in a row that wasn't replaced, of those that aren't
+// withdrawn. It's none only if they all are.
 pub spec fn is_fallback(memory: Memory, server: Str, package: Str, target: Text?) -> Bool {
   found = known(memory, server, package) else return target is none
   if not is_withdrawn(memory, package, found.current.version) {

@@ -52,6 +52,27 @@ pub fn Stint.last_report(self) -> Date {
   @spans[@spans.size - 1].last
 }
 
+// Returns the report before the last one.
+pub fn Stint.previous_report(self) -> Date? {
+  claim if result is some(date) {
+    @was_reported(date.day_number()) and date.day_number() < @last_report().day_number()
+  }
+
+  claim every day: Int {
+    if @was_reported(day) and day < @last_report().day_number() {
+      result is some(date) and day <= date.day_number()
+    }
+  }
+
+  if @spans.size > 1 {
+    proof last_is_latest(@spans[..@spans.size - 1])
+  }
+
+  Span { first, last } = @spans[@spans.size - 1]
+  if first.day_number() < last.day_number() { return Date.from_day_number(last.day_number() - 1) }
+  if @spans.size > 1 { @spans[@spans.size - 2].last } else { none }
+}
+
 // Notes a report of the same version, unless it's no newer than the last one.
 pub fn Stint.add_report(edit self, date: Date) {
   claim @version == old @version and @confirmed() == (old self).confirmed()
