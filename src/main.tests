@@ -575,3 +575,165 @@ test "without trouble, a rollout ends at any site" (layout: Layout) with scenari
     expect model.tasks(world).is_empty()
   })
 }
+
+// The rest are the owner's examples, with their whole briefings.
+fn with_openssl(scene: fn()) {
+  with_tool(() => {
+    write_file(
+      "dc/site.json",
+      `
+        {
+          "groups": [
+            {"name": "test", "wait_days": 2, "servers": ["t1"]},
+            {"name": "residents", "wait_days": 2, "servers": ["r1", "r2"]}
+          ],
+          "backups": [["r1", "r2"]],
+          "patches": [{"package": "openssl", "version": "3.0.15"}]
+        }
+        `,
+    )
+    scene()
+  })
+}
+
+// Each report is a day in January, a server and its version of openssl.
+fn run_january(
+  day: Int,
+  options: Str,
+  reports: [(Int, Str, Str)],
+  incident: Str = "",
+) -> CommandResult {
+  rows = reports.map(((date, server, version)) => "2027-01-0{date},{server},openssl,{version}\n")
+  write_file("dc/installed.csv", "date,server,package,version\n" + rows.join(""))
+  write_file("dc/incidents.csv", "{incidents_header}{incident}")
+  run_command("dc --date 2027-01-0{day} {options}")
+}
+
+fn expect_briefing(result: CommandResult, briefing: Str) {
+  expect result.exit_code == 0 and result.stdout == "{briefing}\n"
+}
+
+test "a first morning, and an incident that's closed in the wrong year" with scenarios {
+  with_openssl(() => {
+    forgetful = run_january(5, "", [(5, "t1", "3.0.14")])
+    expect forgetful.exit_code == 2 and forgetful.stdout == ""
+    expect forgetful.stderr.contains("--first-run")
+
+    dry = run_january(5, "--dry-run", [(5, "t1", "3.0.14")])
+    expect_briefing(dry, """
+      Work list for the night of 2027-01-05
+        t1  test  install  openssl  3.0.14 -> 3.0.15
+
+      Patches
+        openssl 3.0.15 advances in the group test
+          not confirmed: t1
+
+      Holds
+        install openssl 3.0.15 on r1, r2: the group test hasn't finished with it
+      """)
+    expect dry.stderr.contains("memory")
+
+    first = run_january(
+      5,
+      "--first-run",
+      [
+        (3, "t1", "3.0.15"),
+        (4, "t1", "3.0.15"),
+        (5, "t1", "3.0.15"),
+        (5, "r1", "3.0.14"),
+        (5, "r2", "3.0.14"),
+      ],
+      "INC-2,t1,open,,,",
+    )
+    expect_briefing(first, """
+      Work list for the night of 2027-01-05
+        none
+
+      Patches
+        openssl 3.0.15 waits in the group test
+          0 of 2 clean days since incident INC-2: t1
+
+      Holds
+        install openssl 3.0.15 on r1, r2: incident INC-2 is open on t1, which was given it
+      """)
+
+    first_again = run_january(
+      6,
+      "--first-run",
+      [(6, "t1", "3.0.15"), (6, "r1", "3.0.14"), (6, "r2", "3.0.14")],
+      "INC-2,t1,resolved,2026-01-06,,",
+    )
+    expect first_again.exit_code == 2 and first_again.stdout == ""
+    expect first_again.stderr.contains("--first-run")
+
+    resolved = run_january(
+      6,
+      "",
+      [(6, "t1", "3.0.15"), (6, "r1", "3.0.14"), (6, "r2", "3.0.14")],
+      "INC-2,t1,resolved,2026-01-06,,",
+    )
+    expect_briefing(resolved, """
+      Work list for the night of 2027-01-06
+        none
+
+      Patches
+        openssl 3.0.15 waits in the group test
+          1 of 2 clean days since incident INC-2: t1
+
+      Holds
+        install openssl 3.0.15 on r1, r2: the group test hasn't finished with it
+      """)
+
+    next_day = run_january(
+      7,
+      "",
+      [(7, "t1", "3.0.15"), (7, "r1", "3.0.14"), (7, "r2", "3.0.14")],
+      "INC-2,t1,resolved,2026-01-06,,",
+    )
+    expect_briefing(next_day, """
+      Work list for the night of 2027-01-07
+        r1  residents  install  openssl  3.0.14 -> 3.0.15
+
+      Patches
+        openssl 3.0.15 advances in the group residents
+          not confirmed: r1, r2
+
+      Holds
+        install openssl 3.0.15 on r2: its backup r1 has been listed for tonight
+      """)
+  })
+}
+
+test "a row that was cut off, and then a withdrawal" with scenarios {
+  with_openssl(() => {
+    cut_off = run_january(4, "--first-run", [(3, "t1", "3.0.14"), (4, "t1", "3.0.1")])
+    expect_briefing(cut_off, """
+      Work list for the night of 2027-01-04
+        t1  test  install  openssl  3.0.1 -> 3.0.15
+
+      Patches
+        openssl 3.0.15 advances in the group test
+          not confirmed: t1
+
+      Holds
+        install openssl 3.0.15 on r1, r2: the group test hasn't finished with it
+      """)
+
+    corrected = run_january(
+      5,
+      "",
+      [(3, "t1", "3.0.14"), (4, "t1", "3.0.15"), (5, "t1", "3.0.15")],
+      "INC-3,t1,caused_by_patch,,openssl,3.0.15",
+    )
+    expect_briefing(corrected, """
+      Work list for the night of 2027-01-05
+        t1  test  roll back  openssl  3.0.15 -> 3.0.14
+
+      Patches
+        openssl 3.0.15 is withdrawn because of incident INC-3
+
+      Holds
+        none
+      """)
+  })
+}
