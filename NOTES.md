@@ -1,14 +1,8 @@
 # Notes
 
 ## Open questions
-SPEC.md leaves these open. Each has the answer that the program gives today.
+SPEC.md and the tickets leave these open. Each has the answer that the program gives today.
 
-- **May a withdrawn patch be rolled back during a freeze?** Only if that freeze says `allows_rollbacks`. Otherwise the rollback is listed as held, for a person to decide.
-- **Does every incident withdraw a patch?** No, only one that a person has put down to the patch. An open incident holds the patch, and a resolved one starts the server's waiting period again.
-- **Does a server that falls silent after its waiting period hold the patch?** No. The days that it reported stay counted. If it's down, that takes an incident report. So a test server that was last heard weeks ago still vouches for the patch. The alternative is to ask for a report from today.
-- **May a silent server be rolled back while its partner has an incident?** No, since it may be the only one running. If it's down too, an incident report frees its rollback.
-- **What ends a rollback if the package was uninstalled?** Only a row with another version, such as `removed`. Until then the job is listed every night, and keeps the server's partners waiting. The alternative is to take a report that lacks the package as its removal, which a partial export would trigger too.
-- **Does a day count if its report arrives after a newer one?** No, so a backlog that's sent late delays the patch. The alternative is to fill the day in.
 - **Does an open morning count if its run had a `--date` that was mistyped as too late?** Yes, like any other. Once that incident is resolved, its server earns no clean day until that date. To undo it, restore the memory, or mark the incident `unrelated` and report it again under a new id, in the same file. The alternative is to ignore a morning until its date has come.
 - **Does a row still count that was replaced before the memory began to note that?** Yes. Such a memory has only the version's last date, and doesn't show whether it had other days. So a rollback may still go to that version. The alternative is to drop it, which loses the right target if the server really was changed that day.
 
@@ -27,6 +21,9 @@ SPEC.md leaves these open. Each has the answer that the program gives today.
 ## Other rules
 - A night has the date on which it begins. To protect the small hours of Monday, begin the freeze on Sunday.
 - Clean days go on counting during a freeze.
+- A withdrawn patch is rolled back during a freeze only if that freeze says `allows_rollbacks`. Otherwise the rollback is listed as held, for a person to decide.
+- Only an incident that a person has put down to a patch withdraws it. An open incident holds the patch, and a resolved one starts the server's waiting period again.
+- A server that falls silent after its waiting period doesn't hold the patch, even after weeks. The days that it reported stay counted. If it's down, that takes an incident report.
 - A later group with no server for a patch is passed over. A patch is complete when the last group has finished its wait.
 - A patch can fall back. If a server in an earlier group is added, changes its version or has an incident, the later groups wait for it again.
 - A version that was installed by hand counts from its first report too, but never excuses an earlier group.
@@ -35,6 +32,8 @@ SPEC.md leaves these open. Each has the answer that the program gives today.
 - A server that was on any of a night's lists keeps its partners off that night's later lists, even if its own job has since been dropped.
 - A partner that a withdrawn patch broke counts as having an incident until it reports another version.
 - A rollback needs no report from today. It waits for a partner that's worse off than its own server, where having an incident is worse than being silent.
+- So a silent server isn't rolled back while its partner has an incident, since it may be the only one running. If it's down too, an incident report frees its rollback.
+- If a package was uninstalled, only a row with another version, such as `removed`, ends its rollback. Until then the job is listed every night, and keeps the server's partners waiting.
 - A rollback goes to the last version that the server reported and that isn't withdrawn, leaving out replaced rows, or to "unknown" if there's none. It's left out if the revised patch is installed there that night.
 - A replaced row that's sent again counts as a new one.
 - A server that was sent a version and hasn't reported since is rolled back as if it had it.
@@ -45,7 +44,7 @@ SPEC.md leaves these open. Each has the answer that the program gives today.
 - An incident is refused, and no list is printed, if it names an unknown server (unless it's `unrelated`), blames an unknown version or is closed in the future.
 - In installed.csv, rows for unknown servers or future dates are skipped with a warning. Two versions of a package on one server and day are refused.
 - Only packages that have been a patch, or were blamed for an incident, are remembered.
-- A report that arrives after a newer one adds no day. If it shows another version during the wait, the wait starts again from the newest report. Either way, the server counts as having had that version on that date.
+- A report that arrives after a newer one adds no day, so a backlog that's sent late delays the patch. If it shows another version during the wait, the wait starts again from the newest report. Either way, the server counts as having had that version on that date.
 - The three files may not be links that lead out of the folder. The folder itself and memory/ may be links.
 - A run for a date before the memory's newest report is refused.
 - Names are compared exactly, including their case. Versions are ordered by Debian's rules, only to prevent a downgrade.
