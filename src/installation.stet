@@ -125,6 +125,11 @@ fn Installation.note_late(edit self, version: Str, date: Date) {
 
 // Starts the wait again from the newest report's day, which is now of this version.
 fn Installation.restart(edit self, version: Str) {
+  // The days before it are lost to the wait, but not to a rollback.
+  claim every other: Text, day: Int {
+    memory_rules.settled_since(self, other, day) == memory_rules.settled_since(old self, other, day)
+  }
+
   if @current.previous_report() is some(date) { @note_earlier(@current.version, date) }
   @current = Stint(version, @current.last_report())
 }
