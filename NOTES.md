@@ -1,10 +1,7 @@
 # Notes
 
 ## Open questions
-SPEC.md and the tickets leave these open. Each has the answer that the program gives today.
-
-- **Does an open morning count if its run had a `--date` that was mistyped as too late?** Yes, like any other. Once that incident is resolved, its server earns no clean day until that date. To undo it, restore the memory, or mark the incident `unrelated` and report it again under a new id, in the same file. The alternative is to ignore a morning until its date has come.
-- **Does a row still count that was replaced before the memory began to note that?** Yes. Such a memory has only the version's last date, and doesn't show whether it had other days. So a rollback may still go to that version. The alternative is to drop it, which loses the right target if the server really was changed that day.
+None.
 
 ## Rules that must always hold
 1. A patch never reaches a group before every server that takes it in the earlier groups has run it cleanly for its group's waiting period.
@@ -17,10 +14,13 @@ SPEC.md and the tickets leave these open. Each has the answer that the program g
 8. No memory is saved from nothing without `--first-run`.
 9. Resolving an incident never makes a clean day of a morning on which a run had it open.
 10. A rollback never goes to a version that the server had only in a replaced row.
+11. No installation is listed outside its server's window.
+12. No server gets a place once its window is full, however often the command is run that day.
+13. A window is called full only if all its places have been given out.
 
 ## Other rules
 - A night has the date on which it begins. To protect the small hours of Monday, begin the freeze on Sunday.
-- Clean days go on counting during a freeze.
+- Clean days go on counting during a freeze, and outside a window.
 - A withdrawn patch is rolled back during a freeze only if that freeze says `allows_rollbacks`. Otherwise the rollback is listed as held, for a person to decide.
 - Only an incident that a person has put down to a patch withdraws it. An open incident holds the patch, and a resolved one starts the server's waiting period again.
 - A server that falls silent after its waiting period doesn't hold the patch, even after weeks. The days that it reported stay counted. If it's down, that takes an incident report.
@@ -30,14 +30,23 @@ SPEC.md and the tickets leave these open. Each has the answer that the program g
 - A job stays on the list, night after night, until a report shows that it was done. A server may have several jobs in one night.
 - Of two partners, one with a rollback goes first, then the one that was listed longest ago, and then the first in site.json's order of patches and servers. Rollbacks of different versions go in the order that those were withdrawn.
 - A server that was on any of a night's lists keeps its partners off that night's later lists, even if its own job has since been dropped.
+- A window's places go in the order in which partners take turns. So a server with a rollback, of any package, is first in line for its installations too, for as long as it has that rollback.
+- A server that's held takes no place. One that gets no job doesn't keep its partners off the list, unless it was on an earlier list for that night.
+- A server that was sent an installation by an earlier run that day keeps its place, even if its job has since been dropped or the limit lowered. It counts for the window that it has now, and for none if it has none or has left site.json. A place lifts no hold, so tonight still has to be a night of that window.
+- A rollback ignores windows and takes no place. If the revised patch is held, the rollback is listed.
+- `outside the window` comes after every other reason, except a backup that has been listed for tonight. `is full` is given only if no other reason applies, judging backups by the finished list.
+- A server that waits for its window, or for a place, holds the later groups like any other.
+- A window may repeat a name or a number within one of its lists, and may name both a group and one of its servers.
 - A partner that a withdrawn patch broke counts as having an incident until it reports another version.
 - A rollback needs no report from today. It waits for a partner that's worse off than its own server, where having an incident is worse than being silent.
 - So a silent server isn't rolled back while its partner has an incident, since it may be the only one running. If it's down too, an incident report frees its rollback.
 - If a package was uninstalled, only a row with another version, such as `removed`, ends its rollback. Until then the job is listed every night, and keeps the server's partners waiting.
 - A rollback goes to the last version that the server reported and that isn't withdrawn, leaving out replaced rows, or to "unknown" if there's none. It's left out if the revised patch is installed there that night.
 - A replaced row that's sent again counts as a new one.
+- A row that an older build replaced still counts, since its memory doesn't show that. So a rollback may still go to that version.
 - A server that was sent a version and hasn't reported since is rolled back as if it had it.
 - An incident that a patch caused costs the server's other patches no days.
+- An open morning counts even if its run had a `--date` that was mistyped as too late. Once that incident is resolved, its server earns no clean day until that date. To undo it, restore the memory, or mark the incident `unrelated` and report it again under a new id, in the same file.
 - An incident that's `unrelated` or `caused_by_patch` has its open mornings forgotten.
 - An incident that's open in a memory from before open mornings were kept counts as open on the day of that memory's newest report.
 - An incident that drops out of incidents.csv keeps its last status. Changing its row doesn't undo a withdrawal.
