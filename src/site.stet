@@ -29,6 +29,23 @@ pub data Freeze {
   allows_rollbacks: Bool = false,
 } where first_night <= last_night, "last_night is before first_night"
 
+// The names of the nights, from Monday on. A night has the day on which it begins.
+pub const night_names: List<Name> = ["mon", "tue", "wed", "thu", "fri", "sat", "sun"]
+
+pub type Week = Int where 1 <= it <= 5, "must be from 1 to 5"
+pub type ServerCount = Int where it >= 1, "must be 1 or more"
+
+// The nights on which its servers may get installations, and how many of them may in one night.
+// `weeks` keeps only those occurrences in the month, so "sat" with [2] is the second Saturday.
+pub data Window {
+  name: Name,
+  groups: List<Name>? = none,
+  servers: List<Name>? = none,
+  nights: List<Name>,
+  weeks: List<Week>? = none,
+  max_servers: ServerCount? = none,
+}
+
 // Patches move through the groups in the order that they're listed. Each of the `backups` is a pair
 // of servers that back each other up, or a larger cluster.
 pub data Site {
@@ -36,6 +53,7 @@ pub data Site {
   patches: List<Patch>,
   freezes: List<Freeze> = [],
   backups: List<List<Name>> = [],
+  windows: List<Window> = [],
 }
 
 pub Site is Json
@@ -113,7 +131,43 @@ pub fn parse(text: Str) -> Site fails Invalid {
     }
   }
 
+  check_windows(site.windows, groups, servers)
   site
+}
+
+fn check_windows(windows: [Window], groups: Set<Text>, servers: Set<Text>) {
+  check_distinct("window", windows.map(window => window.name))
+  nights = Set<Text>.of(night_names)
+  for window in windows {
+    owner = "the window {window.name}"
+    if window.groups is none and window.servers is none {
+      fail Invalid { message: "{owner} has neither groups nor servers" }
+    }
+
+    if window.groups is some(names) { check_known(owner, "group", names, groups) }
+    if window.servers is some(names) { check_known(owner, "server", names, servers) }
+    check_known(owner, "night", window.nights, nights)
+    if window.weeks is some([]) {
+      fail Invalid { message: "{owner} has an empty list of weeks" }
+    }
+  }
+
+  check_unshared("group", windows, window => window.groups else [])
+  check_unshared("server", windows, window => window.servers else [])
+}
+
+fn check_unshared(kind: Str, windows: [Window], names_in: fn(Window) -> List<Name>) {
+  var owners = Map<Text, Text>()
+  for window in windows {
+    for name in names_in(window) {
+      owner = owners.get_or_insert(name, window.name)
+      if owner != window.name {
+        fail Invalid {
+          message: "the windows {owner} and {window.name} both name the {kind} {name}",
+        }
+      }
+    }
+  }
 }
 
 fn check_distinct(kind: Str, names: [Name]) {

@@ -68,3 +68,67 @@ test "a backup that would protect nothing is refused" {
   expect problem_with(`["r2", "r1"]`, `["r2", "r2"]`) == "the backup server r2 is listed twice"
   expect problem_with(`["r2", "r1"]`, `["r2", "R1"]`) == "a backup names the unknown server R1"
 }
+
+// Returns what's wrong with the valid site once it has these windows.
+fn problem_with_windows(windows: Str) -> Text {
+  problem_with(`"patches"`, `"windows": [` + windows + `], "patches"`)
+}
+
+// The same for one window, which is called "late".
+fn problem_with_window(fields: Str) -> Text {
+  problem_with_windows(`{"name": "late", ` + fields + "}")
+}
+
+test "a site may have no windows, and a window may say a thing twice" {
+  expect problem_with_windows("") == "nothing"
+  expect problem_with_window(
+    `"groups": ["test", "test"], "servers": ["t1", "r1", "r1"], "nights": ["mon", "sun", "mon"], `
+      + `"weeks": [1, 5, 1], "max_servers": 1`
+  ) == "nothing"
+}
+
+test "a window's groups, servers and nights have to exist" {
+  expect problem_with_window(`"groups": ["r1"], "nights": ["mon"]`)
+    == "the window late names the unknown group r1"
+  expect problem_with_window(`"servers": ["r1", "r9"], "nights": ["mon"]`)
+    == "the window late names the unknown server r9"
+  night = each("monday", "Mon", "mo")
+  expect problem_with_window(`"servers": ["r1"], "nights": ["sun", "` + night + `"]`)
+    == "the window late names the unknown night {night}"
+}
+
+test "a window that's for no server or no night is refused" {
+  expect problem_with_window(`"nights": ["mon"]`)
+    == "the window late has neither groups nor servers"
+  expect problem_with_window(`"servers": ["r1"]`) == `"windows[0].nights": is needed`
+  (fields, kind) = each(
+    (`"groups": [], "servers": ["r1"], "nights": ["mon"]`, "groups"),
+    (`"groups": ["test"], "servers": [], "nights": ["mon"]`, "servers"),
+    (`"servers": ["r1"], "nights": []`, "nights"),
+    (`"servers": ["r1"], "nights": ["mon"], "weeks": []`, "weeks"),
+  )
+  expect problem_with_window(fields) == "the window late has an empty list of {kind}"
+}
+
+test "a window's numbers have to be in range, and its fields spelled right" {
+  start = `"servers": ["r1"], "nights": ["mon"], `
+  expect problem_with_window(start + each(`"weeks": [1, 0]`, `"weeks": [5, 6]`))
+    == `"windows[0].weeks[1]": must be from 1 to 5`
+  expect problem_with_window(start + each(`"max_servers": 0`, `"max_servers": -1`))
+    == `"windows[0].max_servers": must be 1 or more`
+  expect problem_with_window(start + `"max_server": 1`).contains("max_server")
+}
+
+test "two windows share no name, server or group, but one may name a server of the other's group" {
+  early = `{"name": "early", "groups": ["residents"], "servers": ["t1"], "nights": ["mon"]}, `
+  (fields, problem) = each(
+    (`"name": "early", "servers": ["r1"]`, "the window early is listed twice"),
+    (`"name": "late", "servers": ["t1"]`, "the windows early and late both name the server t1"),
+    (
+      `"name": "late", "groups": ["residents"]`,
+      "the windows early and late both name the group residents",
+    ),
+    (`"name": "late", "groups": ["test"], "servers": ["r1"]`, "nothing"),
+  )
+  expect problem_with_windows(early + `{"nights": ["tue"], ` + fields + "}") == problem
+}
