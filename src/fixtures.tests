@@ -1,7 +1,7 @@
 // A small data center for the tests.
 import time { Date }
 import ./memory { Memory, Withdrawal }
-import ./site { Freeze, Group, Patch, Site }
+import ./site { Freeze, Group, Patch, Site, Window }
 
 pub fn march(day: Int) -> Date { Date.of(2026, 3, day) else panic("that's a day in March") }
 
@@ -21,6 +21,11 @@ pub fn town() -> Site {
 
 pub fn election(first: Int, last: Int) -> Freeze {
   Freeze { name: "the election", first_night: march(first), last_night: march(last) }
+}
+
+// A window for the residents' servers on these nights, as in "tue thu". March 3 is a Tuesday.
+pub fn portals(nights: Str) -> Window {
+  Window { name: "portals", groups: ["residents"], nights: nights.words().map(night => night) }
 }
 
 // Has each of the servers, as in "t1 t2", report this version of ssl on these days.

@@ -71,9 +71,17 @@ pub fn Patch.is_for(self, server: Str) -> Bool {
   if @servers is some(servers) { servers.has(server) } else { true }
 }
 
+pub fn Freeze.is_for(self, group: Str) -> Bool {
+  if @groups is some(groups) { groups.has(group) } else { true }
+}
+
 pub fn Freeze.covers(self, group: Str, night: Date) -> Bool {
-  @first_night <= night <= @last_night
-    and if @groups is some(groups) { groups.has(group) } else { true }
+  @first_night <= night <= @last_night and @is_for(group)
+}
+
+pub fn Window.is_open(self, night: Date) -> Bool {
+  @nights.has(night_names[night.weekday() - 1])
+    and if @weeks is some(weeks) { weeks.any(week => week == night.day.ceil_div(7)) } else { true }
 }
 
 pub fn Site.servers(self) -> Set<Text> {
