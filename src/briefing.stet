@@ -168,8 +168,13 @@ fn explain(reason: Reason) -> Text {
     :incident(id) => "incident {id} is open on the server"
     :partner_unwell(partner, :silent) => "its backup {partner} hasn't reported today"
     :partner_unwell(partner, :incident(id)) => "its backup {partner} is affected by incident {id}"
+    :outside_window(name, next) => "outside the window {name}{reopening(next)}"
     :partner_listed(partner) => "its backup {partner} has been listed for tonight"
   }
+}
+
+fn reopening(next: Date?) -> Text {
+  if next is some(night) { ", next open on {night}" } else { "" }
 }
 
 table verb(action: Action) -> Str {

@@ -4,7 +4,7 @@ import server/scenarios {
   run_command, write_file,
 }
 import ./model
-import ./world { Layout, Run, World }
+import ./world { Layout, Rota, Run, World }
 
 const site_json = `
   {
@@ -546,6 +546,20 @@ test "each briefing agrees with a plain model" (
   set_time_limit(120s)
   with_tool(() => {
     var world = World(layout)
+    for _ in 0..quiet_days { live_through(edit world, Run {}) }
+    for run in runs { live_through(edit world, run) }
+  })
+}
+
+test "so does each briefing of a site with windows" (
+  layout: Layout,
+  rota: Rota,
+  quiet_days: QuietDays,
+  runs: [Run; 10],
+) with scenarios {
+  set_time_limit(120s)
+  with_tool(() => {
+    var world = World { ..World(layout), rota }
     for _ in 0..quiet_days { live_through(edit world, Run {}) }
     for run in runs { live_through(edit world, run) }
   })

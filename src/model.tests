@@ -3,7 +3,7 @@
 import json
 import ./briefing { Briefing, Standing, Work }
 import ./waves { Straggler }
-import ./world { Blame, Fact, Group, Package, Server, Task, World, date }
+import ./world { Blame, Fact, Group, Package, Server, Shift, Task, World, date }
 
 fn reports_of(world: World, server: Server, package: Package) -> List<Fact> {
   world.reports.filter(each => each.server == server and each.package == package)
@@ -139,6 +139,29 @@ fn freezes(world: World, task: Task) -> List<Text> {
     .map(each => "frozen for vote, through the night of {date(each.last)}")
 }
 
+fn window_of(world: World, server: Server) -> Shift? {
+  rota = try world.rota
+  rota.servers[Int(server)] else rota.groups[Int(world.group_of(server))]
+}
+
+// Day 1 is a Monday.
+fn is_open(world: World, shift: Shift, day: Int) -> Bool {
+  window = (world.rota else panic("the site has windows")).windows[Int(shift)]
+  month = date(day).first_bytes(7)
+  occurrence = [0, 7, 14, 21, 28].count(back => date(day - back).starts_with(month))
+  not window.closed.any(each => each == (day - 1) % 7) and window.skipped_week != occurrence
+}
+
+fn next_open(world: World, shift: Shift, server: Server) -> Text {
+  freezes = world.freezes.filter(each => each.only is none or each.only == world.group_of(server))
+  var day = world.day + 1
+  while not is_open(world, shift, day) or freezes.any(each => each.first <= day <= each.last) {
+    day += 1
+  }
+
+  "next open on {date(day)}"
+}
+
 // Returns the true reasons of the first kind that applies, apart from a partner that's listed. The
 // briefing may give any of them.
 fn obstacles(world: World, task: Task) -> List<Text> {
@@ -173,7 +196,11 @@ fn obstacles(world: World, task: Task) -> List<Text> {
   }
 
   incidents = open_incidents(world, server).map(id => "incident {id} is open on the server")
-  if incidents.is_empty() { uncovered } else { incidents }
+  if not incidents.is_empty() { return incidents }
+  if not uncovered.is_empty() { return uncovered }
+  shift = window_of(world, server) else return []
+  if is_open(world, shift, world.day) { return [] }
+  ["outside the window {shift.name}, {next_open(world, shift, server)}"]
 }
 
 fn last_listed(world: World, server: Server) -> Int {

@@ -7,6 +7,7 @@ import ./rules
 import ./site { Freeze, Patch, Site }
 import ./versions
 import ./waves { Suspicion }
+import ./windows { Windows }
 
 pub type Action = install | roll_back
 
@@ -22,6 +23,7 @@ pub type Reason =
   | has_newer(Text)
   | incident(Text)
   | partner_unwell(Text, Ailment)
+  | outside_window(Text, next_open: Date?)
   | partner_listed(Text)
 
 // Why a server can't be counted on to stand in for its partner.
@@ -36,10 +38,19 @@ type Morning {
   memory: read Memory,
   backups: Backups,
   broken: Map<Text, Text>,  // an incident for each broken server
+  windows: Windows,
+  next_nights: Map<(Size, Size), Date?>,  // by window and group
   today: Date,
 }
   claim @backups.matches(@site)
   claim rules.are_the_broken(@memory, @broken)
+
+fn Morning.new(site: Site, memory: Memory, today: Date) -> Morning {
+  windows = Windows(site)
+  next_nights = windows.next_nights(today)
+  broken = memory.broken_servers()
+  Morning { site, memory, backups: Backups(site), broken, windows, next_nights, today }
+}
 
 pub fn decide(site: Site, memory: Memory, today: Date) -> List<Decision> {
   // Nothing is listed before its turn, during a freeze, under suspicion or after it was withdrawn.
@@ -50,7 +61,7 @@ pub fn decide(site: Site, memory: Memory, today: Date) -> List<Decision> {
   claim rules.recalls_everywhere(site, memory, result)
   claim rules.are_explained(site, memory, result, memory.listed_on(today), today)
 
-  morning = Morning { site, memory, backups: Backups(site), broken: memory.broken_servers(), today }
+  morning = Morning(site, memory, today)
   proposed = morning.rollbacks() + site.patches.flat_map(patch => morning.installations(patch))
   prove rules.leaves_nobody_out(site, memory, proposed)
   prove rules.recalls_everywhere(site, memory, proposed)
@@ -116,7 +127,7 @@ fn Morning.installations(self, patch: Patch) -> List<Decision> {
       } else if index > wave.group {
         :earlier_group(@site.groups[wave.group].name)
       } else {
-        @freeze_obstacle(job) else @server_obstacle(job, patch)
+        @freeze_obstacle(job) else @server_obstacle(job, patch) else @window_obstacle(job)
       }
 
       prove if hold is none { rules.is_due(@site, @memory, job, patch) }
@@ -209,6 +220,13 @@ fn Morning.server_obstacle(self, job: Job, patch: Patch) -> Reason? {
 
   if @memory.open_incident(server) is some(id) { return :incident(id) }
   @partner_obstacle(server)
+}
+
+fn Morning.window_obstacle(self, job: Job) -> Reason? {
+  at = try @windows.of_server(job.server)
+  window = @site.windows[at]
+  if window.is_open(@today) { return none }
+  :outside_window(window.name, @next_nights[(at, job.group)])
 }
 
 // If a patch has broken or silenced both partners, neither can wait for the other to recover. But a

@@ -1,4 +1,5 @@
-import ./fixtures { blame, election, march, report, ssl, town }
+import ./fixtures { blame, election, march, portals, report, ssl, town }
+import ./site { Window }
 
 // Returns the servers on the work list, as in "t1 t2".
 fn listed(decisions: [Decision]) -> Text {
@@ -241,4 +242,46 @@ test "a report of another package doesn't stand in for today's report of this on
   var memory = tested()
   memory.observe("i1", "db", "4", march(4))
   expect hold_on(decide(town(), memory, march(4)), "i1") == :no_report
+}
+
+test "an installation waits for a night of its window, and holds the later groups" {
+  window = Window { ..portals("wed"), groups: ["internal"] }
+  site = Site { ..town(), windows: [window] }
+  var memory = tested()
+  decisions = decide(site, memory, march(3))
+  expect listed(decisions) == ""
+  expect hold_on(decisions, "i1") == :outside_window("portals", march(4))
+  expect hold_on(decisions, "r1") == :earlier_group("internal")
+
+  report(edit memory, "i1", "1", [4])
+  expect listed(decide(site, memory, march(4))) == "i1"
+}
+
+test "a window lifts no hold, and gives way to every reason but a listed partner" {
+  site = Site { ..paired(), windows: [portals(each("tue", "wed"))] }
+  var memory = nearly_done()
+  frozen = Site { ..site, freezes: [election(3, 3)] }
+  expect hold_on(decide(frozen, memory, march(3)), "r1") == :frozen(election(3, 3))
+
+  memory.note_incident("r2", "A", :open)
+  expect hold_on(decide(site, memory, march(3)), "r1") == :partner_unwell("r2", :incident("A"))
+}
+
+test "a server that's outside its window doesn't keep its partner off the list" {
+  (closed, other) = each(("r1", "r2"), ("r2", "r1"))
+  site = Site { ..paired(), windows: [Window { name: "own", servers: [closed], nights: ["sat"] }] }
+  decisions = decide(site, nearly_done(), march(3))
+  expect listed(decisions) == other
+    and hold_on(decisions, closed) == :outside_window("own", march(7))
+}
+
+test "a rollback ignores the window, and is listed in place of a revision that's outside it" {
+  var memory = Memory()
+  report(edit memory, "t1 t2 i1", "3", [1, 2, 3])
+  report(edit memory, "r1", "2", [3])
+  blame(edit memory, "t1")
+  (night, action) = each(("tue", Action.install), ("wed", Action.roll_back))
+  site = Site { ..town(), patches: [ssl("3")], windows: [portals(night)] }
+  work = decide(site, memory, march(3)).filter(each => each.hold is none)
+  expect work.map(each => (each.job.server, each.job.action)) == [("r1", action)]
 }

@@ -6,7 +6,7 @@ import time { Date }
 import ./installation { Installation }
 import ./memory { Memory, Withdrawal }
 import ./plan { Ailment, Decision, Job, Reason }
-import ./site { Freeze, Group, Name, Patch, Site }
+import ./site { Freeze, Group, Name, Patch, Site, Window }
 import ./versions
 
 pub spec fn takes(server: Str, patch: Patch) -> Bool {
@@ -145,12 +145,72 @@ pub spec fn is_ready(memory: Memory, server: Str, patch: Patch, day: Date) -> Bo
     and not has_open_incident(memory, server)
 }
 
+// The position of the window that names the server, or else of the one that names its group.
+pub spec fn window_of(site: Site, server: Str) -> Int? {
+  own = site.windows.find_where(window => lists(window.servers, server))
+  if own is not none { return own }
+  group = site.groups.first_where(each => lists(each.servers, server)) else return none
+  site.windows.find_where(window => lists(window.groups, group.name))
+}
+
+pub spec fn lists(names: List<Name>?, name: Str) -> Bool {
+  names is some(given) and any each in given { each == name }
+}
+
+pub spec fn is_night_of(window: Window, night: Date) -> Bool {
+  name = match night.weekday() {
+    1 => "mon"
+    2 => "tue"
+    3 => "wed"
+    4 => "thu"
+    5 => "fri"
+    6 => "sat"
+    else => "sun"
+  }
+
+  lists(window.nights, name)
+    and if window.weeks is some(weeks) {
+      any week in weeks { 7 * (week - 1) < night.day <= 7 * week }
+    }
+}
+
+pub spec fn is_in_its_window(site: Site, server: Str, night: Date) -> Bool {
+  if window_of(site, server) is some(at) { is_night_of(site.windows[at], night) }
+}
+
+// It's a night of the window, and no freeze covers the group then.
+pub spec fn is_usable(site: Site, window: Window, group: Str, night: Date) -> Bool {
+  is_night_of(window, night) and not any freeze in site.freezes {
+    freeze.first_night <= night <= freeze.last_night
+      and (freeze.groups is none or (freeze.groups is some(names) and names.has(group)))
+  }
+}
+
+// It's the first such night after today, or none if the calendar has none.
+pub spec fn is_next_open(site: Site, window: Window, group: Str, next: Date?, today: Date) -> Bool {
+  (if next is some(first) { first > today and is_usable(site, window, group, first) })
+    and every night: Date {
+      if night > today and is_usable(site, window, group, night) {
+        next is some(first) and first <= night
+      }
+    }
+}
+
+// A reason has the name of the server's window, and its next night for the server's group.
+pub spec fn tells_of_window(site: Site, job: Job, name: Str, next: Date?, today: Date) -> Bool {
+  window_of(site, job.server) is some(at)
+    and site.windows[at].name == name
+    and job.group < site.groups.size
+    and is_next_open(site, site.windows[at], site.groups[job.group].name, next, today)
+}
+
 // What has to be true of each job on a work list, taken by itself.
 pub spec fn is_allowed(site: Site, memory: Memory, job: Job, night: Date) -> Bool {
   is_in_its_group(site, job) and not breaks_freeze(site, job, night) and match job.action {
     :install => not is_withdrawn(memory, job.package, job.version)
       and not is_suspect(memory, job.package, job.version)
       and has_cover(site, memory, job.server, night)
+      and is_in_its_window(site, job.server, night)
       and any patch in site.patches {
         is_due(site, memory, job, patch) and is_ready(memory, job.server, patch, night)
       }
@@ -318,6 +378,9 @@ pub spec fn stops_installation(
     :incident(id) => is_open(memory, job.server, id)
     :partner_unwell(partner, ailment) =>
       are_partners(site, job.server, partner) and suffers(memory, partner, ailment, night)
+    :outside_window(name, next) => window_of(site, job.server) is some(at)
+      and not is_night_of(site.windows[at], night)
+      and tells_of_window(site, job, name, next, night)
     :partner_listed(_) => false  // This depends on the whole list. See `waits_its_turn`.
   }
 }

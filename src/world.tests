@@ -24,6 +24,17 @@ pub data Layout {
   export: Export = :only_news,
 }
 
+pub type Shift = early | late
+
+type Weekday = Int where 0 <= it <= 6  // from Monday on
+type Week = Int where 1 <= it <= 5
+
+// A window goes by what it leaves out, so that it's open on most nights.
+pub data Window { closed: [Weekday; 2], skipped_week: Week? }
+
+// The site's two windows, and the groups and servers that each one names.
+pub data Rota { windows: [Window; 2], groups: [Shift?; 3], servers: [Shift?; 5] }
+
 // Something that happens before a run of the command, beside the usual reports.
 pub type Event =
   | nothing
@@ -67,6 +78,7 @@ pub data Task { server: Server, package: Package, version: Int, installs: Bool }
 
 pub data World {
   layout: Layout,
+  rota: Rota? = none,
   day: Int = 3,  // which leaves room for the days before the first run
   targets: [Int?; 2] = [2, 2],
   running: [[Int; 2]; 5] = [[1; 2]; 5],
@@ -240,6 +252,31 @@ pub fn World.today(self) -> Text { date(@day) }
 
 fn names(servers: [Server]) -> Text { json.encode(servers.map(server => Text(server.name))) }
 
+fn World.window_json(self, shift: Shift) -> Text? {
+  rota = try @rota
+  Window { closed, skipped_week } = rota.windows[Int(shift)]
+  groups = Group.all.filter(group => rota.groups[Int(group)] == shift).map(each => Text(each.name))
+  servers = Server.all.filter(server => rota.servers[Int(server)] == shift)
+  if groups.is_empty() and servers.is_empty() { return none }
+
+  var nights = List<Text>()
+  for at, night in ["mon", "tue", "wed", "thu", "fri", "sat", "sun"] {
+    if not closed.any(each => each == at) { nights.push(night) }
+  }
+
+  var fields = json.object().put("name", shift.name).put("nights", nights)
+  if not groups.is_empty() { fields = fields.put("groups", groups) }
+  if not servers.is_empty() {
+    fields = fields.put("servers", servers.map(each => Text(each.name)))
+  }
+
+  if skipped_week is some(skipped) {
+    fields = fields.put("weeks", [1, 2, 3, 4, 5].filter(week => week != skipped))
+  }
+
+  fields.finish()
+}
+
 pub fn World.site_json(self) -> Text {
   groups = Group.all.map(group => """
     \{"name": "{group.name}", "wait_days": {@layout.wait_days[Int(group)]},
@@ -266,6 +303,7 @@ pub fn World.site_json(self) -> Text {
   """
     \{"groups": [{groups.join(", ")}], "freezes": [{freezes.join(", ")}],
     "backups": [{@clusters().map(members => names(members)).join(", ")}],
+    "windows": [{Shift.all.filter_map(shift => @window_json(shift)).join(", ")}],
     "patches": [{patches.join(", ")}]}
     """
 }
