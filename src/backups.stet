@@ -61,25 +61,3 @@ pub fn Backups.partner_among(self, server: Text, listed: Set<Text>) -> Text? {
 
   @partners_of(server).first_where(other => listed.has(other))
 }
-
-// Adds each candidate in turn to the servers that are `listed`, unless a partner is among them.
-pub fn Backups.choose(self, candidates: [Text], take listed: Set<Text>) -> Set<Text> {
-  claim every server in old listed { result.has(server) }
-  claim every server in candidates {
-    result.has(server) or any other in result { @links(server, other) }
-  }
-
-  // Each server that's added is a candidate, and has no partner in the result.
-  claim if every a: Text, b: Text { @links(a, b) == @links(b, a) and not @links(a, a) } {
-    every server in result {
-      (old listed).has(server)
-        or (candidates.has(server) and every other in result { not @links(server, other) })
-    }
-  }
-
-  for server in candidates {
-    if @partner_among(server, listed) is none { listed.add(server) }
-  }
-
-  listed
-}

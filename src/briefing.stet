@@ -170,6 +170,7 @@ fn explain(reason: Reason) -> Text {
     :partner_unwell(partner, :incident(id)) => "its backup {partner} is affected by incident {id}"
     :outside_window(name, next) => "outside the window {name}{reopening(next)}"
     :partner_listed(partner) => "its backup {partner} has been listed for tonight"
+    :window_full(name, next) => "the window {name} is full{reopening(next)}"
   }
 }
 

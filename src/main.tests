@@ -4,7 +4,7 @@ import server/scenarios {
   run_command, write_file,
 }
 import ./model
-import ./world { Layout, Rota, Run, World }
+import ./world { Layout, Rota, RotaChange, Run, World }
 
 const site_json = `
   {
@@ -555,13 +555,16 @@ test "so does each briefing of a site with windows" (
   layout: Layout,
   rota: Rota,
   quiet_days: QuietDays,
-  runs: [Run; 10],
+  runs: [(RotaChange, Run); 10],
 ) with scenarios {
   set_time_limit(120s)
   with_tool(() => {
     var world = World { ..World(layout), rota }
     for _ in 0..quiet_days { live_through(edit world, Run {}) }
-    for run in runs { live_through(edit world, run) }
+    for (change, run) in runs {
+      world.change_rota(change)
+      live_through(edit world, run)
+    }
   })
 }
 

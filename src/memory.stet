@@ -8,6 +8,11 @@ import ./rules
 
 pub data ServerLog { last_report: Date, packages: Map<Text, Installation> = Map() }
 
+// An order is kept until a report from a later day, and from then on no run can plan for its night.
+pub fn ServerLog.was_sent_any(self, night: Date) -> Bool {
+  @packages.any((_, installation) => installation.sent.any((_, last) => last == night))
+}
+
 pub type Trouble = open | resolved(Date)
 
 // One incident on one server. `last_open` is the latest morning on which a run had it open.

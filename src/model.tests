@@ -213,12 +213,29 @@ fn listed_partners(world: World, server: Server, work: [Task]) -> List<Server> {
   world.partners_of(server).filter(other => tonight.any(each => each.server == other))
 }
 
+// Returns the server's window, if this list and tonight's earlier ones leave it no place there.
+fn full_window(world: World, server: Server, work: [Task]) -> Shift? {
+  shift = try window_of(world, server)
+  limit = try (try world.rota).windows[Int(shift)].max_servers
+  tonight = world.listed.filter(each => each.0 == world.day).map(each => each.1) + work
+  placed = Server.all.filter(other => {
+    window_of(world, other) == shift and tonight.any(each => each.installs and each.server == other)
+  })
+
+  if placed.size >= limit and not placed.has(server) { shift } else { none }
+}
+
 // Returns the tasks that get their turn tonight.
 fn chosen(world: World) -> List<Task> {
   ready = tasks(world).filter(task => obstacles(world, task).is_empty())
   var taken = List<Task>()
-  for task in ready.sorted_by(each => (each.installs, last_listed(world, each.server))) {
-    if listed_partners(world, task.server, taken).is_empty() { taken.push(task) }
+  for first in ready.sorted_by(each => (each.installs, last_listed(world, each.server))) {
+    server = first.server
+    if not listed_partners(world, server, taken).is_empty() { continue }
+    has_place = full_window(world, server, taken) is none
+    for task in ready {
+      if task.server == server and (has_place or not task.installs) { taken.push_unique(task) }
+    }
   }
 
   taken
@@ -260,6 +277,10 @@ fn check_hold(world: World, task: Task, work: [Task], briefing: Briefing) {
   if reasons.is_empty() {
     reasons = listed_partners(world, task.server, work)
       .map(other => "its backup {other.name} has been listed for tonight")
+  }
+
+  if reasons.is_empty() and task.installs and full_window(world, task.server, work) is some(shift) {
+    reasons = ["the window {shift.name} is full, {next_open(world, shift, task.server)}"]
   }
 
   holds = briefing.holds.filter(hold => {

@@ -3,6 +3,7 @@ import time { Date }
 import ./backups { Backups }
 import ./memory { Memory, Withdrawal }
 import ./memory_rules
+import ./places { Places }
 import ./rules
 import ./site { Freeze, Patch, Site }
 import ./versions
@@ -25,6 +26,7 @@ pub type Reason =
   | partner_unwell(Text, Ailment)
   | outside_window(Text, next_open: Date?)
   | partner_listed(Text)
+  | window_full(Text, next_open: Date?)
 
 // Why a server can't be counted on to stand in for its partner.
 pub type Ailment = silent | incident(Text)
@@ -66,7 +68,7 @@ pub fn decide(site: Site, memory: Memory, today: Date) -> List<Decision> {
   prove rules.leaves_nobody_out(site, memory, proposed)
   prove rules.recalls_everywhere(site, memory, proposed)
   prove rules.are_founded(site, memory, proposed, today)
-  decisions = morning.keep_partners_apart(proposed)
+  decisions = morning.take_turns(proposed)
   prove rules.are_explained(site, memory, decisions, memory.listed_on(today), today)
   without_needless_rollbacks(decisions)
 }
@@ -272,7 +274,8 @@ fn Morning.ailment(self, server: Str) -> Ailment? {
   :incident(try @broken.get(server))
 }
 
-fn Morning.keep_partners_apart(self, proposed: [Decision]) -> List<Decision> {
+// Lists the jobs in turn, and holds those that a partner or a full window keeps off the list.
+fn Morning.take_turns(self, proposed: [Decision]) -> List<Decision> {
   claim rules.keeps_partners_apart(@site, result, @memory.listed_on(@today))
   claim result.size == proposed.size
   claim every at, decision in result {
@@ -282,23 +285,35 @@ fn Morning.keep_partners_apart(self, proposed: [Decision]) -> List<Decision> {
           and rules.waits_its_turn(@site, decision, result, @memory.listed_on(@today))))
   }
 
-  listed = @backups.choose(@candidates(proposed), @memory.listed_on(@today))
+  var listed = @memory.listed_on(@today), places = Places(@windows, @memory, @today)
+  for job in @candidates(proposed) {
+    if @turn_obstacle(job, listed, places) is not none { continue }
+    listed.add(job.server)
+    if job.action is :install { places.give(job.server) }
+  }
+
+  // The reasons go by the finished list.
   proposed.map(decision => {
-    if decision.hold is none
-        and @backups.partner_among(decision.job.server, listed) is some(partner) {
-      Decision { job: decision.job, hold: :partner_listed(partner) }
-    } else {
-      decision
+    Decision {
+      job: decision.job,
+      hold: decision.hold else @turn_obstacle(decision.job, listed, places),
     }
   })
 }
 
+fn Morning.turn_obstacle(self, job: Job, listed: Set<Text>, places: Places) -> Reason? {
+  if @backups.partner_among(job.server, listed) is some(partner) { return :partner_listed(partner) }
+  if job.action is :roll_back { return none }
+  at = try places.full_window(job.server)
+  :window_full(@site.windows[at].name, @next_nights[(at, job.group)])
+}
+
 // Rollbacks go first. Then comes the server that has waited longest, so that one whose job keeps
-// failing doesn't hold its partner up for good.
-fn Morning.candidates(self, proposed: [Decision]) -> List<Text> {
-  claim every decision in proposed { decision.hold is not none or result.has(decision.job.server) }
-  claim every server in result {
-    any decision in proposed { decision.hold is none and decision.job.server == server }
+// failing doesn't hold its partner up for good. A server's first job is the turn for all of them.
+fn Morning.candidates(self, proposed: [Decision]) -> List<Job> {
+  claim every decision in proposed { decision.hold is not none or result.has(decision.job) }
+  claim every job in result {
+    any decision in proposed { decision.hold is none and decision.job == job }
   }
 
   last_nights = @memory.last_nights(@today)
@@ -308,7 +323,10 @@ fn Morning.candidates(self, proposed: [Decision]) -> List<Text> {
     (job.action is :install, last_night)
   })
 
-  ready.map(job => job.server)
+  var turns = Map<Text, Int>()
+  for at, job in ready { _ = turns.get_or_insert(job.server, at) }
+  ready.sort_by_int(job => turns[job.server])
+  ready
 }
 
 // Installing another version of the package takes the withdrawn one off too.

@@ -1,5 +1,5 @@
 import ./fixtures { blame, election, march, portals, report, ssl, town }
-import ./site { Window }
+import ./site { Group, Name, ServerCount, Window }
 
 // Returns the servers on the work list, as in "t1 t2".
 fn listed(decisions: [Decision]) -> Text {
@@ -284,4 +284,108 @@ test "a rollback ignores the window, and is listed in place of a revision that's
   site = Site { ..town(), patches: [ssl("3")], windows: [portals(night)] }
   work = decide(site, memory, march(3)).filter(each => each.hold is none)
   expect work.map(each => (each.job.server, each.job.action)) == [("r1", action)]
+}
+
+// On March 3, all five servers are in one group, and need the patch.
+fn flat() -> Site {
+  Site { ..town(), groups: [Group { name: "residents", wait_days: 1, servers: everyone }] }
+}
+
+const everyone: List<Name> = ["t1", "t2", "i1", "r1", "r2"]
+
+fn unpatched() -> Memory {
+  var memory = Memory()
+  report(edit memory, "t1 t2 i1 r1 r2", "1", [3])
+  memory
+}
+
+test "one server of a cluster is chosen" {
+  cluster = Site { ..flat(), backups: [["t2", "r1", "r2"]] }
+  var memory = unpatched()
+  expect listed(decide(cluster, memory, march(3))) == "t1 t2 i1"
+  memory.note_listed("r2", march(3))
+  expect listed(decide(cluster, memory, march(3))) == "t1 i1 r2"
+}
+
+test "two servers with a partner in common may share a night" {
+  chain = Site { ..flat(), backups: [["t1", "t2"], ["t2", "i1"]] }
+  expect listed(decide(chain, unpatched(), march(3))) == "t1 i1 r1 r2"
+}
+
+fn limited(max_servers: ServerCount) -> Site {
+  Site { ..flat(), windows: [Window { ..portals("tue wed thu"), max_servers }] }
+}
+
+const full = Reason.window_full("portals", march(4))
+
+// Decides and remembers, and returns the servers on the work list.
+fn run(site: Site, edit memory: Memory, day: Int) -> Text {
+  decisions = decide(site, memory, march(day))
+  remember(edit memory, decisions, march(day))
+  listed(decisions)
+}
+
+test "the places go round, even if the installations keep failing" {
+  var memory = unpatched()
+  expect hold_on(decide(limited(2), memory, march(3)), each("i1", "r1", "r2")) == full
+  for (day, expected) in [(3, "t1 t2"), (3, "t1 t2"), (4, "i1 r1"), (5, "t1 r2")] {
+    report(edit memory, "t1 t2 i1 r1 r2", "1", [day])
+    expect run(limited(2), edit memory, day) == expected
+  }
+}
+
+test "a server takes one place for all its patches, and a held one takes none" {
+  var memory = unpatched()
+  for server in everyone { memory.observe(server, "db", "4", march(3)) }
+  memory.note_incident("t1", "A", :open)
+  site = Site { ..limited(2), patches: [ssl("2"), Patch { package: "db", version: "5" }] }
+  expect listed(decide(site, memory, march(3))) == "t2 i1 t2 i1"
+}
+
+test "a server without a place lets its partner be listed, and is then held for that partner" {
+  own = Window { name: "own", servers: ["r2"], nights: ["tue"] }
+  site = Site { ..limited(1), backups: [["t2", "r2"]], windows: limited(1).windows + [own] }
+  decisions = decide(site, unpatched(), march(3))
+  expect listed(decisions) == "t1 r2"
+  expect hold_on(decisions, "t2") == :partner_listed("r2") and hold_on(decisions, "i1") == full
+}
+
+test "a place is kept for the day, even if its job is dropped or the limit lowered" {
+  var memory = unpatched()
+  expect run(limited(2), edit memory, 3) == "t1 t2"
+  expect run(limited(1), edit memory, 3) == "t1 t2"
+  report(edit memory, "t1", "2", [3])
+  expect run(limited(2), edit memory, 3) == "t2"
+  expect run(limited(3), edit memory, 3) == "t2 i1"
+
+  for server in everyone { memory.observe(server, "db", "4", march(3)) }
+  other = Site { ..limited(3), patches: [Patch { package: "db", version: "5" }] }
+  expect run(other, edit memory, 3) == "t1 t2 i1"
+}
+
+test "a place counts for the window that the server has now, and doesn't open that window" {
+  var memory = unpatched()
+  expect run(limited(1), edit memory, 3) == "t1"
+  (night, expected) = each(("tue", "t1 t2"), ("wed", "t2"))
+  own = Window { name: "own", servers: ["t1", "r2"], nights: [night], max_servers: 1 }
+  expect run(Site { ..flat(), windows: limited(1).windows + [own] }, edit memory, 3) == expected
+}
+
+test "an installation that was sent before there were windows has its place" {
+  var memory = Memory()
+  report(edit memory, "r1", "1", [3])
+  expect run(flat(), edit memory, 3) == "r1"
+  report(edit memory, "t1 t2", "1", [3])
+  expect run(limited(2), edit memory, 3) == "t1 r1"
+}
+
+test "a rollback takes no place, but puts its server first in line for one" {
+  var memory = unpatched()
+  for server in ["r1", "r2"] { memory.observe(server, "db", "5", march(3)) }
+  memory.withdraw(Withdrawal { package: "db", version: "5", incident: "A", server: "r1" })
+  expect run(Site { ..limited(1), patches: [] }, edit memory, 3) == "r1 r2"
+
+  work = decide(limited(1), memory, march(3)).filter(each => each.hold is none)
+  expect work.map(each => "{each.job.server} {each.job.action.name}")
+    == ["r1 roll_back", "r2 roll_back", "r1 install"]
 }

@@ -381,7 +381,7 @@ pub spec fn stops_installation(
     :outside_window(name, next) => window_of(site, job.server) is some(at)
       and not is_night_of(site.windows[at], night)
       and tells_of_window(site, job, name, next, night)
-    :partner_listed(_) => false  // This depends on the whole list. See `waits_its_turn`.
+    :partner_listed(_) | :window_full(_, _) => false  // These depend on the whole list.
   }
 }
 

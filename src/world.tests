@@ -28,12 +28,25 @@ pub type Shift = early | late
 
 type Weekday = Int where 0 <= it <= 6  // from Monday on
 type Week = Int where 1 <= it <= 5
+type Limit = Int where 1 <= it <= 2
 
 // A window goes by what it leaves out, so that it's open on most nights.
-pub data Window { closed: [Weekday; 2], skipped_week: Week? }
+pub data Window { closed: [Weekday; 2], skipped_week: Week?, max_servers: Limit? }
 
 // The site's two windows, and the groups and servers that each one names.
 pub data Rota { windows: [Window; 2], groups: [Shift?; 3], servers: [Shift?; 5] }
+
+// A change to the windows before a run of the command.
+pub type RotaChange = nothing | limit(Shift, Limit?) | assignment(Server, Shift?)
+
+pub fn World.change_rota(edit self, change: RotaChange) {
+  edit rota = @rota else return
+  match change {
+    :nothing => {}
+    :limit(shift, limit) => rota.windows[Int(shift)].max_servers = limit
+    :assignment(server, shift) => rota.servers[Int(server)] = shift
+  }
+}
 
 // Something that happens before a run of the command, beside the usual reports.
 pub type Event =
@@ -254,7 +267,7 @@ fn names(servers: [Server]) -> Text { json.encode(servers.map(server => Text(ser
 
 fn World.window_json(self, shift: Shift) -> Text? {
   rota = try @rota
-  Window { closed, skipped_week } = rota.windows[Int(shift)]
+  Window { closed, skipped_week, max_servers } = rota.windows[Int(shift)]
   groups = Group.all.filter(group => rota.groups[Int(group)] == shift).map(each => Text(each.name))
   servers = Server.all.filter(server => rota.servers[Int(server)] == shift)
   if groups.is_empty() and servers.is_empty() { return none }
@@ -274,6 +287,7 @@ fn World.window_json(self, shift: Shift) -> Text? {
     fields = fields.put("weeks", [1, 2, 3, 4, 5].filter(week => week != skipped))
   }
 
+  if max_servers is some(limit) { fields = fields.put("max_servers", limit) }
   fields.finish()
 }
 
