@@ -46,6 +46,10 @@ type Morning {
 }
   claim @backups.matches(@site)
   claim rules.are_the_broken(@memory, @broken)
+  claim identical(@windows.site, @site) and rules.are_next_nights(@site, @next_nights, @today)
+  claim every index, group in @site.groups {
+    rules.has_next_nights(@site, @next_nights, index, group.servers)
+  }
 
 fn Morning.new(site: Site, memory: Memory, today: Date) -> Morning {
   windows = Windows(site)
@@ -225,6 +229,12 @@ fn Morning.server_obstacle(self, job: Job, patch: Patch) -> Reason? {
 }
 
 fn Morning.window_obstacle(self, job: Job) -> Reason? {
+  proved require rules.is_in_its_group(@site, job)
+  claim (result is none) == rules.is_in_its_window(@site, job.server, @today)
+  claim if result is some(reason) {
+    reason is :outside_window(name, next) and rules.tells_of_window(@site, job, name, next, @today)
+  }
+
   at = try @windows.of_server(job.server)
   window = @site.windows[at]
   if window.is_open(@today) { return none }

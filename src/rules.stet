@@ -147,6 +147,10 @@ pub spec fn is_ready(memory: Memory, server: Str, patch: Patch, day: Date) -> Bo
 
 // The position of the window that names the server, or else of the one that names its group.
 pub spec fn window_of(site: Site, server: Str) -> Int? {
+  opaque
+
+  claim if result is some(at) { 0 <= at < site.windows.size }
+
   own = site.windows.find_where(window => lists(window.servers, server))
   if own is not none { return own }
   group = site.groups.first_where(each => lists(each.servers, server)) else return none
@@ -158,6 +162,7 @@ pub spec fn lists(names: List<Name>?, name: Str) -> Bool {
 }
 
 pub spec fn is_night_of(window: Window, night: Date) -> Bool {
+  opaque
   name = match night.weekday() {
     1 => "mon"
     2 => "tue"
@@ -178,22 +183,47 @@ pub spec fn is_in_its_window(site: Site, server: Str, night: Date) -> Bool {
   if window_of(site, server) is some(at) { is_night_of(site.windows[at], night) }
 }
 
-// It's a night of the window, and no freeze covers the group then.
-pub spec fn is_usable(site: Site, window: Window, group: Str, night: Date) -> Bool {
-  is_night_of(window, night) and not any freeze in site.freezes {
+pub spec fn is_frozen(site: Site, group: Str, night: Date) -> Bool {
+  any freeze in site.freezes {
     freeze.first_night <= night <= freeze.last_night
       and (freeze.groups is none or (freeze.groups is some(names) and names.has(group)))
   }
 }
 
-// It's the first such night after today, or none if the calendar has none.
+pub spec fn is_usable(site: Site, window: Window, group: Str, night: Date) -> Bool {
+  is_night_of(window, night) and not is_frozen(site, group, night)
+}
+
+// It's the first usable night after today, or none if the calendar has none.
 pub spec fn is_next_open(site: Site, window: Window, group: Str, next: Date?, today: Date) -> Bool {
+  opaque
   (if next is some(first) { first > today and is_usable(site, window, group, first) })
     and every night: Date {
       if night > today and is_usable(site, window, group, night) {
         next is some(first) and first <= night
       }
     }
+}
+
+// Each entry is that night for a window and a group, which go by their positions.
+pub spec fn are_next_nights(site: Site, nights: Map<(Size, Size), Date?>, today: Date) -> Bool {
+  every key, next in nights {
+    key.0 < site.windows.size
+      and key.1 < site.groups.size
+      and is_next_open(site, site.windows[key.0], site.groups[key.1].name, next, today)
+  }
+}
+
+// There's an entry for each of these servers of the group that has a window.
+pub spec fn has_next_nights(
+  site: Site,
+  nights: Map<(Size, Size), Date?>,
+  group: Size,
+  servers: [Name],
+) -> Bool {
+  every server in servers {
+    if window_of(site, server) is some(at) { nights.has((at, group)) }
+  }
 }
 
 // A reason has the name of the server's window, and its next night for the server's group.

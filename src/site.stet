@@ -80,6 +80,8 @@ pub fn Freeze.covers(self, group: Str, night: Date) -> Bool {
 }
 
 pub fn Window.is_open(self, night: Date) -> Bool {
+  claim result == rules.is_night_of(self, night)
+
   @nights.has(night_names[night.weekday() - 1])
     and if @weeks is some(weeks) { weeks.any(week => week == night.day.ceil_div(7)) } else { true }
 }
