@@ -10,6 +10,10 @@ pub data ServerLog { last_report: Date, packages: Map<Text, Installation> = Map(
 
 // An order is kept until a report from a later day, and from then on no run can plan for its night.
 pub fn ServerLog.was_sent_any(self, night: Date) -> Bool {
+  claim result == any package: Text, version: Text {
+    @packages.get(package) is some(found) and found.sent.get(version) == night
+  }
+
   @packages.any((_, installation) => installation.sent.any((_, last) => last == night))
 }
 

@@ -59,9 +59,11 @@ fn Morning.new(site: Site, memory: Memory, today: Date) -> Morning {
 }
 
 pub fn decide(site: Site, memory: Memory, today: Date) -> List<Decision> {
-  // Nothing is listed before its turn, during a freeze, under suspicion or after it was withdrawn.
+  // Nothing is listed before its turn, during a freeze, outside its window, under suspicion or
+  // after it was withdrawn.
   claim rules.are_allowed(site, memory, result, today)
   claim rules.keeps_partners_apart(site, result, memory.listed_on(today))
+  claim any holders: [Set<Text>] { rules.shares_places(site, memory, result, holders, today) }
   claim rules.spares_stand_ins(site, memory, result)
   claim rules.leaves_nobody_out(site, memory, result)
   claim rules.recalls_everywhere(site, memory, result)
@@ -286,32 +288,138 @@ fn Morning.ailment(self, server: Str) -> Ailment? {
 
 // Lists the jobs in turn, and holds those that a partner or a full window keeps off the list.
 fn Morning.take_turns(self, proposed: [Decision]) -> List<Decision> {
+  proved require rules.are_allowed(@site, @memory, proposed, @today)
+  proved require every decision in proposed { decision.hold is not some(:window_full(_, _)) }
   claim rules.keeps_partners_apart(@site, result, @memory.listed_on(@today))
+  claim any holders: [Set<Text>] { rules.shares_places(@site, @memory, result, holders, @today) }
+
   claim result.size == proposed.size
   claim every at, decision in result {
+    earlier = @memory.listed_on(@today)
     decision.job == proposed[at].job
       and (identical(decision.hold, proposed[at].hold)
         or (proposed[at].hold is none
-          and rules.waits_its_turn(@site, decision, result, @memory.listed_on(@today))))
+          and (rules.waits_its_turn(@site, decision, result, earlier)
+            or rules.waits_for_a_place(@site, @memory, decision, result, earlier, @today))))
   }
 
+  jobs = @candidates(proposed)
   var listed = @memory.listed_on(@today), places = Places(@windows, @memory, @today)
-  for job in @candidates(proposed) {
+  spec var taken: [Job] = []
+  for at, job in jobs {
+    invariant identical(places.windows, @windows)
+    invariant @has_listed(taken, listed) and @has_placed(taken, places.holders)
+    invariant every each in taken { jobs.has(each) }
+    invariant every done in jobs[..at] {
+      taken.has(done) or @is_kept_off(done, listed, places.holders)
+    }
+
     if @turn_obstacle(job, listed, places) is not none { continue }
+    spec was_listed = listed
+    spec holders = places.holders
     listed.add(job.server)
     if job.action is :install { places.give(job.server) }
+    proof @one_more_listed(taken, job, was_listed, listed)
+    proof @one_more_placed(taken, job, holders, places.holders)
+    spec taken = taken + [job]
   }
 
   // The reasons go by the finished list.
-  proposed.map(decision => {
-    Decision {
-      job: decision.job,
-      hold: decision.hold else @turn_obstacle(decision.job, listed, places),
+  decisions = proposed.map(decision => Decision {
+    job: decision.job,
+    hold: decision.hold else @turn_obstacle(decision.job, listed, places),
+  })
+
+  prove every job in taken { not @is_kept_off(job, listed, places.holders) }
+  prove every decision in decisions { decision.hold is not none or taken.has(decision.job) }
+  prove every job in taken {
+    any decision in decisions { decision.hold is none and decision.job == job }
+  }
+
+  prove every server in @memory.listed_on(@today) { listed.has(server) }
+  prove every decision in decisions { decision.hold is not none or listed.has(decision.job.server) }
+  prove rules.shares_places(@site, @memory, decisions, places.holders, @today)
+  decisions
+}
+
+// `listed` has the servers of these jobs and of tonight's earlier lists, and no partner of the
+// first.
+spec fn Morning.has_listed(self, jobs: [Job], listed: Set<Text>) -> Bool {
+  (every server: Text {
+    listed.has(server)
+      == (rules.was_listed(@memory, server, @today) or any job in jobs { job.server == server })
+  })
+    and every job in jobs {
+      every other in listed { not rules.are_partners(@site, job.server, other) }
+    }
+}
+
+// The places have gone to these installations and to tonight's earlier ones, and the new ones fit.
+spec fn Morning.has_placed(self, jobs: [Job], holders: [Set<Text>]) -> Bool {
+  (every at, servers in holders {
+    every server: Text {
+      servers.has(server)
+        == (rules.window_of(@site, server) == at
+          and (rules.had_place(@memory, server, @today)
+            or any job in jobs { job.action is :install and job.server == server }))
     }
   })
+    and every job in jobs {
+      if job.action is :install and not rules.had_place(@memory, job.server, @today) {
+        rules.is_within_limit(@site, holders, job.server)
+      }
+    }
+}
+
+proof fn Morning.one_more_listed(self, jobs: [Job], job: Job, before: Set<Text>, after: Set<Text>) {
+  require @has_listed(jobs, before)
+  require every other in before { not rules.are_partners(@site, job.server, other) }
+  require every server: Text {
+    after.has(server) == (before.has(server) or server == job.server)
+  }
+
+  claim @has_listed(jobs + [job], after)
+
+  prove every each in jobs { not rules.are_partners(@site, each.server, job.server) } by {
+    prove before.has(each.server)
+    prove not rules.are_partners(@site, job.server, each.server)
+  }
+}
+
+proof fn Morning.one_more_placed(
+  self,
+  jobs: [Job],
+  job: Job,
+  before: [Set<Text>],
+  after: [Set<Text>],
+) {
+  require @has_placed(jobs, before), before.size == after.size == @site.windows.size
+  require if job.action is :install {
+    not rules.is_shut_out(@site, before, job.server)
+      and rules.gives_place(@site, before, after, job.server)
+  } else {
+    identical(before, after)
+  }
+
+  claim @has_placed(jobs + [job], after)
+}
+
+spec fn Morning.is_kept_off(self, job: Job, listed: Set<Text>, holders: [Set<Text>]) -> Bool {
+  (any other in listed { rules.are_partners(@site, job.server, other) })
+    or (job.action is :install and rules.is_shut_out(@site, holders, job.server))
 }
 
 fn Morning.turn_obstacle(self, job: Job, listed: Set<Text>, places: Places) -> Reason? {
+  proved require rules.is_in_its_group(@site, job) and identical(places.windows, @windows)
+  claim (result is not none) == @is_kept_off(job, listed, places.holders)
+  claim match result {
+    some(:partner_listed(partner)) =>
+      listed.has(partner) and rules.are_partners(@site, job.server, partner)
+    some(:window_full(name, next)) => rules.tells_of_window(@site, job, name, next, @today)
+      and every other in listed { not rules.are_partners(@site, job.server, other) }
+    else => result is none
+  }
+
   if @backups.partner_among(job.server, listed) is some(partner) { return :partner_listed(partner) }
   if job.action is :roll_back { return none }
   at = try places.full_window(job.server)

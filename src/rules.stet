@@ -475,6 +475,27 @@ pub spec fn waits_its_turn(
       or any other in decisions { other.hold is none and other.job.server == partner })
 }
 
+// The job is held for its window's places, and nothing else stands in its way. Whether the window
+// really is full is for `shares_places` to say.
+pub spec fn waits_for_a_place(
+  site: Site,
+  memory: Memory,
+  decision: Decision,
+  decisions: [Decision],
+  earlier: Set<Text>,
+  night: Date,
+) -> Bool {
+  job = decision.job
+  decision.hold is some(:window_full(name, next))
+    and job.action is :install
+    and tells_of_window(site, job, name, next, night)
+    and is_allowed(site, memory, job, night)
+    and (every server in earlier { not are_partners(site, job.server, server) })
+    and every other in decisions {
+      other.hold is not none or not are_partners(site, job.server, other.job.server)
+    }
+}
+
 // Nothing is held without cause, so a patch does advance once it may.
 pub spec fn are_explained(
   site: Site,
@@ -486,7 +507,81 @@ pub spec fn are_explained(
   every decision in decisions {
     is_founded(site, memory, decision.job, decision.hold, night)
       or (is_founded(site, memory, decision.job, none, night)
-        and waits_its_turn(site, decision, decisions, earlier))
+        and (waits_its_turn(site, decision, decisions, earlier)
+          or waits_for_a_place(site, memory, decision, decisions, earlier, night)))
+  }
+}
+
+// An earlier run has sent the server an installation for this night.
+pub spec fn had_place(memory: Memory, server: Str, night: Date) -> Bool {
+  opaque
+  any package: Text, version: Text { was_sent(memory, server, package, version, night) }
+}
+
+pub spec fn is_listed_installation(decision: Decision) -> Bool {
+  decision.hold is none and decision.job.action is :install
+}
+
+// For each window, it has just those of its servers that get an installation tonight, by this list
+// or by an earlier one.
+pub spec fn are_the_holders(
+  site: Site,
+  memory: Memory,
+  decisions: [Decision],
+  holders: [Set<Text>],
+  night: Date,
+) -> Bool {
+  holders.size == site.windows.size and every at, servers in holders {
+    every server: Text {
+      servers.has(server)
+        == (window_of(site, server) == at
+          and (had_place(memory, server, night) or any decision in decisions {
+            is_listed_installation(decision) and decision.job.server == server
+          }))
+    }
+  }
+}
+
+// The server's window has no more holders than places.
+pub spec fn is_within_limit(site: Site, holders: [Set<Text>], server: Str) -> Bool {
+  if window_of(site, server) is some(at) and site.windows[at].max_servers is some(limit) {
+    at < holders.size and holders[at].size <= limit
+  }
+}
+
+// All the places in the server's window have gone to other servers.
+pub spec fn is_shut_out(site: Site, holders: [Set<Text>], server: Str) -> Bool {
+  window_of(site, server) is some(at)
+    and site.windows[at].max_servers is some(limit)
+    and at < holders.size
+    and holders[at].size >= limit
+    and not holders[at].has(server)
+}
+
+// The server has joined the holders in its window, if it wasn't one, and nothing else has changed.
+pub spec fn gives_place(site: Site, before: [Set<Text>], after: [Set<Text>], server: Str) -> Bool {
+  before.size == after.size and every at, servers in after {
+    is_new = window_of(site, server) == at and not before[at].has(server)
+    servers.size == before[at].size + Int(is_new) and every other: Text {
+      servers.has(other) == (before[at].has(other) or (is_new and other == server))
+    }
+  }
+}
+
+// Counting tonight's earlier lists too, a window that gives out a new place stays within its limit,
+// and one that's called full has none left.
+pub spec fn shares_places(
+  site: Site,
+  memory: Memory,
+  decisions: [Decision],
+  holders: [Set<Text>],
+  night: Date,
+) -> Bool {
+  are_the_holders(site, memory, decisions, holders, night) and every decision in decisions {
+    server = decision.job.server
+    (if is_listed_installation(decision) and not had_place(memory, server, night) {
+      is_within_limit(site, holders, server)
+    }) and if decision.hold is some(:window_full(_, _)) { is_shut_out(site, holders, server) }
   }
 }
 
