@@ -93,6 +93,13 @@ pub fn Installation.observe(edit self, version: Str, date: Date) {
   claim @current.last_report().day_number()
     == max((old @current).last_report().day_number(), date.day_number())
 
+  // An order is kept until a report from after its night.
+  claim every other: Text, night: Date {
+    if date <= night {
+      (@sent.get(other) == night) == ((old @sent).get(other) == night)
+    }
+  }
+
   last_report = @current.last_report()
   if date.day_number() < last_report.day_number() {
     @note_late(version, date)

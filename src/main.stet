@@ -130,6 +130,7 @@ fn scope_of(setup: Site, memory: Memory, troubles: Incidents, today: Date) -> re
 
 fn take_in_reports(folder: Path, setup: Site, today: Date, edit memory: Memory) {
   claim memory_rules.keeps(old memory, memory)
+  claim memory_rules.have_same_orders(old memory, memory, today)
 
   troubles = read_input(folder, "incidents.csv", text => incidents.parse(text))
   scope = scope_of(setup, memory, troubles, today)
@@ -178,6 +179,16 @@ fn run(options: Options) {
 
   claim before save_memory(_, saved) {
     last load_memory returned loaded and memory_rules.keeps(loaded, saved)
+  }
+
+  // It starts from the places that the day's earlier runs gave out, and adds just its own to them.
+  claim before plan.decide(_, facts, night) {
+    last load_memory returned loaded and memory_rules.have_same_orders(loaded, facts, night)
+  }
+
+  claim before save_memory(_, saved) {
+    last plan.decide(_, facts, night) returned decisions
+      and rules.adds_orders(facts, saved, decisions, night)
   }
 
   // It decides by site.json and by what the day's reports have made of the memory, and saves that.

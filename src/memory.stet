@@ -149,6 +149,10 @@ pub fn Memory.observe(edit self, server: Str, package: Str, version: Str, date: 
         or (other == server and day <= date.day_number()))
   }
 
+  claim every night: Date {
+    if date <= night { memory_rules.have_same_orders(old self, self, night) }
+  }
+
   @hear_from(server, date)
   edit log = @servers[server]
   log.packages.get_or_insert_by(package, () => Installation(version, date)).observe(version, date)

@@ -21,6 +21,15 @@ pub spec fn keeps(earlier: Memory, later: Memory) -> Bool {
     }
 }
 
+// The same versions were sent to the same servers for this night, so the same places are taken.
+pub spec fn have_same_orders(one: Memory, other: Memory, night: Date) -> Bool {
+  opaque
+  every server: Text, package: Text, version: Text {
+    rules.was_sent(one, server, package, version, night)
+      == rules.was_sent(other, server, package, version, night)
+  }
+}
+
 // The report's day counts toward that version's time on that server.
 pub spec fn credits(memory: Memory, report: Report) -> Bool {
   rules.known(memory, report.server, report.package) is some(found)

@@ -83,9 +83,11 @@ pub fn decide(site: Site, memory: Memory, today: Date) -> List<Decision> {
 pub fn remember(edit memory: Memory, decisions: [Decision], today: Date) {
   claim memory_rules.keeps(old memory, memory) and memory_rules.have_same_facts(old memory, memory)
   claim rules.records(memory, decisions, today)
+  claim rules.adds_orders(old memory, memory, decisions, today)
 
   for at, decision in decisions {
     invariant rules.records(memory, decisions[..at], today)
+    invariant rules.adds_orders(old memory, memory, decisions[..at], today)
 
     if decision.hold is not none { continue }
     job = decision.job

@@ -139,6 +139,7 @@ spec fn Reports.report_at(self, key: (Date, Text, Text)) -> Report {
 pub fn Reports.take_in(self, edit memory: Memory) {
   claim @account_for(old memory, memory)
   claim memory_rules.keeps(old memory, memory)
+  claim memory_rules.have_same_orders(old memory, memory, @scope.today)
   claim identical(memory.incidents, old memory.incidents)
   claim identical(memory.withdrawals, old memory.withdrawals)
 
@@ -165,6 +166,7 @@ pub fn Reports.take_in(self, edit memory: Memory) {
   for at, key in keys {
     invariant taken == keys[..at].map(done => @report_at(done))
     invariant memory_rules.keeps(old memory, memory)
+    invariant memory_rules.have_same_orders(old memory, memory, @scope.today)
     invariant every report: Report {
       if memory_rules.credits(memory, report) and not memory_rules.credits(old memory, report) {
         @rows.has(report) and @scope.follows(report)

@@ -621,3 +621,19 @@ pub spec fn records(memory: Memory, decisions: [Decision], night: Date) -> Bool 
     }
   }
 }
+
+// This night's orders are those that it had, and the installations on this list.
+pub spec fn adds_orders(
+  earlier: Memory,
+  later: Memory,
+  decisions: [Decision],
+  night: Date,
+) -> Bool {
+  opaque
+  every server: Text, package: Text, version: Text {
+    was_sent(later, server, package, version, night)
+      == (was_sent(earlier, server, package, version, night) or any decision in decisions {
+        replaces(decision, server, package) and decision.job.version == version
+      })
+  }
+}
