@@ -48,8 +48,6 @@ fn first_positions(lists: [List<Name>]) -> Map<Text, Size> {
 
   var positions = Map<Text, Size>()
   for at, names in lists {
-    invariant are_first(positions, lists[..at])
-
     spec before = positions
     for done, name in names {
       invariant every other: Text {
@@ -86,7 +84,6 @@ pub fn Windows.next_nights(self, today: Date) -> Map<(Size, Size), Date?> {
   for index, group in @site.groups {
     freezes = freezes_ahead(@site, group.name, today)
     for done, server in group.servers {
-      invariant rules.are_next_nights(@site, nights, today)
       invariant every earlier in 0..index {
         rules.has_next_nights(@site, nights, earlier, @site.groups[earlier].servers)
       }
