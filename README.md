@@ -43,6 +43,7 @@ It exits with 0 once it has printed a briefing, even one with holds. It exits wi
 | `patches` | `package` and `version`. It's for all servers unless it lists `servers`, of which one has to be in the first group. It won't replace a newer version unless it has `"allows_downgrade": true`. To revise a patch, change its version. |
 | `backups`, optional | The names of two servers that back each other up, or of a larger cluster |
 | `freezes`, optional | `name`, `first_night` and `last_night`. It's for all groups unless it lists `groups`. It stops rollbacks too, unless it has `"allows_rollbacks": true`. |
+| `windows`, optional | `name`, `nights`, and `groups`, `servers` or both. It may have `weeks` and `max_servers`. See [Maintenance windows](#maintenance-windows). |
 
 **installed.csv** has the columns `date,server,package,version`, with a row each morning for each package on each server.
 
@@ -66,6 +67,24 @@ The report that first shows the new version is day 0, and each later day with a 
 
 A server gets a patch only if it has reported that package today, its partners have reported today, and none of them has an open incident. Partners take turns. [NOTES.md](NOTES.md) has the finer rules.
 
+## Maintenance windows
+```json
+"windows": [
+  {"name": "portals", "groups": ["residents"], "nights": ["tue", "thu"], "max_servers": 20},
+  {"name": "registry", "servers": ["register"], "nights": ["sat"], "weeks": [2]}
+]
+```
+
+A server's window is the one that names it, or else the one that names its group. It gets installations only on that window's nights, and with no window, any night will do. A window lifts no other hold, and rollbacks ignore it.
+
+- `nights` lists any of `mon`, `tue`, `wed`, `thu`, `fri`, `sat` and `sun`. A night has the day on which it begins.
+- `weeks`, from 1 to 5, keeps only those occurrences in the month. So the registry is open on the second Saturday.
+- `max_servers`, 1 or more, is how many of the window's servers get installations in one night. A server takes one *place* for all its patches, and keeps it however often the command is run that day. Rollbacks and dry runs use none.
+
+The holds read `outside the window NAME, next open on DATE` and `the window NAME is full, next open on DATE`. DATE is the window's first night after tonight on which no freeze covers the server's group, and it doesn't promise a place. If there's no such night up to 9999-12-31, the reason ends before the comma.
+
+A site is refused if two windows have one name, or name the same server or group. So is a window with an unknown group, server or night, an empty list, a number out of range, or neither groups nor servers.
+
 ## What's proved, and what's tested
 The proofs begin at the parsed site, rows and memory, and end at the briefing and the memory that are handed over to be written. They cover the runs that get that far. Their terms are in src/rules.stet and src/memory_rules.stet.
 
@@ -76,10 +95,12 @@ Proved of the night's decisions, for any site and any memory:
 - No server is listed while a partner is broken, unless it's broken too. A server is broken if it has an open incident, or may still have the version that caused one there.
 - No listed server has a partner on the list, or among the servers remembered from that day's earlier runs.
 - Nothing is listed in a frozen group, apart from rollbacks that the freeze allows.
+- An installation is listed only on a night of its server's window.
+- If the list gives a server a new place, its window has at most `max_servers` servers with an installation tonight, counting those remembered from that day's earlier runs. A window is called full only if at least that many have one, and the held server isn't among them.
 - No patch is installed while an incident is open on a server that was given it.
 - A withdrawn version is never installed. Each of the site's servers that may have it is listed for a rollback, held, or given another version that night. A rollback goes to the last reported version that isn't withdrawn, by the dates below.
 - Every server that needs a patch is either listed or held, and there's no job that isn't needed.
-- The reason for each hold is true, so a job is listed as soon as none applies.
+- The reason for each hold is true, so a job is listed as soon as none applies. A window's next night is the first that's open and unfrozen for the server's group. A full window is the reason only if no other applies, and never holds a rollback.
 
 Proved of the memory:
 - A day is credited only to the server, package and version of a row with that date, and never from a future row.
@@ -94,6 +115,7 @@ Proved of a run:
 - It decides once, by the site and by the saved memory with the two files taken in.
 - The work and the holds that it prints are exactly those decisions, for that night. With `--json`, that's proved of the printed text too.
 - It prints only after it has saved a memory that has each listed server and each version sent. A dry run saves nothing.
+- It decides by just the installations that the saved memory has for that night, and saves those together with its own. So the places are passed on from run to run.
 - Without `--first-run`, it saves a memory only if it has read one. With it, it saves one only if it found none.
 
 Proved of the program's own code: no index, sum or conversion in it can crash the command, whatever is in the files. It does stop if one of the checks in the last paragraph fails.
@@ -102,11 +124,12 @@ Only tested:
 - Parsing the three files, refusing the wrong ones, the exit codes, and finding today's date.
 - That the saved memory reads back the same, also from its earlier layouts, and survives a crash, a power loss, a failing disk and two runs at once.
 - That no day is lost which should count, and that a server which was sent a version may have it until it next reports. The proofs rule out counting too many days, but not too few.
-- Which partner goes first, which of several true reasons is given, and that a rollout comes to an end.
+- That a run for another date, in between, doesn't free a night's places.
+- Which partner goes first, who gets a window's places, which of several true reasons is given, and that a rollout comes to an end.
 - Which of two versions is newer. The proofs about downgrades take that as given.
 - The wording of the reasons, the section on patches, and the layout of the text.
-- Speed: a morning with 5,000 servers and 40 patches takes about a second. Past incidents, versions and freezes don't multiply that time.
+- Speed: a morning with 5,000 servers and 40 patches takes about a second. Past incidents, versions and freezes don't multiply that time, and nor do a window for each server or a freeze until 9999-12-31.
 
-Whole briefings are also compared with a plain model, on generated sites and weeks. Those have clusters, repeated runs, late, missing and corrected rows, growing files, changes by hand, freezes, and incidents that are misdated, corrected or reopened.
+Whole briefings are also compared with a plain model, on generated sites and weeks. Those have clusters, repeated runs, late, missing and corrected rows, growing files, changes by hand, freezes, windows whose servers and limits change, and incidents that are misdated, corrected or reopened.
 
-Checked on every run: that the names in site.json and incidents.csv and the versions of followed packages are printable, no wait is negative, no freeze ends before it begins, the days in the saved memory are in order, and a listed server is in a group and has reported the package that it's sent.
+Checked on every run: that the names in site.json and incidents.csv and the versions of followed packages are printable, no wait is negative, no freeze ends before it begins, a window's numbers are in range, the days in the saved memory are in order, and a listed server is in a group and has reported the package that it's sent.
