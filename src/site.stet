@@ -46,6 +46,9 @@ pub data Window {
   max_servers: ServerCount? = none,
 }
 
+// The approved version for a package's rollbacks to go to. The package needn't be a patch.
+pub data Fallback { package: Name, version: Name }
+
 // Patches move through the groups in the order that they're listed. Each of the `backups` is a pair
 // of servers that back each other up, or a larger cluster.
 pub data Site {
@@ -54,6 +57,7 @@ pub data Site {
   freezes: List<Freeze> = [],
   backups: List<List<Name>> = [],
   windows: List<Window> = [],
+  fallbacks: List<Fallback> = [],
 }
 
 pub Site is Json
@@ -108,11 +112,12 @@ pub fn parse(text: Str) -> Site fails Invalid {
     }
   }
 
-  site = json.decode_strict<Site>(text) catch e { fail Invalid { message: "{e}" } }
+  site = json.decode_strict<Site>(text) catch e { fail Invalid { message: describe(e) } }
   if site.groups.is_empty() { fail Invalid { message: "there are no groups" } }
   check_distinct("group", site.groups.map(group => group.name))
   check_distinct("server", site.groups.flat_map(group => group.servers))
   check_distinct("package", site.patches.map(patch => patch.package))
+  check_distinct("fallback for", site.fallbacks.map(fallback => fallback.package))
 
   servers = site.servers()
   for patch in site.patches {
@@ -143,6 +148,11 @@ pub fn parse(text: Str) -> Site fails Invalid {
 
   check_windows(site.windows, groups, servers)
   site
+}
+
+// The usual message may give just the column of an unknown field. A fallback's has to be named.
+fn describe(problem: json.Error) -> Text {
+  if problem.path.starts_with("fallbacks[") { problem.public_message() } else { "{problem}" }
 }
 
 fn check_windows(windows: [Window], groups: Set<Text>, servers: Set<Text>) {

@@ -132,3 +132,29 @@ test "two windows share no name, server or group, but one may name a server of t
   )
   expect problem_with_windows(early + `{"nights": ["tue"], ` + fields + "}") == problem
 }
+
+// Returns what's wrong with the valid site once it has these fallbacks.
+fn problem_with_fallbacks(fallbacks: Str) -> Text {
+  problem_with(`"patches"`, `"fallbacks": [` + fallbacks + `], "patches"`)
+}
+
+test "a site may have no fallbacks, or one for any package, but not two" {
+  ssl = `{"package": "ssl", "version": "1"}`
+  expect problem_with_fallbacks("") == "nothing"
+  expect problem_with_fallbacks(ssl + `, {"package": "curl", "version": "1"}`) == "nothing"
+  expect problem_with_fallbacks(ssl + ", " + each(ssl, `{"package": "ssl", "version": "0"}`))
+    == "the fallback for ssl is listed twice"
+}
+
+test "a fallback has just a package and a version, such as a patch could have" {
+  expect problem_with_fallbacks(`{"package": "ssl"}`) == `"fallbacks[0].version": is needed`
+  expect problem_with_fallbacks(`{"version": "1"}`) == `"fallbacks[0].package": is needed`
+  expect problem_with_fallbacks(`{"package": "ssl", "version": "1", "servers": ["t1"]}`)
+    .contains("fallbacks[0].servers")
+
+  name = each(`""`, `" 1"`, `"1\n2"`)
+  expect problem_with_fallbacks(`{"package": "ssl", "version": ` + name + "}")
+    == `"fallbacks[0].version": must be printable, with no spaces around it`
+  expect problem_with_fallbacks(`{"version": "1", "package": ` + name + "}")
+    == `"fallbacks[0].package": must be printable, with no spaces around it`
+}
