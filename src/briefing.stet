@@ -37,7 +37,8 @@ spec fn Work.shows(self, site: Site, memory: Memory, job: Job) -> Bool {
     and site.groups.get(job.group)?.name == @group
     and match job.action {
       :install => @to == job.version and rules.runs(memory, job.server, job.package, @from)
-      :roll_back => @from == job.version and rules.is_fallback(memory, job.server, job.package, @to)
+      :roll_back =>
+        @from == job.version and rules.is_last_good_version(memory, job.server, job.package, @to)
     }
 }
 

@@ -371,7 +371,7 @@ pub fn Memory.broken_servers(self) -> Map<Text, Text> {
 
 // Returns the version to roll back to: the last one in the server's history that isn't withdrawn.
 pub fn Memory.last_good_version(self, server: Str, package: Str) -> Text? {
-  claim rules.is_fallback(self, server, package, result)
+  claim rules.is_last_good_version(self, server, package, result)
 
   history = (try @installation(server, package)).history()
   history.last_where(version => @withdrawal(package, version) is none)

@@ -587,7 +587,7 @@ pub spec fn shares_places(
 
 // The last version that the server reported in a row that wasn't replaced, of those that aren't
 // withdrawn. It's none only if they all are.
-pub spec fn is_fallback(memory: Memory, server: Str, package: Str, target: Text?) -> Bool {
+pub spec fn is_last_good_version(memory: Memory, server: Str, package: Str, target: Text?) -> Bool {
   found = known(memory, server, package) else return target is none
   if not is_withdrawn(memory, package, found.current.version) {
     return target == found.current.version
