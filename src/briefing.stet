@@ -6,13 +6,14 @@ import ./memory { Memory, Withdrawal }
 import ./plan { Action, Decision, Job, Reason }
 import ./rules
 import ./site { Patch, Site }
+import ./versions
 import ./waves { Straggler }
 
 pub data Briefing { night: Date, work: List<Work>, patches: List<Standing>, holds: List<Hold> }
 
 pub Briefing is Json
 
-// A rollback has no `to` if the server has never reported another version.
+// A rollback has no `to` if no fallback applies and the server has never reported another version.
 pub data Work { server: Text, group: Text, action: Action, package: Text, from: Text, to: Text? }
 
 pub type Status = advances | waits | complete | withdrawn
@@ -81,6 +82,7 @@ pub spec fn Briefing.shows(self, site: Site, memory: Memory, decisions: [Decisio
 pub fn Briefing.new(site: Site, memory: Memory, decisions: [Decision], today: Date) -> Briefing {
   claim result.night == today and result.shows(site, memory, decisions)
 
+  fallbacks = Map<Text, Text>.of(site.fallbacks, each => (each.package, each.version))
   var work = List<Work>(), holds = List<Hold>()
   for at, decision in decisions {
     invariant lists(work, site, memory, decisions[..at])
@@ -89,7 +91,7 @@ pub fn Briefing.new(site: Site, memory: Memory, decisions: [Decision], today: Da
       Job { server, action, package, version, .. } = decision.job
       holds.push(Hold { server, action, package, version, reason: explain(reason) })
     } else {
-      work.push(work_item(site, memory, decision.job))
+      work.push(work_item(site, memory, fallbacks, decision.job))
     }
   }
 
@@ -99,7 +101,7 @@ pub fn Briefing.new(site: Site, memory: Memory, decisions: [Decision], today: Da
   Briefing { night: today, work, patches, holds }
 }
 
-fn work_item(site: Site, memory: Memory, job: Job) -> Work {
+fn work_item(site: Site, memory: Memory, fallbacks: Map<Text, Text>, job: Job) -> Work {
   claim result.shows(site, memory, job)
 
   Job { server, group, action, package, version } = job
@@ -110,8 +112,19 @@ fn work_item(site: Site, memory: Memory, job: Job) -> Work {
       from = memory.version(server, package) else panic("a listed server has reported the package")
       Work { ..item, from, to: version }
     }
-    :roll_back => Work { ..item, to: memory.last_good_version(server, package) }
+    :roll_back => Work { ..item, to: rollback_target(memory, fallbacks, job) }
   }
+}
+
+// `fallbacks` has the version that site.json names for each package.
+fn rollback_target(memory: Memory, fallbacks: Map<Text, Text>, job: Job) -> Text? {
+  if fallbacks.get(job.package) is some(named)
+      and versions.is_newer(job.version, named)
+      and not memory.rules_out(job.server, job.package, named) {
+    return named
+  }
+
+  memory.last_good_version(job.server, job.package)
 }
 
 // A withdrawn version is shown for as long as it has a rollback, even after the patch was revised.

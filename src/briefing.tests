@@ -1,5 +1,6 @@
 import ./fixtures { blame, election, march, report, ssl, town }
 import ./memory { Trouble, Withdrawal }
+import ./site { Fallback }
 
 fn text_on(site: Site, memory: Memory, day: Int) -> Text {
   Briefing(site, memory, plan.decide(site, memory, march(day)), march(day)).text()
@@ -91,6 +92,70 @@ test "a rollback goes to the version that the server had last, whenever its repo
   for day in each([1, 2, 3], [3, 2, 1], [2, 3, 1]) { report(edit memory, "t1", "1.{day}", [day]) }
   blame(edit memory, "t1")
   expect text_on(town(), memory, 4).contains("t1  test  roll back  ssl  2 -> 1.3\n")
+}
+
+fn falling_back_to(version: Str) -> Site {
+  Site { ..town(), fallbacks: [Fallback { package: "ssl", version }] }
+}
+
+// Returns the rollbacks on March 4, as in "t1 2 -> 1".
+fn rollbacks(site: Site, memory: Memory) -> List<Text> {
+  Briefing(site, memory, plan.decide(site, memory, march(4)), march(4)).work
+    .filter(each => each.action is :roll_back)
+    .map(each => "{each.server} {each.from} -> {each.to else "unknown"}")
+}
+
+// Version 2 is withdrawn. t1 had version 1 before it, and r1 has had nothing else.
+fn recalled() -> Memory {
+  var memory = Memory()
+  report(edit memory, "t1", "1", [1])
+  report(edit memory, "t1 r1", "2", [4])
+  blame(edit memory, "t1")
+  memory
+}
+
+test "a rollback goes to an older fallback, in every group and whatever the server had before" {
+  version = each("0.9", "1", "1.10", "2~rc1")
+  expect rollbacks(falling_back_to(version), recalled())
+    == ["r1 2 -> {version}", "t1 2 -> {version}"]
+}
+
+test "a fallback that isn't older, or is for another package, has no effect" {
+  (package, version) =
+    each(("ssl", "2"), ("ssl", "02"), ("ssl", "10"), ("ssl", "1:0"), ("db", "0.9"), ("SSL", "0.9"))
+  site = Site { ..town(), fallbacks: [Fallback { package, version }] }
+  expect rollbacks(site, recalled()) == ["r1 2 -> unknown", "t1 2 -> 1"]
+}
+
+test "a fallback is judged for each rollback, even on one server" {
+  var memory = recalled()
+  memory.note_sent("t1", "ssl", "4", march(4))
+  memory.withdraw(Withdrawal { package: "ssl", version: "4", incident: "B", server: "t1" })
+  expect rollbacks(falling_back_to("3"), memory) == ["r1 2 -> unknown", "t1 2 -> 1", "t1 4 -> 3"]
+}
+
+test "a fallback doesn't bring a withdrawn version back" {
+  var memory = recalled()
+  memory.withdraw(Withdrawal { package: "db", version: "1.5", incident: "B", server: "t2" })
+  expect rollbacks(falling_back_to("1.5"), memory) == ["r1 2 -> 1.5", "t1 2 -> 1.5"]
+  memory.withdraw(Withdrawal { package: "ssl", version: "1.5", incident: "C", server: "t2" })
+  expect rollbacks(falling_back_to("1.5"), memory) == ["r1 2 -> unknown", "t1 2 -> 1"]
+}
+
+test "a fallback is passed over on a server that had it only in a replaced row" {
+  var memory = recalled()
+  report(edit memory, "t1", "1.5", [4])
+  report(edit memory, "t1", "2", [4])
+  expect rollbacks(falling_back_to("1.5"), memory) == ["r1 2 -> 1.5", "t1 2 -> 1"]
+
+  report(edit memory, "t1", "1.5", [2])
+  report(edit memory, "t1", "1.6", [3])
+  expect rollbacks(falling_back_to("1.5"), memory) == ["r1 2 -> 1.5", "t1 2 -> 1.5"]
+}
+
+test "a fallback that's also the patch doesn't wait for the earlier groups" {
+  site = Site { ..falling_back_to("1.5"), patches: [ssl("1.5")] }
+  expect rollbacks(site, recalled()) == ["r1 2 -> 1.5", "t1 2 -> 1.5"]
 }
 
 test "a server's progress names the incident that set it back" {

@@ -173,6 +173,10 @@ pub fn Installation.was_exposed_to(self, version: Str) -> Bool {
     or @replaced.has(version)
 }
 
+pub fn Installation.had_only_in_replaced_rows(self, version: Str) -> Bool {
+  @replaced.has(version) and @current.version != version and not @earlier.has(version)
+}
+
 // It's the version last reported, or it was sent and there has been no report since.
 pub fn Installation.may_have(self, version: Str) -> Bool {
   @current.version == version

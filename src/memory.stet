@@ -369,7 +369,13 @@ pub fn Memory.broken_servers(self) -> Map<Text, Text> {
   broken
 }
 
-// Returns the version to roll back to: the last one in the server's history that isn't withdrawn.
+// No rollback on this server may go to the version, even if site.json names it.
+pub fn Memory.rules_out(self, server: Str, package: Str, version: Str) -> Bool {
+  @withdrawal(package, version) is not none
+    or (@installation(server, package) is some(found) and found.had_only_in_replaced_rows(version))
+}
+
+// Returns the last version in the server's history that isn't withdrawn.
 pub fn Memory.last_good_version(self, server: Str, package: Str) -> Text? {
   claim rules.is_last_good_version(self, server, package, result)
 
