@@ -4,7 +4,7 @@ import server/scenarios {
   run_command, write_file,
 }
 import ./model
-import ./world { Layout, Rota, RotaChange, Run, World }
+import ./world { Fallbacks, Layout, Rota, RotaChange, Run, World }
 
 const site_json = `
   {
@@ -607,6 +607,24 @@ test "so does each briefing of a site with windows" (
     for _ in 0..quiet_days { live_through(edit world, Run {}) }
     for (change, run) in runs {
       world.change_rota(change)
+      live_through(edit world, run)
+    }
+  })
+}
+
+// The model's jobs and holds don't look at the fallbacks, which may be different in every run.
+test "so does each briefing of a site with fallbacks" (
+  layout: Layout,
+  rota: Rota?,
+  quiet_days: QuietDays,
+  runs: [(Fallbacks, Run); 10],
+) with scenarios {
+  set_time_limit(120s)
+  with_tool(() => {
+    var world = World { ..World(layout), rota }
+    for _ in 0..quiet_days { live_through(edit world, Run {}) }
+    for (fallbacks, run) in runs {
+      world.fallbacks = fallbacks
       live_through(edit world, run)
     }
   })

@@ -241,17 +241,31 @@ fn chosen(world: World) -> List<Task> {
   taken
 }
 
+// Returns the version that site.json names, if it applies to this rollback.
+fn named_target(world: World, task: Task) -> Int? {
+  Task { server, package, version, .. } = task
+  named = try world.fallbacks[Int(package)]
+  was_replaced = reports_of(world, server, package).any(each => each.version == named)
+    and standing_reports(world, server, package).all(each => each.version != named)
+  if named >= version or blame_for(world, package, named) is not none or was_replaced {
+    return none
+  }
+
+  named
+}
+
 fn work_for(world: World, task: Task) -> Work {
   Task { server, package, version, installs } = task
   reports = standing_reports(world, server, package)
   good = reports.last_where(each => blame_for(world, package, each.version) is none)
+  target = named_target(world, task) else good?.version
   Work {
     server: server.name,
     group: world.group_of(server).name,
     action: if installs { :install } else { :roll_back },
     package: package.name,
     from: "{if installs { reports[reports.size - 1].version } else { version }}",
-    to: if installs { some("{version}") } else { good.map(each => "{each.version}") },
+    to: if installs { some("{version}") } else { target.map(each => "{each}") },
   }
 }
 

@@ -48,6 +48,11 @@ pub fn World.change_rota(edit self, change: RotaChange) {
   }
 }
 
+// The version that site.json names for each package's rollbacks. No server starts with version 0.
+pub type Fallbacks = [Named?; 2]
+
+type Named = Int where 0 <= it <= 4
+
 // Something that happens before a run of the command, beside the usual reports.
 pub type Event =
   | nothing
@@ -92,6 +97,7 @@ pub data Task { server: Server, package: Package, version: Int, installs: Bool }
 pub data World {
   layout: Layout,
   rota: Rota? = none,
+  fallbacks: Fallbacks = [none, none],
   day: Int = 3,  // which leaves room for the days before the first run
   targets: [Int?; 2] = [2, 2],
   running: [[Int; 2]; 5] = [[1; 2]; 5],
@@ -314,11 +320,16 @@ pub fn World.site_json(self) -> Text {
       """
   })
 
+  fallbacks = Package.all.filter_map(package => {
+    version = try @fallbacks[Int(package)]
+    json.object().put("package", package.name).put("version", "{version}").finish()
+  })
+
   """
     \{"groups": [{groups.join(", ")}], "freezes": [{freezes.join(", ")}],
     "backups": [{@clusters().map(members => names(members)).join(", ")}],
     "windows": [{Shift.all.filter_map(shift => @window_json(shift)).join(", ")}],
-    "patches": [{patches.join(", ")}]}
+    "patches": [{patches.join(", ")}], "fallbacks": [{fallbacks.join(", ")}]}
     """
 }
 
