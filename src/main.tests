@@ -555,6 +555,24 @@ test "a package that was never a patch is remembered once it's blamed, and not b
   })
 }
 
+test "a fallback leaves no trace in the memory, even if it's used" with scenarios {
+  with_tool(() => {
+    write_file("dc/incidents.csv", "{incidents_header}A,t1,caused_by_patch,,ssl,2")
+    write_file(
+      "dc/installed.csv",
+      "date,server,package,version\n2026-03-01,t1,ssl,2\n2026-03-01,t1,db,5",
+    )
+    expect run_command("dc --date 2026-03-01 --first-run").stdout.contains("2 -> unknown\n")
+    saved = read_file(memory_file)
+
+    fallbacks =
+      `"fallbacks": [{"package": "ssl", "version": "1"}, {"package": "db", "version": "4"}]`
+    write_file("dc/site.json", site_json.replace(`"patches"`, fallbacks + `, "patches"`))
+    expect run_command("dc --date 2026-03-01").stdout.contains("2 -> 1\n")
+    expect read_file(memory_file) == saved
+  })
+}
+
 test "--json prints the same briefing for a program" with scenarios {
   with_tool(() => {
     write_reports(1, "1 2 1")
@@ -1036,5 +1054,202 @@ test "a server in two windows, and a window with no places" with scenarios {
     write_file("dc/site.json", portals_and_registry.replace(`"max_servers": 2`, fields))
     write_inventory([("2027-01-05", "t1", "openssl,3.0.15")])
     expect run_command("dc --date 2027-01-05 --first-run") == refusal(1, "site.json: {problem}")
+  })
+}
+
+const nginx_patch = `{"package": "nginx", "version": "1.26.2"}, `
+
+const two_recalls = `
+  {
+    "groups": [
+      {"name": "test", "wait_days": 1, "servers": ["t1", "t2"]},
+      {"name": "residents", "wait_days": 2, "servers": ["r1", "r2", "r3"]}
+    ],
+    "backups": [["r1", "r2"]],
+    "patches": [{"package": "nginx", "version": "1.26.2"}, {"package": "openssl", "version": "3.0.15"}],
+    "fallbacks": []
+  }
+  `
+
+fn write_fallbacks(fallbacks: Str, setup: Str = two_recalls) {
+  write_file("dc/site.json", setup.replace("[]", "[{fallbacks}]"))
+}
+
+// On January 4, both patches have been withdrawn.
+fn with_two_recalls(scene: fn()) {
+  with_tool(() => {
+    write_file(
+      "dc/incidents.csv",
+      incidents_header
+        + "INC-1,t1,caused_by_patch,,nginx,1.26.2\nINC-2,t2,caused_by_patch,,openssl,3.0.15\n",
+    )
+    write_inventory([
+      ("2027-01-03", "t1", "nginx,1.24.0"),
+      ("2027-01-03", "r1 r2", "nginx,1.26.0"),
+      ("2027-01-03", "t1", "openssl,3.0.14"),
+      ("2027-01-04", "t1 t2 r1 r2", "nginx,1.26.2"),
+      ("2027-01-04", "r3", "nginx,1.26.0"),
+      ("2027-01-04", "t1 t2", "openssl,3.0.15"),
+      ("2027-01-04", "r1 r2 r3", "openssl,3.0.14"),
+    ])
+    scene()
+  })
+}
+
+test "fallbacks that change, over five runs" with scenarios {
+  with_two_recalls(() => {
+    write_fallbacks(
+      `{"package": "nginx", "version": "1.26.1"}, {"package": "curl", "version": "8.9.1"}`
+    )
+    expect_briefing(run_command("dc --date 2027-01-04 --first-run"), """
+      Work list for the night of 2027-01-04
+        r1  residents  roll back  nginx    1.26.2 -> 1.26.1
+        t1  test       roll back  nginx    1.26.2 -> 1.26.1
+        t1  test       roll back  openssl  3.0.15 -> 3.0.14
+        t2  test       roll back  nginx    1.26.2 -> 1.26.1
+        t2  test       roll back  openssl  3.0.15 -> unknown
+
+      Patches
+        nginx 1.26.2 is withdrawn because of incident INC-1
+        openssl 3.0.15 is withdrawn because of incident INC-2
+
+      Holds
+        roll back nginx 1.26.2 on r2: its backup r1 has been listed for tonight
+      """)
+
+    write_fallbacks(
+      `{"package": "nginx", "version": "1.9.15"}, {"package": "openssl", "version": "3.0.13"}`
+    )
+    expect_briefing(
+      run_command("dc --date 2027-01-04 --json"),
+      `{"night":"2027-01-04","work":[`
+        + `{"server":"r1","group":"residents","action":"roll_back","package":"nginx","from":"1.26.2","to":"1.9.15"},`
+        + `{"server":"t1","group":"test","action":"roll_back","package":"nginx","from":"1.26.2","to":"1.9.15"},`
+        + `{"server":"t1","group":"test","action":"roll_back","package":"openssl","from":"3.0.15","to":"3.0.13"},`
+        + `{"server":"t2","group":"test","action":"roll_back","package":"nginx","from":"1.26.2","to":"1.9.15"},`
+        + `{"server":"t2","group":"test","action":"roll_back","package":"openssl","from":"3.0.15","to":"3.0.13"}],`
+        + `"patches":[`
+        + `{"package":"nginx","version":"1.26.2","status":"withdrawn","stragglers":[],"incident":"INC-1"},`
+        + `{"package":"openssl","version":"3.0.15","status":"withdrawn","stragglers":[],"incident":"INC-2"}],`
+        + `"holds":[{"server":"r2","action":"roll_back","package":"nginx","version":"1.26.2",`
+        + `"reason":"its backup r1 has been listed for tonight"}]}`,
+    )
+
+    write_fallbacks(`{"package": "nginx", "version": "1.26.10"}`)
+    expect_briefing(run_command("dc --date 2027-01-04"), """
+      Work list for the night of 2027-01-04
+        r1  residents  roll back  nginx    1.26.2 -> 1.26.0
+        t1  test       roll back  nginx    1.26.2 -> 1.24.0
+        t1  test       roll back  openssl  3.0.15 -> 3.0.14
+        t2  test       roll back  nginx    1.26.2 -> unknown
+        t2  test       roll back  openssl  3.0.15 -> unknown
+
+      Patches
+        nginx 1.26.2 is withdrawn because of incident INC-1
+        openssl 3.0.15 is withdrawn because of incident INC-2
+
+      Holds
+        roll back nginx 1.26.2 on r2: its backup r1 has been listed for tonight
+      """)
+
+    // r1's rollback ends, though it didn't go to the named version.
+    without_nginx = two_recalls.replace(nginx_patch, "")
+    write_fallbacks(`{"package": "nginx", "version": "1.26.1"}`, without_nginx)
+    write_inventory([
+      ("2027-01-05", "t1", "nginx,1.26.1"),
+      ("2027-01-05", "t2 r2", "nginx,1.26.2"),
+      ("2027-01-05", "r1 r3", "nginx,1.26.0"),
+      ("2027-01-05", "t1 t2 r1 r2 r3", "openssl,3.0.14"),
+    ])
+    expect_briefing(run_command("dc --date 2027-01-05"), """
+      Work list for the night of 2027-01-05
+        r2  residents  roll back  nginx  1.26.2 -> 1.26.1
+        t2  test       roll back  nginx  1.26.2 -> 1.26.1
+
+      Patches
+        openssl 3.0.15 is withdrawn because of incident INC-2
+        nginx 1.26.2 is withdrawn because of incident INC-1
+
+      Holds
+        none
+      """)
+
+    write_fallbacks("", without_nginx)
+    expect_briefing(run_command("dc --date 2027-01-05"), """
+      Work list for the night of 2027-01-05
+        r2  residents  roll back  nginx  1.26.2 -> 1.26.0
+        t2  test       roll back  nginx  1.26.2 -> unknown
+
+      Patches
+        openssl 3.0.15 is withdrawn because of incident INC-2
+        nginx 1.26.2 is withdrawn because of incident INC-1
+
+      Holds
+        none
+      """)
+  })
+}
+
+const between_two_recalls = `
+  {
+    "groups": [
+      {"name": "test", "wait_days": 1, "servers": ["t1", "t2"]},
+      {"name": "internal", "wait_days": 1, "servers": ["i1", "i2"]},
+      {"name": "residents", "wait_days": 2, "servers": ["r1"]}
+    ],
+    "freezes": [
+      {"name": "election week", "first_night": "2027-01-04", "last_night": "2027-01-10", "groups": ["residents"]}
+    ],
+    "windows": [{"name": "lab", "servers": ["t2"], "nights": ["thu"]}],
+    "patches": [{"package": "nginx", "version": "1.26.5"}],
+    "fallbacks": [{"package": "nginx", "version": "1.26.3"}]
+  }
+  `
+
+test "a fallback that's older than just one of two withdrawn versions" with scenarios {
+  with_tool(() => {
+    write_file("dc/site.json", between_two_recalls)
+    write_file(
+      "dc/incidents.csv",
+      incidents_header
+        + "INC-1,i2,caused_by_patch,,nginx,1.26.2\nINC-2,t1,caused_by_patch,,nginx,1.26.4\n",
+    )
+    write_inventory([
+      ("2027-01-03", "i2", "nginx,1.24.0"),
+      ("2027-01-04", "t1 t2 i1 r1", "nginx,1.26.4"),
+      ("2027-01-04", "i2", "nginx,1.26.2"),
+    ])
+    expect_briefing(run_command("dc --date 2027-01-04 --first-run"), """
+      Work list for the night of 2027-01-04
+        i1  internal  roll back  nginx  1.26.4 -> 1.26.3
+        i2  internal  roll back  nginx  1.26.2 -> 1.24.0
+        t1  test      install    nginx  1.26.4 -> 1.26.5
+        t2  test      roll back  nginx  1.26.4 -> 1.26.3
+
+      Patches
+        nginx 1.26.5 advances in the group test
+          not confirmed: t1, t2
+        nginx 1.26.2 is withdrawn because of incident INC-1
+        nginx 1.26.4 is withdrawn because of incident INC-2
+
+      Holds
+        roll back nginx 1.26.4 on r1: frozen for election week, through the night of 2027-01-10
+        install nginx 1.26.5 on t2: outside the window lab, next open on 2027-01-07
+        install nginx 1.26.5 on i1, i2, r1: the group test hasn't finished with it
+      """)
+  })
+}
+
+test "two fallbacks for one package, and one with no version" with scenarios {
+  with_two_recalls(() => {
+    (fallbacks, problem) = each(
+      (
+        `{"package": "nginx", "version": "1.26.1"}, {"package": "nginx", "version": "1.26.0"}`,
+        "the fallback for nginx is listed twice",
+      ),
+      (`{"package": "nginx"}`, `"fallbacks[0].version": is needed`),
+    )
+    write_fallbacks(fallbacks)
+    expect run_command("dc --date 2027-01-04 --first-run") == refusal(1, "site.json: {problem}")
   })
 }
