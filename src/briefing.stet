@@ -38,9 +38,18 @@ spec fn Work.shows(self, site: Site, memory: Memory, job: Job) -> Bool {
     and site.groups.get(job.group)?.name == @group
     and match job.action {
       :install => @to == job.version and rules.runs(memory, job.server, job.package, @from)
-      :roll_back =>
-        @from == job.version and rules.is_last_good_version(memory, job.server, job.package, @to)
+      :roll_back => @from == job.version and rules.is_target(site, memory, job, @to)
     }
+}
+
+// Whatever site.json names, a rollback puts on no version that's known to be bad or that only a
+// replaced row vouches for. It puts on none but an older one, unless the server had that one last.
+spec fn Work.does_no_harm(self, memory: Memory) -> Bool {
+  if @action is :roll_back and @to is some(target) {
+    not rules.is_ruled_out(memory, @server, @package, target)
+      and (versions.is_newer(@from, target)
+        or rules.is_last_good_version(memory, @server, @package, @to))
+  }
 }
 
 spec fn Hold.shows(self, decision: Decision) -> Bool {
@@ -81,8 +90,9 @@ pub spec fn Briefing.shows(self, site: Site, memory: Memory, decisions: [Decisio
 
 pub fn Briefing.new(site: Site, memory: Memory, decisions: [Decision], today: Date) -> Briefing {
   claim result.night == today and result.shows(site, memory, decisions)
+  claim every item in result.work { item.does_no_harm(memory) }
 
-  fallbacks = Map<Text, Text>.of(site.fallbacks, each => (each.package, each.version))
+  fallbacks = site.fallback_versions()
   var work = List<Work>(), holds = List<Hold>()
   for at, decision in decisions {
     invariant lists(work, site, memory, decisions[..at])
@@ -102,6 +112,7 @@ pub fn Briefing.new(site: Site, memory: Memory, decisions: [Decision], today: Da
 }
 
 fn work_item(site: Site, memory: Memory, fallbacks: Map<Text, Text>, job: Job) -> Work {
+  proved require rules.are_the_fallbacks(site, fallbacks)
   claim result.shows(site, memory, job)
 
   Job { server, group, action, package, version } = job

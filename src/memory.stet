@@ -371,6 +371,8 @@ pub fn Memory.broken_servers(self) -> Map<Text, Text> {
 
 // No rollback on this server may go to the version, even if site.json names it.
 pub fn Memory.rules_out(self, server: Str, package: Str, version: Str) -> Bool {
+  claim result == rules.is_ruled_out(self, server, package, version)
+
   @withdrawal(package, version) is not none
     or (@installation(server, package) is some(found) and found.had_only_in_replaced_rows(version))
 }

@@ -602,6 +602,40 @@ pub spec fn is_last_good_version(memory: Memory, server: Str, package: Str, targ
     }
 }
 
+// The server has the version, or had it in a row that wasn't replaced.
+pub spec fn has_run(memory: Memory, server: Str, package: Str, version: Str) -> Bool {
+  known(memory, server, package) is some(found)
+    and (found.current.version == version or found.earlier.has(version))
+}
+
+// The version is withdrawn, or the server had it only in a replaced row.
+pub spec fn is_ruled_out(memory: Memory, server: Str, package: Str, version: Str) -> Bool {
+  is_withdrawn(memory, package, version)
+    or (known(memory, server, package) is some(found)
+      and found.replaced.has(version)
+      and not has_run(memory, server, package, version))
+}
+
+// A site is refused if it has two entries for one package.
+pub spec fn named_version(site: Site, package: Str) -> Str? {
+  site.fallbacks.last_where(entry => entry.package == package)?.version
+}
+
+pub spec fn are_the_fallbacks(site: Site, fallbacks: Map<Text, Text>) -> Bool {
+  every package: Text { fallbacks.get(package) == named_version(site, package) }
+}
+
+// The rollback goes to the named version if that applies, and otherwise by the server's reports.
+pub spec fn is_target(site: Site, memory: Memory, job: Job, target: Text?) -> Bool {
+  if named_version(site, job.package) is some(named)
+      and versions.is_newer(job.version, named)
+      and not is_ruled_out(memory, job.server, job.package, named) {
+    target == named
+  } else {
+    is_last_good_version(memory, job.server, job.package, target)
+  }
+}
+
 pub spec fn was_listed(memory: Memory, server: Str, night: Date) -> Bool {
   memory.nights.get(night) is some(servers) and servers.has(server)
 }

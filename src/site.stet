@@ -103,6 +103,22 @@ pub fn Site.servers(self) -> Set<Text> {
   servers
 }
 
+// Returns the version that's named for each package.
+pub fn Site.fallback_versions(self) -> Map<Text, Text> {
+  claim rules.are_the_fallbacks(self, result)
+
+  var named = Map<Text, Text>()
+  for at, entry in @fallbacks {
+    invariant every package: Text {
+      named.get(package) == @fallbacks[..at].last_where(each => each.package == package)?.version
+    }
+
+    named[entry.package] = entry.version
+  }
+
+  named
+}
+
 // Unknown fields and names are refused, since a misspelled one would switch a safeguard off.
 pub fn parse(text: Str) -> Site fails Invalid {
   // No patch can go past the first group for want of a server there to try it on.
