@@ -44,10 +44,11 @@ It exits with 0 once it has printed a briefing, even one with holds. It exits wi
 | `backups`, optional | The names of two servers that back each other up, or of a larger cluster |
 | `freezes`, optional | `name`, `first_night` and `last_night`. It's for all groups unless it lists `groups`. It stops rollbacks too, unless it has `"allows_rollbacks": true`. |
 | `windows`, optional | `name`, `nights`, and `groups`, `servers` or both. It may have `weeks` and `max_servers`. See [Maintenance windows](#maintenance-windows). |
+| `fallbacks`, optional | `package` and `version`. See [Where a rollback goes](#where-a-rollback-goes). |
 
 **installed.csv** has the columns `date,server,package,version`, with a row each morning for each package on each server.
 
-If a later run has another version for the date of a server's newest report of a package, that row is *replaced*, whether it was wrong or the server was changed that day. It no longer counts for a rollback's target, though the version's rows from other days do. For everything else the server still counts as having had that version, and the wait starts again. Correcting an older row doesn't have this effect, so a rollback may still go to the version that it had.
+If a later run has another version for the date of a server's newest report of a package, that row is *replaced*, whether it was wrong or the server was changed that day. It no longer counts for a rollback's target, though the version's rows from other days do. If it has none, that server isn't rolled back to it, even if `fallbacks` names it. For everything else the server still counts as having had that version, and the wait starts again. Correcting an older row doesn't have this effect, so a rollback may still go to the version that it had.
 
 **incidents.csv** has `id,server,status,closed,package,version`, with a row for each incident and server. If there are none, it has just the header.
 
@@ -85,6 +86,22 @@ The holds read `outside the window NAME, next open on DATE` and `the window NAME
 
 A site is refused if two windows have one name, or name the same server or group. So is a window with an unknown group, server or night, an empty list, a number out of range, or neither groups nor servers.
 
+## Where a rollback goes
+```json
+"fallbacks": [{"package": "nginx", "version": "1.26.1"}]
+```
+
+A rollback of that package goes to the named version, in every group, whether or not the server has run it before. Each rollback is judged by itself, and the entry is passed over if its version:
+- isn't older than the one that's taken off,
+- has been withdrawn too, or
+- was on that server only in a replaced row.
+
+Where no entry applies, a rollback goes to the last version that the server reported and that isn't withdrawn. If there's none, the text says `unknown`, and the JSON has no `to`.
+
+An entry changes only the target. A rollback still ends with a report of any other version. Entries aren't remembered, so a change takes effect in the next run, even on the same day. They may name any package, also one that isn't a patch.
+
+A site is refused if two entries have one package. So is an entry with a missing or unknown field, or with a package or version that a patch couldn't have.
+
 ## What's proved, and what's tested
 The proofs begin at the parsed site, rows and memory, and end at the briefing and the memory that are handed over to be written. They cover the runs that get that far. Their terms are in src/rules.stet and src/memory_rules.stet.
 
@@ -98,14 +115,15 @@ Proved of the night's decisions, for any site and any memory:
 - An installation is listed only on a night of its server's window.
 - If the list gives a server a new place, its window has at most `max_servers` servers with an installation tonight, counting those remembered from that day's earlier runs. A window is called full only if at least that many have one, and the held server isn't among them.
 - No patch is installed while an incident is open on a server that was given it.
-- A withdrawn version is never installed. Each of the site's servers that may have it is listed for a rollback, held, or given another version that night. A rollback goes to the last reported version that isn't withdrawn, by the dates below.
+- A withdrawn version is never installed. Each of the site's servers that may have it is listed for a rollback, held, or given another version that night.
+- A rollback goes to the version that `fallbacks` names if that's older than the one that's taken off, isn't withdrawn, and wasn't on the server only in a replaced row. Otherwise it goes to the last reported version that isn't withdrawn, by the dates below. Either way, it never goes to a withdrawn version, or to one that the memory has only from that server's replaced rows.
 - Every server that needs a patch is either listed or held, and there's no job that isn't needed.
 - The reason for each hold is true, so a job is listed as soon as none applies. A window's next night is the first that's open and unfrozen for the server's group. A full window is the reason only if no other applies, and never holds a rollback.
 
 Proved of the memory:
 - A day is credited only to the server, package and version of a row with that date, and never from a future row.
 - Each row for a known server and a package that's followed takes effect, however late it is, unless it's dated in the future: the server counts as having had that version, and no other version's wait reaches back to that day. Every patch and every withdrawn package is followed.
-- The last day on which a server had a version, which a rollback goes by, is that of its newest such row that wasn't replaced. A version with only replaced rows has no such day, and is never a target. This starts from the dates in the saved memory, which may be from a build that kept replaced rows. Which of two versions was last on the same day is only tested.
+- The last day on which a server had a version, which a rollback goes by, is that of its newest such row that wasn't replaced. A version with only replaced rows has no such day, and is never taken for the last reported one. That the memory notes such a version as replaced, so that no entry in `fallbacks` sends the server there, is only tested. This starts from the dates in the saved memory, which may be from a build that kept replaced rows. Which of two versions was last on the same day is only tested.
 - A server counts as last heard on the newest day that it has had a row for, in whatever order they come, and leaving out future ones.
 - Each row of incidents.csv is remembered as its status says. No other incident changes, and nothing else is withdrawn.
 - Each run notes its date for every incident that's open, with or without a row. That last open morning never goes back, and is kept until the incident is `unrelated` or `caused_by_patch`.
@@ -126,10 +144,11 @@ Only tested:
 - That no day is lost which should count, and that a server which was sent a version may have it until it next reports. The proofs rule out counting too many days, but not too few.
 - That a run for another date, in between, doesn't free a night's places.
 - Which partner goes first, who gets a window's places, which of several true reasons is given, and that a rollout comes to an end.
-- Which of two versions is newer. The proofs about downgrades take that as given.
+- That `fallbacks` changes nothing but the targets, and leaves no trace in the memory.
+- Which of two versions is newer. The proofs about downgrades and fallbacks take that as given.
 - The wording of the reasons, the section on patches, and the layout of the text.
-- Speed: a morning with 5,000 servers and 40 patches takes about a second. Past incidents, versions and freezes don't multiply that time, and nor do a window for each server or a freeze until 9999-12-31.
+- Speed: a morning with 5,000 servers and 40 patches takes about a second. Past incidents, versions and freezes don't multiply that time, and nor do a window for each server, a freeze until 9999-12-31 or 60,000 fallbacks.
 
-Whole briefings are also compared with a plain model, on generated sites and weeks. Those have clusters, repeated runs, late, missing and corrected rows, growing files, changes by hand, freezes, windows whose servers and limits change, and incidents that are misdated, corrected or reopened.
+Whole briefings are also compared with a plain model, on generated sites and weeks. Those have clusters, repeated runs, late, missing and corrected rows, growing files, changes by hand, freezes, windows whose servers and limits change, fallbacks that change, and incidents that are misdated, corrected or reopened.
 
 Checked on every run: that the names in site.json and incidents.csv and the versions of followed packages are printable, no wait is negative, no freeze ends before it begins, a window's numbers are in range, the days in the saved memory are in order, and a listed server is in a group and has reported the package that it's sent.
