@@ -105,25 +105,30 @@ A site is refused if two entries have one package. So is an entry with a missing
 ## What's proved, and what's tested
 The proofs begin at the parsed site, rows and memory, and end at the briefing and the memory that are handed over to be written. They cover the runs that get that far. Their terms are in src/rules.stet and src/memory_rules.stet.
 
+**A rollback doesn't count as an installation here.** It doesn't wait for earlier groups, for a window, or for an incident with the version that it goes to, even if that version is the current patch. Nor is that version remembered as *sent*, as an installation's is.
+
+A server *may have* a version if that's the last one it reported, or if it was sent it and hasn't reported that package on a later day. It's *silent* if it has no report from today. It's *broken* if it has an open incident, or may have the version that caused one there.
+
 Proved of the night's decisions, for any site and any memory:
 - An installation is listed only if, in every earlier group, each server that takes the patch has that very version and enough clean days with it. So a revised patch starts again.
 - The clean days are exactly those on which the memory has a report of that version, after its confirmation and after both the closing date and the last open morning of each of the server's resolved incidents. No day counts twice, and a server with an open incident has none.
-- A server gets a patch only if it has reported that package today and has no open incident, and none of its partners is silent or broken. It's downgraded only if the patch allows that.
-- No server is listed while a partner is broken, unless it's broken too. A server is broken if it has an open incident, or may still have the version that caused one there.
+- An installation is listed only if the server has reported that package today and has no open incident, and none of its partners is silent or broken. It replaces a newer version only if the patch allows that.
+- No server is listed while a partner is broken, unless it's broken too.
 - No listed server has a partner on the list, or among the servers remembered from that day's earlier runs.
 - Nothing is listed in a frozen group, apart from rollbacks that the freeze allows.
 - An installation is listed only on a night of its server's window.
 - If the list gives a server a new place, its window has at most `max_servers` servers with an installation tonight, counting those remembered from that day's earlier runs. A window is called full only if at least that many have one, and the held server isn't among them.
-- No patch is installed while an incident is open on a server that was given it.
+- No installation of a patch is listed while an incident is open on a server that has had that version, or was sent it.
 - A withdrawn version is never installed. Each of the site's servers that may have it is listed for a rollback, held, or given another version that night.
-- A rollback goes to the version that `fallbacks` names if that's older than the one that's taken off, isn't withdrawn, and wasn't on the server only in a replaced row. Otherwise it goes to the last reported version that isn't withdrawn, by the dates below. Either way, it never goes to a withdrawn version, or to one that the memory has only from that server's replaced rows.
+- A rollback goes to the version that `fallbacks` names if that's older than the one that's taken off, isn't withdrawn, and wasn't on the server only in a replaced row. Otherwise it goes to the last reported version that isn't withdrawn, or to `unknown` if there's none.
+- A rollback never goes to a withdrawn version, or to one that the memory has only from that server's replaced rows.
 - Every server that needs a patch is either listed or held, and there's no job that isn't needed.
 - The reason for each hold is true, so a job is listed as soon as none applies. A window's next night is the first that's open and unfrozen for the server's group. A full window is the reason only if no other applies, and never holds a rollback.
 
 Proved of the memory:
 - A day is credited only to the server, package and version of a row with that date, and never from a future row.
-- Each row for a known server and a package that's followed takes effect, however late it is, unless it's dated in the future: the server counts as having had that version, and no other version's wait reaches back to that day. Every patch and every withdrawn package is followed.
-- The last day on which a server had a version, which a rollback goes by, is that of its newest such row that wasn't replaced. A version with only replaced rows has no such day, and is never taken for the last reported one. That the memory notes such a version as replaced, so that no entry in `fallbacks` sends the server there, is only tested. This starts from the dates in the saved memory, which may be from a build that kept replaced rows. Which of two versions was last on the same day is only tested.
+- A package is *followed* if it's a patch, has a withdrawn version or is in the memory already. Each of its rows takes effect, however late, unless it's from an unknown server or dated in the future. The server then counts as having had that version, and no other version's wait reaches back to that day.
+- To find the last reported version, a rollback dates each one by its newest row that wasn't replaced, and leaves out any that has no such row. Dates in the saved memory are believed, even from an older build that kept replaced rows.
 - A server counts as last heard on the newest day that it has had a row for, in whatever order they come, and leaving out future ones.
 - Each row of incidents.csv is remembered as its status says. No other incident changes, and nothing else is withdrawn.
 - Each run notes its date for every incident that's open, with or without a row. That last open morning never goes back, and is kept until the incident is `unrelated` or `caused_by_patch`.
@@ -131,20 +136,23 @@ Proved of the memory:
 
 Proved of a run:
 - It decides once, by the site and by the saved memory with the two files taken in.
-- The work and the holds that it prints are exactly those decisions, for that night. With `--json`, that's proved of the printed text too.
+- With `--json`, the work and the holds that it prints are exactly those decisions, for that night. The plain text is made from the same briefing, but that it shows each job and hold correctly is only tested.
 - It prints only after it has saved a memory that has each listed server and each version sent. A dry run saves nothing.
-- It decides by just the installations that the saved memory has for that night, and saves those together with its own. So the places are passed on from run to run.
+- The places that earlier runs gave out for that night count in its decisions, and are saved again together with its own.
 - Without `--first-run`, it saves a memory only if it has read one. With it, it saves one only if it found none.
 
-Proved of the program's own code: no index, sum or conversion in it can crash the command, whatever is in the files. It does stop if one of the checks in the last paragraph fails.
+Proved of the program's own code: no index, sum or conversion in it can crash the command, whatever is in the files. It does stop if something under "Checked on every run" fails.
 
 Only tested:
 - Parsing the three files, refusing the wrong ones, the exit codes, and finding today's date.
+- Telling a missing memory from a damaged or unreadable one.
 - That the saved memory reads back the same, also from its earlier layouts, and survives a crash, a power loss, a failing disk and two runs at once.
 - That no day is lost which should count, and that a server which was sent a version may have it until it next reports. The proofs rule out counting too many days, but not too few.
 - That a run for another date, in between, doesn't free a night's places.
 - Which partner goes first, who gets a window's places, which of several true reasons is given, and that a rollout comes to an end.
 - That `fallbacks` changes nothing but the targets, and leaves no trace in the memory.
+- That the memory notes a replaced row's version, which is what keeps an entry in `fallbacks` from sending that server there.
+- Which of two versions a rollback goes to if both were last reported on the same day.
 - Which of two versions is newer. The proofs about downgrades and fallbacks take that as given.
 - The wording of the reasons, the section on patches, and the layout of the text.
 - Speed: a morning with 5,000 servers and 40 patches takes about a second. Past incidents, versions and freezes don't multiply that time, and nor do a window for each server, a freeze until 9999-12-31 or 60,000 fallbacks.
