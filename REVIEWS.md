@@ -44,3 +44,38 @@ I saw each of these, and each could hurt. Those marked * aren't in README.md or 
 12. **A withdrawal at noon can leave a broken server as it is for the night.** r2 was listed in the morning, and then the patch was blamed for an incident on its partner r1. r1's rollback waits for r2, which has no job left, and r2's waits for r1.
 13. **A mistyped year in `--date` can stop every patch for a year.** One run for 2028, with an incident open on t1, left t1 at 0 clean days after that was resolved.
 14. \* **`removed` counts as a newer version.** NOTES.md suggests it to end a rollback. The revised patch is then held with "it would replace the newer version removed", and the later groups wait until site.json is changed.
+
+## 2027-01-07, second review, at c3e81a0
+One bug, which is rare but breaks rule 5. I looked where the first review didn't, and left its findings alone.
+
+### What I tried
+All of it was with the built program.
+- Memories written by three older builds (0a7fe89, 98287f0 and ae423a0), in 200 random histories each. After the change of build, every briefing was the same as with today's build throughout.
+- 300 runs sent a signal at a random moment, and a save that hit a limit on file size. The memory was always the old one or the new one, and no list came before the save.
+- Eight runs at once, ten times, while installed.csv was being replaced. Partners stayed apart, and the window within its places.
+- Files that change while a run waits for another, which gave the bug.
+- A memory cut off at each of its 809 bytes, which was always refused.
+- 33 forms of incidents.csv, with odd line endings, tabs, German dates and summaries that look like rows. Odd folder names, and closed outputs.
+- One and two years of memory for 5,000 servers, 5,000 groups, a cluster of 2,000 (5 s) and 50,000 open incidents.
+
+I didn't try a power loss, or a folder on a network disk.
+
+### Bug
+**A run that has waited for another can list installations during a freeze.**
+- Input: t1 is in the first group and 4,999 servers in the second, with `"wait_days": 1` and 40 patches. On 2 January t1 reports 2.0 of each, and the others 1.0. Then, in this order:
+  1. Someone runs the command for 2 January, and the reader of its output pauses, as `| less` does. That run stays open, since its text is 1.4 MB. With 240 KB it didn't.
+  2. The run for 3 January starts, and waits for it.
+  3. site.json gets a freeze for all groups, from 3 to 9 January.
+  4. installed.csv gets the rows of 3 January.
+  5. The reader reads on, and the first run ends.
+- Right: an empty work list, by rule 5. Nothing was due before the new rows came, and the freeze was there before them. A dry run for 3 January lists nothing after each of steps 2, 3 and 4.
+- Seen: the waiting run lists 199,960 installations for the night of 3 January, with exit 0. It heeded the new rows, but not the freeze that was saved before them. A further run lists none.
+
+### For the owner to decide
+I saw each of these, and each could hurt. The numbers go on from the first review's, and those marked * aren't in README.md or NOTES.md.
+
+15. \* **A `resolved` row that names a patch doesn't withdraw it.** With `I1,t1,resolved,2027-01-03,p,2.0`, the residents get 2.0 after t1's new wait, with no warning. That's all that the command sees if a ticket is put down to a patch and then closed between two runs. Should such a row be refused, or warned of?
+16. \* **Two broken partners can never get the fix, if there's nothing to go back to.** t1 and t2 have only ever had 2.0, which is blamed on both. The revised 2.1 is held on each because of the other, and they take turns on the list with `2.0 -> unknown`. After four weeks nothing had moved, and the later groups were still waiting. It takes a fallback or work by hand. Should the revised patch be allowed wherever the rollback is?
+17. **A stale installed.csv can take down the only partner that's running.** r1 falls silent after its rollback, and r2's rollback is rightly held. Then one morning the export fails, and yesterday's file is still there. Both now count as silent, so r2 is listed. Should a run with no row at all from today list rollbacks, and with no warning?
+18. **A patch that silences every server goes on being sent.** With `"max_servers": 1`, r1, r2 and r3 got it on three nights, and none of them ever reported again. On the fourth, r4 was listed. Only an incident report stops that, unless the servers are partners.
+19. \* **Days without a report make the memory grow.** With 5,000 servers that report 40 unchanged packages on weekdays only, memory.json went from 28 MB to 455 MB in a year. A morning then took 3.7 s and 1.4 GB, against 0.6 s and 160 MB. Cutting back the CSV files doesn't help. A new version of every package each four weeks gave 125 MB and 2 s after two years.
