@@ -1253,3 +1253,76 @@ test "two fallbacks for one package, and one with no version" with scenarios {
     expect run_command("dc --date 2027-01-04 --first-run") == refusal(1, "site.json: {problem}")
   })
 }
+
+const untried_fallback = `
+  {
+    "groups": [
+      {"name": "test", "wait_days": 1, "servers": ["t1"]},
+      {"name": "residents", "wait_days": 2, "servers": ["r1", "r2"]}
+    ],
+    "patches": [{"package": "nginx", "version": "1.1"}],
+    "fallbacks": [{"package": "nginx", "version": "1.1"}]
+  }
+  `
+
+test "a fallback that's also the revised patch, over three runs" with scenarios {
+  with_tool(() => {
+    recall = incidents_header + "INC-1,t1,caused_by_patch,,nginx,1.2\n"
+    write_file("dc/site.json", untried_fallback)
+    write_file("dc/incidents.csv", recall)
+    write_inventory([
+      ("2027-01-03", "t1 r1 r2", "nginx,1.0"),
+      ("2027-01-04", "t1 r1 r2", "nginx,1.2"),
+    ])
+    expect_briefing(run_command("dc --date 2027-01-04 --first-run"), """
+      Work list for the night of 2027-01-04
+        r1  residents  roll back  nginx  1.2 -> 1.0
+        r2  residents  roll back  nginx  1.2 -> 1.0
+        t1  test       roll back  nginx  1.2 -> 1.1
+
+      Patches
+        nginx 1.1 waits in the group test
+          not confirmed: t1
+        nginx 1.2 is withdrawn because of incident INC-1
+
+      Holds
+        install nginx 1.1 on t1: it would replace the newer version 1.2
+        install nginx 1.1 on r1, r2: the group test hasn't finished with it
+      """)
+
+    write_inventory([
+      ("2027-01-05", "t1", "nginx,1.1"),
+      ("2027-01-06", "t1", "nginx,1.1"),
+      ("2027-01-06", "r1 r2", "nginx,1.2"),
+    ])
+    expect_briefing(run_command("dc --date 2027-01-06"), """
+      Work list for the night of 2027-01-06
+        r1  residents  roll back  nginx  1.2 -> 1.1
+        r2  residents  roll back  nginx  1.2 -> 1.1
+
+      Patches
+        nginx 1.1 waits in the group residents
+          not confirmed: r1, r2
+        nginx 1.2 is withdrawn because of incident INC-1
+
+      Holds
+        install nginx 1.1 on r1, r2: it would replace the newer version 1.2
+      """)
+
+    write_file("dc/incidents.csv", recall + "INC-2,r1,open,,,\n")
+    write_inventory([("2027-01-07", "t1 r1", "nginx,1.1"), ("2027-01-07", "r2", "nginx,1.2")])
+    expect_briefing(run_command("dc --date 2027-01-07"), """
+      Work list for the night of 2027-01-07
+        r2  residents  roll back  nginx  1.2 -> 1.0
+
+      Patches
+        nginx 1.1 waits in the group residents
+          0 of 2 clean days since incident INC-2: r1
+          not confirmed: r2
+        nginx 1.2 is withdrawn because of incident INC-1
+
+      Holds
+        install nginx 1.1 on r2: incident INC-2 is open on r1, which was given it
+      """)
+  })
+}
