@@ -52,6 +52,22 @@ spec fn Work.does_no_harm(self, memory: Memory) -> Bool {
   }
 }
 
+// A rollback puts a patch on only if that's the server's own last good version, or if the earlier
+// groups have finished with it and no incident is open on a server that was given it.
+spec fn Work.spreads_no_patch_early(self, site: Site, memory: Memory) -> Bool {
+  every patch in site.patches {
+    if @action is :roll_back and @package == patch.package and @to == patch.version {
+      rules.is_last_good_version(memory, @server, @package, @to)
+        or (not rules.is_suspect(memory, patch.package, patch.version)
+          and any index, group in site.groups {
+            group.name == @group and every earlier in site.groups[..index] {
+              rules.has_finished(memory, earlier, patch)
+            }
+          })
+    }
+  }
+}
+
 spec fn Hold.shows(self, decision: Decision) -> Bool {
   @server == decision.job.server
     and @action == decision.job.action
@@ -91,6 +107,7 @@ pub spec fn Briefing.shows(self, site: Site, memory: Memory, decisions: [Decisio
 pub fn Briefing.new(site: Site, memory: Memory, decisions: [Decision], today: Date) -> Briefing {
   claim result.night == today and result.shows(site, memory, decisions)
   claim every item in result.work { item.does_no_harm(memory) }
+  claim every item in result.work { item.spreads_no_patch_early(site, memory) }
 
   fallbacks = site.fallback_versions()
   var work = List<Work>(), holds = List<Hold>()

@@ -648,6 +648,32 @@ test "so does each briefing of a site with fallbacks" (
   })
 }
 
+// Version 3 is withdrawn, and 2 is both the patch and the fallback. A server stays on 3 until its
+// run in `stuck_until`, so that its rollback is still listed as the patch moves on.
+test "so does each briefing of a recall whose fallback is the patch" (
+  layout: Layout,
+  stuck_until: [QuietDays; 5],
+  runs: [Run; 8],
+) with scenarios {
+  set_time_limit(120s)
+  with_tool(() => {
+    var world = World { ..World(layout), fallbacks: [2, 2] }
+    live_through(edit world, Run {})
+    world.running = [[3; 2]; 5]
+    live_through(edit world, Run {
+      events: [:blame_installed(:e, :ssl), :blame_installed(:e, :db)],
+    })
+
+    for at, run in runs {
+      for server, until in stuck_until {
+        if at < until { world.running[server] = [3; 2] }
+      }
+
+      live_through(edit world, run)
+    }
+  })
+}
+
 test "without trouble, every server has its patches after ten mornings" with scenarios {
   layout = Layout {
     groups: [:testing, :testing, :internal_use, :residents, :residents],

@@ -162,6 +162,23 @@ fn next_open(world: World, shift: Shift, server: Server) -> Text {
   "next open on {date(day)}"
 }
 
+// Returns why the current patch, which has this version, can't go to the server's group yet.
+fn doubts_about(world: World, server: Server, package: Package, version: Int) -> List<Text> {
+  suspicions = Server.all
+    .filter(other => was_given(world, other, package, version))
+    .flat_map(
+      other => open_incidents(world, other)
+        .map(id => "incident {id} is open on {other.name}, which was given it")
+    )
+  if not suspicions.is_empty() { return suspicions }
+  if first_unfinished_group(world, package) is some(group)
+      and Int(group) < Int(world.group_of(server)) {
+    return ["the group {group.name} hasn't finished with it"]
+  }
+
+  []
+}
+
 // Returns the true reasons of the first kind that applies, apart from a partner that's listed. The
 // briefing may give any of them.
 fn obstacles(world: World, task: Task) -> List<Text> {
@@ -176,18 +193,8 @@ fn obstacles(world: World, task: Task) -> List<Text> {
       .flat_map(other => breakages(world, other).map(each => "its backup {other.name} {each}"))
   }
 
-  suspicions = Server.all
-    .filter(other => was_given(world, other, package, version))
-    .flat_map(
-      other => open_incidents(world, other)
-        .map(id => "incident {id} is open on {other.name}, which was given it")
-    )
-  if not suspicions.is_empty() { return suspicions }
-  if first_unfinished_group(world, package) is some(group)
-      and Int(group) < Int(world.group_of(server)) {
-    return ["the group {group.name} hasn't finished with it"]
-  }
-
+  doubts = doubts_about(world, server, package, version)
+  if not doubts.is_empty() { return doubts }
   if not frozen.is_empty() { return frozen }
   latest = stint(world, server, package).last_where(each => each.day == world.day)
     else return ["no report of this package today"]
@@ -251,6 +258,8 @@ fn named_target(world: World, task: Task) -> Int? {
     return none
   }
 
+  is_patch = world.targets[Int(package)] == named
+  if is_patch and not doubts_about(world, server, package, named).is_empty() { return none }
   named
 }
 
