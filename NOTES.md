@@ -1,11 +1,7 @@
 # Notes
 
 ## Open questions
-The ticket on `fallbacks` leaves these open. Each has the answer that the program gives today.
-
-- **Does an entry apply if its version is withdrawn too?** No, by rule 6. The target is then as it is without the entry.
-- **Does an entry apply to a server that had its version only in a replaced row?** No, by rule 10, which the ticket doesn't name. So that server may go to another version than the rest, or to "unknown". The alternative is to keep rule 10 just for the targets that come from reports.
-- **Does an entry apply if its version is also the current patch, and the earlier groups haven't finished with that?** Yes, in every group. Rules 1 and 4 are taken to be about installations, since a rollback has never waited for an earlier group, even on its way to the patch's version. The alternative is to pass the entry over until the patch is due in that group.
+None.
 
 ## Rules that must always hold
 1. A patch never reaches a group before every server that takes it in the earlier groups has run it cleanly for its group's waiting period.
@@ -13,16 +9,17 @@ The ticket on `fallbacks` leaves these open. Each has the answer that the progra
 3. Two servers that back each other up never share a night's list, however often the command is run that day.
 4. A revised patch starts again with the first group.
 5. Nothing is installed during a freeze.
-6. A withdrawn patch is never installed again, not even by a rollback.
+6. A withdrawn patch is never installed again, not even by a rollback, and not even if `fallbacks` names it.
 7. Every server that still needs a patch is either on the work list or held with a reason.
 8. No memory is saved from nothing without `--first-run`.
 9. Resolving an incident never makes a clean day of a morning on which a run had it open.
-10. A rollback never goes to a version that the server had only in a replaced row.
+10. A rollback never goes to a version that the server had only in a replaced row, not even if `fallbacks` names it. So that server may go to another version than the rest, or to "unknown".
 11. No installation is listed outside its server's window.
 12. No server gets a place once its window is full, however often the command is run that day.
 13. A window is called full only if all its places have been given out.
 14. An entry in `fallbacks` changes only where a rollback goes. The same jobs are listed and held, for the same reasons.
 15. An entry never sends a rollback to a version that isn't older than the one that's taken off.
+16. No entry in `fallbacks` takes the current patch to a group before the earlier groups have finished with it.
 
 ## Other rules
 - A night has the date on which it begins. To protect the small hours of Monday, begin the freeze on Sunday.
@@ -47,8 +44,8 @@ The ticket on `fallbacks` leaves these open. Each has the answer that the progra
 - A rollback needs no report from today. It waits for a partner that's worse off than its own server, where having an incident is worse than being silent.
 - So a silent server isn't rolled back while its partner has an incident, since it may be the only one running. If it's down too, an incident report frees its rollback.
 - If a package was uninstalled, only a row with another version, such as `removed`, ends its rollback. Until then the job is listed every night, and keeps the server's partners waiting.
-- A rollback goes to the version that this run's `fallbacks` names for its package, unless rule 6, 10 or 15 forbids that for this rollback. An open incident on a server with the named version doesn't.
-- Where no entry applies, a rollback goes to the last version that the server reported and that isn't withdrawn, leaving out replaced rows, or to "unknown" if there's none.
+- A rollback goes to the version that this run's `fallbacks` names for its package, unless rule 6, 10, 15 or 16 forbids that for this rollback, or it's the current patch and an open incident holds that. Open incidents stop no other entry.
+- Where no entry applies, a rollback goes to the last version that the server reported and that isn't withdrawn, leaving out replaced rows, or to "unknown" if there's none. That may be the current patch, in any group, since the server has run it before.
 - A rollback is left out if the revised patch is installed there that night.
 - Being named in `fallbacks` doesn't count as being sent. So an incident can't blame that version until it's a patch or a server has had it.
 - A replaced row that's sent again counts as a new one.
@@ -65,4 +62,4 @@ The ticket on `fallbacks` leaves these open. Each has the answer that the progra
 - A report that arrives after a newer one adds no day, so a backlog that's sent late delays the patch. If it shows another version during the wait, the wait starts again from the newest report. Either way, the server counts as having had that version on that date.
 - The three files may not be links that lead out of the folder. The folder itself and memory/ may be links.
 - A run for a date before the memory's newest report is refused.
-- Names are compared exactly, including their case. Versions are ordered by Debian's rules, only to prevent a downgrade and to judge an entry in `fallbacks`. So an entry for `1.02` isn't older than `1.2`, and isn't withdrawn along with it.
+- Names are compared exactly, including their case. Versions are ordered by Debian's rules, only to prevent a downgrade and to judge an entry in `fallbacks`. So an entry for `1.02` isn't older than `1.2`, isn't withdrawn along with it, and doesn't wait as the patch `1.2` does.

@@ -93,8 +93,9 @@ A site is refused if two windows have one name, or name the same server or group
 
 A rollback of that package goes to the named version, in every group, whether or not the server has run it before. Each rollback is judged by itself, and the entry is passed over if its version:
 - isn't older than the one that's taken off,
-- has been withdrawn too, or
-- was on that server only in a replaced row.
+- has been withdrawn too,
+- was on that server only in a replaced row, or
+- is the package's current patch, while an earlier group hasn't finished with that or an open incident holds it. This goes for servers that don't take the patch too.
 
 Where no entry applies, a rollback goes to the last version that the server reported and that isn't withdrawn. If there's none, the text says `unknown`, and the JSON has no `to`.
 
@@ -105,7 +106,7 @@ A site is refused if two entries have one package. So is an entry with a missing
 ## What's proved, and what's tested
 The proofs begin at the parsed site, rows and memory, and end at the briefing and the memory that are handed over to be written. They cover the runs that get that far. Their terms are in src/rules.stet and src/memory_rules.stet.
 
-**A rollback doesn't count as an installation here.** It doesn't wait for earlier groups, for a window, or for an incident with the version that it goes to, even if that version is the current patch. Nor is that version remembered as *sent*, as an installation's is.
+**A rollback doesn't count as an installation here.** It isn't held for earlier groups, for a window, or for an incident with the version that it goes to. Nor does that version count as *sent*, as an installation's does.
 
 A server *may have* a version if that's the last one it reported, or if it was sent it and hasn't reported that package on a later day. It's *silent* if it has no report from today. It's *broken* if it has an open incident, or may have the version that caused one there.
 
@@ -120,7 +121,8 @@ Proved of the night's decisions, for any site and any memory:
 - If the list gives a server a new place, its window has at most `max_servers` servers with an installation tonight, counting those remembered from that day's earlier runs. A window is called full only if at least that many have one, and the held server isn't among them.
 - No installation of a patch is listed while an incident is open on a server that has had that version, or was sent it.
 - A withdrawn version is never installed. Each of the site's servers that may have it is listed for a rollback, held, or given another version that night.
-- A rollback goes to the version that `fallbacks` names if that's older than the one that's taken off, isn't withdrawn, and wasn't on the server only in a replaced row. Otherwise it goes to the last reported version that isn't withdrawn, or to `unknown` if there's none.
+- A rollback goes to the version that `fallbacks` names if that's older than the one that's taken off, isn't withdrawn, wasn't on the server only in a replaced row, and isn't a patch that an earlier group hasn't finished with or that an open incident holds. Otherwise it goes to the last reported version that isn't withdrawn, or to `unknown` if there's none.
+- A rollback puts a patch on only if the earlier groups have finished with it and no open incident holds it, or if it's the last version that this server reported and that isn't withdrawn.
 - A rollback never goes to a withdrawn version, or to one that the memory has only from that server's replaced rows.
 - Every server that needs a patch is either listed or held, and there's no job that isn't needed.
 - The reason for each hold is true, so a job is listed as soon as none applies. A window's next night is the first that's open and unfrozen for the server's group. A full window is the reason only if no other applies, and never holds a rollback.

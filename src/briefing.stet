@@ -2,6 +2,7 @@
 import json { Json }
 import time { Date }
 import unicode
+import ./fallbacks { Fallbacks }
 import ./memory { Memory, Withdrawal }
 import ./plan { Action, Decision, Job, Reason }
 import ./rules
@@ -109,7 +110,7 @@ pub fn Briefing.new(site: Site, memory: Memory, decisions: [Decision], today: Da
   claim every item in result.work { item.does_no_harm(memory) }
   claim every item in result.work { item.spreads_no_patch_early(site, memory) }
 
-  fallbacks = site.fallback_versions()
+  fallbacks = Fallbacks(site, memory)
   var work = List<Work>(), holds = List<Hold>()
   for at, decision in decisions {
     invariant lists(work, site, memory, decisions[..at])
@@ -128,8 +129,8 @@ pub fn Briefing.new(site: Site, memory: Memory, decisions: [Decision], today: Da
   Briefing { night: today, work, patches, holds }
 }
 
-fn work_item(site: Site, memory: Memory, fallbacks: Map<Text, Text>, job: Job) -> Work {
-  proved require rules.are_the_fallbacks(site, fallbacks)
+fn work_item(site: Site, memory: Memory, fallbacks: Fallbacks, job: Job) -> Work {
+  proved require fallbacks.matches(site, memory)
   claim result.shows(site, memory, job)
 
   Job { server, group, action, package, version } = job
@@ -140,19 +141,8 @@ fn work_item(site: Site, memory: Memory, fallbacks: Map<Text, Text>, job: Job) -
       from = memory.version(server, package) else panic("a listed server has reported the package")
       Work { ..item, from, to: version }
     }
-    :roll_back => Work { ..item, to: rollback_target(memory, fallbacks, job) }
+    :roll_back => Work { ..item, to: fallbacks.target(memory, job) }
   }
-}
-
-// `fallbacks` has the version that site.json names for each package.
-fn rollback_target(memory: Memory, fallbacks: Map<Text, Text>, job: Job) -> Text? {
-  if fallbacks.get(job.package) is some(named)
-      and versions.is_newer(job.version, named)
-      and not memory.rules_out(job.server, job.package, named) {
-    return named
-  }
-
-  memory.last_good_version(job.server, job.package)
 }
 
 // A withdrawn version is shown for as long as it has a rollback, even after the patch was revised.

@@ -1,6 +1,6 @@
 import ./fixtures { blame, election, march, report, ssl, town }
 import ./memory { Trouble, Withdrawal }
-import ./site { Fallback }
+import ./site { Fallback, Name }
 
 fn text_on(site: Site, memory: Memory, day: Int) -> Text {
   Briefing(site, memory, plan.decide(site, memory, march(day)), march(day)).text()
@@ -153,9 +153,55 @@ test "a fallback is passed over on a server that had it only in a replaced row" 
   expect rollbacks(falling_back_to("1.5"), memory) == ["r1 2 -> 1.5", "t1 2 -> 1.5"]
 }
 
-test "a fallback that's also the patch doesn't wait for the earlier groups" {
-  site = Site { ..falling_back_to("1.5"), patches: [ssl("1.5")] }
-  expect rollbacks(site, recalled()) == ["r1 2 -> 1.5", "t1 2 -> 1.5"]
+// Version 1.5 is both the fallback and the patch, which the residents' servers may not take.
+fn revised_to_the_fallback() -> Site {
+  servers: Set<Name>? = each(none, some(Set.of(["t1", "t2", "i1"])))
+  Site { ..falling_back_to("1.5"), patches: [Patch { ..ssl("1.5"), servers }] }
+}
+
+// Version 2 is withdrawn, and r1 still has it. The earlier groups have finished with 1.5.
+fn nearly_recalled() -> Memory {
+  var memory = Memory()
+  report(edit memory, "t1 t2 i1", "1.5", [2, 3, 4])
+  report(edit memory, "r1", "1", [1])
+  report(edit memory, "r1", "2", [4])
+  blame(edit memory, "r1")
+  memory
+}
+
+test "a fallback that's also the patch waits for every earlier group" {
+  site = revised_to_the_fallback()
+  expect rollbacks(site, recalled()) == ["r1 2 -> unknown", "t1 2 -> 1.5"]
+
+  var memory = nearly_recalled()
+  expect rollbacks(site, memory) == ["r1 2 -> 1.5"]
+  report(edit memory, "i1", "1", [4])
+  expect rollbacks(site, memory) == ["r1 2 -> 1"]
+}
+
+test "an open incident stops a fallback just if it holds that version as a patch" {
+  site = revised_to_the_fallback()
+  var memory = nearly_recalled()
+  memory.note_incident("r1", "B", :open)
+  expect rollbacks(site, memory) == ["r1 2 -> 1.5"]
+
+  report(edit memory, "r2", "1.5", [4])
+  memory.note_incident("r2", "C", :open)
+  expect rollbacks(site, memory) == ["r1 2 -> 1"]
+  expect rollbacks(falling_back_to("1.5"), memory) == ["r1 2 -> 1.5"]
+}
+
+test "an open incident stops it in the first group too" {
+  var memory = recalled()
+  report(edit memory, "t2", "1.5", [4])
+  memory.note_incident("t2", "B", :open)
+  expect rollbacks(revised_to_the_fallback(), memory) == ["r1 2 -> unknown", "t1 2 -> 1"]
+}
+
+test "a server that last had the patch's version goes back to it, as it would without the entry" {
+  var memory = recalled()
+  report(edit memory, "r1", "1.5", [2])
+  expect rollbacks(revised_to_the_fallback(), memory) == ["r1 2 -> 1.5", "t1 2 -> 1.5"]
 }
 
 test "a server's progress names the incident that set it back" {

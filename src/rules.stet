@@ -625,11 +625,28 @@ pub spec fn are_the_fallbacks(site: Site, fallbacks: Map<Text, Text>) -> Bool {
   every package: Text { fallbacks.get(package) == named_version(site, package) }
 }
 
+// No open incident holds the patch, and the groups before this one have finished with it.
+pub spec fn is_cleared(site: Site, memory: Memory, patch: Patch, group: Int) -> Bool {
+  not is_suspect(memory, patch.package, patch.version) and every index, earlier in site.groups {
+    if index < group { has_finished(memory, earlier, patch) }
+  }
+}
+
+// The version that's named for the package is a patch that can't go to this group yet.
+pub spec fn is_named_too_early(site: Site, memory: Memory, package: Str, group: Int) -> Bool {
+  0 <= group < site.groups.size and any patch in site.patches {
+    patch.package == package
+      and named_version(site, package) == patch.version
+      and not is_cleared(site, memory, patch, group)
+  }
+}
+
 // The rollback goes to the named version if that applies, and otherwise by the server's reports.
 pub spec fn is_target(site: Site, memory: Memory, job: Job, target: Text?) -> Bool {
   if named_version(site, job.package) is some(named)
       and versions.is_newer(job.version, named)
-      and not is_ruled_out(memory, job.server, job.package, named) {
+      and not is_ruled_out(memory, job.server, job.package, named)
+      and not is_named_too_early(site, memory, job.package, job.group) {
     target == named
   } else {
     is_last_good_version(memory, job.server, job.package, target)

@@ -77,3 +77,14 @@ pub fn suspicion(memory: Memory, patch: Patch) -> Suspicion? {
 
   none
 }
+
+// Returns how many groups the patch may go to today, counting from the first.
+pub fn cleared_groups(site: Site, memory: Memory, patch: Patch) -> Size {
+  claim every index in 0..site.groups.size {
+    (index < result) == rules.is_cleared(site, memory, patch, index)
+  }
+
+  if suspicion(memory, patch) is not none { return 0 }
+  wave = current_wave(site, memory, patch) else return site.groups.size
+  wave.group + 1
+}
