@@ -1352,3 +1352,78 @@ test "a fallback that's also the revised patch, over three runs" with scenarios 
       """)
   })
 }
+
+const two_patches = `
+  {
+    "groups": [
+      {"name": "test", "wait_days": 1, "servers": ["t1", "t2"]},
+      {"name": "residents", "wait_days": 2, "servers": ["r1"]}
+    ],
+    "patches": [
+      {"package": "openssl", "version": "3.0.15", "servers": ["t1", "r1"]},
+      {"package": "nginx", "version": "1.3", "servers": ["t1"]}
+    ],
+    "fallbacks": []
+  }
+  `
+
+const nginx_fallback = `{"package": "nginx", "version": "1.1"}`
+
+const nginx_incidents =
+  incidents_header + "INC-0,r1,resolved,2027-01-03,nginx,1.2\nINC-1,t1,caused_by_patch,,nginx,1.2\n"
+
+// On January 4, t1 has got nginx 1.3 by hand and is sent openssl 3.0.15, and t2 is rolled back to
+// nginx 1.1. The scene begins with the rows of January 6, when t2 has fallen silent.
+fn after_two_jobs(scene: fn()) {
+  with_tool(() => {
+    write_fallbacks(nginx_fallback, two_patches)
+    write_file("dc/incidents.csv", nginx_incidents)
+    write_inventory([
+      ("2027-01-02", "t1 t2", "nginx,1.0"),
+      ("2027-01-03", "t1 t2", "nginx,1.2"),
+      ("2027-01-04", "t1", "nginx,1.3"),
+      ("2027-01-04", "t2", "nginx,1.2"),
+      ("2027-01-04", "t1 r1", "openssl,3.0.1"),
+    ])
+    expect_briefing(run_command("dc --date 2027-01-04 --first-run"), """
+      Work list for the night of 2027-01-04
+        t1  test  install    openssl  3.0.1 -> 3.0.15
+        t2  test  roll back  nginx    1.2 -> 1.1
+
+      Patches
+        openssl 3.0.15 advances in the group test
+          not confirmed: t1
+        nginx 1.3 waits in the group test
+          0 of 1 clean days: t1
+        nginx 1.2 is withdrawn because of incident INC-1
+
+      Holds
+        install openssl 3.0.15 on r1: the group test hasn't finished with it
+      """)
+
+    write_inventory([
+      ("2027-01-05", "t1", "nginx,1.3"),
+      ("2027-01-06", "t1", "nginx,1.3"),
+      ("2027-01-05", "t1", "openssl,3.0.15"),
+      ("2027-01-06", "t1", "openssl,3.0.15"),
+      ("2027-01-06", "r1", "openssl,3.0.1"),
+    ])
+    scene()
+  })
+}
+
+test "a closed incident that names a patch is refused" with scenarios {
+  after_two_jobs(() => {
+    saved = read_file(memory_file)
+    write_file(
+      "dc/incidents.csv",
+      nginx_incidents + "INC-3,t1,resolved,2027-01-05,openssl,3.0.15\n",
+    )
+    expect run_command("dc --date 2027-01-06") == refusal(
+      1,
+      "incidents.csv: INC-3: it's resolved, but names openssl 3.0.15, which isn't withdrawn: "
+        + "mark it caused_by_patch, or empty its package and version",
+    )
+    expect read_file(memory_file) == saved
+  })
+}
