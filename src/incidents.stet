@@ -4,6 +4,7 @@ import time { Date }
 import ./memory { Memory, Withdrawal }
 import ./memory_rules
 import ./reports
+import ./rules
 import ./site { Invalid, Name, Site }
 
 type Status = open | resolved | unrelated | caused_by_patch
@@ -52,6 +53,14 @@ pub spec fn Incidents.account_for(self, earlier: Memory, later: Memory) -> Bool 
   account_for(@rows, earlier, later)
 }
 
+// A row that's closed with a package and a version says that this version did harm.
+spec fn Row.lets_blamed_version_go(self, memory: Memory) -> Bool {
+  @status is :resolved | :caused_by_patch
+    and @package is some(package)
+    and @version is some(version)
+    and not rules.is_withdrawn(memory, package, version)
+}
+
 pub fn parse(text: Str) -> Incidents fails Invalid {
   var rows = List<Row>(), seen = Set<(Text, Text)>()
   reports.each_row<Row>(text, (row, line) => {
@@ -84,6 +93,9 @@ pub fn Incidents.take_in(self, site: Site, today: Date, edit memory: Memory) fai
   claim identical(memory.servers, old memory.servers)
   claim if succeeds { @account_for(old memory, memory) }
   claim if succeeds { memory_rules.tracks_open_mornings(old memory, memory, today) }
+  claim if succeeds {
+    every row in @rows { not row.lets_blamed_version_go(memory) }
+  }
 
   servers = site.servers()
   for at, row in @rows {

@@ -587,14 +587,23 @@ test "--json prints the same briefing for a program" with scenarios {
   })
 }
 
+// If the run is refused, the data center takes back all that has happened since the last one.
 fn live_through(edit world: World, run: Run) {
+  (before, saved) = (world, read_file(memory_file))
   world.prepare(run)
   write_file("dc/site.json", world.site_json())
   write_file("dc/installed.csv", world.installed_csv())
   write_file("dc/incidents.csv", world.incidents_csv())
   result = run_command("{command_for(world.today())} --json")
-  expect result.exit_code == 0
-  model.follow(edit world, result.stdout)
+  refused = model.refused_incidents(world)
+  if refused.is_empty() {
+    expect result.exit_code == 0
+    model.follow(edit world, result.stdout)
+  } else {
+    expect result.exit_code == 1 and result.stdout == "" and read_file(memory_file) == saved
+    expect refused.any(id => result.stderr.contains("incidents.csv: {id}: "))
+    world = before
+  }
 }
 
 // The quiet days let patches reach the later groups before anything happens to them.

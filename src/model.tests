@@ -314,6 +314,15 @@ fn check_hold(world: World, task: Task, work: [Task], briefing: Briefing) {
   expect holds.size == 1 and reasons.has(holds[0].reason)
 }
 
+// Returns the incidents for which the run has to be refused. It may name any of them.
+pub fn refused_incidents(world: World) -> List<Text> {
+  world.incidents
+    .filter(
+      each => each.named is some((package, version)) and blame_for(world, package, version) is none
+    )
+    .map(each => each.id)
+}
+
 // Checks every part of the briefing, and then does the night's work.
 pub fn follow(edit world: World, output: Str) {
   briefing = json.decode<Briefing>(output) catch e { panic("{e}") }

@@ -68,6 +68,7 @@ pub type Event =
   | dismissal
   | blame_patch(Server, Package)
   | blame_installed(Server, Package)
+  | closed_blame(Server, Package, Version)  // a new incident that's resolved, and names the version
   | revision(Package, Version)
   | removal(Package)
   | freeze(only: Group?, allows_rollbacks: Bool)  // for tomorrow's night and the next
@@ -87,7 +88,7 @@ pub table Timing | days: Int | has_reports: Bool {
 pub data Run { timing: Timing = :next_day, events: [Event; 2] = [:nothing, :nothing] }
 
 pub data Fact { day: Int, server: Server, package: Package, version: Int }
-pub data Incident { id: Text, server: Server, closed: Int? }
+pub data Incident { id: Text, server: Server, closed: Int?, named: (Package, Int)? = none }
 pub data Blame { id: Text, server: Server, package: Package, version: Int }
 pub data Freeze { first: Int, last: Int, only: Group?, allows_rollbacks: Bool }
 
@@ -228,17 +229,23 @@ fn World.change_incidents(edit self, event: Event) {
       row = @rows.last_where(each => each.server == server and each.package == package) else return
       @blame(server, package, row.version)
     }
+    :closed_blame(server, package, version) => {
+      id = @new_id()
+      @incidents.push(Incident { id, server, closed: none })
+      @amend(@incidents.size - 1, @day, (package, version))
+    }
     else => {}
   }
 }
 
-fn World.amend(edit self, at: Int, closed: Int?) {
-  @incidents[at].closed = closed
+fn World.amend(edit self, at: Int, closed: Int?, named: (Package, Int)? = none) {
+  @incidents[at] = Incident { ..@incidents[at], closed, named }
   Incident { id, server, .. } = @incidents[at]
+  fields = if named is some((package, version)) { "{package.name},{version}" } else { "," }
   @put_incident_row(
     id,
     server,
-    if closed is some(day) { "resolved,{date(day)},," } else { "open,,," },
+    if closed is some(day) { "resolved,{date(day)},{fields}" } else { "open,,," },
   )
 }
 
