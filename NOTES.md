@@ -20,6 +20,7 @@ None.
 14. An entry in `fallbacks` changes only where a rollback goes. The same jobs are listed and held, for the same reasons.
 15. An entry never sends a rollback to a version that isn't older than the one that's taken off.
 16. No entry in `fallbacks` takes the current patch to a group before the earlier groups have finished with it.
+17. No list is printed while a `resolved` row names a package and a version that isn't withdrawn.
 
 ## Other rules
 - A night has the date on which it begins. To protect the small hours of Monday, begin the freeze on Sunday.
@@ -57,6 +58,7 @@ None.
 - An incident that's open in a memory from before open mornings were kept counts as open on the day of that memory's newest report.
 - An incident that drops out of incidents.csv keeps its last status. Changing its row doesn't undo a withdrawal.
 - An incident is refused, and no list is printed, if it names an unknown server (unless it's `unrelated`), blames an unknown version or is closed in the future.
+- A `resolved` row with just a package, or just a version, is accepted. So is an `open` or `unrelated` row with both, which withdraws nothing.
 - In installed.csv, rows for unknown servers or future dates are skipped with a warning. Two versions of a package on one server and day are refused.
 - Only packages that have been a patch, or were blamed for an incident, are remembered.
 - A report that arrives after a newer one adds no day, so a backlog that's sent late delays the patch. If it shows another version during the wait, the wait starts again from the newest report. Either way, the server counts as having had that version on that date.

@@ -61,6 +61,8 @@ If a later run has another version for the date of a server's newest report of a
 
 A morning counts as open even if the incident was only remembered, but not in a dry run. A corrected `closed` is followed, though never to before that morning. If no run ever had the incident open, `closed` is believed, so a date that's mistyped as too early can still end that wait.
 
+A `resolved` row with both a `package` and a `version` is refused, unless that version is withdrawn, already or by any row of the file. Mark it `caused_by_patch`, or empty the two fields.
+
 The command writes only in **memory/**. Back that folder up, since it has the clean days and the withdrawals.
 
 ## How a patch moves
@@ -133,6 +135,7 @@ Proved of the memory:
 - To find the last reported version, a rollback dates each one by its newest row that wasn't replaced, and leaves out any that has no such row. Dates in the saved memory are believed, even from an older build that kept replaced rows.
 - A server counts as last heard on the newest day that it has had a row for, in whatever order they come, and leaving out future ones.
 - Each row of incidents.csv is remembered as its status says. No other incident changes, and nothing else is withdrawn.
+- The incidents are taken in only if every version that a `resolved` row names is withdrawn.
 - Each run notes its date for every incident that's open, with or without a row. That last open morning never goes back, and is kept until the incident is `unrelated` or `caused_by_patch`.
 - A withdrawal, a night's list and a version that a server had or was sent are never forgotten.
 

@@ -9,7 +9,7 @@ import ./site { Invalid, Name, Site }
 
 type Status = open | resolved | unrelated | caused_by_patch
 
-// `closed` is only used if it was resolved, and the package and version if a patch caused it.
+// `closed` is only used if it was resolved. The package and version are what caused it.
 data Row { id: Name, server: Name, status: Status, closed: Date?, package: Name?, version: Name? }
 
 Row is csv.Csv
@@ -129,7 +129,26 @@ pub fn Incidents.take_in(self, site: Site, today: Date, edit memory: Memory) fai
     }
   }
 
+  @check_resolved(memory)
   memory.note_open_morning(today)
+}
+
+// A ticket that's put down to a patch and closed between two runs arrives as a resolved row.
+fn Incidents.check_resolved(self, memory: Memory) {
+  claim fails == any row in @rows {
+    row.status is :resolved and row.lets_blamed_version_go(memory)
+  }
+
+  withdrawn = memory.withdrawn_set()
+  for row in @rows {
+    (:resolved, some(package), some(version)) = (row.status, row.package, row.version) else continue
+    if not withdrawn.has((package, version)) {
+      fail row.problem(
+        "it's resolved, but names {package} {version}, which isn't withdrawn: "
+          + "mark it caused_by_patch, or empty its package and version"
+      )
+    }
+  }
 }
 
 // A misspelled version would end the hold and withdraw nothing, so it has to be a known one.

@@ -62,6 +62,25 @@ test "only a known version can be blamed" {
   expect memory.withdrawal("ssl", "1") is not none
 }
 
+test "a resolved row may name a version only if that's withdrawn, already or by any row" {
+  resolved = "A,t1,resolved,2026-03-09,ssl,2\n"
+  blamed = "B,t2,caused_by_patch,,ssl,2\n"
+  expect problem_with(resolved).starts_with("A: it's resolved, but names ssl 2,")
+  expect problem_with(each(resolved + blamed, blamed + resolved)) == "nothing"
+  expect problem_with(blamed + resolved.replace("ssl,2", each("ssl,1", "db,2"))).starts_with("A: ")
+
+  var memory = Memory()
+  read_rows(edit memory, blamed)
+  read_rows(edit memory, resolved)
+  expect memory.calm_since("t1", march(1)) == march(9)
+}
+
+test "half a name, or one in an open or unrelated row, is ignored" {
+  rest =
+    each("resolved,2026-03-09,ssl,", "resolved,2026-03-09,,2", "open,,ssl,2", "unrelated,,ssl,2")
+  expect problem_with("A,t1,{rest}") == "nothing"
+}
+
 type Day = Int where 1 <= it <= 9
 
 // What one run's file says of an incident.

@@ -328,6 +328,15 @@ pub fn Memory.withdrawal(self, package: Str, version: Str) -> read Withdrawal? {
   @withdrawals.first_where(each => each.package == package and each.version == version)
 }
 
+// Returns each package and version that's withdrawn, for looking many of them up.
+pub fn Memory.withdrawn_set(self) -> Set<(Text, Text)> {
+  claim every package: Text, version: Text {
+    result.has((package, version)) == rules.is_withdrawn(self, package, version)
+  }
+
+  Set.of(@withdrawals.map(each => (each.package, each.version)))
+}
+
 // Returns the first withdrawal of each version, since several incidents may blame the same one.
 pub fn Memory.withdrawn_versions(self) -> List<Withdrawal> {
   claim every first in result { @withdrawals.has(first) }

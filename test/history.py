@@ -55,6 +55,11 @@ histories = {
     "resolved incidents": {
         "incidents": [f"{n},{s},resolved,2026-02-01,,\n" for s in servers for n in range(20)],
     },
+    "resolved incidents that name a withdrawn version": {
+        "reports": [had(servers[0], "bad"), had(servers[0], "worse", day=2)],
+        "incidents": [blames(server, "bad") for server in servers] + [blames(servers[0], "worse")]
+        + [f"{n},{s},resolved,2026-02-01,package-0,worse\n" for s in servers for n in range(20)],
+    },
     "unrelated incidents": {
         "incidents": [f"{n},{s},unrelated,,,\n" for s in servers for n in range(20)],
     },
