@@ -1436,3 +1436,18 @@ test "a closed incident that names a patch is refused" with scenarios {
     expect read_file(memory_file) == saved
   })
 }
+
+test "blaming the version that a server had before its patch is refused" with scenarios {
+  after_two_jobs(() => {
+    // The patch is confirmed in this run, or was in an earlier one.
+    if each(false, true) { expect run_command("dc --date 2027-01-05").exit_code == 0 }
+    saved = read_file(memory_file)
+    write_file("dc/incidents.csv", nginx_incidents + "INC-3,t1,caused_by_patch,,openssl,3.0.1\n")
+    expect run_command("dc --date 2027-01-06") == refusal(
+      1,
+      "incidents.csv: INC-3: openssl 3.0.1 is blamed only on servers that were sent 3.0.15 and now "
+        + "report it: correct the version, or add a row for a server that hasn't moved on",
+    )
+    expect read_file(memory_file) == saved
+  })
+}
