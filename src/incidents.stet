@@ -97,6 +97,13 @@ pub fn Incidents.take_in(self, site: Site, today: Date, edit memory: Memory) fai
     every row in @rows { not row.lets_blamed_version_go(memory) }
   }
 
+  claim if succeeds {
+    every each in memory.withdrawals {
+      rules.is_withdrawn(old memory, each.package, each.version)
+        or memory_rules.is_credibly_blamed(site, memory, each.package, each.version)
+    }
+  }
+
   servers = site.servers()
   for at, row in @rows {
     invariant account_for(@rows[..at], old memory, memory)

@@ -595,7 +595,7 @@ fn live_through(edit world: World, run: Run) {
   write_file("dc/installed.csv", world.installed_csv())
   write_file("dc/incidents.csv", world.incidents_csv())
   result = run_command("{command_for(world.today())} --json")
-  refused = model.refused_incidents(world)
+  refused = model.refused_incidents(before, world)
   if refused.is_empty() {
     expect result.exit_code == 0
     model.follow(edit world, result.stdout)

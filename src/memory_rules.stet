@@ -8,11 +8,17 @@ import ./rules
 import ./site { Site }
 import ./stint { Stint }
 
-// Nothing is forgotten that keeps a withdrawn patch off, a suspected one held or partners apart.
+// Nothing is forgotten that keeps a withdrawn patch off, a suspected one held or partners apart, or
+// that a blame is judged by.
 pub spec fn keeps(earlier: Memory, later: Memory) -> Bool {
   (every each in earlier.withdrawals { later.withdrawals.has(each) })
     and (every server: Text, night: Date {
       if rules.was_listed(earlier, server, night) { rules.was_listed(later, server, night) }
+    })
+    and (every server: Text, package: Text, version: Text {
+      if rules.was_ever_sent(earlier, server, package, version) {
+        rules.was_ever_sent(later, server, package, version)
+      }
     })
     and every server: Text, package: Text, version: Text {
       if rules.was_given(earlier, server, package, version) {
@@ -174,6 +180,25 @@ pub spec fn tracks_open_mornings(earlier: Memory, later: Memory, today: Date) ->
       some(:resolved(_)) => last_open(later, server, id) == known
       none => true
     }
+  }
+}
+
+// The server was sent the package's patch and reported it last, and that patch isn't withdrawn.
+pub spec fn has_moved_on(site: Site, memory: Memory, server: Str, package: Str) -> Bool {
+  any patch in site.patches {
+    patch.package == package
+      and rules.was_ever_sent(memory, server, package, patch.version)
+      and rules.runs(memory, server, package, patch.version)
+      and not rules.is_withdrawn(memory, package, patch.version)
+  }
+}
+
+// The version is blamed on a server that hasn't moved on.
+pub spec fn is_credibly_blamed(site: Site, memory: Memory, package: Str, version: Str) -> Bool {
+  any each in memory.withdrawals {
+    each.package == package
+      and each.version == version
+      and not has_moved_on(site, memory, each.server, package)
   }
 }
 

@@ -314,13 +314,37 @@ fn check_hold(world: World, task: Task, work: [Task], briefing: Briefing) {
   expect holds.size == 1 and reasons.has(holds[0].reason)
 }
 
-// Returns the incidents for which the run has to be refused. It may name any of them.
-pub fn refused_incidents(world: World) -> List<Text> {
-  world.incidents
-    .filter(
-      each => each.named is some((package, version)) and blame_for(world, package, version) is none
-    )
-    .map(each => each.id)
+fn is_known(world: World, package: Package, version: Int) -> Bool {
+  world.targets[Int(package)] == version
+    or Server.all.any(server => was_given(world, server, package, version))
+}
+
+fn has_moved_on(world: World, server: Server, package: Package) -> Bool {
+  patch = world.targets[Int(package)] else return false
+  not orders(world, server, package, patch).is_empty()
+    and stint(world, server, package).last()?.version == patch
+    and blame_for(world, package, patch) is none
+}
+
+fn may_withdraw(world: World, package: Package, version: Int) -> Bool {
+  is_known(world, package, version) and world.blamed.any(each => {
+    each.package == package
+      and each.version == version
+      and not has_moved_on(world, each.server, package)
+  })
+}
+
+// Returns the incidents for which the run has to be refused. It may name any of them. `before` is
+// the data center as the last run left it.
+pub fn refused_incidents(before: World, world: World) -> List<Text> {
+  closed = world.incidents.filter(each => {
+    each.named is some((package, version)) and blame_for(world, package, version) is none
+  })
+
+  blames = world.blamed
+    .filter(each => blame_for(before, each.package, each.version) is none)
+    .filter(each => not may_withdraw(world, each.package, each.version))
+  closed.map(each => each.id) + blames.map(each => each.id)
 }
 
 // Checks every part of the briefing, and then does the night's work.

@@ -661,6 +661,11 @@ pub spec fn was_sent(memory: Memory, server: Str, package: Str, version: Str, ni
   known(memory, server, package) is some(found) and found.sent.get(version) == night
 }
 
+// A saved list, for any night, had the server install the version.
+pub spec fn was_ever_sent(memory: Memory, server: Str, package: Str, version: Str) -> Bool {
+  known(memory, server, package) is some(found) and found.sent.has(version)
+}
+
 // The memory has each listed server down for this night, along with any version that it was sent.
 pub spec fn records(memory: Memory, decisions: [Decision], night: Date) -> Bool {
   every decision in decisions {

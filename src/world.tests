@@ -68,6 +68,7 @@ pub type Event =
   | dismissal
   | blame_patch(Server, Package)
   | blame_installed(Server, Package)
+  | blame_any(Server, Package, Named)
   | closed_blame(Server, Package, Version)  // a new incident that's resolved, and names the version
   | revision(Package, Version)
   | removal(Package)
@@ -200,7 +201,7 @@ fn World.change_servers(edit self, event: Event) {
   }
 }
 
-// Only a version that's known may be blamed, so this goes by the site and the rows as they end up.
+// Most blames are for a version that's known, so this goes by the site and the rows as they end up.
 fn World.change_incidents(edit self, event: Event) {
   oldest_open = @incidents.find_where(each => each.closed is none)
   match event {
@@ -229,6 +230,7 @@ fn World.change_incidents(edit self, event: Event) {
       row = @rows.last_where(each => each.server == server and each.package == package) else return
       @blame(server, package, row.version)
     }
+    :blame_any(server, package, version) => @blame(server, package, version)
     :closed_blame(server, package, version) => {
       id = @new_id()
       @incidents.push(Incident { id, server, closed: none })
