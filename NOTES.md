@@ -1,7 +1,7 @@
 # Notes
 
 ## Open questions
-None.
+- **Has a server moved on if an older build had already seen it confirm the patch?** No. Those builds forgot an order once it was confirmed, so the server looks as if it got the patch by hand, and a blame of its previous version is believed. That lasts until the package's next patch. The alternative is to count every server in such a memory as sent, which would refuse blames on servers that did get the patch by hand.
 
 ## Rules that must always hold
 1. A patch never reaches a group before every server that takes it in the earlier groups has run it cleanly for its group's waiting period.
@@ -21,6 +21,7 @@ None.
 15. An entry never sends a rollback to a version that isn't older than the one that's taken off.
 16. No entry in `fallbacks` takes the current patch to a group before the earlier groups have finished with it.
 17. No list is printed while a `resolved` row names a package and a version that isn't withdrawn.
+18. No version is newly withdrawn if every server that it's blamed on has moved on to the package's current patch.
 
 ## Other rules
 - A night has the date on which it begins. To protect the small hours of Monday, begin the freeze on Sunday.
@@ -59,6 +60,7 @@ None.
 - An incident that drops out of incidents.csv keeps its last status. Changing its row doesn't undo a withdrawal.
 - An incident is refused, and no list is printed, if it names an unknown server (unless it's `unrelated`), blames an unknown version or is closed in the future.
 - A `resolved` row with just a package, or just a version, is accepted. So is an `open` or `unrelated` row with both, which withdraws nothing.
+- A server that was ever sent the current patch has moved on whenever its newest report of that package shows it, even if it was changed by hand in between or no longer takes the patch. A rollback to the patch's version doesn't count as sending it.
 - In installed.csv, rows for unknown servers or future dates are skipped with a warning. Two versions of a package on one server and day are refused.
 - Only packages that have been a patch, or were blamed for an incident, are remembered.
 - A report that arrives after a newer one adds no day, so a backlog that's sent late delays the patch. If it shows another version during the wait, the wait starts again from the newest report. Either way, the server counts as having had that version on that date.

@@ -63,6 +63,10 @@ A morning counts as open even if the incident was only remembered, but not in a 
 
 A `resolved` row with both a `package` and a `version` is refused, unless that version is withdrawn, already or by any row of the file. Mark it `caused_by_patch`, or empty the two fields.
 
+A file is also refused if it would newly withdraw a version, and every server that it's blamed on has *moved on*: a saved list sent the server an installation of the package's current patch, its newest report shows that patch, and the patch isn't withdrawn, already or by this file. A server that got the patch by hand hasn't moved on. **Other wrong versions are believed** if they're known at all, and a withdrawal can't be undone, so check the version first.
+
+To withdraw an older version on purpose, add a `caused_by_patch` row for a server that hasn't moved on, such as one that still runs that version. If there's none, take the package's patch out of site.json for one run that isn't a dry run, and then put it back. Its clean days are kept.
+
 The command writes only in **memory/**. Back that folder up, since it has the clean days and the withdrawals.
 
 ## How a patch moves
@@ -136,8 +140,9 @@ Proved of the memory:
 - A server counts as last heard on the newest day that it has had a row for, in whatever order they come, and leaving out future ones.
 - Each row of incidents.csv is remembered as its status says. No other incident changes, and nothing else is withdrawn.
 - The incidents are taken in only if every version that a `resolved` row names is withdrawn.
+- A version is newly withdrawn only if it's blamed on a server that hasn't moved on.
 - Each run notes its date for every incident that's open, with or without a row. That last open morning never goes back, and is kept until the incident is `unrelated` or `caused_by_patch`.
-- A withdrawal, a night's list and a version that a server had or was sent are never forgotten.
+- A withdrawal, a night's list, a version that a server had and a version that it was sent are never forgotten.
 
 Proved of a run:
 - It decides once, by the site and by the saved memory with the two files taken in.

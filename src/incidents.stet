@@ -105,6 +105,7 @@ pub fn Incidents.take_in(self, site: Site, today: Date, edit memory: Memory) fai
   }
 
   servers = site.servers()
+  was_withdrawn = memory.withdrawn_set()
   for at, row in @rows {
     invariant account_for(@rows[..at], old memory, memory)
     invariant every server: Text, id: Text {
@@ -137,6 +138,7 @@ pub fn Incidents.take_in(self, site: Site, today: Date, edit memory: Memory) fai
   }
 
   @check_resolved(memory)
+  check_blames(site, memory, was_withdrawn)
   memory.note_open_morning(today)
 }
 
@@ -158,11 +160,65 @@ fn Incidents.check_resolved(self, memory: Memory) {
   }
 }
 
+// Blaming the version that a server had before its patch would withdraw the good one for good, and
+// end the hold on the bad one. The versions in `was_withdrawn` aren't judged again.
+fn check_blames(site: Site, memory: Memory, was_withdrawn: Set<(Text, Text)>) {
+  claim succeeds == every each in memory.withdrawals {
+    was_withdrawn.has((each.package, each.version))
+      or memory_rules.is_credibly_blamed(site, memory, each.package, each.version)
+  }
+
+  withdrawn = memory.withdrawn_set()
+  var credible = was_withdrawn
+  for at, each in memory.withdrawals {
+    invariant every package: Text, version: Text {
+      credible.has((package, version))
+        == (was_withdrawn.has((package, version)) or any done in memory.withdrawals[..at] {
+          done.package == package
+            and done.version == version
+            and not memory_rules.has_moved_on(site, memory, done.server, package)
+        })
+    }
+
+    key = (each.package, each.version)
+    if not credible.has(key) and moved_on_to(site, memory, withdrawn, each) is none {
+      credible.add(key)
+    }
+  }
+
+  for each in memory.withdrawals {
+    if not credible.has((each.package, each.version))
+        and moved_on_to(site, memory, withdrawn, each) is some(patch) {
+      fail Invalid {
+        message: "{each.incident}: {each.package} {each.version} is blamed only on servers that "
+          + "were sent {patch} and now report it: "
+          + "correct the version, or add a row for a server that hasn't moved on",
+      }
+    }
+  }
+}
+
+// Returns the version of the package's patch, if the blame's server has moved on to that.
+fn moved_on_to(
+  site: Site,
+  memory: Memory,
+  withdrawn: Set<(Text, Text)>,
+  blame: Withdrawal,
+) -> Text? {
+  proved require rules.are_the_withdrawn(memory, withdrawn)
+  claim (result is not none) == memory_rules.has_moved_on(site, memory, blame.server, blame.package)
+
+  found = try memory.installation(blame.server, blame.package)
+  (package, version) = (blame.package, found.current.version)
+  if not found.was_ever_sent(version) or withdrawn.has((package, version)) { return none }
+  if site.has_patch(package, version) { version } else { none }
+}
+
 // A misspelled version would end the hold and withdraw nothing, so it has to be a known one.
 fn Row.withdrawal(self, site: Site, memory: Memory) -> Withdrawal {
   (some(package), some(version)) = (@package, @version)
     else fail @problem("a patch caused it, so it needs a package and a version")
-  is_known = site.patches.any(patch => patch.package == package and patch.version == version)
+  is_known = site.has_patch(package, version)
     or memory.withdrawal(package, version) is not none
     or memory.servers.any(
       (_, log) => log.packages.get(package) is some(found) and found.was_exposed_to(version)

@@ -1,4 +1,5 @@
 import ./fixtures { march, report, ssl, town }
+import ./site { Patch }
 import ./waves
 
 fn read_rows(edit memory: Memory, rows: Str, day: Int = 9) {
@@ -79,6 +80,52 @@ test "half a name, or one in an open or unrelated row, is ignored" {
   rest =
     each("resolved,2026-03-09,ssl,", "resolved,2026-03-09,,2", "open,,ssl,2", "unrelated,,ssl,2")
   expect problem_with("A,t1,{rest}") == "nothing"
+}
+
+// t1 and t2 went from version 1 to the patch, but only t1 was sent it. i1 was sent it in vain.
+fn patched() -> Memory {
+  var memory = Memory()
+  report(edit memory, "t1 t2 i1", "1", [1])
+  for server in ["t1", "i1"] { memory.note_sent(server, "ssl", "2", march(1)) }
+  report(edit memory, "t1 t2", "2", [2, 3])
+  memory
+}
+
+const blames_old = "A,t1,caused_by_patch,,ssl,1\n"
+
+test "a version isn't withdrawn if every server that it's blamed on has moved on" {
+  var memory = patched()
+  others =
+    each("", "B,t1,caused_by_patch,,ssl,1", "B,t2,open,,ssl,1", "B,t2,caused_by_patch,,ssl,0")
+  report(edit memory, "t2", "0", [1])
+  expect read_rows(edit memory, blames_old + others) fails Invalid { .. }
+}
+
+test "one server that hasn't moved on is enough, and a withdrawal isn't judged again" {
+  var memory = patched()
+  other = "A,{each("t2", "i1", "r1")},caused_by_patch,,ssl,1\n"
+  read_rows(edit memory, each(blames_old + other, other + blames_old))
+  expect memory.withdrawal("ssl", "1") is not none
+  read_rows(edit memory, "B,t1,caused_by_patch,,ssl,1")
+}
+
+test "a server hasn't moved on if the patch is withdrawn, already or by this file" {
+  var memory = patched()
+  blames_patch = "B,t1,caused_by_patch,,ssl,2\n"
+  (earlier, later) = each((blames_patch, ""), ("", blames_patch))
+  read_rows(edit memory, earlier)
+  read_rows(edit memory, blames_old + later)
+  expect memory.withdrawal("ssl", "1") is not none
+}
+
+test "nor has it if its newest report isn't of the current patch" {
+  var memory = patched()
+  (version, patch) =
+    each(("3", ssl("2")), ("2", ssl("3")), ("2", Patch { ..ssl("2"), package: "db" }))
+  report(edit memory, "t1", version, [4])
+  rows = parse("id,server,status,closed,package,version\n{blames_old}")
+  rows.take_in(Site { ..town(), patches: [patch] }, march(9), edit memory)
+  expect memory.withdrawal("ssl", "1") is not none
 }
 
 type Day = Int where 1 <= it <= 9

@@ -13,6 +13,9 @@ pub type Installation {
   // The last night on which each version was sent, until a later report confirms it.
   pub readonly sent: Map<Text, Date> = Map(),
 
+  // The versions that were sent and then confirmed. Older builds didn't keep these.
+  pub readonly delivered: List<Text> = [],
+
   // The versions of the rows that were replaced while they were the newest.
   pub readonly replaced: List<Text> = [],
 }
@@ -100,6 +103,8 @@ pub fn Installation.observe(edit self, version: Str, date: Date) {
     }
   }
 
+  claim every other: Text { @was_ever_sent(other) == (old self).was_ever_sent(other) }
+
   last_report = @current.last_report()
   if date.day_number() < last_report.day_number() {
     @note_late(version, date)
@@ -141,14 +146,19 @@ fn Installation.restart(edit self, version: Str) {
   @current = Stint(version, @current.last_report())
 }
 
-// An order is only kept until the version has been reported after its night.
+// An order's night is only kept until the version has been reported after it.
 fn Installation.confirm_order(edit self, version: Str, date: Date) {
   claim every other: Text {
     @sent.get(other) == (old @sent).get(other)
       or (other == version and not @sent.has(other) and (old @sent)[other] < date)
   }
 
-  @sent.retain((each, night) => each != version or night >= date)
+  claim every other: Text { @was_ever_sent(other) == (old self).was_ever_sent(other) }
+
+  if @sent.get(version) is some(night) and night < date {
+    @sent.retain((each, _) => each != version)
+    @delivered.push_unique(version)
+  }
 }
 
 // The entry goes last, so that a corrected older report outranks the one that it corrects.
@@ -164,6 +174,10 @@ fn Installation.note_earlier(edit self, version: Str, date: Date) {
 }
 
 pub fn Installation.note_sent(edit self, version: Str, night: Date) { @sent[version] = night }
+
+pub fn Installation.was_ever_sent(self, version: Str) -> Bool {
+  @sent.has(version) or @delivered.has(version)
+}
 
 // A patch that takes its server down is never confirmed, so it's enough that it was sent.
 pub fn Installation.was_exposed_to(self, version: Str) -> Bool {

@@ -38,11 +38,11 @@ test "the day of confirmation is inside the wait" {
   expect observed([(3, "b"), (4, "b"), (5, "b"), (3, "a")]).current == Stint("b", day(5))
 }
 
-test "an order is dropped once a later report confirms it" {
+test "an order is dropped once a later report confirms it, and just its version is kept" {
   var installation = observed([(1, "a")])
   installation.note_sent("b", day(1))
   installation.observe("b", day(2))
-  expect installation == observed([(1, "a"), (2, "b")])
+  expect installation == Installation { ..observed([(1, "a"), (2, "b")]), delivered: ["b"] }
 }
 
 table Seen | version: Str? {

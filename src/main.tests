@@ -257,6 +257,15 @@ test "a memory in the first layout keeps its days, its versions and its order" w
   })
 }
 
+test "an order that an older build saved counts when its server moves on" with scenarios {
+  with_tool(() => {
+    write_file(memory_file, first_layout)
+    _ = morning(4, "2 2 -")
+    write_file("dc/incidents.csv", "{incidents_header}B,r1,caused_by_patch,,ssl,1")
+    expect run_command("dc --date 2026-03-04").stderr.contains("B: ssl 1 is blamed only on")
+  })
+}
+
 // t1 was last heard on March 3 and has an open incident. The newest report is r1's, from March 4.
 const second_layout = `{"servers":{`
   + `"t1":{"last_report":"2026-03-03","packages":{"ssl":{"stet_version":2,`
@@ -1449,5 +1458,17 @@ test "blaming the version that a server had before its patch is refused" with sc
         + "report it: correct the version, or add a row for a server that hasn't moved on",
     )
     expect read_file(memory_file) == saved
+  })
+}
+
+test "that version can be withdrawn while the patch is out of site.json" with scenarios {
+  after_two_jobs(() => {
+    patch = `{"package": "openssl", "version": "3.0.15", "servers": ["t1", "r1"]},`
+    write_fallbacks("", two_patches.replace(patch, ""))
+    write_file("dc/incidents.csv", nginx_incidents + "INC-3,t1,caused_by_patch,,openssl,3.0.1\n")
+    expect run_command("dc --date 2027-01-06").stdout.contains("openssl 3.0.1 is withdrawn")
+
+    write_fallbacks("", two_patches)
+    expect run_command("dc --date 2027-01-06").stdout.contains("openssl  3.0.1 -> 3.0.15\n")
   })
 }

@@ -330,9 +330,7 @@ pub fn Memory.withdrawal(self, package: Str, version: Str) -> read Withdrawal? {
 
 // Returns each package and version that's withdrawn, for looking many of them up.
 pub fn Memory.withdrawn_set(self) -> Set<(Text, Text)> {
-  claim every package: Text, version: Text {
-    result.has((package, version)) == rules.is_withdrawn(self, package, version)
-  }
+  claim rules.are_the_withdrawn(self, result)
 
   Set.of(@withdrawals.map(each => (each.package, each.version)))
 }

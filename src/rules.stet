@@ -72,6 +72,12 @@ pub spec fn is_withdrawn(memory: Memory, package: Str, version: Str) -> Bool {
   any each in memory.withdrawals { each.package == package and each.version == version }
 }
 
+pub spec fn are_the_withdrawn(memory: Memory, withdrawn: Set<(Text, Text)>) -> Bool {
+  every package: Text, version: Text {
+    withdrawn.has((package, version)) == is_withdrawn(memory, package, version)
+  }
+}
+
 pub spec fn is_suspect(memory: Memory, package: Str, version: Str) -> Bool {
   any server, logs in memory.incidents {
     was_given(memory, server, package, version) and any _, log in logs { log.trouble is :open }
@@ -663,7 +669,8 @@ pub spec fn was_sent(memory: Memory, server: Str, package: Str, version: Str, ni
 
 // A saved list, for any night, had the server install the version.
 pub spec fn was_ever_sent(memory: Memory, server: Str, package: Str, version: Str) -> Bool {
-  known(memory, server, package) is some(found) and found.sent.has(version)
+  known(memory, server, package) is some(found)
+    and (found.sent.has(version) or found.delivered.has(version))
 }
 
 // The memory has each listed server down for this night, along with any version that it was sent.

@@ -103,6 +103,10 @@ pub fn Site.servers(self) -> Set<Text> {
   servers
 }
 
+pub fn Site.has_patch(self, package: Str, version: Str) -> Bool {
+  @patches.any(patch => patch.package == package and patch.version == version)
+}
+
 // Returns the version that's named for each package.
 pub fn Site.fallback_versions(self) -> Map<Text, Text> {
   claim rules.are_the_fallbacks(self, result)
