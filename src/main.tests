@@ -1,7 +1,7 @@
 // These tests run the real main on a simulated machine.
 import server/scenarios {
   CommandResult, check_all_or_nothing, check_concurrent, move_clock, read_file, remove_file,
-  run_command, write_file,
+  run_command, set_disk_fault, start_command, wait, write_file,
 }
 import ./model
 import ./world { Fallbacks, Layout, Rota, RotaChange, Run, World }
@@ -329,6 +329,40 @@ test "a first run and another at once act as if one ran after the other" with sc
     } else {
       check_concurrent(other, first_run)
     }
+  })
+}
+
+// Runs the command while another is stuck in its save, and calls `meanwhile` as it waits.
+fn run_after_waiting(other: Str, arguments: Str, meanwhile: fn()) -> CommandResult {
+  set_disk_fault(:slow(1m))
+  first = start_command(other)
+  wait(1s)
+  second = start_command(arguments)
+  wait(1s)
+  expect first.exit_code() is none and second.exit_code() is none
+  meanwhile()
+  set_disk_fault(:ok)
+  expect first.wait_for_exit(5m) == 0
+  exit_code = second.wait_for_exit(5m) else panic("its wait is over")
+  CommandResult { exit_code, stdout: second.stdout(), stderr: second.stderr() }
+}
+
+const frozen_site = site_json.replace(
+  `"patches"`,
+  `"freezes": [{"name": "vote", "first_night": "2026-03-03", "last_night": "2026-03-09"}], "patches"`,
+)
+
+test "a run that has waited for another heeds a freeze that was saved meanwhile" with scenarios {
+  with_tool(() => {
+    _ = morning(1, "2 - -")
+    write_reports(2, "2 - -")
+    result = run_after_waiting("dc --date 2026-03-02", "dc --date 2026-03-03", () => {
+      write_file("dc/site.json", frozen_site)
+      write_reports(3, "2 1 1")
+    })
+
+    expect not result.stdout.contains(" -> ")
+    expect result.stdout.contains("install ssl 2 on r1, r2: frozen for vote")
   })
 }
 
