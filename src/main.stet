@@ -217,6 +217,19 @@ fn run(options: Options) {
       and memory_rules.keeps(facts, saved)
   }
 
+  // All that it decides by is read once its wait for other runs is over.
+  claim before plan.decide(_, _, _) {
+    options.dry_run
+      or (lock_memory returned _ and after lock_memory(_, _) returned _ {
+        read_input(name: "site.json") returned _
+          and read_input(name: "installed.csv") returned _
+          and read_input(name: "incidents.csv") returned _
+          and site.parse returned _
+          and load_memory returned _
+          and (options.date is not none or local_date returned _)
+      })
+  }
+
   claim never uses io.save except [save_memory]
   claim if options.dry_run { io.save never called and io.make_folders never called }
 
