@@ -8,7 +8,7 @@
 2. The waiting period starts at confirmed installation. A day without a report doesn't count, and no day counts twice.
 3. Two servers that back each other up never share a night's list, however often the command is run that day.
 4. A revised patch starts again with the first group.
-5. Nothing is installed during a freeze.
+5. Nothing is installed during a freeze. That includes one that was saved while the run waited for another.
 6. A withdrawn patch is never installed again, not even by a rollback, and not even if `fallbacks` names it.
 7. Every server that still needs a patch is either on the work list or held with a reason.
 8. No memory is saved from nothing without `--first-run`.
@@ -65,5 +65,7 @@
 - Only packages that have been a patch, or were blamed for an incident, are remembered.
 - A report that arrives after a newer one adds no day, so a backlog that's sent late delays the patch. If it shows another version during the wait, the wait starts again from the newest report. Either way, the server counts as having had that version on that date.
 - The three files may not be links that lead out of the folder. The folder itself and memory/ may be links.
+- A run whose site.json is wrong as it starts is refused at once, without waiting for another run.
+- The three files are read one after another once the wait is over. A change that's saved in those few seconds may be missed, so run the command again after one.
 - A run for a date before the memory's newest report is refused.
 - Names are compared exactly, including their case. Versions are ordered by Debian's rules, only to prevent a downgrade and to judge an entry in `fallbacks`. So an entry for `1.02` isn't older than `1.2`, isn't withdrawn along with it, and doesn't wait as the patch `1.2` does.

@@ -30,6 +30,8 @@ The command is `patchwaves [--date DATE] [--dry-run] [--first-run] [--json] FOLD
 
 Use `--first-run` on the very first morning, to start the memory. Without it, a run that finds no memory/memory.json is refused, unless it's a dry run: restore the backup. With it, any run that does find that file is refused, so it can't be left in the daily job. A first run that's refused for its input can be repeated.
 
+Runs take turns, apart from dry runs, and one stays open until its output has been read. A run that has waited for another goes by all three files as they stand when its wait is over.
+
 It exits with 0 once it has printed a briefing, even one with holds. It exits with 1 if a file's contents are wrong, 2 if a file can't be read, the memory is missing or an option is wrong, and 3 if the memory or the output can't be written. Warnings go to standard error.
 
 ## The folder
@@ -146,6 +148,7 @@ Proved of the memory:
 
 Proved of a run:
 - It decides once, by the site and by the saved memory with the two files taken in.
+- Unless it's a dry run, it reads the three files, the memory and today's date after it has got its turn.
 - With `--json`, the work and the holds that it prints are exactly those decisions, for that night. The plain text is made from the same briefing, but that it shows each job and hold correctly is only tested.
 - It prints only after it has saved a memory that has each listed server and each version sent. A dry run saves nothing.
 - The places that earlier runs gave out for that night count in its decisions, and are saved again together with its own.

@@ -54,12 +54,17 @@ fn read_input<T: Owned>(folder: Path, name: Str, parse: fn(Str) -> T fails Inval
   parse(text) catch e { fail Failure.invalid_input("{name}: {e.message}") }
 }
 
+fn read_site(folder: Path) -> Site { read_input(folder, "site.json", text => site.parse(text)) }
+
 fn note(message: Str) {
   io.print_error("patchwaves: {system.unquoted_line(message)}")
 }
 
 // Runs take turns, so that each one sees what the one before it saved.
 fn lock_memory(folder: Path, is_first_run: Bool) -> io.Lock {
+  // A wrong folder or site is refused before anything is made or waited for.
+  _ = read_site(folder)
+
   {
     if is_first_run { io.make_folders("{folder}/memory") }
     io.lock("{folder}/memory/")
@@ -234,8 +239,8 @@ fn run(options: Options) {
   claim if options.dry_run { io.save never called and io.make_folders never called }
 
   folder = options.folder.path()
-  setup = read_input(folder, "site.json", text => site.parse(text))
   _lock = if options.dry_run { none } else { some(lock_memory(folder, options.first_run)) }
+  setup = read_site(folder)
   today = options.date else local_date()
   var memory = load_memory(folder, options)
   if memory.latest_report() is some(latest) and latest > today {

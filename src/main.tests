@@ -344,7 +344,12 @@ fn run_after_waiting(other: Str, arguments: Str, meanwhile: fn()) -> CommandResu
   set_disk_fault(:ok)
   expect first.wait_for_exit(5m) == 0
   exit_code = second.wait_for_exit(5m) else panic("its wait is over")
-  CommandResult { exit_code, stdout: second.stdout(), stderr: second.stderr() }
+  notes = second.stderr().lines().filter(line => not line.starts_with("waiting for the lock"))
+  CommandResult {
+    exit_code,
+    stdout: second.stdout(),
+    stderr: notes.map(line => "{line}\n").join(""),
+  }
 }
 
 const frozen_site = site_json.replace(
@@ -363,6 +368,31 @@ test "a run that has waited for another heeds a freeze that was saved meanwhile"
 
     expect not result.stdout.contains(" -> ")
     expect result.stdout.contains("install ssl 2 on r1, r2: frozen for vote")
+  })
+}
+
+test "it goes by all three files as they are when its wait is over, even if they're wrong"
+    with scenarios {
+  with_tool(() => {
+    _ = morning(1, "2 - -")
+    _ = morning(2, "2 - -")
+    write_reports(3, "2 1 1")
+    result = run_after_waiting("dc --date 2026-03-03", "dc --date 2026-03-03", () => {
+      write_file("dc/site.json", each(site_json, site_json.replace(`"2"`, `"3"`), "[]"))
+      write_reports(3, each("2 1 1", "2 1 2"))
+      write_file("dc/incidents.csv", incidents_header + each("", "A,r1,open,,,"))
+    })
+
+    expect result == run_command("dc --date 2026-03-03")
+  })
+}
+
+test "a wrong site is refused before the memory is looked for or made" with scenarios {
+  with_tool(() => {
+    options = each("", " --first-run")
+    expect run_command("other{options}") == refusal(2, "other/site.json: no such file or folder")
+    write_file("dc/site.json", site_json.replace("r2", "r1"))
+    expect run_command("dc{options}") == refusal(1, "site.json: the server r1 is listed twice")
   })
 }
 
