@@ -1536,3 +1536,43 @@ test "that version can be withdrawn while the patch is out of site.json" with sc
     expect run_command("dc --date 2027-01-06").stdout.contains("openssl  3.0.1 -> 3.0.15\n")
   })
 }
+
+test "a fallback that took its server down is blamed after its entry has gone" with scenarios {
+  after_two_jobs(() => {
+    write_fallbacks("", two_patches)
+    write_file(
+      "dc/incidents.csv",
+      nginx_incidents
+        + "INC-3,t1,caused_by_patch,,openssl,3.0.15\nINC-4,t2,caused_by_patch,,nginx,1.1\n",
+    )
+    expect_briefing(run_command("dc --date 2027-01-06"), """
+      Work list for the night of 2027-01-06
+        t1  test  roll back  openssl  3.0.15 -> 3.0.1
+        t2  test  roll back  nginx    1.2 -> 1.0
+
+      Patches
+        openssl 3.0.15 is withdrawn because of incident INC-3
+        nginx 1.3 is complete
+        nginx 1.2 is withdrawn because of incident INC-1
+
+      Holds
+        none
+      """)
+
+    write_fallbacks(nginx_fallback, two_patches)
+    write_file("dc/incidents.csv", incidents_header + "INC-0,r1,resolved,2027-01-03,nginx,1.2\n")
+    write_inventory([("2027-01-07", "t1", "nginx,1.3"), ("2027-01-07", "t1 r1", "openssl,3.0.1")])
+    expect_briefing(run_command("dc --date 2027-01-07"), """
+      Work list for the night of 2027-01-07
+        t2  test  roll back  nginx  1.2 -> 1.0
+
+      Patches
+        openssl 3.0.15 is withdrawn because of incident INC-3
+        nginx 1.3 is complete
+        nginx 1.2 is withdrawn because of incident INC-1
+
+      Holds
+        none
+      """)
+  })
+}
