@@ -216,6 +216,13 @@ fn moved_on_to(
 
 // A misspelled version would end the hold and withdraw nothing, so it has to be a known one.
 fn Row.withdrawal(self, site: Site, memory: Memory) -> Withdrawal {
+  claim succeeds
+    == (@package is some(package)
+      and @version is some(version)
+      and (memory_rules.knows(memory, package, version)
+        or rules.is_withdrawn(memory, package, version)
+        or any patch in site.patches { patch.package == package and patch.version == version }))
+
   (some(package), some(version)) = (@package, @version)
     else fail @problem("a patch caused it, so it needs a package and a version")
   is_known = site.has_patch(package, version)

@@ -168,6 +168,14 @@ fn run(options: Options) {
     last plan.decide(_, _, night) returned decisions and rules.records(saved, decisions, night)
   }
 
+  // Each version that the list sends a server to is known from then on, so it may be blamed.
+  claim before print_briefing(briefing, _) {
+    options.dry_run
+      or (last save_memory(_, saved) returned _ and every item in briefing.work {
+        if item.to is some(version) { memory_rules.knows(saved, item.package, version) }
+      })
+  }
+
   // Only a first run starts a memory from nothing, and it does so only where none was found.
   claim before save_memory(_, _) {
     if options.first_run {

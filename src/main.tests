@@ -4,7 +4,7 @@ import server/scenarios {
   run_command, set_disk_fault, start_command, wait, write_file,
 }
 import ./model
-import ./world { Fallbacks, Layout, Rota, RotaChange, Run, World }
+import ./world { Fallbacks, Layout, Named, Package, Rota, RotaChange, Run, Server, World }
 
 const site_json = `
   {
@@ -752,6 +752,26 @@ test "so does each briefing of a recall whose fallback is the patch" (
       }
 
       live_through(edit world, run)
+    }
+  })
+}
+
+// Version 4 is withdrawn. No report comes between the later runs, so no rollback is confirmed.
+test "so does each briefing of a day on which fallbacks change and are blamed" (
+  layout: Layout,
+  runs: [(Fallbacks, Server, Package, Named); 6],
+) with scenarios {
+  set_time_limit(120s)
+  with_tool(() => {
+    var world = World { ..World(layout), running: [[4; 2]; 5], targets: [4, 4] }
+    live_through(edit world, Run { events: [:blame_patch(:e, :ssl), :blame_patch(:e, :db)] })
+    for (fallbacks, server, package, version) in runs {
+      world.fallbacks = fallbacks
+      live_through(edit world, Run { timing: :again })
+      live_through(edit world, Run {
+        timing: :again,
+        events: [:blame_any(server, package, version), :nothing],
+      })
     }
   })
 }

@@ -183,6 +183,11 @@ pub spec fn tracks_open_mornings(earlier: Memory, later: Memory, today: Date) ->
   }
 }
 
+// The memory has come across the version, so a blame of it isn't a misspelling.
+pub spec fn knows(memory: Memory, package: Str, version: Str) -> Bool {
+  any server, _ in memory.servers { rules.was_given(memory, server, package, version) }
+}
+
 // The server was sent the package's patch and reported it last, and that patch isn't withdrawn.
 pub spec fn has_moved_on(site: Site, memory: Memory, server: Str, package: Str) -> Bool {
   any patch in site.patches {

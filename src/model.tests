@@ -316,6 +316,7 @@ fn check_hold(world: World, task: Task, work: [Task], briefing: Briefing) {
 
 fn is_known(world: World, package: Package, version: Int) -> Bool {
   world.targets[Int(package)] == version
+    or world.destinations.has((package, version))
     or Server.all.any(server => was_given(world, server, package, version))
 }
 
@@ -370,7 +371,5 @@ pub fn follow(edit world: World, output: Str) {
   for task in needed { shown.push_unique((task.package, task.version)) }
   expect briefing.patches == shown.map(each => standing(world, each.0, each.1, work))
 
-  for task in work {
-    world.carry_out(task, work_for(world, task).to?.to_int() else 1)
-  }
+  for task in work { world.carry_out(task, work_for(world, task).to?.to_int()) }
 }

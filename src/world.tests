@@ -51,7 +51,7 @@ pub fn World.change_rota(edit self, change: RotaChange) {
 // The version that site.json names for each package's rollbacks. No server starts with version 0.
 pub type Fallbacks = [Named?; 2]
 
-type Named = Int where 0 <= it <= 4
+pub type Named = Int where 0 <= it <= 4
 
 // Something that happens before a run of the command, beside the usual reports.
 pub type Event =
@@ -115,9 +115,10 @@ pub data World {
 
   // What has passed between the data center and the command, in order.
   heard: List<(Int, Server)> = [],
-  open_mornings: List<(Int, Text)> = [],  // with the incident's id
-  reports: List<Fact> = [],               // of the packages that it follows
-  listed: List<(Int, Task)> = [],         // with the day of the list
+  open_mornings: List<(Int, Text)> = [],    // with the incident's id
+  reports: List<Fact> = [],                 // of the packages that it follows
+  listed: List<(Int, Task)> = [],           // with the day of the list
+  destinations: List<(Package, Int)> = [],  // where the lists have sent servers
 }
 
 pub fn World.new(layout: Layout) -> World { World { layout } }
@@ -353,8 +354,9 @@ pub fn World.incidents_csv(self) -> Text {
   "id,server,status,closed,package,version\n" + @incident_rows.map(each => each.1).join("")
 }
 
-// Does a job of tonight's list, which leaves the server with the version `outcome`.
-pub fn World.carry_out(edit self, task: Task, outcome: Int) {
+// Does a job of tonight's list, which leaves the server with the version `to`, or else 1.
+pub fn World.carry_out(edit self, task: Task, to: Int?) {
   @listed.push((@day, task))
-  if @failing != task.server { @running[Int(task.server)][Int(task.package)] = outcome }
+  if to is some(version) { @destinations.push((task.package, version)) }
+  if @failing != task.server { @running[Int(task.server)][Int(task.package)] = to else 1 }
 }
