@@ -17,11 +17,12 @@
 11. No installation is listed outside its server's window.
 12. No server gets a place once its window is full, however often the command is run that day.
 13. A window is called full only if all its places have been given out.
-14. An entry in `fallbacks` changes only where a rollback goes. The same jobs are listed and held, for the same reasons.
+14. An entry in `fallbacks` changes only where a rollback goes. The same jobs are listed and held, for the same reasons. Only a blame of that version can change later lists.
 15. An entry never sends a rollback to a version that isn't older than the one that's taken off.
 16. No entry in `fallbacks` takes the current patch to a group before the earlier groups have finished with it.
 17. No list is printed while a `resolved` row names a package and a version that isn't withdrawn.
 18. No version is newly withdrawn if every server that it's blamed on has moved on to the package's current patch.
+19. A version that a saved list sends a server to is never refused as unknown.
 
 ## Other rules
 - A night has the date on which it begins. To protect the small hours of Monday, begin the freeze on Sunday.
@@ -49,10 +50,11 @@
 - A rollback goes to the version that this run's `fallbacks` names for its package, unless rule 6, 10, 15 or 16 forbids that for this rollback, or it's the current patch and an open incident holds that. Open incidents stop no other entry.
 - Where no entry applies, a rollback goes to the last version that the server reported and that isn't withdrawn, leaving out replaced rows, or to "unknown" if there's none. That may be the current patch, in any group, since the server has run it before.
 - A rollback is left out if the revised patch is installed there that night.
-- Being named in `fallbacks` doesn't count as being sent. So an incident can't blame that version until it's a patch or a server has had it.
+- Being named in `fallbacks` doesn't make a version one that an incident can blame. That takes a rollback to it on a saved list, unless it's a patch or a server has had it. It may then be blamed on any server.
+- A rollback doesn't count as sending its target for any other purpose. So until the server reports that version, it isn't rolled back from it, and its open incident doesn't hold that version as a patch.
 - A replaced row that's sent again counts as a new one.
 - A row that an older build replaced still counts, since its memory doesn't show that. So a rollback may still go to that version.
-- A server that was sent a version and hasn't reported since is rolled back as if it had it.
+- A server that was sent an installation and hasn't reported since is rolled back as if it had it.
 - An incident that a patch caused costs the server's other patches no days.
 - An open morning counts even if its run had a `--date` that was mistyped as too late. Once that incident is resolved, its server earns no clean day until that date. To undo it, restore the memory, or mark the incident `unrelated` and report it again under a new id, in the same file.
 - An incident that's `unrelated` or `caused_by_patch` has its open mornings forgotten.

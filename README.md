@@ -109,6 +109,8 @@ Where no entry applies, a rollback goes to the last version that the server repo
 
 An entry changes only the target. A rollback still ends with a report of any other version. Entries aren't remembered, so a change takes effect in the next run, even on the same day. They may name any package, also one that isn't a patch.
 
+Any version that a rollback on a saved list went to may be blamed, even after its entry is changed or removed, and is then withdrawn as usual. It counts as sent for no other purpose. Dry runs, held rollbacks and lists from builds that didn't remember this don't count.
+
 A site is refused if two entries have one package. So is an entry with a missing or unknown field, or with a package or version that a patch couldn't have.
 
 ## What's proved, and what's tested
@@ -144,13 +146,14 @@ Proved of the memory:
 - The incidents are taken in only if every version that a `resolved` row names is withdrawn.
 - A version is newly withdrawn only if it's blamed on a server that hasn't moved on.
 - Each run notes its date for every incident that's open, with or without a row. That last open morning never goes back, and is kept until the incident is `unrelated` or `caused_by_patch`.
-- A withdrawal, a night's list, a version that a server had and a version that it was sent are never forgotten.
+- A withdrawal, a night's list, a version that a server had or was sent, the fact that it was sent it, and a version that a list went to are never forgotten. A blame of any such version is never refused as unknown.
 
 Proved of a run:
 - It decides once, by the site and by the saved memory with the two files taken in.
 - Unless it's a dry run, it reads the three files, the memory and today's date after it has got its turn.
 - With `--json`, the work and the holds that it prints are exactly those decisions, for that night. The plain text is made from the same briefing, but that it shows each job and hold correctly is only tested.
 - It prints only after it has saved a memory that has each listed server and each version sent. A dry run saves nothing.
+- The memory that it saves knows every version that its list goes to, by an installation or a rollback.
 - The places that earlier runs gave out for that night count in its decisions, and are saved again together with its own.
 - Without `--first-run`, it saves a memory only if it has read one. With it, it saves one only if it found none.
 
@@ -163,7 +166,7 @@ Only tested:
 - That no day is lost which should count, and that a server which was sent a version may have it until it next reports. The proofs rule out counting too many days, but not too few.
 - That a run for another date, in between, doesn't free a night's places.
 - Which partner goes first, who gets a window's places, which of several true reasons is given, and that a rollout comes to an end.
-- That `fallbacks` changes nothing but the targets, and leaves no trace in the memory.
+- That `fallbacks` changes nothing but the targets, and leaves no trace in the memory but the versions that listed rollbacks went to.
 - That the memory notes a replaced row's version, which is what keeps an entry in `fallbacks` from sending that server there.
 - Which of two versions a rollback goes to if both were last reported on the same day.
 - Which of two versions is newer. The proofs about downgrades and fallbacks take that as given.

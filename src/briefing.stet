@@ -4,6 +4,7 @@ import time { Date }
 import unicode
 import ./fallbacks { Fallbacks }
 import ./memory { Memory, Withdrawal }
+import ./memory_rules
 import ./plan { Action, Decision, Job, Reason }
 import ./rules
 import ./site { Patch, Site }
@@ -127,6 +128,22 @@ pub fn Briefing.new(site: Site, memory: Memory, decisions: [Decision], today: Da
   patches = site.patches.map(patch => standing(site, memory, patch, work))
     + former_patches(site, memory, decisions)
   Briefing { night: today, work, patches, holds }
+}
+
+// A version that takes its server down is never reported, but may have to be blamed.
+pub fn Briefing.remember_destinations(self, edit memory: Memory) {
+  claim every item in @work {
+    if item.to is some(version) { memory_rules.is_destination(memory, item.package, version) }
+  }
+
+  claim memory_rules.keeps(old memory, memory)
+  claim identical(memory.servers, old memory.servers)
+    and identical(memory.nights, old memory.nights)
+  claim memory_rules.have_same_facts(old memory, memory)
+
+  for item in @work {
+    if item.to is some(version) { memory.note_destination(item.package, version) }
+  }
 }
 
 fn work_item(site: Site, memory: Memory, fallbacks: Fallbacks, job: Job) -> Work {

@@ -227,9 +227,7 @@ fn Row.withdrawal(self, site: Site, memory: Memory) -> Withdrawal {
     else fail @problem("a patch caused it, so it needs a package and a version")
   is_known = site.has_patch(package, version)
     or memory.withdrawal(package, version) is not none
-    or memory.servers.any(
-      (_, log) => log.packages.get(package) is some(found) and found.was_exposed_to(version)
-    )
+    or memory.knows(package, version)
   if not is_known {
     fail @problem("{package} {version} is neither a patch nor a version that any server has had")
   }

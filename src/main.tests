@@ -628,7 +628,8 @@ test "a package that was never a patch is remembered once it's blamed, and not b
   })
 }
 
-test "a fallback leaves no trace in the memory, even if it's used" with scenarios {
+test "a fallback leaves no trace in the memory, but for the version that a rollback went to"
+    with scenarios {
   with_tool(() => {
     write_file("dc/incidents.csv", "{incidents_header}A,t1,caused_by_patch,,ssl,2")
     write_file(
@@ -636,13 +637,37 @@ test "a fallback leaves no trace in the memory, even if it's used" with scenario
       "date,server,package,version\n2026-03-01,t1,ssl,2\n2026-03-01,t1,db,5",
     )
     expect run_command("dc --date 2026-03-01 --first-run").stdout.contains("2 -> unknown\n")
-    saved = read_file(memory_file)
+    saved = read_file(memory_file) else panic("the run saved it")
 
     fallbacks =
       `"fallbacks": [{"package": "ssl", "version": "1"}, {"package": "db", "version": "4"}]`
     write_file("dc/site.json", site_json.replace(`"patches"`, fallbacks + `, "patches"`))
     expect run_command("dc --date 2026-03-01").stdout.contains("2 -> 1\n")
-    expect read_file(memory_file) == saved
+    expect read_file(memory_file)
+      == saved.replace(`"destinations":{}`, `"destinations":{"ssl":["1"]}`)
+  })
+}
+
+test "a fallback can't be blamed after a dry run, or after its rollback was held or left out"
+    with scenarios {
+  with_tool(() => {
+    fallback = `"fallbacks": [{"package": "ssl", "version": "1"}], "patches"`
+    (setup, options) = each(
+      (Text(site_json), " --dry-run"),
+      (Text(frozen_site), ""),
+      (site_json.replace(`"2"`, `"3"`), ""),
+    )
+    _ = morning(2, "2 - -")
+    write_reports(3, "2 - -")
+    write_file("dc/site.json", setup.replace(`"patches"`, fallback))
+    write_file("dc/incidents.csv", "{incidents_header}A,t1,caused_by_patch,,ssl,2")
+    expect run_command("dc --date 2026-03-03{options}").exit_code == 0
+
+    write_file("dc/incidents.csv", "{incidents_header}B,t1,caused_by_patch,,ssl,1")
+    expect run_command("dc --date 2026-03-03") == refusal(
+      1,
+      "incidents.csv: B: ssl 1 is neither a patch nor a version that any server has had",
+    )
   })
 }
 

@@ -40,6 +40,10 @@ pub data Withdrawal { package: Text, version: Text, incident: Text, server: Text
 pub type Memory {
   pub readonly servers: Map<Text, ServerLog> = Map(),
   pub readonly incidents: Map<Text, Map<Text, IncidentLog>> = Map(),  // by server, and then by id
+
+  // Each package's versions that a list has sent a server to. They count only as ones to blame.
+  pub readonly destinations: Map<Text, Set<Text>> = Map(),
+
   pub readonly withdrawals: List<Withdrawal> = [],
   pub readonly nights: Map<Date, Set<Text>> = Map(),  // the servers on any list for each night
 }
@@ -209,6 +213,20 @@ pub fn Memory.note_sent(edit self, server: Str, package: Str, version: Str, nigh
   edit installation = log.packages.get(package)
     else panic("a patch is only sent to a server that has reported its package")
   installation.note_sent(version, night)
+}
+
+pub fn Memory.note_destination(edit self, package: Str, version: Str) {
+  @destinations.get_or_insert(package, Set()).add(version)
+}
+
+// A server has had the version, or a list has sent one to it.
+pub fn Memory.knows(self, package: Str, version: Str) -> Bool {
+  claim result == memory_rules.knows(self, package, version)
+
+  (@destinations.get(package) is some(versions) and versions.has(version))
+    or @servers.any(
+      (_, log) => log.packages.get(package) is some(found) and found.was_exposed_to(version)
+    )
 }
 
 pub fn Memory.note_incident(edit self, server: Str, id: Str, trouble: Trouble) {

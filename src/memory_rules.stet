@@ -15,6 +15,9 @@ pub spec fn keeps(earlier: Memory, later: Memory) -> Bool {
     and (every server: Text, night: Date {
       if rules.was_listed(earlier, server, night) { rules.was_listed(later, server, night) }
     })
+    and (every package: Text, version: Text {
+      if is_destination(earlier, package, version) { is_destination(later, package, version) }
+    })
     and (every server: Text, package: Text, version: Text {
       if rules.was_ever_sent(earlier, server, package, version) {
         rules.was_ever_sent(later, server, package, version)
@@ -185,7 +188,12 @@ pub spec fn tracks_open_mornings(earlier: Memory, later: Memory, today: Date) ->
 
 // The memory has come across the version, so a blame of it isn't a misspelling.
 pub spec fn knows(memory: Memory, package: Str, version: Str) -> Bool {
-  any server, _ in memory.servers { rules.was_given(memory, server, package, version) }
+  is_destination(memory, package, version)
+    or any server, _ in memory.servers { rules.was_given(memory, server, package, version) }
+}
+
+pub spec fn is_destination(memory: Memory, package: Str, version: Str) -> Bool {
+  memory.destinations.get(package) is some(versions) and versions.has(version)
 }
 
 // The server was sent the package's patch and reported it last, and that patch isn't withdrawn.
