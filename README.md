@@ -144,13 +144,14 @@ Proved of the memory:
 - A server counts as last heard on the newest day that it has had a row for, in whatever order they come, and leaving out future ones.
 - Each row of incidents.csv is remembered as its status says. No other incident changes, and nothing else is withdrawn.
 - The incidents are taken in only if every version that a `resolved` row names is withdrawn.
-- A version is newly withdrawn only if it's blamed on a server that hasn't moved on.
+- A version is newly withdrawn only if it's blamed on a server that hasn't moved on, as far as the memory shows. One from an older build doesn't show the installations that were already confirmed.
 - Each run notes its date for every incident that's open, with or without a row. That last open morning never goes back, and is kept until the incident is `unrelated` or `caused_by_patch`.
-- A withdrawal, a night's list, a version that a server had or was sent, the fact that it was sent it, and a version that a list went to are never forgotten. A blame of any such version is never refused as unknown.
+- A withdrawal, a night's list, and the versions that each server had and was sent are never forgotten. Nor is a version that a saved list went to.
+- The check for an unknown version passes just those that are a patch, are withdrawn, were on a server or were on a saved list, as far as the memory shows.
 
 Proved of a run:
 - It decides once, by the site and by the saved memory with the two files taken in.
-- Unless it's a dry run, it reads the three files, the memory and today's date after it has got its turn.
+- Unless it's a dry run, it reads the three files, the memory and today's date after it has asked for its turn and got it. That this keeps other runs out is only tested.
 - With `--json`, the work and the holds that it prints are exactly those decisions, for that night. The plain text is made from the same briefing, but that it shows each job and hold correctly is only tested.
 - It prints only after it has saved a memory that has each listed server and each version sent. A dry run saves nothing.
 - The memory that it saves knows every version that its list goes to, by an installation or a rollback.
@@ -167,12 +168,13 @@ Only tested:
 - That a run for another date, in between, doesn't free a night's places.
 - Which partner goes first, who gets a window's places, which of several true reasons is given, and that a rollout comes to an end.
 - That `fallbacks` changes nothing but the targets, and leaves no trace in the memory but the versions that listed rollbacks went to.
+- That nothing but a listed installation makes a server count as sent a patch, and that a held rollback makes no version known.
 - That the memory notes a replaced row's version, which is what keeps an entry in `fallbacks` from sending that server there.
 - Which of two versions a rollback goes to if both were last reported on the same day.
 - Which of two versions is newer. The proofs about downgrades and fallbacks take that as given.
 - The wording of the reasons, the section on patches, and the layout of the text.
 - Speed: a morning with 5,000 servers and 40 patches takes about a second. Past incidents, versions and freezes don't multiply that time, and nor do a window for each server, a freeze until 9999-12-31 or 60,000 fallbacks.
 
-Whole briefings are also compared with a plain model, on generated sites and weeks. Those have clusters, repeated runs, late, missing and corrected rows, growing files, changes by hand, freezes, windows whose servers and limits change, fallbacks that change, and incidents that are misdated, corrected or reopened.
+Whole briefings are also compared with a plain model, on generated sites and weeks. Those have clusters, repeated runs, late, missing and corrected rows, growing files, changes by hand, freezes, windows whose servers and limits change, fallbacks that change, and incidents that are misdated, corrected, reopened or put down to any version. The model also says which runs are refused.
 
 Checked on every run: that the names in site.json and incidents.csv and the versions of followed packages are printable, no wait is negative, no freeze ends before it begins, a window's numbers are in range, the days in the saved memory are in order, and a listed server is in a group and has reported the package that it's sent.
