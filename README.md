@@ -44,7 +44,7 @@ It exits with 0 once it has printed a briefing, even one with holds. It exits wi
 | `groups`, in the order that patches take | `name`, `wait_days` and `servers` |
 | `patches` | `package` and `version`. It's for all servers unless it lists `servers`, of which one has to be in the first group. It won't replace a newer version unless it has `"allows_downgrade": true`. To revise a patch, change its version. |
 | `backups`, optional | The names of two servers that back each other up, or of a larger cluster |
-| `freezes`, optional | `name`, `first_night` and `last_night`. It's for all groups unless it lists `groups`. It stops rollbacks too, unless it has `"allows_rollbacks": true`. |
+| `freezes`, optional | `name`, `first_night` and `last_night`. It's for all groups unless it lists `groups`. It holds rollbacks too, for a person to decide, unless it has `"allows_rollbacks": true`. A night has the date on which it begins, so to protect the small hours of Monday, begin on Sunday. |
 | `windows`, optional | `name`, `nights`, and `groups`, `servers` or both. It may have `weeks` and `max_servers`. See [Maintenance windows](#maintenance-windows). |
 | `fallbacks`, optional | `package` and `version`. See [Where a rollback goes](#where-a-rollback-goes). |
 
