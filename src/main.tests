@@ -29,17 +29,32 @@ fn with_tool(scene: fn()) {
   )
 }
 
-// Replaces installed.csv with one day's versions of ssl on t1, r1 and r2. A dash is no report.
-fn write_reports(day: Int, versions: Str) {
+// Replaces installed.csv. A line may stand for several servers, as in "2027-01-04,t1 t2,ssl,2".
+fn write_installed(lines: [Text]) {
   var text = "date,server,package,version\n"
-  for index, server in ["t1", "r1", "r2"] {
-    version = versions.words().list()[index]
-    if version != "-" {
-      text.add("2026-03-{day.zero_pad(2)},{server},ssl,{version}\n")
-    }
+  for line in lines {
+    [date, servers, package, version] = line.split(',').list() else panic("a line has four parts")
+    for server in servers.words() { text.add("{date},{server},{package},{version}\n") }
   }
 
   write_file("dc/installed.csv", text)
+}
+
+fn write_incidents(rows: [Text]) {
+  write_file("dc/incidents.csv", incidents_header + rows.map(row => "{row}\n").join(""))
+}
+
+fn in_march(day: Int) -> Text { "2026-03-{day.zero_pad(2)}" }
+
+// Returns the rows of a day in March, from the versions of ssl on t1, r1 and r2. A dash is no row.
+fn ssl_rows(day: Int, versions: Str) -> List<Text> {
+  var rows = List<Text>()
+  for index, server in ["t1", "r1", "r2"] {
+    version = versions.words().list()[index]
+    if version != "-" { rows.push("{in_march(day)},{server},ssl,{version}") }
+  }
+
+  rows
 }
 
 // Returns the command line for a date, with --first-run if there's no memory yet.
@@ -49,8 +64,8 @@ fn command_for(date: Str) -> Text {
 
 // Runs the command on that day's reports, and returns the servers on its work list.
 fn morning(day: Int, versions: Str) -> Text {
-  write_reports(day, versions)
-  result = run_command(command_for("2026-03-{day.zero_pad(2)}"))
+  write_installed(ssl_rows(day, versions))
+  result = run_command(command_for(in_march(day)))
   expect result.exit_code == 0
   work = result.stdout.lines().filter(line => line.contains(" -> "))
   work.map(line => line.words().list()[0]).join(" ")
@@ -74,7 +89,7 @@ test "the wait is remembered from morning to morning" with scenarios {
 
 test "today is the local date" with scenarios {
   with_tool(() => {
-    write_reports(1, "1 1 1")
+    write_installed(ssl_rows(1, "1 1 1"))
     move_clock((time.parse("2040-03-01T23:30:00Z") else panic("that's a time")) - Clock.now())
     expect run_command("dc --first-run").stdout
       .starts_with("Work list for the night of 2040-03-02\n")
@@ -83,7 +98,7 @@ test "today is the local date" with scenarios {
 
 test "a dry run prints the same plan, and saves nothing" with scenarios {
   with_tool(() => {
-    write_reports(1, "1 1 1")
+    write_installed(ssl_rows(1, "1 1 1"))
     dry = run_command("dc --date 2026-03-01 --dry-run")
     expect dry.stderr.contains("dry run") and read_file(memory_file) is none
     expect run_command("dc --date 2026-03-01 --first-run") == CommandResult {
@@ -180,11 +195,11 @@ test "a damaged memory is reported, and not replaced" with scenarios {
 
 test "a lost memory doesn't bring a withdrawn patch back" with scenarios {
   with_tool(() => {
-    write_file("dc/incidents.csv", "{incidents_header}A,t1,caused_by_patch,,ssl,2")
+    write_incidents(["A,t1,caused_by_patch,,ssl,2"])
     expect morning(4, "1 1 1") == ""
     remove_file(memory_file)
-    write_file("dc/incidents.csv", incidents_header)
-    write_reports(5, "1 1 1")
+    write_incidents([])
+    write_installed(ssl_rows(5, "1 1 1"))
     result = run_command("dc --date 2026-03-05")
     expect result.exit_code == 2 and result.stdout == "" and read_file(memory_file) is none
     expect result.stderr.contains("backup") and result.stderr.contains("--first-run")
@@ -193,7 +208,7 @@ test "a lost memory doesn't bring a withdrawn patch back" with scenarios {
 
 test "without a memory, only a first run or a dry run gets a briefing" with scenarios {
   with_tool(() => {
-    write_reports(5, "1 1 1")
+    write_installed(ssl_rows(5, "1 1 1"))
     expect run_command("dc --date 2026-03-05") == refusal(2, no_memory)
     dry = run_command("dc --date 2026-03-05 --dry-run{each("", " --first-run")}")
     expect dry.exit_code == 0 and dry.stderr.contains("no memory") and dry.stdout.contains("1 -> 2")
@@ -206,7 +221,7 @@ test "--first-run is refused if there's a memory, even a damaged one" with scena
     _ = morning(1, "1 1 1")
     if each(false, true) { write_file(memory_file, "") }
     saved = read_file(memory_file)
-    write_reports(2, "2 1 1")
+    write_installed(ssl_rows(2, "2 1 1"))
     expect run_command("dc --date 2026-03-02 --first-run{each("", " --dry-run")}")
       == refusal(2, "memory/memory.json exists already, so leave out --first-run")
     expect read_file(memory_file) == saved
@@ -217,7 +232,7 @@ test "a first run that's refused for its input can be repeated" with scenarios {
   with_tool(() => {
     write_file("dc/installed.csv", "")
     expect run_command("dc --date 2026-03-01 --first-run").exit_code == 1
-    write_reports(1, "1 1 1")
+    write_installed(ssl_rows(1, "1 1 1"))
     expect run_command("dc --date 2026-03-01") == refusal(2, no_memory)
     expect run_command("dc --date 2026-03-01 --first-run").exit_code == 0
   })
@@ -225,7 +240,7 @@ test "a first run that's refused for its input can be repeated" with scenarios {
 
 test "a withdrawn version in the memory needn't be one that site.json could name" with scenarios {
   with_tool(() => {
-    write_file("dc/incidents.csv", "{incidents_header}A,t1,caused_by_patch,,ssl,2")
+    write_incidents(["A,t1,caused_by_patch,,ssl,2"])
     _ = morning(1, "2 1 1")
     saved = read_file(memory_file) else panic("the run saved it")
     write_file(memory_file, saved.replace(`"2"`, `"2 "`))
@@ -248,10 +263,7 @@ test "a memory in the first layout keeps its days, its versions and its order" w
   with_tool(() => {
     write_file(memory_file, first_layout)
     expect morning(4, "- - 1") == "r2"
-    write_file(
-      "dc/incidents.csv",
-      "{incidents_header}B,r1,caused_by_patch,,ssl,2\nC,r1,caused_by_patch,,ssl,1",
-    )
+    write_incidents(["B,r1,caused_by_patch,,ssl,2", "C,r1,caused_by_patch,,ssl,1"])
     expect run_command("dc --date 2026-03-04").stdout
       .contains("r1  residents  roll back  ssl  2 -> 0.5\n")
   })
@@ -261,7 +273,7 @@ test "an order that an older build saved counts when its server moves on" with s
   with_tool(() => {
     write_file(memory_file, first_layout)
     _ = morning(4, "2 2 -")
-    write_file("dc/incidents.csv", "{incidents_header}B,r1,caused_by_patch,,ssl,1")
+    write_incidents(["B,r1,caused_by_patch,,ssl,1"])
     expect run_command("dc --date 2026-03-04").stderr.contains("B: ssl 1 is blamed only on")
   })
 }
@@ -280,11 +292,8 @@ test "an incident that's open in the second layout was open on the day of the ne
     with scenarios {
   with_tool(() => {
     write_file(memory_file, second_layout)
-    write_file("dc/incidents.csv", "{incidents_header}A,t1,resolved,2026-03-01,,")
-    write_file(
-      "dc/installed.csv",
-      "date,server,package,version\n2026-03-04,t1,ssl,2\n2026-03-05,t1,ssl,2",
-    )
+    write_incidents(["A,t1,resolved,2026-03-01,,"])
+    write_installed(["2026-03-04,t1,ssl,2", "2026-03-05,t1,ssl,2"])
     expect run_command("dc --date 2026-03-05").stdout
       .contains("1 of 2 clean days since incident A: t1\n")
 
@@ -296,7 +305,7 @@ test "an incident that's open in the second layout was open on the day of the ne
 test "whatever fails, the memory is the old one or the new one" with scenarios {
   with_tool(() => {
     _ = morning(1, "1 1 1")
-    write_reports(2, "2 1 1")
+    write_installed(ssl_rows(2, "2 1 1"))
     check_all_or_nothing("dc --date 2026-03-02")
   })
 }
@@ -311,17 +320,14 @@ test "two runs at once act as if one ran after the other" (first: Concurrent, se
     with scenarios {
   with_tool(() => {
     _ = morning(1, "1 1 1")
-    write_file(
-      "dc/installed.csv",
-      "date,server,package,version\n2026-03-02,t1,ssl,1\n2026-03-03,t1,ssl,2",
-    )
+    write_installed(["2026-03-02,t1,ssl,1", "2026-03-03,t1,ssl,2"])
     check_concurrent(first.arguments, second.arguments)
   })
 }
 
 test "a first run and another at once act as if one ran after the other" with scenarios {
   with_tool(() => {
-    write_reports(1, "1 1 1")
+    write_installed(ssl_rows(1, "1 1 1"))
     first_run = "dc --date 2026-03-01 --first-run"
     other = "dc --date 2026-03-02{each("", " --first-run")}"
     if each(true, false) {
@@ -360,10 +366,10 @@ const frozen_site = site_json.replace(
 test "a run that has waited for another heeds a freeze that was saved meanwhile" with scenarios {
   with_tool(() => {
     _ = morning(1, "2 - -")
-    write_reports(2, "2 - -")
+    write_installed(ssl_rows(2, "2 - -"))
     result = run_after_waiting("dc --date 2026-03-02", "dc --date 2026-03-03", () => {
       write_file("dc/site.json", frozen_site)
-      write_reports(3, "2 1 1")
+      write_installed(ssl_rows(3, "2 1 1"))
     })
 
     expect not result.stdout.contains(" -> ")
@@ -376,11 +382,11 @@ test "it goes by all three files as they are when its wait is over, even if they
   with_tool(() => {
     _ = morning(1, "2 - -")
     _ = morning(2, "2 - -")
-    write_reports(3, "2 1 1")
+    write_installed(ssl_rows(3, "2 1 1"))
     result = run_after_waiting("dc --date 2026-03-03", "dc --date 2026-03-03", () => {
       write_file("dc/site.json", each(site_json, site_json.replace(`"2"`, `"3"`), "[]"))
-      write_reports(3, each("2 1 1", "2 1 2"))
-      write_file("dc/incidents.csv", incidents_header + each("", "A,r1,open,,,"))
+      write_installed(ssl_rows(3, each("2 1 1", "2 1 2")))
+      if each(false, true) { write_incidents(["A,r1,open,,,"]) }
     })
 
     expect result == run_command("dc --date 2026-03-03")
@@ -427,7 +433,7 @@ fn with_one_place(scene: fn()) {
 
 test "a place is used up by a run that day, unless it's a dry run" with scenarios {
   with_one_place(() => {
-    write_reports(3, "2 1 -")
+    write_installed(ssl_rows(3, "2 1 -"))
     expect run_command("dc --date 2026-03-03 --dry-run").stdout.contains("r1  residents  install")
     expect morning(3, "2 - 1") == "r2"
     expect morning(3, "2 1 1") == "r2"
@@ -438,7 +444,7 @@ test "a place is used up by a run that day, unless it's a dry run" with scenario
 
 test "two runs at once don't both give out the last place" with scenarios {
   with_one_place(() => {
-    write_reports(3, "2 1 1")
+    write_installed(ssl_rows(3, "2 1 1"))
     check_concurrent("dc --date 2026-03-03", "dc --date 2026-03-03 --json")
   })
 }
@@ -459,9 +465,9 @@ test "an incident holds the patch, and then the wait starts again" with scenario
   with_tool(() => {
     _ = morning(1, "2 1 1")
     _ = morning(2, "2 1 1")
-    write_file("dc/incidents.csv", "{incidents_header}A,t1,open,,,")
+    write_incidents(["A,t1,open,,,"])
     expect morning(3, "2 1 1") == ""
-    write_file("dc/incidents.csv", "{incidents_header}A,t1,resolved,2026-03-03,,")
+    write_incidents(["A,t1,resolved,2026-03-03,,"])
     expect morning(4, "2 1 1") == ""
     expect morning(5, "2 1 1") == "r1 r2"
   })
@@ -471,11 +477,11 @@ test "a closing date that's mistyped as too early doesn't end the wait" with sce
   with_tool(() => {
     _ = morning(3, "2 1 1")
     _ = morning(4, "2 1 1")
-    write_file("dc/incidents.csv", "{incidents_header}A,t1,open,,,")
+    write_incidents(["A,t1,open,,,"])
     expect morning(5, "2 1 1") == ""
-    write_file("dc/incidents.csv", "{incidents_header}A,t1,resolved,2025-03-06,,")
+    write_incidents(["A,t1,resolved,2025-03-06,,"])
     expect morning(6, "2 1 1") == ""
-    if each(false, true) { write_file("dc/incidents.csv", incidents_header) }
+    if each(false, true) { write_incidents([]) }
     expect run_command("dc --date 2026-03-06").stdout
       .contains("1 of 2 clean days since incident A: t1\n")
     expect morning(7, "2 1 1") == "r1 r2"
@@ -485,12 +491,12 @@ test "a closing date that's mistyped as too early doesn't end the wait" with sce
 test "a morning on which an incident was only remembered counts, unless it was a dry run"
     with scenarios {
   with_tool(() => {
-    write_file("dc/incidents.csv", "{incidents_header}A,t1,open,,,")
+    write_incidents(["A,t1,open,,,"])
     _ = morning(3, "2 1 1")
-    write_file("dc/incidents.csv", incidents_header)
+    write_incidents([])
     _ = morning(4, "2 1 1")
     expect run_command("dc --date 2026-03-05 --dry-run").exit_code == 0
-    write_file("dc/incidents.csv", "{incidents_header}A,t1,resolved,2026-03-03,,")
+    write_incidents(["A,t1,resolved,2026-03-03,,"])
     expect morning(5, "2 1 1") == ""
     expect morning(6, "2 1 1") == "r1 r2"
   })
@@ -499,16 +505,13 @@ test "a morning on which an incident was only remembered counts, unless it was a
 test "an open morning with a mistyped date in the future lasts until the incident is dismissed"
     with scenarios {
   with_tool(() => {
-    write_file("dc/incidents.csv", "{incidents_header}A,t1,open,,,")
+    write_incidents(["A,t1,open,,,"])
     _ = morning(1, "2 1 1")
     expect run_command("dc --date 2062-03-01").exit_code == 0
-    write_file("dc/incidents.csv", "{incidents_header}A,t1,resolved,2026-03-02,,")
+    write_incidents(["A,t1,resolved,2026-03-02,,"])
     for day in 2..=4 { expect morning(day, "2 1 1") == "" }
 
-    write_file(
-      "dc/incidents.csv",
-      "{incidents_header}A,t1,unrelated,,,\nB,t1,resolved,2026-03-03,,",
-    )
+    write_incidents(["A,t1,unrelated,,,", "B,t1,resolved,2026-03-03,,"])
     expect morning(4, "2 1 1") == ""
     expect morning(5, "2 1 1") == "r1 r2"
   })
@@ -527,9 +530,9 @@ test "a withdrawn patch stays withdrawn, and its revision starts with the first 
     with scenarios {
   with_tool(() => {
     for day in 1..=3 { _ = morning(day, "2 1 1") }
-    write_file("dc/incidents.csv", "{incidents_header}A,t1,caused_by_patch,,ssl,2")
+    write_incidents(["A,t1,caused_by_patch,,ssl,2"])
     expect morning(4, "1 1 1") == ""
-    write_file("dc/incidents.csv", incidents_header)
+    write_incidents([])
     expect morning(5, "1 1 1") == ""
     expect run_command("dc --date 2026-03-05").stdout
       .contains("ssl 2 is withdrawn because of incident A")
@@ -544,7 +547,7 @@ test "a server that was sent a patch and then its revision may have either" with
     expect morning(1, "1 1 1") == "t1"
     write_file("dc/site.json", site_json.replace(`"2"`, `"2.1"`))
     expect morning(1, "1 1 1") == "t1"
-    write_file("dc/incidents.csv", "{incidents_header}A,t1,caused_by_patch,,ssl,{each("2", "2.1")}")
+    write_incidents(["A,t1,caused_by_patch,,ssl,{each("2", "2.1")}"])
     expect morning(2, "- 1 1") == "t1"
   })
 }
@@ -553,11 +556,8 @@ test "a rollback doesn't go to a version from a row that was corrected" with sce
   with_tool(() => {
     _ = morning(3, "1.4 1 1")
     _ = morning(4, "1. 1 1")
-    write_file("dc/incidents.csv", "{incidents_header}A,t1,caused_by_patch,,ssl,2")
-    write_file(
-      "dc/installed.csv",
-      "date,server,package,version\n2026-03-05,t1,ssl,2\n2026-03-04,t1,ssl,2",
-    )
+    write_incidents(["A,t1,caused_by_patch,,ssl,2"])
+    write_installed(["2026-03-05,t1,ssl,2", "2026-03-04,t1,ssl,2"])
     expect run_command("dc --date 2026-03-05").stdout.contains("roll back  ssl  2 -> 1.4\n")
   })
 }
@@ -567,15 +567,15 @@ test "a version from a replaced row is no target, but is still suspected and may
   with_tool(() => {
     _ = morning(1, "1 2 1")
     _ = morning(1, "1 3 1")
-    write_file("dc/incidents.csv", "{incidents_header}A,r1,open,,,")
+    write_incidents(["A,r1,open,,,"])
     expect run_command("dc --date 2026-03-01").stdout
       .contains("install ssl 2 on t1, r1, r2: incident A is open on r1, which was given it\n")
 
-    write_file("dc/incidents.csv", "{incidents_header}A,r1,caused_by_patch,,ssl,3")
+    write_incidents(["A,r1,caused_by_patch,,ssl,3"])
     expect run_command("dc --date 2026-03-01").stdout.contains("roll back  ssl  3 -> unknown\n")
 
     _ = morning(1, "1 4 1")
-    write_file("dc/incidents.csv", "{incidents_header}B,r1,caused_by_patch,,ssl,4")
+    write_incidents(["B,r1,caused_by_patch,,ssl,4"])
     expect morning(1, "1 5 1") == "t1"
   })
 }
@@ -584,8 +584,8 @@ test "a row that's replaced in an older layout's memory leaves its version's oth
     with scenarios {
   with_tool(() => {
     write_file(memory_file, each(first_layout, second_layout))
-    write_file("dc/incidents.csv", "{incidents_header}B,t1,caused_by_patch,,ssl,3")
-    write_reports(3, "3 - -")
+    write_incidents(["B,t1,caused_by_patch,,ssl,3"])
+    write_installed(ssl_rows(3, "3 - -"))
     expect run_command("dc --date 2026-03-04").stdout.contains("roll back  ssl  3 -> 2\n")
   })
 }
@@ -596,10 +596,10 @@ test "a rollback is seen through after its patch and its incident have left the 
     with scenarios {
   with_tool(() => {
     _ = morning(1, "1 1 1")
-    write_file("dc/incidents.csv", "{incidents_header}A,t1,caused_by_patch,,ssl,2")
+    write_incidents(["A,t1,caused_by_patch,,ssl,2"])
     expect morning(2, "2 1 1") == "t1"
     write_file("dc/site.json", without_patches)
-    write_file("dc/incidents.csv", incidents_header)
+    write_incidents([])
     expect morning(3, "2 1 1") == "t1"
     expect morning(4, "1 1 1") == ""
   })
@@ -608,10 +608,10 @@ test "a rollback is seen through after its patch and its incident have left the 
 test "a withdrawn version is rolled back even if no server had reported its package before"
     with scenarios {
   with_tool(() => {
-    write_file("dc/incidents.csv", "{incidents_header}A,t1,caused_by_patch,,ssl,2")
+    write_incidents(["A,t1,caused_by_patch,,ssl,2"])
     expect morning(1, "- - -") == ""
     write_file("dc/site.json", without_patches)
-    write_file("dc/incidents.csv", incidents_header)
+    write_incidents([])
     expect morning(2, "2 1 1") == "t1"
   })
 }
@@ -620,10 +620,10 @@ test "a package that was never a patch is remembered once it's blamed, and not b
     with scenarios {
   with_tool(() => {
     write_file("dc/site.json", without_patches)
-    write_file("dc/incidents.csv", "{incidents_header}A,t1,unrelated,,ssl,2")
+    write_incidents(["A,t1,unrelated,,ssl,2"])
     expect morning(1, "2 1 2") == ""
     expect read_file(memory_file)?.contains("ssl") == false
-    write_file("dc/incidents.csv", "{incidents_header}B,t1,caused_by_patch,,ssl,2")
+    write_incidents(["B,t1,caused_by_patch,,ssl,2"])
     expect morning(2, "2 1 2") == "r2 t1"
   })
 }
@@ -631,11 +631,8 @@ test "a package that was never a patch is remembered once it's blamed, and not b
 test "a fallback leaves no trace in the memory, but for the version that a rollback went to"
     with scenarios {
   with_tool(() => {
-    write_file("dc/incidents.csv", "{incidents_header}A,t1,caused_by_patch,,ssl,2")
-    write_file(
-      "dc/installed.csv",
-      "date,server,package,version\n2026-03-01,t1,ssl,2\n2026-03-01,t1,db,5",
-    )
+    write_incidents(["A,t1,caused_by_patch,,ssl,2"])
+    write_installed(["2026-03-01,t1,ssl,2", "2026-03-01,t1,db,5"])
     expect run_command("dc --date 2026-03-01 --first-run").stdout.contains("2 -> unknown\n")
     saved = read_file(memory_file) else panic("the run saved it")
 
@@ -658,12 +655,12 @@ test "a fallback can't be blamed after a dry run, or after its rollback was held
       (site_json.replace(`"2"`, `"3"`), ""),
     )
     _ = morning(2, "2 - -")
-    write_reports(3, "2 - -")
+    write_installed(ssl_rows(3, "2 - -"))
     write_file("dc/site.json", setup.replace(`"patches"`, fallback))
-    write_file("dc/incidents.csv", "{incidents_header}A,t1,caused_by_patch,,ssl,2")
+    write_incidents(["A,t1,caused_by_patch,,ssl,2"])
     expect run_command("dc --date 2026-03-03{options}").exit_code == 0
 
-    write_file("dc/incidents.csv", "{incidents_header}B,t1,caused_by_patch,,ssl,1")
+    write_incidents(["B,t1,caused_by_patch,,ssl,1"])
     expect run_command("dc --date 2026-03-03") == refusal(
       1,
       "incidents.csv: B: ssl 1 is neither a patch nor a version that any server has had",
@@ -673,7 +670,7 @@ test "a fallback can't be blamed after a dry run, or after its rollback was held
 
 test "--json prints the same briefing for a program" with scenarios {
   with_tool(() => {
-    write_reports(1, "1 2 1")
+    write_installed(ssl_rows(1, "1 2 1"))
     expect run_command("dc --date 2026-03-01 --json --first-run").stdout
       == `{"night":"2026-03-01",`
         + `"work":[{"server":"t1","group":"test","action":"install","package":"ssl","from":"1","to":"2"}],`
@@ -846,30 +843,18 @@ fn with_openssl(scene: fn()) {
   })
 }
 
-// Each report is a day in January, a server and its version of openssl.
-fn run_january(
-  day: Int,
-  options: Str,
-  reports: [(Int, Str, Str)],
-  incident: Str = "",
-) -> CommandResult {
-  rows = reports.map(((date, server, version)) => "2027-01-0{date},{server},openssl,{version}\n")
-  write_file("dc/installed.csv", "date,server,package,version\n" + rows.join(""))
-  write_file("dc/incidents.csv", "{incidents_header}{incident}")
-  run_command("dc --date 2027-01-0{day} {options}")
-}
-
 fn expect_briefing(result: CommandResult, briefing: Str) {
   expect result.exit_code == 0 and result.stdout == "{briefing}\n"
 }
 
 test "a first morning, and an incident that's closed in the wrong year" with scenarios {
   with_openssl(() => {
-    forgetful = run_january(5, "", [(5, "t1", "3.0.14")])
+    write_installed(["2027-01-05,t1,openssl,3.0.14"])
+    forgetful = run_command("dc --date 2027-01-05")
     expect forgetful.exit_code == 2 and forgetful.stdout == ""
     expect forgetful.stderr.contains("--first-run")
 
-    dry = run_january(5, "--dry-run", [(5, "t1", "3.0.14")])
+    dry = run_command("dc --date 2027-01-05 --dry-run")
     expect_briefing(dry, """
       Work list for the night of 2027-01-05
         t1  test  install  openssl  3.0.14 -> 3.0.15
@@ -883,18 +868,14 @@ test "a first morning, and an incident that's closed in the wrong year" with sce
       """)
     expect dry.stderr.contains("memory")
 
-    first = run_january(
-      5,
-      "--first-run",
-      [
-        (3, "t1", "3.0.15"),
-        (4, "t1", "3.0.15"),
-        (5, "t1", "3.0.15"),
-        (5, "r1", "3.0.14"),
-        (5, "r2", "3.0.14"),
-      ],
-      "INC-2,t1,open,,,",
-    )
+    write_installed([
+      "2027-01-03,t1,openssl,3.0.15",
+      "2027-01-04,t1,openssl,3.0.15",
+      "2027-01-05,t1,openssl,3.0.15",
+      "2027-01-05,r1 r2,openssl,3.0.14",
+    ])
+    write_incidents(["INC-2,t1,open,,,"])
+    first = run_command("dc --date 2027-01-05 --first-run")
     expect_briefing(first, """
       Work list for the night of 2027-01-05
         none
@@ -907,21 +888,13 @@ test "a first morning, and an incident that's closed in the wrong year" with sce
         install openssl 3.0.15 on r1, r2: incident INC-2 is open on t1, which was given it
       """)
 
-    first_again = run_january(
-      6,
-      "--first-run",
-      [(6, "t1", "3.0.15"), (6, "r1", "3.0.14"), (6, "r2", "3.0.14")],
-      "INC-2,t1,resolved,2026-01-06,,",
-    )
+    write_installed(["2027-01-06,t1,openssl,3.0.15", "2027-01-06,r1 r2,openssl,3.0.14"])
+    write_incidents(["INC-2,t1,resolved,2026-01-06,,"])
+    first_again = run_command("dc --date 2027-01-06 --first-run")
     expect first_again.exit_code == 2 and first_again.stdout == ""
     expect first_again.stderr.contains("--first-run")
 
-    resolved = run_january(
-      6,
-      "",
-      [(6, "t1", "3.0.15"), (6, "r1", "3.0.14"), (6, "r2", "3.0.14")],
-      "INC-2,t1,resolved,2026-01-06,,",
-    )
+    resolved = run_command("dc --date 2027-01-06")
     expect_briefing(resolved, """
       Work list for the night of 2027-01-06
         none
@@ -934,12 +907,8 @@ test "a first morning, and an incident that's closed in the wrong year" with sce
         install openssl 3.0.15 on r1, r2: the group test hasn't finished with it
       """)
 
-    next_day = run_january(
-      7,
-      "",
-      [(7, "t1", "3.0.15"), (7, "r1", "3.0.14"), (7, "r2", "3.0.14")],
-      "INC-2,t1,resolved,2026-01-06,,",
-    )
+    write_installed(["2027-01-07,t1,openssl,3.0.15", "2027-01-07,r1 r2,openssl,3.0.14"])
+    next_day = run_command("dc --date 2027-01-07")
     expect_briefing(next_day, """
       Work list for the night of 2027-01-07
         r1  residents  install  openssl  3.0.14 -> 3.0.15
@@ -956,7 +925,8 @@ test "a first morning, and an incident that's closed in the wrong year" with sce
 
 test "a row that was cut off, and then a withdrawal" with scenarios {
   with_openssl(() => {
-    cut_off = run_january(4, "--first-run", [(3, "t1", "3.0.14"), (4, "t1", "3.0.1")])
+    write_installed(["2027-01-03,t1,openssl,3.0.14", "2027-01-04,t1,openssl,3.0.1"])
+    cut_off = run_command("dc --date 2027-01-04 --first-run")
     expect_briefing(cut_off, """
       Work list for the night of 2027-01-04
         t1  test  install  openssl  3.0.1 -> 3.0.15
@@ -969,12 +939,12 @@ test "a row that was cut off, and then a withdrawal" with scenarios {
         install openssl 3.0.15 on r1, r2: the group test hasn't finished with it
       """)
 
-    corrected = run_january(
-      5,
-      "",
-      [(3, "t1", "3.0.14"), (4, "t1", "3.0.15"), (5, "t1", "3.0.15")],
-      "INC-3,t1,caused_by_patch,,openssl,3.0.15",
-    )
+    write_installed([
+      "2027-01-03,t1,openssl,3.0.14", "2027-01-04,t1,openssl,3.0.15",
+      "2027-01-05,t1,openssl,3.0.15",
+    ])
+    write_incidents(["INC-3,t1,caused_by_patch,,openssl,3.0.15"])
+    corrected = run_command("dc --date 2027-01-05")
     expect_briefing(corrected, """
       Work list for the night of 2027-01-05
         t1  test  roll back  openssl  3.0.15 -> 3.0.14
@@ -986,15 +956,6 @@ test "a row that was cut off, and then a withdrawal" with scenarios {
         none
       """)
   })
-}
-
-// Replaces installed.csv. Each report is a date, some servers, and a package with its version.
-fn write_inventory(reports: [(Str, Str, Str)]) {
-  rows = reports.flat_map(((date, servers, version)) => {
-    servers.words().map(server => "{date},{server},{version}\n")
-  })
-
-  write_file("dc/installed.csv", "date,server,package,version\n" + rows.join(""))
 }
 
 const portals_and_registry = `
@@ -1018,10 +979,10 @@ const portals_and_registry = `
 test "two windows, over four runs" with scenarios {
   with_tool(() => {
     write_file("dc/site.json", portals_and_registry)
-    write_inventory([
-      ("2027-01-03", "t1", "openssl,3.0.15"),
-      ("2027-01-04", "t1", "openssl,3.0.15"),
-      ("2027-01-04", "r1 r2 r3 r4 register", "openssl,3.0.14"),
+    write_installed([
+      "2027-01-03,t1,openssl,3.0.15",
+      "2027-01-04,t1,openssl,3.0.15",
+      "2027-01-04,r1 r2 r3 r4 register,openssl,3.0.14",
     ])
     expect_briefing(run_command("dc --date 2027-01-04 --first-run"), """
       Work list for the night of 2027-01-04
@@ -1037,9 +998,9 @@ test "two windows, over four runs" with scenarios {
         install openssl 3.0.15 on register: outside the window registry, next open on 2027-02-13
       """)
 
-    write_inventory([
-      ("2027-01-05", "t1", "openssl,3.0.15"),
-      ("2027-01-05", "r1 r2 r3 r4 r5 register", "openssl,3.0.14"),
+    write_installed([
+      "2027-01-05,t1,openssl,3.0.15",
+      "2027-01-05,r1 r2 r3 r4 r5 register,openssl,3.0.14",
     ])
     expect_briefing(run_command("dc --date 2027-01-05"), """
       Work list for the night of 2027-01-05
@@ -1056,9 +1017,9 @@ test "two windows, over four runs" with scenarios {
         install openssl 3.0.15 on register: outside the window registry, next open on 2027-02-13
       """)
 
-    write_inventory([
-      ("2027-01-05", "t1 r3", "openssl,3.0.15"),
-      ("2027-01-05", "r1 r2 r4 r5 register", "openssl,3.0.14"),
+    write_installed([
+      "2027-01-05,t1 r3,openssl,3.0.15",
+      "2027-01-05,r1 r2 r4 r5 register,openssl,3.0.14",
     ])
     expect_briefing(run_command("dc --date 2027-01-05"), """
       Work list for the night of 2027-01-05
@@ -1075,11 +1036,11 @@ test "two windows, over four runs" with scenarios {
         install openssl 3.0.15 on register: outside the window registry, next open on 2027-02-13
       """)
 
-    write_inventory([
-      ("2027-01-06", "t1 r3", "openssl,3.0.15"),
-      ("2027-01-06", "r1 r2 r4 r5 register", "openssl,3.0.14"),
-      ("2027-01-07", "t1 r3", "openssl,3.0.15"),
-      ("2027-01-07", "r1 r2 r4 r5 register", "openssl,3.0.14"),
+    write_installed([
+      "2027-01-06,t1 r3,openssl,3.0.15",
+      "2027-01-06,r1 r2 r4 r5 register,openssl,3.0.14",
+      "2027-01-07,t1 r3,openssl,3.0.15",
+      "2027-01-07,r1 r2 r4 r5 register,openssl,3.0.14",
     ])
     expect_briefing(run_command("dc --date 2027-01-07"), """
       Work list for the night of 2027-01-07
@@ -1115,16 +1076,16 @@ const one_place = `
 test "a revision gets the only place, and the other servers are rolled back" with scenarios {
   with_tool(() => {
     write_file("dc/site.json", one_place)
-    write_file("dc/incidents.csv", incidents_header + "INC-7,r3,caused_by_patch,,nginx,1.26.2\n")
-    write_inventory([
-      ("2027-01-31", "t1", "nginx,1.26.2"),
-      ("2027-01-31", "r1 r2 r3 register", "nginx,1.26.1"),
-      ("2027-02-01", "t1", "nginx,1.26.3"),
-      ("2027-02-01", "r2 r3 register", "nginx,1.26.2"),
-      ("2027-02-01", "r1", "nginx,1.26.1"),
-      ("2027-02-02", "t1", "nginx,1.26.3"),
-      ("2027-02-02", "r2 r3 register", "nginx,1.26.2"),
-      ("2027-02-02", "r1", "nginx,1.26.1"),
+    write_incidents(["INC-7,r3,caused_by_patch,,nginx,1.26.2"])
+    write_installed([
+      "2027-01-31,t1,nginx,1.26.2",
+      "2027-01-31,r1 r2 r3 register,nginx,1.26.1",
+      "2027-02-01,t1,nginx,1.26.3",
+      "2027-02-01,r2 r3 register,nginx,1.26.2",
+      "2027-02-01,r1,nginx,1.26.1",
+      "2027-02-02,t1,nginx,1.26.3",
+      "2027-02-02,r2 r3 register,nginx,1.26.2",
+      "2027-02-02,r1,nginx,1.26.1",
     ])
     expect_briefing(run_command("dc --date 2027-02-02 --first-run"), """
       Work list for the night of 2027-02-02
@@ -1168,11 +1129,11 @@ const frozen_for_good = `
 test "windows that never open again" with scenarios {
   with_tool(() => {
     write_file("dc/site.json", frozen_for_good)
-    write_inventory([
-      ("2027-01-05", "t1", "openssl,3.0.15"),
-      ("2027-01-05", "a1 a2 a3 a4 b1 b2", "openssl,3.0.14"),
-      ("2027-01-05", "t1", "nginx,1.26.3"),
-      ("2027-01-05", "a1", "nginx,1.26.1"),
+    write_installed([
+      "2027-01-05,t1,openssl,3.0.15",
+      "2027-01-05,a1 a2 a3 a4 b1 b2,openssl,3.0.14",
+      "2027-01-05,t1,nginx,1.26.3",
+      "2027-01-05,a1,nginx,1.26.1",
     ])
     expect_briefing(run_command("dc --date 2027-01-05 --first-run"), """
       Work list for the night of 2027-01-05
@@ -1205,7 +1166,7 @@ test "a server in two windows, and a window with no places" with scenarios {
       (`"max_servers": 0`, `"windows[0].max_servers": must be 1 or more`),
     )
     write_file("dc/site.json", portals_and_registry.replace(`"max_servers": 2`, fields))
-    write_inventory([("2027-01-05", "t1", "openssl,3.0.15")])
+    write_installed(["2027-01-05,t1,openssl,3.0.15"])
     expect run_command("dc --date 2027-01-05 --first-run") == refusal(1, "site.json: {problem}")
   })
 }
@@ -1231,19 +1192,17 @@ fn write_fallbacks(fallbacks: Str, setup: Str = two_recalls) {
 // On January 4, both patches have been withdrawn.
 fn with_two_recalls(scene: fn()) {
   with_tool(() => {
-    write_file(
-      "dc/incidents.csv",
-      incidents_header
-        + "INC-1,t1,caused_by_patch,,nginx,1.26.2\nINC-2,t2,caused_by_patch,,openssl,3.0.15\n",
-    )
-    write_inventory([
-      ("2027-01-03", "t1", "nginx,1.24.0"),
-      ("2027-01-03", "r1 r2", "nginx,1.26.0"),
-      ("2027-01-03", "t1", "openssl,3.0.14"),
-      ("2027-01-04", "t1 t2 r1 r2", "nginx,1.26.2"),
-      ("2027-01-04", "r3", "nginx,1.26.0"),
-      ("2027-01-04", "t1 t2", "openssl,3.0.15"),
-      ("2027-01-04", "r1 r2 r3", "openssl,3.0.14"),
+    write_incidents([
+      "INC-1,t1,caused_by_patch,,nginx,1.26.2", "INC-2,t2,caused_by_patch,,openssl,3.0.15",
+    ])
+    write_installed([
+      "2027-01-03,t1,nginx,1.24.0",
+      "2027-01-03,r1 r2,nginx,1.26.0",
+      "2027-01-03,t1,openssl,3.0.14",
+      "2027-01-04,t1 t2 r1 r2,nginx,1.26.2",
+      "2027-01-04,r3,nginx,1.26.0",
+      "2027-01-04,t1 t2,openssl,3.0.15",
+      "2027-01-04,r1 r2 r3,openssl,3.0.14",
     ])
     scene()
   })
@@ -1308,11 +1267,11 @@ test "fallbacks that change, over five runs" with scenarios {
     // r1's rollback ends, though it didn't go to the named version.
     without_nginx = two_recalls.replace(nginx_patch, "")
     write_fallbacks(`{"package": "nginx", "version": "1.26.1"}`, without_nginx)
-    write_inventory([
-      ("2027-01-05", "t1", "nginx,1.26.1"),
-      ("2027-01-05", "t2 r2", "nginx,1.26.2"),
-      ("2027-01-05", "r1 r3", "nginx,1.26.0"),
-      ("2027-01-05", "t1 t2 r1 r2 r3", "openssl,3.0.14"),
+    write_installed([
+      "2027-01-05,t1,nginx,1.26.1",
+      "2027-01-05,t2 r2,nginx,1.26.2",
+      "2027-01-05,r1 r3,nginx,1.26.0",
+      "2027-01-05,t1 t2 r1 r2 r3,openssl,3.0.14",
     ])
     expect_briefing(run_command("dc --date 2027-01-05"), """
       Work list for the night of 2027-01-05
@@ -1362,15 +1321,13 @@ const between_two_recalls = `
 test "a fallback that's older than just one of two withdrawn versions" with scenarios {
   with_tool(() => {
     write_file("dc/site.json", between_two_recalls)
-    write_file(
-      "dc/incidents.csv",
-      incidents_header
-        + "INC-1,i2,caused_by_patch,,nginx,1.26.2\nINC-2,t1,caused_by_patch,,nginx,1.26.4\n",
-    )
-    write_inventory([
-      ("2027-01-03", "i2", "nginx,1.24.0"),
-      ("2027-01-04", "t1 t2 i1 r1", "nginx,1.26.4"),
-      ("2027-01-04", "i2", "nginx,1.26.2"),
+    write_incidents([
+      "INC-1,i2,caused_by_patch,,nginx,1.26.2", "INC-2,t1,caused_by_patch,,nginx,1.26.4",
+    ])
+    write_installed([
+      "2027-01-03,i2,nginx,1.24.0",
+      "2027-01-04,t1 t2 i1 r1,nginx,1.26.4",
+      "2027-01-04,i2,nginx,1.26.2",
     ])
     expect_briefing(run_command("dc --date 2027-01-04 --first-run"), """
       Work list for the night of 2027-01-04
@@ -1420,13 +1377,10 @@ const untried_fallback = `
 
 test "a fallback that's also the revised patch, over three runs" with scenarios {
   with_tool(() => {
-    recall = incidents_header + "INC-1,t1,caused_by_patch,,nginx,1.2\n"
+    recall = "INC-1,t1,caused_by_patch,,nginx,1.2"
     write_file("dc/site.json", untried_fallback)
-    write_file("dc/incidents.csv", recall)
-    write_inventory([
-      ("2027-01-03", "t1 r1 r2", "nginx,1.0"),
-      ("2027-01-04", "t1 r1 r2", "nginx,1.2"),
-    ])
+    write_incidents([recall])
+    write_installed(["2027-01-03,t1 r1 r2,nginx,1.0", "2027-01-04,t1 r1 r2,nginx,1.2"])
     expect_briefing(run_command("dc --date 2027-01-04 --first-run"), """
       Work list for the night of 2027-01-04
         r1  residents  roll back  nginx  1.2 -> 1.0
@@ -1443,10 +1397,10 @@ test "a fallback that's also the revised patch, over three runs" with scenarios 
         install nginx 1.1 on r1, r2: the group test hasn't finished with it
       """)
 
-    write_inventory([
-      ("2027-01-05", "t1", "nginx,1.1"),
-      ("2027-01-06", "t1", "nginx,1.1"),
-      ("2027-01-06", "r1 r2", "nginx,1.2"),
+    write_installed([
+      "2027-01-05,t1,nginx,1.1",
+      "2027-01-06,t1,nginx,1.1",
+      "2027-01-06,r1 r2,nginx,1.2",
     ])
     expect_briefing(run_command("dc --date 2027-01-06"), """
       Work list for the night of 2027-01-06
@@ -1462,8 +1416,8 @@ test "a fallback that's also the revised patch, over three runs" with scenarios 
         install nginx 1.1 on r1, r2: it would replace the newer version 1.2
       """)
 
-    write_file("dc/incidents.csv", recall + "INC-2,r1,open,,,\n")
-    write_inventory([("2027-01-07", "t1 r1", "nginx,1.1"), ("2027-01-07", "r2", "nginx,1.2")])
+    write_incidents([recall, "INC-2,r1,open,,,"])
+    write_installed(["2027-01-07,t1 r1,nginx,1.1", "2027-01-07,r2,nginx,1.2"])
     expect_briefing(run_command("dc --date 2027-01-07"), """
       Work list for the night of 2027-01-07
         r2  residents  roll back  nginx  1.2 -> 1.0
@@ -1496,21 +1450,22 @@ const two_patches = `
 
 const nginx_fallback = `{"package": "nginx", "version": "1.1"}`
 
-const nginx_incidents =
-  incidents_header + "INC-0,r1,resolved,2027-01-03,nginx,1.2\nINC-1,t1,caused_by_patch,,nginx,1.2\n"
+const nginx_incidents: List<Text> = [
+  "INC-0,r1,resolved,2027-01-03,nginx,1.2", "INC-1,t1,caused_by_patch,,nginx,1.2",
+]
 
 // On January 4, t1 has got nginx 1.3 by hand and is sent openssl 3.0.15, and t2 is rolled back to
 // nginx 1.1. The scene begins with the rows of January 6, when t2 has fallen silent.
 fn after_two_jobs(scene: fn()) {
   with_tool(() => {
     write_fallbacks(nginx_fallback, two_patches)
-    write_file("dc/incidents.csv", nginx_incidents)
-    write_inventory([
-      ("2027-01-02", "t1 t2", "nginx,1.0"),
-      ("2027-01-03", "t1 t2", "nginx,1.2"),
-      ("2027-01-04", "t1", "nginx,1.3"),
-      ("2027-01-04", "t2", "nginx,1.2"),
-      ("2027-01-04", "t1 r1", "openssl,3.0.1"),
+    write_incidents(nginx_incidents)
+    write_installed([
+      "2027-01-02,t1 t2,nginx,1.0",
+      "2027-01-03,t1 t2,nginx,1.2",
+      "2027-01-04,t1,nginx,1.3",
+      "2027-01-04,t2,nginx,1.2",
+      "2027-01-04,t1 r1,openssl,3.0.1",
     ])
     expect_briefing(run_command("dc --date 2027-01-04 --first-run"), """
       Work list for the night of 2027-01-04
@@ -1528,12 +1483,12 @@ fn after_two_jobs(scene: fn()) {
         install openssl 3.0.15 on r1: the group test hasn't finished with it
       """)
 
-    write_inventory([
-      ("2027-01-05", "t1", "nginx,1.3"),
-      ("2027-01-06", "t1", "nginx,1.3"),
-      ("2027-01-05", "t1", "openssl,3.0.15"),
-      ("2027-01-06", "t1", "openssl,3.0.15"),
-      ("2027-01-06", "r1", "openssl,3.0.1"),
+    write_installed([
+      "2027-01-05,t1,nginx,1.3",
+      "2027-01-06,t1,nginx,1.3",
+      "2027-01-05,t1,openssl,3.0.15",
+      "2027-01-06,t1,openssl,3.0.15",
+      "2027-01-06,r1,openssl,3.0.1",
     ])
     scene()
   })
@@ -1542,10 +1497,7 @@ fn after_two_jobs(scene: fn()) {
 test "a closed incident that names a patch is refused" with scenarios {
   after_two_jobs(() => {
     saved = read_file(memory_file)
-    write_file(
-      "dc/incidents.csv",
-      nginx_incidents + "INC-3,t1,resolved,2027-01-05,openssl,3.0.15\n",
-    )
+    write_incidents(nginx_incidents + ["INC-3,t1,resolved,2027-01-05,openssl,3.0.15"])
     expect run_command("dc --date 2027-01-06") == refusal(
       1,
       "incidents.csv: INC-3: it's resolved, but names openssl 3.0.15, which isn't withdrawn: "
@@ -1560,7 +1512,7 @@ test "blaming the version that a server had before its patch is refused" with sc
     // The patch is confirmed in this run, or was in an earlier one.
     if each(false, true) { expect run_command("dc --date 2027-01-05").exit_code == 0 }
     saved = read_file(memory_file)
-    write_file("dc/incidents.csv", nginx_incidents + "INC-3,t1,caused_by_patch,,openssl,3.0.1\n")
+    write_incidents(nginx_incidents + ["INC-3,t1,caused_by_patch,,openssl,3.0.1"])
     expect run_command("dc --date 2027-01-06") == refusal(
       1,
       "incidents.csv: INC-3: openssl 3.0.1 is blamed only on servers that were sent 3.0.15 and now "
@@ -1574,7 +1526,7 @@ test "that version can be withdrawn while the patch is out of site.json" with sc
   after_two_jobs(() => {
     patch = `{"package": "openssl", "version": "3.0.15", "servers": ["t1", "r1"]},`
     write_fallbacks("", two_patches.replace(patch, ""))
-    write_file("dc/incidents.csv", nginx_incidents + "INC-3,t1,caused_by_patch,,openssl,3.0.1\n")
+    write_incidents(nginx_incidents + ["INC-3,t1,caused_by_patch,,openssl,3.0.1"])
     expect run_command("dc --date 2027-01-06").stdout.contains("openssl 3.0.1 is withdrawn")
 
     write_fallbacks("", two_patches)
@@ -1585,10 +1537,9 @@ test "that version can be withdrawn while the patch is out of site.json" with sc
 test "a fallback that took its server down is blamed after its entry has gone" with scenarios {
   after_two_jobs(() => {
     write_fallbacks("", two_patches)
-    write_file(
-      "dc/incidents.csv",
+    write_incidents(
       nginx_incidents
-        + "INC-3,t1,caused_by_patch,,openssl,3.0.15\nINC-4,t2,caused_by_patch,,nginx,1.1\n",
+        + ["INC-3,t1,caused_by_patch,,openssl,3.0.15", "INC-4,t2,caused_by_patch,,nginx,1.1"]
     )
     expect_briefing(run_command("dc --date 2027-01-06"), """
       Work list for the night of 2027-01-06
@@ -1605,8 +1556,8 @@ test "a fallback that took its server down is blamed after its entry has gone" w
       """)
 
     write_fallbacks(nginx_fallback, two_patches)
-    write_file("dc/incidents.csv", incidents_header + "INC-0,r1,resolved,2027-01-03,nginx,1.2\n")
-    write_inventory([("2027-01-07", "t1", "nginx,1.3"), ("2027-01-07", "t1 r1", "openssl,3.0.1")])
+    write_incidents(["INC-0,r1,resolved,2027-01-03,nginx,1.2"])
+    write_installed(["2027-01-07,t1,nginx,1.3", "2027-01-07,t1 r1,openssl,3.0.1"])
     expect_briefing(run_command("dc --date 2027-01-07"), """
       Work list for the night of 2027-01-07
         t2  test  roll back  nginx  1.2 -> 1.0
