@@ -6,15 +6,43 @@ import server/scenarios {
 import ./model
 import ./world { Fallbacks, Layout, Named, Package, Rota, RotaChange, Run, Server, World }
 
-const site_json = `
-  {
-    "groups": [
-      {"name": "test", "wait_days": 2, "servers": ["t1"]},
-      {"name": "residents", "wait_days": 1, "servers": ["r1", "r2"]}
-    ],
-    "patches": [{"package": "ssl", "version": "2"}]
-  }
-  `
+// The entries of each list in site.json. They're raw JSON, so that a test can write a wrong one.
+data SiteFile {
+  groups: List<Text>,
+  patches: List<Text>,
+  backups: List<Text> = [],
+  freezes: List<Text> = [],
+  windows: List<Text> = [],
+  fallbacks: List<Text> = [],
+}
+
+// The optional lists are left out if they're empty.
+fn SiteFile.text(self) -> Text {
+  optional = [
+    ("backups", @backups),
+    ("freezes", @freezes),
+    ("windows", @windows),
+    ("fallbacks", @fallbacks),
+  ]
+  lists = [("groups", @groups), ("patches", @patches)] + optional.filter(list => list.1.size > 0)
+  "\{" + lists.map(((name, entries)) => "\"{name}\": [{entries.join(", ")}]").join(", ") + "}"
+}
+
+fn write_site(contents: SiteFile) { write_file("dc/site.json", contents.text()) }
+
+// Returns an entry for `patches` or `fallbacks`.
+fn entry(package: Str, version: Str) -> Text {
+  json.object().put("package", package).put("version", version).finish()
+}
+
+// Every test begins with this site.
+const village = SiteFile {
+  groups: [
+    `{"name": "test", "wait_days": 2, "servers": ["t1"]}`,
+    `{"name": "residents", "wait_days": 1, "servers": ["r1", "r2"]}`,
+  ],
+  patches: [entry("ssl", "2")],
+}
 
 const incidents_header = "id,server,status,closed,package,version\n"
 const memory_file = "dc/memory/memory.json"
@@ -24,7 +52,7 @@ fn with_tool(scene: fn()) {
     main,
     autostart: false,
     settings: ["TZ=CET-1"],
-    files: [("dc/site.json", site_json), ("dc/incidents.csv", incidents_header)],
+    files: [("dc/site.json", village.text()), ("dc/incidents.csv", incidents_header)],
     scene,
   )
 }
@@ -108,6 +136,11 @@ test "a dry run prints the same plan, and saves nothing" with scenarios {
   })
 }
 
+const r1_twice = SiteFile {
+  ..village,
+  groups: [village.groups[0], `{"name": "residents", "wait_days": 1, "servers": ["r1", "r1"]}`],
+}
+
 test "a run that's refused prints no list, and leaves the memory as it was" with scenarios {
   with_tool(() => {
     _ = morning(2, "1 1 1")
@@ -123,7 +156,7 @@ test "a run that's refused prints no list, and leaves the memory as it was" with
     remove_file("dc/installed.csv")
     expect run_command("dc --date 2026-03-03")
       == refusal(2, "dc/installed.csv: no such file or folder")
-    write_file("dc/site.json", site_json.replace("r2", "r1"))
+    write_site(r1_twice)
     expect run_command("dc") == refusal(1, "site.json: the server r1 is listed twice")
     expect read_file(memory_file) == saved
   })
@@ -358,17 +391,17 @@ fn run_after_waiting(other: Str, arguments: Str, meanwhile: fn()) -> CommandResu
   }
 }
 
-const frozen_site = site_json.replace(
-  `"patches"`,
-  `"freezes": [{"name": "vote", "first_night": "2026-03-03", "last_night": "2026-03-09"}], "patches"`,
-)
+const frozen_village = SiteFile {
+  ..village,
+  freezes: [`{"name": "vote", "first_night": "2026-03-03", "last_night": "2026-03-09"}`],
+}
 
 test "a run that has waited for another heeds a freeze that was saved meanwhile" with scenarios {
   with_tool(() => {
     _ = morning(1, "2 - -")
     write_installed(ssl_rows(2, "2 - -"))
     result = run_after_waiting("dc --date 2026-03-02", "dc --date 2026-03-03", () => {
-      write_file("dc/site.json", frozen_site)
+      write_site(frozen_village)
       write_installed(ssl_rows(3, "2 1 1"))
     })
 
@@ -384,7 +417,8 @@ test "it goes by all three files as they are when its wait is over, even if they
     _ = morning(2, "2 - -")
     write_installed(ssl_rows(3, "2 1 1"))
     result = run_after_waiting("dc --date 2026-03-03", "dc --date 2026-03-03", () => {
-      write_file("dc/site.json", each(site_json, site_json.replace(`"2"`, `"3"`), "[]"))
+      revised = SiteFile { ..village, patches: [entry("ssl", "3")] }
+      write_file("dc/site.json", each(village.text(), revised.text(), "[]"))
       write_installed(ssl_rows(3, each("2 1 1", "2 1 2")))
       if each(false, true) { write_incidents(["A,r1,open,,,"]) }
     })
@@ -397,7 +431,7 @@ test "a wrong site is refused before the memory is looked for or made" with scen
   with_tool(() => {
     options = each("", " --first-run")
     expect run_command("other{options}") == refusal(2, "other/site.json: no such file or folder")
-    write_file("dc/site.json", site_json.replace("r2", "r1"))
+    write_site(r1_twice)
     expect run_command("dc{options}") == refusal(1, "site.json: the server r1 is listed twice")
   })
 }
@@ -405,10 +439,7 @@ test "a wrong site is refused before the memory is looked for or made" with scen
 test "a second run on the same day doesn't list the partner of a server that the first one did"
     with scenarios {
   with_tool(() => {
-    write_file(
-      "dc/site.json",
-      site_json.replace(`"patches"`, `"backups": [["r1", "r2"]], "patches"`),
-    )
+    write_site(SiteFile { ..village, backups: [`["r1", "r2"]`] })
     _ = morning(1, "2 1 1")
     _ = morning(2, "2 1 1")
     expect morning(3, "2 1 1") == "r1"
@@ -421,10 +452,7 @@ test "a second run on the same day doesn't list the partner of a server that the
 fn with_one_place(scene: fn()) {
   with_tool(() => {
     window = `{"name": "late", "groups": ["residents"], "nights": ["tue"], "max_servers": 1}`
-    write_file(
-      "dc/site.json",
-      site_json.replace(`"patches"`, `"windows": [` + window + `], "patches"`),
-    )
+    write_site(SiteFile { ..village, windows: [window] })
     _ = morning(1, "2 1 1")
     _ = morning(2, "2 1 1")
     scene()
@@ -537,7 +565,7 @@ test "a withdrawn patch stays withdrawn, and its revision starts with the first 
     expect run_command("dc --date 2026-03-05").stdout
       .contains("ssl 2 is withdrawn because of incident A")
 
-    write_file("dc/site.json", site_json.replace(`"2"`, `"2.1"`))
+    write_site(SiteFile { ..village, patches: [entry("ssl", "2.1")] })
     expect morning(6, "1 1 1") == "t1"
   })
 }
@@ -545,7 +573,7 @@ test "a withdrawn patch stays withdrawn, and its revision starts with the first 
 test "a server that was sent a patch and then its revision may have either" with scenarios {
   with_tool(() => {
     expect morning(1, "1 1 1") == "t1"
-    write_file("dc/site.json", site_json.replace(`"2"`, `"2.1"`))
+    write_site(SiteFile { ..village, patches: [entry("ssl", "2.1")] })
     expect morning(1, "1 1 1") == "t1"
     write_incidents(["A,t1,caused_by_patch,,ssl,{each("2", "2.1")}"])
     expect morning(2, "- 1 1") == "t1"
@@ -590,7 +618,7 @@ test "a row that's replaced in an older layout's memory leaves its version's oth
   })
 }
 
-const without_patches = site_json.replace(`{"package": "ssl", "version": "2"}`, "")
+const without_patches = SiteFile { ..village, patches: [] }
 
 test "a rollback is seen through after its patch and its incident have left the files"
     with scenarios {
@@ -598,7 +626,7 @@ test "a rollback is seen through after its patch and its incident have left the 
     _ = morning(1, "1 1 1")
     write_incidents(["A,t1,caused_by_patch,,ssl,2"])
     expect morning(2, "2 1 1") == "t1"
-    write_file("dc/site.json", without_patches)
+    write_site(without_patches)
     write_incidents([])
     expect morning(3, "2 1 1") == "t1"
     expect morning(4, "1 1 1") == ""
@@ -610,7 +638,7 @@ test "a withdrawn version is rolled back even if no server had reported its pack
   with_tool(() => {
     write_incidents(["A,t1,caused_by_patch,,ssl,2"])
     expect morning(1, "- - -") == ""
-    write_file("dc/site.json", without_patches)
+    write_site(without_patches)
     write_incidents([])
     expect morning(2, "2 1 1") == "t1"
   })
@@ -619,7 +647,7 @@ test "a withdrawn version is rolled back even if no server had reported its pack
 test "a package that was never a patch is remembered once it's blamed, and not before"
     with scenarios {
   with_tool(() => {
-    write_file("dc/site.json", without_patches)
+    write_site(without_patches)
     write_incidents(["A,t1,unrelated,,ssl,2"])
     expect morning(1, "2 1 2") == ""
     expect read_file(memory_file)?.contains("ssl") == false
@@ -636,9 +664,7 @@ test "a fallback leaves no trace in the memory, but for the version that a rollb
     expect run_command("dc --date 2026-03-01 --first-run").stdout.contains("2 -> unknown\n")
     saved = read_file(memory_file) else panic("the run saved it")
 
-    fallbacks =
-      `"fallbacks": [{"package": "ssl", "version": "1"}, {"package": "db", "version": "4"}]`
-    write_file("dc/site.json", site_json.replace(`"patches"`, fallbacks + `, "patches"`))
+    write_site(SiteFile { ..village, fallbacks: [entry("ssl", "1"), entry("db", "4")] })
     expect run_command("dc --date 2026-03-01").stdout.contains("2 -> 1\n")
     expect read_file(memory_file)
       == saved.replace(`"destinations":{}`, `"destinations":{"ssl":["1"]}`)
@@ -648,15 +674,14 @@ test "a fallback leaves no trace in the memory, but for the version that a rollb
 test "a fallback can't be blamed after a dry run, or after its rollback was held or left out"
     with scenarios {
   with_tool(() => {
-    fallback = `"fallbacks": [{"package": "ssl", "version": "1"}], "patches"`
-    (setup, options) = each(
-      (Text(site_json), " --dry-run"),
-      (Text(frozen_site), ""),
-      (site_json.replace(`"2"`, `"3"`), ""),
+    (contents, options) = each(
+      (village, " --dry-run"),
+      (frozen_village, ""),
+      (SiteFile { ..village, patches: [entry("ssl", "3")] }, ""),
     )
     _ = morning(2, "2 - -")
     write_installed(ssl_rows(3, "2 - -"))
-    write_file("dc/site.json", setup.replace(`"patches"`, fallback))
+    write_site(SiteFile { ..contents, fallbacks: [entry("ssl", "1")] })
     write_incidents(["A,t1,caused_by_patch,,ssl,2"])
     expect run_command("dc --date 2026-03-03{options}").exit_code == 0
 
@@ -824,23 +849,13 @@ test "without trouble, a rollout ends at any site" (layout: Layout) with scenari
 }
 
 // The rest are the owner's examples, with their whole briefings.
-fn with_openssl(scene: fn()) {
-  with_tool(() => {
-    write_file(
-      "dc/site.json",
-      `
-        {
-          "groups": [
-            {"name": "test", "wait_days": 2, "servers": ["t1"]},
-            {"name": "residents", "wait_days": 2, "servers": ["r1", "r2"]}
-          ],
-          "backups": [["r1", "r2"]],
-          "patches": [{"package": "openssl", "version": "3.0.15"}]
-        }
-        `,
-    )
-    scene()
-  })
+const openssl_site = SiteFile {
+  groups: [
+    `{"name": "test", "wait_days": 2, "servers": ["t1"]}`,
+    `{"name": "residents", "wait_days": 2, "servers": ["r1", "r2"]}`,
+  ],
+  backups: [`["r1", "r2"]`],
+  patches: [entry("openssl", "3.0.15")],
 }
 
 fn expect_briefing(result: CommandResult, briefing: Str) {
@@ -848,7 +863,8 @@ fn expect_briefing(result: CommandResult, briefing: Str) {
 }
 
 test "a first morning, and an incident that's closed in the wrong year" with scenarios {
-  with_openssl(() => {
+  with_tool(() => {
+    write_site(openssl_site)
     write_installed(["2027-01-05,t1,openssl,3.0.14"])
     forgetful = run_command("dc --date 2027-01-05")
     expect forgetful.exit_code == 2 and forgetful.stdout == ""
@@ -924,7 +940,8 @@ test "a first morning, and an incident that's closed in the wrong year" with sce
 }
 
 test "a row that was cut off, and then a withdrawal" with scenarios {
-  with_openssl(() => {
+  with_tool(() => {
+    write_site(openssl_site)
     write_installed(["2027-01-03,t1,openssl,3.0.14", "2027-01-04,t1,openssl,3.0.1"])
     cut_off = run_command("dc --date 2027-01-04 --first-run")
     expect_briefing(cut_off, """
@@ -958,27 +975,27 @@ test "a row that was cut off, and then a withdrawal" with scenarios {
   })
 }
 
-const portals_and_registry = `
-  {
-    "groups": [
-      {"name": "test", "wait_days": 1, "servers": ["t1"]},
-      {"name": "residents", "wait_days": 2, "servers": ["r1", "r2", "r3", "r4", "r5", "register"]}
-    ],
-    "backups": [["r1", "r2"]],
-    "freezes": [
-      {"name": "election week", "first_night": "2027-01-09", "last_night": "2027-01-13", "groups": ["residents"]}
-    ],
-    "windows": [
-      {"name": "portals", "groups": ["residents"], "nights": ["tue", "thu"], "max_servers": 2},
-      {"name": "registry", "servers": ["register"], "nights": ["sat"], "weeks": [2]}
-    ],
-    "patches": [{"package": "openssl", "version": "3.0.15"}]
-  }
-  `
+const registry = `{"name": "registry", "servers": ["register"], "nights": ["sat"], "weeks": [2]}`
+
+const portals_and_registry = SiteFile {
+  groups: [
+    `{"name": "test", "wait_days": 1, "servers": ["t1"]}`,
+    `{"name": "residents", "wait_days": 2, "servers": ["r1", "r2", "r3", "r4", "r5", "register"]}`,
+  ],
+  backups: [`["r1", "r2"]`],
+  freezes: [
+    `{"name": "election week", "first_night": "2027-01-09", "last_night": "2027-01-13", "groups": ["residents"]}`,
+  ],
+  windows: [
+    `{"name": "portals", "groups": ["residents"], "nights": ["tue", "thu"], "max_servers": 2}`,
+    registry,
+  ],
+  patches: [entry("openssl", "3.0.15")],
+}
 
 test "two windows, over four runs" with scenarios {
   with_tool(() => {
-    write_file("dc/site.json", portals_and_registry)
+    write_site(portals_and_registry)
     write_installed([
       "2027-01-03,t1,openssl,3.0.15",
       "2027-01-04,t1,openssl,3.0.15",
@@ -1059,23 +1076,21 @@ test "two windows, over four runs" with scenarios {
   })
 }
 
-const one_place = `
-  {
-    "groups": [
-      {"name": "test", "wait_days": 1, "servers": ["t1"]},
-      {"name": "residents", "wait_days": 2, "servers": ["r1", "r2", "r3", "register"]}
-    ],
-    "windows": [
-      {"name": "portals", "groups": ["residents"], "nights": ["tue", "thu"], "max_servers": 1},
-      {"name": "registry", "servers": ["register"], "nights": ["fri"], "weeks": [5]}
-    ],
-    "patches": [{"package": "nginx", "version": "1.26.3"}]
-  }
-  `
+const one_place = SiteFile {
+  groups: [
+    `{"name": "test", "wait_days": 1, "servers": ["t1"]}`,
+    `{"name": "residents", "wait_days": 2, "servers": ["r1", "r2", "r3", "register"]}`,
+  ],
+  windows: [
+    `{"name": "portals", "groups": ["residents"], "nights": ["tue", "thu"], "max_servers": 1}`,
+    `{"name": "registry", "servers": ["register"], "nights": ["fri"], "weeks": [5]}`,
+  ],
+  patches: [entry("nginx", "1.26.3")],
+}
 
 test "a revision gets the only place, and the other servers are rolled back" with scenarios {
   with_tool(() => {
-    write_file("dc/site.json", one_place)
+    write_site(one_place)
     write_incidents(["INC-7,r3,caused_by_patch,,nginx,1.26.2"])
     write_installed([
       "2027-01-31,t1,nginx,1.26.2",
@@ -1105,30 +1120,28 @@ test "a revision gets the only place, and the other servers are rolled back" wit
   })
 }
 
-const frozen_for_good = `
-  {
-    "groups": [
-      {"name": "test", "wait_days": 0, "servers": ["t1"]},
-      {"name": "internal", "wait_days": 2, "servers": ["a1", "a2", "a3", "a4", "b1", "b2"]}
-    ],
-    "backups": [["a3", "b1"]],
-    "freezes": [
-      {"name": "the move", "first_night": "2027-01-06", "last_night": "9999-12-31", "groups": ["internal"]}
-    ],
-    "windows": [
-      {"name": "office", "servers": ["a1", "a2", "a3", "a4"], "nights": ["tue"], "max_servers": 2},
-      {"name": "mail", "servers": ["b2"], "nights": ["wed"]}
-    ],
-    "patches": [
-      {"package": "openssl", "version": "3.0.15"},
-      {"package": "nginx", "version": "1.26.3", "servers": ["t1", "a1"]}
-    ]
-  }
-  `
+const frozen_for_good = SiteFile {
+  groups: [
+    `{"name": "test", "wait_days": 0, "servers": ["t1"]}`,
+    `{"name": "internal", "wait_days": 2, "servers": ["a1", "a2", "a3", "a4", "b1", "b2"]}`,
+  ],
+  backups: [`["a3", "b1"]`],
+  freezes: [
+    `{"name": "the move", "first_night": "2027-01-06", "last_night": "9999-12-31", "groups": ["internal"]}`,
+  ],
+  windows: [
+    `{"name": "office", "servers": ["a1", "a2", "a3", "a4"], "nights": ["tue"], "max_servers": 2}`,
+    `{"name": "mail", "servers": ["b2"], "nights": ["wed"]}`,
+  ],
+  patches: [
+    entry("openssl", "3.0.15"),
+    `{"package": "nginx", "version": "1.26.3", "servers": ["t1", "a1"]}`,
+  ],
+}
 
 test "windows that never open again" with scenarios {
   with_tool(() => {
-    write_file("dc/site.json", frozen_for_good)
+    write_site(frozen_for_good)
     write_installed([
       "2027-01-05,t1,openssl,3.0.15",
       "2027-01-05,a1 a2 a3 a4 b1 b2,openssl,3.0.14",
@@ -1165,28 +1178,21 @@ test "a server in two windows, and a window with no places" with scenarios {
       ),
       (`"max_servers": 0`, `"windows[0].max_servers": must be 1 or more`),
     )
-    write_file("dc/site.json", portals_and_registry.replace(`"max_servers": 2`, fields))
+    portals =
+      `{"name": "portals", "groups": ["residents"], "nights": ["tue", "thu"], ` + fields + "}"
+    write_site(SiteFile { ..portals_and_registry, windows: [portals, registry] })
     write_installed(["2027-01-05,t1,openssl,3.0.15"])
     expect run_command("dc --date 2027-01-05 --first-run") == refusal(1, "site.json: {problem}")
   })
 }
 
-const nginx_patch = `{"package": "nginx", "version": "1.26.2"}, `
-
-const two_recalls = `
-  {
-    "groups": [
-      {"name": "test", "wait_days": 1, "servers": ["t1", "t2"]},
-      {"name": "residents", "wait_days": 2, "servers": ["r1", "r2", "r3"]}
-    ],
-    "backups": [["r1", "r2"]],
-    "patches": [{"package": "nginx", "version": "1.26.2"}, {"package": "openssl", "version": "3.0.15"}],
-    "fallbacks": []
-  }
-  `
-
-fn write_fallbacks(fallbacks: Str, setup: Str = two_recalls) {
-  write_file("dc/site.json", setup.replace("[]", "[{fallbacks}]"))
+const two_recalls = SiteFile {
+  groups: [
+    `{"name": "test", "wait_days": 1, "servers": ["t1", "t2"]}`,
+    `{"name": "residents", "wait_days": 2, "servers": ["r1", "r2", "r3"]}`,
+  ],
+  backups: [`["r1", "r2"]`],
+  patches: [entry("nginx", "1.26.2"), entry("openssl", "3.0.15")],
 }
 
 // On January 4, both patches have been withdrawn.
@@ -1210,9 +1216,11 @@ fn with_two_recalls(scene: fn()) {
 
 test "fallbacks that change, over five runs" with scenarios {
   with_two_recalls(() => {
-    write_fallbacks(
-      `{"package": "nginx", "version": "1.26.1"}, {"package": "curl", "version": "8.9.1"}`
-    )
+    write_site(SiteFile {
+      ..two_recalls,
+      fallbacks: [entry("nginx", "1.26.1"), entry("curl", "8.9.1")],
+    })
+
     expect_briefing(run_command("dc --date 2027-01-04 --first-run"), """
       Work list for the night of 2027-01-04
         r1  residents  roll back  nginx    1.26.2 -> 1.26.1
@@ -1229,9 +1237,11 @@ test "fallbacks that change, over five runs" with scenarios {
         roll back nginx 1.26.2 on r2: its backup r1 has been listed for tonight
       """)
 
-    write_fallbacks(
-      `{"package": "nginx", "version": "1.9.15"}, {"package": "openssl", "version": "3.0.13"}`
-    )
+    write_site(SiteFile {
+      ..two_recalls,
+      fallbacks: [entry("nginx", "1.9.15"), entry("openssl", "3.0.13")],
+    })
+
     expect_briefing(
       run_command("dc --date 2027-01-04 --json"),
       `{"night":"2027-01-04","work":[`
@@ -1247,7 +1257,7 @@ test "fallbacks that change, over five runs" with scenarios {
         + `"reason":"its backup r1 has been listed for tonight"}]}`,
     )
 
-    write_fallbacks(`{"package": "nginx", "version": "1.26.10"}`)
+    write_site(SiteFile { ..two_recalls, fallbacks: [entry("nginx", "1.26.10")] })
     expect_briefing(run_command("dc --date 2027-01-04"), """
       Work list for the night of 2027-01-04
         r1  residents  roll back  nginx    1.26.2 -> 1.26.0
@@ -1265,8 +1275,8 @@ test "fallbacks that change, over five runs" with scenarios {
       """)
 
     // r1's rollback ends, though it didn't go to the named version.
-    without_nginx = two_recalls.replace(nginx_patch, "")
-    write_fallbacks(`{"package": "nginx", "version": "1.26.1"}`, without_nginx)
+    without_nginx = SiteFile { ..two_recalls, patches: [entry("openssl", "3.0.15")] }
+    write_site(SiteFile { ..without_nginx, fallbacks: [entry("nginx", "1.26.1")] })
     write_installed([
       "2027-01-05,t1,nginx,1.26.1",
       "2027-01-05,t2 r2,nginx,1.26.2",
@@ -1286,7 +1296,7 @@ test "fallbacks that change, over five runs" with scenarios {
         none
       """)
 
-    write_fallbacks("", without_nginx)
+    write_site(without_nginx)
     expect_briefing(run_command("dc --date 2027-01-05"), """
       Work list for the night of 2027-01-05
         r2  residents  roll back  nginx  1.26.2 -> 1.26.0
@@ -1302,25 +1312,23 @@ test "fallbacks that change, over five runs" with scenarios {
   })
 }
 
-const between_two_recalls = `
-  {
-    "groups": [
-      {"name": "test", "wait_days": 1, "servers": ["t1", "t2"]},
-      {"name": "internal", "wait_days": 1, "servers": ["i1", "i2"]},
-      {"name": "residents", "wait_days": 2, "servers": ["r1"]}
-    ],
-    "freezes": [
-      {"name": "election week", "first_night": "2027-01-04", "last_night": "2027-01-10", "groups": ["residents"]}
-    ],
-    "windows": [{"name": "lab", "servers": ["t2"], "nights": ["thu"]}],
-    "patches": [{"package": "nginx", "version": "1.26.5"}],
-    "fallbacks": [{"package": "nginx", "version": "1.26.3"}]
-  }
-  `
+const between_two_recalls = SiteFile {
+  groups: [
+    `{"name": "test", "wait_days": 1, "servers": ["t1", "t2"]}`,
+    `{"name": "internal", "wait_days": 1, "servers": ["i1", "i2"]}`,
+    `{"name": "residents", "wait_days": 2, "servers": ["r1"]}`,
+  ],
+  freezes: [
+    `{"name": "election week", "first_night": "2027-01-04", "last_night": "2027-01-10", "groups": ["residents"]}`,
+  ],
+  windows: [`{"name": "lab", "servers": ["t2"], "nights": ["thu"]}`],
+  patches: [entry("nginx", "1.26.5")],
+  fallbacks: [entry("nginx", "1.26.3")],
+}
 
 test "a fallback that's older than just one of two withdrawn versions" with scenarios {
   with_tool(() => {
-    write_file("dc/site.json", between_two_recalls)
+    write_site(between_two_recalls)
     write_incidents([
       "INC-1,i2,caused_by_patch,,nginx,1.26.2", "INC-2,t1,caused_by_patch,,nginx,1.26.4",
     ])
@@ -1352,33 +1360,31 @@ test "a fallback that's older than just one of two withdrawn versions" with scen
 
 test "two fallbacks for one package, and one with no version" with scenarios {
   with_two_recalls(() => {
-    (fallbacks, problem) = each(
+    (fallbacks, problem): (List<Text>, Str) = each(
       (
-        `{"package": "nginx", "version": "1.26.1"}, {"package": "nginx", "version": "1.26.0"}`,
+        [entry("nginx", "1.26.1"), entry("nginx", "1.26.0")],
         "the fallback for nginx is listed twice",
       ),
-      (`{"package": "nginx"}`, `"fallbacks[0].version": is needed`),
+      ([`{"package": "nginx"}`], `"fallbacks[0].version": is needed`),
     )
-    write_fallbacks(fallbacks)
+    write_site(SiteFile { ..two_recalls, fallbacks })
     expect run_command("dc --date 2027-01-04 --first-run") == refusal(1, "site.json: {problem}")
   })
 }
 
-const untried_fallback = `
-  {
-    "groups": [
-      {"name": "test", "wait_days": 1, "servers": ["t1"]},
-      {"name": "residents", "wait_days": 2, "servers": ["r1", "r2"]}
-    ],
-    "patches": [{"package": "nginx", "version": "1.1"}],
-    "fallbacks": [{"package": "nginx", "version": "1.1"}]
-  }
-  `
+const untried_fallback = SiteFile {
+  groups: [
+    `{"name": "test", "wait_days": 1, "servers": ["t1"]}`,
+    `{"name": "residents", "wait_days": 2, "servers": ["r1", "r2"]}`,
+  ],
+  patches: [entry("nginx", "1.1")],
+  fallbacks: [entry("nginx", "1.1")],
+}
 
 test "a fallback that's also the revised patch, over three runs" with scenarios {
   with_tool(() => {
     recall = "INC-1,t1,caused_by_patch,,nginx,1.2"
-    write_file("dc/site.json", untried_fallback)
+    write_site(untried_fallback)
     write_incidents([recall])
     write_installed(["2027-01-03,t1 r1 r2,nginx,1.0", "2027-01-04,t1 r1 r2,nginx,1.2"])
     expect_briefing(run_command("dc --date 2027-01-04 --first-run"), """
@@ -1434,21 +1440,17 @@ test "a fallback that's also the revised patch, over three runs" with scenarios 
   })
 }
 
-const two_patches = `
-  {
-    "groups": [
-      {"name": "test", "wait_days": 1, "servers": ["t1", "t2"]},
-      {"name": "residents", "wait_days": 2, "servers": ["r1"]}
-    ],
-    "patches": [
-      {"package": "openssl", "version": "3.0.15", "servers": ["t1", "r1"]},
-      {"package": "nginx", "version": "1.3", "servers": ["t1"]}
-    ],
-    "fallbacks": []
-  }
-  `
+const nginx_on_t1 = `{"package": "nginx", "version": "1.3", "servers": ["t1"]}`
 
-const nginx_fallback = `{"package": "nginx", "version": "1.1"}`
+const two_patches = SiteFile {
+  groups: [
+    `{"name": "test", "wait_days": 1, "servers": ["t1", "t2"]}`,
+    `{"name": "residents", "wait_days": 2, "servers": ["r1"]}`,
+  ],
+  patches: [`{"package": "openssl", "version": "3.0.15", "servers": ["t1", "r1"]}`, nginx_on_t1],
+}
+
+const two_patches_and_a_fallback = SiteFile { ..two_patches, fallbacks: [entry("nginx", "1.1")] }
 
 const nginx_incidents: List<Text> = [
   "INC-0,r1,resolved,2027-01-03,nginx,1.2", "INC-1,t1,caused_by_patch,,nginx,1.2",
@@ -1458,7 +1460,7 @@ const nginx_incidents: List<Text> = [
 // nginx 1.1. The scene begins with the rows of January 6, when t2 has fallen silent.
 fn after_two_jobs(scene: fn()) {
   with_tool(() => {
-    write_fallbacks(nginx_fallback, two_patches)
+    write_site(two_patches_and_a_fallback)
     write_incidents(nginx_incidents)
     write_installed([
       "2027-01-02,t1 t2,nginx,1.0",
@@ -1524,19 +1526,18 @@ test "blaming the version that a server had before its patch is refused" with sc
 
 test "that version can be withdrawn while the patch is out of site.json" with scenarios {
   after_two_jobs(() => {
-    patch = `{"package": "openssl", "version": "3.0.15", "servers": ["t1", "r1"]},`
-    write_fallbacks("", two_patches.replace(patch, ""))
+    write_site(SiteFile { ..two_patches, patches: [nginx_on_t1] })
     write_incidents(nginx_incidents + ["INC-3,t1,caused_by_patch,,openssl,3.0.1"])
     expect run_command("dc --date 2027-01-06").stdout.contains("openssl 3.0.1 is withdrawn")
 
-    write_fallbacks("", two_patches)
+    write_site(two_patches)
     expect run_command("dc --date 2027-01-06").stdout.contains("openssl  3.0.1 -> 3.0.15\n")
   })
 }
 
 test "a fallback that took its server down is blamed after its entry has gone" with scenarios {
   after_two_jobs(() => {
-    write_fallbacks("", two_patches)
+    write_site(two_patches)
     write_incidents(
       nginx_incidents
         + ["INC-3,t1,caused_by_patch,,openssl,3.0.15", "INC-4,t2,caused_by_patch,,nginx,1.1"]
@@ -1555,7 +1556,7 @@ test "a fallback that took its server down is blamed after its entry has gone" w
         none
       """)
 
-    write_fallbacks(nginx_fallback, two_patches)
+    write_site(two_patches_and_a_fallback)
     write_incidents(["INC-0,r1,resolved,2027-01-03,nginx,1.2"])
     write_installed(["2027-01-07,t1,nginx,1.3", "2027-01-07,t1 r1,openssl,3.0.1"])
     expect_briefing(run_command("dc --date 2027-01-07"), """
