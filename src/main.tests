@@ -726,32 +726,33 @@ fn live_through(edit world: World, run: Run) {
   }
 }
 
-// The quiet days let patches reach the later groups before anything happens to them.
 type QuietDays = Int where 0 <= it <= 8
 
-test "each briefing agrees with a plain model" (
-  layout: Layout,
-  quiet_days: QuietDays,
-  runs: [Run; 10],
-) with scenarios {
-  set_time_limit(120s)
+// The quiet days let patches reach the later groups before the scene does anything to them.
+fn with_world(start: World, quiet_days: Int, scene: fn(edit World)) {
   with_tool(() => {
-    var world = World(layout)
+    var world = start
     for _ in 0..quiet_days { live_through(edit world, Run {}) }
+    scene(edit world)
+  })
+}
+
+test "each briefing agrees with the model" (layout: Layout, quiet_days: QuietDays, runs: [Run; 10])
+    with scenarios {
+  set_time_limit(120s)
+  with_world(World(layout), quiet_days, (edit world) => {
     for run in runs { live_through(edit world, run) }
   })
 }
 
-test "so does each briefing of a site with windows" (
+test "each briefing agrees with the model while windows change" (
   layout: Layout,
   rota: Rota,
   quiet_days: QuietDays,
   runs: [(RotaChange, Run); 10],
 ) with scenarios {
   set_time_limit(120s)
-  with_tool(() => {
-    var world = World { ..World(layout), rota }
-    for _ in 0..quiet_days { live_through(edit world, Run {}) }
+  with_world(World { layout, rota }, quiet_days, (edit world) => {
     for (change, run) in runs {
       world.change_rota(change)
       live_through(edit world, run)
@@ -760,16 +761,14 @@ test "so does each briefing of a site with windows" (
 }
 
 // The model's jobs and holds don't look at the fallbacks, which may be different in every run.
-test "so does each briefing of a site with fallbacks" (
+test "each briefing agrees with the model while fallbacks change" (
   layout: Layout,
   rota: Rota?,
   quiet_days: QuietDays,
   runs: [(Fallbacks, Run); 10],
 ) with scenarios {
   set_time_limit(120s)
-  with_tool(() => {
-    var world = World { ..World(layout), rota }
-    for _ in 0..quiet_days { live_through(edit world, Run {}) }
+  with_world(World { layout, rota }, quiet_days, (edit world) => {
     for (fallbacks, run) in runs {
       world.fallbacks = fallbacks
       live_through(edit world, run)
@@ -779,15 +778,13 @@ test "so does each briefing of a site with fallbacks" (
 
 // Version 3 is withdrawn, and 2 is both the patch and the fallback. A server stays on 3 until its
 // run in `stuck_until`, so that its rollback is still listed as the patch moves on.
-test "so does each briefing of a recall whose fallback is the patch" (
+test "each briefing agrees with the model in a recall whose fallback is the patch" (
   layout: Layout,
   stuck_until: [QuietDays; 5],
   runs: [Run; 8],
 ) with scenarios {
   set_time_limit(120s)
-  with_tool(() => {
-    var world = World { ..World(layout), fallbacks: [2, 2] }
-    live_through(edit world, Run {})
+  with_world(World { layout, fallbacks: [2, 2] }, quiet_days: 1, (edit world) => {
     world.running = [[3; 2]; 5]
     live_through(edit world, Run {
       events: [:blame_installed(:e, :ssl), :blame_installed(:e, :db)],
@@ -804,13 +801,13 @@ test "so does each briefing of a recall whose fallback is the patch" (
 }
 
 // Version 4 is withdrawn. No report comes between the later runs, so no rollback is confirmed.
-test "so does each briefing of a day on which fallbacks change and are blamed" (
+test "each briefing agrees with the model on a day when fallbacks change and are blamed" (
   layout: Layout,
   runs: [(Fallbacks, Server, Package, Named); 6],
 ) with scenarios {
   set_time_limit(120s)
-  with_tool(() => {
-    var world = World { ..World(layout), running: [[4; 2]; 5], targets: [4, 4] }
+  start = World { layout, running: [[4; 2]; 5], targets: [4, 4] }
+  with_world(start, quiet_days: 0, (edit world) => {
     live_through(edit world, Run { events: [:blame_patch(:e, :ssl), :blame_patch(:e, :db)] })
     for (fallbacks, server, package, version) in runs {
       world.fallbacks = fallbacks
@@ -831,9 +828,7 @@ test "without trouble, every server has its patches after ten mornings" with sce
     takes_db: [true, false, false, true, true],
   }
 
-  with_tool(() => {
-    var world = World(layout)
-    for _ in 0..10 { live_through(edit world, Run {}) }
+  with_world(World(layout), quiet_days: 10, (edit world) => {
     expect model.tasks(world).is_empty()
   })
 }
@@ -841,9 +836,7 @@ test "without trouble, every server has its patches after ten mornings" with sce
 // Each of the ten jobs may need a night of its own, and two groups may wait for two days per patch.
 test "without trouble, a rollout ends at any site" (layout: Layout) with scenarios {
   set_time_limit(120s)
-  with_tool(() => {
-    var world = World(layout)
-    for _ in 0..19 { live_through(edit world, Run {}) }
+  with_world(World(layout), quiet_days: 19, (edit world) => {
     expect model.tasks(world).is_empty()
   })
 }
