@@ -191,14 +191,14 @@ test "an open incident stops a fallback just if it holds that version as a patch
   expect rollbacks(falling_back_to("1.5"), memory) == ["r1 2 -> 1.5"]
 }
 
-test "an open incident stops it in the first group too" {
+test "an open incident stops a fallback that's the patch in the first group too" {
   var memory = recalled()
   report(edit memory, "t2", "1.5", [4])
   memory.note_incident("t2", "B", :open)
   expect rollbacks(revised_to_the_fallback(), memory) == ["r1 2 -> unknown", "t1 2 -> 1"]
 }
 
-test "a server that last had the patch's version goes back to it, as it would without the entry" {
+test "a server that last had the patch's version goes back to it, as it would with no fallback" {
   var memory = recalled()
   report(edit memory, "r1", "1.5", [2])
   expect rollbacks(revised_to_the_fallback(), memory) == ["r1 2 -> 1.5", "t1 2 -> 1.5"]

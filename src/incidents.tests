@@ -76,7 +76,7 @@ test "a resolved row may name a version only if that's withdrawn, already or by 
   expect memory.calm_since("t1", march(1)) == march(9)
 }
 
-test "half a name, or one in an open or unrelated row, is ignored" {
+test "a package and version are ignored if one is missing, or the row is open or unrelated" {
   rest =
     each("resolved,2026-03-09,ssl,", "resolved,2026-03-09,,2", "open,,ssl,2", "unrelated,,ssl,2")
   expect problem_with("A,t1,{rest}") == "nothing"
@@ -118,7 +118,7 @@ test "a server hasn't moved on if the patch is withdrawn, already or by this fil
   expect memory.withdrawal("ssl", "1") is not none
 }
 
-test "nor has it if its newest report isn't of the current patch" {
+test "a server hasn't moved on if its newest report isn't of the current patch" {
   var memory = patched()
   (version, patch) =
     each(("3", ssl("2")), ("2", ssl("3")), ("2", Patch { ..ssl("2"), package: "db" }))

@@ -410,7 +410,7 @@ test "a run that has waited for another heeds a freeze that was saved meanwhile"
   })
 }
 
-test "it goes by all three files as they are when its wait is over, even if they're wrong"
+test "a run goes by all three files as they are when its wait is over, even if they're wrong"
     with scenarios {
   with_tool(() => {
     _ = morning(1, "2 - -")
@@ -855,7 +855,8 @@ fn expect_briefing(result: CommandResult, briefing: Str) {
   expect result.exit_code == 0 and result.stdout == "{briefing}\n"
 }
 
-test "a first morning, and an incident that's closed in the wrong year" with scenarios {
+test "an incident that's closed in the wrong year counts from the first run, which had it open"
+    with scenarios {
   with_tool(() => {
     write_site(openssl_site)
     write_installed(["2027-01-05,t1,openssl,3.0.14"])
@@ -932,7 +933,7 @@ test "a first morning, and an incident that's closed in the wrong year" with sce
   })
 }
 
-test "a row that was cut off, and then a withdrawal" with scenarios {
+test "a rollback passes over a row that was cut off and then corrected" with scenarios {
   with_tool(() => {
     write_site(openssl_site)
     write_installed(["2027-01-03,t1,openssl,3.0.14", "2027-01-04,t1,openssl,3.0.1"])
@@ -986,7 +987,7 @@ const portals_and_registry = SiteFile {
   patches: [entry("openssl", "3.0.15")],
 }
 
-test "two windows, over four runs" with scenarios {
+test "two windows give out their nights and places over four runs" with scenarios {
   with_tool(() => {
     write_site(portals_and_registry)
     write_installed([
@@ -1132,7 +1133,7 @@ const frozen_for_good = SiteFile {
   ],
 }
 
-test "windows that never open again" with scenarios {
+test "a hold names no next night if its window never opens again" with scenarios {
   with_tool(() => {
     write_site(frozen_for_good)
     write_installed([
@@ -1162,7 +1163,7 @@ test "windows that never open again" with scenarios {
   })
 }
 
-test "a server in two windows, and a window with no places" with scenarios {
+test "a site is refused if a server is in two windows, or a window has no places" with scenarios {
   with_tool(() => {
     (fields, problem) = each(
       (
@@ -1207,7 +1208,7 @@ fn with_two_recalls(scene: fn()) {
   })
 }
 
-test "fallbacks that change, over five runs" with scenarios {
+test "each of five runs goes by the fallbacks that it finds" with scenarios {
   with_two_recalls(() => {
     write_site(SiteFile {
       ..two_recalls,
@@ -1319,7 +1320,8 @@ const between_two_recalls = SiteFile {
   fallbacks: [entry("nginx", "1.26.3")],
 }
 
-test "a fallback that's older than just one of two withdrawn versions" with scenarios {
+test "a fallback that's older than just one of two withdrawn versions applies to that one"
+    with scenarios {
   with_tool(() => {
     write_site(between_two_recalls)
     write_incidents([
@@ -1351,7 +1353,8 @@ test "a fallback that's older than just one of two withdrawn versions" with scen
   })
 }
 
-test "two fallbacks for one package, and one with no version" with scenarios {
+test "a site is refused if a package has two fallbacks, or a fallback has no version"
+    with scenarios {
   with_two_recalls(() => {
     (fallbacks, problem): (List<Text>, Str) = each(
       (
@@ -1374,7 +1377,8 @@ const untried_fallback = SiteFile {
   fallbacks: [entry("nginx", "1.1")],
 }
 
-test "a fallback that's also the revised patch, over three runs" with scenarios {
+test "a fallback that's also the revised patch waits for the test group and for an incident"
+    with scenarios {
   with_tool(() => {
     recall = "INC-1,t1,caused_by_patch,,nginx,1.2"
     write_site(untried_fallback)
@@ -1517,7 +1521,8 @@ test "blaming the version that a server had before its patch is refused" with sc
   })
 }
 
-test "that version can be withdrawn while the patch is out of site.json" with scenarios {
+test "the version before a patch can be withdrawn while that patch is out of site.json"
+    with scenarios {
   after_two_jobs(() => {
     write_site(SiteFile { ..two_patches, patches: [nginx_on_t1] })
     write_incidents(nginx_incidents + ["INC-3,t1,caused_by_patch,,openssl,3.0.1"])

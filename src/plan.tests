@@ -111,7 +111,7 @@ test "an open incident on a server that has the patch holds it everywhere" {
     == :suspected(Suspicion { incident: "A", server })
 }
 
-test "so does one on a server that was sent the patch and never came back, or was put back by hand" {
+test "an open incident holds a patch if its server was sent it and fell silent, or was put back" {
   var memory = nearly_done()
   if each(true, false) {
     remember(edit memory, decide(paired(), memory, march(3)), march(3))
@@ -125,14 +125,14 @@ test "so does one on a server that was sent the patch and never came back, or wa
   expect hold_on(decide(town(), memory, march(4)), "r2") is :suspected(_)
 }
 
-test "so does one on a server whose report of the patch came late" {
+test "an open incident holds a patch even if its server's report of that patch came late" {
   var memory = nearly_done()
   report(edit memory, "r1", "2", [2])
   memory.note_incident("r1", "A", :open)
   expect hold_on(decide(town(), memory, march(3)), "r2") is :suspected(_)
 }
 
-test "an open incident elsewhere holds just that server and its partner" {
+test "an open incident on a server without the patch holds just that server and its partner" {
   var memory = nearly_done()
   memory.note_incident("r1", "A", :open)
   decisions = decide(town(), memory, march(3))
@@ -148,7 +148,7 @@ test "a withdrawn patch comes off each server that has it, once" {
   expect listed(decisions) == "t1 t2 i1" and decisions.all(each => each.job.action is :roll_back)
 }
 
-test "it also comes off a server that was sent it, until that server reports otherwise" {
+test "a withdrawn patch comes off a server that was sent it, until that server reports otherwise" {
   var memory = tested()
   remember(edit memory, decide(town(), memory, march(3)), march(3))
   blame(edit memory, "i1")
