@@ -1,50 +1,31 @@
 #!/usr/bin/env python3
-"""Saves a freeze while a run waits for one whose output isn't being read, with the built $PROGRAM."""
+"""Saves a freeze while a run waits for one whose output isn't being read."""
 import json
-import os
-import subprocess
 import time
 
-servers = ["t1"] + [f"server-{number:04}" for number in range(4999)]
-packages = [f"package-{number}" for number in range(40)]
+from center import Center, entries, group, package_names, reports, server_names
+
+residents, packages = server_names(4999), package_names(40)
+site = {"groups": [group("test", ["t1"]), group("residents", residents)], "patches": entries(packages, "2")}
+vote = {"name": "vote", "first_night": "2027-01-03", "last_night": "2027-01-09"}
 
 
-def write_site(freezes):
-    with open("center/site.json", "w") as file:
-        json.dump({
-            "groups": [
-                {"name": "test", "wait_days": 1, "servers": servers[:1]},
-                {"name": "residents", "wait_days": 1, "servers": servers[1:]},
-            ],
-            "patches": [{"package": package, "version": "2"} for package in packages],
-            "freezes": freezes,
-        }, file)
+def rows(date):
+    return reports(date, ["t1"], packages, "2") + reports(date, residents, packages, "1")
 
 
-def write_reports(date):
-    with open("center/installed.csv", "w") as file:
-        file.write("date,server,package,version\n")
-        file.writelines(f"{date},{s},{p},{2 if s == 't1' else 1}\n" for s in servers for p in packages)
-
-
-def start(*options):
-    return subprocess.Popen([os.environ["PROGRAM"], "center", *options], stdout=subprocess.PIPE)
-
-
-os.mkdir("center")
-with open("center/incidents.csv", "w") as file:
-    file.write("id,server,status,closed,package,version\n")
-write_site([])
-write_reports("2027-01-02")
+center = Center()
+center.write_site(**site, freezes=[])
+center.write_installed(rows("2027-01-02"))
 
 # Its output is more than a pipe holds, so it stays open as it would in a pager.
-with start("--date", "2027-01-02", "--first-run") as paged:
+with center.start("2027-01-02", "--first-run") as paged:
     assert paged.stdout.read(1)
-    waiting = start("--date", "2027-01-03", "--json")
+    waiting = center.start("2027-01-03", "--json")
     time.sleep(2)
     assert paged.poll() is None and waiting.poll() is None
-    write_site([{"name": "vote", "first_night": "2027-01-03", "last_night": "2027-01-09"}])
-    write_reports("2027-01-03")
+    center.write_site(**site, freezes=[vote])
+    center.write_installed(rows("2027-01-03"))
     paged.stdout.read()
 
 briefing = json.loads(waiting.communicate(timeout=300)[0])

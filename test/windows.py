@@ -1,37 +1,20 @@
 #!/usr/bin/env python3
-"""Checks that no windows or freezes multiply a large morning's work, with the built $PROGRAM."""
+"""Checks that no windows or freezes multiply a large morning's work."""
 import datetime
-import json
-import os
-import resource
-import subprocess
-import tempfile
 
-servers = [f"server-{number:04}" for number in range(5000)]
-packages = [f"package-{number}" for number in range(40)]
+from center import Center, entries, group, package_names, reports, server_names
+
+servers, packages = server_names(5000), package_names(40)
 
 
-def morning(windows=(), freezes=()):
-    """Returns the briefing and its seconds of CPU, on a Tuesday when all servers need all patches."""
-    folder = tempfile.mkdtemp(dir=".")
-    with open(f"{folder}/site.json", "w") as file:
-        json.dump({
-            "groups": [{"name": "all", "wait_days": 1, "servers": servers}],
-            "patches": [{"package": package, "version": "2"} for package in packages],
-            "windows": windows,
-            "freezes": freezes,
-        }, file)
-    with open(f"{folder}/installed.csv", "w") as file:
-        file.write("date,server,package,version\n")
-        file.writelines(f"2026-03-03,{s},{p},1\n" for s in servers for p in packages)
-    with open(f"{folder}/incidents.csv", "w") as file:
-        file.write("id,server,status,closed,package,version\n")
-
-    before = resource.getrusage(resource.RUSAGE_CHILDREN).ru_utime
-    command = [os.environ["PROGRAM"], folder, "--first-run", "--json", "--date", "2026-03-03"]
-    output = subprocess.check_output(command)
-    seconds = resource.getrusage(resource.RUSAGE_CHILDREN).ru_utime - before
-    return json.loads(output), seconds
+def first_tuesday(windows=(), freezes=()):
+    """Returns the briefing and its seconds, when every server needs every patch."""
+    center = Center()
+    center.write_site(
+        groups=[group("all", servers)], patches=entries(packages, "2"), windows=windows, freezes=freezes
+    )
+    center.write_installed(reports("2026-03-03", servers, packages, "1"))
+    return center.briefing("2026-03-03", "--first-run")
 
 
 def freeze(first, last):
@@ -54,10 +37,10 @@ cases = {
     ),
 }
 
-_, plain = morning()
+_, plain = first_tuesday()
 too_slow = []
 for name, (windows, freezes, listed, ending) in cases.items():
-    briefing, seconds = morning(windows, freezes)
+    briefing, seconds = first_tuesday(windows, freezes)
     print(f"{name}: {seconds:.1f} s, against {plain:.1f} s")
     assert [job["server"] for job in briefing["work"][::40]] == servers[:listed], name
     assert len(briefing["holds"]) == (5000 - listed) * 40, name
