@@ -71,7 +71,7 @@ pub fn Installation.observe(edit self, version: Str, date: Date) {
 
   // The server counts as having had the version, however late the report is.
   claim every other: Text {
-    @was_exposed_to(other) == (other == version or (old self).was_exposed_to(other))
+    @was_given(other) == (other == version or (old self).was_given(other))
   }
 
   // A rollback goes by each version's last row. A row for the newest day takes the place of the one
@@ -180,7 +180,7 @@ pub fn Installation.was_ever_sent(self, version: Str) -> Bool {
 }
 
 // A patch that takes its server down is never confirmed, so it's enough that it was sent.
-pub fn Installation.was_exposed_to(self, version: Str) -> Bool {
+pub fn Installation.was_given(self, version: Str) -> Bool {
   @current.version == version
     or @earlier.has(version)
     or @sent.has(version)

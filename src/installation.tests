@@ -82,6 +82,6 @@ test "a rollback goes by every row that wasn't replaced while it was the newest,
     installation = observed(reports)
     expect preference(installation.history())
       == preference(standing.sorted_by(row => row.0).map(row => Text(row.1)))
-    expect reports.all(row => installation.was_exposed_to(row.1))
+    expect reports.all(row => installation.was_given(row.1))
   }
 }

@@ -120,7 +120,10 @@ pub fn Memory.hear_from(edit self, server: Str, date: Date) {
   }
 
   claim every other: Text, package: Text {
-    identical(rules.known(self, other, package), rules.known(old self, other, package))
+    identical(
+      rules.installation_of(self, other, package),
+      rules.installation_of(old self, other, package),
+    )
   }
 
   edit log = @servers.get_or_insert(server, ServerLog { last_report: date })
@@ -164,8 +167,8 @@ pub fn Memory.observe(edit self, server: Str, package: Str, version: Str, date: 
   prove every other: Text, other_package: Text {
     (other == server and other_package == package)
       or identical(
-        rules.known(self, other, other_package),
-        rules.known(old self, other, other_package),
+        rules.installation_of(self, other, other_package),
+        rules.installation_of(old self, other, other_package),
       )
   }
 
@@ -225,7 +228,7 @@ pub fn Memory.knows(self, package: Str, version: Str) -> Bool {
 
   (@destinations.get(package) is some(versions) and versions.has(version))
     or @servers.any(
-      (_, log) => log.packages.get(package) is some(found) and found.was_exposed_to(version)
+      (_, log) => log.packages.get(package) is some(found) and found.was_given(version)
     )
 }
 

@@ -41,7 +41,7 @@ pub spec fn have_same_orders(one: Memory, other: Memory, night: Date) -> Bool {
 
 // The report's day counts toward that version's time on that server.
 pub spec fn credits(memory: Memory, report: Report) -> Bool {
-  rules.known(memory, report.server, report.package) is some(found)
+  rules.installation_of(memory, report.server, report.package) is some(found)
     and found.current.version == report.version
     and found.current.was_reported(report.date.day_number())
 }
@@ -55,7 +55,7 @@ pub spec fn was_heard(memory: Memory, server: Str, day: Int) -> Bool {
 // running is either for that version, or began on a later day.
 pub spec fn heeds(memory: Memory, report: Report) -> Bool {
   rules.was_given(memory, report.server, report.package, report.version)
-    and rules.known(memory, report.server, report.package) is some(found)
+    and rules.installation_of(memory, report.server, report.package) is some(found)
     and agrees(found.current, report.version, report.date.day_number())
 }
 
@@ -81,29 +81,29 @@ pub spec fn settled_since(found: Installation, version: Str, day: Int) -> Bool {
 
 // A row of that server, package and version counts, from the report's date or a later one.
 pub spec fn has_seen(memory: Memory, report: Report) -> Bool {
-  rules.known(memory, report.server, report.package) is some(found)
+  rules.installation_of(memory, report.server, report.package) is some(found)
     and had_since(found, report.version, report.date.day_number())
 }
 
 pub spec fn has_settled(memory: Memory, report: Report) -> Bool {
-  rules.known(memory, report.server, report.package) is some(found)
+  rules.installation_of(memory, report.server, report.package) is some(found)
     and settled_since(found, report.version, report.date.day_number())
 }
 
 // The day of the newest row for the report's server and package.
 pub spec fn newest_day(memory: Memory, report: Report) -> Int {
-  found = rules.known(memory, report.server, report.package) else return Int.min_value()
+  found = rules.installation_of(memory, report.server, report.package) else return Int.min_value()
   found.current.last_report().day_number()
 }
 
 // They're of the same package on the same server.
-pub spec fn same_place(row: Report, report: Report) -> Bool {
+pub spec fn is_same_installation(row: Report, report: Report) -> Bool {
   row.server == report.server and row.package == report.package
 }
 
 // It's a report of the same server, package and version, and isn't older.
 pub spec fn implies(newer: Report, report: Report) -> Bool {
-  same_place(newer, report)
+  is_same_installation(newer, report)
     and newer.version == report.version
     and newer.date.day_number() >= report.date.day_number()
 }
@@ -114,8 +114,10 @@ pub spec fn dates_versions(rows: [Report], earlier: Memory, later: Memory, repor
   opaque
   before = newest_day(earlier, report)
   after = newest_day(later, report)
-  stands = has_seen(earlier, report)
-    and not any row in rows { same_place(row, report) and row.date.day_number() == before }
+  stands = has_seen(earlier, report) and not any row in rows {
+    is_same_installation(row, report) and row.date.day_number() == before
+  }
+
   has_seen(later, report)
       == (has_settled(earlier, report) or stands or any row in rows { implies(row, report) })
     and has_settled(later, report)
@@ -124,10 +126,11 @@ pub spec fn dates_versions(rows: [Report], earlier: Memory, later: Memory, repor
         or any row in rows { implies(row, report) and row.date.day_number() < after })
     and after >= before
     and (every row in rows {
-      if same_place(row, report) { row.date.day_number() <= after }
+      if is_same_installation(row, report) { row.date.day_number() <= after }
     })
-    and (after == before
-      or any row in rows { same_place(row, report) and row.date.day_number() == after })
+    and (after == before or any row in rows {
+      is_same_installation(row, report) and row.date.day_number() == after
+    })
 }
 
 // Rows may be taken in one by one, oldest first.
@@ -141,7 +144,7 @@ pub proof fn one_more_row(
 ) {
   require dates_versions(rows, first, second, report), dates_versions([row], second, third, report)
   require every done in rows {
-    if same_place(done, row) { done.date.day_number() < row.date.day_number() }
+    if is_same_installation(done, row) { done.date.day_number() < row.date.day_number() }
   }
 
   claim dates_versions(rows + [row], first, third, report)
@@ -236,10 +239,11 @@ pub spec fn have_same_facts(one: Memory, other: Memory) -> Bool {
       was_heard(one, server, day) == was_heard(other, server, day)
     })
     and every server: Text, package: Text {
-      rules.known(one, server, package)?.current == rules.known(other, server, package)?.current
+      rules.installation_of(one, server, package)?.current
+          == rules.installation_of(other, server, package)?.current
         and identical(
-          rules.known(one, server, package)?.earlier,
-          rules.known(other, server, package)?.earlier,
+          rules.installation_of(one, server, package)?.earlier,
+          rules.installation_of(other, server, package)?.earlier,
         )
     }
 }

@@ -146,7 +146,10 @@ pub fn Reports.take_in(self, edit memory: Memory) {
   for server, date in @newest {
     invariant memory_rules.keeps(old memory, memory)
     invariant every other: Text, package: Text {
-      identical(rules.known(memory, other, package), rules.known(old memory, other, package))
+      identical(
+        rules.installation_of(memory, other, package),
+        rules.installation_of(old memory, other, package),
+      )
     }
 
     invariant every other: Text, day: Int {

@@ -13,18 +13,18 @@ pub spec fn takes(server: Str, patch: Patch) -> Bool {
   patch.servers is none or (patch.servers is some(names) and names.has(server))
 }
 
-pub spec fn known(memory: Memory, server: Str, package: Str) -> Installation? {
+pub spec fn installation_of(memory: Memory, server: Str, package: Str) -> Installation? {
   log = memory.servers.get(server) else return none
   log.packages.get(package)
 }
 
 pub spec fn runs(memory: Memory, server: Str, package: Str, version: Str) -> Bool {
-  known(memory, server, package) is some(found) and found.current.version == version
+  installation_of(memory, server, package) is some(found) and found.current.version == version
 }
 
 // The server has had the version, or was sent it.
 pub spec fn was_given(memory: Memory, server: Str, package: Str, version: Str) -> Bool {
-  known(memory, server, package) is some(found)
+  installation_of(memory, server, package) is some(found)
     and (found.current.version == version
       or found.earlier.has(version)
       or found.sent.has(version)
@@ -34,7 +34,7 @@ pub spec fn was_given(memory: Memory, server: Str, package: Str, version: Str) -
 // The server has this very version, and has reported it on that many days after its confirmation
 // and after all trouble.
 pub spec fn has_waited(memory: Memory, server: Str, patch: Patch, days: Int) -> Bool {
-  known(memory, server, patch.package) is some(found)
+  installation_of(memory, server, patch.package) is some(found)
     and found.current.version == patch.version
     and days <= found.current.reports_after(found.current.confirmed())
     and if memory.incidents.get(server) is some(logs) {
@@ -98,7 +98,7 @@ pub spec fn breaks_freeze(site: Site, job: Job, night: Date) -> Bool {
 
 // It's the version last reported, or it was sent and there has been no report since.
 pub spec fn may_have(memory: Memory, server: Str, package: Str, version: Str) -> Bool {
-  known(memory, server, package) is some(found)
+  installation_of(memory, server, package) is some(found)
     and (found.current.version == version
       or (found.sent.get(version) is some(night) and night >= found.current.last_report()))
 }
@@ -145,7 +145,7 @@ pub spec fn may_roll_back(site: Site, memory: Memory, server: Str, day: Date) ->
 // The server has reported this very package today, in a version that the patch may replace, and
 // has no open incident.
 pub spec fn is_ready(memory: Memory, server: Str, patch: Patch, day: Date) -> Bool {
-  known(memory, server, patch.package) is some(found)
+  installation_of(memory, server, patch.package) is some(found)
     and found.current.last_report() == day
     and (patch.allows_downgrade or not versions.is_newer(found.current.version, patch.version))
     and not has_open_incident(memory, server)
@@ -399,7 +399,7 @@ pub spec fn stops_installation(
   night: Date,
 ) -> Bool {
   opaque
-  found = known(memory, job.server, patch.package)
+  found = installation_of(memory, job.server, patch.package)
   match reason {
     :suspected(cause) => is_open(memory, cause.server, cause.incident)
       and was_given(memory, cause.server, patch.package, patch.version)
@@ -594,7 +594,7 @@ pub spec fn shares_places(
 // The last version that the server reported in a row that wasn't replaced, of those that aren't
 // withdrawn. It's none only if they all are.
 pub spec fn is_last_good_version(memory: Memory, server: Str, package: Str, target: Text?) -> Bool {
-  found = known(memory, server, package) else return target is none
+  found = installation_of(memory, server, package) else return target is none
   if not is_withdrawn(memory, package, found.current.version) {
     return target == found.current.version
   }
@@ -610,14 +610,14 @@ pub spec fn is_last_good_version(memory: Memory, server: Str, package: Str, targ
 
 // The server has the version, or had it in a row that wasn't replaced.
 pub spec fn has_run(memory: Memory, server: Str, package: Str, version: Str) -> Bool {
-  known(memory, server, package) is some(found)
+  installation_of(memory, server, package) is some(found)
     and (found.current.version == version or found.earlier.has(version))
 }
 
 // The version is withdrawn, or the server had it only in a replaced row.
 pub spec fn is_ruled_out(memory: Memory, server: Str, package: Str, version: Str) -> Bool {
   is_withdrawn(memory, package, version)
-    or (known(memory, server, package) is some(found)
+    or (installation_of(memory, server, package) is some(found)
       and found.replaced.has(version)
       and not has_run(memory, server, package, version))
 }
@@ -664,12 +664,12 @@ pub spec fn was_listed(memory: Memory, server: Str, night: Date) -> Bool {
 }
 
 pub spec fn was_sent(memory: Memory, server: Str, package: Str, version: Str, night: Date) -> Bool {
-  known(memory, server, package) is some(found) and found.sent.get(version) == night
+  installation_of(memory, server, package) is some(found) and found.sent.get(version) == night
 }
 
 // A saved list, for any night, had the server install the version.
 pub spec fn was_ever_sent(memory: Memory, server: Str, package: Str, version: Str) -> Bool {
-  known(memory, server, package) is some(found)
+  installation_of(memory, server, package) is some(found)
     and (found.sent.has(version) or found.delivered.has(version))
 }
 

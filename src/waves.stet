@@ -69,8 +69,7 @@ pub fn suspicion(memory: Memory, patch: Patch) -> Suspicion? {
 
   for server, _ in memory.incidents {
     installation = memory.installation(server, patch.package) else continue
-    if installation.was_exposed_to(patch.version)
-        and memory.open_incident(server) is some(incident) {
+    if installation.was_given(patch.version) and memory.open_incident(server) is some(incident) {
       return Suspicion { incident, server }
     }
   }
