@@ -2,6 +2,7 @@
 import json { Json }
 import time { Date }
 import unicode
+import ./fallback_rules
 import ./fallbacks { Fallbacks }
 import ./memory { Memory, Withdrawal }
 import ./memory_rules
@@ -39,8 +40,8 @@ spec fn Work.shows(self, site: Site, memory: Memory, job: Job) -> Bool {
     and @package == job.package
     and site.groups.get(job.group)?.name == @group
     and match job.action {
-      :install => @to == job.version and rules.runs(memory, job.server, job.package, @from)
-      :roll_back => @from == job.version and rules.is_target(site, memory, job, @to)
+      :install => @to == job.version and memory_rules.runs(memory, job.server, job.package, @from)
+      :roll_back => @from == job.version and fallback_rules.is_target(site, memory, job, @to)
     }
 }
 
@@ -48,9 +49,9 @@ spec fn Work.shows(self, site: Site, memory: Memory, job: Job) -> Bool {
 // replaced row vouches for. It puts on none but an older one, unless the server had that one last.
 spec fn Work.does_no_harm(self, memory: Memory) -> Bool {
   if @action is :roll_back and @to is some(target) {
-    not rules.is_ruled_out(memory, @server, @package, target)
+    not fallback_rules.is_ruled_out(memory, @server, @package, target)
       and (versions.is_newer(@from, target)
-        or rules.is_last_good_version(memory, @server, @package, @to))
+        or fallback_rules.is_last_good_version(memory, @server, @package, @to))
   }
 }
 
@@ -59,8 +60,8 @@ spec fn Work.does_no_harm(self, memory: Memory) -> Bool {
 spec fn Work.spreads_no_patch_early(self, site: Site, memory: Memory) -> Bool {
   every patch in site.patches {
     if @action is :roll_back and @package == patch.package and @to == patch.version {
-      rules.is_last_good_version(memory, @server, @package, @to)
-        or (not rules.is_suspect(memory, patch.package, patch.version)
+      fallback_rules.is_last_good_version(memory, @server, @package, @to)
+        or (not memory_rules.is_suspect(memory, patch.package, patch.version)
           and any index, group in site.groups {
             group.name == @group and every earlier in site.groups[..index] {
               rules.has_finished(memory, earlier, patch)
@@ -189,7 +190,8 @@ fn withdrawn(cause: Withdrawal) -> Standing {
 }
 
 fn standing(site: Site, memory: Memory, patch: Patch, work: [Work]) -> Standing {
-  claim (result.status is :withdrawn) == rules.is_withdrawn(memory, patch.package, patch.version)
+  claim (result.status is :withdrawn)
+    == memory_rules.is_withdrawn(memory, patch.package, patch.version)
   claim if result.status is :complete {
     every group in site.groups { rules.has_finished(memory, group, patch) }
   }

@@ -1,4 +1,5 @@
 // Decides where a rollback goes.
+import ./fallback_rules
 import ./memory { Memory }
 import ./plan { Job }
 import ./rules
@@ -13,8 +14,9 @@ pub type Fallbacks {
 }
 
 pub spec fn Fallbacks.matches(self, site: Site, memory: Memory) -> Bool {
-  rules.are_the_fallbacks(site, @named) and every package: Text, group: Size {
-    @too_early.has((package, group)) == rules.is_named_too_early(site, memory, package, group)
+  fallback_rules.are_the_fallbacks(site, @named) and every package: Text, group: Size {
+    @too_early.has((package, group))
+      == fallback_rules.is_named_too_early(site, memory, package, group)
   }
 }
 
@@ -28,7 +30,7 @@ pub fn Fallbacks.new(site: Site, memory: Memory) -> Fallbacks {
       too_early.has((package, group))
         == (group < site.groups.size and any done in site.patches[..at] {
           done.package == package
-            and rules.named_version(site, package) == done.version
+            and fallback_rules.named_version(site, package) == done.version
             and not rules.is_cleared(site, memory, done, group)
         })
     }

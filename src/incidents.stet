@@ -4,7 +4,6 @@ import time { Date }
 import ./memory { Memory, Withdrawal }
 import ./memory_rules
 import ./reports
-import ./rules
 import ./site { Invalid, Name, Site }
 
 type Status = open | resolved | unrelated | caused_by_patch
@@ -58,7 +57,7 @@ spec fn Row.lets_blamed_version_go(self, memory: Memory) -> Bool {
   @status is :resolved | :caused_by_patch
     and @package is some(package)
     and @version is some(version)
-    and not rules.is_withdrawn(memory, package, version)
+    and not memory_rules.is_withdrawn(memory, package, version)
 }
 
 pub fn parse(text: Str) -> Incidents fails Invalid {
@@ -99,7 +98,7 @@ pub fn Incidents.take_in(self, site: Site, today: Date, edit memory: Memory) fai
 
   claim if succeeds {
     every each in memory.withdrawals {
-      rules.is_withdrawn(old memory, each.package, each.version)
+      memory_rules.is_withdrawn(old memory, each.package, each.version)
         or memory_rules.is_credibly_blamed(site, memory, each.package, each.version)
     }
   }
@@ -205,7 +204,7 @@ fn moved_on_to(
   withdrawn: Set<(Text, Text)>,
   blame: Withdrawal,
 ) -> Text? {
-  proved require rules.are_the_withdrawn(memory, withdrawn)
+  proved require memory_rules.are_the_withdrawn(memory, withdrawn)
   claim (result is not none) == memory_rules.has_moved_on(site, memory, blame.server, blame.package)
 
   found = try memory.installation(blame.server, blame.package)
@@ -220,7 +219,7 @@ fn Row.withdrawal(self, site: Site, memory: Memory) -> Withdrawal {
     == (@package is some(package)
       and @version is some(version)
       and (memory_rules.knows(memory, package, version)
-        or rules.is_withdrawn(memory, package, version)
+        or memory_rules.is_withdrawn(memory, package, version)
         or any patch in site.patches { patch.package == package and patch.version == version }))
 
   (some(package), some(version)) = (@package, @version)

@@ -1,7 +1,7 @@
 // What's known of one package on one server.
 import json { Json }
 import time { Date }
-import ./memory_rules
+import ./report_rules
 import ./stint { Stint }
 
 pub type Installation {
@@ -61,11 +61,11 @@ pub fn Installation.observe(edit self, version: Str, date: Date) {
 
   // No wait runs across a day on which another version was reported. Only another report for the
   // same day can undo that.
-  claim memory_rules.agrees(@current, version, date.day_number())
+  claim report_rules.agrees(@current, version, date.day_number())
   claim every other: Text, day: Int {
-    if memory_rules.agrees(old @current, other, day)
+    if report_rules.agrees(old @current, other, day)
         and (other == version or day != date.day_number()) {
-      memory_rules.agrees(@current, other, day)
+      report_rules.agrees(@current, other, day)
     }
   }
 
@@ -77,19 +77,19 @@ pub fn Installation.observe(edit self, version: Str, date: Date) {
   // A rollback goes by each version's last row. A row for the newest day takes the place of the one
   // that was there, and every other row counts for good.
   claim every other: Text, day: Int {
-    memory_rules.had_since(self, other, day)
-      == (memory_rules.settled_since(old self, other, day)
+    report_rules.had_since(self, other, day)
+      == (report_rules.settled_since(old self, other, day)
         or (other == version and day <= date.day_number())
-        or (memory_rules.had_since(old self, other, day)
+        or (report_rules.had_since(old self, other, day)
           and date.day_number() != (old @current).last_report().day_number()))
   }
 
   claim every other: Text, day: Int {
-    memory_rules.settled_since(self, other, day)
-      == (memory_rules.settled_since(old self, other, day)
+    report_rules.settled_since(self, other, day)
+      == (report_rules.settled_since(old self, other, day)
         or (other == version
           and day <= date.day_number() < (old @current).last_report().day_number())
-        or (memory_rules.had_since(old self, other, day)
+        or (report_rules.had_since(old self, other, day)
           and date.day_number() > (old @current).last_report().day_number()))
   }
 
@@ -139,7 +139,7 @@ fn Installation.note_late(edit self, version: Str, date: Date) {
 fn Installation.restart(edit self, version: Str) {
   // The days before it are lost to the wait, but not to a rollback.
   claim every other: Text, day: Int {
-    memory_rules.settled_since(self, other, day) == memory_rules.settled_since(old self, other, day)
+    report_rules.settled_since(self, other, day) == report_rules.settled_since(old self, other, day)
   }
 
   if @current.previous_report() is some(date) { @note_earlier(@current.version, date) }

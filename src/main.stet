@@ -14,8 +14,8 @@ import ./incidents { Incidents }
 import ./memory { Memory }
 import ./memory_rules
 import ./plan
+import ./report_rules
 import ./reports
-import ./rules
 import ./site { Invalid, Site }
 
 // Reads site.json, installed.csv and incidents.csv in FOLDER, updates the memory in FOLDER/memory,
@@ -124,7 +124,7 @@ fn print_briefing(briefing: Briefing, as_json: Bool) {
 }
 
 fn scope_of(setup: Site, memory: Memory, troubles: Incidents, today: Date) -> reports.Scope {
-  claim memory_rules.is_wide_enough(result, setup, memory) and result.today == today
+  claim report_rules.is_wide_enough(result, setup, memory) and result.today == today
   claim every package in troubles.blamed_packages() { result.packages.has(package) }
 
   var packages = memory.packages()
@@ -165,7 +165,8 @@ fn run(options: Options) {
   }
 
   claim before save_memory(_, saved) {
-    last plan.decide(_, _, night) returned decisions and rules.records(saved, decisions, night)
+    last plan.decide(_, _, night) returned decisions
+      and memory_rules.records(saved, decisions, night)
   }
 
   // Each version that the list sends a server to is known from then on, so it may be blamed.
@@ -201,7 +202,7 @@ fn run(options: Options) {
 
   claim before save_memory(_, saved) {
     last plan.decide(_, facts, night) returned decisions
-      and rules.adds_orders(facts, saved, decisions, night)
+      and memory_rules.adds_orders(facts, saved, decisions, night)
   }
 
   // It decides by site.json and by what the day's reports have made of the memory, and saves that.
@@ -214,7 +215,7 @@ fn run(options: Options) {
       and last reports.parse returned installed
       and installed.account_for(loaded, facts)
       and installed.scope.today == night
-      and memory_rules.is_wide_enough(installed.scope, planned, loaded)
+      and report_rules.is_wide_enough(installed.scope, planned, loaded)
       and (every each in facts.withdrawals { installed.scope.packages.has(each.package) })
       and last incidents.parse returned troubles
       and troubles.account_for(loaded, facts)

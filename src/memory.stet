@@ -1,10 +1,11 @@
 // What the command remembers from one morning to the next.
 import json { Json }
 import time { Date }
+import ./fallback_rules
 import ./installation { Installation }
 import ./memory_rules
+import ./report_rules
 import ./reports { Report }
-import ./rules
 
 pub data ServerLog { last_report: Date, packages: Map<Text, Installation> = Map() }
 
@@ -121,8 +122,8 @@ pub fn Memory.hear_from(edit self, server: Str, date: Date) {
 
   claim every other: Text, package: Text {
     identical(
-      rules.installation_of(self, other, package),
-      rules.installation_of(old self, other, package),
+      memory_rules.installation_of(self, other, package),
+      memory_rules.installation_of(old self, other, package),
     )
   }
 
@@ -133,19 +134,19 @@ pub fn Memory.hear_from(edit self, server: Str, date: Date) {
 pub fn Memory.observe(edit self, server: Str, package: Str, version: Str, date: Date) {
   // Only this day is credited, and only to this server, package and version.
   claim every other: Report {
-    if memory_rules.credits(self, other) and not memory_rules.credits(old self, other) {
+    if report_rules.credits(self, other) and not report_rules.credits(old self, other) {
       other == Report { date, server, package, version }
     }
   }
 
   claim every other: Report {
-    memory_rules.dates_versions([Report { date, server, package, version }], old self, self, other)
+    report_rules.dates_versions([Report { date, server, package, version }], old self, self, other)
   }
 
   // The report is heeded, and outranks only a report of another version for the same day.
-  claim memory_rules.heeds(self, Report { date, server, package, version })
+  claim report_rules.heeds(self, Report { date, server, package, version })
   claim every other: Report {
-    if memory_rules.heeds(old self, other) and not memory_rules.heeds(self, other) {
+    if report_rules.heeds(old self, other) and not report_rules.heeds(self, other) {
       other.version != version and other == Report { date, server, package, version: other.version }
     }
   }
@@ -167,23 +168,23 @@ pub fn Memory.observe(edit self, server: Str, package: Str, version: Str, date: 
   prove every other: Text, other_package: Text {
     (other == server and other_package == package)
       or identical(
-        rules.installation_of(self, other, other_package),
-        rules.installation_of(old self, other, other_package),
+        memory_rules.installation_of(self, other, other_package),
+        memory_rules.installation_of(old self, other, other_package),
       )
   }
 
   prove every other: Text {
-    if rules.was_given(old self, server, package, other) {
-      rules.was_given(self, server, package, other)
+    if memory_rules.was_given(old self, server, package, other) {
+      memory_rules.was_given(self, server, package, other)
     }
   }
 
   prove every other: Report {
     if other.server == server
         and other.package == package
-        and memory_rules.heeds(old self, other)
+        and report_rules.heeds(old self, other)
         and (other.version == version or other.date != date) {
-      memory_rules.heeds(self, other)
+      report_rules.heeds(self, other)
     }
   } by {
     time.epoch_day_round_trip(other.date)
@@ -192,7 +193,9 @@ pub fn Memory.observe(edit self, server: Str, package: Str, version: Str, date: 
 }
 
 pub fn Memory.listed_on(self, night: Date) -> Set<Text> {
-  claim every server: Text { result.has(server) == rules.was_listed(self, server, night) }
+  claim every server: Text {
+    result.has(server) == memory_rules.was_listed(self, server, night)
+  }
 
   @nights.get(night) else Set()
 }
@@ -292,8 +295,8 @@ pub fn Memory.forget_incident(edit self, server: Str, id: Str) {
 
 // Returns the id of an incident that's open on the server.
 pub fn Memory.open_incident(self, server: Str) -> Str? {
-  claim (result is not none) == rules.has_open_incident(self, server)
-  claim if result is some(id) { rules.is_open(self, server, id) }
+  claim (result is not none) == memory_rules.has_open_incident(self, server)
+  claim if result is some(id) { memory_rules.is_open(self, server, id) }
 
   for id, log in try @incidents.get(server) {
     if log.trouble is :open { return id }
@@ -351,7 +354,7 @@ pub fn Memory.withdrawal(self, package: Str, version: Str) -> read Withdrawal? {
 
 // Returns each package and version that's withdrawn, for looking many of them up.
 pub fn Memory.withdrawn_set(self) -> Set<(Text, Text)> {
-  claim rules.are_the_withdrawn(self, result)
+  claim memory_rules.are_the_withdrawn(self, result)
 
   Set.of(@withdrawals.map(each => (each.package, each.version)))
 }
@@ -381,7 +384,7 @@ pub fn Memory.may_have(self, server: Str, withdrawal: Withdrawal) -> Bool {
 
 // Returns an incident for each server on which one is open, or may still have its cause.
 pub fn Memory.broken_servers(self) -> Map<Text, Text> {
-  claim rules.are_the_broken(self, result)
+  claim memory_rules.are_the_broken(self, result)
 
   var broken = Map<Text, Text>()
   for server, _ in @incidents {
@@ -399,7 +402,7 @@ pub fn Memory.broken_servers(self) -> Map<Text, Text> {
 
 // No rollback on this server may go to the version, even if site.json names it.
 pub fn Memory.rules_out(self, server: Str, package: Str, version: Str) -> Bool {
-  claim result == rules.is_ruled_out(self, server, package, version)
+  claim result == fallback_rules.is_ruled_out(self, server, package, version)
 
   @withdrawal(package, version) is not none
     or (@installation(server, package) is some(found) and found.had_only_in_replaced_rows(version))
@@ -407,7 +410,7 @@ pub fn Memory.rules_out(self, server: Str, package: Str, version: Str) -> Bool {
 
 // Returns the last version in the server's history that isn't withdrawn.
 pub fn Memory.last_good_version(self, server: Str, package: Str) -> Text? {
-  claim rules.is_last_good_version(self, server, package, result)
+  claim fallback_rules.is_last_good_version(self, server, package, result)
 
   history = (try @installation(server, package)).history()
   history.last_where(version => @withdrawal(package, version) is none)

@@ -1,7 +1,8 @@
 // Keeps count of the servers that get installations in each window tonight.
 import time { Date }
 import ./memory { Memory }
-import ./rules
+import ./memory_rules
+import ./window_rules
 import ./windows { Windows }
 
 pub type Places {
@@ -16,7 +17,8 @@ pub fn Places.new(windows: Windows, memory: Memory, today: Date) -> Places {
   claim every at, servers in result.holders {
     every server: Text {
       servers.has(server)
-        == (rules.window_of(windows.site, server) == at and rules.had_place(memory, server, today))
+        == (window_rules.window_of(windows.site, server) == at
+          and memory_rules.had_place(memory, server, today))
     }
   }
 
@@ -27,8 +29,8 @@ pub fn Places.new(windows: Windows, memory: Memory, today: Date) -> Places {
       every other: Text {
         servers.has(other)
           == (not _rest.has(other)
-            and rules.window_of(windows.site, other) == at
-            and rules.had_place(memory, other, today))
+            and window_rules.window_of(windows.site, other) == at
+            and memory_rules.had_place(memory, other, today))
       }
     }
 
@@ -40,8 +42,8 @@ pub fn Places.new(windows: Windows, memory: Memory, today: Date) -> Places {
 
 // Returns the server's window if that has no place for it.
 pub fn Places.full_window(self, server: Str) -> Size? {
-  claim (result is not none) == rules.is_shut_out(@windows.site, @holders, server)
-  claim if result is some(at) { rules.window_of(@windows.site, server) == at }
+  claim (result is not none) == window_rules.is_shut_out(@windows.site, @holders, server)
+  claim if result is some(at) { window_rules.window_of(@windows.site, server) == at }
 
   at = try @windows.of_server(server)
   limit = try @windows.site.windows[at].max_servers
@@ -51,7 +53,7 @@ pub fn Places.full_window(self, server: Str) -> Size? {
 // A server takes one place however often it's given one, and none if it has no window.
 pub fn Places.give(edit self, server: Str) {
   claim identical(@windows, old @windows)
-  claim rules.gives_place(@windows.site, old @holders, @holders, server)
+  claim window_rules.gives_place(@windows.site, old @holders, @holders, server)
 
   if @windows.of_server(server) is some(at) { @holders[at].add(server) }
 }

@@ -8,6 +8,7 @@ import ./rules
 import ./site { Freeze, Patch, Site }
 import ./versions
 import ./waves { Suspicion }
+import ./window_rules
 import ./windows { Windows }
 
 pub type Action = install | roll_back
@@ -45,10 +46,11 @@ type Morning {
   today: Date,
 }
   claim @backups.matches(@site)
-  claim rules.are_the_broken(@memory, @broken)
-  claim identical(@windows.site, @site) and rules.are_next_nights(@site, @next_nights, @today)
+  claim memory_rules.are_the_broken(@memory, @broken)
+  claim identical(@windows.site, @site)
+    and window_rules.are_next_nights(@site, @next_nights, @today)
   claim every index, group in @site.groups {
-    rules.has_next_nights(@site, @next_nights, index, group.servers)
+    window_rules.has_next_nights(@site, @next_nights, index, group.servers)
   }
 
 fn Morning.new(site: Site, memory: Memory, today: Date) -> Morning {
@@ -63,7 +65,10 @@ pub fn decide(site: Site, memory: Memory, today: Date) -> List<Decision> {
   // after it was withdrawn.
   claim rules.are_allowed(site, memory, result, today)
   claim rules.keeps_partners_apart(site, result, memory.listed_on(today))
-  claim any holders: [Set<Text>] { rules.shares_places(site, memory, result, holders, today) }
+  claim any holders: [Set<Text>] {
+    window_rules.shares_places(site, memory, result, holders, today)
+  }
+
   claim rules.spares_stand_ins(site, memory, result)
   claim rules.leaves_nobody_out(site, memory, result)
   claim rules.recalls_everywhere(site, memory, result)
@@ -82,12 +87,12 @@ pub fn decide(site: Site, memory: Memory, today: Date) -> List<Decision> {
 // A list that was printed may be carried out even if a later run prints another.
 pub fn remember(edit memory: Memory, decisions: [Decision], today: Date) {
   claim memory_rules.keeps(old memory, memory) and memory_rules.have_same_facts(old memory, memory)
-  claim rules.records(memory, decisions, today)
-  claim rules.adds_orders(old memory, memory, decisions, today)
+  claim memory_rules.records(memory, decisions, today)
+  claim memory_rules.adds_orders(old memory, memory, decisions, today)
 
   for at, decision in decisions {
-    invariant rules.records(memory, decisions[..at], today)
-    invariant rules.adds_orders(old memory, memory, decisions[..at], today)
+    invariant memory_rules.records(memory, decisions[..at], today)
+    invariant memory_rules.adds_orders(old memory, memory, decisions[..at], today)
 
     if decision.hold is not none { continue }
     job = decision.job
@@ -234,9 +239,10 @@ fn Morning.server_obstacle(self, job: Job, patch: Patch) -> Reason? {
 
 fn Morning.window_obstacle(self, job: Job) -> Reason? {
   proved require rules.is_in_its_group(@site, job)
-  claim (result is none) == rules.is_in_its_window(@site, job.server, @today)
+  claim (result is none) == window_rules.is_in_its_window(@site, job.server, @today)
   claim if result is some(reason) {
-    reason is :outside_window(name, next) and rules.tells_of_window(@site, job, name, next, @today)
+    reason is :outside_window(name, next)
+      and window_rules.tells_of_window(@site, job, name, next, @today)
   }
 
   at = try @windows.of_server(job.server)
@@ -281,7 +287,7 @@ fn Morning.partner_obstacle(self, server: Str) -> Reason? {
 }
 
 fn Morning.ailment(self, server: Str) -> Ailment? {
-  claim (result is not none) == rules.is_unwell(@memory, server, @today)
+  claim (result is not none) == memory_rules.is_unwell(@memory, server, @today)
   claim if result is some(ailment) { rules.suffers(@memory, server, ailment, @today) }
 
   if not @memory.has_reported(server, @today) { return :silent }
@@ -293,7 +299,9 @@ fn Morning.take_turns(self, proposed: [Decision]) -> List<Decision> {
   proved require rules.are_allowed(@site, @memory, proposed, @today)
   proved require every decision in proposed { decision.hold is not some(:window_full(_, _)) }
   claim rules.keeps_partners_apart(@site, result, @memory.listed_on(@today))
-  claim any holders: [Set<Text>] { rules.shares_places(@site, @memory, result, holders, @today) }
+  claim any holders: [Set<Text>] {
+    window_rules.shares_places(@site, @memory, result, holders, @today)
+  }
 
   claim result.size == proposed.size
   claim every at, decision in result {
@@ -340,7 +348,7 @@ fn Morning.take_turns(self, proposed: [Decision]) -> List<Decision> {
 
   prove every server in @memory.listed_on(@today) { listed.has(server) }
   prove every decision in decisions { decision.hold is not none or listed.has(decision.job.server) }
-  prove rules.shares_places(@site, @memory, decisions, places.holders, @today)
+  prove window_rules.shares_places(@site, @memory, decisions, places.holders, @today)
   decisions
 }
 
@@ -349,7 +357,8 @@ fn Morning.take_turns(self, proposed: [Decision]) -> List<Decision> {
 spec fn Morning.has_listed(self, jobs: [Job], listed: Set<Text>) -> Bool {
   (every server: Text {
     listed.has(server)
-      == (rules.was_listed(@memory, server, @today) or any job in jobs { job.server == server })
+      == (memory_rules.was_listed(@memory, server, @today)
+        or any job in jobs { job.server == server })
   })
     and every job in jobs {
       every other in listed { not rules.are_partners(@site, job.server, other) }
@@ -361,14 +370,14 @@ spec fn Morning.has_placed(self, jobs: [Job], holders: [Set<Text>]) -> Bool {
   (every at, servers in holders {
     every server: Text {
       servers.has(server)
-        == (rules.window_of(@site, server) == at
-          and (rules.had_place(@memory, server, @today)
+        == (window_rules.window_of(@site, server) == at
+          and (memory_rules.had_place(@memory, server, @today)
             or any job in jobs { job.action is :install and job.server == server }))
     }
   })
     and every job in jobs {
-      if job.action is :install and not rules.had_place(@memory, job.server, @today) {
-        rules.is_within_limit(@site, holders, job.server)
+      if job.action is :install and not memory_rules.had_place(@memory, job.server, @today) {
+        window_rules.is_within_limit(@site, holders, job.server)
       }
     }
 }
@@ -397,8 +406,8 @@ proof fn Morning.one_more_placed(
 ) {
   require @has_placed(jobs, before), before.size == after.size == @site.windows.size
   require if job.action is :install {
-    not rules.is_shut_out(@site, before, job.server)
-      and rules.gives_place(@site, before, after, job.server)
+    not window_rules.is_shut_out(@site, before, job.server)
+      and window_rules.gives_place(@site, before, after, job.server)
   } else {
     identical(before, after)
   }
@@ -408,7 +417,7 @@ proof fn Morning.one_more_placed(
 
 spec fn Morning.is_kept_off(self, job: Job, listed: Set<Text>, holders: [Set<Text>]) -> Bool {
   (any other in listed { rules.are_partners(@site, job.server, other) })
-    or (job.action is :install and rules.is_shut_out(@site, holders, job.server))
+    or (job.action is :install and window_rules.is_shut_out(@site, holders, job.server))
 }
 
 fn Morning.turn_obstacle(self, job: Job, listed: Set<Text>, places: Places) -> Reason? {
@@ -417,7 +426,7 @@ fn Morning.turn_obstacle(self, job: Job, listed: Set<Text>, places: Places) -> R
   claim match result {
     some(:partner_listed(partner)) =>
       listed.has(partner) and rules.are_partners(@site, job.server, partner)
-    some(:window_full(name, next)) => rules.tells_of_window(@site, job, name, next, @today)
+    some(:window_full(name, next)) => window_rules.tells_of_window(@site, job, name, next, @today)
       and every other in listed { not rules.are_partners(@site, job.server, other) }
     else => result is none
   }

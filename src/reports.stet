@@ -3,7 +3,7 @@ import csv
 import time { Date }
 import ./memory { Memory }
 import ./memory_rules
-import ./rules
+import ./report_rules
 import ./site { Invalid, Name }
 
 pub data Report { date: Date, server: Text, package: Text, version: Text }
@@ -113,15 +113,15 @@ fn add_version(edit versions: Map<(Date, Text, Text), Name>, row: Report, line: 
 // wasn't replaced.
 pub spec fn Reports.account_for(self, earlier: Memory, later: Memory) -> Bool {
   (every report: Report {
-    if memory_rules.credits(later, report) and not memory_rules.credits(earlier, report) {
+    if report_rules.credits(later, report) and not report_rules.credits(earlier, report) {
       @rows.has(report) and @scope.follows(report)
     }
   })
     and (every row in @rows {
-      if @scope.follows(row) { memory_rules.heeds(later, row) }
+      if @scope.follows(row) { report_rules.heeds(later, row) }
     })
     and (every report: Report {
-      memory_rules.dates_versions(@rows.filter(row => @scope.follows(row)), earlier, later, report)
+      report_rules.dates_versions(@rows.filter(row => @scope.follows(row)), earlier, later, report)
     })
     and every server: Text, day: Int {
       memory_rules.was_heard(later, server, day)
@@ -147,8 +147,8 @@ pub fn Reports.take_in(self, edit memory: Memory) {
     invariant memory_rules.keeps(old memory, memory)
     invariant every other: Text, package: Text {
       identical(
-        rules.installation_of(memory, other, package),
-        rules.installation_of(old memory, other, package),
+        memory_rules.installation_of(memory, other, package),
+        memory_rules.installation_of(old memory, other, package),
       )
     }
 
@@ -171,16 +171,16 @@ pub fn Reports.take_in(self, edit memory: Memory) {
     invariant memory_rules.keeps(old memory, memory)
     invariant memory_rules.have_same_orders(old memory, memory, @scope.today)
     invariant every report: Report {
-      if memory_rules.credits(memory, report) and not memory_rules.credits(old memory, report) {
+      if report_rules.credits(memory, report) and not report_rules.credits(old memory, report) {
         @rows.has(report) and @scope.follows(report)
       }
     }
 
     invariant every report: Report {
-      memory_rules.dates_versions(taken, old memory, memory, report)
+      report_rules.dates_versions(taken, old memory, memory, report)
     }
 
-    invariant every done in keys[..at] { memory_rules.heeds(memory, @report_at(done)) }
+    invariant every done in keys[..at] { report_rules.heeds(memory, @report_at(done)) }
 
     invariant every other: Text, day: Int {
       memory_rules.was_heard(memory, other, day) == memory_rules.was_heard(heard, other, day)
@@ -191,9 +191,9 @@ pub fn Reports.take_in(self, edit memory: Memory) {
     spec before = memory
     memory.observe(server, package, @versions[key], date)
     prove every report: Report {
-      memory_rules.dates_versions(taken + [@report_at(key)], old memory, memory, report)
+      report_rules.dates_versions(taken + [@report_at(key)], old memory, memory, report)
     } by {
-      memory_rules.one_more_row(taken, @report_at(key), old memory, before, memory, report)
+      report_rules.one_more_row(taken, @report_at(key), old memory, before, memory, report)
     }
 
     spec taken = taken + [@report_at(key)]
@@ -213,8 +213,8 @@ pub fn Reports.take_in(self, edit memory: Memory) {
   }
 
   prove every report: Report {
-    memory_rules.dates_versions(followed, old memory, memory, report)
+    report_rules.dates_versions(followed, old memory, memory, report)
   } by {
-    memory_rules.same_rows(taken, followed, old memory, memory, report)
+    report_rules.same_rows(taken, followed, old memory, memory, report)
   }
 }

@@ -1,7 +1,9 @@
 // What the operators decide, as they write it in site.json.
 import json { Json }
 import time { Date }
+import ./fallback_rules
 import ./rules
+import ./window_rules
 
 // The name of a server, a group or a package, or a version. Names are compared exactly.
 pub type Name = Text where is_name(it), "must be printable, with no spaces around it"
@@ -84,7 +86,7 @@ pub fn Freeze.covers(self, group: Str, night: Date) -> Bool {
 }
 
 pub fn Window.is_open(self, night: Date) -> Bool {
-  claim result == rules.is_night_of(self, night)
+  claim result == window_rules.is_night_of(self, night)
 
   @nights.has(night_names[night.weekday() - 1])
     and if @weeks is some(weeks) { weeks.any(week => week == night.day.ceil_div(7)) } else { true }
@@ -109,7 +111,7 @@ pub fn Site.has_patch(self, package: Str, version: Str) -> Bool {
 
 // Returns the version that's named for each package.
 pub fn Site.fallback_versions(self) -> Map<Text, Text> {
-  claim rules.are_the_fallbacks(self, result)
+  claim fallback_rules.are_the_fallbacks(self, result)
 
   var named = Map<Text, Text>()
   for at, entry in @fallbacks {

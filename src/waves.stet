@@ -1,5 +1,6 @@
 // How far a patch has come. It's worked out afresh each morning, so a patch can also fall back.
 import ./memory { Memory }
+import ./memory_rules
 import ./rules
 import ./site { Group, Patch, Site }
 
@@ -16,7 +17,7 @@ pub data Suspicion { incident: Text, server: Text }
 // Returns the days for which the server has run exactly this version without trouble, or none if it
 // doesn't have it.
 pub fn clean_days(memory: Memory, server: Str, patch: Patch) -> Int? {
-  claim (result is not none) == rules.runs(memory, server, patch.package, patch.version)
+  claim (result is not none) == memory_rules.runs(memory, server, patch.package, patch.version)
   claim every wait: Int {
     rules.has_waited(memory, server, patch, wait) == (result is some(days) and days >= wait)
   }
@@ -61,10 +62,10 @@ pub fn current_wave(site: Site, memory: Memory, patch: Patch) -> Wave? {
 }
 
 pub fn suspicion(memory: Memory, patch: Patch) -> Suspicion? {
-  claim (result is not none) == rules.is_suspect(memory, patch.package, patch.version)
+  claim (result is not none) == memory_rules.is_suspect(memory, patch.package, patch.version)
   claim if result is some(cause) {
-    rules.is_open(memory, cause.server, cause.incident)
-      and rules.was_given(memory, cause.server, patch.package, patch.version)
+    memory_rules.is_open(memory, cause.server, cause.incident)
+      and memory_rules.was_given(memory, cause.server, patch.package, patch.version)
   }
 
   for server, _ in memory.incidents {

@@ -1,7 +1,7 @@
 // Finds each server's maintenance window, and the night on which it's next open.
 import time { Date, DayNumber }
-import ./rules
 import ./site { Freeze, Name, Site, Window }
+import ./window_rules
 
 const last_day = 2_932_896  // the number of 9999-12-31
 
@@ -13,10 +13,12 @@ pub type Windows {
   groups: Map<Text, Size>,  // by server
 }
   claim every name: Text {
-    @by_server.get(name) == @site.windows.find_where(window => rules.lists(window.servers, name))
+    @by_server.get(name)
+        == @site.windows.find_where(window => window_rules.lists(window.servers, name))
       and @by_group.get(name)
-        == @site.windows.find_where(window => rules.lists(window.groups, name))
-      and @groups.get(name) == @site.groups.find_where(group => rules.lists(group.servers, name))
+        == @site.windows.find_where(window => window_rules.lists(window.groups, name))
+      and @groups.get(name)
+        == @site.groups.find_where(group => window_rules.lists(group.servers, name))
   }
 
 pub fn Windows.new(site: Site) -> Windows {
@@ -35,10 +37,10 @@ spec fn are_first(positions: Map<Text, Size>, lists: [List<Name>]) -> Bool {
   every name: Text {
     if positions.get(name) is some(at) {
       at < lists.size
-        and rules.lists(lists[at], name)
-        and every earlier in 0..at { not rules.lists(lists[earlier], name) }
+        and window_rules.lists(lists[at], name)
+        and every earlier in 0..at { not window_rules.lists(lists[earlier], name) }
     } else {
-      every names in lists { not rules.lists(names, name) }
+      every names in lists { not window_rules.lists(names, name) }
     }
   }
 }
@@ -68,16 +70,16 @@ fn first_positions(lists: [List<Name>]) -> Map<Text, Size> {
 
 // Returns the window that names the server, or else the one that names its group.
 pub fn Windows.of_server(self, server: Str) -> Size? {
-  claim result == rules.window_of(@site, server)
+  claim result == window_rules.window_of(@site, server)
 
   @by_server.get(server) else @by_group.get(@site.groups[try @groups.get(server)].name)
 }
 
 // Returns `next_open` for each window and each group that has a server in it.
 pub fn Windows.next_nights(self, today: Date) -> Map<(Size, Size), Date?> {
-  claim rules.are_next_nights(@site, result, today)
+  claim window_rules.are_next_nights(@site, result, today)
   claim every index, group in @site.groups {
-    rules.has_next_nights(@site, result, index, group.servers)
+    window_rules.has_next_nights(@site, result, index, group.servers)
   }
 
   var nights = Map<(Size, Size), Date?>()
@@ -85,14 +87,14 @@ pub fn Windows.next_nights(self, today: Date) -> Map<(Size, Size), Date?> {
     freezes = freezes_ahead(@site, group.name, today)
     for done, server in group.servers {
       invariant every earlier in 0..index {
-        rules.has_next_nights(@site, nights, earlier, @site.groups[earlier].servers)
+        window_rules.has_next_nights(@site, nights, earlier, @site.groups[earlier].servers)
       }
 
-      invariant rules.has_next_nights(@site, nights, index, group.servers[..done])
+      invariant window_rules.has_next_nights(@site, nights, index, group.servers[..done])
 
       if @of_server(server) is some(at) and not nights.has((at, index)) {
         next = next_open(@site.windows[at], freezes, today)
-        prove rules.is_next_open(@site, @site.windows[at], group.name, next, today)
+        prove window_rules.is_next_open(@site, @site.windows[at], group.name, next, today)
         nights[(at, index)] = next
       }
     }
@@ -106,7 +108,7 @@ fn freezes_ahead(site: Site, group: Str, today: Date) -> List<Freeze> {
   claim are_in_order(result)
   claim every night: Date {
     if night > today {
-      is_frozen(result, night) == rules.is_frozen(site, group, night)
+      is_frozen(result, night) == window_rules.is_frozen(site, group, night)
     }
   }
 
@@ -128,7 +130,7 @@ spec fn is_frozen(freezes: [Freeze], night: Date) -> Bool {
 }
 
 spec fn is_free(window: Window, freezes: [Freeze], night: Date) -> Bool {
-  rules.is_night_of(window, night) and not is_frozen(freezes, night)
+  window_rules.is_night_of(window, night) and not is_frozen(freezes, night)
 }
 
 // Returns the window's first night after today that's in none of the freezes, which are in the
@@ -166,11 +168,11 @@ fn next_open(window: Window, freezes: [Freeze], today: Date) -> Date? {
 fn first_open(window: Window, after: DayNumber, through: Int) -> Date? {
   require through <= last_day
   claim if result is some(first) {
-    after < first.day_number() <= through and rules.is_night_of(window, first)
+    after < first.day_number() <= through and window_rules.is_night_of(window, first)
   }
 
   claim every night: Date {
-    if after < night.day_number() <= through and rules.is_night_of(window, night) {
+    if after < night.day_number() <= through and window_rules.is_night_of(window, night) {
       result is some(first) and first.day_number() <= night.day_number()
     }
   }
