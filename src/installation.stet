@@ -10,10 +10,10 @@ pub type Installation {
   // Each version's last report outside the current stint, leaving out the rows that were replaced.
   pub readonly earlier: Map<Text, Date> = Map(),
 
-  // The last night on which each version was sent, until a later report confirms it.
+  // The night of each version's last order, until a later report confirms it. See memory.stet.
   pub readonly sent: Map<Text, Date> = Map(),
 
-  // The versions that were sent and then confirmed. Older builds didn't keep these.
+  // The versions of the orders that were confirmed. Older builds didn't keep these.
   pub readonly delivered: List<Text> = [],
 
   // The versions of the rows that were replaced while they were the newest.

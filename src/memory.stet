@@ -1,4 +1,15 @@
 // What the command remembers from one morning to the next.
+//
+// An *order* is an installation on a saved work list: it sends one server a version on one night. A
+// rollback isn't an order. The lists leave four kinds of record, each for its own rules:
+// - `Installation.sent` has an order's version and night, until a report from a later day shows
+//   that version. It says who has a place tonight, and who may have a version that it hasn't
+//   reported.
+// - `Installation.delivered` has just the version from then on. With `sent`, it tells a server that
+//   has moved on from one that was patched by hand.
+// - `Memory.destinations` has each version that a job went to, a rollback's too, but not the
+//   server. It only makes a version known, so that it may be blamed.
+// - `Memory.nights` has the servers that had a job of either kind, so that partners take turns.
 import json { Json }
 import time { Date }
 import ./fallback_rules
@@ -41,10 +52,7 @@ pub data Withdrawal { package: Text, version: Text, incident: Text, server: Text
 pub type Memory {
   pub readonly servers: Map<Text, ServerLog> = Map(),
   pub readonly incidents: Map<Text, Map<Text, IncidentLog>> = Map(),  // by server, and then by id
-
-  // Each package's versions that a list has sent a server to. They count only as ones to blame.
-  pub readonly destinations: Map<Text, Set<Text>> = Map(),
-
+  pub readonly destinations: Map<Text, Set<Text>> = Map(),            // versions, by package
   pub readonly withdrawals: List<Withdrawal> = [],
   pub readonly nights: Map<Date, Set<Text>> = Map(),  // the servers on any list for each night
 }

@@ -1,4 +1,5 @@
-// The terms for claims about what the memory says, and about what has to stay in it.
+// The terms for claims about what the memory says, and about what has to stay in it. The top of
+// memory.stet explains orders and destinations.
 import time { Date }
 import ./installation { Installation }
 import ./memory { Memory, Trouble, Withdrawal }
