@@ -53,7 +53,7 @@ pub fn Installation.observe(edit self, version: Str, date: Date) {
   }
 
   // The newest report says what's installed, and a change of version starts the wait again.
-  claim if date.day_number() >= (old @current).last_report().day_number() {
+  claim if date >= (old @current).last_report() {
     @current.version == version
       and @current.confirmed()
         == if version == (old @current).version { (old @current).confirmed() } else { date }
@@ -80,8 +80,7 @@ pub fn Installation.observe(edit self, version: Str, date: Date) {
     report_rules.had_since(self, other, day)
       == (report_rules.settled_since(old self, other, day)
         or (other == version and day <= date.day_number())
-        or (report_rules.had_since(old self, other, day)
-          and date.day_number() != (old @current).last_report().day_number()))
+        or (report_rules.had_since(old self, other, day) and date != (old @current).last_report()))
   }
 
   claim every other: Text, day: Int {
@@ -89,8 +88,7 @@ pub fn Installation.observe(edit self, version: Str, date: Date) {
       == (report_rules.settled_since(old self, other, day)
         or (other == version
           and day <= date.day_number() < (old @current).last_report().day_number())
-        or (report_rules.had_since(old self, other, day)
-          and date.day_number() > (old @current).last_report().day_number()))
+        or (report_rules.had_since(old self, other, day) and date > (old @current).last_report()))
   }
 
   claim @current.last_report().day_number()
@@ -106,11 +104,11 @@ pub fn Installation.observe(edit self, version: Str, date: Date) {
   claim every other: Text { @was_ever_sent(other) == (old self).was_ever_sent(other) }
 
   last_report = @current.last_report()
-  if date.day_number() < last_report.day_number() {
+  if date < last_report {
     @note_late(version, date)
   } else if version == @current.version {
     @current.add_report(date)
-  } else if date.day_number() == last_report.day_number() {
+  } else if date == last_report {
     @replaced.push_unique(@current.version)
     @restart(version)
   } else {
@@ -124,10 +122,8 @@ pub fn Installation.observe(edit self, version: Str, date: Date) {
 // A late report adds no day to the wait, but a rollback may have to go by it.
 fn Installation.note_late(edit self, version: Str, date: Date) {
   if version == @current.version {
-    if @current.previous_report() is some(known) and known.day_number() >= date.day_number() {
-      return
-    }
-  } else if date.day_number() >= @current.confirmed().day_number() {
+    if @current.previous_report() is some(known) and known >= date { return }
+  } else if date >= @current.confirmed() {
     // The current version wasn't there all along.
     @restart(@current.version)
   }

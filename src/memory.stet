@@ -42,7 +42,7 @@ fn IncidentLog.after_morning(self, today: Date) -> IncidentLog {
 // Returns the day from which the wait starts again, or none while the incident is open.
 fn IncidentLog.ended(self) -> Date? {
   :resolved(closed) = @trouble else return none
-  if @last_open is some(morning) and morning.day_number() > closed.day_number() { return morning }
+  if @last_open is some(morning) and morning > closed { return morning }
   closed
 }
 
@@ -136,7 +136,7 @@ pub fn Memory.hear_from(edit self, server: Str, date: Date) {
   }
 
   edit log = @servers.get_or_insert(server, ServerLog { last_report: date })
-  if date.day_number() > log.last_report.day_number() { log.last_report = date }
+  if date > log.last_report { log.last_report = date }
 }
 
 pub fn Memory.observe(edit self, server: Str, package: Str, version: Str, date: Date) {
@@ -315,7 +315,7 @@ pub fn Memory.open_incident(self, server: Str) -> Str? {
 
 // Returns `start`, or the day on which the server's last resolved incident ended if that's later.
 pub fn Memory.calm_since(self, server: Str, start: Date) -> Date {
-  claim result.day_number() >= start.day_number()
+  claim result >= start
   claim result == start
     or (@incidents.get(server) is some(known) and any _, log in known {
       log.trouble is :resolved(closed) and (closed == result or log.last_open == result)
@@ -324,8 +324,7 @@ pub fn Memory.calm_since(self, server: Str, start: Date) -> Date {
   claim if @incidents.get(server) is some(known) {
     every _, log in known {
       if log.trouble is :resolved(closed) {
-        result.day_number() >= closed.day_number()
-          and if log.last_open is some(morning) { result.day_number() >= morning.day_number() }
+        result >= closed and if log.last_open is some(morning) { result >= morning }
       }
     }
   }
@@ -333,7 +332,7 @@ pub fn Memory.calm_since(self, server: Str, start: Date) -> Date {
   logs = @incidents.get(server) else return start
   var since = start
   for _, log in logs {
-    if log.ended() is some(day) and day.day_number() > since.day_number() { since = day }
+    if log.ended() is some(day) and day > since { since = day }
   }
 
   since

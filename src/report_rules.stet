@@ -86,7 +86,7 @@ pub spec fn is_same_installation(row: Report, report: Report) -> Bool {
 pub spec fn implies(newer: Report, report: Report) -> Bool {
   is_same_installation(newer, report)
     and newer.version == report.version
-    and newer.date.day_number() >= report.date.day_number()
+    and newer.date >= report.date
 }
 
 // What counts for a rollback is these rows and what counted before, except that a row for the day
@@ -125,7 +125,7 @@ pub proof fn one_more_row(
 ) {
   require dates_versions(rows, first, second, report), dates_versions([row], second, third, report)
   require every done in rows {
-    if is_same_installation(done, row) { done.date.day_number() < row.date.day_number() }
+    if is_same_installation(done, row) { done.date < row.date }
   }
 
   claim dates_versions(rows + [row], first, third, report)

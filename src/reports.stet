@@ -62,9 +62,7 @@ pub type Reports {
   }
 
   claim every row in @rows {
-    if @scope.admits(row) {
-      @newest.get(row.server) is some(date) and date.day_number() >= row.date.day_number()
-    }
+    if @scope.admits(row) { @newest.get(row.server) is some(date) and date >= row.date }
   }
 
   claim every row in @rows {
@@ -92,7 +90,7 @@ fn Reports.add(edit self, row: Report, line: Int) fails Invalid {
   } else {
     if @scope.packages.has(row.package) { add_version(edit @versions, row, line) }
     edit newest = @newest.get_or_insert(row.server, row.date)
-    if row.date.day_number() > newest.day_number() { newest = row.date }
+    if row.date > newest { newest = row.date }
   }
 
   @rows = proof_only(@rows + [row])

@@ -1,4 +1,7 @@
 // The clock of a waiting period: the days on which one server reported one version.
+//
+// This module counts days, so it goes by their numbers throughout, and so do the terms that are
+// built on it: a `day: Int` is a `day_number()`. Two Dates are otherwise compared directly.
 import json { Json }
 import time { Date }
 

@@ -114,19 +114,17 @@ fn freezes_ahead(site: Site, group: Str, today: Date) -> List<Freeze> {
 
   site.freezes
     .filter(freeze => freeze.last_night > today and freeze.is_for(group))
-    .sorted_by(freeze => freeze.first_night.day_number())
+    .sorted_by(freeze => freeze.first_night)
 }
 
 spec fn are_in_order(freezes: [Freeze]) -> Bool {
   every i in 0..freezes.size, j in i..freezes.size {
-    freezes[i].first_night.day_number() <= freezes[j].first_night.day_number()
+    freezes[i].first_night <= freezes[j].first_night
   }
 }
 
 spec fn is_frozen(freezes: [Freeze], night: Date) -> Bool {
-  any freeze in freezes {
-    freeze.first_night.day_number() <= night.day_number() <= freeze.last_night.day_number()
-  }
+  any freeze in freezes { freeze.first_night <= night <= freeze.last_night }
 }
 
 spec fn is_free(window: Window, freezes: [Freeze], night: Date) -> Bool {
@@ -135,15 +133,14 @@ spec fn is_free(window: Window, freezes: [Freeze], night: Date) -> Bool {
 
 // Returns the window's first night after today that's in none of the freezes, which are in the
 // order that they begin. A freeze may last for thousands of years, so each is passed in one step.
+// It goes by day numbers, since the day before a freeze or after one may be outside the calendar.
 fn next_open(window: Window, freezes: [Freeze], today: Date) -> Date? {
   proved require are_in_order(freezes)
-  claim if result is some(first) {
-    first.day_number() > today.day_number() and is_free(window, freezes, first)
-  }
+  claim if result is some(first) { first > today and is_free(window, freezes, first) }
 
   claim every night: Date {
-    if night.day_number() > today.day_number() and is_free(window, freezes, night) {
-      result is some(first) and first.day_number() <= night.day_number()
+    if night > today and is_free(window, freezes, night) {
+      result is some(first) and first <= night
     }
   }
 
@@ -173,7 +170,7 @@ fn first_open(window: Window, after: DayNumber, through: Int) -> Date? {
 
   claim every night: Date {
     if after < night.day_number() <= through and window_rules.is_night_of(window, night) {
-      result is some(first) and first.day_number() <= night.day_number()
+      result is some(first) and first <= night
     }
   }
 
