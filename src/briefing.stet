@@ -4,7 +4,7 @@ import time { Date }
 import unicode
 import ./fallback_rules
 import ./fallbacks { Fallbacks }
-import ./memory { Memory, Withdrawal }
+import ./memory { Memory, Blame }
 import ./memory_rules
 import ./plan { Action, Decision, Job, Reason }
 import ./rules
@@ -180,12 +180,12 @@ fn former_patches(site: Site, memory: Memory, decisions: [Decision]) -> List<Sta
     .map(each => withdrawn(each))
 }
 
-fn withdrawn(cause: Withdrawal) -> Standing {
+fn withdrawn(blame: Blame) -> Standing {
   Standing {
-    package: cause.package,
-    version: cause.version,
+    package: blame.package,
+    version: blame.version,
     status: :withdrawn,
-    incident: cause.incident,
+    incident: blame.incident,
   }
 }
 
@@ -196,7 +196,7 @@ fn standing(site: Site, memory: Memory, patch: Patch, work: [Work]) -> Standing 
     every group in site.groups { rules.has_finished(memory, group, patch) }
   }
 
-  if memory.withdrawal(patch.package, patch.version) is some(cause) { return withdrawn(cause) }
+  if memory.withdrawal(patch.package, patch.version) is some(blame) { return withdrawn(blame) }
   complete = Standing { package: patch.package, version: patch.version, status: :complete }
   wave = waves.current_wave(site, memory, patch) else return complete
   is_listed = work.any(each => each.action is :install and each.package == patch.package)

@@ -1,5 +1,5 @@
 import ./fixtures { blame, election, march, report, ssl, town }
-import ./memory { Trouble, Withdrawal }
+import ./memory { Trouble, Blame }
 import ./site { Fallback, Name }
 
 fn text_on(site: Site, memory: Memory, day: Int) -> Text {
@@ -82,7 +82,7 @@ test "a rollback skips an earlier version that was withdrawn too" {
   var memory = Memory()
   for day in 0..=3 { report(edit memory, "t1", "{day}", [day + 1]) }
   blame(edit memory, "t1")
-  memory.withdraw(Withdrawal { package: "ssl", version: "3", incident: "B", server: "t1" })
+  memory.note_blame(Blame { package: "ssl", version: "3", incident: "B", server: "t1" })
   expect text_on(town(), memory, 4).contains("t1  test  roll back  ssl  3 -> 1\n")
 }
 
@@ -130,15 +130,15 @@ test "a fallback that isn't older, or is for another package, has no effect" {
 test "a fallback is judged for each rollback, even on one server" {
   var memory = recalled()
   memory.note_sent("t1", "ssl", "4", march(4))
-  memory.withdraw(Withdrawal { package: "ssl", version: "4", incident: "B", server: "t1" })
+  memory.note_blame(Blame { package: "ssl", version: "4", incident: "B", server: "t1" })
   expect rollbacks(falling_back_to("3"), memory) == ["r1 2 -> unknown", "t1 2 -> 1", "t1 4 -> 3"]
 }
 
 test "a fallback doesn't bring a withdrawn version back" {
   var memory = recalled()
-  memory.withdraw(Withdrawal { package: "db", version: "1.5", incident: "B", server: "t2" })
+  memory.note_blame(Blame { package: "db", version: "1.5", incident: "B", server: "t2" })
   expect rollbacks(falling_back_to("1.5"), memory) == ["r1 2 -> 1.5", "t1 2 -> 1.5"]
-  memory.withdraw(Withdrawal { package: "ssl", version: "1.5", incident: "C", server: "t2" })
+  memory.note_blame(Blame { package: "ssl", version: "1.5", incident: "C", server: "t2" })
   expect rollbacks(falling_back_to("1.5"), memory) == ["r1 2 -> unknown", "t1 2 -> 1"]
 }
 

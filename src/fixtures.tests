@@ -1,6 +1,6 @@
 // A small data center for the tests.
 import time { Date }
-import ./memory { Memory, Withdrawal }
+import ./memory { Memory, Blame }
 import ./site { Freeze, Group, Patch, Site, Window }
 
 pub fn march(day: Int) -> Date { Date.of(2026, 3, day) else panic("that's a day in March") }
@@ -37,5 +37,5 @@ pub fn report(edit memory: Memory, servers: Str, version: Str, days: [Int]) {
 
 // Withdraws ssl 2 for incident A on this server.
 pub fn blame(edit memory: Memory, server: Str) {
-  memory.withdraw(Withdrawal { package: "ssl", version: "2", incident: "A", server })
+  memory.note_blame(Blame { package: "ssl", version: "2", incident: "A", server })
 }

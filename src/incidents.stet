@@ -1,7 +1,7 @@
 // Reads incidents.csv, which has a row for each incident with its latest status.
 import csv
 import time { Date }
-import ./memory { Memory, Withdrawal }
+import ./memory { Memory, Blame }
 import ./memory_rules
 import ./reports
 import ./site { Invalid, Name, Site }
@@ -18,12 +18,12 @@ pub type Incidents { rows: List<Row> }
     every other in @rows[..i] { other.id != row.id or other.server != row.server }
   }
 
-spec fn Row.blames(self, withdrawal: Withdrawal) -> Bool {
+spec fn Row.states(self, blame: Blame) -> Bool {
   @status is :caused_by_patch
-    and @id == withdrawal.incident
-    and @server == withdrawal.server
-    and @package == withdrawal.package
-    and @version == withdrawal.version
+    and @id == blame.incident
+    and @server == blame.server
+    and @package == blame.package
+    and @version == blame.version
 }
 
 spec fn Row.is_in(self, memory: Memory) -> Bool {
@@ -32,7 +32,7 @@ spec fn Row.is_in(self, memory: Memory) -> Bool {
     :open => trouble is some(:open)
     :resolved => trouble is some(:resolved(closed)) and @closed == closed
     :unrelated => trouble is none
-    :caused_by_patch => trouble is none and any each in memory.withdrawals { @blames(each) }
+    :caused_by_patch => trouble is none and any each in memory.blames { @states(each) }
   }
 }
 
@@ -43,8 +43,8 @@ spec fn account_for(rows: [Row], earlier: Memory, later: Memory) -> Bool {
       memory_rules.trouble(later, server, id) == memory_rules.trouble(earlier, server, id)
         or any row in rows { row.server == server and row.id == id }
     })
-    and every each in later.withdrawals {
-      earlier.withdrawals.has(each) or any row in rows { row.blames(each) }
+    and every each in later.blames {
+      earlier.blames.has(each) or any row in rows { row.states(each) }
     }
 }
 
@@ -97,7 +97,7 @@ pub fn Incidents.take_in(self, site: Site, today: Date, edit memory: Memory) fai
   }
 
   claim if succeeds {
-    every each in memory.withdrawals {
+    every each in memory.blames {
       memory_rules.is_withdrawn(old memory, each.package, each.version)
         or memory_rules.is_credibly_blamed(site, memory, each.package, each.version)
     }
@@ -130,7 +130,7 @@ pub fn Incidents.take_in(self, site: Site, today: Date, edit memory: Memory) fai
       }
       :unrelated => memory.forget_incident(row.server, row.id)
       :caused_by_patch => {
-        memory.withdraw(row.withdrawal(site, memory))
+        memory.note_blame(row.blame(site, memory))
         memory.forget_incident(row.server, row.id)
       }
     }
@@ -162,17 +162,17 @@ fn Incidents.check_resolved(self, memory: Memory) {
 // Blaming the version that a server had before its patch would withdraw the good one for good, and
 // end the hold on the bad one. The versions in `was_withdrawn` aren't judged again.
 fn check_blames(site: Site, memory: Memory, was_withdrawn: Set<(Text, Text)>) {
-  claim succeeds == every each in memory.withdrawals {
+  claim succeeds == every each in memory.blames {
     was_withdrawn.has((each.package, each.version))
       or memory_rules.is_credibly_blamed(site, memory, each.package, each.version)
   }
 
   withdrawn = memory.withdrawn_set()
   var credible = was_withdrawn
-  for at, each in memory.withdrawals {
+  for at, each in memory.blames {
     invariant every package: Text, version: Text {
       credible.has((package, version))
-        == (was_withdrawn.has((package, version)) or any done in memory.withdrawals[..at] {
+        == (was_withdrawn.has((package, version)) or any done in memory.blames[..at] {
           done.package == package
             and done.version == version
             and not memory_rules.has_moved_on(site, memory, done.server, package)
@@ -185,7 +185,7 @@ fn check_blames(site: Site, memory: Memory, was_withdrawn: Set<(Text, Text)>) {
     }
   }
 
-  for each in memory.withdrawals {
+  for each in memory.blames {
     if not credible.has((each.package, each.version))
         and moved_on_to(site, memory, withdrawn, each) is some(patch) {
       fail Invalid {
@@ -198,12 +198,7 @@ fn check_blames(site: Site, memory: Memory, was_withdrawn: Set<(Text, Text)>) {
 }
 
 // Returns the version of the package's patch, if the blame's server has moved on to that.
-fn moved_on_to(
-  site: Site,
-  memory: Memory,
-  withdrawn: Set<(Text, Text)>,
-  blame: Withdrawal,
-) -> Text? {
+fn moved_on_to(site: Site, memory: Memory, withdrawn: Set<(Text, Text)>, blame: Blame) -> Text? {
   proved require memory_rules.are_the_withdrawn(memory, withdrawn)
   claim (result is not none) == memory_rules.has_moved_on(site, memory, blame.server, blame.package)
 
@@ -214,7 +209,7 @@ fn moved_on_to(
 }
 
 // A misspelled version would end the hold and withdraw nothing, so it has to be a known one.
-fn Row.withdrawal(self, site: Site, memory: Memory) -> Withdrawal {
+fn Row.blame(self, site: Site, memory: Memory) -> Blame {
   claim succeeds
     == (@package is some(package)
       and @version is some(version)
@@ -231,7 +226,7 @@ fn Row.withdrawal(self, site: Site, memory: Memory) -> Withdrawal {
     fail @problem("{package} {version} is neither a patch nor a version that any server has had")
   }
 
-  Withdrawal { package, version, incident: @id, server: @server }
+  Blame { package, version, incident: @id, server: @server }
 }
 
 fn Row.problem(self, message: Str) -> Invalid { Invalid { message: "{@id}: {message}" } }

@@ -47,8 +47,7 @@ test "a patch that caused an incident is withdrawn for good" {
   expect memory.open_incident("t1") is none
 
   read_rows(edit memory, each("", "A,t1,unrelated,,,", "A,t1,caused_by_patch,,ssl,2"))
-  expect memory.withdrawals
-    == [Withdrawal { package: "ssl", version: "2", incident: "A", server: "t1" }]
+  expect memory.blames == [Blame { package: "ssl", version: "2", incident: "A", server: "t1" }]
 }
 
 test "only a known version can be blamed" {

@@ -216,7 +216,7 @@ fn run(options: Options) {
       and installed.account_for(loaded, facts)
       and installed.scope.today == night
       and report_rules.is_wide_enough(installed.scope, planned, loaded)
-      and (every each in facts.withdrawals { installed.scope.packages.has(each.package) })
+      and (every each in facts.blames { installed.scope.packages.has(each.package) })
       and last incidents.parse returned troubles
       and troubles.account_for(loaded, facts)
   }

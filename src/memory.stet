@@ -46,22 +46,24 @@ fn IncidentLog.ended(self) -> Date? {
   closed
 }
 
-// A version that's never to be installed again, and the incident that it caused.
-pub data Withdrawal { package: Text, version: Text, incident: Text, server: Text }
+// An incident on one server that was put down to a version. A version is *withdrawn*, for good,
+// once it has a blame, and it may have thousands.
+pub data Blame { package: Text, version: Text, incident: Text, server: Text }
 
 pub type Memory {
   pub readonly servers: Map<Text, ServerLog> = Map(),
   pub readonly incidents: Map<Text, Map<Text, IncidentLog>> = Map(),  // by server, and then by id
   pub readonly destinations: Map<Text, Set<Text>> = Map(),            // versions, by package
-  pub readonly withdrawals: List<Withdrawal> = [],
+  pub readonly blames: List<Blame> = [],
   pub readonly nights: Map<Date, Set<Text>> = Map(),  // the servers on any list for each night
 }
-  // No withdrawal, no night's list and no version that a server was given is ever forgotten.
+  // No blame, no night's list and no version that a server was given is ever forgotten.
   claim every method { memory_rules.keeps(old self, self) }
 
 pub Memory is Json {
   is_saved = true
   version = 2
+  blames as "withdrawals"
 
   // An open incident was open on the day of the newest report, if not later.
   fn upgrade(take old: MemoryV1) -> Memory {
@@ -75,7 +77,7 @@ pub Memory is Json {
       }
     }
 
-    Memory { servers: old.servers, incidents, withdrawals: old.withdrawals, nights: old.nights }
+    Memory { servers: old.servers, incidents, blames: old.withdrawals, nights: old.nights }
   }
 }
 
@@ -83,7 +85,7 @@ pub Memory is Json {
 data MemoryV1 {
   servers: Map<Text, ServerLog> = Map(),
   incidents: Map<Text, Map<Text, Trouble>> = Map(),
-  withdrawals: List<Withdrawal> = [],
+  withdrawals: List<Blame> = [],
   nights: Map<Date, Set<Text>> = Map(),
 }
 
@@ -107,12 +109,12 @@ pub fn Memory.latest_report(self) -> Date? { @servers.map((_, log) => log.last_r
 
 // Returns the packages to go on following, even once they've left site.json and incidents.csv.
 pub fn Memory.packages(self) -> Set<Text> {
-  claim every each in @withdrawals { result.has(each.package) }
+  claim every each in @blames { result.has(each.package) }
   claim every _, log in @servers {
     every package, _ in log.packages { result.has(package) }
   }
 
-  var packages = Set.of(@withdrawals.map(each => each.package))
+  var packages = Set.of(@blames.map(each => each.package))
   for _, log in @servers {
     for package, _ in log.packages { packages.add(package) }
   }
@@ -351,32 +353,30 @@ pub fn Memory.setback(self, server: Str, package: Str) -> Text? {
   none
 }
 
-pub fn Memory.withdraw(edit self, take withdrawal: Withdrawal) {
-  @withdrawals.push_unique(withdrawal)
-}
+pub fn Memory.note_blame(edit self, take blame: Blame) { @blames.push_unique(blame) }
 
-pub fn Memory.withdrawal(self, package: Str, version: Str) -> read Withdrawal? {
-  @withdrawals.first_where(each => each.package == package and each.version == version)
+pub fn Memory.withdrawal(self, package: Str, version: Str) -> read Blame? {
+  @blames.first_where(each => each.package == package and each.version == version)
 }
 
 // Returns each package and version that's withdrawn, for looking many of them up.
 pub fn Memory.withdrawn_set(self) -> Set<(Text, Text)> {
   claim memory_rules.are_the_withdrawn(self, result)
 
-  Set.of(@withdrawals.map(each => (each.package, each.version)))
+  Set.of(@blames.map(each => (each.package, each.version)))
 }
 
-// Returns the first withdrawal of each version, since several incidents may blame the same one.
-pub fn Memory.withdrawn_versions(self) -> List<Withdrawal> {
-  claim every first in result { @withdrawals.has(first) }
-  claim every each in @withdrawals {
+// Returns the first blame of each version, since several incidents may blame the same one.
+pub fn Memory.withdrawn_versions(self) -> List<Blame> {
+  claim every first in result { @blames.has(first) }
+  claim every each in @blames {
     any first in result {
       first.package == each.package and first.version == each.version
     }
   }
 
-  var firsts = List<Withdrawal>()
-  for each in @withdrawals {
+  var firsts = List<Blame>()
+  for each in @blames {
     if not firsts.any(first => first.package == each.package and first.version == each.version) {
       firsts.push(each)
     }
@@ -385,8 +385,8 @@ pub fn Memory.withdrawn_versions(self) -> List<Withdrawal> {
   firsts
 }
 
-pub fn Memory.may_have(self, server: Str, withdrawal: Withdrawal) -> Bool {
-  @installation(server, withdrawal.package) is some(found) and found.may_have(withdrawal.version)
+pub fn Memory.may_have(self, server: Str, blame: Blame) -> Bool {
+  @installation(server, blame.package) is some(found) and found.may_have(blame.version)
 }
 
 // Returns an incident for each server on which one is open, or may still have its cause.
@@ -398,7 +398,7 @@ pub fn Memory.broken_servers(self) -> Map<Text, Text> {
     if @open_incident(server) is some(id) { broken[server] = id }
   }
 
-  for each in @withdrawals {
+  for each in @blames {
     if not broken.has(each.server) and @may_have(each.server, each) {
       broken[each.server] = each.incident
     }

@@ -2,7 +2,7 @@
 // memory.stet explains orders and destinations.
 import time { Date }
 import ./installation { Installation }
-import ./memory { Memory, Trouble, Withdrawal }
+import ./memory { Memory, Trouble, Blame }
 import ./plan { Decision }
 import ./rules { replaces }
 import ./site { Site }
@@ -95,7 +95,7 @@ pub spec fn tracks_open_mornings(earlier: Memory, later: Memory, today: Date) ->
 // ## Blames and withdrawn versions
 
 pub spec fn is_withdrawn(memory: Memory, package: Str, version: Str) -> Bool {
-  any each in memory.withdrawals { each.package == package and each.version == version }
+  any each in memory.blames { each.package == package and each.version == version }
 }
 
 pub spec fn are_the_withdrawn(memory: Memory, withdrawn: Set<(Text, Text)>) -> Bool {
@@ -122,7 +122,7 @@ pub spec fn has_moved_on(site: Site, memory: Memory, server: Str, package: Str) 
 
 // The version is blamed on a server that hasn't moved on.
 pub spec fn is_credibly_blamed(site: Site, memory: Memory, package: Str, version: Str) -> Bool {
-  any each in memory.withdrawals {
+  any each in memory.blames {
     each.package == package
       and each.version == version
       and not has_moved_on(site, memory, each.server, package)
@@ -132,14 +132,13 @@ pub spec fn is_credibly_blamed(site: Site, memory: Memory, package: Str, version
 // ## Broken servers
 
 // A withdrawn version caused an incident on the server, and may still be there.
-pub spec fn is_harmed(memory: Memory, server: Str, by: Withdrawal) -> Bool {
-  by.server == server and may_have(memory, server, by.package, by.version)
+pub spec fn is_harmed(memory: Memory, server: Str, blame: Blame) -> Bool {
+  blame.server == server and may_have(memory, server, blame.package, blame.version)
 }
 
 // Someone has reported trouble on the server. A missing report doesn't show that.
 pub spec fn is_broken(memory: Memory, server: Str) -> Bool {
-  has_open_incident(memory, server)
-    or any each in memory.withdrawals { is_harmed(memory, server, each) }
+  has_open_incident(memory, server) or any each in memory.blames { is_harmed(memory, server, each) }
 }
 
 pub spec fn is_unwell(memory: Memory, server: Str, day: Date) -> Bool {
@@ -147,7 +146,7 @@ pub spec fn is_unwell(memory: Memory, server: Str, day: Date) -> Bool {
 }
 
 pub spec fn is_broken_by(memory: Memory, server: Str, incident: Str) -> Bool {
-  is_open(memory, server, incident) or any each in memory.withdrawals {
+  is_open(memory, server, incident) or any each in memory.blames {
     each.incident == incident and is_harmed(memory, server, each)
   }
 }
@@ -231,7 +230,7 @@ pub spec fn have_same_orders(one: Memory, other: Memory, night: Date) -> Bool {
 // Nothing is forgotten that keeps a withdrawn patch off, a suspected one held or partners apart, or
 // that a blame is judged by.
 pub spec fn keeps(earlier: Memory, later: Memory) -> Bool {
-  (every each in earlier.withdrawals { later.withdrawals.has(each) })
+  (every each in earlier.blames { later.blames.has(each) })
     and (every server: Text, night: Date {
       if was_listed(earlier, server, night) { was_listed(later, server, night) }
     })
@@ -248,10 +247,10 @@ pub spec fn keeps(earlier: Memory, later: Memory) -> Bool {
     }
 }
 
-// They have the same reports, incidents and withdrawals.
+// They have the same reports, incidents and blames.
 pub spec fn have_same_facts(one: Memory, other: Memory) -> Bool {
   identical(one.incidents, other.incidents)
-    and identical(one.withdrawals, other.withdrawals)
+    and identical(one.blames, other.blames)
     and (every server: Text, day: Int {
       was_heard(one, server, day) == was_heard(other, server, day)
     })

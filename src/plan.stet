@@ -1,7 +1,7 @@
 // Decides what's done tonight, and why the rest is held.
 import time { Date }
 import ./backups { Backups }
-import ./memory { Memory, Withdrawal }
+import ./memory { Memory, Blame }
 import ./memory_rules
 import ./places { Places }
 import ./rules
@@ -166,35 +166,35 @@ fn Morning.rollbacks(self) -> List<Decision> {
   claim every decision in result { decision.job.action is :roll_back }
 
   withdrawn = @memory.withdrawn_versions()
-  decisions = withdrawn.flat_map(withdrawal => @rollbacks_of(withdrawal))
-  prove every withdrawal in withdrawn {
-    every group in @site.groups { rules.recalls(@memory, decisions, group.servers, withdrawal) }
+  decisions = withdrawn.flat_map(blame => @rollbacks_of(blame))
+  prove every blame in withdrawn {
+    every group in @site.groups { rules.recalls(@memory, decisions, group.servers, blame) }
   }
 
   decisions
 }
 
 // Decides on each server that may have a withdrawn version, in whichever group.
-fn Morning.rollbacks_of(self, withdrawal: Withdrawal) -> List<Decision> {
-  proved require @memory.withdrawals.has(withdrawal)
+fn Morning.rollbacks_of(self, blame: Blame) -> List<Decision> {
+  proved require @memory.blames.has(blame)
   claim rules.are_allowed(@site, @memory, result, @today)
   claim rules.are_founded(@site, @memory, result, @today)
-  claim every group in @site.groups { rules.recalls(@memory, result, group.servers, withdrawal) }
+  claim every group in @site.groups { rules.recalls(@memory, result, group.servers, blame) }
   claim every decision in result { decision.job.action is :roll_back }
 
-  Withdrawal { package, version, .. } = withdrawal
+  Blame { package, version, .. } = blame
   var decisions = List<Decision>()
   for index, group in @site.groups {
     for at, server in group.servers {
       invariant rules.are_allowed(@site, @memory, decisions, @today)
       invariant rules.are_founded(@site, @memory, decisions, @today)
       invariant every done in @site.groups[..index] {
-        rules.recalls(@memory, decisions, done.servers, withdrawal)
+        rules.recalls(@memory, decisions, done.servers, blame)
       }
 
-      invariant rules.recalls(@memory, decisions, group.servers[..at], withdrawal)
+      invariant rules.recalls(@memory, decisions, group.servers[..at], blame)
 
-      if not @memory.may_have(server, withdrawal) { continue }
+      if not @memory.may_have(server, blame) { continue }
       job = Job { server, group: index, action: :roll_back, package, version }
       decisions.push(Decision { job, hold: @freeze_obstacle(job) else @rollback_obstacle(server) })
     }

@@ -234,7 +234,7 @@ test "a server waits for every other member of its cluster" {
   expect listed(decide(cluster, memory, march(4))) == "r1"
 
   memory.observe("i1", "db", "5", march(4))
-  memory.withdraw(Withdrawal { package: "db", version: "5", incident: "A", server: "i1" })
+  memory.note_blame(Blame { package: "db", version: "5", incident: "A", server: "i1" })
   expect hold_on(decide(cluster, memory, march(4)), "r1") == :partner_unwell("i1", :incident("A"))
 }
 
@@ -382,7 +382,7 @@ test "an installation that was sent before there were windows has its place" {
 test "a rollback takes no place, but puts its server first in line for one" {
   var memory = unpatched()
   for server in ["r1", "r2"] { memory.observe(server, "db", "5", march(3)) }
-  memory.withdraw(Withdrawal { package: "db", version: "5", incident: "A", server: "r1" })
+  memory.note_blame(Blame { package: "db", version: "5", incident: "A", server: "r1" })
   expect run(Site { ..limited(1), patches: [] }, edit memory, 3) == "r1 r2"
 
   work = decide(limited(1), memory, march(3)).filter(each => each.hold is none)

@@ -15,7 +15,7 @@ pub spec fn is_wide_enough(scope: Scope, site: Site, memory: Memory) -> Bool {
     every server in group.servers { scope.servers.has(server) }
   })
     and (every patch in site.patches { scope.packages.has(patch.package) })
-    and (every each in memory.withdrawals { scope.packages.has(each.package) })
+    and (every each in memory.blames { scope.packages.has(each.package) })
     and every _, log in memory.servers {
       every package, _ in log.packages { scope.packages.has(package) }
     }

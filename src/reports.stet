@@ -139,7 +139,7 @@ pub fn Reports.take_in(self, edit memory: Memory) {
   claim memory_rules.keeps(old memory, memory)
   claim memory_rules.have_same_orders(old memory, memory, @scope.today)
   claim identical(memory.incidents, old memory.incidents)
-  claim identical(memory.withdrawals, old memory.withdrawals)
+  claim identical(memory.blames, old memory.blames)
 
   for server, date in @newest {
     invariant memory_rules.keeps(old memory, memory)

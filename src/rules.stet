@@ -5,7 +5,7 @@
 // code uses, so that a slip in one can't change a rule. The exceptions are a Stint's days, which
 // have claims of their own, and the order of versions, which is only tested.
 import time { Date }
-import ./memory { Memory, Withdrawal }
+import ./memory { Memory, Blame }
 import ./memory_rules {
   has_open_incident, installation_of, is_broken, is_broken_by, is_open, is_silent, is_suspect,
   is_unwell, is_withdrawn, may_have, runs, was_given,
@@ -193,11 +193,11 @@ pub spec fn leaves_nobody_out(site: Site, memory: Memory, decisions: [Decision])
   }
 }
 
-pub spec fn rolls_back(job: Job, server: Str, withdrawal: Withdrawal) -> Bool {
+pub spec fn rolls_back(job: Job, server: Str, blame: Blame) -> Bool {
   job.action is :roll_back
     and job.server == server
-    and job.package == withdrawal.package
-    and job.version == withdrawal.version
+    and job.package == blame.package
+    and job.version == blame.version
 }
 
 // Installing another version of the package takes a withdrawn one off too.
@@ -209,25 +209,19 @@ pub spec fn replaces(decision: Decision, server: Str, package: Str) -> Bool {
 }
 
 // Each of the servers that may have the withdrawn version is listed to be rid of it, or is held.
-pub spec fn recalls(
-  memory: Memory,
-  decisions: [Decision],
-  servers: [Name],
-  withdrawal: Withdrawal,
-) -> Bool {
+pub spec fn recalls(memory: Memory, decisions: [Decision], servers: [Name], blame: Blame) -> Bool {
   every server in servers {
-    if may_have(memory, server, withdrawal.package, withdrawal.version) {
+    if may_have(memory, server, blame.package, blame.version) {
       any decision in decisions {
-        rolls_back(decision.job, server, withdrawal)
-          or replaces(decision, server, withdrawal.package)
+        rolls_back(decision.job, server, blame) or replaces(decision, server, blame.package)
       }
     }
   }
 }
 
 pub spec fn recalls_everywhere(site: Site, memory: Memory, decisions: [Decision]) -> Bool {
-  every withdrawal in memory.withdrawals {
-    every group in site.groups { recalls(memory, decisions, group.servers, withdrawal) }
+  every blame in memory.blames {
+    every group in site.groups { recalls(memory, decisions, group.servers, blame) }
   }
 }
 
