@@ -148,7 +148,7 @@ pub fn Briefing.remember_destinations(self, edit memory: Memory) {
 }
 
 fn work_item(site: Site, memory: Memory, fallbacks: Fallbacks, job: Job) -> Work {
-  proved require fallbacks.matches(site, memory)
+  proved require identical(fallbacks.site, site) and identical(fallbacks.memory, memory)
   claim result.shows(site, memory, job)
 
   Job { server, group, action, package, version } = job
@@ -159,7 +159,7 @@ fn work_item(site: Site, memory: Memory, fallbacks: Fallbacks, job: Job) -> Work
       from = memory.version(server, package) else panic("a listed server has reported the package")
       Work { ..item, from, to: version }
     }
-    :roll_back => Work { ..item, to: fallbacks.target(memory, job) }
+    :roll_back => Work { ..item, to: fallbacks.target(job) }
   }
 }
 

@@ -2,63 +2,56 @@
 import ./fallback_rules
 import ./memory { Memory }
 import ./plan { Job }
-import ./rules
 import ./site { Site }
 import ./versions
-import ./waves
+import ./waves { Reach }
 
 // The site's entries, as they stand this morning.
 pub type Fallbacks {
+  pub readonly site: read Site,
+  pub readonly memory: read Memory,
   named: Map<Text, Text>,        // the version for each package
-  too_early: Set<(Text, Size)>,  // a package whose entry is a patch, and a group that must wait
+  reaches: List<(Text, Reach)>,  // for each package whose entry is also its patch
 }
-
-pub spec fn Fallbacks.matches(self, site: Site, memory: Memory) -> Bool {
-  fallback_rules.are_the_fallbacks(site, @named) and every package: Text, group: Size {
-    @too_early.has((package, group))
-      == fallback_rules.is_named_too_early(site, memory, package, group)
+  claim fallback_rules.are_the_fallbacks(@site, @named)
+  claim every package: Text {
+    every group in 0..@site.groups.size {
+      fallback_rules.is_named_too_early(@site, @memory, package, group) == any each in @reaches {
+        each.0 == package and each.1.obstacle(@site, group) is not none
+      }
+    }
   }
-}
 
 pub fn Fallbacks.new(site: Site, memory: Memory) -> Fallbacks {
-  claim result.matches(site, memory)
+  claim identical(result.site, site) and identical(result.memory, memory)
 
   named = site.fallback_versions()
-  var too_early = Set<(Text, Size)>()
-  for at, patch in site.patches {
-    invariant every package: Text, group: Size {
-      too_early.has((package, group))
-        == (group < site.groups.size and any done in site.patches[..at] {
-          done.package == package
-            and fallback_rules.named_version(site, package) == done.version
-            and not rules.is_cleared(site, memory, done, group)
-        })
-    }
-
-    if named.get(patch.package) != patch.version { continue }
-    cleared = waves.cleared_groups(site, memory, patch)
-    spec before = too_early
-    for next in cleared..site.groups.size {
-      invariant every package: Text, group: Size {
-        too_early.has((package, group))
-          == (before.has((package, group))
-            or (package == patch.package and cleared <= group < next))
-      }
-
-      too_early.add((patch.package, next))
-    }
-  }
-
-  Fallbacks { named, too_early }
+  reaches = site.patches
+    .filter(patch => named.get(patch.package) == patch.version)
+    .map(patch => (Text(patch.package), Reach(site, memory, patch)))
+  Fallbacks { site, memory, named, reaches }
 }
 
-pub fn Fallbacks.target(self, memory: Memory, job: Job) -> Text? {
+pub fn Fallbacks.target(self, job: Job) -> Text? {
+  require job.group < @site.groups.size
+  claim fallback_rules.is_target(@site, @memory, job, result)
+
   if @named.get(job.package) is some(named)
       and versions.is_newer(job.version, named)
-      and not memory.rules_out(job.server, job.package, named)
-      and not @too_early.has((job.package, job.group)) {
+      and not @memory.rules_out(job.server, job.package, named)
+      and not @is_too_early(job) {
     return named
   }
 
-  memory.last_good_version(job.server, job.package)
+  @memory.last_good_version(job.server, job.package)
+}
+
+// An entry that's also the patch goes only where an installation of it could.
+fn Fallbacks.is_too_early(self, job: Job) -> Bool {
+  require job.group < @site.groups.size
+  claim result == fallback_rules.is_named_too_early(@site, @memory, job.package, job.group)
+
+  @reaches.any(((package, reach)) => {
+    package == job.package and reach.obstacle(@site, job.group) is not none
+  })
 }

@@ -7,7 +7,7 @@ import ./places { Places }
 import ./rules
 import ./site { Freeze, Patch, Site }
 import ./versions
-import ./waves { Suspicion }
+import ./waves { Reach, Suspicion }
 import ./window_rules
 import ./windows { Windows }
 
@@ -112,8 +112,8 @@ fn Morning.installations(self, patch: Patch) -> List<Decision> {
   claim every group in @site.groups { rules.accounts_for(@memory, result, group.servers, patch) }
 
   if @memory.withdrawal(patch.package, patch.version) is not none { return [] }
-  wave = waves.current_wave(@site, @memory, patch) else return []
-  suspicion = waves.suspicion(@memory, patch)
+  reach = Reach(@site, @memory, patch)
+  if reach is :everywhere { return [] }
   var decisions = List<Decision>()
   for index, group in @site.groups {
     for at, server in group.servers {
@@ -137,13 +137,10 @@ fn Morning.installations(self, patch: Patch) -> List<Decision> {
         version: patch.version,
       }
 
-      hold: Reason? = if suspicion is some(cause) {
-        :suspected(cause)
-      } else if index > wave.group {
-        :earlier_group(@site.groups[wave.group].name)
-      } else {
-        @freeze_obstacle(job) else @server_obstacle(job, patch) else @window_obstacle(job)
-      }
+      hold = reach.obstacle(@site, index)
+        else @freeze_obstacle(job)
+        else @server_obstacle(job, patch)
+        else @window_obstacle(job)
 
       prove if hold is none { rules.is_due(@site, @memory, job, patch) }
       prove if hold is some(reason) {

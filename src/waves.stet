@@ -1,6 +1,7 @@
 // How far a patch has come. It's worked out afresh each morning, so a patch can also fall back.
 import ./memory { Memory }
 import ./memory_rules
+import ./plan { Reason }
 import ./rules
 import ./site { Group, Patch, Site }
 
@@ -61,7 +62,7 @@ pub fn current_wave(site: Site, memory: Memory, patch: Patch) -> Wave? {
   none
 }
 
-pub fn suspicion(memory: Memory, patch: Patch) -> Suspicion? {
+fn suspicion(memory: Memory, patch: Patch) -> Suspicion? {
   claim (result is not none) == memory_rules.is_suspect(memory, patch.package, patch.version)
   claim if result is some(cause) {
     memory_rules.is_open(memory, cause.server, cause.incident)
@@ -78,13 +79,45 @@ pub fn suspicion(memory: Memory, patch: Patch) -> Suspicion? {
   none
 }
 
-// Returns how many groups the patch may go to today, counting from the first.
-pub fn cleared_groups(site: Site, memory: Memory, patch: Patch) -> Size {
-  claim every index in 0..site.groups.size {
-    (index < result) == rules.is_cleared(site, memory, patch, index)
+// Which groups a patch may go to today, by an installation or as a fallback.
+pub type Reach =
+  | nowhere(Suspicion)
+  | up_to(group: Size)  // the first that hasn't finished with it, by its position
+  | everywhere          // Every group has finished with it.
+
+pub spec fn Reach.matches(self, site: Site, memory: Memory, patch: Patch) -> Bool {
+  is_suspect = memory_rules.is_suspect(memory, patch.package, patch.version)
+  match self {
+    :nowhere(cause) => is_suspect
+      and memory_rules.is_open(memory, cause.server, cause.incident)
+      and memory_rules.was_given(memory, cause.server, patch.package, patch.version)
+    :up_to(last) => not is_suspect
+      and last < site.groups.size
+      and not rules.has_finished(memory, site.groups[last], patch)
+      and every index in 0..last { rules.has_finished(memory, site.groups[index], patch) }
+    :everywhere => not is_suspect
+      and every group in site.groups { rules.has_finished(memory, group, patch) }
+  }
+}
+
+pub fn Reach.new(site: Site, memory: Memory, patch: Patch) -> Reach {
+  claim result.matches(site, memory, patch)
+  claim every group in 0..site.groups.size {
+    (result.obstacle(site, group) is none) == rules.is_cleared(site, memory, patch, group)
   }
 
-  if suspicion(memory, patch) is not none { return 0 }
-  wave = current_wave(site, memory, patch) else return site.groups.size
-  wave.group + 1
+  if suspicion(memory, patch) is some(cause) { return :nowhere(cause) }
+  wave = current_wave(site, memory, patch) else return :everywhere
+  :up_to(wave.group)
+}
+
+// Returns why the patch can't go to the group at this position yet.
+pub fn Reach.obstacle(self, site: Site, group: Size) -> Reason? {
+  require group < site.groups.size
+
+  match self {
+    :nowhere(cause) => :suspected(cause)
+    :up_to(last) if last < group => :earlier_group(site.groups[last].name)
+    :up_to(_) | :everywhere => none
+  }
 }
