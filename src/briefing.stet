@@ -1,22 +1,21 @@
-// The morning's output: the work list, where each patch stands, and the holds.
+// The morning's output: the work list, where each patch stands, and the holds. It only shows what
+// plan.stet has decided.
 import json { Json }
 import time { Date }
 import unicode
-import ./fallback_rules
-import ./fallbacks { Fallbacks }
 import ./memory { Memory, Blame }
 import ./memory_rules
 import ./plan { Action, Decision, Job, Reason }
 import ./rules
 import ./site { Patch, Site }
-import ./versions
 import ./waves { Straggler }
 
 pub data Briefing { night: Date, work: List<Work>, patches: List<Standing>, holds: List<Hold> }
 
 pub Briefing is Json
 
-// A rollback has no `to` if no fallback applies and the server has never reported another version.
+// A rollback has no `to` if no fallback applies, and each version that the server has had is
+// withdrawn or was only in a replaced row.
 pub data Work { server: Text, group: Text, action: Action, package: Text, from: Text, to: Text? }
 
 pub type Status = advances | waits | complete | withdrawn
@@ -34,41 +33,16 @@ pub data Standing {
 
 pub data Hold { server: Text, action: Action, package: Text, version: Text, reason: Text }
 
-spec fn Work.shows(self, site: Site, memory: Memory, job: Job) -> Bool {
+spec fn Work.shows(self, site: Site, memory: Memory, decision: Decision) -> Bool {
+  job = decision.job
   @server == job.server
     and @action == job.action
     and @package == job.package
     and site.groups.get(job.group)?.name == @group
     and match job.action {
       :install => @to == job.version and memory_rules.runs(memory, job.server, job.package, @from)
-      :roll_back => @from == job.version and fallback_rules.is_target(site, memory, job, @to)
+      :roll_back => @from == job.version and @to == decision.target
     }
-}
-
-// Whatever site.json names, a rollback puts on no version that's known to be bad or that only a
-// replaced row vouches for. It puts on none but an older one, unless the server had that one last.
-spec fn Work.does_no_harm(self, memory: Memory) -> Bool {
-  if @action is :roll_back and @to is some(target) {
-    not fallback_rules.is_ruled_out(memory, @server, @package, target)
-      and (versions.is_newer(@from, target)
-        or fallback_rules.is_last_good_version(memory, @server, @package, @to))
-  }
-}
-
-// A rollback puts a patch on only if that's the server's own last good version, or if the earlier
-// groups have finished with it and no incident is open on a server that was given it.
-spec fn Work.spreads_no_patch_early(self, site: Site, memory: Memory) -> Bool {
-  every patch in site.patches {
-    if @action is :roll_back and @package == patch.package and @to == patch.version {
-      fallback_rules.is_last_good_version(memory, @server, @package, @to)
-        or (not memory_rules.is_suspect(memory, patch.package, patch.version)
-          and any index, group in site.groups {
-            group.name == @group and every earlier in site.groups[..index] {
-              rules.has_finished(memory, earlier, patch)
-            }
-          })
-    }
-  }
 }
 
 spec fn Hold.shows(self, decision: Decision) -> Bool {
@@ -83,12 +57,10 @@ spec fn Hold.shows(self, decision: Decision) -> Bool {
 spec fn lists(work: [Work], site: Site, memory: Memory, decisions: [Decision]) -> Bool {
   work.size == decisions.count(decision => decision.hold is none)
     and (every item in work {
-      any decision in decisions {
-        decision.hold is none and item.shows(site, memory, decision.job)
-      }
+      any decision in decisions { decision.hold is none and item.shows(site, memory, decision) }
     })
     and every decision in decisions {
-      decision.hold is not none or any item in work { item.shows(site, memory, decision.job) }
+      decision.hold is not none or any item in work { item.shows(site, memory, decision) }
     }
 }
 
@@ -109,10 +81,7 @@ pub spec fn Briefing.shows(self, site: Site, memory: Memory, decisions: [Decisio
 
 pub fn Briefing.new(site: Site, memory: Memory, decisions: [Decision], today: Date) -> Briefing {
   claim result.night == today and result.shows(site, memory, decisions)
-  claim every item in result.work { item.does_no_harm(memory) }
-  claim every item in result.work { item.spreads_no_patch_early(site, memory) }
 
-  fallbacks = Fallbacks(site, memory)
   var work = List<Work>(), holds = List<Hold>()
   for at, decision in decisions {
     invariant lists(work, site, memory, decisions[..at])
@@ -121,7 +90,7 @@ pub fn Briefing.new(site: Site, memory: Memory, decisions: [Decision], today: Da
       Job { server, action, package, version, .. } = decision.job
       holds.push(Hold { server, action, package, version, reason: explain(reason) })
     } else {
-      work.push(work_item(site, memory, fallbacks, decision.job))
+      work.push(work_item(site, memory, decision))
     }
   }
 
@@ -131,27 +100,10 @@ pub fn Briefing.new(site: Site, memory: Memory, decisions: [Decision], today: Da
   Briefing { night: today, work, patches, holds }
 }
 
-// A version that takes its server down is never reported, but may have to be blamed.
-pub fn Briefing.remember_destinations(self, edit memory: Memory) {
-  claim every item in @work {
-    if item.to is some(version) { memory_rules.is_destination(memory, item.package, version) }
-  }
+fn work_item(site: Site, memory: Memory, decision: Decision) -> Work {
+  claim result.shows(site, memory, decision)
 
-  claim memory_rules.keeps(old memory, memory)
-  claim identical(memory.servers, old memory.servers)
-    and identical(memory.nights, old memory.nights)
-  claim memory_rules.have_same_facts(old memory, memory)
-
-  for item in @work {
-    if item.to is some(version) { memory.note_destination(item.package, version) }
-  }
-}
-
-fn work_item(site: Site, memory: Memory, fallbacks: Fallbacks, job: Job) -> Work {
-  proved require identical(fallbacks.site, site) and identical(fallbacks.memory, memory)
-  claim result.shows(site, memory, job)
-
-  Job { server, group, action, package, version } = job
+  Job { server, group, action, package, version } = decision.job
   name = site.groups.get(group)?.name else panic("a job is in one of the site's groups")
   item = Work { server, group: name, action, package, from: version, to: none }
   match action {
@@ -159,7 +111,7 @@ fn work_item(site: Site, memory: Memory, fallbacks: Fallbacks, job: Job) -> Work
       from = memory.version(server, package) else panic("a listed server has reported the package")
       Work { ..item, from, to: version }
     }
-    :roll_back => Work { ..item, to: fallbacks.target(job) }
+    :roll_back => Work { ..item, to: decision.target }
   }
 }
 

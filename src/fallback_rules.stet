@@ -1,8 +1,8 @@
 // The terms for claims about where a rollback goes.
 import ./memory { Memory }
-import ./memory_rules { has_run, installation_of, is_withdrawn }
-import ./plan { Job }
-import ./rules { is_cleared }
+import ./memory_rules { has_run, installation_of, is_suspect, is_withdrawn }
+import ./plan { Decision, Job }
+import ./rules { has_finished, is_cleared }
 import ./site { Site }
 import ./versions
 
@@ -58,5 +58,39 @@ pub spec fn is_target(site: Site, memory: Memory, job: Job, target: Text?) -> Bo
     target == named
   } else {
     is_last_good_version(memory, job.server, job.package, target)
+  }
+}
+
+// Whatever site.json names, a rollback puts on no version that's known to be bad or that only a
+// replaced row vouches for. It puts on none but an older one, unless the server had that one last.
+pub spec fn does_no_harm(memory: Memory, job: Job, target: Text?) -> Bool {
+  if target is some(version) {
+    not is_ruled_out(memory, job.server, job.package, version)
+      and (versions.is_newer(job.version, version)
+        or is_last_good_version(memory, job.server, job.package, target))
+  }
+}
+
+// A rollback puts a patch on only if that's the server's own last good version, or if the earlier
+// groups have finished with it and no incident is open on a server that was given it.
+pub spec fn spreads_no_patch_early(site: Site, memory: Memory, job: Job, target: Text?) -> Bool {
+  every patch in site.patches {
+    if job.package == patch.package and target == patch.version {
+      is_last_good_version(memory, job.server, job.package, target)
+        or (not is_suspect(memory, patch.package, patch.version)
+          and job.group < site.groups.size
+          and every earlier in site.groups[..job.group] { has_finished(memory, earlier, patch) })
+    }
+  }
+}
+
+// Each listed rollback goes where the rule says, and that does neither of those harms.
+pub spec fn have_their_targets(site: Site, memory: Memory, decisions: [Decision]) -> Bool {
+  every decision in decisions {
+    if decision.hold is none and decision.job.action is :roll_back {
+      is_target(site, memory, decision.job, decision.target)
+        and does_no_harm(memory, decision.job, decision.target)
+        and spreads_no_patch_early(site, memory, decision.job, decision.target)
+    }
   }
 }

@@ -263,7 +263,6 @@ fn run(options: Options) {
     note("this is a dry run, so don't work from this list")
   } else {
     plan.remember(edit memory, decisions, today)
-    briefing.remember_destinations(edit memory)
     save_memory(folder, memory)
   }
 

@@ -231,6 +231,7 @@ pub fn Memory.note_sent(edit self, server: Str, package: Str, version: Str, nigh
   installation.note_sent(version, night)
 }
 
+// A version that takes its server down is never reported, but may have to be blamed.
 pub fn Memory.note_destination(edit self, package: Str, version: Str) {
   @destinations.get_or_insert(package, Set()).add(version)
 }

@@ -188,14 +188,16 @@ pub spec fn is_destination(memory: Memory, package: Str, version: Str) -> Bool {
   memory.destinations.get(package) is some(versions) and versions.has(version)
 }
 
-// The memory has each listed server down for this night, along with any version that it was sent.
+// The memory has each listed server down for this night, with its order and its job's destination.
 pub spec fn records(memory: Memory, decisions: [Decision], night: Date) -> Bool {
   every decision in decisions {
     job = decision.job
     if decision.hold is none {
-      was_listed(memory, job.server, night)
-        and (job.action is :roll_back
-          or was_sent(memory, job.server, job.package, job.version, night))
+      was_listed(memory, job.server, night) and match job.action {
+        :install => was_sent(memory, job.server, job.package, job.version, night)
+          and is_destination(memory, job.package, job.version)
+        :roll_back => if decision.target is some(to) { is_destination(memory, job.package, to) }
+      }
     }
   }
 }

@@ -1,6 +1,8 @@
-// Decides what's done tonight, and why the rest is held.
+// Decides what's done tonight, where each rollback goes, and why the rest is held.
 import time { Date }
 import ./backups { Backups }
+import ./fallback_rules
+import ./fallbacks { Fallbacks }
 import ./memory { Memory, Blame }
 import ./memory_rules
 import ./places { Places }
@@ -32,8 +34,9 @@ pub type Reason =
 // Why a server can't be counted on to stand in for its partner.
 pub type Ailment = silent | incident(Text)
 
-// A job is on the work list unless it has a reason to be held.
-pub data Decision { job: Job, hold: Reason? }
+// A job is on the work list unless it has a reason to be held. `target` is the version that a
+// listed rollback goes to, if there's one.
+pub data Decision { job: Job, hold: Reason?, target: Text? = none }
 
 // All that the decisions depend on.
 type Morning {
@@ -73,6 +76,7 @@ pub fn decide(site: Site, memory: Memory, today: Date) -> List<Decision> {
   claim rules.leaves_nobody_out(site, memory, result)
   claim rules.recalls_everywhere(site, memory, result)
   claim rules.are_explained(site, memory, result, memory.listed_on(today), today)
+  claim fallback_rules.have_their_targets(site, memory, result)
 
   morning = Morning(site, memory, today)
   proposed = morning.rollbacks() + site.patches.flat_map(patch => morning.installations(patch))
@@ -81,7 +85,7 @@ pub fn decide(site: Site, memory: Memory, today: Date) -> List<Decision> {
   prove rules.are_founded(site, memory, proposed, today)
   decisions = morning.take_turns(proposed)
   prove rules.are_explained(site, memory, decisions, memory.listed_on(today), today)
-  without_needless_rollbacks(decisions)
+  morning.with_targets(without_needless_rollbacks(decisions))
 }
 
 // A list that was printed may be carried out even if a later run prints another.
@@ -97,8 +101,14 @@ pub fn remember(edit memory: Memory, decisions: [Decision], today: Date) {
     if decision.hold is not none { continue }
     job = decision.job
     memory.note_listed(job.server, today)
-    if job.action is :install {
-      memory.note_sent(job.server, job.package, job.version, today)
+    match job.action {
+      :install => {
+        memory.note_sent(job.server, job.package, job.version, today)
+        memory.note_destination(job.package, job.version)
+      }
+      :roll_back => if decision.target is some(version) {
+        memory.note_destination(job.package, version)
+      }
     }
   }
 }
@@ -476,4 +486,30 @@ fn without_needless_rollbacks(decisions: [Decision]) -> List<Decision> {
   decisions.filter(
     each => each.job.action is :install or not installed.has((each.job.server, each.job.package))
   )
+}
+
+spec fn differ_only_in_targets(before: [Decision], after: [Decision]) -> Bool {
+  (every one in before {
+    any other in after { other.job == one.job and identical(other.hold, one.hold) }
+  })
+    and every one in after {
+      any other in before { other.job == one.job and identical(other.hold, one.hold) }
+    }
+}
+
+// This comes last, so that no target is looked for unless its rollback is listed.
+fn Morning.with_targets(self, take decisions: List<Decision>) -> List<Decision> {
+  proved require rules.are_allowed(@site, @memory, decisions, @today)
+  claim fallback_rules.have_their_targets(@site, @memory, result)
+  claim differ_only_in_targets(decisions, result)
+
+  fallbacks = Fallbacks(@site, @memory)
+  var finished = decisions
+  for edit decision in finished {
+    if decision.hold is none and decision.job.action is :roll_back {
+      decision.target = fallbacks.target(decision.job)
+    }
+  }
+
+  finished
 }
