@@ -3,7 +3,7 @@
 import json { Json }
 import time { Date }
 import unicode
-import ./memory { Memory, Blame }
+import ./memory { Blame, Memory, Withdrawals }
 import ./memory_rules
 import ./plan { Action, Decision, Job, Reason }
 import ./rules
@@ -95,8 +95,9 @@ pub fn Briefing.new(site: Site, memory: Memory, decisions: [Decision], today: Da
   }
 
   work.sort_by(each => each.server)
-  patches = site.patches.map(patch => standing(site, memory, patch, work))
-    + former_patches(site, memory, decisions)
+  withdrawals = memory.withdrawals()
+  patches = site.patches.map(patch => standing(site, memory, withdrawals, patch, work))
+    + former_patches(site, withdrawals, decisions)
   Briefing { night: today, work, patches, holds }
 }
 
@@ -116,20 +117,15 @@ fn work_item(site: Site, memory: Memory, decision: Decision) -> Work {
 }
 
 // A withdrawn version is shown for as long as it has a rollback, even after the patch was revised.
-fn former_patches(site: Site, memory: Memory, decisions: [Decision]) -> List<Standing> {
+fn former_patches(site: Site, withdrawals: Withdrawals, decisions: [Decision]) -> List<Standing> {
   recalled = Set.of(
     decisions
       .filter(each => each.job.action is :roll_back)
       .map(each => (each.job.package, each.job.version))
   )
-  memory.withdrawn_versions()
-    .filter(each => recalled.has((each.package, each.version)))
-    .filter(
-      each => not site.patches.any(
-        patch => patch.package == each.package and patch.version == each.version
-      )
-    )
-    .map(each => withdrawn(each))
+  withdrawals.values()
+    .filter(blame => recalled.has(blame.key()) and not site.has_patch(blame.package, blame.version))
+    .map(blame => withdrawn(blame))
 }
 
 fn withdrawn(blame: Blame) -> Standing {
@@ -141,14 +137,21 @@ fn withdrawn(blame: Blame) -> Standing {
   }
 }
 
-fn standing(site: Site, memory: Memory, patch: Patch, work: [Work]) -> Standing {
+fn standing(
+  site: Site,
+  memory: Memory,
+  withdrawals: Withdrawals,
+  patch: Patch,
+  work: [Work],
+) -> Standing {
+  proved require memory_rules.are_the_withdrawn(memory, withdrawals)
   claim (result.status is :withdrawn)
     == memory_rules.is_withdrawn(memory, patch.package, patch.version)
   claim if result.status is :complete {
     every group in site.groups { rules.has_finished(memory, group, patch) }
   }
 
-  if memory.withdrawal(patch.package, patch.version) is some(blame) { return withdrawn(blame) }
+  if withdrawals.get((patch.package, patch.version)) is some(blame) { return withdrawn(blame) }
   complete = Standing { package: patch.package, version: patch.version, status: :complete }
   wave = waves.current_wave(site, memory, patch) else return complete
   is_listed = work.any(each => each.action is :install and each.package == patch.package)

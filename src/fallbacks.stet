@@ -1,6 +1,7 @@
 // Decides where a rollback goes.
 import ./fallback_rules
-import ./memory { Memory }
+import ./memory { Memory, Withdrawals }
+import ./memory_rules
 import ./plan { Job }
 import ./site { Site }
 import ./versions
@@ -10,9 +11,11 @@ import ./waves { Reach }
 pub type Fallbacks {
   pub readonly site: read Site,
   pub readonly memory: read Memory,
+  withdrawals: read Withdrawals,
   named: Map<Text, Text>,        // the version for each package
   reaches: List<(Text, Reach)>,  // for each package whose entry is also its patch
 }
+  claim memory_rules.are_the_withdrawn(@memory, @withdrawals)
   claim fallback_rules.are_the_fallbacks(@site, @named)
   claim every package: Text {
     every group in 0..@site.groups.size {
@@ -22,14 +25,15 @@ pub type Fallbacks {
     }
   }
 
-pub fn Fallbacks.new(site: Site, memory: Memory) -> Fallbacks {
+pub fn Fallbacks.new(site: Site, memory: Memory, withdrawals: Withdrawals) -> Fallbacks {
+  proved require memory_rules.are_the_withdrawn(memory, withdrawals)
   claim identical(result.site, site) and identical(result.memory, memory)
 
   named = site.fallback_versions()
   reaches = site.patches
     .filter(patch => named.get(patch.package) == patch.version)
     .map(patch => (Text(patch.package), Reach(site, memory, patch)))
-  Fallbacks { site, memory, named, reaches }
+  Fallbacks { site, memory, withdrawals, named, reaches }
 }
 
 pub fn Fallbacks.target(self, job: Job) -> Text? {
@@ -38,12 +42,21 @@ pub fn Fallbacks.target(self, job: Job) -> Text? {
 
   if @named.get(job.package) is some(named)
       and versions.is_newer(job.version, named)
-      and not @memory.rules_out(job.server, job.package, named)
+      and not @is_ruled_out(job.server, job.package, named)
       and not @is_too_early(job) {
     return named
   }
 
-  @memory.last_good_version(job.server, job.package)
+  @last_good_version(job.server, job.package)
+}
+
+// No rollback on this server may go to the version, even if site.json names it.
+fn Fallbacks.is_ruled_out(self, server: Str, package: Str, version: Str) -> Bool {
+  claim result == fallback_rules.is_ruled_out(@memory, server, package, version)
+
+  @withdrawals.has((package, version))
+    or (@memory.installation(server, package) is some(found)
+      and found.had_only_in_replaced_rows(version))
 }
 
 // An entry that's also the patch goes only where an installation of it could.
@@ -54,4 +67,12 @@ fn Fallbacks.is_too_early(self, job: Job) -> Bool {
   @reaches.any(((package, reach)) => {
     package == job.package and reach.obstacle(@site, job.group) is not none
   })
+}
+
+// Returns the last version in the server's history that isn't withdrawn.
+fn Fallbacks.last_good_version(self, server: Str, package: Str) -> Text? {
+  claim fallback_rules.is_last_good_version(@memory, server, package, result)
+
+  history = (try @memory.installation(server, package)).history()
+  history.last_where(version => not @withdrawals.has((package, version)))
 }

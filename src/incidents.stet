@@ -1,7 +1,7 @@
 // Reads incidents.csv, which has a row for each incident with its latest status.
 import csv
 import time { Date }
-import ./memory { Memory, Blame }
+import ./memory { Blame, Memory, Withdrawals }
 import ./memory_rules
 import ./reports
 import ./site { Invalid, Name, Site }
@@ -104,7 +104,7 @@ pub fn Incidents.take_in(self, site: Site, today: Date, edit memory: Memory) fai
   }
 
   servers = site.servers()
-  was_withdrawn = memory.withdrawn_set()
+  was_withdrawn = Set.of(memory.withdrawals().keys())
   for at, row in @rows {
     invariant account_for(@rows[..at], old memory, memory)
     invariant every server: Text, id: Text {
@@ -147,7 +147,7 @@ fn Incidents.check_resolved(self, memory: Memory) {
     row.status is :resolved and row.lets_blamed_version_go(memory)
   }
 
-  withdrawn = memory.withdrawn_set()
+  withdrawn = memory.withdrawals()
   for row in @rows {
     (:resolved, some(package), some(version)) = (row.status, row.package, row.version) else continue
     if not withdrawn.has((package, version)) {
@@ -167,7 +167,7 @@ fn check_blames(site: Site, memory: Memory, was_withdrawn: Set<(Text, Text)>) {
       or memory_rules.is_credibly_blamed(site, memory, each.package, each.version)
   }
 
-  withdrawn = memory.withdrawn_set()
+  withdrawn = memory.withdrawals()
   var credible = was_withdrawn
   for at, each in memory.blames {
     invariant every package: Text, version: Text {
@@ -198,7 +198,7 @@ fn check_blames(site: Site, memory: Memory, was_withdrawn: Set<(Text, Text)>) {
 }
 
 // Returns the version of the package's patch, if the blame's server has moved on to that.
-fn moved_on_to(site: Site, memory: Memory, withdrawn: Set<(Text, Text)>, blame: Blame) -> Text? {
+fn moved_on_to(site: Site, memory: Memory, withdrawn: Withdrawals, blame: Blame) -> Text? {
   proved require memory_rules.are_the_withdrawn(memory, withdrawn)
   claim (result is not none) == memory_rules.has_moved_on(site, memory, blame.server, blame.package)
 
@@ -220,7 +220,7 @@ fn Row.blame(self, site: Site, memory: Memory) -> Blame {
   (some(package), some(version)) = (@package, @version)
     else fail @problem("a patch caused it, so it needs a package and a version")
   is_known = site.has_patch(package, version)
-    or memory.withdrawal(package, version) is not none
+    or memory.blames.any(blame => blame.package == package and blame.version == version)
     or memory.knows(package, version)
   if not is_known {
     fail @problem("{package} {version} is neither a patch nor a version that any server has had")

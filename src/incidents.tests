@@ -59,7 +59,7 @@ test "only a known version can be blamed" {
   var memory = Memory()
   report(edit memory, each("t1", "i1"), "1", [1])
   read_rows(edit memory, "A,t1,caused_by_patch,,ssl,1")
-  expect memory.withdrawal("ssl", "1") is not none
+  expect memory.withdrawals().has(("ssl", "1"))
 }
 
 test "a resolved row may name a version only if that's withdrawn, already or by any row" {
@@ -104,7 +104,7 @@ test "one server that hasn't moved on is enough, and a withdrawal isn't judged a
   var memory = patched()
   other = "A,{each("t2", "i1", "r1")},caused_by_patch,,ssl,1\n"
   read_rows(edit memory, each(blames_old + other, other + blames_old))
-  expect memory.withdrawal("ssl", "1") is not none
+  expect memory.withdrawals().has(("ssl", "1"))
   read_rows(edit memory, "B,t1,caused_by_patch,,ssl,1")
 }
 
@@ -114,7 +114,7 @@ test "a server hasn't moved on if the patch is withdrawn, already or by this fil
   (earlier, later) = each((blames_patch, ""), ("", blames_patch))
   read_rows(edit memory, earlier)
   read_rows(edit memory, blames_old + later)
-  expect memory.withdrawal("ssl", "1") is not none
+  expect memory.withdrawals().has(("ssl", "1"))
 }
 
 test "a server hasn't moved on if its newest report isn't of the current patch" {
@@ -124,7 +124,7 @@ test "a server hasn't moved on if its newest report isn't of the current patch" 
   report(edit memory, "t1", version, [4])
   rows = parse("id,server,status,closed,package,version\n{blames_old}")
   rows.take_in(Site { ..town(), patches: [patch] }, march(9), edit memory)
-  expect memory.withdrawal("ssl", "1") is not none
+  expect memory.withdrawals().has(("ssl", "1"))
 }
 
 type Day = Int where 1 <= it <= 9

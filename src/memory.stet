@@ -12,7 +12,6 @@
 // - `Memory.nights` has the servers that had a job of either kind, so that partners take turns.
 import json { Json }
 import time { Date }
-import ./fallback_rules
 import ./installation { Installation }
 import ./memory_rules
 import ./report_rules
@@ -49,6 +48,11 @@ fn IncidentLog.ended(self) -> Date? {
 // An incident on one server that was put down to a version. A version is *withdrawn*, for good,
 // once it has a blame, and it may have thousands.
 pub data Blame { package: Text, version: Text, incident: Text, server: Text }
+
+pub fn Blame.key(self) -> (Text, Text) { (@package, @version) }
+
+// The first blame of each withdrawn package and version, in the order that they were withdrawn.
+pub type Withdrawals = Map<(Text, Text), Blame>
 
 pub type Memory {
   pub readonly servers: Map<Text, ServerLog> = Map(),
@@ -356,34 +360,21 @@ pub fn Memory.setback(self, server: Str, package: Str) -> Text? {
 
 pub fn Memory.note_blame(edit self, take blame: Blame) { @blames.push_unique(blame) }
 
-pub fn Memory.withdrawal(self, package: Str, version: Str) -> read Blame? {
-  @blames.first_where(each => each.package == package and each.version == version)
-}
-
-// Returns each package and version that's withdrawn, for looking many of them up.
-pub fn Memory.withdrawn_set(self) -> Set<(Text, Text)> {
+// This walks through every blame, so keep the result for looking many versions up.
+pub fn Memory.withdrawals(self) -> Withdrawals {
   claim memory_rules.are_the_withdrawn(self, result)
 
-  Set.of(@blames.map(each => (each.package, each.version)))
-}
-
-// Returns the first blame of each version, since several incidents may blame the same one.
-pub fn Memory.withdrawn_versions(self) -> List<Blame> {
-  claim every first in result { @blames.has(first) }
-  claim every each in @blames {
-    any first in result {
-      first.package == each.package and first.version == each.version
+  var withdrawals = Withdrawals()
+  for at, blame in @blames {
+    invariant every package: Text, version: Text {
+      withdrawals.has((package, version))
+        == any done in @blames[..at] { done.package == package and done.version == version }
     }
+
+    if not withdrawals.has(blame.key()) { withdrawals[blame.key()] = blame }
   }
 
-  var firsts = List<Blame>()
-  for each in @blames {
-    if not firsts.any(first => first.package == each.package and first.version == each.version) {
-      firsts.push(each)
-    }
-  }
-
-  firsts
+  withdrawals
 }
 
 pub fn Memory.may_have(self, server: Str, blame: Blame) -> Bool {
@@ -406,20 +397,4 @@ pub fn Memory.broken_servers(self) -> Map<Text, Text> {
   }
 
   broken
-}
-
-// No rollback on this server may go to the version, even if site.json names it.
-pub fn Memory.rules_out(self, server: Str, package: Str, version: Str) -> Bool {
-  claim result == fallback_rules.is_ruled_out(self, server, package, version)
-
-  @withdrawal(package, version) is not none
-    or (@installation(server, package) is some(found) and found.had_only_in_replaced_rows(version))
-}
-
-// Returns the last version in the server's history that isn't withdrawn.
-pub fn Memory.last_good_version(self, server: Str, package: Str) -> Text? {
-  claim fallback_rules.is_last_good_version(self, server, package, result)
-
-  history = (try @installation(server, package)).history()
-  history.last_where(version => @withdrawal(package, version) is none)
 }

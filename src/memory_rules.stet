@@ -2,7 +2,7 @@
 // memory.stet explains orders and destinations.
 import time { Date }
 import ./installation { Installation }
-import ./memory { Memory, Trouble, Blame }
+import ./memory { Blame, Memory, Trouble, Withdrawals }
 import ./plan { Decision }
 import ./rules { replaces }
 import ./site { Site }
@@ -98,10 +98,14 @@ pub spec fn is_withdrawn(memory: Memory, package: Str, version: Str) -> Bool {
   any each in memory.blames { each.package == package and each.version == version }
 }
 
-pub spec fn are_the_withdrawn(memory: Memory, withdrawn: Set<(Text, Text)>) -> Bool {
-  every package: Text, version: Text {
-    withdrawn.has((package, version)) == is_withdrawn(memory, package, version)
-  }
+// It has just the versions that are withdrawn, each with one of its blames.
+pub spec fn are_the_withdrawn(memory: Memory, withdrawals: Withdrawals) -> Bool {
+  (every package: Text, version: Text {
+    withdrawals.has((package, version)) == is_withdrawn(memory, package, version)
+  })
+    and every key, blame in withdrawals {
+      memory.blames.has(blame) and key == (blame.package, blame.version)
+    }
 }
 
 // The memory has come across the version, so a blame of it isn't a misspelling.

@@ -3,7 +3,7 @@ import time { Date }
 import ./backups { Backups }
 import ./fallback_rules
 import ./fallbacks { Fallbacks }
-import ./memory { Memory, Blame }
+import ./memory { Blame, Memory, Withdrawals }
 import ./memory_rules
 import ./places { Places }
 import ./rules
@@ -42,12 +42,14 @@ pub data Decision { job: Job, hold: Reason?, target: Text? = none }
 type Morning {
   site: read Site,
   memory: read Memory,
+  withdrawals: Withdrawals,
   backups: Backups,
   broken: Map<Text, Text>,  // an incident for each broken server
   windows: Windows,
   next_nights: Map<(Size, Size), Date?>,  // by window and group
   today: Date,
 }
+  claim memory_rules.are_the_withdrawn(@memory, @withdrawals)
   claim @backups.matches(@site)
   claim memory_rules.are_the_broken(@memory, @broken)
   claim identical(@windows.site, @site)
@@ -59,8 +61,9 @@ type Morning {
 fn Morning.new(site: Site, memory: Memory, today: Date) -> Morning {
   windows = Windows(site)
   next_nights = windows.next_nights(today)
+  withdrawals = memory.withdrawals()
   broken = memory.broken_servers()
-  Morning { site, memory, backups: Backups(site), broken, windows, next_nights, today }
+  Morning { site, memory, withdrawals, backups: Backups(site), broken, windows, next_nights, today }
 }
 
 pub fn decide(site: Site, memory: Memory, today: Date) -> List<Decision> {
@@ -121,7 +124,7 @@ fn Morning.installations(self, patch: Patch) -> List<Decision> {
   claim rules.are_founded(@site, @memory, result, @today)
   claim every group in @site.groups { rules.accounts_for(@memory, result, group.servers, patch) }
 
-  if @memory.withdrawal(patch.package, patch.version) is not none { return [] }
+  if @withdrawals.has((patch.package, patch.version)) { return [] }
   reach = Reach(@site, @memory, patch)
   if reach is :everywhere { return [] }
   var decisions = List<Decision>()
@@ -172,9 +175,9 @@ fn Morning.rollbacks(self) -> List<Decision> {
   claim rules.recalls_everywhere(@site, @memory, result)
   claim every decision in result { decision.job.action is :roll_back }
 
-  withdrawn = @memory.withdrawn_versions()
-  decisions = withdrawn.flat_map(blame => @rollbacks_of(blame))
-  prove every blame in withdrawn {
+  first_blames = @withdrawals.values()
+  decisions = first_blames.flat_map(blame => @rollbacks_of(blame))
+  prove every blame in first_blames {
     every group in @site.groups { rules.recalls(@memory, decisions, group.servers, blame) }
   }
 
@@ -503,7 +506,7 @@ fn Morning.with_targets(self, take decisions: List<Decision>) -> List<Decision> 
   claim fallback_rules.have_their_targets(@site, @memory, result)
   claim differ_only_in_targets(decisions, result)
 
-  fallbacks = Fallbacks(@site, @memory)
+  fallbacks = Fallbacks(@site, @memory, @withdrawals)
   var finished = decisions
   for edit decision in finished {
     if decision.hold is none and decision.job.action is :roll_back {

@@ -5,7 +5,7 @@
 // code uses, so that a slip in one can't change a rule. The exceptions are a Stint's days, which
 // have claims of their own, and the order of versions, which is only tested.
 import time { Date }
-import ./memory { Memory, Blame }
+import ./memory { Blame, Memory }
 import ./memory_rules {
   has_open_incident, installation_of, is_broken, is_broken_by, is_open, is_silent, is_suspect,
   is_unwell, is_withdrawn, may_have, runs, was_given,
