@@ -1,7 +1,9 @@
 // Reads incidents.csv, which has a row for each incident with its latest status.
+part incident_rules
+
 import csv
 import time { Date }
-import ./memory { Blame, Memory, Withdrawals }
+import ./memory { Blame, Memory, Trouble, Withdrawals }
 import ./memory_rules
 import ./reports
 import ./site { Invalid, Name, Site }
@@ -17,48 +19,6 @@ pub type Incidents { rows: List<Row> }
   claim every i, row in @rows {
     every other in @rows[..i] { other.id != row.id or other.server != row.server }
   }
-
-spec fn Row.states(self, blame: Blame) -> Bool {
-  @status is :caused_by_patch
-    and @id == blame.incident
-    and @server == blame.server
-    and @package == blame.package
-    and @version == blame.version
-}
-
-spec fn Row.is_in(self, memory: Memory) -> Bool {
-  trouble = memory_rules.trouble(memory, @server, @id)
-  match @status {
-    :open => trouble is some(:open)
-    :resolved => trouble is some(:resolved(closed)) and @closed == closed
-    :unrelated => trouble is none
-    :caused_by_patch => trouble is none and any each in memory.blames { @states(each) }
-  }
-}
-
-// Each row is in the later memory, and no other incident has changed or version been withdrawn.
-spec fn account_for(rows: [Row], earlier: Memory, later: Memory) -> Bool {
-  (every row in rows { row.is_in(later) })
-    and (every server: Text, id: Text {
-      memory_rules.trouble(later, server, id) == memory_rules.trouble(earlier, server, id)
-        or any row in rows { row.server == server and row.id == id }
-    })
-    and every each in later.blames {
-      earlier.blames.has(each) or any row in rows { row.states(each) }
-    }
-}
-
-pub spec fn Incidents.account_for(self, earlier: Memory, later: Memory) -> Bool {
-  account_for(@rows, earlier, later)
-}
-
-// A row that's closed with a package and a version says that this version did harm.
-spec fn Row.lets_blamed_version_go(self, memory: Memory) -> Bool {
-  @status is :resolved | :caused_by_patch
-    and @package is some(package)
-    and @version is some(version)
-    and not memory_rules.is_withdrawn(memory, package, version)
-}
 
 pub fn parse(text: Str) -> Incidents fails Invalid {
   var rows = List<Row>(), seen = Set<(Text, Text)>()
@@ -85,9 +45,25 @@ pub fn Incidents.blamed_packages(self) -> List<Text> {
   @rows.filter(row => row.status is :caused_by_patch).filter_map(row => row.package)
 }
 
+// Returns the row's incident as the memory keeps it, or none if that's to be forgotten.
+fn Row.trouble(self) -> Trouble? {
+  match @status {
+    :open => :open
+    :resolved => :resolved(try @closed)
+    :unrelated | :caused_by_patch => none
+  }
+}
+
+fn Row.blame(self) -> Blame? {
+  if @status is not :caused_by_patch { return none }
+  Blame { package: try @package, version: try @version, incident: @id, server: @server }
+}
+
 // A row replaces what was known of that incident on that server. One that has dropped out of the
 // file is remembered as it was, so a cut-off export can't end a hold.
 pub fn Incidents.take_in(self, site: Site, today: Date, edit memory: Memory) fails Invalid {
+  claim succeeds == are_acceptable(@rows, site, old memory, today)
+  claim if fails { identical(memory, old memory) }
   claim memory_rules.keeps(old memory, memory)
   claim identical(memory.servers, old memory.servers)
   claim if succeeds { @account_for(old memory, memory) }
@@ -97,14 +73,13 @@ pub fn Incidents.take_in(self, site: Site, today: Date, edit memory: Memory) fai
   }
 
   claim if succeeds {
-    every each in memory.blames {
-      memory_rules.is_withdrawn(old memory, each.package, each.version)
-        or memory_rules.is_credibly_blamed(site, memory, each.package, each.version)
+    every blame in memory.blames {
+      memory_rules.is_withdrawn(old memory, blame.package, blame.version)
+        or memory_rules.is_credibly_blamed(site, memory, blame.package, blame.version)
     }
   }
 
-  servers = site.servers()
-  was_withdrawn = Set.of(memory.withdrawals().keys())
+  check(@rows, site, memory, today)
   for at, row in @rows {
     invariant account_for(@rows[..at], old memory, memory)
     invariant every server: Text, id: Text {
@@ -113,120 +88,106 @@ pub fn Incidents.take_in(self, site: Site, today: Date, edit memory: Memory) fai
           == memory_rules.last_open(old memory, server, id)
     }
 
-    is_known = servers.has(row.server) or memory.servers.has(row.server)
-    if not is_known and row.status is not :unrelated {
-      fail row.problem("the server {row.server} is unknown")
-    }
-
-    match row.status {
-      :open => memory.note_incident(row.server, row.id, :open)
-      :resolved => {
-        closed = row.closed else fail row.problem("it's resolved, so it needs a date in closed")
-        if closed > today {
-          fail row.problem("it's closed on {closed}, which is after {today}")
-        }
-
-        memory.note_incident(row.server, row.id, :resolved(closed))
-      }
-      :unrelated => memory.forget_incident(row.server, row.id)
-      :caused_by_patch => {
-        memory.note_blame(row.blame(site, memory))
-        memory.forget_incident(row.server, row.id)
-      }
+    if row.blame() is some(blame) { memory.note_blame(blame) }
+    match row.trouble() {
+      some(trouble) => memory.note_incident(row.server, row.id, trouble)
+      none => memory.forget_incident(row.server, row.id)
     }
   }
 
-  @check_resolved(memory)
-  check_blames(site, memory, was_withdrawn)
   memory.note_open_morning(today)
+  proof blames_are_credible(@rows, site, old memory, memory, today)
+}
+
+// Each row is judged by itself first, and then by all that the file would leave withdrawn.
+fn check(rows: [Row], site: Site, memory: Memory, today: Date) fails Invalid {
+  claim succeeds == are_acceptable(rows, site, memory, today)
+
+  servers = site.servers()
+  var withdrawals = memory.withdrawals()
+  new_blames = rows.filter_map(row => row.blame()).filter(blame => not withdrawals.has(blame.key()))
+  prove are_the_new_blames(new_blames, rows, memory)
+  for at, row in rows {
+    invariant every done in rows[..at] { done.is_sound(site, memory, today) }
+    invariant has_the_withdrawn(withdrawals, rows[..at], memory)
+
+    row.check_fields(servers, memory, today)
+    if row.blame() is some(blame) and not withdrawals.has(blame.key()) {
+      row.check_known(blame, site, memory)
+      withdrawals[blame.key()] = blame
+    }
+  }
+
+  for at, row in rows {
+    invariant every done in rows[..at] { not done.names_live_version(rows, memory) }
+
+    row.check_resolved(withdrawals)
+  }
+
+  proof judging_new_blames_is_enough(new_blames, rows, site, memory, withdrawals)
+  check_credible(new_blames, site, memory, withdrawals)
+}
+
+fn Row.check_fields(self, servers: Set<Text>, memory: Memory, today: Date) {
+  if @status is :unrelated { return }
+  if not servers.has(@server) and not memory.servers.has(@server) {
+    fail @problem("the server {@server} is unknown")
+  }
+
+  if @status is :resolved {
+    closed = @closed else fail @problem("it's resolved, so it needs a date in closed")
+    if closed > today {
+      fail @problem("it's closed on {closed}, which is after {today}")
+    }
+  }
+
+  if @status is :caused_by_patch and (@package is none or @version is none) {
+    fail @problem("a patch caused it, so it needs a package and a version")
+  }
+}
+
+// A misspelled version would end the hold and withdraw nothing, so it has to be a known one.
+fn Row.check_known(self, blame: Blame, site: Site, memory: Memory) {
+  Blame { package, version, .. } = blame
+  if not site.has_patch(package, version) and not memory.knows(package, version) {
+    fail @problem("{package} {version} is neither a patch nor a version that any server has had")
+  }
 }
 
 // A ticket that's put down to a patch and closed between two runs arrives as a resolved row.
-fn Incidents.check_resolved(self, memory: Memory) {
-  claim fails == any row in @rows {
-    row.status is :resolved and row.lets_blamed_version_go(memory)
-  }
-
-  withdrawn = memory.withdrawals()
-  for row in @rows {
-    (:resolved, some(package), some(version)) = (row.status, row.package, row.version) else continue
-    if not withdrawn.has((package, version)) {
-      fail row.problem(
-        "it's resolved, but names {package} {version}, which isn't withdrawn: "
-          + "mark it caused_by_patch, or empty its package and version"
-      )
-    }
+fn Row.check_resolved(self, withdrawals: Withdrawals) {
+  (:resolved, some(package), some(version)) = (@status, @package, @version) else return
+  if not withdrawals.has((package, version)) {
+    fail @problem(
+      "it's resolved, but names {package} {version}, which isn't withdrawn: "
+        + "mark it caused_by_patch, or empty its package and version"
+    )
   }
 }
 
 // Blaming the version that a server had before its patch would withdraw the good one for good, and
-// end the hold on the bad one. The versions in `was_withdrawn` aren't judged again.
-fn check_blames(site: Site, memory: Memory, was_withdrawn: Set<(Text, Text)>) {
-  claim succeeds == every each in memory.blames {
-    was_withdrawn.has((each.package, each.version))
-      or memory_rules.is_credibly_blamed(site, memory, each.package, each.version)
-  }
+// end the hold on the bad one.
+fn check_credible(new_blames: [Blame], site: Site, memory: Memory, withdrawals: Withdrawals) {
+  claim succeeds == have_witnesses(new_blames, site, memory, withdrawals)
 
-  withdrawn = memory.withdrawals()
-  var credible = was_withdrawn
-  for at, each in memory.blames {
-    invariant every package: Text, version: Text {
-      credible.has((package, version))
-        == (was_withdrawn.has((package, version)) or any done in memory.blames[..at] {
-          done.package == package
-            and done.version == version
-            and not memory_rules.has_moved_on(site, memory, done.server, package)
-        })
-    }
-
-    key = (each.package, each.version)
-    if not credible.has(key) and moved_on_to(site, memory, withdrawn, each) is none {
-      credible.add(key)
-    }
-  }
-
-  for each in memory.blames {
-    if not credible.has((each.package, each.version))
-        and moved_on_to(site, memory, withdrawn, each) is some(patch) {
-      fail Invalid {
-        message: "{each.incident}: {each.package} {each.version} is blamed only on servers that "
-          + "were sent {patch} and now report it: "
-          + "correct the version, or add a row for a server that hasn't moved on",
-      }
+  for _, blames in new_blames.group_by(blame => blame.key()) {
+    if blames.any(blame => not has_moved_on(blame, site, memory, withdrawals)) { continue }
+    Blame { incident, server, package, version } = blames[0]
+    patch = memory.version(server, package) else panic("a server that has moved on has reported")
+    fail Invalid {
+      message: "{incident}: {package} {version} is blamed only on servers that were sent {patch} and "
+        + "now report it: correct the version, or add a row for a server that hasn't moved on",
     }
   }
 }
 
-// Returns the version of the package's patch, if the blame's server has moved on to that.
-fn moved_on_to(site: Site, memory: Memory, withdrawn: Withdrawals, blame: Blame) -> Text? {
-  proved require memory_rules.are_the_withdrawn(memory, withdrawn)
-  claim (result is not none) == memory_rules.has_moved_on(site, memory, blame.server, blame.package)
-
-  found = try memory.installation(blame.server, blame.package)
+// The blame's server was sent the package's patch and now reports it, and that isn't withdrawn.
+fn has_moved_on(blame: Blame, site: Site, memory: Memory, withdrawals: Withdrawals) -> Bool {
+  found = memory.installation(blame.server, blame.package) else return false
   (package, version) = (blame.package, found.current.version)
-  if not found.was_ever_sent(version) or withdrawn.has((package, version)) { return none }
-  if site.has_patch(package, version) { version } else { none }
-}
-
-// A misspelled version would end the hold and withdraw nothing, so it has to be a known one.
-fn Row.blame(self, site: Site, memory: Memory) -> Blame {
-  claim succeeds
-    == (@package is some(package)
-      and @version is some(version)
-      and (memory_rules.knows(memory, package, version)
-        or memory_rules.is_withdrawn(memory, package, version)
-        or any patch in site.patches { patch.package == package and patch.version == version }))
-
-  (some(package), some(version)) = (@package, @version)
-    else fail @problem("a patch caused it, so it needs a package and a version")
-  is_known = site.has_patch(package, version)
-    or memory.blames.any(blame => blame.package == package and blame.version == version)
-    or memory.knows(package, version)
-  if not is_known {
-    fail @problem("{package} {version} is neither a patch nor a version that any server has had")
-  }
-
-  Blame { package, version, incident: @id, server: @server }
+  found.was_ever_sent(version)
+    and not withdrawals.has((package, version))
+    and site.has_patch(package, version)
 }
 
 fn Row.problem(self, message: Str) -> Invalid { Invalid { message: "{@id}: {message}" } }

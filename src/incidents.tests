@@ -127,6 +127,24 @@ test "a server hasn't moved on if its newest report isn't of the current patch" 
   expect memory.withdrawals().has(("ssl", "1"))
 }
 
+test "a file is refused for a wrong row first, then for a resolved one, and last for a blame" {
+  var rows: List<Text> = [
+    blames_old.trim(),
+    "B,t2,resolved,2026-03-09,ssl,2.5",
+    "C,t2,caused_by_patch,,ssl,9",
+    "D,t9,open,,,",
+  ]
+  for (id, at) in [("C", 2), ("D", 2), ("B", 1), ("A", 0)] {
+    var memory = patched()
+    read_rows(edit memory, rows.join("\n")) catch e {
+      expect e.message.starts_with("{id}: ") and memory == patched()
+      _ = rows.remove(at)
+    }
+  }
+
+  expect rows.is_empty()
+}
+
 type Day = Int where 1 <= it <= 9
 
 // What one run's file says of an incident.

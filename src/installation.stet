@@ -195,5 +195,14 @@ pub fn Installation.may_have(self, version: Str) -> Bool {
 
 // Returns the versions that a rollback may go to, with the latest last.
 pub fn Installation.history(self) -> List<Text> {
+  claim result.size == @earlier.size + 1 and result.last() == @current.version
+  claim every version: Text {
+    result[..@earlier.size].has(version) == @earlier.has(version)
+  }
+
+  claim every i in 0..@earlier.size, j in i..@earlier.size {
+    @earlier[result[i]] <= @earlier[result[j]]
+  }
+
   @earlier.keys().sorted_by(version => @earlier[version]) + [@current.version]
 }

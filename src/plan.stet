@@ -176,6 +176,16 @@ fn Morning.rollbacks(self) -> List<Decision> {
   claim every decision in result { decision.job.action is :roll_back }
 
   first_blames = @withdrawals.values()
+  prove every blame in @memory.blames {
+    any first in first_blames {
+      first.package == blame.package and first.version == blame.version
+    }
+  } by {
+    spec key = (blame.package, blame.version)
+    prove @withdrawals.has(key)
+    prove first_blames.has(@withdrawals[key])
+  }
+
   decisions = first_blames.flat_map(blame => @rollbacks_of(blame))
   prove every blame in first_blames {
     every group in @site.groups { rules.recalls(@memory, decisions, group.servers, blame) }

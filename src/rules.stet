@@ -1,8 +1,8 @@
 // The terms for claims about a night's decisions: what may be listed, what has to be, and why the
-// rest is held. The other terms are in memory_rules, report_rules, window_rules and fallback_rules.
+// rest is held. The terms for other subjects are in the files whose names end in _rules.
 //
-// Nothing in those five modules runs. Their terms read fields, and don't call the helpers that the
-// code uses, so that a slip in one can't change a rule. The exceptions are a Stint's days, which
+// Nothing in these files runs. The terms of a rule read fields, and don't call the helpers that the
+// code uses, so that a slip in one can't change the rule. The exceptions are a Stint's days, which
 // have claims of their own, and the order of versions, which is only tested.
 import time { Date }
 import ./memory { Blame, Memory }

@@ -93,8 +93,10 @@ pub fn Window.is_open(self, night: Date) -> Bool {
 }
 
 pub fn Site.servers(self) -> Set<Text> {
-  claim every group in @groups {
-    every server in group.servers { result.has(server) }
+  claim every name: Text {
+    result.has(name) == any group in @groups {
+      any server in group.servers { server == name }
+    }
   }
 
   var servers = Set<Text>()
