@@ -79,6 +79,13 @@ pub spec fn Briefing.shows(self, site: Site, memory: Memory, decisions: [Decisio
   lists(@work, site, memory, decisions) and explains(@holds, decisions)
 }
 
+// The memory knows each version that the list sends a server to, so any of them may be blamed.
+pub spec fn Briefing.is_known_to(self, memory: Memory) -> Bool {
+  every item in @work {
+    if item.to is some(version) { memory_rules.knows(memory, item.package, version) }
+  }
+}
+
 pub fn Briefing.new(site: Site, memory: Memory, decisions: [Decision], today: Date) -> Briefing {
   claim result.night == today and result.shows(site, memory, decisions)
 

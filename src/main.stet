@@ -13,7 +13,7 @@ import ./briefing { Briefing }
 import ./incidents { Incidents }
 import ./memory { Memory }
 import ./memory_rules
-import ./plan
+import ./plan { Decision }
 import ./report_rules
 import ./reports
 import ./site { Invalid, Site }
@@ -56,15 +56,16 @@ fn read_input<T: Owned>(folder: Path, name: Str, parse: fn(Str) -> T fails Inval
 
 fn read_site(folder: Path) -> Site { read_input(folder, "site.json", text => site.parse(text)) }
 
+fn read_incidents(folder: Path) -> Incidents {
+  read_input(folder, "incidents.csv", text => incidents.parse(text))
+}
+
 fn note(message: Str) {
   io.print_error("patchwaves: {system.unquoted_line(message)}")
 }
 
 // Runs take turns, so that each one sees what the one before it saved.
 fn lock_memory(folder: Path, is_first_run: Bool) -> io.Lock {
-  // A wrong folder or site is refused before anything is made or waited for.
-  _ = read_site(folder)
-
   {
     if is_first_run { io.make_folders("{folder}/memory") }
     io.lock("{folder}/memory/")
@@ -123,147 +124,149 @@ fn print_briefing(briefing: Briefing, as_json: Bool) {
   io.write_stdout(text) catch e { fail Failure.write_failed("the output is incomplete: {e}") }
 }
 
-fn scope_of(setup: Site, memory: Memory, troubles: Incidents, today: Date) -> reports.Scope {
-  claim report_rules.is_wide_enough(result, setup, memory) and result.today == today
-  claim every package in troubles.blamed_packages() { result.packages.has(package) }
+fn scope_of(site: Site, memory: Memory, incidents: Incidents, today: Date) -> reports.Scope {
+  claim report_rules.is_wide_enough(result, site, memory) and result.today == today
+  claim every package in incidents.blamed_packages() { result.packages.has(package) }
 
   var packages = memory.packages()
-  for patch in setup.patches { packages.add(patch.package) }
-  packages.extend(troubles.blamed_packages())
-  reports.Scope { servers: setup.servers(), packages, today }
+  for patch in site.patches { packages.add(patch.package) }
+  packages.extend(incidents.blamed_packages())
+  reports.Scope { servers: site.servers(), packages, today }
 }
 
-fn take_in_reports(folder: Path, setup: Site, today: Date, edit memory: Memory) {
+fn take_in_csv_files(folder: Path, site: Site, today: Date, edit memory: Memory) {
   claim memory_rules.keeps(old memory, memory)
   claim memory_rules.have_same_orders(old memory, memory, today)
 
-  troubles = read_input(folder, "incidents.csv", text => incidents.parse(text))
-  scope = scope_of(setup, memory, troubles, today)
+  incidents = read_incidents(folder)
+  scope = scope_of(site, memory, incidents, today)
   installed = read_input(folder, "installed.csv", text => reports.parse(text, scope))
   for warning in installed.warnings { note("installed.csv: {warning}") }
 
   installed.take_in(edit memory)
-  troubles.take_in(setup, today, edit memory) catch e {
+  incidents.take_in(site, today, edit memory) catch e {
     fail Failure.invalid_input("incidents.csv: {e.message}")
   }
 }
 
-fn run(options: Options) {
-  // A work list is printed only once the memory of it has been saved.
-  claim before print_briefing(_, _) { options.dry_run or save_memory returned _ }
-  claim before print_briefing(_, as_json) { as_json == options.json }
-  claim if succeeds { print_briefing returned _ }
-  claim never uses Stdout except [print_briefing]
+// All that the decisions go by. The memory has taken in the two CSV files.
+data Facts { site: Site, memory: Memory, today: Date }
 
-  // It decides once, and what it prints and what it saves are those decisions, for that same night.
-  claim plan.decide.calls.size <= 1
-  claim before plan.decide(_, _, night) { options.date is none or options.date == night }
-  claim before print_briefing(briefing, _) {
-    last plan.decide(planned, facts, night) returned decisions
-      and briefing.night == night
-      and briefing.shows(planned, facts, decisions)
+fn read_facts(folder: Path, options: Options) -> Facts {
+  // They're read afresh, from the three files and the clock.
+  claim if succeeds {
+    read_input(name: "site.json") returned _
+      and read_input(name: "installed.csv") returned _
+      and read_input(name: "incidents.csv") returned _
+      and (if options.date is some(date) { result.today == date } else { local_date returned _ })
+      and last site.parse returned parsed
+      and identical(parsed, result.site)
   }
 
-  claim before save_memory(_, saved) {
-    last plan.decide(_, _, night) returned decisions
-      and memory_rules.records(saved, decisions, night)
+  // What earlier runs have saved still counts, down to the places that they gave out for tonight.
+  claim if succeeds {
+    last load_memory returned loaded
+      and memory_rules.keeps(loaded, result.memory)
+      and memory_rules.have_same_orders(loaded, result.memory, result.today)
   }
 
-  // Each version that the list sends a server to is known from then on, so it may be blamed.
-  claim before print_briefing(briefing, _) {
-    options.dry_run
-      or (last save_memory(_, saved) returned _ and every item in briefing.work {
-        if item.to is some(version) { memory_rules.knows(saved, item.package, version) }
-      })
-  }
-
-  // Only a first run starts a memory from nothing, and it does so only where none was found.
-  claim before save_memory(_, _) {
-    if options.first_run {
-      last read_memory returned none
-    } else {
-      last read_memory returned some(_)
-    }
-  }
-
-  // What earlier runs have saved counts in the decisions, and is passed on to later runs.
-  claim before plan.decide(_, facts, _) {
-    last load_memory returned loaded and memory_rules.keeps(loaded, facts)
-  }
-
-  claim before save_memory(_, saved) {
-    last load_memory returned loaded and memory_rules.keeps(loaded, saved)
-  }
-
-  // It starts from the places that the day's earlier runs gave out, and adds just its own to them.
-  claim before plan.decide(_, facts, night) {
-    last load_memory returned loaded and memory_rules.have_same_orders(loaded, facts, night)
-  }
-
-  claim before save_memory(_, saved) {
-    last plan.decide(_, facts, night) returned decisions
-      and memory_rules.adds_orders(facts, saved, decisions, night)
-  }
-
-  // It decides by site.json and by what the day's reports have made of the memory, and saves that.
-  claim before plan.decide(planned, _, _) {
-    last site.parse returned parsed and identical(parsed, planned)
-  }
-
-  claim before plan.decide(planned, facts, night) {
+  // The memory gains what installed.csv says of each server and package that matters.
+  claim if succeeds {
     last load_memory returned loaded
       and last reports.parse returned installed
-      and installed.account_for(loaded, facts)
-      and installed.scope.today == night
-      and report_rules.is_wide_enough(installed.scope, planned, loaded)
-      and (every each in facts.blames { installed.scope.packages.has(each.package) })
-      and last incidents.parse returned troubles
-      and troubles.account_for(loaded, facts)
+      and installed.account_for(loaded, result.memory)
+      and installed.scope.today == result.today
+      and report_rules.is_wide_enough(installed.scope, result.site, loaded)
+      and every blame in result.memory.blames { installed.scope.packages.has(blame.package) }
   }
 
-  claim before plan.decide(_, facts, night) {
-    last load_memory returned loaded and memory_rules.tracks_open_mornings(loaded, facts, night)
+  // It gains what incidents.csv says, and this morning for each incident that's open.
+  claim if succeeds {
+    last load_memory returned loaded
+      and last incidents.parse returned parsed
+      and parsed.account_for(loaded, result.memory)
+      and memory_rules.tracks_open_mornings(loaded, result.memory, result.today)
   }
 
-  claim before save_memory(_, saved) {
-    last plan.decide(_, facts, _) returned _
-      and memory_rules.have_same_facts(facts, saved)
-      and memory_rules.keeps(facts, saved)
-  }
-
-  // All that it decides by is read once its wait for other runs is over.
-  claim before plan.decide(_, _, _) {
-    options.dry_run
-      or (lock_memory returned _ and after lock_memory(_, _) returned _ {
-        read_input(name: "site.json") returned _
-          and read_input(name: "installed.csv") returned _
-          and read_input(name: "incidents.csv") returned _
-          and site.parse returned _
-          and load_memory returned _
-          and (options.date is not none or local_date returned _)
-      })
-  }
-
-  claim never uses io.save except [save_memory]
-  claim if options.dry_run { io.save never called and io.make_folders never called }
-
-  folder = options.folder.path()
-  _lock = if options.dry_run { none } else { some(lock_memory(folder, options.first_run)) }
-  setup = read_site(folder)
+  site = read_site(folder)
   today = options.date else local_date()
   var memory = load_memory(folder, options)
   if memory.latest_report() is some(latest) and latest > today {
     fail Failure.invalid_input("can't plan for {today}: the memory has reports from {latest}")
   }
 
-  take_in_reports(folder, setup, today, edit memory)
-  decisions = plan.decide(setup, memory, today)
-  briefing = Briefing(setup, memory, decisions, today)
+  take_in_csv_files(folder, site, today, edit memory)
+  Facts { site, memory, today }
+}
+
+fn save_list(folder: Path, take facts: Facts, decisions: [Decision]) {
+  // It saves the memory that the decisions went by, with nothing lost and just their orders added.
+  claim before save_memory(_, saved) {
+    memory_rules.keeps(facts.memory, saved)
+      and memory_rules.have_same_facts(facts.memory, saved)
+      and memory_rules.records(saved, decisions, facts.today)
+      and memory_rules.adds_orders(facts.memory, saved, decisions, facts.today)
+  }
+
+  var memory = take facts.memory
+  plan.remember(edit memory, decisions, facts.today)
+  save_memory(folder, memory)
+}
+
+fn run(options: Options) {
+  // It decides once, by facts that it reads when its wait for other runs is over.
+  claim lock_memory.calls.size <= 1 and read_facts.calls.size <= 1 and plan.decide.calls.size <= 1
+  claim before read_facts(_, given) {
+    identical(given, options) and (options.dry_run or lock_memory returned _)
+  }
+
+  claim before plan.decide(site, memory, today) {
+    last read_facts returned facts and identical(facts, Facts { site, memory, today })
+  }
+
+  // It saves those decisions, unless it's a dry run. Only a first run starts a memory from nothing,
+  // and it does so only where none was found.
+  claim never uses io.save except [save_memory]
+  claim never uses save_memory except [save_list]
+  claim if options.dry_run { io.save never called and io.make_folders never called }
+  claim before save_list(_, facts, decisions) {
+    (last read_facts returned found and identical(found, facts))
+      and (last plan.decide returned decided and identical(decided, decisions))
+  }
+
+  claim before save_memory(_, _) {
+    last read_memory returned found and (found is none) == options.first_run
+  }
+
+  // It prints those decisions, and only once it has saved a memory that knows where they lead.
+  claim never uses Stdout except [print_briefing]
+  claim if succeeds { print_briefing returned _ }
+  claim before print_briefing(briefing, as_json) {
+    as_json == options.json
+      and last read_facts returned facts
+      and last plan.decide returned decisions
+      and briefing.night == facts.today
+      and briefing.shows(facts.site, facts.memory, decisions)
+      and (options.dry_run
+        or (last save_memory(_, saved) returned _ and briefing.is_known_to(saved)))
+  }
+
+  folder = options.folder.path()
+  _lock = if options.dry_run {
+    none
+  } else {
+    // A wrong folder or site is refused before anything is made or waited for.
+    _ = read_site(folder)
+    some(lock_memory(folder, options.first_run))
+  }
+
+  facts = read_facts(folder, options)
+  decisions = plan.decide(facts.site, facts.memory, facts.today)
+  briefing = Briefing(facts.site, facts.memory, decisions, facts.today)
   if options.dry_run {
     note("this is a dry run, so don't work from this list")
   } else {
-    plan.remember(edit memory, decisions, today)
-    save_memory(folder, memory)
+    save_list(folder, facts, decisions)
   }
 
   print_briefing(briefing, options.json)
