@@ -479,7 +479,7 @@ fn Morning.candidates(self, proposed: [Decision]) -> List<Job> {
 }
 
 // Installing another version of the package takes the withdrawn one off too.
-fn without_needless_rollbacks(decisions: [Decision]) -> List<Decision> {
+fn without_needless_rollbacks(take decisions: List<Decision>) -> List<Decision> {
   claim every decision in result {
     any each in decisions { identical(each, decision) }
   }
@@ -496,9 +496,11 @@ fn without_needless_rollbacks(decisions: [Decision]) -> List<Decision> {
       .filter(each => each.job.action is :install and each.hold is none)
       .map(each => (each.job.server, each.job.package))
   )
-  decisions.filter(
+  var needed = decisions
+  needed.retain(
     each => each.job.action is :install or not installed.has((each.job.server, each.job.package))
   )
+  needed
 }
 
 spec fn differ_only_in_targets(before: [Decision], after: [Decision]) -> Bool {
