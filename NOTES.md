@@ -44,8 +44,7 @@
 
 ### Incidents
 - An incident that drops out of incidents.csv keeps its last status.
-- An incident is refused, and no list is printed, if it names an unknown server (unless it's `unrelated`), blames an unknown version or is closed in the future.
-- A version is known if it's a patch or is withdrawn, if a server has had it, or if a saved list has sent one to it. It may then be blamed on any server. Being named in `fallbacks` isn't enough.
+- A known version may be blamed on any server. Being named in `fallbacks` doesn't make a version known.
 - The package and version are ignored in an `open` or `unrelated` row, and in a `resolved` row that has just one of them.
 - An incident that's `unrelated` or `caused_by_patch` has its open mornings forgotten, so it costs the server's other patches no days.
 - An open morning counts even if its run had a `--date` that was mistyped as too late. Once that incident is resolved, its server earns no clean day until that date. To undo it, restore the memory, or mark the incident `unrelated` and report it again under a new id, in the same file.

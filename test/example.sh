@@ -1,5 +1,5 @@
 #!/bin/sh
-# Runs the built program, $PROGRAM, on the README's example. It starts in an empty folder.
+# Runs the built program, $PROGRAM, on example/. It starts in an empty folder.
 set -eu
 
 here=$(dirname "$0")
