@@ -229,6 +229,12 @@ pub fn Memory.note_listed(edit self, server: Str, night: Date) {
 }
 
 pub fn Memory.note_sent(edit self, server: Str, package: Str, version: Str, night: Date) {
+  claim every other: Text, other_package: Text, other_version: Text {
+    memory_rules.was_sent(self, other, other_package, other_version, night)
+      == (memory_rules.was_sent(old self, other, other_package, other_version, night)
+        or (other == server and other_package == package and other_version == version))
+  }
+
   edit log = @servers.get(server) else panic("a patch is only sent to a server that has reported")
   edit installation = log.packages.get(package)
     else panic("a patch is only sent to a server that has reported its package")
@@ -365,12 +371,7 @@ pub fn Memory.withdrawals(self) -> Withdrawals {
   claim memory_rules.are_the_withdrawn(self, result)
 
   var withdrawals = Withdrawals()
-  for at, blame in @blames {
-    invariant every package: Text, version: Text {
-      withdrawals.has((package, version))
-        == any done in @blames[..at] { done.package == package and done.version == version }
-    }
-
+  for blame in @blames {
     if not withdrawals.has(blame.key()) { withdrawals[blame.key()] = blame }
   }
 

@@ -88,7 +88,11 @@ pub fn decide(site: Site, memory: Memory, today: Date) -> List<Decision> {
   prove rules.are_founded(site, memory, proposed, today)
   decisions = morning.take_turns(proposed)
   prove rules.are_explained(site, memory, decisions, memory.listed_on(today), today)
-  morning.with_targets(without_needless_rollbacks(decisions))
+  needed = without_needless_rollbacks(decisions)
+
+  // A rollback is dropped only if its server is listed anyway, so the partners' holds stay true.
+  prove rules.are_explained(site, memory, needed, memory.listed_on(today), today)
+  morning.with_targets(needed)
 }
 
 // A list that was printed may be carried out even if a later run prints another.
@@ -101,18 +105,24 @@ pub fn remember(edit memory: Memory, decisions: [Decision], today: Date) {
     invariant memory_rules.records(memory, decisions[..at], today)
     invariant memory_rules.adds_orders(old memory, memory, decisions[..at], today)
 
-    if decision.hold is not none { continue }
-    job = decision.job
-    memory.note_listed(job.server, today)
-    match job.action {
-      :install => {
-        memory.note_sent(job.server, job.package, job.version, today)
-        memory.note_destination(job.package, job.version)
-      }
-      :roll_back => if decision.target is some(version) {
-        memory.note_destination(job.package, version)
-      }
+    if decision.hold is none { remember_job(edit memory, decision, today) }
+  }
+}
+
+fn remember_job(edit memory: Memory, decision: Decision, today: Date) {
+  proved require decision.hold is none
+  claim memory_rules.keeps(old memory, memory) and memory_rules.have_same_facts(old memory, memory)
+  claim memory_rules.records(memory, [decision], today)
+  claim memory_rules.adds_orders(old memory, memory, [decision], today)
+
+  Job { server, action, package, version, .. } = decision.job
+  memory.note_listed(server, today)
+  match action {
+    :install => {
+      memory.note_sent(server, package, version, today)
+      memory.note_destination(package, version)
     }
+    :roll_back => if decision.target is some(target) { memory.note_destination(package, target) }
   }
 }
 
@@ -183,7 +193,6 @@ fn Morning.rollbacks(self) -> List<Decision> {
   } by {
     spec key = (blame.package, blame.version)
     prove @withdrawals.has(key)
-    prove first_blames.has(@withdrawals[key])
   }
 
   decisions = first_blames.flat_map(blame => @rollbacks_of(blame))
